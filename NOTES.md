@@ -1,0 +1,39 @@
+# Notes
+
+## Open questions
+- **Who names deputies for someone who arrives unable to decide?** The brief has residents name their own. So that such a resident isn't left with nobody, the manager may enter an order for a subject that the resident can't decide about, and has to say which document it comes from. Every receipt that rests on that order says so.
+- **May staff write down a resident's spoken answer?** We took "only her own answer counts" strictly, so they may not. Each resident needs an account, and so an email address. Whoever reads that mailbox can sign in as them, so it shouldn't be one that staff share.
+- **Is a deputy who doesn't reply unavailable?** Not by itself. A question that's overdue stays with them until staff record that they can't be reached.
+- **May one resident be another's deputy,** as a husband might? Not at present, since he could lose the ability to decide too. Nor may staff, since they record who is unavailable.
+
+## Rules that must always hold
+1. While a resident is recorded as able to decide about a subject, only their own answer counts.
+2. Otherwise only the first reachable deputy in their order for that subject may answer. A fallback deputy is asked only when everyone ahead is unreachable. If nobody is left, nobody answers.
+3. An answer from someone whose authority ended after they opened the question is refused. That holds even if it has since come back: they have to look at the question again.
+4. Every open question is on the screen of the person who may answer it, and moves when that changes.
+5. Every answer is kept with a receipt that says why that person had authority at that moment.
+6. A question gets at most one answer, and none once it's withdrawn. Its words, its answer and its receipt are never changed or removed.
+7. Only the resident chooses their deputies while they can decide. Otherwise only the manager can, on written grounds.
+8. Only staff add residents and their contacts, record who can decide, and post or withdraw questions. Staff never answer one.
+9. Only staff, or the deputy themselves, record that a deputy is unreachable or is back.
+10. A resident's history is never changed or removed.
+11. Nobody sees more than this table gives them.
+
+| Who | Sees | Does |
+|-|-|-|
+| A resident | Their own questions, receipts, contacts, deputies and history | Answers, and chooses their deputies, for the subjects that they can decide about |
+| A deputy | Their place in each order that names them, and who answers for that subject now. The questions on those subjects that were put to them, or went past them while they were away. The answers that they gave | Answers when it's their turn, and says when they're away or back |
+| Staff | Everything | See rules 8 and 9. They also invite and disable residents and contacts |
+| The manager (the role `admin`) | Everything | What staff do, and gives roles. See rule 7 too |
+| Anyone else | The sign-in form | Nothing. People join only by invitation |
+
+## Other rules that a user would notice
+- The subjects are spending, outings and visitors. Ability to decide is recorded for each one separately, and a new resident is presumed able.
+- The reason that staff give for that record is only in the resident's history. Deputies and receipts get who recorded it and when.
+- Deputies are chosen from the resident's contacts, whom staff add. Being a contact gives no authority by itself. A contact can't be removed while an order names them.
+- A deputy is unreachable for all of their residents at once, either until a given time or until someone says that they're back.
+- Disabling a contact's account records them as unreachable. They stay so until it's enabled and someone says that they're back.
+- An answer is yes or no, with an optional comment. To change a question, staff withdraw it and post another.
+- A question can't be needed by a time that has passed. One that's overdue can still be answered.
+- Whoever a question comes to is sent an email with a link, which says nothing of the resident or the question.
+- A resident can be moved out once they have no open questions. Their records stay, and nothing more can be asked or recorded about them unless they move back in.
