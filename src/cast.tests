@@ -1,0 +1,25 @@
+// The people whom the scenes share.
+import calls
+import server/scenarios { TestClient, anonymous, checkpoint }
+import ./account { email_of, mailed_code, signed_in }
+import ./people { invited }
+import ./reset
+import ./residents
+import ./rows { Room, UserName }
+
+// Someone who is signed in.
+pub data Actor { id: Text, client: TestClient }
+
+pub fn new_nurse(name: Str = "Priya") -> TestClient { invited(name, :staff).0 }
+
+pub fn new_resident(nurse: TestClient, name: UserName, room: Room = "12") -> Actor {
+  accepting(name, () => nurse.send(Server.residents.admit(name, email_of(name), room)))
+}
+
+// Runs `invite`, which returns the new account's id, and then has that person accept and sign in.
+fn accepting(name: Str, invite: fn() -> Text fails calls.CallError) -> Actor {
+  since = checkpoint()
+  id = invite()
+  anonymous().send(Server.reset.set_password(mailed_code(name, since), "a-password"))
+  Actor { id, client: signed_in(name) }
+}

@@ -1,0 +1,48 @@
+import test_tabs { css }
+import server/scenarios
+import ./account { joined, signed_in }
+import ./cast { new_nurse, new_resident }
+import ./main { play }
+
+with scenarios
+
+test "staff add a resident, who is then listed in order of name" with test_tabs {
+  play(() => {
+    nurse = new_nurse()
+    _ = new_resident(nurse, "Edith")
+    tab = nurse.open_tab("/residents")
+    tab.click("Add a resident")
+    tab.type("Name", "Arthur")
+    tab.type("Email", "arthur@example.com")
+    tab.type("Room", "7")
+    tab.click("Add and invite")
+    tab.visit("/residents")
+    expect tab.texts(css("tbody strong")) == ["Arthur", "Edith"]
+    expect tab.texts(css("tbody .room")) == ["7", "12"]
+  })
+}
+
+test "an address that's someone else's, or a resident's already, is refused" {
+  play(() => {
+    nurse = new_nurse()
+    _ = (new_resident(nurse, "Edith"), joined("Bo"))
+    for (name, email, refusal) in [
+      ("Edith", "EDITH@example.com", "Edith is already a resident."),
+      ("Edith", "bo@example.com", "That address belongs to Bo."),
+      ("Priya", "priya@example.com", "That address belongs to a member of staff."),
+    ] {
+      expect nurse.send(Server.residents.admit(name, email, "1")) fails e and e.message == refusal
+    }
+  })
+}
+
+test "a resident can't be made staff, or be deleted" {
+  play(() => {
+    manager = signed_in("admin")
+    id = manager.send(Server.residents.admit("Edith", "edith@example.com", "12"))
+    expect manager.send(Server.people.set_role(id, :staff)) fails e and e.kind is :forbidden
+    expect manager.send(Server.people.withdraw(id)) fails e and e.kind is :forbidden
+    inviting = Server.people.invite("Edith", "edith@example.com", :staff)
+    expect manager.send(inviting) fails e and e.kind is :forbidden
+  })
+}
