@@ -1,15 +1,13 @@
-// The rules that every change has to follow. Each is checked as the change is saved, and those with
-// a `proved require` are also proved for every mutation and job.
+// What each of the rules in `State.rules` tests. Each is given the State before and after a change,
+// and returns whether that change is allowed.
 part of state
 
-fn keep_rules_for_people(before: State, after: State, edit tx: saved_state.Tx) {
-  is_staff = tx.role >= Role.staff.rank()
+fn is_by_staff(tx: Tx) -> Bool { tx.role >= Role.staff.rank() }
 
-  only_own_name = after.names.all_changes(before.names, (id, _, _) => id == tx.user_id)
-  tx.guard_rule("only staff can set someone else's name", only_own_name or is_staff)
+fn only_staff_name_others(before: State, after: State, tx: Tx) -> Bool {
+  after.names.all_changes(before.names, (id, _, _) => id == tx.user_id or is_by_staff(tx))
+}
 
-  by_staff =
-    after.residents.all_changes(before.residents, (_, _, new) => is_staff and new is not none)
-  kept_residents = tx.keeps_rule("only staff add residents, and nobody removes one", by_staff)
-  proved require kept_residents
+fn only_staff_add_residents(before: State, after: State, tx: Tx) -> Bool {
+  after.residents.all_changes(before.residents, (_, _, new) => is_by_staff(tx) and new is not none)
 }

@@ -3,7 +3,7 @@
 part rules
 
 import server/members
-import server/saved_state
+import server/saved_state { Tx }
 import server/store
 import ./roles { Role }
 import ./rows { Resident, UserName }
@@ -33,12 +33,16 @@ pub State is saved_state.Stored {
   staff_role = Role.staff.rank()  // The lowest rank for an export that takes `Staff`.
 
   // This runs after every change, whichever mutation or job made it. If a rule is broken, nothing
-  // is saved.
-  fn rules(before: State, after: State, edit tx: saved_state.Tx) {
+  // is saved. A rule with a `proved require` is also proved: no mutation or job can break it.
+  fn rules(before: State, after: State, edit tx: Tx) {
     // A new table won't compile until it's listed here, as a reminder to give it a rule.
     State { names: _, residents: _ } = after
 
-    keep_rules_for_people(before, after, edit tx)
+    tx.guard_rule("only staff set someone else's name", only_staff_name_others(before, after, tx))
+
+    kept_residents =
+      tx.keeps_rule("only staff add residents", only_staff_add_residents(before, after, tx))
+    proved require kept_residents
   }
 }
 

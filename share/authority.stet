@@ -1,0 +1,82 @@
+// Who may answer for a resident. The server decides by this, and the page explains by it.
+import ./subject { Subject }
+
+pub data Person { id: Text, name: Text }
+
+// Who recorded something, and when.
+pub data Stamp { by: Person, at: Moment }
+
+// A record that a deputy can't be reached. With no `until`, it lasts until someone ends it.
+pub data Absence { note: Text, until: Moment?, recorded: Stamp }
+
+pub fn Absence.is_in_force(self, now: Moment) -> Bool {
+  claim result == not (@until is some(end) and end <= now)
+
+  end = @until else return true
+  now < end
+}
+
+pub data Deputy { person: Person, relationship: Text, absence: Absence? }
+
+// How an order of deputies came to be. It has `grounds` if the manager entered it, and none if the
+// resident chose it.
+pub data Naming { recorded: Stamp, grounds: Text? }
+
+// Every fact that decides who answers for one resident on one subject, as they stood at one moment.
+// `assessed` is none while the resident is only presumed able, and `named` until there's an order.
+pub data Chain {
+  resident: Person,
+  subject: Subject,
+  is_able: Bool,
+  assessed: Stamp?,
+  deputies: List<Deputy>,
+  named: Naming?,
+}
+
+// The position of the deputy who may answer, if a deputy may.
+pub fn Chain.acting_place(self) -> Size? {
+  claim if result is some(place) {
+    not @is_able
+      and place < @deputies.size
+      and @deputies[place].absence is none
+      and every ahead in 0..place { @deputies[ahead].absence is not none }
+  }
+
+  claim (result is none) == (@is_able or every deputy in @deputies { deputy.absence is not none })
+
+  if @is_able { return none }
+  @deputies.find_where(deputy => deputy.absence is none)
+}
+
+// The one person who may answer, or none if nobody may.
+pub fn Chain.speaker(self) -> Person? {
+  // A resident who can decide is never spoken for.
+  claim if @is_able { result == @resident }
+
+  // Nobody speaks for a resident without having been named, or while they can't be reached.
+  claim if not @is_able and result is some(person) {
+    any deputy in @deputies { deputy.person == person and deputy.absence is none }
+  }
+
+  // A question is never left with nobody while a deputy could take it.
+  claim if any deputy in @deputies { deputy.absence is none } { result is not none }
+
+  if @is_able { return @resident }
+  @deputies[try @acting_place()].person
+}
+
+// The deputies whom a question gets as far as: each who is passed over, and then the one who's
+// asked.
+pub fn Chain.reached(self) -> [Deputy] {
+  if @is_able { return [] }
+  place = @acting_place() else return @deputies
+  @deputies[..place + 1]
+}
+
+// What's kept with an answer. It leaves out those further down the order, who had no part in it.
+pub fn Chain.receipt(self) -> Chain {
+  // Someone who has only the receipt comes to the same person.
+  claim result.speaker() == @speaker()
+
+  Chain { ..self, deputies: @reached(), named: if @is_able { none } else { @named } }
+}
