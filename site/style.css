@@ -34,3 +34,10 @@
 .sign-in-again > .row { order: -1 }
 .sign-in-again::backdrop { background: var(--background) }
 fieldset[name=code] { display: contents }
+
+/* A line of events down the page, as in a history. */
+.timeline { display: grid; margin: 0; padding: 0; list-style: none }
+.timeline > li { position: relative; display: grid; gap: 0.1rem; margin: 0; padding: 0 0 1rem 1.4rem; overflow-wrap: anywhere }
+.timeline > li::before { content: ""; position: absolute; inset: 0.45em auto auto 0; width: 0.6rem; height: 0.6rem; border-radius: 50%; background: var(--primary) }
+.timeline > li:not(:last-child)::after { content: ""; position: absolute; inset: 1.3em auto 0 calc(0.3rem - 1px); width: 2px; background: var(--border) }
+q { font-style: italic }

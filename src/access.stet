@@ -1,10 +1,48 @@
 // Who may see and do what. Queries and mutations get their rows from these functions, and don't
 // test the caller themselves. An export that takes `Staff` has already refused everyone else.
-import server/backend { Staff }
-import ./rows { Resident }
+import calls
+import server/backend { Staff, User }
+import server/private_rows { Private }
+import ./roles { Role }
+import ./rows { Contact, Event, Resident }
 import ./state { State }
+
+pub fn is_staff(user: User) -> Bool { user.role >= Role.staff.rank() }
+
+// ## Residents
 
 // Every resident, with their id.
 pub fn residents(db: State, _staff: Staff) -> List<(Text, Resident)> {
   db.residents.all().to_list()
+}
+
+// Staff and the resident may see the resident's records. Anyone else is told that there are none.
+pub fn resident(db: State, user: User, id: Str) -> Resident {
+  if not is_staff(user) and user.id != id { fail calls.not_found() }
+  db.residents.get(id) else fail calls.not_found()
+}
+
+// A resident about whom staff may record something.
+pub fn current_resident(db: State, _staff: Staff, id: Str) -> Resident {
+  db.residents.get(id) else fail calls.not_found()
+}
+
+pub fn event(user: User, stored: Private<Event>) -> Event? {
+  claim if result is not none { user.role >= Role.staff.rank() or user.id == stored.owner }
+
+  stored.read(private_rows.read_as(if is_staff(user) { stored.owner } else { user.id }))
+}
+
+// ## Contacts
+
+// A resident's contacts, with their ids.
+pub fn contacts(db: State, user: User, resident_id: Str) -> List<(Text, Contact)> {
+  _ = resident(db, user, resident_id)
+  db.contacts.all().under(resident_id).map(row => (row.key().1, row.value()))
+}
+
+// A contact for staff to change.
+pub fn contact(db: State, staff: Staff, resident_id: Str, id: Str) -> Contact {
+  _ = current_resident(db, staff, resident_id)
+  db.contacts.get((resident_id, id)) else fail calls.not_found("That contact has been removed.")
 }

@@ -2,6 +2,8 @@ import server/access_test { Customer }
 import server/scenarios { anonymous }
 import server/two_worlds
 import ./account { joined, signed_in }
+import ./cast { new_contact, new_resident }
+import ./rows { UserName }
 import ./main { play }
 import ./people { invited }
 
@@ -32,6 +34,11 @@ test "only staff can tell what a member's email address is" with scenarios {
   })
 }
 
+const only_for_staff = """
+  /_calls/people/* /_calls/residents/* /_calls/contacts/*
+  except /_calls/residents/one /_calls/contacts/list
+  """
+
 // List what a lower role may use after `except`, so that a route that's added later is refused too.
 const only_for_admins = """
   /_calls/people/* except /_calls/people/list /_calls/people/invite /_calls/people/withdraw
@@ -41,14 +48,16 @@ const only_for_admins = """
 // This is called for each of two users, on one server. If the test can't make an export work, it
 // prints a line to add here, and a release waits for that.
 fn set_up_users(name: Str) -> Customer {
-  (user, signed_out, admin) = (joined(name), joined("old-{name}"), signed_in("admin"))
+  (signed_out, admin) = (joined("old-{name}"), signed_in("admin"))
+  resident = new_resident(admin, UserName.of(name) else panic("it's a name"))
+  deputy = new_contact(admin, resident, UserName.of("son-{name}") else panic("it's a name"))
   expect signed_out.post("/_calls/sign_out", "").status() == 204
   ((clerk, _), (leaver, leaver_id)) =
     (invited("clerk-{name}", :staff), invited("left-{name}", :staff))
   Customer {
-    people: [user],
+    people: [resident.client, deputy.client],
     staff: [copy admin, copy clerk],  // They may see every user's data.
-    staff_only: ["/_calls/people/*", "/_calls/residents/*"],
+    staff_only: [only_for_staff],
     refused: [(signed_out, "/_calls/account/me"), (clerk, only_for_admins)],
     leavers: [(leaver, admin.new_call(Server.people.set_disabled(leaver_id, true)))],
   }

@@ -2,6 +2,7 @@
 import calls
 import server/backend { Password, Session, User }
 import ../share/joining { anyone_may_join }
+import ./access
 import ./account_mail
 import ./roles { Role }
 import ./rows
@@ -15,7 +16,7 @@ export query me(user: User, db: State) -> Me {
   Me {
     id: user.id,
     name: db.name_of(user.id),
-    is_staff: user.role >= Role.staff.rank(),
+    is_staff: access.is_staff(user),
     is_manager: user.role >= Role.admin.rank(),
     is_resident: db.residents.has(user.id),
   }

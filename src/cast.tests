@@ -2,10 +2,11 @@
 import calls
 import server/scenarios { TestClient, anonymous, checkpoint }
 import ./account { email_of, mailed_code, signed_in }
+import ./contacts { ContactDetails }
 import ./people { invited }
 import ./reset
 import ./residents
-import ./rows { Room, UserName }
+import ./rows { Relationship, Room, UserName }
 
 // Someone who is signed in.
 pub data Actor { id: Text, client: TestClient }
@@ -14,6 +15,16 @@ pub fn new_nurse(name: Str = "Priya") -> TestClient { invited(name, :staff).0 }
 
 pub fn new_resident(nurse: TestClient, name: UserName, room: Room = "12") -> Actor {
   accepting(name, () => nurse.send(Server.residents.admit(name, email_of(name), room)))
+}
+
+pub fn new_contact(
+  nurse: TestClient,
+  resident: Actor,
+  name: UserName,
+  relationship: Relationship = "Friend",
+) -> Actor {
+  details = ContactDetails { relationship, phone: "07700 900123" }
+  accepting(name, () => nurse.send(Server.contacts.add(resident.id, name, email_of(name), details)))
 }
 
 // Runs `invite`, which returns the new account's id, and then has that person accept and sign in.

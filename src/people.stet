@@ -132,7 +132,7 @@ export mutation set_disabled(
 // Staff record who may answer, so nobody who might answer can be one of them. Nor can such a
 // person's account be removed, since the records refer to it.
 fn check_has_no_part(db: State, id: Str) {
-  if db.residents.has(id) {
-    fail calls.forbidden("A resident can't be deleted, or be made a member of staff.")
+  if db.residents.has(id) or not db.residents_who_know(id).is_empty() {
+    fail calls.forbidden("A resident or a contact can't be deleted, or be made a member of staff.")
   }
 }

@@ -1,19 +1,25 @@
 // The home's residents.
 import calls
-import server/backend { After, Staff, Tx }
+import server/backend { After, Staff, Tx, User }
 import ./access
 import ./account_mail
+import ./history
 import ./people
 import ./rows { Resident, Room, UserName }
 import ./state { State }
 
-pub data ListedResident { key id: Text, name: Text, room: Text }
+pub data Profile { key id: Text, name: Text, room: Text }
 
-export query list(staff: Staff, db: State) -> List<ListedResident> {
-  listed = access.residents(db, staff).map(((id, resident)) => {
-    ListedResident { id, name: db.name_of(id), room: resident.room }
-  })
+fn profile_of(db: State, id: Str, resident: Resident) -> Profile {
+  Profile { id, name: db.name_of(id), room: resident.room }
+}
 
+export query one(user: User, db: State, id: Text) -> Profile {
+  profile_of(db, id, access.resident(db, user, id))
+}
+
+export query list(staff: Staff, db: State) -> List<Profile> {
+  listed = access.residents(db, staff).map(((id, resident)) => profile_of(db, id, resident))
   listed.sorted_by(resident => resident.name)
 }
 
@@ -32,7 +38,15 @@ Admission is backend.Change {
       fail calls.invalid("{@name} is already a resident.", field: "email")
     }
 
+    if not db.residents_who_know(id).is_empty() {
+      fail calls.invalid(
+        "{@name} is a resident's contact. Remove them there first.",
+        field: "email",
+      )
+    }
+
     db.residents.insert(id, Resident { room: @room })
+    history.record(edit db, edit tx, id, :moved_in)
     id
   }
 }

@@ -1,4 +1,7 @@
 // The rows that the server saves. A form shows the message that follows each `where`.
+import json { Json }
+import server/store
+import ../share/authority { Stamp }
 
 pub type UserName = Text
   where not it.is_blank() and it.char_count() <= 100, "Enter a name of up to 100 characters."
@@ -6,5 +9,26 @@ pub type UserName = Text
 pub type Room = Text
   where not it.is_blank() and it.char_count() <= 20, "Enter a room of up to 20 characters."
 
+pub type Relationship = Text
+  where not it.is_blank() and it.char_count() <= 40,
+    "Say how they're related, in up to 40 characters."
+
+pub type Phone = Text where it.char_count() <= 30, "Enter a number of up to 30 characters."
+
 // A resident's id is their account's, so an answer from that account is their own.
 pub data Resident { room: Room, has_moved_out: Bool = false }
+
+pub data Contact { relationship: Relationship, phone: Phone }
+
+pub data ContactIndexes { person: store.Index<Text> }
+
+pub ContactIndexes is store.Indexes<(Text, Text), Contact> {
+  fn add_keys(edit self, key: (Text, Text), _contact: Contact) { @person.add(key.1) }
+}
+
+// An entry in a resident's history. It has people's names as they were at the time.
+pub data Event { what: Happening, note: Text, recorded: Stamp }
+
+pub Event is Json  // Whoever may see an event is sent all of it.
+
+pub type Happening = moved_in | contact_added(name: Text) | contact_removed(name: Text)

@@ -11,3 +11,11 @@ fn only_staff_name_others(before: State, after: State, tx: Tx) -> Bool {
 fn only_staff_add_residents(before: State, after: State, tx: Tx) -> Bool {
   after.residents.all_changes(before.residents, (_, _, new) => is_by_staff(tx) and new is not none)
 }
+
+fn only_staff_change_contacts(before: State, after: State, tx: Tx) -> Bool {
+  after.contacts.all_changes(before.contacts, (_, _, _) => is_by_staff(tx))
+}
+
+fn history_is_fixed(before: State, after: State) -> Bool {
+  after.history.all_old_rows(before.history, _ => false)
+}

@@ -3,15 +3,23 @@
 part rules
 
 import server/members
+import server/private_rows { Private }
 import server/saved_state { Tx }
 import server/store
+import ../share/authority { Person, Stamp }
 import ./roles { Role }
-import ./rows { Resident, UserName }
+import ./rows { Contact, ContactIndexes, Event, Resident, UserName }
 
 pub type State {
   // By account id. Show these to others, and not email addresses.
   pub names: store.Table<Text, UserName> = store.Table(),
   pub residents: store.Table<Text, Resident> = store.Table(),  // by account id
+
+  // By the resident's id and then the contact's.
+  pub contacts: store.Table<(Text, Text), Contact, store.InMemory, ContactIndexes> = store.Table(),
+
+  // By the resident's id and then the event's. It's private, since it has notes on their health.
+  pub history: store.Table<(Text, Text), Private<Event>> = store.Table(),
 }
 
 pub State is store.Tables
@@ -36,14 +44,31 @@ pub State is saved_state.Stored {
   // is saved. A rule with a `proved require` is also proved: no mutation or job can break it.
   fn rules(before: State, after: State, edit tx: Tx) {
     // A new table won't compile until it's listed here, as a reminder to give it a rule.
-    State { names: _, residents: _ } = after
+    State { names: _, residents: _, contacts: _, history: _ } = after
 
     tx.guard_rule("only staff set someone else's name", only_staff_name_others(before, after, tx))
 
     kept_residents =
       tx.keeps_rule("only staff add residents", only_staff_add_residents(before, after, tx))
     proved require kept_residents
+
+    kept_contacts =
+      tx.keeps_rule("only staff change contacts", only_staff_change_contacts(before, after, tx))
+    proved require kept_contacts
+
+    kept_history = tx.keeps_rule("a history is never changed", history_is_fixed(before, after))
+    proved require kept_history
   }
 }
 
 pub fn State.name_of(self, id: Str) -> Text { @names.get(id) else "" }
+
+pub fn State.person(self, id: Str) -> Person { Person { id, name: @name_of(id) } }
+
+// Says who is making this change, and when. In a job, the person's id and name are empty.
+pub fn State.stamp(self, tx: Tx) -> Stamp { Stamp { by: @person(tx.user_id), at: tx.now } }
+
+// The ids of the residents who have this person as a contact.
+pub fn State.residents_who_know(self, person_id: Str) -> List<Text> {
+  @contacts.all_with_key(it => it.person, person_id).keys().map(key => key.0)
+}

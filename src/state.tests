@@ -37,3 +37,26 @@ test "only staff add residents, and nobody removes one" {
   expect not is_allowed("ann", db => db.residents.put("ann", Resident { room: "1" }))
   expect not is_allowed("manager", db => db.residents.remove("edith"))
 }
+
+test "only staff change contacts" {
+  contact = Contact { relationship: "Son", phone: "" }
+  expect is_allowed("nurse", db => db.contacts.put(("edith", "mal"), contact))
+  expect not is_allowed(each("edith", "mal"), db => db.contacts.put(("edith", "mal"), contact))
+}
+
+test "a history is never changed" {
+  var before = sample_state()
+  before.history.insert(("edith", "1"), event("as it was"))
+  expect broken_rule(before, "nurse", db => db.history.put(("edith", "2"), event("new"))) is none
+  expect broken_rule(before, "manager", db => db.history.put(("edith", "1"), event("new")))
+    is not none
+  expect broken_rule(before, "manager", db => db.history.remove(("edith", "1"))) is not none
+}
+
+fn stamp(user_id: Str) -> Stamp {
+  Stamp { by: Person { id: user_id, name: "" }, at: Moment.epoch() }
+}
+
+fn event(note: Str) -> Private<Event> {
+  Private("edith", Event { what: :moved_in, note, recorded: stamp("nurse") })
+}

@@ -39,6 +39,11 @@ pub view Shell(children: view()) in Layout {
           <Icon name={icons.message_circle_question_mark}/>
           if @me.is_staff { "Board" } else { "Questions" }
         </NavLink>
+        if @me.is_resident {
+          <NavLink href="/residents/{@me.id}" section="residents">
+            <Icon name={icons.users}/>"My deputies"
+          </NavLink>
+        }
         if @me.is_staff {
           <NavLink href="/residents" section="residents">
             <Icon name={icons.house}/>"Residents"

@@ -1,6 +1,7 @@
 // The staff's table of residents.
 import fields
 import icons { Icon }
+import router
 import extra/data_table
 import widgets/dialog
 import ../../src/residents
@@ -31,7 +32,7 @@ view ResidentsScreen() at "/residents" in Shell {
   <data_table.Table table={@table} label="Residents" empty="There are no residents yet.">
     view cell(row, field) {
       match field {
-        "name" => <strong>{row.name}</strong>
+        "name" => <a class="row-link" href="/residents/{row.id}"><strong>{row.name}</strong></a>
         else => "{row.room}"
       }
     }
@@ -43,8 +44,8 @@ view AdmitDialog(on.close) {
   <dialog.Dialog aria-label="New resident" on.close={on.close()}>
     <form
       on.submit={
-        _ = await Server.residents.admit(form)
-        on.close()
+        id = await Server.residents.admit(form)
+        router.push("/residents/{id}")
       }
     >
       <h2>"New resident"</h2>

@@ -1,0 +1,49 @@
+// A resident's history, newest first, a page at a time.
+import calls
+import locale
+import ../../src/history
+import ../../src/rows { Event, Happening }
+
+pub view HistoryList(resident_id: Text) {
+  var before: Text? = none
+  live latest = Server.history.list(resident_id, @before)
+  live page = calls.keep_previous(@latest)
+
+  <section class="history">
+    <h2>"History"</h2>
+    if @page.value is some(shown) {
+      <ol class="timeline">
+        for listed in shown.events { <EventItem event={listed.event}/> }
+      </ol>
+      <div class="row">
+        if @before is not none {
+          <button class="small" on.click={@before = none}>"Newest"</button>
+        }
+        if shown.next is some(next) {
+          <button class="small" on.click={@before = next}>"Earlier"</button>
+        }
+      </div>
+    }
+  </section>
+}
+
+view EventItem(event: Event) {
+  live recorded = event.recorded
+
+  <li>
+    <p>{describe(event.what)}</p>
+    if not event.note.is_blank() { <q>{event.note}</q> }
+    <small class="muted">
+      {locale.date_time(@recorded.at)}
+      if not @recorded.by.name.is_empty() { " · {@recorded.by.name}" }
+    </small>
+  </li>
+}
+
+fn describe(what: Happening) -> Text {
+  match what {
+    :moved_in => "Moved in"
+    :contact_added(name) => "{name} was added as a contact"
+    :contact_removed(name) => "{name} was removed as a contact"
+  }
+}

@@ -1,0 +1,69 @@
+import test_tabs { css }
+import server/scenarios
+import ./cast { new_contact, new_nurse, new_resident }
+import ./main { play }
+import ./residents
+
+with scenarios
+
+const son = ContactDetails { relationship: "Son", phone: "" }
+
+test "staff add, edit and remove a contact, and the history says so" with test_tabs {
+  play(() => {
+    nurse = new_nurse()
+    tab = nurse.open_tab("/residents/{new_resident(nurse, "Edith").id}")
+    tab.click("Add a contact")
+    tab.type("Name", "Tom")
+    tab.type("Relationship", "Son")
+    tab.type("Email", "tom@example.com")
+    tab.click("Add contact")
+    tab.click("More for Tom")
+    tab.click("Edit details")
+    tab.type("Phone", "07700 900456")
+    tab.click("Save")
+    expect tab.texts(css(".contacts li small")) == ["Son · 07700 900456"]
+
+    tab.click("More for Tom")
+    tab.click("Remove contact")
+    tab.click("Remove")
+    expect tab.count(css(".contacts li")) == 0
+    expect tab.texts(css(".history li p"))
+      == ["Tom was removed as a contact", "Tom was added as a contact", "Moved in"]
+  })
+}
+
+test "one account can be a contact of two residents, but only once for each" {
+  play(() => {
+    nurse = new_nurse()
+    (edith, arthur) = (new_resident(nurse, "Edith"), new_resident(nurse, "Arthur"))
+    tom = new_contact(nurse, edith, "Tom")
+    adding = Server.contacts.add(arthur.id, "tom", "tom@example.com", son)
+    expect nurse.send(adding) == tom.id
+    expect nurse.send(adding) fails e and e.message == "tom is already a contact."
+  })
+}
+
+test "a contact is never a resident or a member of staff" {
+  play(() => {
+    nurse = new_nurse()
+    (edith, _) = (new_resident(nurse, "Edith"), new_resident(nurse, "Arthur"))
+    _ = new_contact(nurse, edith, "Tom")
+    expect nurse.send(Server.contacts.add(edith.id, "Arthur", "arthur@example.com", son)) fails e
+      and e.message == "A resident can't be a contact."
+    expect nurse.send(Server.contacts.add(edith.id, "Priya", "priya@example.com", son)) fails e
+      and e.message == "That address belongs to a member of staff."
+    expect nurse.send(Server.residents.admit("Tom", "tom@example.com", "3")) fails e
+      and e.message.contains("is a resident's contact")
+  })
+}
+
+test "a contact can't see the resident's other contacts or history" {
+  play(() => {
+    nurse = new_nurse()
+    edith = new_resident(nurse, "Edith")
+    tom = new_contact(nurse, edith, "Tom").client
+    expect edith.client.send(Server.contacts.list(edith.id)).size == 1
+    expect tom.send(Server.contacts.list(edith.id)) fails e and e.kind is :not_found
+    expect tom.send(Server.history.list(edith.id, none)) fails e and e.kind is :not_found
+  })
+}
