@@ -7,6 +7,7 @@
   --font-heading: "Iowan Old Style", "Palatino Linotype", Palatino, Charter, Georgia, serif;
   --font-size: 15px;
   --radius: 0.7rem;
+  --passed: light-dark(#8a5200, #e8b566); /* for someone who is passed over */
 }
 
 :root:has(.large-text) { --font-size: 18px; --spacing: 4.5px }
@@ -41,3 +42,24 @@ fieldset[name=code] { display: contents }
 .timeline > li::before { content: ""; position: absolute; inset: 0.45em auto auto 0; width: 0.6rem; height: 0.6rem; border-radius: 50%; background: var(--primary) }
 .timeline > li:not(:last-child)::after { content: ""; position: absolute; inset: 1.3em auto 0 calc(0.3rem - 1px); width: 2px; background: var(--border) }
 q { font-style: italic }
+
+/* Subjects */
+.subject-spending { --hue: 290 }
+.subject-outings { --hue: 150 }
+.subject-visitors { --hue: 235 }
+.subject-icon {
+  display: grid;
+  flex: none;
+  place-items: center;
+  width: 2.6rem;
+  height: 2.6rem;
+  border-radius: var(--radius);
+  background: light-dark(oklch(0.94 0.035 var(--hue)), oklch(0.32 0.05 var(--hue)));
+  color: light-dark(oklch(0.42 0.1 var(--hue)), oklch(0.85 0.08 var(--hue)));
+  font-size: 1.2rem;
+}
+.titled { display: flex; flex-wrap: nowrap; justify-content: start; align-items: center; gap: 0.8rem }
+.titled h2 { margin: 0 }
+.subject-cards { display: grid; grid-template-columns: repeat(auto-fit, minmax(min(100%, 18rem), 1fr)); gap: 1rem }
+.subject-card { display: flex; flex-direction: column; gap: 0.9rem }
+.ability { display: grid; grid-template-columns: 1fr auto auto; align-items: center; gap: 0.8rem; width: 100% }

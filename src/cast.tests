@@ -1,7 +1,9 @@
 // The people whom the scenes share.
-import calls
+import calls { Edit }
 import server/scenarios { TestClient, anonymous, checkpoint }
 import ./account { email_of, mailed_code, signed_in }
+import ../share/subject { Subject }
+import ./capacity { Ability }
 import ./contacts { ContactDetails }
 import ./people { invited }
 import ./reset
@@ -33,4 +35,11 @@ fn accepting(name: Str, invite: fn() -> Text fails calls.CallError) -> Actor {
   id = invite()
   anonymous().send(Server.reset.set_password(mailed_code(name, since), "a-password"))
   Actor { id, client: signed_in(name) }
+}
+
+pub fn set_able(nurse: TestClient, resident: Actor, subject: Subject, is_able: Bool) {
+  chains = nurse.send(Server.residents.one(resident.id)).chains
+  saved = chains.map(chain => Ability { subject: chain.subject, is_able: chain.is_able })
+  change = Edit.of(saved, [Ability { subject, is_able }])
+  _ = nurse.send(Server.capacity.record(resident.id, change, "Assessed this morning"))
 }

@@ -1,6 +1,8 @@
 // The home's residents.
 import calls
 import server/backend { After, Staff, Tx, User }
+import ../share/authority { Chain }
+import ../share/subject { Subject }
 import ./access
 import ./account_mail
 import ./history
@@ -8,10 +10,12 @@ import ./people
 import ./rows { Resident, Room, UserName }
 import ./state { State }
 
-pub data Profile { key id: Text, name: Text, room: Text }
+// `chains` has one for each subject.
+pub data Profile { key id: Text, name: Text, room: Text, chains: List<Chain> }
 
 fn profile_of(db: State, id: Str, resident: Resident) -> Profile {
-  Profile { id, name: db.name_of(id), room: resident.room }
+  chains = Subject.all.map(subject => db.chain(id, subject))
+  Profile { id, name: db.name_of(id), room: resident.room, chains }
 }
 
 export query one(user: User, db: State, id: Text) -> Profile {

@@ -2,6 +2,7 @@
 import json { Json }
 import server/store
 import ../share/authority { Stamp }
+import ../share/subject { Subject }
 
 pub type UserName = Text
   where not it.is_blank() and it.char_count() <= 100, "Enter a name of up to 100 characters."
@@ -15,6 +16,9 @@ pub type Relationship = Text
 
 pub type Phone = Text where it.char_count() <= 30, "Enter a number of up to 30 characters."
 
+pub type Reason = Text
+  where not it.is_blank() and it.char_count() <= 500, "Give a reason of up to 500 characters."
+
 // A resident's id is their account's, so an answer from that account is their own.
 pub data Resident { room: Room, has_moved_out: Bool = false }
 
@@ -26,9 +30,16 @@ pub ContactIndexes is store.Indexes<(Text, Text), Contact> {
   fn add_keys(edit self, key: (Text, Text), _contact: Contact) { @person.add(key.1) }
 }
 
+// Staff's latest record of whether a resident can decide about one subject.
+pub data Capacity { is_able: Bool, recorded: Stamp }
+
 // An entry in a resident's history. It has people's names as they were at the time.
 pub data Event { what: Happening, note: Text, recorded: Stamp }
 
 pub Event is Json  // Whoever may see an event is sent all of it.
 
-pub type Happening = moved_in | contact_added(name: Text) | contact_removed(name: Text)
+pub type Happening =
+  | moved_in
+  | contact_added(name: Text)
+  | contact_removed(name: Text)
+  | assessed(lost: List<Subject>, regained: List<Subject>)

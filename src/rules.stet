@@ -16,6 +16,12 @@ fn only_staff_change_contacts(before: State, after: State, tx: Tx) -> Bool {
   after.contacts.all_changes(before.contacts, (_, _, _) => is_by_staff(tx))
 }
 
+fn only_staff_assess(before: State, after: State, tx: Tx) -> Bool {
+  after.capacities.all_changes(before.capacities, (_, _, new) => {
+    is_by_staff(tx) and new is some(capacity) and capacity.recorded.by.id == tx.user_id
+  })
+}
+
 fn history_is_fixed(before: State, after: State) -> Bool {
   after.history.all_old_rows(before.history, _ => false)
 }

@@ -1,14 +1,16 @@
 // What the server saves. Rows are held in memory, and each change is synced to a log on disk before
 // the reply is sent. rules.stet has the rules that every change has to follow.
+part chains
 part rules
 
 import server/members
 import server/private_rows { Private }
 import server/saved_state { Tx }
 import server/store
-import ../share/authority { Person, Stamp }
+import ../share/authority { Chain, Person, Stamp }
+import ../share/subject { Subject }
 import ./roles { Role }
-import ./rows { Contact, ContactIndexes, Event, Resident, UserName }
+import ./rows { Capacity, Contact, ContactIndexes, Event, Resident, UserName }
 
 pub type State {
   // By account id. Show these to others, and not email addresses.
@@ -17,6 +19,9 @@ pub type State {
 
   // By the resident's id and then the contact's.
   pub contacts: store.Table<(Text, Text), Contact, store.InMemory, ContactIndexes> = store.Table(),
+
+  // By the resident's id and then the subject's name.
+  pub capacities: store.Table<(Text, Text), Capacity> = store.Table(),
 
   // By the resident's id and then the event's. It's private, since it has notes on their health.
   pub history: store.Table<(Text, Text), Private<Event>> = store.Table(),
@@ -44,7 +49,7 @@ pub State is saved_state.Stored {
   // is saved. A rule with a `proved require` is also proved: no mutation or job can break it.
   fn rules(before: State, after: State, edit tx: Tx) {
     // A new table won't compile until it's listed here, as a reminder to give it a rule.
-    State { names: _, residents: _, contacts: _, history: _ } = after
+    State { names: _, residents: _, contacts: _, capacities: _, history: _ } = after
 
     tx.guard_rule("only staff set someone else's name", only_staff_name_others(before, after, tx))
 
@@ -55,6 +60,10 @@ pub State is saved_state.Stored {
     kept_contacts =
       tx.keeps_rule("only staff change contacts", only_staff_change_contacts(before, after, tx))
     proved require kept_contacts
+
+    kept_capacities =
+      tx.keeps_rule("only staff record who can decide", only_staff_assess(before, after, tx))
+    proved require kept_capacities
 
     kept_history = tx.keeps_rule("a history is never changed", history_is_fixed(before, after))
     proved require kept_history

@@ -44,6 +44,15 @@ test "only staff change contacts" {
   expect not is_allowed(each("edith", "mal"), db => db.contacts.put(("edith", "mal"), contact))
 }
 
+test "only staff record who can decide, and in their own name" {
+  key = ("edith", "outings")
+  expect is_allowed("nurse", db => db.capacities.put(key, unable("nurse")))
+  expect not is_allowed("manager", db => db.capacities.put(key, unable("nurse")))
+  expect not is_allowed("tom", db => db.capacities.put(key, unable("tom")))
+}
+
+fn unable(user_id: Str) -> Capacity { Capacity { is_able: false, recorded: stamp(user_id) } }
+
 test "a history is never changed" {
   var before = sample_state()
   before.history.insert(("edith", "1"), event("as it was"))

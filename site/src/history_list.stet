@@ -1,6 +1,7 @@
 // A resident's history, newest first, a page at a time.
 import calls
 import locale
+import ../../share/subject { Subject }
 import ../../src/history
 import ../../src/rows { Event, Happening }
 
@@ -45,5 +46,16 @@ fn describe(what: Happening) -> Text {
     :moved_in => "Moved in"
     :contact_added(name) => "{name} was added as a contact"
     :contact_removed(name) => "{name} was removed as a contact"
+    :assessed(lost, regained) => {
+      var sentences = List<Text>()
+      if not lost.is_empty() { sentences.push("Can't decide about {list_of(lost)}.") }
+      if not regained.is_empty() {
+        sentences.push("Can decide about {list_of(regained)} again.")
+      }
+
+      sentences.join(" ")
+    }
   }
 }
+
+fn list_of(subjects: [Subject]) -> Text { locale.list(subjects.map(subject => Text(subject.name))) }

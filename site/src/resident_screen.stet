@@ -2,14 +2,17 @@
 import ../../src/account
 import ../../src/contacts
 import ../../src/residents
+import ./capacity_dialog { CapacityDialog }
 import ./contact_list { ContactList }
 import ./history_list { HistoryList }
 import ./layout { Shell }
+import ./subject_card { SubjectCard }
 
 view ResidentScreen(id: Text) at "/residents/{id}" in Shell {
   live me = await Server.account.me()
   live resident = await Server.residents.one(id)
   live trusted = await Server.contacts.list(id)
+  var is_assessing = false
 
   <title>{@resident.name}</title>
   <header>
@@ -17,7 +20,16 @@ view ResidentScreen(id: Text) at "/residents/{id}" in Shell {
       <h1>{@resident.name}</h1>
       <p>"Room {@resident.room}"</p>
     </hgroup>
+    if @me.is_staff {
+      <button on.click={@is_assessing = true}>"Record ability to decide"</button>
+    }
   </header>
+  if @is_assessing {
+    <CapacityDialog resident={@resident} on.close={@is_assessing = false}/>
+  }
+  <div class="subject-cards">
+    for chain in @resident.chains key chain.subject { <SubjectCard chain={chain}/> }
+  </div>
   <div class="columns">
     <ContactList resident_id={id} trusted={@trusted} may_change={@me.is_staff}/>
     <HistoryList resident_id={id}/>

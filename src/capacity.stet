@@ -1,0 +1,43 @@
+// Staff's records of whether a resident can decide for themselves.
+import calls { Edit }
+import server/backend { Staff, Tx }
+import ../share/subject { Subject }
+import ./access
+import ./history
+import ./rows { Capacity, Reason }
+import ./state { State }
+
+pub data Ability { key subject: Subject, is_able: Bool }
+
+fn abilities_of(db: State, resident_id: Str) -> List<Ability> {
+  Subject.all.map(subject => Ability { subject, is_able: db.is_able(resident_id, subject) })
+}
+
+// A subject that doesn't change keeps its earlier record. The reason may be about their health, so
+// it goes only in the history.
+export mutation record(
+  staff: Staff,
+  edit db: State,
+  edit tx: Tx,
+  resident_id: Text,
+  abilities: Edit<List<Ability>>,
+  reason: Reason,
+) -> List<Ability> {
+  _ = access.current_resident(db, staff, resident_id)
+  saved = abilities_of(db, resident_id)
+  wanted = abilities.over(saved)
+  changes = saved.filter(it => wanted.has(Ability { ..it, is_able: not it.is_able }))
+  if changes.is_empty() { fail calls.invalid("That's what is already recorded.") }
+
+  for Ability { subject, is_able: was_able } in changes {
+    db.capacities.put((resident_id, subject.name), Capacity {
+      is_able: not was_able,
+      recorded: db.stamp(tx),
+    })
+  }
+
+  lost = changes.filter(it => it.is_able).map(it => it.subject)
+  regained = changes.filter(it => not it.is_able).map(it => it.subject)
+  history.record(edit db, edit tx, resident_id, :assessed(lost, regained), reason)
+  abilities_of(db, resident_id)
+}
