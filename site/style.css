@@ -63,3 +63,8 @@ q { font-style: italic }
 .subject-cards { display: grid; grid-template-columns: repeat(auto-fit, minmax(min(100%, 18rem), 1fr)); gap: 1rem }
 .subject-card { display: flex; flex-direction: column; gap: 0.9rem }
 .ability { display: grid; grid-template-columns: 1fr auto auto; align-items: center; gap: 0.8rem; width: 100% }
+.subject-card > button { margin-top: auto }
+
+/* The list in which deputies are put in order */
+.order .place { flex: none; width: 1.2rem; color: var(--primary-text); font-weight: 700; text-align: center }
+.order .who { display: grid; flex: 1 }

@@ -1,8 +1,9 @@
 // Who may see and do what. Queries and mutations get their rows from these functions, and don't
 // test the caller themselves. An export that takes `Staff` has already refused everyone else.
 import calls
-import server/backend { Staff, User }
+import server/backend { Staff, Tx, User }
 import server/private_rows { Private }
+import ../share/subject { Subject }
 import ./roles { Role }
 import ./rows { Contact, Event, Resident }
 import ./state { State }
@@ -45,4 +46,38 @@ pub fn contacts(db: State, user: User, resident_id: Str) -> List<(Text, Contact)
 pub fn contact(db: State, staff: Staff, resident_id: Str, id: Str) -> Contact {
   _ = current_resident(db, staff, resident_id)
   db.contacts.get((resident_id, id)) else fail calls.not_found("That contact has been removed.")
+}
+
+// ## Orders of deputies
+
+pub type OrderRight = as_the_resident | for_the_resident
+
+// On what footing someone may change an order, if they may. The page offers only what this allows.
+pub fn order_right(
+  db: State,
+  user_id: Str,
+  role: Int,
+  resident_id: Str,
+  subject: Subject,
+) -> OrderRight? {
+  if db.is_able(resident_id, subject) {
+    if user_id == resident_id { :as_the_resident } else { none }
+  } else {
+    if role >= Role.admin.rank() { :for_the_resident } else { none }
+  }
+}
+
+pub fn permit_order(db: State, tx: Tx, resident_id: Str, subject: Subject) -> OrderRight {
+  may_see = tx.role >= Role.staff.rank() or tx.user_id == resident_id
+  if not may_see or not db.residents.has(resident_id) { fail calls.not_found() }
+  if order_right(db, tx.user_id, tx.role, resident_id, subject) is some(right) { return right }
+
+  name = db.name_of(resident_id)
+  if db.is_able(resident_id, subject) {
+    fail calls.forbidden("Only {name} can choose these deputies.")
+  }
+
+  fail calls.forbidden(
+    "Only the manager can change these deputies while {name} can't decide about {subject.name}."
+  )
 }

@@ -1,17 +1,34 @@
 // The people whom the scenes share.
-import calls { Edit }
+import calls { Edit, ExportCall, Seen }
 import server/scenarios { TestClient, anonymous, checkpoint }
 import ./account { email_of, mailed_code, signed_in }
+import ../share/authority { Chain }
 import ../share/subject { Subject }
 import ./capacity { Ability }
 import ./contacts { ContactDetails }
+import ./orders
 import ./people { invited }
 import ./reset
 import ./residents
-import ./rows { Relationship, Room, UserName }
+import ./rows { DeputyIds, Reason, Relationship, Room, UserName }
 
 // Someone who is signed in.
 pub data Actor { id: Text, client: TestClient }
+
+pub data Family { nurse: TestClient, edith: Actor, sarah: Actor, tom: Actor, june: Actor }
+
+// Edith can decide about everything. Her deputies are Tom and then Sarah for spending; Sarah, Tom
+// and then June for outings; and nobody for visitors.
+pub fn family() -> Family {
+  nurse = new_nurse()
+  edith = new_resident(nurse, "Edith")
+  sarah = new_contact(nurse, edith, "Sarah", "Daughter")
+  tom = new_contact(nurse, edith, "Tom", "Son")
+  june = new_contact(nurse, edith, "June")
+  edith.client.send(setting_order(nurse, edith, :spending, [tom.id, sarah.id]))
+  edith.client.send(setting_order(nurse, edith, :outings, [sarah.id, tom.id, june.id]))
+  Family { nurse, edith, sarah, tom, june }
+}
 
 pub fn new_nurse(name: Str = "Priya") -> TestClient { invited(name, :staff).0 }
 
@@ -42,4 +59,24 @@ pub fn set_able(nurse: TestClient, resident: Actor, subject: Subject, is_able: B
   saved = chains.map(chain => Ability { subject: chain.subject, is_able: chain.is_able })
   change = Edit.of(saved, [Ability { subject, is_able }])
   _ = nurse.send(Server.capacity.record(resident.id, change, "Assessed this morning"))
+}
+
+pub fn chain_of(viewer: TestClient, resident: Actor, subject: Subject) -> Chain {
+  copy viewer.send(Server.residents.one(resident.id)).chains[Int(subject)]
+}
+
+pub fn speaker_for(home: Family, subject: Subject) -> Text {
+  chain_of(home.nurse, home.edith, subject).speaker()?.name else "nobody"
+}
+
+// The call that replaces the order which `viewer` sees now.
+pub fn setting_order(
+  viewer: TestClient,
+  resident: Actor,
+  subject: Subject,
+  ids: List<Text>,
+  grounds: Reason? = none,
+) -> ExportCall<()> {
+  seen = Seen.of(chain_of(viewer, resident, subject).deputies.map(deputy => deputy.person.id))
+  Server.orders.set(resident.id, subject, seen, DeputyIds.of(ids) else panic("repeated"), grounds)
 }

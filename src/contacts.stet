@@ -74,6 +74,12 @@ export mutation update(
 
 export mutation remove(staff: Staff, edit db: State, edit tx: Tx, resident_id: Text, id: Text) {
   _ = access.contact(db, staff, resident_id, id)
+  if db.subjects_of_deputy(resident_id, id).first() is some(subject) {
+    fail calls.invalid(
+      "{db.name_of(id)} is a deputy for {subject.name}, and has to be taken off that order first."
+    )
+  }
+
   db.contacts.remove((resident_id, id))
   history.record(edit db, edit tx, resident_id, :contact_removed(db.name_of(id)))
 }

@@ -6,6 +6,7 @@ import ./account_mail
 import ./capacity
 import ./contacts
 import ./history
+import ./orders
 import ./people
 import ./reset
 import ./residents
@@ -24,6 +25,7 @@ pub fn add(edit router: backend.Router) {
   capacity.add_routes(edit router)
   contacts.add_routes(edit router)
   history.add_routes(edit router)
+  orders.add_routes(edit router)
   people.add_routes(edit router)
   reset.add_routes(edit router)
   residents.add_routes(edit router)

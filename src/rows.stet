@@ -1,7 +1,7 @@
 // The rows that the server saves. A form shows the message that follows each `where`.
 import json { Json }
 import server/store
-import ../share/authority { Stamp }
+import ../share/authority { Naming, Stamp }
 import ../share/subject { Subject }
 
 pub type UserName = Text
@@ -33,6 +33,11 @@ pub ContactIndexes is store.Indexes<(Text, Text), Contact> {
 // Staff's latest record of whether a resident can decide about one subject.
 pub data Capacity { is_able: Bool, recorded: Stamp }
 
+// A resident's deputies for one subject, starting with the one who is asked first.
+pub data Order { deputy_ids: DeputyIds, named: Naming }
+
+pub type DeputyIds = List<Text> where Set.of(it).size == it.size, "Name each deputy only once."
+
 // An entry in a resident's history. It has people's names as they were at the time.
 pub data Event { what: Happening, note: Text, recorded: Stamp }
 
@@ -43,3 +48,4 @@ pub type Happening =
   | contact_added(name: Text)
   | contact_removed(name: Text)
   | assessed(lost: List<Subject>, regained: List<Subject>)
+  | order_set(subject: Subject, names: List<Text>)

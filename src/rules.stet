@@ -22,6 +22,33 @@ fn only_staff_assess(before: State, after: State, tx: Tx) -> Bool {
   })
 }
 
+// Only the manager may stand in for a resident, and only where they can't decide.
+fn residents_choose_deputies(before: State, after: State, tx: Tx) -> Bool {
+  after.orders.all_changes(before.orders, (key, _, new) => {
+    named = new?.named else return false
+    is_allowed = if before.capacities.get(key)?.is_able == false {
+      tx.role >= Role.admin.rank() and named.grounds is not none
+    } else {
+      tx.user_id == key.0 and named.grounds is none
+    }
+
+    is_allowed and named.recorded.by.id == tx.user_id
+  })
+}
+
+fn deputies_are_contacts(before: State, after: State) -> Bool {
+  names_only_contacts = after.orders.all_changes(before.orders, ((resident_id, _), _, new) => {
+    order = new else return true
+    order.deputy_ids.all(id => after.contacts.has((resident_id, id)))
+  })
+
+  removes_no_deputy = after.contacts.all_changes(before.contacts, ((resident_id, id), _, new) => {
+    new is not none or after.subjects_of_deputy(resident_id, id).is_empty()
+  })
+
+  names_only_contacts and removes_no_deputy
+}
+
 fn history_is_fixed(before: State, after: State) -> Bool {
   after.history.all_old_rows(before.history, _ => false)
 }

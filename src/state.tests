@@ -1,10 +1,22 @@
 // These tests break each rule in `State.rules` on purpose. The mutations never do, so nothing else
 // would notice if a rule were weakened or removed.
+import ../share/authority { Naming }
+import ./rows { DeputyIds }
 
-// Edith is a resident.
+// Edith's deputies for spending and outings are Sarah and then Tom. She can't decide about
+// spending.
 fn sample_state() -> State {
   var sample = State {}
   sample.residents.insert("edith", Resident { room: "12" })
+  for id in ["sarah", "tom"] {
+    sample.contacts.insert(("edith", id), Contact { relationship: "Child", phone: "" })
+  }
+
+  for subject in ["spending", "outings"] {
+    sample.orders.insert(("edith", subject), order("edith"))
+  }
+
+  sample.capacities.insert(("edith", "spending"), unable("nurse"))
   sample
 }
 
@@ -52,6 +64,32 @@ test "only staff record who can decide, and in their own name" {
 }
 
 fn unable(user_id: Str) -> Capacity { Capacity { is_able: false, recorded: stamp(user_id) } }
+
+fn order(by_id: Str, grounds: Text? = none, deputy_ids: DeputyIds = ["sarah", "tom"]) -> Order {
+  Order { deputy_ids, named: Naming { recorded: stamp(by_id), grounds } }
+}
+
+test "only the resident chooses her deputies while she can decide" {
+  key = ("edith", "visitors")
+  expect is_allowed("edith", db => db.orders.put(key, order("edith")))
+  expect not is_allowed(each("tom", "nurse"), db => db.orders.put(key, order("edith")))
+  expect not is_allowed("manager", db => db.orders.put(key, order("manager", "A letter")))
+}
+
+test "otherwise only the manager does, on written grounds and in their own name" {
+  key = ("edith", "spending")
+  expect is_allowed("manager", db => db.orders.put(key, order("manager", "A letter")))
+  expect not is_allowed("manager", db => db.orders.put(key, order("manager")))
+  expect not is_allowed("manager", db => db.orders.put(key, order("edith", "A letter")))
+  expect not is_allowed("nurse", db => db.orders.put(key, order("nurse", "A letter")))
+  expect not is_allowed("edith", db => db.orders.put(key, order("edith", deputy_ids: ["tom"])))
+}
+
+test "every deputy is a contact" {
+  stranger = order("edith", deputy_ids: ["mal"])
+  expect not is_allowed("edith", db => db.orders.put(("edith", "visitors"), stranger))
+  expect not is_allowed("nurse", db => db.contacts.remove(("edith", "tom")))
+}
 
 test "a history is never changed" {
   var before = sample_state()

@@ -1,7 +1,7 @@
 // Draws who may answer as a line of people, from the resident down through their deputies.
 import icons { Icon }
 import locale
-import ../../share/authority { Chain, Stamp }
+import ../../share/authority { Chain, Deputy, Naming, Stamp }
 
 pub view ChainView(chain: Chain) {
   <ol class="chain">
@@ -10,23 +10,54 @@ pub view ChainView(chain: Chain) {
       <div>
         <strong>{chain.resident.name}</strong>
         <p>
-          if chain.is_able { "Can decide, so answers in person" } else { "Can't decide at present" }
+          if chain.is_able { "Can decide, so nobody else may" } else { "Can't decide at present" }
         </p>
         if chain.assessed is some(stamp) { <Recorded stamp={stamp}/> }
       </div>
     </li>
+    for place, deputy in chain.deputies key deputy.person.id {
+      <DeputyStep deputy={deputy} number={place + 1} is_acting={chain.acting_place() == place}/>
+    }
     if chain.speaker() is none {
       <li class="nobody">
         <span class="marker"><Icon name={icons.triangle_alert}/></span>
         <div>
           <strong>"Nobody can answer"</strong>
-          <p>"No deputy has been named"</p>
+          <p>
+            if chain.deputies.is_empty() {
+              "No deputy has been named"
+            } else {
+              "No deputy can be reached"
+            }
+          </p>
         </div>
       </li>
     }
   </ol>
+  if chain.named is some(named) { <small class="naming">{describe_naming(named)}</small> }
+}
+
+view DeputyStep(deputy: Deputy, number: Int, is_acting: Bool) {
+  <li class.speaking={is_acting}>
+    <span class="marker">"{number}"</span>
+    <div>
+      <strong>{deputy.person.name}</strong>
+      <span class="muted">" · {deputy.relationship}"</span>
+      <p>
+        if is_acting { "Answers now" } else { "Standing by" }
+      </p>
+    </div>
+  </li>
 }
 
 view Recorded(stamp: Stamp) {
   <small>"Recorded by {stamp.by.name}, {locale.date_time(stamp.at)}"</small>
+}
+
+pub fn describe_naming(named: Naming) -> Text {
+  who_and_when = "{named.recorded.by.name} on {locale.moment_date(named.recorded.at)}"
+  match named.grounds {
+    some(grounds) => "This order was entered by {who_and_when}, from “{grounds}”."
+    none => "This order was chosen by {who_and_when}."
+  }
 }

@@ -46,6 +46,11 @@ fn describe(what: Happening) -> Text {
     :moved_in => "Moved in"
     :contact_added(name) => "{name} was added as a contact"
     :contact_removed(name) => "{name} was removed as a contact"
+    :order_set(subject, names) => match names {
+      [] => "There are no deputies for {subject.name}"
+      [only] => "The deputy for {subject.name} is {only}"
+      else => "The deputies for {subject.name} are {names.join(", then ")}"
+    }
     :assessed(lost, regained) => {
       var sentences = List<Text>()
       if not lost.is_empty() { sentences.push("Can't decide about {list_of(lost)}.") }

@@ -1,6 +1,7 @@
 // One resident's screen, for staff and for the resident.
 import ../../src/account
 import ../../src/contacts
+import ../../src/orders
 import ../../src/residents
 import ./capacity_dialog { CapacityDialog }
 import ./contact_list { ContactList }
@@ -12,6 +13,7 @@ view ResidentScreen(id: Text) at "/residents/{id}" in Shell {
   live me = await Server.account.me()
   live resident = await Server.residents.one(id)
   live trusted = await Server.contacts.list(id)
+  live changeable = await Server.orders.changeable(id)
   var is_assessing = false
 
   <title>{@resident.name}</title>
@@ -28,7 +30,9 @@ view ResidentScreen(id: Text) at "/residents/{id}" in Shell {
     <CapacityDialog resident={@resident} on.close={@is_assessing = false}/>
   }
   <div class="subject-cards">
-    for chain in @resident.chains key chain.subject { <SubjectCard chain={chain}/> }
+    for chain in @resident.chains key chain.subject {
+      <SubjectCard chain={chain} trusted={@trusted} may_reorder={@changeable.has(chain.subject)}/>
+    }
   </div>
   <div class="columns">
     <ContactList resident_id={id} trusted={@trusted} may_change={@me.is_staff}/>

@@ -1,14 +1,30 @@
 // Who answers for a resident on one subject.
 import ../../share/authority { Chain }
+import ../../src/contacts { ListedContact }
 import ./chain_view { ChainView }
+import ./order_dialog { OrderDialog }
 import ./subjects { SubjectIcon }
 
-pub view SubjectCard(chain: Chain) {
-  <article class="card subject-card" id="subject-{chain.subject.name}">
+pub view SubjectCard(chain: Chain, trusted: [ListedContact], may_reorder: Bool) {
+  live subject = chain.subject
+  var is_reordering = false
+
+  <article class="card subject-card" id="subject-{@subject.name}">
     <header class="titled">
-      <SubjectIcon subject={chain.subject}/>
-      <div><h2>{chain.subject.label}</h2><small class="muted">{chain.subject.examples}</small></div>
+      <SubjectIcon subject={@subject}/>
+      <div><h2>{@subject.label}</h2><small class="muted">{@subject.examples}</small></div>
     </header>
     <ChainView chain={chain}/>
+    if chain.is_able and chain.deputies.is_empty() {
+      <p class="muted">"No deputy has been named yet."</p>
+    }
+    if may_reorder {
+      <button aria-label="Choose deputies for {@subject.name}" on.click={@is_reordering = true}>
+        "Choose deputies"
+      </button>
+    }
+    if @is_reordering {
+      <OrderDialog chain={chain} trusted={trusted} on.close={@is_reordering = false}/>
+    }
   </article>
 }

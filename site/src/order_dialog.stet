@@ -1,0 +1,80 @@
+// The form in which a resident, or the manager for them, puts their deputies in order.
+import calls { Seen }
+import icons { Icon }
+import extra/sortable { Sortable }
+import widgets/dialog
+import ../../share/authority { Chain }
+import ../../src/contacts { ListedContact }
+import ../../src/orders
+import ../../src/rows { DeputyIds, Reason }
+import ./layout { Field, FormButtons }
+
+pub view OrderDialog(chain: Chain, trusted: [ListedContact], on.close) {
+  live saved_ids = chain.deputies.map(deputy => deputy.person.id)
+  live decision = calls.deciding_on(@saved_ids)
+  var ids: List<Text> = @saved_ids
+  live chosen = @ids.filter_map(id => trusted.first_where(contact => contact.id == id))
+  live others = trusted.filter(contact => not @ids.has(contact.id))
+
+  fn save(seen: Seen<List<Text>>, grounds: Reason?) {
+    deputy_ids = DeputyIds.of(@chosen.map(contact => contact.id)) else panic("each is added once")
+    await Server.orders.set(chain.resident.id, chain.subject, seen, deputy_ids, grounds)
+    await on.close()
+  }
+
+  <dialog.Dialog aria-label="Order of deputies" on.close={on.close()}>
+    <form on.submit={await save(@decision.seen, form)}>
+      <hgroup>
+        <h2>"Deputies for {chain.subject.name}"</h2>
+        <p>"The first is asked first. Drag a name, or tap its handle and then its new place."</p>
+      </hgroup>
+      if @chosen.is_empty() { <p class="empty">"Nobody has been chosen."</p> }
+      <Sortable
+        class="order"
+        items={@chosen}
+        id={contact => contact.id}
+        name={contact => contact.name}
+        label="Deputies, in order"
+        on.move={value.apply(edit @ids, id => id)}
+      >
+        view row(contact) {
+          <span class="place">"{(@ids.find(contact.id) else 0) + 1}"</span>
+          <span class="who">
+            <strong>{contact.name}</strong>
+            <small class="muted">{contact.details.relationship}</small>
+          </span>
+          <button
+            type="button"
+            class="ghost small"
+            aria-label="Remove {contact.name}"
+            on.click={@ids.retain(id => id != contact.id)}
+          >
+            "Remove"
+          </button>
+        }
+      </Sortable>
+      <div class="row">
+        for contact in @others {
+          <button
+            type="button"
+            class="small"
+            on.click={if not @ids.has(contact.id) { @ids.push(contact.id) }}
+          >
+            <Icon name={icons.plus}/>
+            "Add {contact.name}"
+          </button>
+        }
+      </div>
+      <p class="muted">"To choose someone who isn't here, have staff add them as a contact."</p>
+      if not chain.is_able {
+        <Field
+          label="Document that this comes from"
+          hint="Such as a power of attorney or a court order. It's shown on receipts."
+          name="grounds"
+          required
+        />
+      }
+      <FormButtons submit="Save order" on.cancel={on.close()}/>
+    </form>
+  </dialog.Dialog>
+}

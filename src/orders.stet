@@ -1,0 +1,46 @@
+// Choosing a resident's deputies for a subject, and the order in which they're asked.
+import calls { Seen }
+import server/backend { Tx, User }
+import ../share/authority { Naming }
+import ../share/subject { Subject }
+import ./access
+import ./history
+import ./rows { DeputyIds, Order, Reason }
+import ./state { State }
+
+// The subjects whose deputies this user may choose.
+export query changeable(user: User, db: State, resident_id: Text) -> List<Subject> {
+  _ = access.resident(db, user, resident_id)
+  Subject.all.filter(
+    subject => access.order_right(db, user.id, user.role, resident_id, subject) is not none
+  )
+}
+
+// `seen` is the order that's being replaced. Only the manager gives `grounds`.
+export mutation set(
+  edit db: State,
+  edit tx: Tx,
+  resident_id: Text,
+  subject: Subject,
+  seen: Seen<List<Text>>,
+  deputy_ids: DeputyIds,
+  grounds: Reason?,
+) {
+  needs_grounds = access.permit_order(db, tx, resident_id, subject) is :for_the_resident
+  if needs_grounds and grounds is none {
+    fail calls.invalid("Say which document this order comes from.", field: "grounds")
+  }
+
+  seen.check_unchanged(db.deputy_ids(resident_id, subject))
+  if not deputy_ids.all(id => db.contacts.has((resident_id, id))) {
+    fail calls.invalid("One of those people is no longer a contact.")
+  }
+
+  // Saving the same order mustn't change who is said to have chosen it.
+  if deputy_ids == seen.value { return }
+
+  named = Naming { recorded: db.stamp(tx), grounds: if needs_grounds { grounds } else { none } }
+  db.orders.put((resident_id, subject.name), Order { deputy_ids, named })
+  names = deputy_ids.map(id => db.name_of(id))
+  history.record(edit db, edit tx, resident_id, :order_set(subject, names), named.grounds else "")
+}

@@ -1,0 +1,83 @@
+import test_tabs { css }
+import server/scenarios
+import ./account { signed_in }
+import ./cast { family, new_contact, new_resident, set_able, setting_order, speaker_for }
+import ./contacts
+import ./main { play }
+
+with scenarios
+
+test "a resident chooses her deputies, and puts them in order" with test_tabs {
+  play(() => {
+    home = family()
+    tab = home.edith.client.open_tab("/")
+    tab.click("My deputies")
+    tab.click("Choose deputies for visitors")
+    for name in ["Sarah", "Tom", "June"] { tab.click("Add {name}") }
+    tab.click("Remove Sarah")
+    tab.press_in(css(".order li:last-child button:first-of-type"), "space")
+    tab.press("arrowup")
+    tab.press("space")
+    tab.click("Save order")
+    expect tab.texts(css("#subject-visitors .chain strong")) == ["Edith", "June", "Tom"]
+    expect tab.has_text(css("#subject-visitors"), "This order was chosen by Edith")
+    expect tab.is_visible("The deputies for visitors are June, then Tom")
+  })
+}
+
+test "while she can decide, nobody else chooses her deputies" {
+  play(() => {
+    home = family()
+    takeover = setting_order(home.nurse, home.edith, :outings, [home.tom.id], grounds: "A letter")
+    for staff in [copy home.nurse, signed_in("admin")] {
+      expect staff.send(takeover) fails e and e.message == "Only Edith can choose these deputies."
+    }
+
+    expect home.tom.client.send(takeover) fails e and e.kind is :not_found
+  })
+}
+
+test "while she can't, only the manager may, and has to say on what grounds" with test_tabs {
+  play(() => {
+    (home, manager) = (family(), signed_in("admin"))
+    set_able(home.nurse, home.edith, :visitors, false)
+    change = setting_order(manager, home.edith, :visitors, [home.tom.id])
+    expect home.edith.client.send(change) fails e and e.kind is :forbidden
+    expect home.nurse.send(change) fails e and e.kind is :forbidden
+    expect manager.send(change) fails e and e.field == "grounds"
+
+    tab = manager.open_tab("/residents/{home.edith.id}")
+    expect not tab.is_visible("Choose deputies for outings")
+    tab.click("Choose deputies for visitors")
+    tab.click("Add Tom")
+    tab.type("Document that this comes from", "Court order 114")
+    tab.click("Save order")
+    expect tab.has_text(
+      css("#subject-visitors"),
+      "entered by The manager on Mar 1, 2027, from “Court order 114”",
+    )
+    expect speaker_for(home, :visitors) == "Tom"
+  })
+}
+
+test "an order can't name a stranger, or replace one that its author hasn't seen" {
+  play(() => {
+    home = family()
+    stranger = new_contact(home.nurse, new_resident(home.nurse, "Arthur"), "Mal")
+    edith = home.edith.client
+    expect edith.send(setting_order(edith, home.edith, :outings, [stranger.id])) fails e
+      and e.kind is :invalid
+
+    late = setting_order(edith, home.edith, :outings, [home.june.id])
+    edith.send(setting_order(edith, home.edith, :outings, [home.tom.id]))
+    expect edith.send(late) fails e and e.code == "changed_elsewhere"
+  })
+}
+
+test "a contact can't be removed while they're a deputy" {
+  play(() => {
+    home = family()
+    expect home.nurse.send(Server.contacts.remove(home.edith.id, home.june.id)) fails e
+      and e.message == "June is a deputy for outings, and has to be taken off that order first."
+  })
+}
