@@ -1,4 +1,5 @@
 // Who may answer for a resident. The server decides by this, and the page explains by it.
+import json { Json }
 import ./subject { Subject }
 
 pub data Person { id: Text, name: Text }
@@ -8,6 +9,8 @@ pub data Stamp { by: Person, at: Moment }
 
 // A record that a deputy can't be reached. With no `until`, it lasts until someone ends it.
 pub data Absence { note: Text, until: Moment?, recorded: Stamp }
+
+pub Absence is Json  // Whoever may see an absence is sent all of it.
 
 pub fn Absence.is_in_force(self, now: Moment) -> Bool {
   claim result == not (@until is some(end) and end <= now)

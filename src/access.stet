@@ -81,3 +81,10 @@ pub fn permit_order(db: State, tx: Tx, resident_id: Str, subject: Subject) -> Or
     "Only the manager can change these deputies while {name} can't decide about {subject.name}."
   )
 }
+
+// ## Absences
+
+pub fn permit_absence(db: State, tx: Tx, person_id: Str) {
+  may_record = tx.role >= Role.staff.rank() or tx.user_id == person_id
+  if not may_record or db.residents_who_know(person_id).is_empty() { fail calls.not_found() }
+}

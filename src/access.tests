@@ -2,7 +2,7 @@ import server/access_test { Customer }
 import server/scenarios { anonymous }
 import server/two_worlds
 import ./account { joined, signed_in }
-import ./cast { new_contact, new_resident, setting_order }
+import ./cast { come_back, go_away, new_contact, new_resident, setting_order }
 import ./rows { UserName }
 import ./main { play }
 import ./people { invited }
@@ -55,6 +55,8 @@ fn set_up_users(name: Str) -> Customer {
   ((clerk, _), (leaver, leaver_id)) =
     (invited("clerk-{name}", :staff), invited("left-{name}", :staff))
   resident.client.send(setting_order(admin, resident, :outings, [deputy.id]))
+  go_away(deputy.client, deputy)
+  come_back(deputy)
   Customer {
     people: [resident.client, deputy.client],
     staff: [copy admin, copy clerk],  // They may see every user's data.

@@ -1,6 +1,8 @@
 // The people whom the scenes share.
 import calls { Edit, ExportCall, Seen }
+import time
 import server/scenarios { TestClient, anonymous, checkpoint }
+import ./absences
 import ./account { email_of, mailed_code, signed_in }
 import ../share/authority { Chain }
 import ../share/subject { Subject }
@@ -79,4 +81,19 @@ pub fn setting_order(
 ) -> ExportCall<()> {
   seen = Seen.of(chain_of(viewer, resident, subject).deputies.map(deputy => deputy.person.id))
   Server.orders.set(resident.id, subject, seen, DeputyIds.of(ids) else panic("repeated"), grounds)
+}
+
+// Has `recorder` say that a deputy who was reachable no longer is.
+pub fn go_away(recorder: TestClient, deputy: Actor, until: Moment? = none) {
+  recorder.send(Server.absences.start(deputy.id, Seen.of(none), "On holiday", until))
+}
+
+pub fn come_back(deputy: Actor) {
+  seen = Seen.of(deputy.client.send(Server.absences.mine())?.recorded.at)
+  deputy.client.send(Server.absences.end(deputy.id, seen))
+}
+
+// A scene starts just after 9.
+pub fn today_at(hour: Int) -> Moment {
+  (time.parse("2027-03-01T00:00:00Z") else panic("that's a time")) + 1h * hour
 }

@@ -18,18 +18,27 @@ pub fn State.subjects_of_deputy(self, resident_id: Str, person_id: Str) -> List<
   Subject.all.filter(subject => @deputy_ids(resident_id, subject).has(person_id))
 }
 
-pub fn State.chain(self, resident_id: Str, subject: Subject) -> Chain {
+// The absence that's in force for this deputy, if any.
+pub fn State.absence(self, id: Str, now: Moment) -> Absence? {
+  claim result
+    == if @absences.row(id) is some(saved) and saved.is_in_force(now) { some(saved) } else { none }
+
+  saved = try @absences.get(id)
+  if saved.is_in_force(now) { saved } else { none }
+}
+
+pub fn State.chain(self, resident_id: Str, subject: Subject, now: Moment) -> Chain {
   Chain {
     resident: @person(resident_id),
     subject,
     is_able: @is_able(resident_id, subject),
     assessed: @capacities.get((resident_id, subject.name))?.recorded,
-    deputies: @deputy_ids(resident_id, subject).map(id => @deputy(resident_id, id)),
+    deputies: @deputy_ids(resident_id, subject).map(id => @deputy(resident_id, id, now)),
     named: @orders.get((resident_id, subject.name))?.named,
   }
 }
 
-fn State.deputy(self, resident_id: Str, id: Str) -> Deputy {
+fn State.deputy(self, resident_id: Str, id: Str, now: Moment) -> Deputy {
   contact = @contacts.get((resident_id, id)) else panic("every deputy is a contact")
-  Deputy { person: @person(id), relationship: contact.relationship, absence: none }
+  Deputy { person: @person(id), relationship: contact.relationship, absence: @absence(id, now) }
 }

@@ -1,6 +1,7 @@
 // The people whom a resident trusts, and may choose as deputies.
 import calls { Edit }
-import server/backend { After, Staff, Tx, User }
+import server/backend { After, Now, Staff, Tx, User }
+import ../share/authority { Absence }
 import ./access
 import ./account_mail
 import ./history
@@ -9,15 +10,20 @@ import ./rows { Contact, Phone, Relationship, UserName }
 import ./state { State }
 
 pub data ContactDetails { relationship: Relationship, phone: Phone }
-pub data ListedContact { key id: Text, name: Text, details: ContactDetails }
+pub data ListedContact { key id: Text, name: Text, details: ContactDetails, absence: Absence? }
 
 fn details_of(contact: Contact) -> ContactDetails {
   ContactDetails { relationship: contact.relationship, phone: contact.phone }
 }
 
-export query list(user: User, db: State, resident_id: Text) -> List<ListedContact> {
+export query list(user: User, db: State, now: Now, resident_id: Text) -> List<ListedContact> {
   listed = access.contacts(db, user, resident_id).map(((id, contact)) => {
-    ListedContact { id, name: db.name_of(id), details: details_of(contact) }
+    ListedContact {
+      id,
+      name: db.name_of(id),
+      details: details_of(contact),
+      absence: db.absence(id, now),
+    }
   })
 
   listed.sorted_by(contact => contact.name)

@@ -9,6 +9,7 @@ import unicode
 import server/backend { After, Staff, Tx }
 import server/members
 import server/password_reset
+import ./absences
 import ./account { UserName }
 import ./account_mail
 import ./roles
@@ -117,13 +118,14 @@ export mutation set_role(staff: Staff, edit db: State, edit tx: Tx, id: Text, ro
 // For someone who has left. They're signed out and can't sign in, and their rows stay.
 export mutation set_disabled(
   staff: Staff,
-  edit _db: State,
+  edit db: State,
   edit tx: Tx,
   id: Text,
   is_disabled: Bool,
 ) {
   if is_disabled {
     members.disable(edit tx, id, members.as_staff(staff), database)
+    absences.record_disabled(edit db, edit tx, id)
   } else {
     members.enable(edit tx, id, members.as_staff(staff), database)
   }

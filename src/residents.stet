@@ -1,6 +1,6 @@
 // The home's residents.
 import calls
-import server/backend { After, Staff, Tx, User }
+import server/backend { After, Now, Staff, Tx, User }
 import ../share/authority { Chain }
 import ../share/subject { Subject }
 import ./access
@@ -13,17 +13,17 @@ import ./state { State }
 // `chains` has one for each subject.
 pub data Profile { key id: Text, name: Text, room: Text, chains: List<Chain> }
 
-fn profile_of(db: State, id: Str, resident: Resident) -> Profile {
-  chains = Subject.all.map(subject => db.chain(id, subject))
+fn profile_of(db: State, id: Str, resident: Resident, now: Moment) -> Profile {
+  chains = Subject.all.map(subject => db.chain(id, subject, now))
   Profile { id, name: db.name_of(id), room: resident.room, chains }
 }
 
-export query one(user: User, db: State, id: Text) -> Profile {
-  profile_of(db, id, access.resident(db, user, id))
+export query one(user: User, db: State, now: Now, id: Text) -> Profile {
+  profile_of(db, id, access.resident(db, user, id), now)
 }
 
-export query list(staff: Staff, db: State) -> List<Profile> {
-  listed = access.residents(db, staff).map(((id, resident)) => profile_of(db, id, resident))
+export query list(staff: Staff, db: State, now: Now) -> List<Profile> {
+  listed = access.residents(db, staff).map(((id, resident)) => profile_of(db, id, resident, now))
   listed.sorted_by(resident => resident.name)
 }
 

@@ -1,6 +1,8 @@
 // The server's routes.
 import server/backend
 import server/http
+import server/jobs
+import ./absences
 import ./account
 import ./account_mail
 import ./capacity
@@ -21,6 +23,7 @@ pub fn config() -> http.Config {
 
 // A file's add_routes serves its queries and mutations.
 pub fn add(edit router: backend.Router) {
+  absences.add_routes(edit router)
   account.add_routes(edit router)
   capacity.add_routes(edit router)
   contacts.add_routes(edit router)
@@ -32,6 +35,9 @@ pub fn add(edit router: backend.Router) {
   backend.add_sign_out(edit router, database)
   router.background(() => account_mail.send_codes(database))
   router.background(() => account_mail.send_links(database))
+  router.background(
+    () => jobs.when_due(database, db => db.absences.times(it => it.ends), absences.remove)
+  )
 }
 
 // Says who sent each request.

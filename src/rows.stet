@@ -1,7 +1,7 @@
 // The rows that the server saves. A form shows the message that follows each `where`.
 import json { Json }
 import server/store
-import ../share/authority { Naming, Stamp }
+import ../share/authority { Absence, Naming, Stamp }
 import ../share/subject { Subject }
 
 pub type UserName = Text
@@ -18,6 +18,8 @@ pub type Phone = Text where it.char_count() <= 30, "Enter a number of up to 30 c
 
 pub type Reason = Text
   where not it.is_blank() and it.char_count() <= 500, "Give a reason of up to 500 characters."
+
+pub type Note = Text where it.char_count() <= 200, "Keep the note to 200 characters."
 
 // A resident's id is their account's, so an answer from that account is their own.
 pub data Resident { room: Room, has_moved_out: Bool = false }
@@ -38,6 +40,12 @@ pub data Order { deputy_ids: DeputyIds, named: Naming }
 
 pub type DeputyIds = List<Text> where Set.of(it).size == it.size, "Name each deputy only once."
 
+pub data AbsenceIndexes { ends: store.Due }
+
+pub AbsenceIndexes is store.Indexes<Text, Absence> {
+  fn add_keys(edit self, _id: Text, absence: Absence) { @ends.add(absence.until) }
+}
+
 // An entry in a resident's history. It has people's names as they were at the time.
 pub data Event { what: Happening, note: Text, recorded: Stamp }
 
@@ -49,3 +57,5 @@ pub type Happening =
   | contact_removed(name: Text)
   | assessed(lost: List<Subject>, regained: List<Subject>)
   | order_set(subject: Subject, names: List<Text>)
+  | went_away(name: Text, until: Moment?)
+  | came_back(name: Text)

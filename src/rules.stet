@@ -49,6 +49,17 @@ fn deputies_are_contacts(before: State, after: State) -> Bool {
   names_only_contacts and removes_no_deputy
 }
 
+// An absence that has run out has no effect, so anyone may clear it away.
+fn absences_are_first_hand(before: State, after: State, tx: Tx) -> Bool {
+  after.absences.all_changes(before.absences, (id, _, new) => {
+    is_allowed = is_by_staff(tx) or id == tx.user_id
+    match new {
+      some(absence) => is_allowed and absence.recorded.by.id == tx.user_id
+      none => is_allowed or before.absence(id, tx.now) is none
+    }
+  })
+}
+
 fn history_is_fixed(before: State, after: State) -> Bool {
   after.history.all_old_rows(before.history, _ => false)
 }

@@ -7,10 +7,12 @@ import server/members
 import server/private_rows { Private }
 import server/saved_state { Tx }
 import server/store
-import ../share/authority { Chain, Deputy, Person, Stamp }
+import ../share/authority { Absence, Chain, Deputy, Person, Stamp }
 import ../share/subject { Subject }
 import ./roles { Role }
-import ./rows { Capacity, Contact, ContactIndexes, Event, Order, Resident, UserName }
+import ./rows {
+  AbsenceIndexes, Capacity, Contact, ContactIndexes, Event, Order, Resident, UserName,
+}
 
 pub type State {
   // By account id. Show these to others, and not email addresses.
@@ -23,6 +25,9 @@ pub type State {
   // By the resident's id and then the subject's name.
   pub capacities: store.Table<(Text, Text), Capacity> = store.Table(),
   pub orders: store.Table<(Text, Text), Order> = store.Table(),
+
+  // By the deputy's id.
+  pub absences: store.Table<Text, Absence, store.InMemory, AbsenceIndexes> = store.Table(),
 
   // By the resident's id and then the event's. It's private, since it has notes on their health.
   pub history: store.Table<(Text, Text), Private<Event>> = store.Table(),
@@ -50,7 +55,15 @@ pub State is saved_state.Stored {
   // is saved. A rule with a `proved require` is also proved: no mutation or job can break it.
   fn rules(before: State, after: State, edit tx: Tx) {
     // A new table won't compile until it's listed here, as a reminder to give it a rule.
-    State { names: _, residents: _, contacts: _, capacities: _, orders: _, history: _ } = after
+    State {
+      names: _,
+      residents: _,
+      contacts: _,
+      capacities: _,
+      orders: _,
+      absences: _,
+      history: _,
+    } = after
 
     tx.guard_rule("only staff set someone else's name", only_staff_name_others(before, after, tx))
 
@@ -71,6 +84,12 @@ pub State is saved_state.Stored {
       residents_choose_deputies(before, after, tx),
     )
     proved require kept_orders
+
+    kept_absences = tx.keeps_rule(
+      "only staff or the deputy record an absence",
+      absences_are_first_hand(before, after, tx),
+    )
+    proved require kept_absences
 
     kept_history = tx.keeps_rule("a history is never changed", history_is_fixed(before, after))
     proved require kept_history

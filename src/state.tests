@@ -91,6 +91,25 @@ test "every deputy is a contact" {
   expect not is_allowed("nurse", db => db.contacts.remove(("edith", "tom")))
 }
 
+fn away(by_id: Str, until: Moment? = none) -> Absence {
+  Absence { note: "", until, recorded: stamp(by_id) }
+}
+
+test "only staff or the deputy record an absence, and in their own name" {
+  author = each("nurse", "sarah")
+  expect is_allowed(author, db => db.absences.put("sarah", away(author)))
+  expect not is_allowed("tom", db => db.absences.put("sarah", away("tom")))
+  expect not is_allowed("nurse", db => db.absences.put("sarah", away("sarah")))
+}
+
+test "anyone else can only clear an absence that has run out" {
+  var before = sample_state()
+  before.absences.put("sarah", away("nurse", Moment.epoch() + 1ms))
+  before.absences.put("tom", away("nurse", Moment.epoch()))
+  expect broken_rule(before, "", db => db.absences.remove("sarah")) is not none
+  expect broken_rule(before, "", db => db.absences.remove("tom")) is none
+}
+
 test "a history is never changed" {
   var before = sample_state()
   before.history.insert(("edith", "1"), event("as it was"))

@@ -2,6 +2,7 @@
 import icons { Icon }
 import locale
 import ../../share/authority { Chain, Deputy, Naming, Stamp }
+import ./absence_controls { describe_absence }
 
 pub view ChainView(chain: Chain) {
   <ol class="chain">
@@ -38,14 +39,22 @@ pub view ChainView(chain: Chain) {
 }
 
 view DeputyStep(deputy: Deputy, number: Int, is_acting: Bool) {
-  <li class.speaking={is_acting}>
+  <li class.speaking={is_acting} class.passed={deputy.absence is not none}>
     <span class="marker">"{number}"</span>
     <div>
       <strong>{deputy.person.name}</strong>
       <span class="muted">" · {deputy.relationship}"</span>
-      <p>
-        if is_acting { "Answers now" } else { "Standing by" }
-      </p>
+      if deputy.absence is some(absence) {
+        <p>
+          {describe_absence(absence)}
+          if not absence.note.is_blank() { ": {absence.note}" }
+        </p>
+        <Recorded stamp={absence.recorded}/>
+      } else {
+        <p>
+          if is_acting { "Answers now" } else { "Standing by" }
+        </p>
+      }
     </div>
   </li>
 }

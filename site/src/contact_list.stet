@@ -4,7 +4,9 @@ import editing { Draft }
 import icons { Icon }
 import widgets/dialog
 import widgets/menus
+import ../../share/authority { Person }
 import ../../src/contacts { ListedContact }
+import ./absence_controls { AbsenceButton, describe_absence }
 import ./layout { Field, FormButtons }
 
 pub view ContactList(resident_id: Text, trusted: [ListedContact], may_change: Bool) {
@@ -56,8 +58,15 @@ view ContactRow(resident_id: Text, contact: ListedContact, may_change: Bool) {
         {contact.details.relationship}
         if not contact.details.phone.is_blank() { " · {contact.details.phone}" }
       </small>
+      if contact.absence is some(absence) {
+        <span class="status warning">{describe_absence(absence)}</span>
+      }
     </div>
     if may_change {
+      <AbsenceButton
+        person={Person { id: contact.id, name: contact.name }}
+        absence={contact.absence}
+      />
       <menus.Menu class="ghost icon" aria-label="More for {contact.name}">
         view label() { <Icon name={icons.ellipsis}/> }
         <menus.MenuItem on.click={@is_editing = true}>"Edit details"</menus.MenuItem>

@@ -51,6 +51,9 @@ fn describe(what: Happening) -> Text {
       [only] => "The deputy for {subject.name} is {only}"
       else => "The deputies for {subject.name} are {names.join(", then ")}"
     }
+    :went_away(name, none) => "{name} is unreachable"
+    :went_away(name, some(until)) => "{name} is unreachable until {locale.date_time(until)}"
+    :came_back(name) => "{name} can be reached again"
     :assessed(lost, regained) => {
       var sentences = List<Text>()
       if not lost.is_empty() { sentences.push("Can't decide about {list_of(lost)}.") }

@@ -1,0 +1,66 @@
+// The button that says a deputy is away or back, for staff and for the deputy.
+import calls { Seen }
+import locale
+import widgets/dialog
+import ../../share/authority { Absence, Person }
+import ../../src/absences
+import ../../src/rows { Note }
+import ./layout { Field, FormButtons }
+
+pub fn describe_absence(absence: Absence) -> Text {
+  until = absence.until else return "Unreachable"
+  "Unreachable until {locale.date_time(until)}"
+}
+
+pub view AbsenceButton(person: Person, absence: Absence?, is_own: Bool = false) {
+  live decision = calls.deciding_on(absence?.recorded.at)
+  var is_asking = false
+
+  fn start(seen: Seen<Moment?>, note: Note, until: Moment?) {
+    await Server.absences.start(person.id, seen, note, until)
+    @is_asking = false
+  }
+
+  if absence is none {
+    <button
+      class.small={not is_own}
+      aria-label={if not is_own { "Mark unreachable: {person.name}" }}
+      on.click={@is_asking = true}
+    >
+      if is_own { "I'll be away" } else { "Mark unreachable" }
+    </button>
+  } else {
+    <button
+      class.small={not is_own}
+      aria-label={if not is_own { "Mark as back: {person.name}" }}
+      on.click={await Server.absences.end(person.id, @decision.seen)}
+    >
+      if is_own { "I'm back" } else { "Mark as back" }
+    </button>
+  }
+  if @is_asking {
+    <dialog.Dialog aria-label="Unreachable" on.close={@is_asking = false}>
+      <form on.submit={await start(@decision.seen, form)}>
+        <hgroup>
+          <h2>
+            if is_own { "While you're away" } else { "{person.name} can't be reached" }
+          </h2>
+          <p>"From now on, questions will go to the next deputy in each order."</p>
+        </hgroup>
+        <Field
+          label="Note"
+          hint="Residents and other deputies can read this, and it's shown on receipts."
+          name="note"
+          placeholder={if is_own { "On holiday" } else { "No reply to three calls" }}
+        />
+        <Field
+          label="Until"
+          hint="Leave this blank if you don't know."
+          name="until"
+          type="datetime-local"
+        />
+        <FormButtons submit="Record" on.cancel={@is_asking = false}/>
+      </form>
+    </dialog.Dialog>
+  }
+}

@@ -1,0 +1,75 @@
+// Records that a deputy can't be reached, and that they're back.
+import calls { Seen }
+import server/backend { Now, Tx, User }
+import ../share/authority { Absence }
+import ./access
+import ./history
+import ./rows { Happening, Note }
+import ./state { State }
+
+// The user's own absence, if they're away.
+export query mine(user: User, db: State, now: Now) -> Absence? { db.absence(user.id, now) }
+
+// `seen` is when the absence that this replaces was recorded, or none if the deputy was reachable.
+export mutation start(
+  edit db: State,
+  edit tx: Tx,
+  person_id: Text,
+  seen: Seen<Moment?>,
+  note: Note,
+  until: Moment?,
+) {
+  check_may_change(db, tx, person_id, seen)
+  absence = Absence { note, until, recorded: db.stamp(tx) }
+  if not absence.is_in_force(tx.now) {
+    fail calls.invalid("That time has already passed.", field: "until")
+  }
+
+  save(edit db, edit tx, person_id, absence)
+}
+
+export mutation end(edit db: State, edit tx: Tx, person_id: Text, seen: Seen<Moment?>) {
+  check_may_change(db, tx, person_id, seen)
+  remove(edit db, edit tx, person_id)
+}
+
+fn check_may_change(db: State, tx: Tx, person_id: Str, seen: Seen<Moment?>) {
+  access.permit_absence(db, tx, person_id)
+  if tx.members.get(person_id)?.disabled == true {
+    fail calls.invalid("{db.name_of(person_id)}'s account is disabled, so they can't be asked.")
+  }
+
+  seen.check_unchanged(db.absence(person_id, tx.now)?.recorded.at)
+}
+
+// Someone who can't sign in can't answer, so their questions have to move on.
+pub fn record_disabled(edit db: State, edit tx: Tx, person_id: Str) {
+  if db.residents_who_know(person_id).is_empty() { return }
+  absence = Absence { note: "Their account was disabled", until: none, recorded: db.stamp(tx) }
+  save(edit db, edit tx, person_id, absence)
+}
+
+// A job calls this too, when an absence runs out. Authority doesn't wait for the job, since
+// `State.absence` looks at the time.
+pub fn remove(edit db: State, edit tx: Tx, person_id: Str) {
+  if not db.absences.has(person_id) { return }
+  db.absences.remove(person_id)
+  tell_residents(edit db, edit tx, person_id, :came_back(db.name_of(person_id)), "")
+}
+
+fn save(edit db: State, edit tx: Tx, person_id: Str, absence: Absence) {
+  db.absences.put(person_id, absence)
+  tell_residents(
+    edit db,
+    edit tx,
+    person_id,
+    :went_away(db.name_of(person_id), absence.until),
+    absence.note,
+  )
+}
+
+fn tell_residents(edit db: State, edit tx: Tx, person_id: Str, what: Happening, note: Str) {
+  for resident_id in db.residents_who_know(person_id) {
+    history.record(edit db, edit tx, resident_id, what, note)
+  }
+}

@@ -1,0 +1,75 @@
+import test_tabs { css }
+import server/scenarios { kill, wait }
+import ./account { signed_in }
+import ./cast { come_back, family, go_away, set_able, speaker_for, today_at }
+import ./history
+import ./main { play }
+import ./people
+
+with scenarios
+
+test "authority goes down the order as deputies become unreachable, and back up" with test_tabs {
+  play(() => {
+    home = family()
+    set_able(home.nurse, home.edith, :outings, false)
+    tab = home.nurse.open_tab("/residents/{home.edith.id}")
+    tab.click("Mark unreachable: Sarah")
+    tab.type("Note", "No reply")
+    tab.click("Record")
+    expect tab.texts(css("#subject-outings .chain p"))
+      == ["Can't decide at present", "Unreachable: No reply", "Answers now", "Standing by"]
+
+    go_away(home.tom.client, home.tom)
+    go_away(home.nurse, home.june)
+    expect speaker_for(home, :outings) == "nobody" and speaker_for(home, :spending) == "Edith"
+    come_back(home.june)
+    expect speaker_for(home, :outings) == "June"
+    tab.click("Mark as back: Sarah")
+    expect tab.texts(css("#subject-outings .speaking strong")) == ["Sarah"]
+  })
+}
+
+test "an absence ends by itself at its time, even across a restart" {
+  play(() => {
+    home = family()
+    set_able(home.nurse, home.edith, :outings, false)
+    go_away(home.nurse, home.sarah, until: today_at(11))
+    wait(110m)
+    expect speaker_for(home, :outings) == "Tom"
+    kill()
+    scenarios.start([])
+    wait(10m)
+    expect speaker_for(home, :outings) == "Sarah"
+    newest = copy home.nurse.send(Server.history.list(home.edith.id, none)).events[0].event
+    expect newest.what == :came_back("Sarah")
+  })
+}
+
+test "an absence can't end in the past, or be changed from a screen that's behind" {
+  play(() => {
+    home = family()
+    expect go_away(home.nurse, home.sarah, until: today_at(8)) fails e
+      and e.message == "That time has already passed."
+    go_away(home.nurse, home.sarah)
+    expect go_away(home.nurse, home.sarah) fails e and e.code == "changed_elsewhere"
+  })
+}
+
+test "a fallback deputy can't take over by saying that the first is away" {
+  play(() => {
+    home = family()
+    expect go_away(home.tom.client, home.sarah) fails e and e.kind is :not_found
+    expect go_away(home.edith.client, home.sarah) fails e and e.kind is :not_found
+  })
+}
+
+test "a deputy whose account is disabled is passed over, and can't be marked as back" {
+  play(() => {
+    (home, manager) = (family(), signed_in("admin"))
+    set_able(home.nurse, home.edith, :outings, false)
+    manager.send(Server.people.set_disabled(home.sarah.id, true))
+    expect speaker_for(home, :outings) == "Tom"
+    expect home.nurse.send(Server.absences.end(home.sarah.id, Seen.of(none))) fails e
+      and e.message.contains("account is disabled")
+  })
+}
