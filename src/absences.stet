@@ -49,9 +49,13 @@ pub fn record_disabled(edit db: State, edit tx: Tx, person_id: Str) {
   save(edit db, edit tx, person_id, absence)
 }
 
-// A job calls this too, when an absence runs out. Authority doesn't wait for the job, since
-// `State.absence` looks at the time.
-pub fn remove(edit db: State, edit tx: Tx, person_id: Str) {
+// A job calls this when an absence runs out. Authority doesn't wait for the job, since
+// `State.absence` looks at the time, but this is what brings the screens up to date.
+pub fn run_out(edit db: State, edit tx: Tx, person_id: Str) {
+  if db.absence(person_id, tx.now) is none { remove(edit db, edit tx, person_id) }
+}
+
+fn remove(edit db: State, edit tx: Tx, person_id: Str) {
   if not db.absences.has(person_id) { return }
   db.absences.remove(person_id)
   tell_residents(edit db, edit tx, person_id, :came_back(db.name_of(person_id)), "")
@@ -70,6 +74,7 @@ fn save(edit db: State, edit tx: Tx, person_id: Str, absence: Absence) {
 
 fn tell_residents(edit db: State, edit tx: Tx, person_id: Str, what: Happening, note: Str) {
   for resident_id in db.residents_who_know(person_id) {
+    invariant every key: (Text, Text) { if (old db).history.row(key) is some(row) { db.history.row(key) == row } }
     history.record(edit db, edit tx, resident_id, what, note)
   }
 }

@@ -36,7 +36,7 @@ pub fn add(edit router: backend.Router) {
   router.background(() => account_mail.send_codes(database))
   router.background(() => account_mail.send_links(database))
   router.background(
-    () => jobs.when_due(database, db => db.absences.times(it => it.ends), absences.remove)
+    () => jobs.when_due(database, db => db.absences.times(it => it.ends), absences.run_out)
   )
 }
 
