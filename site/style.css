@@ -7,7 +7,6 @@
   --font-heading: "Iowan Old Style", "Palatino Linotype", Palatino, Charter, Georgia, serif;
   --font-size: 15px;
   --radius: 0.7rem;
-  --passed: light-dark(#8a5200, #e8b566); /* for someone who is passed over */
 }
 
 :root:has(.large-text) { --font-size: 18px; --spacing: 4.5px }
@@ -24,7 +23,7 @@
   gap: 2rem 5rem;
   min-height: 100dvh;
   padding: 1.5rem;
-  background: color-mix(in oklab, var(--primary) 9%, var(--background));
+  background: var(--selected);
 }
 .welcome-words { display: grid; gap: 1rem; font-size: 1.15rem }
 .welcome-words svg { width: 3.5rem; height: 3.5rem; color: var(--primary-text) }
@@ -44,9 +43,9 @@ fieldset[name=code] { display: contents }
 q { font-style: italic }
 
 /* Subjects */
-.subject-spending { --hue: 290 }
-.subject-outings { --hue: 150 }
-.subject-visitors { --hue: 235 }
+.subject-spending { background: var(--tint-1); color: var(--ink-1) }
+.subject-outings { background: var(--tint-2); color: var(--ink-2) }
+.subject-visitors { background: var(--tint-3); color: var(--ink-3) }
 .subject-icon {
   display: grid;
   flex: none;
@@ -54,8 +53,6 @@ q { font-style: italic }
   width: 2.6rem;
   height: 2.6rem;
   border-radius: var(--radius);
-  background: light-dark(oklch(0.94 0.035 var(--hue)), oklch(0.32 0.05 var(--hue)));
-  color: light-dark(oklch(0.42 0.1 var(--hue)), oklch(0.85 0.08 var(--hue)));
   font-size: 1.2rem;
 }
 .titled { display: flex; flex-wrap: nowrap; justify-content: start; align-items: center; gap: 0.8rem }
@@ -68,3 +65,23 @@ q { font-style: italic }
 /* The list in which deputies are put in order */
 .order .place { flex: none; width: 1.2rem; color: var(--primary-text); font-weight: 700; text-align: center }
 .order .who { display: grid; flex: 1 }
+
+/* A main column, with a narrower one beside it */
+.with-aside { display: grid; grid-template-columns: minmax(0, 1fr) minmax(0, 23rem); align-items: start; gap: 1.5rem }
+.pair { display: grid; grid-template-columns: repeat(auto-fit, minmax(min(100%, 13rem), 1fr)); gap: 1rem }
+@media (max-width: 60rem) { .with-aside { grid-template-columns: minmax(0, 1fr) } }
+
+/* Radio buttons that are large enough for an unsteady hand */
+.tiles { display: grid; grid-template-columns: repeat(auto-fit, minmax(min(100%, 9.5rem), 1fr)); gap: 0.6rem }
+.tiles > label { display: flex; align-items: center; gap: 0.6rem; width: auto; margin: 0; padding: 0.7rem 0.9rem; border: 2px solid var(--border); border-radius: var(--radius); font-weight: 600; cursor: pointer }
+.tiles > label:has(:checked) { border-color: var(--primary); background: var(--selected) }
+
+/* Lists of questions. A row's link covers all of it. */
+.questions { display: grid; gap: 0.6rem; margin: 0; padding: 0; list-style: none }
+.questions > li { position: relative; display: flex; flex-wrap: wrap; align-items: center; gap: 0.6rem 1rem; margin: 0; padding: 0.9rem 1.1rem }
+.questions > li:hover { border-color: var(--primary) }
+.questions > .mine { border: 2px solid var(--primary) }
+.question-words { display: grid; flex: 1 1 13rem; gap: 0.15rem; overflow-wrap: anywhere }
+.question-words > a { color: inherit; font-size: 1.1em; font-weight: 600; text-decoration: none }
+.question-words > a::after { content: ""; position: absolute; z-index: 1; inset: 0 }
+.holder { display: grid; justify-items: end; margin-inline-start: auto; text-align: end }

@@ -4,6 +4,7 @@ import calls
 import server/backend { Staff, Tx, User }
 import server/private_rows { Private }
 import ../share/subject { Subject }
+import ./question_rows { Question, Wording }
 import ./roles { Role }
 import ./rows { Contact, Event, Resident }
 import ./state { State }
@@ -87,4 +88,23 @@ pub fn permit_order(db: State, tx: Tx, resident_id: Str, subject: Subject) -> Or
 pub fn permit_absence(db: State, tx: Tx, person_id: Str) {
   may_record = tx.role >= Role.staff.rank() or tx.user_id == person_id
   if not may_record or db.residents_who_know(person_id).is_empty() { fail calls.not_found() }
+}
+
+// ## Questions
+
+fn may_see(db: State, user: User, question: Question) -> Bool {
+  if is_staff(user) or user.id == question.resident_id { return true }
+  question.reached_ids.has(user.id)
+    and db.deputy_ids(question.resident_id, question.subject).has(user.id)
+}
+
+// Returns none if the user may not see this question.
+pub fn wording(db: State, user: User, id: Str) -> Wording? {
+  claim if result is not none {
+    db.questions.row(id) is some(question) and may_see(db, user, question)
+  }
+
+  asked = try db.questions.get(id)
+  if not may_see(db, user, asked) { return none }
+  (try db.wordings.get(id)).read(private_rows.read_as(asked.resident_id))
 }

@@ -6,6 +6,7 @@ import ./cast { come_back, go_away, new_contact, new_resident, setting_order }
 import ./rows { UserName }
 import ./main { play }
 import ./people { invited }
+import ./questions
 
 // This fails if a user can see or change what's another's, or use what's only for staff. It finds
 // each export by itself, so keep it when you replace the example. If the app is meant to share
@@ -36,6 +37,7 @@ test "only staff can tell what a member's email address is" with scenarios {
 
 const only_for_staff = """
   /_calls/people/* /_calls/residents/* /_calls/contacts/* /_calls/capacity/*
+  /_calls/questions/post
   except /_calls/residents/one /_calls/contacts/list
   """
 
@@ -57,6 +59,7 @@ fn set_up_users(name: Str) -> Customer {
   resident.client.send(setting_order(admin, resident, :outings, [deputy.id]))
   go_away(deputy.client, deputy)
   come_back(deputy)
+  _ = admin.send(Server.questions.post(resident.id, :outings, "Park?", "For {name}", none, none))
   Customer {
     people: [resident.client, deputy.client],
     staff: [copy admin, copy clerk],  // They may see every user's data.

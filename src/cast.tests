@@ -10,6 +10,8 @@ import ./capacity { Ability }
 import ./contacts { ContactDetails }
 import ./orders
 import ./people { invited }
+import ./question_rows { Title }
+import ./questions
 import ./reset
 import ./residents
 import ./rows { DeputyIds, Reason, Relationship, Room, UserName }
@@ -96,4 +98,9 @@ pub fn come_back(deputy: Actor) {
 // A scene starts just after 9.
 pub fn today_at(hour: Int) -> Moment {
   (time.parse("2027-03-01T00:00:00Z") else panic("that's a time")) + 1h * hour
+}
+
+// Posts a question about Edith, and returns its id.
+pub fn ask(home: Family, subject: Subject, title: Title, needed_by: Moment? = none) -> Text {
+  home.nurse.send(Server.questions.post(home.edith.id, subject, title, "", none, needed_by))
 }

@@ -10,6 +10,7 @@ import ./contacts
 import ./history
 import ./orders
 import ./people
+import ./questions
 import ./reset
 import ./residents
 import ./state { database }
@@ -30,6 +31,7 @@ pub fn add(edit router: backend.Router) {
   history.add_routes(edit router)
   orders.add_routes(edit router)
   people.add_routes(edit router)
+  questions.add_routes(edit router)
   reset.add_routes(edit router)
   residents.add_routes(edit router)
   backend.add_sign_out(edit router, database)

@@ -60,6 +60,25 @@ fn absences_are_first_hand(before: State, after: State, tx: Tx) -> Bool {
   })
 }
 
+fn questions_are_fixed(before: State, after: State, tx: Tx) -> Bool {
+  only_moves_on = after.questions.all_changes(before.questions, (_, was, new) => {
+    question = new else return false
+    earlier = was else return is_by_staff(tx) and question.asked.by.id == tx.user_id
+    question.resident_id == earlier.resident_id
+      and question.subject == earlier.subject
+      and question.asked == earlier.asked
+      and question.turns.size >= earlier.turns.size
+  })
+
+  only_moves_on and after.wordings.all_old_rows(before.wordings, _ => false)
+}
+
+fn questions_are_with_speakers(after: State, tx: Tx) -> Bool {
+  after.questions.get_all(after.open_question_ids()).all(((_, question)) => {
+    question.is_with(after.chain(question.resident_id, question.subject, tx.now).speaker()?.id)
+  })
+}
+
 fn history_is_fixed(before: State, after: State) -> Bool {
   after.history.all_old_rows(before.history, _ => false)
 }

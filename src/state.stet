@@ -1,6 +1,7 @@
 // What the server saves. Rows are held in memory, and each change is synced to a log on disk before
 // the reply is sent. rules.stet has the rules that every change has to follow.
 part chains
+part handover
 part rules
 
 import server/members
@@ -9,6 +10,7 @@ import server/saved_state { Tx }
 import server/store
 import ../share/authority { Absence, Chain, Deputy, Person, Stamp }
 import ../share/subject { Subject }
+import ./question_rows { Question, QuestionIndexes, Wording }
 import ./roles { Role }
 import ./rows {
   AbsenceIndexes, Capacity, Contact, ContactIndexes, Event, Order, Resident, UserName,
@@ -28,6 +30,10 @@ pub type State {
 
   // By the deputy's id.
   pub absences: store.Table<Text, Absence, store.InMemory, AbsenceIndexes> = store.Table(),
+
+  // By the question's id.
+  pub questions: store.Table<Text, Question, store.InMemory, QuestionIndexes> = store.Table(),
+  pub wordings: store.Table<Text, Private<Wording>> = store.Table(),
 
   // By the resident's id and then the event's. It's private, since it has notes on their health.
   pub history: store.Table<(Text, Text), Private<Event>> = store.Table(),
@@ -51,6 +57,10 @@ pub State is saved_state.Stored {
   keeps_jobs = true
   staff_role = Role.staff.rank()  // The lowest rank for an export that takes `Staff`.
 
+  fn add_to_change(before: State, edit after: State, edit tx: Tx) {
+    after.hand_over_questions(before, tx.now)
+  }
+
   // This runs after every change, whichever mutation or job made it. If a rule is broken, nothing
   // is saved. A rule with a `proved require` is also proved: no mutation or job can break it.
   fn rules(before: State, after: State, edit tx: Tx) {
@@ -62,6 +72,8 @@ pub State is saved_state.Stored {
       capacities: _,
       orders: _,
       absences: _,
+      questions: _,
+      wordings: _,
       history: _,
     } = after
 
@@ -90,6 +102,17 @@ pub State is saved_state.Stored {
       absences_are_first_hand(before, after, tx),
     )
     proved require kept_absences
+
+    kept_questions = tx.keeps_rule(
+      "staff post questions, and nobody rewrites one",
+      questions_are_fixed(before, after, tx),
+    )
+    proved require kept_questions
+
+    tx.guard_rule(
+      "an open question is with whoever may answer it",
+      questions_are_with_speakers(after, tx),
+    )
 
     kept_history = tx.keeps_rule("a history is never changed", history_is_fixed(before, after))
     proved require kept_history

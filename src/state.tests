@@ -1,6 +1,7 @@
 // These tests break each rule in `State.rules` on purpose. The mutations never do, so nothing else
 // would notice if a rule were weakened or removed.
 import ../share/authority { Naming }
+import ./question_rows { Title, Turn }
 import ./rows { DeputyIds }
 
 // Edith's deputies for spending and outings are Sarah and then Tom. She can't decide about
@@ -108,6 +109,62 @@ test "anyone else can only clear an absence that has run out" {
   before.absences.put("tom", away("nurse", Moment.epoch()))
   expect broken_rule(before, "", db => db.absences.remove("sarah")) is not none
   expect broken_rule(before, "", db => db.absences.remove("tom")) is none
+}
+
+// A question about Edith that's with `holder_id`.
+fn question(subject: Subject, holder_id: Str, asked_by: Str = "nurse") -> Question {
+  turn = Turn { holder: Person { id: holder_id, name: "" }, since: Moment.epoch() }
+  Question { resident_id: "edith", subject, asked: stamp(asked_by), turns: [turn] }
+}
+
+fn wording(title: Title) -> Private<Wording> {
+  Private("edith", Wording { title, details: "", cost: none, needed_by: none })
+}
+
+// Sarah has a question about a coat, and Edith has one about the park.
+fn with_questions() -> State {
+  var sample = sample_state()
+  sample.questions.insert("coat", question(:spending, "sarah"))
+  sample.questions.insert("park", question(:outings, "edith"))
+  sample.wordings.insert("coat", wording("A coat?"))
+  sample
+}
+
+test "staff post questions, and nobody rewrites one" {
+  expect is_allowed("nurse", db => db.questions.put("1", question(:outings, "edith")))
+  expect not is_allowed("tom", db => db.questions.put("1", question(:outings, "edith", "tom")))
+
+  (before, rule) = (with_questions(), "staff post questions, and nobody rewrites one")
+  expect broken_rule(before, "nurse", db => db.wordings.put("coat", wording("A car?"))) == rule
+  expect broken_rule(before, "nurse", db => db.questions.put("park", question(:visitors, "edith")))
+    == rule
+  expect broken_rule(before, "nurse", db => db.questions.remove("park")) == rule
+}
+
+// `run_rules` hands the questions over before it tests this rule, so the test calls the rule
+// itself.
+test "an open question is with whoever may answer it" {
+  (before, tx) = (with_questions(), saved_state.fake_tx("nurse", Moment.epoch()))
+  var after = copy before
+  expect questions_are_with_speakers(after, tx)
+  after.absences.put("sarah", away("nurse"))
+  expect not questions_are_with_speakers(after, tx)
+  after.hand_over_questions(before, tx.now)
+  expect questions_are_with_speakers(after, tx) and holders(after) == ["sarah", "tom"]
+}
+
+fn holders(db: State) -> List<Text> {
+  (db.questions.get("coat") else panic("it was added")).turns.map(turn => turn.holder?.id else "")
+}
+
+test "a turn ends if an absence ran out unnoticed, even though the same change renews it" {
+  var before = sample_state()
+  before.absences.put("sarah", away("nurse", Moment.epoch()))
+  before.questions.put("coat", question(:spending, "tom"))
+  var after = copy before
+  after.absences.put("sarah", away("nurse"))
+  after.hand_over_questions(before, Moment.epoch())
+  expect holders(after) == ["tom", "sarah", "tom"]
 }
 
 test "a history is never changed" {

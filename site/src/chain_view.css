@@ -7,12 +7,12 @@ small { display: block; color: var(--muted-foreground) }
 
 .marker { display: grid; place-items: center; width: 1.9rem; height: 1.9rem; border: 2px solid var(--border); border-radius: 50%; background: var(--card); color: var(--muted-foreground); font-size: 0.85rem; font-weight: 600 }
 
-.speaking { background: color-mix(in oklab, var(--primary) 11%, transparent) }
+.speaking { background: var(--selected) }
 .speaking .marker { border-color: var(--primary); background: var(--primary); color: var(--primary-foreground) }
 .speaking p { color: var(--primary-text); font-weight: 600 }
 
-.passed .marker { border: 2px dashed var(--passed); color: var(--passed) }
-.passed p { color: var(--passed) }
+.passed .marker { border: 2px dashed var(--warning); color: var(--warning) }
+.passed p { color: var(--warning) }
 
-.nobody { background: color-mix(in oklab, var(--destructive) 9%, transparent) }
+.nobody { background: var(--destructive-soft) }
 .nobody .marker { border-color: var(--destructive); color: var(--destructive) }

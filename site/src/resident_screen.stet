@@ -24,6 +24,7 @@ view ResidentScreen(id: Text) at "/residents/{id}" in Shell {
     </hgroup>
     if @me.is_staff {
       <button on.click={@is_assessing = true}>"Record ability to decide"</button>
+      <a class="button primary" href="/ask?resident={id}">"Ask a question"</a>
     }
   </header>
   if @is_assessing {

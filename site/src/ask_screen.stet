@@ -1,0 +1,80 @@
+// The staff's form for posting a question, which shows whom it will go to.
+import router
+import widgets/toasts
+import ../../share/subject { Subject }
+import ../../src/questions
+import ../../src/residents
+import ./chain_view { ChainView }
+import ./layout { Field, Shell }
+import ./subjects { SubjectIcon }
+
+view AskScreen(edit resident: Text = "") at "/ask" in Shell {
+  live everyone = await Server.residents.list()
+  var subject = Subject.spending
+  live chosen = @everyone.first_where(it => it.id == @resident)
+  live chain = @chosen?.chains.first_where(it => it.subject == @subject)
+
+  <title>"Ask a question"</title>
+  <h1>"Ask a question"</h1>
+  <div class="with-aside">
+    <form
+      class="card"
+      on.submit={
+        _ = await Server.questions.post(@resident, @subject, form)
+        toasts.show("The question has been posted.", kind: :success)
+        router.push("/")
+      }
+    >
+      <label>
+        "Resident"
+        <select value={edit @resident} required>
+          <option value="">"Choose a resident"</option>
+          for it in @everyone { <option value={it.id}>"{it.name}, room {it.room}"</option> }
+        </select>
+      </label>
+      <fieldset class="tiles">
+        <legend>"Subject"</legend>
+        for choice in Subject.all key choice {
+          <label>
+            <input type="radio" checked={@subject == choice} on.change={@subject = choice}/>
+            <SubjectIcon subject={choice}/>
+            {choice.label}
+          </label>
+        }
+      </fieldset>
+      <Field
+        label="Question"
+        hint="Ask something that can be answered yes or no."
+        name="title"
+        required
+        autocomplete="off"
+      />
+      <label>"Details (optional)" <textarea name="details" rows="3"></textarea></label>
+      <div class="pair">
+        <Field
+          label="Cost in pounds (optional)"
+          name="cost"
+          inputmode="decimal"
+          autocomplete="off"
+        />
+        <Field label="Needed by (optional)" name="needed_by" type="datetime-local"/>
+      </div>
+      <footer><button class="primary">"Post question"</button></footer>
+    </form>
+    <aside class="card stack">
+      if @chain is some(chain) {
+        <h2>
+          if chain.speaker() is some(speaker) {
+            "This will go to {speaker.name}"
+          } else {
+            "This will have to wait"
+          }
+        </h2>
+        <ChainView chain={chain}/>
+      } else {
+        <h2>"Who will be asked"</h2>
+        <p class="muted">"Choose a resident and a subject to see who may answer."</p>
+      }
+    </aside>
+  </div>
+}

@@ -1,0 +1,34 @@
+// The staff's board of every open question.
+import icons { Icon }
+import ../../src/questions { Summary }
+import ./question_list { QuestionList, is_overdue }
+
+pub view Board(open: [Summary]) {
+  live stuck = open.filter(question => question.turn.holder is none)
+  live waiting = open.filter(question => question.turn.holder is not none)
+  live with_residents = open.count(question => question.turn.holder?.id == question.resident.id)
+  live overdue = open.count(question => is_overdue(question))
+
+  <title>"Decision board"</title>
+  <header>
+    <hgroup><h1>"Decision board"</h1><p>"Every open question, and who has it now."</p></hgroup>
+    <a class="button primary" href="/ask"><Icon name={icons.plus}/>"Ask a question"</a>
+  </header>
+  <dl class="stats">
+    <div><dt>"With residents"</dt><dd>"{@with_residents}"</dd></div>
+    <div><dt>"With deputies"</dt><dd>"{@waiting.size - @with_residents}"</dd></div>
+    <div><dt>"With nobody"</dt><dd class.danger={not @stuck.is_empty()}>"{@stuck.size}"</dd></div>
+    <div><dt>"Overdue"</dt><dd class.danger={@overdue > 0}>"{@overdue}"</dd></div>
+  </dl>
+  if not @stuck.is_empty() {
+    <section id="stuck">
+      <h2>"Needs your attention"</h2>
+      <QuestionList questions={@stuck}/>
+    </section>
+  }
+  <section id="waiting">
+    <h2>"Waiting for an answer"</h2>
+    if @waiting.is_empty() { <p class="empty">"No question is waiting for an answer."</p> }
+    <QuestionList questions={@waiting}/>
+  </section>
+}

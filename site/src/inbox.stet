@@ -1,0 +1,38 @@
+// The first screen for a resident or a deputy.
+import ../../src/account { Me }
+import ../../src/questions { Summary }
+import ./question_list { QuestionList }
+
+pub view Inbox(me: Me, open: [Summary]) {
+  live mine = open.filter(question => question.is_mine)
+  live others = open.filter(question => not question.is_mine)
+
+  <title>
+    if @mine.is_empty() { "Your questions" } else { "({@mine.size}) Your questions" }
+  </title>
+  <header>
+    <hgroup>
+      <h1>"Hello, {me.name}"</h1>
+      <p role="status">
+        match @mine.size {
+          0 => "Nothing needs your answer just now."
+          1 => "One question is waiting for your answer."
+          else => "{@mine.size} questions are waiting for your answer."
+        }
+      </p>
+    </hgroup>
+  </header>
+  if not @mine.is_empty() { <div id="mine"><QuestionList questions={@mine}/></div> }
+  if not @others.is_empty() {
+    <section id="others">
+      <h2>
+        if me.is_resident {
+          "Being asked on your behalf"
+        } else {
+          "No longer with you, or passed on"
+        }
+      </h2>
+      <QuestionList questions={@others}/>
+    </section>
+  }
+}

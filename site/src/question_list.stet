@@ -1,0 +1,59 @@
+// Open questions, as they're listed on the board and on each person's first screen.
+import locale
+import widgets/relative_time { RelativeTime }
+import ../../src/question_rows { Cost }
+import ../../src/questions { Summary }
+import ./subjects { SubjectIcon }
+
+// The time, to within half a minute, for saying what's overdue.
+var now = Clock.now()
+
+task keep_time {
+  loop {
+    await sleep(30s)
+    @now = Clock.now()
+  }
+}
+
+pub fn is_overdue(question: Summary) -> Bool {
+  question.wording.needed_by is some(time) and time <= @now
+}
+
+pub fn pounds(cost: Cost) -> Text { locale.money(cost, "GBP") }
+
+pub view QuestionList(questions: [Summary]) {
+  <ul class="questions">
+    for question in questions { <QuestionRow question={question}/> }
+  </ul>
+}
+
+view QuestionRow(question: Summary) {
+  live wording = question.wording
+
+  <li class="card" class.mine={question.is_mine}>
+    <SubjectIcon subject={question.subject}/>
+    <div class="question-words">
+      <a href="/questions/{question.id}">{@wording.title}</a>
+      <small class="muted">
+        "{question.resident.name} · {question.subject.label}"
+        if @wording.cost is some(cost) { " · {pounds(cost)}" }
+        " · asked "
+        <RelativeTime at={question.asked.at} is_past={true}/>
+      </small>
+      if is_overdue(question) {
+        <span class="status danger">"Overdue"</span>
+      } else if @wording.needed_by is some(time) {
+        <small>"Needed by {locale.date_time(time)}"</small>
+      }
+    </div>
+    <div class="holder">
+      if question.is_mine {
+        <span class="button primary">"Answer"</span>
+      } else if question.turn.holder is some(holder) {
+        <strong>"With {holder.name}"</strong>
+      } else {
+        <span class="badge danger">"Nobody can answer"</span>
+      }
+    </div>
+  </li>
+}

@@ -1,0 +1,53 @@
+// The rows that are saved for a question. What was asked is kept apart from where the question is,
+// so that it can be private, and never has to change.
+import json { Json }
+import server/store
+import ../share/authority { Chain, Person, Stamp }
+import ../share/subject { Subject }
+
+pub type Title = Text
+  where not it.is_blank() and it.char_count() <= 160, "Ask the question in up to 160 characters."
+
+pub type Details = Text where it.char_count() <= 2_000, "Keep this to 2,000 characters."
+pub type Pounds = Decimal(2)
+pub type Cost = Pounds where it >= 0, "A cost can't be less than nothing."
+
+pub data Wording { title: Title, details: Details, cost: Cost?, needed_by: Moment? }
+
+pub Wording is Json  // Whoever may see a question is sent all of its words.
+
+// A stretch of time for which a question was with one person, or with nobody.
+pub data Turn { holder: Person?, since: Moment }
+
+pub type Status = open
+
+pub data Question {
+  resident_id: Text,
+  subject: Subject,
+  asked: Stamp,
+  status: Status = :open,
+  turns: List<Turn> = [],        // The last is the current one.
+  reached_ids: List<Text> = [],  // The deputies whom it has been put to, or has gone past.
+}
+
+pub data QuestionIndexes { open_for: store.Index<Text> }
+
+pub QuestionIndexes is store.Indexes<Text, Question> {
+  fn add_keys(edit self, _id: Text, question: Question) {
+    if question.status == :open { @open_for.add(question.resident_id) }
+  }
+}
+
+// Whether the current turn is this person's. For none, it's whether the turn is nobody's.
+pub fn Question.is_with(self, person_id: Text?) -> Bool {
+  @turns.last() is some(turn) and turn.holder?.id == person_id
+}
+
+// Begins a new turn, unless the question is already with whoever may answer it.
+pub fn Question.follow(edit self, chain: Chain, now: Moment) {
+  speaker = chain.speaker()
+  if not @is_with(speaker?.id) { @turns.push(Turn { holder: speaker, since: now }) }
+  for deputy in chain.reached() {
+    if not @reached_ids.has(deputy.person.id) { @reached_ids.push(deputy.person.id) }
+  }
+}

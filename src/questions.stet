@@ -1,0 +1,66 @@
+// Posting questions, and listing the open ones.
+import calls
+import server/backend { Staff, Tx, User }
+import server/private_rows { Private }
+import ../share/authority { Person, Stamp }
+import ../share/subject { Subject }
+import ./access
+import ./question_rows { Cost, Details, Question, Title, Turn, Wording }
+import ./state { State }
+
+pub data Summary {
+  key id: Text,
+  resident: Person,
+  subject: Subject,
+  wording: Wording,
+  asked: Stamp,
+  turn: Turn,
+  is_mine: Bool,
+}
+
+// Returns none if the user may not see this question.
+pub fn summary_of(db: State, user: User, id: Str, question: Question) -> Summary? {
+  Summary {
+    id,
+    resident: db.person(question.resident_id),
+    subject: question.subject,
+    wording: try access.wording(db, user, id),
+    asked: question.asked,
+    turn: question.turns.last() else panic("a question is given a turn as it's saved"),
+    is_mine: question.status == :open and question.is_with(user.id),
+  }
+}
+
+// The open questions that the user may see. Those that are needed soonest come first, and then the
+// oldest.
+export query open(user: User, db: State) -> List<Summary> {
+  visible = db.questions.get_all(db.open_question_ids())
+    .filter_map(((id, question)) => { summary_of(db, user, id, question) })
+
+  visible.sorted_by(
+    it => (it.wording.needed_by is none, it.wording.needed_by else it.asked.at, it.id[..])
+  )
+}
+
+// Returns the new question's id. `State.hand_over_questions` works out whom it goes to.
+export mutation post(
+  staff: Staff,
+  edit db: State,
+  edit tx: Tx,
+  resident_id: Text,
+  subject: Subject,
+  title: Title,
+  details: Details,
+  cost: Cost?,
+  needed_by: Moment?,
+) -> Text {
+  _ = access.current_resident(db, staff, resident_id)
+  if needed_by is some(time) and time <= tx.now {
+    fail calls.invalid("That time has already passed.", field: "needed_by")
+  }
+
+  id = tx.new_id()
+  db.questions.insert(id, Question { resident_id, subject, asked: db.stamp(tx) })
+  db.wordings.insert(id, Private(resident_id, Wording { title, details, cost, needed_by }))
+  id
+}

@@ -1,0 +1,91 @@
+import test_tabs { css }
+import server/scenarios { TestClient, becomes_true, wait }
+import ./cast { ask, come_back, family, go_away, set_able, today_at }
+import ./main { play }
+
+with scenarios
+
+// Each open question that this person sees, as its title and who has it.
+fn seen_by(client: TestClient) -> List<Text> {
+  client.send(Server.questions.open())
+    .map(it => "{it.wording.title}: {it.turn.holder?.name else "nobody"}")
+}
+
+test "staff see whom a question will go to, and it appears on that person's screen" with test_tabs {
+  play(() => {
+    home = family()
+    set_able(home.nurse, home.edith, :spending, false)
+    (tom, desk) = (home.tom.client.open_tab("/"), home.nurse.open_tab("/"))
+    expect tom.is_visible("Nothing needs your answer just now.")
+    desk.click("Ask a question")
+    desk.type("Resident", "Edith, room 12")
+    desk.click("Outings")
+    expect desk.is_visible("This will go to Edith")
+    desk.click("Spending")
+    expect desk.is_visible("This will go to Tom")
+    desk.type("Question", "A new coat?")
+    desk.type("Cost in pounds (optional)", "1085.5")
+    desk.click("Post question")
+    expect becomes_true(5s, () => tom.is_visible("One question is waiting for your answer."))
+    expect tom.has_text(css("#mine li"), "Edith · Spending · £1,085.50")
+  })
+}
+
+test "a question follows authority, and a deputy sees it only once it has got to them" {
+  play(() => {
+    home = family()
+    _ = ask(home, :outings, "Seaside?")
+    expect seen_by(home.edith.client) == ["Seaside?: Edith"] and seen_by(home.sarah.client) == []
+
+    go_away(home.nurse, home.sarah)
+    set_able(home.nurse, home.edith, :outings, false)
+    expect seen_by(home.tom.client) == ["Seaside?: Tom"]
+    expect seen_by(home.sarah.client) == ["Seaside?: Tom"] and seen_by(home.june.client) == []
+
+    come_back(home.sarah)
+    expect seen_by(home.tom.client) == ["Seaside?: Sarah"]
+    set_able(home.nurse, home.edith, :outings, true)
+    expect seen_by(home.nurse) == ["Seaside?: Edith"]
+  })
+}
+
+test "a question goes back by itself when an absence runs out" with test_tabs {
+  play(() => {
+    home = family()
+    set_able(home.nurse, home.edith, :outings, false)
+    go_away(home.nurse, home.sarah, until: today_at(9) + 5m)
+    _ = ask(home, :outings, "Seaside?")
+    sarah = home.sarah.client.open_tab("/")
+    expect sarah.texts(css("#others .holder strong")) == ["With Tom"]
+    expect becomes_true(6m, () => sarah.texts(css("#mine li a")) == ["Seaside?"])
+  })
+}
+
+test "the board counts who has each question, and lists the most urgent first" with test_tabs {
+  play(() => {
+    home = family()
+    set_able(home.nurse, home.edith, :spending, false)
+    set_able(home.nurse, home.edith, :visitors, false)
+    _ = ask(home, :outings, "Park?")
+    _ = ask(home, :spending, "Coat?", needed_by: today_at(15))
+    _ = ask(home, :outings, "Church?")
+    _ = ask(home, :visitors, "Vicar?")
+    _ = ask(home, :outings, "Shops?", needed_by: today_at(9) + 3m)
+    _ = ask(home, :spending, "Hair?")
+    tab = home.nurse.open_tab("/")
+    expect tab.texts(css(".stats dd")) == ["3", "2", "1", "0"]
+    expect tab.texts(css("#stuck li a")) == ["Vicar?"]
+    expect tab.texts(css("#waiting li a")) == ["Shops?", "Coat?", "Park?", "Church?", "Hair?"]
+    wait(4m)
+    expect tab.texts(css(".stats dd")) == ["3", "2", "1", "1"]
+  })
+}
+
+test "only staff post a question, and not one that's needed in the past" {
+  play(() => {
+    home = family()
+    expect ask(home, :outings, "Park?", needed_by: today_at(8)) fails e and e.field == "needed_by"
+    posting = Server.questions.post(home.edith.id, :spending, "A gift for Tom?", "", 500, none)
+    expect home.tom.client.send(posting) fails e and e.kind is :forbidden
+  })
+}
