@@ -85,3 +85,21 @@ q { font-style: italic }
 .question-words > a { color: inherit; font-size: 1.1em; font-weight: 600; text-decoration: none }
 .question-words > a::after { content: ""; position: absolute; z-index: 1; inset: 0 }
 .holder { display: grid; justify-items: end; margin-inline-start: auto; text-align: end }
+
+/* One question */
+.asked { overflow-wrap: anywhere }
+.as-typed { white-space: pre-line; overflow-wrap: anywhere }
+.facts { display: flex; flex-wrap: wrap; gap: 0.6rem 2rem; margin: 0 }
+.facts dt { color: var(--muted-foreground); font-size: 0.85em }
+.facts dd { margin: 0; font-weight: 500 }
+.answer-form { max-width: none; border: 2px solid var(--primary) }
+.answer-form .tiles > label { padding-block: 1rem; font-size: 1.25em }
+.notice { display: grid; justify-items: start; gap: 0.6rem; padding: 1.1rem 1.3rem; border-radius: var(--radius); background: var(--secondary) }
+.notice.attention { background: var(--warning-soft) }
+.outcome h2, .receipt h2 { display: flex; align-items: center; gap: 0.6rem }
+.said-yes { background: var(--success-soft) }
+.said-no { background: var(--destructive-soft) }
+.receipt { border-top: 4px solid var(--primary) }
+.receipt > footer { display: grid; justify-items: start; gap: 0.7rem; padding-top: 0.9rem; border-top: 1px dashed var(--input); overflow-wrap: anywhere }
+.trail { margin-top: 1rem }
+@media print { button { display: none } }

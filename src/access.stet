@@ -3,8 +3,9 @@
 import calls
 import server/backend { Staff, Tx, User }
 import server/private_rows { Private }
+import ../share/authority { Person }
 import ../share/subject { Subject }
-import ./question_rows { Question, Wording }
+import ./question_rows { Outcome, Question, Wording }
 import ./roles { Role }
 import ./rows { Contact, Event, Resident }
 import ./state { State }
@@ -92,19 +93,76 @@ pub fn permit_absence(db: State, tx: Tx, person_id: Str) {
 
 // ## Questions
 
-fn may_see(db: State, user: User, question: Question) -> Bool {
-  if is_staff(user) or user.id == question.resident_id { return true }
-  question.reached_ids.has(user.id)
-    and db.deputy_ids(question.resident_id, question.subject).has(user.id)
+fn may_see(db: State, user_id: Str, role: Int, question: Question) -> Bool {
+  if role >= Role.staff.rank() or user_id == question.resident_id { return true }
+  if question.status is :answered and question.is_with(user_id) { return true }
+  is_deputy = db.deputy_ids(question.resident_id, question.subject).has(user_id)
+  is_deputy and question.reached_ids.has(user_id)
 }
 
+// Someone who has lost the right to see a question is told the same as a stranger.
+const no_such_question = "That question doesn't exist, or isn't one that you can see."
+
+pub fn question(db: State, user: User, id: Str) -> Question {
+  if db.questions.get(id) is some(saved) and may_see(db, user.id, user.role, saved) { return saved }
+  fail calls.not_found(no_such_question)
+}
+
+// The private parts of a question.
+pub data Contents { wording: Wording, outcome: Outcome? }
+
 // Returns none if the user may not see this question.
-pub fn wording(db: State, user: User, id: Str) -> Wording? {
+pub fn contents(db: State, user: User, id: Str) -> Contents? {
   claim if result is not none {
-    db.questions.row(id) is some(question) and may_see(db, user, question)
+    db.questions.row(id) is some(row) and may_see(db, user.id, user.role, row)
   }
 
-  asked = try db.questions.get(id)
-  if not may_see(db, user, asked) { return none }
-  (try db.wordings.get(id)).read(private_rows.read_as(asked.resident_id))
+  saved = try db.questions.get(id)
+  if not may_see(db, user.id, user.role, saved) { return none }
+  reader = private_rows.read_as(saved.resident_id)
+  wording = try (try db.wordings.get(id)).read(reader)
+  outcome = db.outcomes.get(id) else return Contents { wording, outcome: none }
+  Contents { wording, outcome: outcome.read(reader) }
+}
+
+// Returns the question if the caller may answer it now, and has had it ever since they opened it.
+pub fn question_to_answer(db: State, tx: Tx, id: Str, opened_turn: Int) -> Question {
+  // The rules would all hold if every answer were refused, so this says exactly when one isn't.
+  claim succeeds
+    == (db.questions.row(id) is some(row)
+      and row.status is :open
+      and row.turns.size == opened_turn
+      and row.is_with(tx.user_id)
+      and db.chain(row.resident_id, row.subject, tx.now).speaker()?.id == tx.user_id)
+
+  saved = db.questions.get(id) else fail calls.not_found(no_such_question)
+  speaker = db.chain(saved.resident_id, saved.subject, tx.now).speaker()
+  is_in_turn = saved.turns.size == opened_turn and saved.is_with(tx.user_id)
+  if saved.status is :open and is_in_turn and speaker?.id == tx.user_id { return saved }
+  fail why_not(db, tx, saved, speaker)
+}
+
+const authority_ended =
+  "Your authority ended after you opened this question, so your answer wasn't saved."
+
+// Someone who once had the question, and can no longer see it, learns nothing of what became of it.
+fn why_not(db: State, tx: Tx, saved: Question, speaker: Person?) -> calls.CallError {
+  once_had_it = saved.turns.any(turn => turn.holder?.id == tx.user_id)
+  if not may_see(db, tx.user_id, tx.role, saved) {
+    return if once_had_it {
+      calls.forbidden(authority_ended)
+    } else {
+      calls.not_found(no_such_question)
+    }
+  }
+
+  match saved.status {
+    :answered => calls.invalid("This question has already been answered.")
+    :open if speaker?.id == tx.user_id =>
+      calls.invalid("{authority_ended} It has come back, so please open it again.")
+    :open if once_had_it => calls.forbidden(authority_ended)
+    :open if speaker is some(person) =>
+      calls.forbidden("Only {person.name} can answer this question.")
+    :open => calls.forbidden("Nobody can answer this question just now.")
+  }
 }

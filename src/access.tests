@@ -7,6 +7,7 @@ import ./rows { UserName }
 import ./main { play }
 import ./people { invited }
 import ./questions
+import ./answers
 
 // This fails if a user can see or change what's another's, or use what's only for staff. It finds
 // each export by itself, so keep it when you replace the example. If the app is meant to share
@@ -60,6 +61,9 @@ fn set_up_users(name: Str) -> Customer {
   go_away(deputy.client, deputy)
   come_back(deputy)
   _ = admin.send(Server.questions.post(resident.id, :outings, "Park?", "For {name}", none, none))
+  answered =
+    admin.send(Server.questions.post(resident.id, :spending, "Hat?", "For {name}", none, none))
+  resident.client.send(Server.answers.give(answered, 1, :yes, "Says {name}"))
   Customer {
     people: [resident.client, deputy.client],
     staff: [copy admin, copy clerk],  // They may see every user's data.

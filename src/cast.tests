@@ -6,11 +6,12 @@ import ./absences
 import ./account { email_of, mailed_code, signed_in }
 import ../share/authority { Chain }
 import ../share/subject { Subject }
+import ./answers
 import ./capacity { Ability }
 import ./contacts { ContactDetails }
 import ./orders
 import ./people { invited }
-import ./question_rows { Title }
+import ./question_rows { Answer, Title }
 import ./questions
 import ./reset
 import ./residents
@@ -103,4 +104,14 @@ pub fn today_at(hour: Int) -> Moment {
 // Posts a question about Edith, and returns its id.
 pub fn ask(home: Family, subject: Subject, title: Title, needed_by: Moment? = none) -> Text {
   home.nurse.send(Server.questions.post(home.edith.id, subject, title, "", none, needed_by))
+}
+
+// The call that someone would send to say yes, if they opened the question now.
+pub fn answering(home: Family, id: Str) -> ExportCall<()> {
+  Server.answers.give(id, home.nurse.send(Server.questions.one(id)).turns.size, :yes, "")
+}
+
+pub fn answer_of(home: Family, id: Str) -> Answer? {
+  some(:answered(answer)) = home.nurse.send(Server.questions.one(id)).outcome else return none
+  answer
 }

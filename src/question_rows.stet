@@ -9,6 +9,7 @@ pub type Title = Text
   where not it.is_blank() and it.char_count() <= 160, "Ask the question in up to 160 characters."
 
 pub type Details = Text where it.char_count() <= 2_000, "Keep this to 2,000 characters."
+pub type Comment = Text where it.char_count() <= 1_000, "Keep this to 1,000 characters."
 pub type Pounds = Decimal(2)
 pub type Cost = Pounds where it >= 0, "A cost can't be less than nothing."
 
@@ -19,14 +20,14 @@ pub Wording is Json  // Whoever may see a question is sent all of its words.
 // A stretch of time for which a question was with one person, or with nobody.
 pub data Turn { holder: Person?, since: Moment }
 
-pub type Status = open
+pub type Status = open | answered
 
 pub data Question {
   resident_id: Text,
   subject: Subject,
   asked: Stamp,
   status: Status = :open,
-  turns: List<Turn> = [],        // The last is the current one.
+  turns: List<Turn> = [],        // The last is the current one. They're numbered from 1.
   reached_ids: List<Text> = [],  // The deputies whom it has been put to, or has gone past.
 }
 
@@ -51,3 +52,14 @@ pub fn Question.follow(edit self, chain: Chain, now: Moment) {
     if not @reached_ids.has(deputy.person.id) { @reached_ids.push(deputy.person.id) }
   }
 }
+
+pub type Choice = yes | no
+
+// The receipt is a copy of the facts, so nothing that's recorded later can change it.
+pub data Answer { choice: Choice, comment: Comment, opened_turn: Int, given: Stamp, receipt: Chain }
+
+pub type Outcome = | answered(Answer)
+
+// Whoever may see a question is sent all of its outcome.
+pub Outcome is Json
+pub Answer is Json

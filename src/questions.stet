@@ -1,11 +1,11 @@
 // Posting questions, and listing the open ones.
 import calls
-import server/backend { Staff, Tx, User }
+import server/backend { Now, Staff, Tx, User }
 import server/private_rows { Private }
-import ../share/authority { Person, Stamp }
+import ../share/authority { Chain, Person, Stamp }
 import ../share/subject { Subject }
 import ./access
-import ./question_rows { Cost, Details, Question, Title, Turn, Wording }
+import ./question_rows { Cost, Details, Outcome, Question, Title, Turn, Wording }
 import ./state { State }
 
 pub data Summary {
@@ -24,7 +24,7 @@ pub fn summary_of(db: State, user: User, id: Str, question: Question) -> Summary
     id,
     resident: db.person(question.resident_id),
     subject: question.subject,
-    wording: try access.wording(db, user, id),
+    wording: (try access.contents(db, user, id)).wording,
     asked: question.asked,
     turn: question.turns.last() else panic("a question is given a turn as it's saved"),
     is_mine: question.status == :open and question.is_with(user.id),
@@ -40,6 +40,23 @@ export query open(user: User, db: State) -> List<Summary> {
   visible.sorted_by(
     it => (it.wording.needed_by is none, it.wording.needed_by else it.asked.at, it.id[..])
   )
+}
+
+// An open question has a `chain`, and a closed one has an `outcome`.
+pub data Detail { summary: Summary, turns: List<Turn>, chain: Chain?, outcome: Outcome? }
+
+export query one(user: User, db: State, now: Now, id: Text) -> Detail {
+  question = access.question(db, user, id)
+  Detail {
+    summary: summary_of(db, user, id, question) else panic("they may see it"),
+    turns: question.turns,
+    chain: if question.status is :open {
+      db.chain(question.resident_id, question.subject, now)
+    } else {
+      none
+    },
+    outcome: access.contents(db, user, id)?.outcome,
+  }
 }
 
 // Returns the new question's id. `State.hand_over_questions` works out whom it goes to.

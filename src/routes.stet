@@ -5,6 +5,7 @@ import server/jobs
 import ./absences
 import ./account
 import ./account_mail
+import ./answers
 import ./capacity
 import ./contacts
 import ./history
@@ -26,6 +27,7 @@ pub fn config() -> http.Config {
 pub fn add(edit router: backend.Router) {
   absences.add_routes(edit router)
   account.add_routes(edit router)
+  answers.add_routes(edit router)
   capacity.add_routes(edit router)
   contacts.add_routes(edit router)
   history.add_routes(edit router)

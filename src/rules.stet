@@ -79,6 +79,52 @@ fn questions_are_with_speakers(after: State, tx: Tx) -> Bool {
   })
 }
 
+// Tests each answer that this change saves, together with its question as it was before.
+inline fn all_new_answers(before: State, after: State, rule: fn(Question, Answer) -> Bool) -> Bool {
+  after.outcomes.all_changes(before.outcomes, (id, _, new) => {
+    stored = new else return true
+    some(:answered(answer)) = stored.read(private_rows.read_as(stored.owner)) else return true
+    before.questions.get(id) is some(question) and rule(question, answer)
+  })
+}
+
+// This and the next read the tables themselves, so that a mistake in `Chain` can't get past them.
+fn able_residents_answer(before: State, after: State, tx: Tx) -> Bool {
+  all_new_answers(before, after, (question, _) => {
+    tx.user_id == question.resident_id or not before.is_able(question.resident_id, question.subject)
+  })
+}
+
+fn deputies_answer_in_order(before: State, after: State, tx: Tx) -> Bool {
+  all_new_answers(before, after, (question, _) => {
+    if before.is_able(question.resident_id, question.subject) { return true }
+    ids = before.deputy_ids(question.resident_id, question.subject)
+    ids.first_where(id => before.absence(id, tx.now) is none) == tx.user_id
+  })
+}
+
+// A turn ends whenever its holder's authority does, and its number is never used again.
+fn answers_are_in_turn(before: State, after: State, tx: Tx) -> Bool {
+  all_new_answers(before, after, (question, answer) => {
+    question.status is :open
+      and question.is_with(tx.user_id)
+      and answer.opened_turn == question.turns.size
+  })
+}
+
+fn receipts_are_true(before: State, after: State, tx: Tx) -> Bool {
+  all_new_answers(before, after, (question, answer) => {
+    answer.given == before.stamp(tx)
+      and answer.receipt == before.chain(question.resident_id, question.subject, tx.now).receipt()
+      and answer.receipt.speaker()?.id == tx.user_id
+  })
+}
+
+fn outcomes_are_final(before: State, after: State) -> Bool {
+  after.outcomes.all_old_rows(before.outcomes, _ => false)
+    and after.questions.all_old_rows(before.questions, question => question.status is :open)
+}
+
 fn history_is_fixed(before: State, after: State) -> Bool {
   after.history.all_old_rows(before.history, _ => false)
 }

@@ -10,7 +10,7 @@ import server/saved_state { Tx }
 import server/store
 import ../share/authority { Absence, Chain, Deputy, Person, Stamp }
 import ../share/subject { Subject }
-import ./question_rows { Question, QuestionIndexes, Wording }
+import ./question_rows { Answer, Outcome, Question, QuestionIndexes, Wording }
 import ./roles { Role }
 import ./rows {
   AbsenceIndexes, Capacity, Contact, ContactIndexes, Event, Order, Resident, UserName,
@@ -34,6 +34,7 @@ pub type State {
   // By the question's id.
   pub questions: store.Table<Text, Question, store.InMemory, QuestionIndexes> = store.Table(),
   pub wordings: store.Table<Text, Private<Wording>> = store.Table(),
+  pub outcomes: store.Table<Text, Private<Outcome>> = store.Table(),
 
   // By the resident's id and then the event's. It's private, since it has notes on their health.
   pub history: store.Table<(Text, Text), Private<Event>> = store.Table(),
@@ -74,6 +75,7 @@ pub State is saved_state.Stored {
       absences: _,
       questions: _,
       wordings: _,
+      outcomes: _,
       history: _,
     } = after
 
@@ -113,6 +115,31 @@ pub State is saved_state.Stored {
       "an open question is with whoever may answer it",
       questions_are_with_speakers(after, tx),
     )
+
+    kept_own_answers = tx.keeps_rule(
+      "only a resident who can decide may answer",
+      able_residents_answer(before, after, tx),
+    )
+    proved require kept_own_answers
+
+    kept_fallback = tx.keeps_rule(
+      "a deputy answers only if all ahead are away",
+      deputies_answer_in_order(before, after, tx),
+    )
+    proved require kept_fallback
+
+    kept_turns = tx.keeps_rule(
+      "an answer is given in the turn it was opened in",
+      answers_are_in_turn(before, after, tx),
+    )
+    proved require kept_turns
+
+    kept_receipts =
+      tx.keeps_rule("an answer has a true receipt", receipts_are_true(before, after, tx))
+    proved require kept_receipts
+
+    kept_outcomes = tx.keeps_rule("an outcome is final", outcomes_are_final(before, after))
+    proved require kept_outcomes
 
     kept_history = tx.keeps_rule("a history is never changed", history_is_fixed(before, after))
     proved require kept_history

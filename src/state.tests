@@ -167,6 +167,60 @@ test "a turn ends if an absence ran out unnoticed, even though the same change r
   expect holders(after) == ["tom", "sarah", "tom"]
 }
 
+// Returns the rule that stops `user_id` from saving this answer, if any does.
+fn refusal(before: State, user_id: Str, id: Str, answer: Answer) -> Text? {
+  broken_rule(
+    before,
+    user_id,
+    db => db.outcomes.put(id, Private("edith", Outcome.answered(answer))),
+  )
+}
+
+fn answer(db: State, user_id: Str, subject: Subject) -> Answer {
+  receipt = db.chain("edith", subject, Moment.epoch()).receipt()
+  Answer { choice: :yes, comment: "", opened_turn: 1, given: stamp(user_id), receipt }
+}
+
+test "only a resident who can decide may answer" {
+  (db, other) = (with_questions(), each("sarah", "nurse", "manager"))
+  expect refusal(db, "edith", "park", answer(db, "edith", :outings)) is none
+  expect refusal(db, other, "park", answer(db, other, :outings))
+    == "only a resident who can decide may answer"
+}
+
+test "a deputy answers only if all ahead are away" {
+  (db, other) = (with_questions(), each("tom", "edith", "manager"))
+  expect refusal(db, "sarah", "coat", answer(db, "sarah", :spending)) is none
+  expect refusal(db, other, "coat", answer(db, other, :spending))
+    == "a deputy answers only if all ahead are away"
+}
+
+test "an answer is given in the turn it was opened in" {
+  db = with_questions()
+  stale = Answer { ..answer(db, "sarah", :spending), opened_turn: each(0, 2) }
+  expect refusal(db, "sarah", "coat", stale) == "an answer is given in the turn it was opened in"
+}
+
+test "an answer has a true receipt" {
+  db = with_questions()
+  var forged = answer(db, "sarah", :spending)
+  if each(true, false) { forged.receipt.assessed = none } else { forged.given.by.id = "tom" }
+  expect refusal(db, "sarah", "coat", forged) == "an answer has a true receipt"
+}
+
+test "an outcome is final" {
+  var db = with_questions()
+  first = answer(db, "edith", :outings)
+  db.outcomes.put("park", Private("edith", Outcome.answered(first)))
+  expect refusal(db, "edith", "park", Answer { ..first, choice: :no }) == "an outcome is final"
+  expect broken_rule(db, "manager", it => it.outcomes.remove("park")) == "an outcome is final"
+
+  db.questions.put("park", Question { ..question(:outings, "edith"), status: :answered })
+  reopened = question(:outings, "edith")
+  expect broken_rule(db, "manager", it => it.questions.put("park", reopened))
+    == "an outcome is final"
+}
+
 test "a history is never changed" {
   var before = sample_state()
   before.history.insert(("edith", "1"), event("as it was"))

@@ -4,20 +4,24 @@ import locale
 import ../../share/authority { Chain, Deputy, Naming, Stamp }
 import ./absence_controls { describe_absence }
 
-pub view ChainView(chain: Chain) {
+// `is_past` is for a receipt.
+pub view ChainView(chain: Chain, is_past: Bool = false) {
   <ol class="chain">
     <li class={if chain.is_able { "speaking" } else { "passed" }}>
       <span class="marker"><Icon name={icons.user}/></span>
       <div>
         <strong>{chain.resident.name}</strong>
-        <p>
-          if chain.is_able { "Can decide, so nobody else may" } else { "Can't decide at present" }
-        </p>
+        <p>{describe_resident(chain.is_able, is_past)}</p>
         if chain.assessed is some(stamp) { <Recorded stamp={stamp}/> }
       </div>
     </li>
     for place, deputy in chain.deputies key deputy.person.id {
-      <DeputyStep deputy={deputy} number={place + 1} is_acting={chain.acting_place() == place}/>
+      <DeputyStep
+        deputy={deputy}
+        number={place + 1}
+        is_acting={chain.acting_place() == place}
+        is_past={is_past}
+      />
     }
     if chain.speaker() is none {
       <li class="nobody">
@@ -38,7 +42,7 @@ pub view ChainView(chain: Chain) {
   if chain.named is some(named) { <small class="naming">{describe_naming(named)}</small> }
 }
 
-view DeputyStep(deputy: Deputy, number: Int, is_acting: Bool) {
+view DeputyStep(deputy: Deputy, number: Int, is_acting: Bool, is_past: Bool) {
   <li class.speaking={is_acting} class.passed={deputy.absence is not none}>
     <span class="marker">"{number}"</span>
     <div>
@@ -51,19 +55,30 @@ view DeputyStep(deputy: Deputy, number: Int, is_acting: Bool) {
         </p>
         <Recorded stamp={absence.recorded}/>
       } else {
-        <p>
-          if is_acting { "Answers now" } else { "Standing by" }
-        </p>
+        <p>{describe_deputy(is_acting, is_past)}</p>
       }
     </div>
   </li>
+}
+
+table describe_resident(is_able: Bool, is_past: Bool) -> Str {
+  true  | false => "Can decide, so nobody else may"
+  true  | true  => "Could decide, and answered"
+  false | false => "Can't decide at present"
+  false | true  => "Couldn't decide"
+}
+
+table describe_deputy(is_acting: Bool, is_past: Bool) -> Str {
+  true  | false => "Answers now"
+  true  | true  => "Answered"
+  false | _     => "Standing by"
 }
 
 view Recorded(stamp: Stamp) {
   <small>"Recorded by {stamp.by.name}, {locale.date_time(stamp.at)}"</small>
 }
 
-pub fn describe_naming(named: Naming) -> Text {
+fn describe_naming(named: Naming) -> Text {
   who_and_when = "{named.recorded.by.name} on {locale.moment_date(named.recorded.at)}"
   match named.grounds {
     some(grounds) => "This order was entered by {who_and_when}, from “{grounds}”."

@@ -1,0 +1,81 @@
+// The form for answering an open question, or else the reason why this person can't.
+import icons { Icon }
+import ../../src/account { Me }
+import ../../src/answers
+import ../../src/questions { Detail }
+
+pub view AnswerPanel(detail: Detail, me: Me) {
+  live question = detail.summary
+  live turn = detail.turns.size
+
+  // The turn in which this person opened the question. It doesn't follow the screen, so that the
+  // server can tell if their authority has ended since.
+  var opened_turn: Int? = none
+
+  task open_when_mine {
+    run while @question.is_mine and @opened_turn is none
+
+    @opened_turn = @turn
+  }
+
+  if not @question.is_mine {
+    <NotYours detail={detail} was_mine={@opened_turn is not none} is_staff={me.is_staff}/>
+  } else if @opened_turn == @turn {
+    <AnswerForm
+      id={@question.id}
+      turn={@turn}
+      for_whom={if me.is_resident { none } else { @question.resident.name }}
+    />
+  } else if @opened_turn is not none {
+    <div class="notice attention" role="alert">
+      <p>
+        "Since you opened this question, it has left you and come back. Things may have changed."
+      </p>
+      <button on.click={@opened_turn = @turn}>"Open it again"</button>
+    </div>
+  }
+}
+
+// `for_whom` is none if the resident is answering.
+view AnswerForm(id: Text, turn: Int, for_whom: Text?) {
+  <form class="card answer-form" on.submit={await Server.answers.give(id, turn, form)}>
+    <h2>
+      if for_whom is some(name) { "Your answer for {name}" } else { "Your answer" }
+    </h2>
+    <fieldset class="tiles" name="choice" aria-label="Your answer">
+      <label>
+        <input type="radio" name="choice" value="yes" required/><Icon name={icons.thumbs_up}/>"Yes"
+      </label>
+      <label>
+        <input type="radio" name="choice" value="no" required/><Icon name={icons.thumbs_down}/>"No"
+      </label>
+    </fieldset>
+    <label>"Anything to add? (optional)" <textarea name="comment" rows="2"></textarea></label>
+    <footer>
+      <button class="primary">"Send answer"</button>
+      <small class="muted">"It can't be changed once it's sent."</small>
+    </footer>
+  </form>
+}
+
+view NotYours(detail: Detail, was_mine: Bool, is_staff: Bool) {
+  live holder = detail.summary.turn.holder
+
+  <div class="notice" class.attention={was_mine or @holder is none} role="status">
+    <p>
+      if was_mine {
+        "Your authority ended after you opened this question, so you can't answer it. "
+      }
+      if @holder is some(person) {
+        "It's waiting for {person.name} to answer."
+      } else {
+        "Nobody can answer it just now. It will move on by itself as soon as somebody can."
+      }
+    </p>
+    if is_staff and @holder is none {
+      <p>
+        "Try the deputies again, review whether the resident can decide, or speak to the manager."
+      </p>
+    }
+  </div>
+}

@@ -1,0 +1,90 @@
+// One question: what was asked, who may answer and why, and what came of it.
+import locale
+import ../../src/account
+import ../../src/question_rows { Turn }
+import ../../src/questions { Summary }
+import ./answer_panel { AnswerPanel }
+import ./chain_view { ChainView }
+import ./layout { Shell }
+import ./outcome_view { OutcomeView, Receipt }
+import ./question_list { is_overdue, pounds }
+import ./subjects { SubjectIcon }
+
+view QuestionScreen(id: Text) at "/questions/{id}" in Shell {
+  live me = await Server.account.me()
+  live detail = await Server.questions.one(id)
+  live question = @detail.summary
+
+  <title>{@question.wording.title}</title>
+  <div class="with-aside">
+    <div class="stack">
+      <WhatWasAsked question={@question} is_open={@detail.outcome is none}/>
+      if @detail.outcome is some(outcome) {
+        <OutcomeView outcome={outcome}/>
+      } else {
+        <AnswerPanel detail={@detail} me={@me}/>
+      }
+      <Trail turns={@detail.turns}/>
+    </div>
+    if @detail.chain is some(chain) {
+      <aside class="card stack">
+        <h2>"Who may answer"</h2>
+        <ChainView chain={chain}/>
+        if @me.is_staff or @me.id == chain.resident.id {
+          <a href="/residents/{chain.resident.id}">"See deputies and contacts"</a>
+        }
+      </aside>
+    } else if @detail.outcome is some(:answered(answer)) {
+      <Receipt id={id} answer={answer}/>
+    }
+  </div>
+}
+
+view WhatWasAsked(question: Summary, is_open: Bool) {
+  live wording = question.wording
+
+  <article class="stack asked">
+    <p class="titled">
+      <SubjectIcon subject={question.subject}/>
+      <strong>"{question.subject.label} · for {question.resident.name}"</strong>
+    </p>
+    <h1>{@wording.title}</h1>
+    if not @wording.details.is_blank() { <p class="as-typed">{@wording.details}</p> }
+    <dl class="facts">
+      if @wording.cost is some(cost) { <div><dt>"Cost"</dt><dd>{pounds(cost)}</dd></div> }
+      if @wording.needed_by is some(time) {
+        <div>
+          <dt>"Needed by"</dt>
+          <dd>
+            {locale.date_time(time)}
+            if is_open and is_overdue(question) { <span class="danger">" (overdue)"</span> }
+          </dd>
+        </div>
+      }
+      <div>
+        <dt>"Asked by"</dt>
+        <dd>"{question.asked.by.name}, {locale.date_time(question.asked.at)}"</dd>
+      </div>
+    </dl>
+  </article>
+}
+
+view Trail(turns: [Turn]) {
+  <section class="trail stack">
+    <h2>"Where it has been"</h2>
+    <ol class="timeline">
+      for i, turn in turns key i {
+        <li>
+          <p>
+            match turn.holder {
+              some(holder) if i == 0 => "Put to {holder.name}"
+              some(holder) => "Passed to {holder.name}"
+              none => "Nobody could answer"
+            }
+          </p>
+          <small class="muted">{locale.date_time(turn.since)}</small>
+        </li>
+      }
+    </ol>
+  </section>
+}

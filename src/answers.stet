@@ -1,0 +1,22 @@
+// Answering a question.
+import server/backend { Tx }
+import server/private_rows { Private }
+import ./access
+import ./question_rows { Answer, Choice, Comment, Outcome, Question }
+import ./state { State }
+
+// `opened_turn` is the turn that the question was in when the person opened it.
+export mutation give(
+  edit db: State,
+  edit tx: Tx,
+  question_id: Text,
+  opened_turn: Int,
+  choice: Choice,
+  comment: Comment,
+) {
+  question = access.question_to_answer(db, tx, question_id, opened_turn)
+  receipt = db.chain(question.resident_id, question.subject, tx.now).receipt()
+  answer = Answer { choice, comment, opened_turn, given: db.stamp(tx), receipt }
+  db.outcomes.insert(question_id, Private(question.resident_id, Outcome.answered(answer)))
+  db.questions.put(question_id, Question { ..question, status: :answered })
+}

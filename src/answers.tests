@@ -1,0 +1,222 @@
+import tasks
+import test_tabs { BrowserTab, css }
+import server/scenarios { anonymous, becomes_true, kill, start, wait }
+import ./cast {
+  Family, answer_of, answering, ask, come_back, family, go_away, new_contact, new_resident,
+  set_able, setting_order, today_at,
+}
+import ./account { signed_in }
+import ./main { play }
+import ./questions
+
+with scenarios
+
+const ended = "Your authority ended after you opened this question, so your answer wasn't saved."
+
+// Edith can't decide about outings, and Sarah is away, so this question is with Tom.
+fn with_tom(sarah_returns: Moment? = none) -> (Family, Text) {
+  home = family()
+  set_able(home.nurse, home.edith, :outings, false)
+  go_away(home.nurse, home.sarah, until: sarah_returns)
+  id = ask(home, :outings, "Seaside?")
+  (home, id)
+}
+
+fn say(tab: BrowserTab, choice: Str) {
+  tab.click(choice)
+  tab.click("Send answer")
+}
+
+// ## Through the page
+
+test "a resident answers for herself, and the receipt says why" with test_tabs {
+  play(() => {
+    home = family()
+    _ = ask(home, :outings, "Seaside?")
+    tab = home.edith.client.open_tab("/")
+    tab.click("Seaside?")
+    tab.click("Send answer")
+    expect tab.count(css(".outcome")) == 0
+    tab.type("Anything to add? (optional)", "Too windy")
+    say(tab, "No")
+    expect tab.is_visible("Edith said no") and tab.texts(css(".outcome q")) == ["Too windy"]
+    expect tab.texts(css(".why"))
+      == ["Edith was presumed able to decide about outings, so nobody else's answer could count."]
+  })
+}
+
+test "a fallback's receipt names who was ahead, and stays as it was" with test_tabs {
+  play(() => {
+    (home, id) = with_tom()
+    tab = home.tom.client.open_tab("/questions/{id}")
+    say(tab, "Yes")
+    come_back(home.sarah)
+    set_able(home.nurse, home.edith, :outings, true)
+    home.edith.client.send(setting_order(home.nurse, home.edith, :outings, [home.june.id]))
+    tab.reload()
+    expect tab.texts(css(".why")) == [
+      "Edith was recorded as unable to decide about outings. Tom was the second deputy, and Sarah, who was ahead, was unreachable.",
+    ]
+    expect tab.texts(css(".receipt .chain strong")) == ["Edith", "Sarah", "Tom"]
+    expect tab.texts(css(".receipt .chain p"))
+      == ["Couldn't decide", "Unreachable: On holiday", "Answered"]
+  })
+}
+
+test "the form goes when authority ends, and doesn't come back until it's reopened" with test_tabs {
+  play(() => {
+    (home, id) = with_tom()
+    tab = home.tom.client.open_tab("/questions/{id}")
+    come_back(home.sarah)
+    expect becomes_true(5s, () => tab.has_text(css(".notice"), "Your authority ended"))
+    go_away(home.nurse, home.sarah)
+    expect becomes_true(5s, () => tab.is_visible("Open it again"))
+    expect not tab.is_visible("Send answer")
+    expect tab.texts(css(".trail p")) == ["Put to Tom", "Passed to Sarah", "Passed to Tom"]
+    tab.click("Open it again")
+    say(tab, "Yes")
+    expect tab.is_visible("Tom said yes")
+  })
+}
+
+test "an answer that's on its way when authority ends is refused, in plain words" with test_tabs {
+  play(() => {
+    (home, id) = with_tom()
+    tab = home.tom.client.open_tab("/questions/{id}")
+    tab.set_network(:late_request(1s))
+    say(tab, "Yes")
+    come_back(home.sarah)
+    expect becomes_true(10s, () => tab.has_text(css("body"), ended))
+    expect answer_of(home, id) is none
+  })
+}
+
+test "an answer is saved once, whatever the network does" with test_tabs {
+  play(() => {
+    (home, id) = with_tom()
+    tab = home.tom.client.open_tab("/questions/{id}")
+    tab.set_network(each(:lost_request(1), :lost_reply(1), :repeat(5s)))
+    say(tab, "Yes")
+    wait(45s)
+    expect tab.is_visible("Tom said yes") and not tab.has_text(css("body"), "already been answered")
+  })
+}
+
+// ## Without the page
+
+test "nobody but the person whose turn it is can answer" {
+  play(() => {
+    (home, id) = with_tom()
+    late = answering(home, id)
+    for other in [
+      copy home.edith.client,
+      copy home.sarah.client,
+      copy home.nurse,
+      signed_in("admin"),
+    ] {
+      expect other.send(late) fails e and e.message == "Only Tom can answer this question."
+    }
+
+    stranger = new_contact(home.nurse, new_resident(home.nurse, "Arthur"), "Mal")
+    expect stranger.client.send(late) fails e and e.kind is :not_found
+    expect home.june.client.send(late) fails e and e.kind is :not_found
+    expect anonymous().send(late) fails e and e.kind is :signed_out
+    expect answer_of(home, id) is none
+  })
+}
+
+type Ending =
+  | first_is_back
+  | absence_runs_out
+  | resident_recovers
+  | goes_away
+  | is_taken_off
+  | is_outranked
+
+test "an answer is refused however its author's authority ended" {
+  play(() => {
+    (home, id) = with_tom(sarah_returns: today_at(10))
+    (opened, manager) = (answering(home, id), signed_in("admin"))
+    match each(Ending.all) {
+      :first_is_back => come_back(home.sarah)
+      :absence_runs_out => wait(1h)
+      :resident_recovers => set_able(home.nurse, home.edith, :outings, true)
+      :goes_away => go_away(home.nurse, home.tom)
+      :is_taken_off => manager.send(setting_order(manager, home.edith, :outings, [], "Court order"))
+      :is_outranked => {
+        manager.send(
+          setting_order(manager, home.edith, :outings, [home.june.id, home.tom.id], "Court order")
+        )
+      }
+    }
+
+    expect home.tom.client.send(opened) fails e and e.message == ended
+    expect answer_of(home, id) is none
+  })
+}
+
+test "a resident's answer is refused if she was found unable to decide after opening it" {
+  play(() => {
+    home = family()
+    opened = answering(home, ask(home, :outings, "Seaside?"))
+    set_able(home.nurse, home.edith, :outings, false)
+    expect home.edith.client.send(opened) fails e and e.message == ended
+  })
+}
+
+test "it's refused even if that authority has come back, until they open it again" {
+  play(() => {
+    (home, id) = with_tom()
+    opened = answering(home, id)
+    come_back(home.sarah)
+    go_away(home.nurse, home.sarah)
+    kill()
+    start([])
+    expect home.tom.client.send(opened) fails e and e.message.starts_with(ended)
+    home.tom.client.send(answering(home, id))
+  })
+}
+
+test "a change that leaves their authority alone doesn't get in the way" {
+  play(() => {
+    (home, id) = with_tom()
+    opened = answering(home, id)
+    go_away(home.nurse, home.june)
+    set_able(home.nurse, home.edith, :spending, false)
+    home.tom.client.send(opened)
+    expect home.tom.client.send(opened) fails e
+      and e.message == "This question has already been answered."
+  })
+}
+
+test "when two deputies answer as the first comes back, one answer stands, with a true receipt" {
+  play(() => {
+    simulate(only: [], () => {
+      (home, id) = with_tom()
+      saved = tasks.map_index(3, i => {
+        if i == 0 {
+          return home.tom.client.post_call(Server.answers.give(id, 1, :yes, "")).status() == 200
+        }
+
+        if i == 1 { come_back(home.sarah) }
+        home.sarah.client.post_call(Server.answers.give(id, 2, :no, "")).status() == 200
+      })
+
+      answer = answer_of(home, id) else panic("Tom answers in time, or else Sarah does")
+      expect saved.count(it => it) == 1 and saved[0] == (answer.choice is :yes)
+      expect answer.receipt.deputies.map(it => it.person.name)
+        == if saved[0] { ["Sarah", "Tom"] } else { ["Sarah"] }
+    })
+  })
+}
+
+test "an answer and its receipt are saved once, even if the server crashes or its disk fails" {
+  play(() => {
+    (home, id) = with_tom()
+    (opened, tom) = (answering(home, id), home.tom.client.with_header("idempotency-key", "k1"))
+    _ = simulate(() => tom.post_call(opened))
+    tom.send(opened)
+    expect answer_of(home, id)?.receipt.speaker()?.name == "Tom"
+    expect home.nurse.send(Server.questions.open()).is_empty()
+  })
+}
