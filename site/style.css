@@ -11,6 +11,10 @@
 
 :root:has(.large-text) { --font-size: 18px; --spacing: 4.5px }
 
+/* These boxes space their own paragraphs. */
+:is(.stack, .timeline > li, .notice, .welcome-words, dialog form) > p { margin: 0 }
+main section { border-top-color: var(--border) }
+
 .own-account { display: flex; align-items: center; gap: 0.5rem; color: inherit; text-decoration: none }
 .short-form { max-width: 30rem }
 
@@ -56,10 +60,12 @@ q { font-style: italic }
   font-size: 1.2rem;
 }
 .titled { display: flex; flex-wrap: nowrap; justify-content: start; align-items: center; gap: 0.8rem }
+.card > .titled { margin: 0 }
 .titled h2 { margin: 0 }
 .subject-cards { display: grid; grid-template-columns: repeat(auto-fit, minmax(min(100%, 18rem), 1fr)); gap: 1rem }
 .subject-card { display: flex; flex-direction: column; gap: 0.9rem }
-.ability { display: grid; grid-template-columns: 1fr auto auto; align-items: center; gap: 0.8rem; width: 100% }
+.ability { display: flex; align-items: center; gap: 0.8rem; width: 100% }
+.ability > strong { flex: 1 }
 .subject-card > button { margin-top: auto }
 
 /* The list in which deputies are put in order */
@@ -93,13 +99,13 @@ q { font-style: italic }
 .facts dt { color: var(--muted-foreground); font-size: 0.85em }
 .facts dd { margin: 0; font-weight: 500 }
 .answer-form { max-width: none; border: 2px solid var(--primary) }
+.answer-form > footer { align-items: center; justify-content: space-between }
 .answer-form .tiles > label { padding-block: 1rem; font-size: 1.25em }
 .notice { display: grid; justify-items: start; gap: 0.6rem; padding: 1.1rem 1.3rem; border-radius: var(--radius); background: var(--secondary) }
 .notice.attention { background: var(--warning-soft) }
 .outcome h2, .receipt h2 { display: flex; align-items: center; gap: 0.6rem }
 .said-yes { background: var(--success-soft) }
 .said-no { background: var(--destructive-soft) }
-.receipt { border-top: 4px solid var(--primary) }
-.receipt > footer { display: grid; justify-items: start; gap: 0.7rem; padding-top: 0.9rem; border-top: 1px dashed var(--input); overflow-wrap: anywhere }
+.receipt > footer { display: grid; justify-items: start; gap: 0.7rem; margin: 0; padding-top: 0.9rem; border-top: 1px dashed var(--input) }
 .trail { margin-top: 1rem }
 @media print { button { display: none } }

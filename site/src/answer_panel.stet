@@ -52,8 +52,8 @@ view AnswerForm(id: Text, turn: Int, for_whom: Text?) {
     </fieldset>
     <label>"Anything to add? (optional)" <textarea name="comment" rows="2"></textarea></label>
     <footer>
-      <button class="primary">"Send answer"</button>
       <small class="muted">"It can't be changed once it's sent."</small>
+      <button class="primary">"Send answer"</button>
     </footer>
   </form>
 }

@@ -10,17 +10,20 @@ import ./subjects { SubjectIcon }
 
 view AskScreen(edit resident: Text = "") at "/ask" in Shell {
   live everyone = await Server.residents.list()
-  var subject = Subject.spending
+
+  // The subject decides who is asked, so none is chosen to begin with.
+  var subject: Subject? = none
   live chosen = @everyone.first_where(it => it.id == @resident)
   live chain = @chosen?.chains.first_where(it => it.subject == @subject)
 
   <title>"Ask a question"</title>
   <h1>"Ask a question"</h1>
   <div class="with-aside">
+    // allow(unchecked-edit): This form only adds, and shows nothing that it replaces.
     <form
       class="card"
       on.submit={
-        _ = await Server.questions.post(@resident, @subject, form)
+        _ = await Server.questions.post(@resident, form)
         toasts.show("The question has been posted.", kind: :success)
         router.push("/")
       }
@@ -32,11 +35,17 @@ view AskScreen(edit resident: Text = "") at "/ask" in Shell {
           for it in @everyone { <option value={it.id}>"{it.name}, room {it.room}"</option> }
         </select>
       </label>
-      <fieldset class="tiles">
+      <fieldset class="tiles" name="subject">
         <legend>"Subject"</legend>
         for choice in Subject.all key choice {
           <label>
-            <input type="radio" checked={@subject == choice} on.change={@subject = choice}/>
+            <input
+              type="radio"
+              name="subject"
+              value={choice.name}
+              required
+              on.change={@subject = choice}
+            />
             <SubjectIcon subject={choice}/>
             {choice.label}
           </label>

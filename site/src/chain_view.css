@@ -3,7 +3,7 @@
 li { position: relative; display: grid; grid-template-columns: 1.9rem minmax(0, 1fr); gap: 0.7rem; margin: 0; padding: 0.55rem 0.6rem; border-radius: var(--radius); overflow-wrap: anywhere }
 li:not(:last-child)::after { content: ""; position: absolute; z-index: 1; inset: 2.55rem auto -0.45rem calc(1.55rem - 1px); width: 2px; background: var(--border) }
 p { margin: 0; font-size: 0.93em }
-small { display: block; color: var(--muted-foreground) }
+small { display: block; font-size: 0.82em; color: var(--muted-foreground) }
 
 .marker { display: grid; place-items: center; width: 1.9rem; height: 1.9rem; border: 2px solid var(--border); border-radius: 50%; background: var(--card); color: var(--muted-foreground); font-size: 0.85rem; font-weight: 600 }
 

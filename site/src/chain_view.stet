@@ -12,7 +12,7 @@ pub view ChainView(chain: Chain, is_past: Bool = false) {
       <div>
         <strong>{chain.resident.name}</strong>
         <p>{describe_resident(chain.is_able, is_past)}</p>
-        if chain.assessed is some(stamp) { <Recorded stamp={stamp}/> }
+        if chain.assessed is some(stamp) { <Recorded stamp={stamp} with_time={is_past}/> }
       </div>
     </li>
     for place, deputy in chain.deputies key deputy.person.id {
@@ -53,7 +53,7 @@ view DeputyStep(deputy: Deputy, number: Int, is_acting: Bool, is_past: Bool) {
           {describe_absence(absence)}
           if not absence.note.is_blank() { ": {absence.note}" }
         </p>
-        <Recorded stamp={absence.recorded}/>
+        <Recorded stamp={absence.recorded} with_time={is_past}/>
       } else {
         <p>{describe_deputy(is_acting, is_past)}</p>
       }
@@ -74,8 +74,10 @@ table describe_deputy(is_acting: Bool, is_past: Bool) -> Str {
   false | _     => "Standing by"
 }
 
-view Recorded(stamp: Stamp) {
-  <small>"Recorded by {stamp.by.name}, {locale.date_time(stamp.at)}"</small>
+view Recorded(stamp: Stamp, with_time: Bool) {
+  live when = if with_time { locale.date_time(stamp.at) } else { locale.moment_date(stamp.at) }
+
+  <small>"Recorded by {stamp.by.name}, {@when}"</small>
 }
 
 fn describe_naming(named: Naming) -> Text {

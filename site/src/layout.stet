@@ -65,11 +65,15 @@ pub view Shell(children: view()) in Layout {
 
 // `section` is the first part of the addresses at which this link is the current one.
 view NavLink(section: Str, children: view(), ...a) {
-  live is_current = (router.segments().first() else "") == section
+  live is_current = section_of(router.segments().first() else "") == section
 
   <a aria-current={if @is_current { "page" }} ...>
     children()
   </a>
+}
+
+fn section_of(first_segment: Str) -> Str {
+  if first_segment is "ask" | "questions" { "" } else { first_segment }
 }
 
 // Goes around the screens for someone who isn't signed in.

@@ -20,15 +20,13 @@ pub view OutcomeView(outcome: Outcome) {
   }
 }
 
-pub view Receipt(id: Str, answer: Answer) {
+pub view Receipt(answer: Answer) {
   <aside class="card stack receipt">
     <h2><Icon name={icons.receipt_text}/>"Receipt"</h2>
     <p class="why">{receipt_words.explain(answer.receipt)}</p>
     <ChainView chain={answer.receipt} is_past={true}/>
     <footer>
-      <small class="muted">
-        "As things stood on {locale.date_time(answer.given.at)}. Reference {id}."
-      </small>
+      <small class="muted">"As things stood on {locale.date_time(answer.given.at)}."</small>
       <button class="small" on.click={Window.print()}><Icon name={icons.printer}/>"Print"</button>
     </footer>
   </aside>

@@ -35,7 +35,7 @@ view QuestionScreen(id: Text) at "/questions/{id}" in Shell {
         }
       </aside>
     } else if @detail.outcome is some(:answered(answer)) {
-      <Receipt id={id} answer={answer}/>
+      <Receipt answer={answer}/>
     }
   </div>
 }
