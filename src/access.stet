@@ -125,6 +125,18 @@ pub fn contents(db: State, user: User, id: Str) -> Contents? {
   Contents { wording, outcome: outcome.read(reader) }
 }
 
+const already_answered = "This question has already been answered."
+const already_withdrawn = "This question has been withdrawn."
+
+pub fn question_to_withdraw(db: State, _staff: Staff, id: Str) -> Question {
+  saved = db.questions.get(id) else fail calls.not_found(no_such_question)
+  match saved.status {
+    :open => saved
+    :answered => fail calls.invalid(already_answered)
+    :withdrawn => fail calls.invalid(already_withdrawn)
+  }
+}
+
 // Returns the question if the caller may answer it now, and has had it ever since they opened it.
 pub fn question_to_answer(db: State, tx: Tx, id: Str, opened_turn: Int) -> Question {
   // The rules would all hold if every answer were refused, so this says exactly when one isn't.
@@ -157,7 +169,8 @@ fn why_not(db: State, tx: Tx, saved: Question, speaker: Person?) -> calls.CallEr
   }
 
   match saved.status {
-    :answered => calls.invalid("This question has already been answered.")
+    :answered => calls.invalid(already_answered)
+    :withdrawn => calls.invalid(already_withdrawn)
     :open if speaker?.id == tx.user_id =>
       calls.invalid("{authority_ended} It has come back, so please open it again.")
     :open if once_had_it => calls.forbidden(authority_ended)

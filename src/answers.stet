@@ -5,6 +5,15 @@ import ./access
 import ./question_rows { Answer, Choice, Comment, Outcome, Question }
 import ./state { State }
 
+// Lets staff see that the question has got through to the person whose turn it is.
+export mutation mark_opened(edit db: State, edit tx: Tx, question_id: Text, opened_turn: Int) {
+  var question = access.question_to_answer(db, tx, question_id, opened_turn)
+  edit turn = question.turns[opened_turn - 1]
+  if turn.opened is not none { return }
+  turn.opened = tx.now
+  db.questions.put(question_id, question)
+}
+
 // `opened_turn` is the turn that the question was in when the person opened it.
 export mutation give(
   edit db: State,

@@ -4,6 +4,7 @@ import json { Json }
 import server/store
 import ../share/authority { Chain, Person, Stamp }
 import ../share/subject { Subject }
+import ./rows { Reason }
 
 pub type Title = Text
   where not it.is_blank() and it.char_count() <= 160, "Ask the question in up to 160 characters."
@@ -17,10 +18,11 @@ pub data Wording { title: Title, details: Details, cost: Cost?, needed_by: Momen
 
 pub Wording is Json  // Whoever may see a question is sent all of its words.
 
-// A stretch of time for which a question was with one person, or with nobody.
-pub data Turn { holder: Person?, since: Moment }
+// A stretch of time for which a question was with one person, or with nobody. `opened` is when
+// they first looked at it.
+pub data Turn { holder: Person?, since: Moment, opened: Moment? = none }
 
-pub type Status = open | answered
+pub type Status = open | answered | withdrawn
 
 pub data Question {
   resident_id: Text,
@@ -58,8 +60,11 @@ pub type Choice = yes | no
 // The receipt is a copy of the facts, so nothing that's recorded later can change it.
 pub data Answer { choice: Choice, comment: Comment, opened_turn: Int, given: Stamp, receipt: Chain }
 
-pub type Outcome = | answered(Answer)
+pub data Withdrawal { reason: Reason, recorded: Stamp }
+
+pub type Outcome = answered(Answer) | withdrawn(Withdrawal)
 
 // Whoever may see a question is sent all of its outcome.
 pub Outcome is Json
 pub Answer is Json
+pub Withdrawal is Json

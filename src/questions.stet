@@ -1,11 +1,12 @@
-// Posting questions, and listing the open ones.
+// Posting, showing and withdrawing questions.
 import calls
 import server/backend { Now, Staff, Tx, User }
 import server/private_rows { Private }
 import ../share/authority { Chain, Person, Stamp }
 import ../share/subject { Subject }
 import ./access
-import ./question_rows { Cost, Details, Outcome, Question, Title, Turn, Wording }
+import ./question_rows { Cost, Details, Outcome, Question, Title, Turn, Withdrawal, Wording }
+import ./rows { Reason }
 import ./state { State }
 
 pub data Summary {
@@ -80,4 +81,11 @@ export mutation post(
   db.questions.insert(id, Question { resident_id, subject, asked: db.stamp(tx) })
   db.wordings.insert(id, Private(resident_id, Wording { title, details, cost, needed_by }))
   id
+}
+
+export mutation withdraw(staff: Staff, edit db: State, edit tx: Tx, id: Text, reason: Reason) {
+  question = access.question_to_withdraw(db, staff, id)
+  withdrawal = Withdrawal { reason, recorded: db.stamp(tx) }
+  db.outcomes.insert(id, Private(question.resident_id, Outcome.withdrawn(withdrawal)))
+  db.questions.put(id, Question { ..question, status: :withdrawn })
 }

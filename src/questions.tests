@@ -1,6 +1,6 @@
 import test_tabs { css }
 import server/scenarios { TestClient, becomes_true, wait }
-import ./cast { ask, come_back, family, go_away, set_able, today_at }
+import ./cast { answering, ask, come_back, family, go_away, set_able, today_at }
 import ./main { play }
 
 with scenarios
@@ -87,5 +87,46 @@ test "only staff post a question, and not one that's needed in the past" {
     expect ask(home, :outings, "Park?", needed_by: today_at(8)) fails e and e.field == "needed_by"
     posting = Server.questions.post(home.edith.id, :spending, "A gift for Tom?", "", 500, none)
     expect home.tom.client.send(posting) fails e and e.kind is :forbidden
+  })
+}
+
+test "staff see when a question is opened, and that starts again with each turn" with test_tabs {
+  play(() => {
+    home = family()
+    id = ask(home, :outings, "Park?")
+    desk = home.nurse.open_tab("/")
+    _ = home.nurse.open_tab("/questions/{id}")
+    expect desk.texts(css(".holder small")) == ["Not opened yet"]
+    _ = home.edith.client.open_tab("/questions/{id}")
+    expect becomes_true(5s, () => desk.has_text(css(".holder"), "Opened"))
+    set_able(home.nurse, home.edith, :outings, false)
+    expect becomes_true(5s, () => desk.texts(css(".holder small")) == ["Not opened yet"])
+  })
+}
+
+test "a question that staff withdraw can't be answered" with test_tabs {
+  play(() => {
+    home = family()
+    id = ask(home, :outings, "Park?")
+    opened = answering(home, id)
+    expect home.edith.client.send(Server.questions.withdraw(id, "No")) fails e
+      and e.kind is :forbidden
+    desk = home.nurse.open_tab("/questions/{id}")
+    desk.click("Withdraw this question")
+    desk.type("Reason", "It's raining")
+    desk.click("Withdraw")
+    expect desk.is_visible("Withdrawn by Priya") and seen_by(home.nurse) == []
+    expect home.edith.client.send(opened) fails e
+      and e.message == "This question has been withdrawn."
+  })
+}
+
+test "a question that has been answered can't be withdrawn" {
+  play(() => {
+    home = family()
+    id = ask(home, :outings, "Park?")
+    home.edith.client.send(answering(home, id))
+    expect home.nurse.send(Server.questions.withdraw(id, "Rain")) fails e
+      and e.message == "This question has already been answered."
   })
 }

@@ -120,6 +120,17 @@ fn receipts_are_true(before: State, after: State, tx: Tx) -> Bool {
   })
 }
 
+fn closings_are_recorded(before: State, after: State, tx: Tx) -> Bool {
+  after.questions.all_changes(before.questions, (id, _, new) => {
+    if new?.status is none | some(:open) { return true }
+    stored = after.outcomes.get(id) else return false
+    match stored.read(private_rows.read_as(stored.owner)) {
+      some(:answered(_)) => new?.status == :answered
+      else => new?.status == :withdrawn and is_by_staff(tx)
+    }
+  })
+}
+
 fn outcomes_are_final(before: State, after: State) -> Bool {
   after.outcomes.all_old_rows(before.outcomes, _ => false)
     and after.questions.all_old_rows(before.questions, question => question.status is :open)

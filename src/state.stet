@@ -138,6 +138,12 @@ pub State is saved_state.Stored {
       tx.keeps_rule("an answer has a true receipt", receipts_are_true(before, after, tx))
     proved require kept_receipts
 
+    kept_closings = tx.keeps_rule(
+      "a question closes by an answer, or by staff",
+      closings_are_recorded(before, after, tx),
+    )
+    proved require kept_closings
+
     kept_outcomes = tx.keeps_rule("an outcome is final", outcomes_are_final(before, after))
     proved require kept_outcomes
 

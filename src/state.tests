@@ -1,7 +1,7 @@
 // These tests break each rule in `State.rules` on purpose. The mutations never do, so nothing else
 // would notice if a rule were weakened or removed.
 import ../share/authority { Naming }
-import ./question_rows { Title, Turn }
+import ./question_rows { Title, Turn, Withdrawal }
 import ./rows { DeputyIds }
 
 // Edith's deputies for spending and outings are Sarah and then Tom. She can't decide about
@@ -206,6 +206,19 @@ test "an answer has a true receipt" {
   var forged = answer(db, "sarah", :spending)
   if each(true, false) { forged.receipt.assessed = none } else { forged.given.by.id = "tom" }
   expect refusal(db, "sarah", "coat", forged) == "an answer has a true receipt"
+}
+
+test "a question closes by an answer, or by staff" {
+  user_id = each("nurse", "edith")
+  withdrawal = Outcome.withdrawn(Withdrawal { reason: "Rain", recorded: stamp(user_id) })
+  closed = Question { ..question(:outings, "edith"), status: :withdrawn }
+  broken = broken_rule(with_questions(), user_id, db => {
+    db.questions.put("park", closed)
+    db.outcomes.put("park", Private("edith", withdrawal))
+  })
+
+  expect (broken is none) == (user_id == "nurse")
+  expect broken_rule(with_questions(), user_id, db => db.questions.put("park", closed)) is not none
 }
 
 test "an outcome is final" {

@@ -38,6 +38,11 @@ pub view AnswerPanel(detail: Detail, me: Me) {
 
 // `for_whom` is none if the resident is answering.
 view AnswerForm(id: Text, turn: Int, for_whom: Text?) {
+  // This is only a courtesy to staff, so the person isn't troubled if it fails.
+  task tell_staff {
+    await Server.answers.mark_opened(id, turn) catch _ {}
+  }
+
   <form class="card answer-form" on.submit={await Server.answers.give(id, turn, form)}>
     <h2>
       if for_whom is some(name) { "Your answer for {name}" } else { "Your answer" }

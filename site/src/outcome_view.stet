@@ -17,6 +17,13 @@ pub view OutcomeView(outcome: Outcome) {
         <small>{locale.date_time(answer.given.at)}</small>
       </div>
     }
+    :withdrawn(withdrawal) => {
+      <div class="notice outcome" role="status">
+        <h2>"Withdrawn by {withdrawal.recorded.by.name}"</h2>
+        <q class="as-typed">{withdrawal.reason}</q>
+        <small>{locale.date_time(withdrawal.recorded.at)}</small>
+      </div>
+    }
   }
 }
 

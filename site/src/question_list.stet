@@ -51,6 +51,14 @@ view QuestionRow(question: Summary) {
         <span class="button primary">"Answer"</span>
       } else if question.turn.holder is some(holder) {
         <strong>"With {holder.name}"</strong>
+        <small class="muted">
+          if question.turn.opened is some(time) {
+            "Opened "
+            <RelativeTime at={time} is_past={true}/>
+          } else {
+            "Not opened yet"
+          }
+        </small>
       } else {
         <span class="badge danger">"Nobody can answer"</span>
       }

@@ -1,11 +1,12 @@
 // One question: what was asked, who may answer and why, and what came of it.
 import locale
+import widgets/dialog
 import ../../src/account
 import ../../src/question_rows { Turn }
 import ../../src/questions { Summary }
 import ./answer_panel { AnswerPanel }
 import ./chain_view { ChainView }
-import ./layout { Shell }
+import ./layout { Field, FormButtons, Shell }
 import ./outcome_view { OutcomeView, Receipt }
 import ./question_list { is_overdue, pounds }
 import ./subjects { SubjectIcon }
@@ -23,6 +24,7 @@ view QuestionScreen(id: Text) at "/questions/{id}" in Shell {
         <OutcomeView outcome={outcome}/>
       } else {
         <AnswerPanel detail={@detail} me={@me}/>
+        if @me.is_staff { <WithdrawButton id={id}/> }
       }
       <Trail turns={@detail.turns}/>
     </div>
@@ -69,6 +71,26 @@ view WhatWasAsked(question: Summary, is_open: Bool) {
   </article>
 }
 
+view WithdrawButton(id: Text) {
+  var is_asking = false
+
+  <div><button on.click={@is_asking = true}>"Withdraw this question"</button></div>
+  if @is_asking {
+    <dialog.Dialog aria-label="Withdrawal" on.close={@is_asking = false}>
+      <form on.submit={await Server.questions.withdraw(id, form)}>
+        <h2>"Withdraw this question?"</h2>
+        <Field
+          label="Reason"
+          hint="Anyone who can see the question can read this."
+          name="reason"
+          required
+        />
+        <FormButtons submit="Withdraw" on.cancel={@is_asking = false}/>
+      </form>
+    </dialog.Dialog>
+  }
+}
+
 view Trail(turns: [Turn]) {
   <section class="trail stack">
     <h2>"Where it has been"</h2>
@@ -82,7 +104,10 @@ view Trail(turns: [Turn]) {
               none => "Nobody could answer"
             }
           </p>
-          <small class="muted">{locale.date_time(turn.since)}</small>
+          <small class="muted">
+            {locale.date_time(turn.since)}
+            if turn.opened is some(time) { " · opened {locale.date_time(time)}" }
+          </small>
         </li>
       }
     </ol>
