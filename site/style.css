@@ -16,6 +16,7 @@
 main section { border-top-color: var(--border) }
 
 .own-account { display: flex; align-items: center; gap: 0.5rem; color: inherit; text-decoration: none }
+.two-lines { display: grid }
 .short-form { max-width: 30rem }
 
 /* Signing in */

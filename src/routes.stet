@@ -8,6 +8,7 @@ import ./account_mail
 import ./answers
 import ./capacity
 import ./contacts
+import ./decisions
 import ./history
 import ./orders
 import ./people
@@ -30,6 +31,7 @@ pub fn add(edit router: backend.Router) {
   answers.add_routes(edit router)
   capacity.add_routes(edit router)
   contacts.add_routes(edit router)
+  decisions.add_routes(edit router)
   history.add_routes(edit router)
   orders.add_routes(edit router)
   people.add_routes(edit router)

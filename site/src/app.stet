@@ -4,6 +4,7 @@ import site
 import ./layout { Layout, Welcome }
 import ./account_screen
 import ./ask_screen
+import ./decisions_screen
 import ./home_screen
 import ./people_screen
 import ./question_screen

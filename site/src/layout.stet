@@ -39,6 +39,9 @@ pub view Shell(children: view()) in Layout {
           <Icon name={icons.message_circle_question_mark}/>
           if @me.is_staff { "Board" } else { "Questions" }
         </NavLink>
+        <NavLink href="/decisions" section="decisions">
+          <Icon name={icons.receipt_text}/>"Decisions"
+        </NavLink>
         if @me.is_resident {
           <NavLink href="/residents/{@me.id}" section="residents">
             <Icon name={icons.users}/>"My deputies"

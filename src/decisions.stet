@@ -1,0 +1,75 @@
+// The record of closed questions, a page at a time.
+import fields
+import text_search
+import extra/data_table { Query, ServerPage }
+import server/backend { User }
+import ../share/authority { Chain }
+import ../share/receipt_words { ordinal }
+import ../share/subject { Subject }
+import ./access
+import ./question_rows { Question }
+import ./state { State }
+
+pub type Verdict = yes | no | withdrawn
+
+// `footing` says in what capacity `author` acted.
+pub data Decision {
+  id: Text,
+  title: Text,
+  resident: Text,
+  subject: Subject,
+  verdict: Verdict,
+  author: Text,
+  footing: Text,
+  closed: Moment,
+}
+
+pub Decision is fields.Fields
+
+// The decisions that the user may see, in order of when they were made.
+export query list(user: User, db: State, query: Query) -> ServerPage<Decision> {
+  var found =
+    db.questions.all().to_list().filter_map(((id, question)) => decision_on(db, user, id, question))
+  found.retain(decision => is_wanted(decision, query))
+  found.sort_by(decision => decision.closed)
+  if query.order("-closed").is_descending { found.reverse() }
+  query.page_of(found)
+}
+
+// Returns none if the question is open, or the user may not see it.
+fn decision_on(db: State, user: User, id: Str, question: Question) -> Decision? {
+  contents = try access.contents(db, user, id)
+  (verdict, stamp, footing) = match try contents.outcome {
+    :answered(answer) => (
+      if answer.choice is :yes { Verdict.yes } else { Verdict.no },
+      answer.given,
+      footing_of(answer.receipt),
+    )
+    :withdrawn(withdrawal) => (Verdict.withdrawn, withdrawal.recorded, Text("staff"))
+  }
+
+  Decision {
+    id,
+    title: contents.wording.title,
+    resident: db.name_of(question.resident_id),
+    subject: question.subject,
+    verdict,
+    author: stamp.by.name,
+    footing,
+    closed: stamp.at,
+  }
+}
+
+fn footing_of(receipt: Chain) -> Text {
+  place = receipt.acting_place() else return "the resident"
+  "{ordinal(place + 1)} deputy"
+}
+
+fn is_wanted(decision: Decision, query: Query) -> Bool {
+  text = "{decision.title} {decision.resident} {decision.author}"
+  query.search_words().all(word => text_search.contains(text, word))
+    and passes(query.filter_values("subject"), decision.subject.name)
+    and passes(query.filter_values("verdict"), decision.verdict.name)
+}
+
+fn passes(chosen: [Text], value: Str) -> Bool { chosen.is_empty() or chosen.has(value) }
