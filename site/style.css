@@ -16,7 +16,7 @@
 main section { border-top-color: var(--border) }
 
 .own-account { display: flex; align-items: center; gap: 0.5rem; color: inherit; text-decoration: none }
-.two-lines { display: grid }
+.two-lines { display: grid; justify-items: start }
 .short-form { max-width: 30rem }
 
 /* Signing in */
@@ -63,7 +63,8 @@ q { font-style: italic }
 .titled { display: flex; flex-wrap: nowrap; justify-content: start; align-items: center; gap: 0.8rem }
 .card > .titled { margin: 0 }
 .titled h2 { margin: 0 }
-.subject-cards { display: grid; grid-template-columns: repeat(auto-fit, minmax(min(100%, 18rem), 1fr)); gap: 1rem }
+.subject-cards { display: grid; grid-template-columns: repeat(auto-fit, minmax(min(100%, 18rem), 1fr)); gap: 1rem; padding: 0 }
+.subject-cards > li { margin: 0 }
 .subject-card { display: flex; flex-direction: column; gap: 0.9rem }
 .ability { display: flex; align-items: center; gap: 0.8rem; width: 100% }
 .ability > strong { flex: 1 }
@@ -103,6 +104,7 @@ q { font-style: italic }
 .answer-form > footer { align-items: center; justify-content: space-between }
 .answer-form .tiles > label { padding-block: 1rem; font-size: 1.25em }
 .notice { display: grid; justify-items: start; gap: 0.6rem; padding: 1.1rem 1.3rem; border-radius: var(--radius); background: var(--secondary) }
+.availability { display: flex; flex-wrap: wrap; align-items: center; justify-content: space-between }
 .notice.attention { background: var(--warning-soft) }
 .outcome h2, .receipt h2 { display: flex; align-items: center; gap: 0.6rem }
 .said-yes { background: var(--success-soft) }

@@ -1,7 +1,7 @@
 // Records that a deputy can't be reached, and that they're back.
 import calls { Seen }
-import server/backend { Now, Tx, User }
-import ../share/authority { Absence }
+import server/backend { Now, Staff, Tx, User }
+import ../share/authority { Absence, Person }
 import ./access
 import ./history
 import ./rows { Happening, Note }
@@ -9,6 +9,14 @@ import ./state { State }
 
 // The user's own absence, if they're away.
 export query mine(user: User, db: State, now: Now) -> Absence? { db.absence(user.id, now) }
+
+pub data AwayDeputy { person: Person, absence: Absence }
+
+export query list(staff: Staff, db: State, now: Now) -> List<AwayDeputy> {
+  away = access.absences(db, staff, now)
+    .map(((id, absence)) => AwayDeputy { person: db.person(id), absence })
+  away.sorted_by(deputy => deputy.person.name)
+}
 
 // `seen` is when the absence that this replaces was recorded, or none if the deputy was reachable.
 export mutation start(

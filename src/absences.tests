@@ -1,5 +1,5 @@
 import test_tabs { css }
-import server/scenarios { kill, wait }
+import server/scenarios { becomes_true, kill, wait }
 import ./account { signed_in }
 import ./cast { come_back, family, go_away, set_able, speaker_for, today_at }
 import ./history
@@ -71,5 +71,25 @@ test "a deputy whose account is disabled is passed over, and can't be marked as 
     expect speaker_for(home, :outings) == "Tom"
     expect home.nurse.send(Server.absences.end(home.sarah.id, Seen.of(none))) fails e
       and e.message.contains("account is disabled")
+  })
+}
+
+test "a deputy sees where they stand, and says when they're away and back" with test_tabs {
+  play(() => {
+    home = family()
+    set_able(home.nurse, home.edith, :outings, false)
+    (tab, desk) = (home.sarah.client.open_tab("/"), home.nurse.open_tab("/"))
+    expect tab.texts(css("#standing li strong")) == ["Spending for Edith", "Outings for Edith"]
+    expect tab.texts(css("#standing li small"))
+      == ["You're the second deputy", "You're the first deputy"]
+    expect tab.texts(css(".who-answers")) == ["Edith answers", "You answer"]
+
+    tab.click("I'll be away")
+    tab.type("Until", "2027-03-09T08:00")
+    tab.click("Record")
+    expect tab.texts(css(".who-answers")) == ["Edith answers", "Tom answers"]
+    expect becomes_true(5s, () => desk.has_text(css("#away"), "Unreachable until Mar 9, 2027"))
+    tab.click("I'm back")
+    expect becomes_true(5s, () => desk.is_visible("Every deputy can be reached."))
   })
 }

@@ -3,7 +3,7 @@
 import calls
 import server/backend { Staff, Tx, User }
 import server/private_rows { Private }
-import ../share/authority { Person }
+import ../share/authority { Absence, Chain, Person }
 import ../share/subject { Subject }
 import ./question_rows { Outcome, Question, Wording }
 import ./roles { Role }
@@ -52,6 +52,17 @@ pub fn contact(db: State, staff: Staff, resident_id: Str, id: Str) -> Contact {
 
 // ## Orders of deputies
 
+// A resident sees who answers for them on every subject, and a deputy on those that name them.
+pub fn own_chains(db: State, user: User, now: Moment) -> List<Chain> {
+  if db.residents.has(user.id) {
+    return Subject.all.map(subject => db.chain(user.id, subject, now))
+  }
+
+  db.residents_who_know(user.id).flat_map(resident_id => {
+    db.subjects_of_deputy(resident_id, user.id).map(subject => db.chain(resident_id, subject, now))
+  })
+}
+
 pub type OrderRight = as_the_resident | for_the_resident
 
 // On what footing someone may change an order, if they may. The page offers only what this allows.
@@ -85,6 +96,13 @@ pub fn permit_order(db: State, tx: Tx, resident_id: Str, subject: Subject) -> Or
 }
 
 // ## Absences
+
+// The deputies who are away, with their ids.
+pub fn absences(db: State, _staff: Staff, now: Moment) -> List<(Text, Absence)> {
+  db.absences.all().to_list().filter(((id, absence)) => {
+    absence.is_in_force(now) and not db.residents_who_know(id).is_empty()
+  })
+}
 
 pub fn permit_absence(db: State, tx: Tx, person_id: Str) {
   may_record = tx.role >= Role.staff.rank() or tx.user_id == person_id

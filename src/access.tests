@@ -38,7 +38,7 @@ test "only staff can tell what a member's email address is" with scenarios {
 
 const only_for_staff = """
   /_calls/people/* /_calls/residents/* /_calls/contacts/* /_calls/capacity/*
-  /_calls/questions/post /_calls/questions/withdraw
+  /_calls/absences/list /_calls/questions/post /_calls/questions/withdraw
   except /_calls/residents/one /_calls/contacts/list
   """
 

@@ -1,12 +1,16 @@
 // Choosing a resident's deputies for a subject, and the order in which they're asked.
 import calls { Seen }
-import server/backend { Tx, User }
-import ../share/authority { Naming }
+import server/backend { Now, Tx, User }
+import ../share/authority { Chain, Naming }
 import ../share/subject { Subject }
 import ./access
 import ./history
 import ./rows { DeputyIds, Order, Reason }
 import ./state { State }
+
+export query mine(user: User, db: State, now: Now) -> List<Chain> {
+  access.own_chains(db, user, now)
+}
 
 // The subjects whose deputies this user may choose.
 export query changeable(user: User, db: State, resident_id: Text) -> List<Subject> {

@@ -81,3 +81,17 @@ test "a contact can't be removed while they're a deputy" {
       and e.message == "June is a deputy for outings, and has to be taken off that order first."
   })
 }
+
+test "a resident's first screen says who answers for her, and who would" with test_tabs {
+  play(() => {
+    home = family()
+    set_able(home.nurse, home.edith, :spending, false)
+    tab = home.edith.client.open_tab("/")
+    expect tab.texts(css(".who-answers")) == ["Tom answers", "You answer", "You answer"]
+    expect tab.texts(css("#standing li small")) == [
+      "If you can't: Tom, then Sarah",
+      "If you can't: Sarah, then Tom, then June",
+      "You have no deputy for this",
+    ]
+  })
+}

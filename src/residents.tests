@@ -1,6 +1,7 @@
 import test_tabs { css }
 import server/scenarios
 import ./account { joined, signed_in }
+import ./busy_home { busy_home }
 import ./cast { new_nurse, new_resident }
 import ./main { play }
 
@@ -44,5 +45,18 @@ test "a resident can't be made staff, or be deleted" {
     expect manager.send(Server.people.withdraw(id)) fails e and e.kind is :forbidden
     inviting = Server.people.invite("Edith", "edith@example.com", :staff)
     expect manager.send(inviting) fails e and e.kind is :forbidden
+  })
+}
+
+test "the table says who would answer for each resident on each subject" with test_tabs {
+  play(() => {
+    tab = busy_home().family.nurse.open_tab("/residents")
+    expect tab.texts(css(".speaker > span")) == [
+      "Nobody", "Own decision", "Own decision",        // Arthur
+      "Tom Hale", "Tom Hale", "Own decision",          // Edith
+      "Own decision", "Own decision", "Own decision",  // Mabel
+    ]
+    expect tab.texts(css(".speaker small")).filter(it => it != "no deputy named")
+      == ["first deputy", "second deputy"]
   })
 }

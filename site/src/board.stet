@@ -1,6 +1,8 @@
 // The staff's board of every open question.
 import icons { Icon }
+import ../../src/absences
 import ../../src/questions { Summary }
+import ./absence_controls { AbsenceButton, describe_absence }
 import ./question_list { QuestionList, is_overdue }
 
 pub view Board(open: [Summary]) {
@@ -20,15 +22,43 @@ pub view Board(open: [Summary]) {
     <div><dt>"With nobody"</dt><dd class.danger={not @stuck.is_empty()}>"{@stuck.size}"</dd></div>
     <div><dt>"Overdue"</dt><dd class.danger={@overdue > 0}>"{@overdue}"</dd></div>
   </dl>
-  if not @stuck.is_empty() {
-    <section id="stuck">
-      <h2>"Needs your attention"</h2>
-      <QuestionList questions={@stuck}/>
-    </section>
-  }
-  <section id="waiting">
-    <h2>"Waiting for an answer"</h2>
-    if @waiting.is_empty() { <p class="empty">"No question is waiting for an answer."</p> }
-    <QuestionList questions={@waiting}/>
-  </section>
+  <div class="with-aside">
+    <div class="stack">
+      if not @stuck.is_empty() {
+        <section class="stack" id="stuck">
+          <h2>"Needs your attention"</h2>
+          <QuestionList questions={@stuck}/>
+        </section>
+      }
+      <section class="stack" id="waiting">
+        <h2>"Waiting for an answer"</h2>
+        if @waiting.is_empty() { <p class="empty">"No question is waiting for an answer."</p> }
+        <QuestionList questions={@waiting}/>
+      </section>
+    </div>
+    <AwayDeputies/>
+  </div>
+}
+
+view AwayDeputies() {
+  live away = Server.absences.list()
+
+  <aside class="stack" id="away">
+    <h2>"Unreachable deputies"</h2>
+    if @away is some(deputies) {
+      if deputies.is_empty() { <p class="empty">"Every deputy can be reached."</p> }
+      <ul class="list">
+        for deputy in deputies key deputy.person.id {
+          <li>
+            <div>
+              <strong>{deputy.person.name}</strong>
+              <small>{describe_absence(deputy.absence)}</small>
+              if not deputy.absence.note.is_blank() { <small><q>{deputy.absence.note}</q></small> }
+            </div>
+            <AbsenceButton person={deputy.person} absence={deputy.absence}/>
+          </li>
+        }
+      </ul>
+    }
+  </aside>
 }

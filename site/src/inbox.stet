@@ -26,11 +26,7 @@ pub view Inbox(me: Me, open: [Summary]) {
   if not @others.is_empty() {
     <section id="others">
       <h2>
-        if me.is_resident {
-          "Being asked on your behalf"
-        } else {
-          "No longer with you, or passed on"
-        }
+        if me.is_resident { "Being asked on your behalf" } else { "With someone else" }
       </h2>
       <QuestionList questions={@others}/>
     </section>
