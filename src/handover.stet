@@ -2,10 +2,13 @@
 // mutation can forget it.
 part of state
 
-pub fn State.open_question_ids(self) -> List<Text> { @questions.all_by(it => it.open_for).keys() }
+// Every open question, with its id.
+pub fn State.open_questions(self) -> List<(Text, Question)> {
+  @questions.all_by(it => it.open_for).to_list()
+}
 
 fn State.hand_over_questions(edit self, before: State, now: Moment) {
-  for id in @open_question_ids() {
+  for id in @questions.all_by(it => it.open_for).keys() {
     saved = @questions.get(id) else continue
     if saved.status != :open { continue }
     var question = copy saved

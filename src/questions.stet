@@ -35,8 +35,8 @@ pub fn summary_of(db: State, user: User, id: Str, question: Question) -> Summary
 // The open questions that the user may see. Those that are needed soonest come first, and then the
 // oldest.
 export query open(user: User, db: State) -> List<Summary> {
-  visible = db.questions.get_all(db.open_question_ids())
-    .filter_map(((id, question)) => { summary_of(db, user, id, question) })
+  visible =
+    db.open_questions().filter_map(((id, question)) => { summary_of(db, user, id, question) })
 
   visible.sorted_by(
     it => (it.wording.needed_by is none, it.wording.needed_by else it.asked.at, it.id[..])

@@ -16,6 +16,7 @@ import ./questions
 import ./reset
 import ./residents
 import ./state { database }
+import ./turn_mail
 
 // To keep one user from filling the server, add `calls_per_tenant` (`stet doc OVERLOAD`).
 pub fn config() -> http.Config {
@@ -41,6 +42,7 @@ pub fn add(edit router: backend.Router) {
   backend.add_sign_out(edit router, database)
   router.background(() => account_mail.send_codes(database))
   router.background(() => account_mail.send_links(database))
+  router.background(() => turn_mail.send_queued())
   router.background(
     () => jobs.when_due(database, db => db.absences.times(it => it.ends), absences.run_out)
   )

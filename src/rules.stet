@@ -74,7 +74,7 @@ fn questions_are_fixed(before: State, after: State, tx: Tx) -> Bool {
 }
 
 fn questions_are_with_speakers(after: State, tx: Tx) -> Bool {
-  after.questions.get_all(after.open_question_ids()).all(((_, question)) => {
+  after.open_questions().all(((_, question)) => {
     question.is_with(after.chain(question.resident_id, question.subject, tx.now).speaker()?.id)
   })
 }

@@ -15,6 +15,7 @@ import ./roles { Role }
 import ./rows {
   AbsenceIndexes, Capacity, Contact, ContactIndexes, Event, Order, Resident, UserName,
 }
+import ./turn_mail
 
 pub type State {
   // By account id. Show these to others, and not email addresses.
@@ -60,6 +61,7 @@ pub State is saved_state.Stored {
 
   fn add_to_change(before: State, edit after: State, edit tx: Tx) {
     after.hand_over_questions(before, tx.now)
+    turn_mail.queue(before, after, edit tx)
   }
 
   // This runs after every change, whichever mutation or job made it. If a rule is broken, nothing
