@@ -22,7 +22,7 @@
 | Who | Sees | Does |
 |-|-|-|
 | A resident | Their own questions, receipts, contacts, deputies and history | Answers, and chooses their deputies, for the subjects that they can decide about |
-| A deputy | Their place in each order that names them, and who answers for that subject now. The questions on those subjects that were put to them, or went past them while they were away. The answers that they gave | Answers when it's their turn, and says when they're away or back |
+| A deputy | Each order that names them, and who answers for that subject now. The questions on those subjects that were put to them, or went past them while they were away. The answers that they gave | Answers when it's their turn, and says when they're away or back |
 | Staff | Everything | See rules 8 and 9. They also invite and disable residents and contacts |
 | The manager (the role `admin`) | Everything | What staff do, and gives roles. See rule 7 too |
 | Anyone else | The sign-in form | Nothing. People join only by invitation |
@@ -35,5 +35,6 @@
 - Disabling a contact's account records them as unreachable. They stay so until it's enabled and someone says that they're back.
 - An answer is yes or no, with an optional comment. To change a question, staff withdraw it and post another.
 - A question can't be needed by a time that has passed. One that's overdue can still be answered.
+- Staff can see whether the person who has a question has opened it.
 - Whoever a question comes to is sent an email with a link, which says nothing of the resident or the question.
-- A resident can be moved out once they have no open questions. Their records stay, and nothing more can be asked or recorded about them unless they move back in.
+- A resident can be moved out once they have no open questions. Their records stay, and nothing more can be asked for them unless they move back in.

@@ -26,7 +26,7 @@ pub fn resident(db: State, user: User, id: Str) -> Resident {
 }
 
 // A resident about whom staff may record something.
-pub fn current_resident(db: State, _staff: Staff, id: Str) -> Resident {
+pub fn resident_for_staff(db: State, _staff: Staff, id: Str) -> Resident {
   db.residents.get(id) else fail calls.not_found()
 }
 
@@ -46,7 +46,7 @@ pub fn contacts(db: State, user: User, resident_id: Str) -> List<(Text, Contact)
 
 // A contact for staff to change.
 pub fn contact(db: State, staff: Staff, resident_id: Str, id: Str) -> Contact {
-  _ = current_resident(db, staff, resident_id)
+  _ = resident_for_staff(db, staff, resident_id)
   db.contacts.get((resident_id, id)) else fail calls.not_found("That contact has been removed.")
 }
 
@@ -58,7 +58,9 @@ pub fn own_chains(db: State, user: User, now: Moment) -> List<Chain> {
     return Subject.all.map(subject => db.chain(user.id, subject, now))
   }
 
-  db.residents_who_know(user.id).flat_map(resident_id => {
+  still_here =
+    db.residents_who_know(user.id).filter(id => db.residents.get(id)?.has_moved_out == false)
+  still_here.flat_map(resident_id => {
     db.subjects_of_deputy(resident_id, user.id).map(subject => db.chain(resident_id, subject, now))
   })
 }

@@ -23,7 +23,7 @@ export mutation record(
   abilities: Edit<List<Ability>>,
   reason: Reason,
 ) -> List<Ability> {
-  _ = access.current_resident(db, staff, resident_id)
+  _ = access.resident_for_staff(db, staff, resident_id)
   saved = abilities_of(db, resident_id)
   wanted = abilities.over(saved)
   changes = saved.filter(it => wanted.has(Ability { ..it, is_able: not it.is_able }))

@@ -45,7 +45,7 @@ data NewContact { resident_id: Text, name: UserName, email: Text, details: Conta
 
 NewContact is backend.Change {
   fn save(self, staff: Staff, edit db: State, edit tx: Tx) -> Text {
-    _ = access.current_resident(db, staff, @resident_id)
+    _ = access.resident_for_staff(db, staff, @resident_id)
     id = people.find_or_invite(edit db, edit tx, staff, @name, @email)
     if db.residents.has(id) {
       fail calls.invalid("A resident can't be a contact.", field: "email")

@@ -72,7 +72,10 @@ export mutation post(
   cost: Cost?,
   needed_by: Moment?,
 ) -> Text {
-  _ = access.current_resident(db, staff, resident_id)
+  if access.resident_for_staff(db, staff, resident_id).has_moved_out {
+    fail calls.invalid("{db.name_of(resident_id)} has moved out.")
+  }
+
   if needed_by is some(time) and time <= tx.now {
     fail calls.invalid("That time has already passed.", field: "needed_by")
   }

@@ -1,5 +1,5 @@
 // The home's residents.
-import calls
+import calls { Edit }
 import server/backend { After, Now, Staff, Tx, User }
 import ../share/authority { Chain }
 import ../share/subject { Subject }
@@ -11,11 +11,17 @@ import ./rows { Resident, Room, UserName }
 import ./state { State }
 
 // `chains` has one for each subject.
-pub data Profile { key id: Text, name: Text, room: Text, chains: List<Chain> }
+pub data Profile { key id: Text, name: Text, room: Room, has_moved_out: Bool, chains: List<Chain> }
 
 fn profile_of(db: State, id: Str, resident: Resident, now: Moment) -> Profile {
   chains = Subject.all.map(subject => db.chain(id, subject, now))
-  Profile { id, name: db.name_of(id), room: resident.room, chains }
+  Profile {
+    id,
+    name: db.name_of(id),
+    room: resident.room,
+    has_moved_out: resident.has_moved_out,
+    chains,
+  }
 }
 
 export query one(user: User, db: State, now: Now, id: Text) -> Profile {
@@ -27,7 +33,8 @@ export query list(staff: Staff, db: State, now: Now) -> List<Profile> {
   listed.sorted_by(resident => resident.name)
 }
 
-// Adds a resident, invites them to choose a password, and returns their id.
+// Adds a resident, invites them to choose a password, and returns their id. Someone who
+// lived here before gets their records back.
 export mutation admit(_: Staff, name: UserName, email: Text, room: Room) -> After<Admission, Text> {
   account_mail.check_can_send()
   After(Admission { name, email, room })
@@ -38,7 +45,7 @@ data Admission { name: UserName, email: Text, room: Room }
 Admission is backend.Change {
   fn save(self, staff: Staff, edit db: State, edit tx: Tx) -> Text {
     id = people.find_or_invite(edit db, edit tx, staff, @name, @email)
-    if db.residents.has(id) {
+    if db.residents.get(id)?.has_moved_out == false {
       fail calls.invalid("{@name} is already a resident.", field: "email")
     }
 
@@ -49,8 +56,32 @@ Admission is backend.Change {
       )
     }
 
-    db.residents.insert(id, Resident { room: @room })
+    db.residents.put(id, Resident { room: @room })
     history.record(edit db, edit tx, id, :moved_in)
     id
   }
+}
+
+export mutation change_room(staff: Staff, edit db: State, id: Text, change: Edit<Room>) -> Room {
+  saved = access.resident_for_staff(db, staff, id)
+  room = change.over(saved.room)
+  db.residents.put(id, Resident { ..saved, room })
+  room
+}
+
+export mutation set_moved_out(
+  staff: Staff,
+  edit db: State,
+  edit tx: Tx,
+  id: Text,
+  has_moved_out: Bool,
+) {
+  saved = access.resident_for_staff(db, staff, id)
+  if saved.has_moved_out == has_moved_out { return }
+  if db.questions.count_by(it => it.open_for, id) > 0 {
+    fail calls.invalid("{db.name_of(id)} still has open questions. Withdraw those first.")
+  }
+
+  db.residents.put(id, Resident { ..saved, has_moved_out })
+  history.record(edit db, edit tx, id, if has_moved_out { :moved_out } else { :moved_in })
 }

@@ -2,8 +2,9 @@ import test_tabs { css }
 import server/scenarios
 import ./account { joined, signed_in }
 import ./busy_home { busy_home }
-import ./cast { new_nurse, new_resident }
+import ./cast { answer_of, answering, ask, family, new_nurse, new_resident }
 import ./main { play }
+import ./orders
 
 with scenarios
 
@@ -58,5 +59,36 @@ test "the table says who would answer for each resident on each subject" with te
     ]
     expect tab.texts(css(".speaker small")).filter(it => it != "no deputy named")
       == ["first deputy", "second deputy"]
+  })
+}
+
+test "a resident changes room, and moves out once their questions are closed" with test_tabs {
+  play(() => {
+    home = family()
+    id = ask(home, :outings, "Park?")
+    tab = home.nurse.open_tab("/residents/{home.edith.id}")
+    tab.click("More for Edith")
+    tab.click("Change room")
+    tab.type("Room", "4a")
+    tab.click("Save")
+    expect tab.is_visible("Room 4a") and tab.texts(css("#open li a")) == ["Park?"]
+    expect home.nurse.send(Server.residents.set_moved_out(home.edith.id, true)) fails e
+      and e.message == "Edith still has open questions. Withdraw those first."
+
+    home.edith.client.send(answering(home, id))
+    tab.click("More for Edith")
+    tab.click("Move out")
+    tab.click("Yes, moved out")
+    expect ask(home, :outings, "Park?") fails e and e.message == "Edith has moved out."
+    expect home.tom.client.send(Server.orders.mine()).is_empty()
+    expect answer_of(home, id) is not none
+
+    tab.visit("/residents")
+    expect tab.texts(css("tbody strong")) == []
+    tab.click("Moved out")
+    expect tab.texts(css("tbody strong")) == ["Edith"]
+    expect home.nurse.send(Server.residents.admit("Edith", "edith@example.com", "5"))
+      == home.edith.id
+    expect home.tom.client.send(Server.orders.mine()).size == 2
   })
 }

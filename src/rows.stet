@@ -53,6 +53,7 @@ pub Event is Json  // Whoever may see an event is sent all of it.
 
 pub type Happening =
   | moved_in
+  | moved_out
   | contact_added(name: Text)
   | contact_removed(name: Text)
   | assessed(lost: List<Subject>, regained: List<Subject>)

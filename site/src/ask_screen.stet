@@ -32,7 +32,9 @@ view AskScreen(edit resident: Text = "") at "/ask" in Shell {
         "Resident"
         <select value={edit @resident} required>
           <option value="">"Choose a resident"</option>
-          for it in @everyone { <option value={it.id}>"{it.name}, room {it.room}"</option> }
+          for it in @everyone if not it.has_moved_out {
+            <option value={it.id}>"{it.name}, room {it.room}"</option>
+          }
         </select>
       </label>
       <fieldset class="tiles" name="subject">

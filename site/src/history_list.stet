@@ -44,6 +44,7 @@ view EventItem(event: Event) {
 fn describe(what: Happening) -> Text {
   match what {
     :moved_in => "Moved in"
+    :moved_out => "Moved out"
     :contact_added(name) => "{name} was added as a contact"
     :contact_removed(name) => "{name} was removed as a contact"
     :order_set(subject, names) => match names {

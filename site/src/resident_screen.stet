@@ -2,11 +2,14 @@
 import ../../src/account
 import ../../src/contacts
 import ../../src/orders
+import ../../src/questions
 import ../../src/residents
 import ./capacity_dialog { CapacityDialog }
 import ./contact_list { ContactList }
 import ./history_list { HistoryList }
 import ./layout { Shell }
+import ./question_list { QuestionList }
+import ./resident_menu { ResidentMenu }
 import ./subject_card { SubjectCard }
 
 view ResidentScreen(id: Text) at "/residents/{id}" in Shell {
@@ -14,17 +17,24 @@ view ResidentScreen(id: Text) at "/residents/{id}" in Shell {
   live resident = await Server.residents.one(id)
   live trusted = await Server.contacts.list(id)
   live changeable = await Server.orders.changeable(id)
+  live all_open = await Server.questions.open()
+  live open = @all_open.filter(question => question.resident.id == id)
   var is_assessing = false
 
   <title>{@resident.name}</title>
   <header>
     <hgroup>
       <h1>{@resident.name}</h1>
-      <p>"Room {@resident.room}"</p>
+      <p>
+        if @resident.has_moved_out { "Moved out" } else { "Room {@resident.room}" }
+      </p>
     </hgroup>
     if @me.is_staff {
       <button on.click={@is_assessing = true}>"Record ability to decide"</button>
-      <a class="button primary" href="/ask?resident={id}">"Ask a question"</a>
+      if not @resident.has_moved_out {
+        <a class="button primary" href="/ask?resident={id}">"Ask a question"</a>
+      }
+      <ResidentMenu resident={@resident}/>
     }
   </header>
   if @is_assessing {
@@ -35,6 +45,9 @@ view ResidentScreen(id: Text) at "/residents/{id}" in Shell {
       <SubjectCard chain={chain} trusted={@trusted} may_reorder={@changeable.has(chain.subject)}/>
     }
   </div>
+  if not @open.is_empty() {
+    <section id="open"><h2>"Open questions"</h2><QuestionList questions={@open}/></section>
+  }
   <div class="columns">
     <ContactList resident_id={id} trusted={@trusted} may_change={@me.is_staff}/>
     <HistoryList resident_id={id}/>

@@ -25,7 +25,9 @@ fn columns() -> List<data_table.Column> {
 
 view ResidentsScreen() at "/residents" in Shell {
   live everyone = await Server.residents.list()
-  live rows = @everyone.map(it => Row { id: it.id, name: it.name, room: it.room })
+  var shows_former = false
+  live shown = @everyone.filter(it => it.has_moved_out == @shows_former)
+  live rows = @shown.map(it => Row { id: it.id, name: it.name, room: it.room })
   live table = data_table.table(@rows, row => row.id, columns())
   var is_adding = false
 
@@ -38,7 +40,10 @@ view ResidentsScreen() at "/residents" in Shell {
       <Icon name={icons.plus}/>"Add a resident"
     </button>
   </header>
-  <data_table.DataTable table={@table} label="Residents" empty="There are no residents yet.">
+  <data_table.DataTable table={@table} label="Residents" empty="There's nobody to show.">
+    view filters() {
+      <label><input type="checkbox" role="switch" checked={edit @shows_former}/>"Moved out"</label>
+    }
     view cell(row, field) {
       chains = @everyone.first_where(it => it.id == row.id)?.chains else []
       if chains.first_where(it => it.subject.name == field) is some(chain) {
