@@ -28,22 +28,27 @@ pub fn add_first_admin() {
   )
 }
 
-pub data Person {
+pub data Account {
   key id: Text,
-  name: Text,
+  name: UserName,
   email: Text,
   role: Role,
+  is_resident: Bool,
+  contact_of: List<Text>,  // residents' names
   is_invited: Bool,
   is_disabled: Bool,
   may_change: Bool,
 }
 
-export query list(staff: Staff) -> List<Person> {
-  database.members().list().items.map(member => Person {
+export query list(staff: Staff) -> List<Account> {
+  db = database.state()
+  database.members().list().items.map(member => Account {
     id: member.id,
-    name: database.state().name_of(member.id),
+    name: db.names.get(member.id) else "Unnamed",
     email: member.name,
     role: roles.with_rank(member.role),
+    is_resident: db.residents.has(member.id),
+    contact_of: db.residents_who_know(member.id).map(id => db.name_of(id)),
     is_invited: member.invited,
     is_disabled: member.disabled,
     may_change: member.role < staff.role

@@ -1,10 +1,12 @@
-import test_tabs { open_tab }
+import test_tabs { css, open_tab }
 import server/scenarios { TestClient, anonymous, checkpoint }
 import ./account { email_of, mailed_code, signed_in }
+import ./cast { family }
 import ./main { play }
 import ./people
 import ./reset
 import ./roles { Role }
+import ./residents
 
 // Returns someone whom the admin has invited, and their account's id.
 pub fn invited(name: Str, role: Role = :member) -> (TestClient, Text) {
@@ -24,17 +26,20 @@ test "an admin invites someone as staff, demotes them, and disables them"
   play(() => {
     (office, since) = (signed_in("admin").open_tab("/"), checkpoint())
     office.click("People")
+    office.click("Invite staff")
     office.type("Their name", "ann")
     office.type("Their email", "ann@example.com")
-    office.type("Their role", "staff")
+    office.type("Their role", "Staff")
     office.click("Invite")
     anonymous().send(Server.reset.set_password(mailed_code("ann", since), "a-password"))
 
     ann = signed_in("ann")
     expect ann.send(Server.people.list()).size == 2
-    office.click("Make ann@example.com member")
+    office.click("More for ann")
+    office.click("Make an ordinary member")
     expect ann.send(Server.people.list()) fails e and e.kind is :forbidden
-    office.click("Disable ann@example.com")
+    office.click("More for ann")
+    office.click("Disable account")
     expect ann.send(Server.people.list()) fails e and e.kind is :signed_out
   })
 }
@@ -56,5 +61,25 @@ test "an admin can disable another, even the first, but not themselves" with sce
     ann.send(Server.people.set_disabled(id_of(ann, "admin"), true))
     expect first.send(Server.people.list()) fails e and e.kind is :signed_out
     expect ann.send(Server.people.set_disabled(ann_id, true)) fails e and e.kind is :forbidden
+  })
+}
+
+test "the table says who everyone is, and staff can send an invitation again"
+    with scenarios, test_tabs {
+  play(() => {
+    home = family()
+    _ = home.nurse.send(Server.residents.admit("Arthur", "arthur@example.com", "7"))
+    tab = home.nurse.open_tab("/people")
+    contact = "Contact of Edith"
+    expect tab.texts(css("tbody strong"))
+      == ["Arthur", "Edith", "June", "Priya", "Sarah", "The manager", "Tom"]
+    expect tab.texts(css("tbody .part"))
+      == ["Resident", "Resident", contact, "Staff", contact, "Manager", contact]
+
+    since = checkpoint()
+    tab.click("More for Arthur")
+    tab.click("Send the invitation again")
+    anonymous().send(Server.reset.set_password(mailed_code("Arthur", since), "a-password"))
+    expect signed_in("Arthur").send(Server.account.me()).is_resident
   })
 }
