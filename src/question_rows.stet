@@ -46,8 +46,22 @@ pub fn Question.is_with(self, person_id: Text?) -> Bool {
   @turns.last() is some(turn) and turn.holder?.id == person_id
 }
 
+// Whether this is the same question as `earlier`, and has changed hands only by beginning new
+// turns.
+pub fn Question.continues(self, earlier: Question) -> Bool {
+  is_same_turn =
+    @turns.size == earlier.turns.size and @turns.last()?.holder == earlier.turns.last()?.holder
+  @resident_id == earlier.resident_id
+    and @subject == earlier.subject
+    and @asked == earlier.asked
+    and (is_same_turn or @turns.size > earlier.turns.size)
+}
+
 // Begins a new turn, unless the question is already with whoever may answer it.
 pub fn Question.follow(edit self, chain: Chain, now: Moment) {
+  claim @is_with(chain.speaker()?.id)
+  claim @continues(old self) and @status == old @status
+
   speaker = chain.speaker()
   if not @is_with(speaker?.id) { @turns.push(Turn { holder: speaker, since: now }) }
   for deputy in chain.reached() {

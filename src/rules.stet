@@ -64,10 +64,7 @@ fn questions_are_fixed(before: State, after: State, tx: Tx) -> Bool {
   only_moves_on = after.questions.all_changes(before.questions, (_, was, new) => {
     question = new else return false
     earlier = was else return is_by_staff(tx) and question.asked.by.id == tx.user_id
-    question.resident_id == earlier.resident_id
-      and question.subject == earlier.subject
-      and question.asked == earlier.asked
-      and question.turns.size >= earlier.turns.size
+    question.continues(earlier)
   })
 
   only_moves_on and after.wordings.all_old_rows(before.wordings, _ => false)
