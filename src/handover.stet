@@ -9,9 +9,12 @@ pub fn State.open_questions(self) -> List<(Text, Question)> {
 
 fn State.hand_over_questions(edit self, before: State, now: Moment) {
   claim only_moved_on(old self, self)
+  claim questions_are_with_speakers(self, now)
 
-  for id in @questions.all_by(it => it.open_for).keys() {
+  ids = @questions.all_by(it => it.open_for).keys()
+  for done, id in ids {
     invariant only_moved_on(old self, self)
+    invariant every i in 0..done { is_in_place(self, ids[i], now) }
 
     saved = @questions.get(id) else continue
     if saved.status != :open { continue }
@@ -32,5 +35,11 @@ spec fn only_moved_on(before: State, after: State) -> Bool {
       (some(was), some(new)) if was.status is :open => new.status is :open and new.continues(was)
       (was, new) => identical(was, new)
     }
+  }
+}
+
+spec fn is_in_place(db: State, id: Str, now: Moment) -> Bool {
+  if db.questions.row(id) is some(question) and question.status is :open {
+    is_with_speaker(db, question, now)
   }
 }

@@ -70,10 +70,17 @@ fn questions_are_fixed(before: State, after: State, tx: Tx) -> Bool {
   only_moves_on and after.wordings.all_old_rows(before.wordings, _ => false)
 }
 
-fn questions_are_with_speakers(after: State, tx: Tx) -> Bool {
-  after.open_questions().all(((_, question)) => {
-    question.is_with(after.chain(question.resident_id, question.subject, tx.now).speaker()?.id)
-  })
+fn questions_are_with_speakers(after: State, now: Moment) -> Bool {
+  after.open_questions().all(((_, question)) => is_with_speaker(after, question, now))
+}
+
+fn is_with_speaker(db: State, question: Question, now: Moment) -> Bool {
+  if db.is_able(question.resident_id, question.subject) {
+    return question.is_with(question.resident_id)
+  }
+
+  ids = db.deputy_ids(question.resident_id, question.subject)
+  question.is_with(ids.first_where(id => db.absence(id, now) is none))
 }
 
 // Tests each answer that this change saves, together with its question as it was before.

@@ -113,10 +113,11 @@ pub State is saved_state.Stored {
     )
     proved require kept_questions
 
-    tx.guard_rule(
+    kept_holders = tx.keeps_rule(
       "an open question is with whoever may answer it",
-      questions_are_with_speakers(after, tx),
+      questions_are_with_speakers(after, tx.now),
     )
+    proved require kept_holders
 
     kept_own_answers = tx.keeps_rule(
       "only a resident who can decide may answer",

@@ -146,11 +146,11 @@ test "staff post questions, and nobody rewrites one" {
 test "an open question is with whoever may answer it" {
   (before, tx) = (with_questions(), saved_state.fake_tx("nurse", Moment.epoch()))
   var after = copy before
-  expect questions_are_with_speakers(after, tx)
+  expect questions_are_with_speakers(after, tx.now)
   after.absences.put("sarah", away("nurse"))
-  expect not questions_are_with_speakers(after, tx)
+  expect not questions_are_with_speakers(after, tx.now)
   after.hand_over_questions(before, tx.now)
-  expect questions_are_with_speakers(after, tx) and holders(after) == ["sarah", "tom"]
+  expect questions_are_with_speakers(after, tx.now) and holders(after) == ["sarah", "tom"]
 }
 
 fn holders(db: State) -> List<Text> {
