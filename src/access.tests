@@ -1,8 +1,14 @@
+import calls { Edit }
 import server/access_test { Customer }
 import server/scenarios { anonymous }
 import server/two_worlds
+import ../share/subject { Subject }
+import ./capacity { Ability }
 import ./account { joined, signed_in }
-import ./cast { come_back, go_away, new_contact, new_resident, setting_order }
+import ./cast {
+  answering, ask, come_back, family, go_away, new_contact, new_resident, set_able, setting_order,
+  today_at,
+}
 import ./rows { UserName }
 import ./main { play }
 import ./people { invited }
@@ -10,8 +16,7 @@ import ./questions
 import ./answers
 
 // This fails if a user can see or change what's another's, or use what's only for staff. It finds
-// each export by itself, so keep it when you replace the example. If the app is meant to share
-// something, list that here.
+// each export by itself. If the app is meant to share something, list that here.
 test "each route keeps users apart" with scenarios {
   set_time_limit(5m)
   access_test.run(play, set_up_users, [
@@ -20,9 +25,8 @@ test "each route keeps users apart" with scenarios {
   ])
 }
 
-// The test above lets a `:shared` route send anything. This one plays a scene twice, changing only
-// a secret, and fails if any route then sends an outsider something different. Copy it for each
-// thing that your app hides, such as a private title or a bid.
+// Each of the rest plays a scene twice, changing only a secret, and fails if any route then sends
+// an outsider something different.
 test "only staff can tell what a member's email address is" with scenarios {
   set_time_limit(5m)
   two_worlds.run(play, worlds => {
@@ -33,6 +37,55 @@ test "only staff can tell what a member's email address is" with scenarios {
       () => admin.post_call(Server.people.invite("Ann", "ann@example.com", :member)),
       () => admin.post_call(Server.people.invite("Ann", "amy@example.com", :member)),
     )
+  })
+}
+
+test "no deputy can tell that a resident has been asked something that she answers herself"
+    with scenarios {
+  set_time_limit(5m)
+  two_worlds.run(play, worlds => {
+    home = family()
+    _ = worlds.secretly(owner: home.nurse, outsiders: [home.sarah.client, anonymous()], () => {
+      id = ask(home, :outings, "Dinner with Arthur?")
+      home.edith.client.post_call(answering(home, id))
+    })
+
+    go_away(home.sarah.client, home.sarah)
+    come_back(home.sarah)
+  })
+}
+
+test "a fallback deputy can't tell that there's a question which hasn't got as far as them"
+    with scenarios {
+  set_time_limit(5m)
+  two_worlds.run(play, worlds => {
+    home = family()
+    set_able(home.nurse, home.edith, :outings, false)
+    posting = Server.questions.post(home.edith.id, :outings, "Seaside?", "", none, none)
+    _ = worlds.secretly(
+      owner: home.nurse,
+      outsiders: [home.tom.client],
+      () => home.nurse.post_call(posting),
+    )
+  })
+}
+
+test "even the deputy who answers can't tell why the resident can't decide" with scenarios {
+  set_time_limit(5m)
+  two_worlds.run(play, worlds => {
+    home = family()
+    all_able = Subject.all.map(subject => Ability { subject, is_able: true })
+    change = Edit.of(all_able, [Ability { subject: :outings, is_able: false }])
+    _ = worlds.secretly_either(
+      owner: home.nurse,
+      outsiders: [home.sarah.client],
+      () => home.nurse.post_call(Server.capacity.record(home.edith.id, change, "A stroke")),
+      () => home.nurse.post_call(Server.capacity.record(home.edith.id, change, "Dementia")),
+    )
+
+    go_away(home.sarah.client, home.sarah)
+    come_back(home.sarah)
+    home.sarah.client.send(answering(home, ask(home, :outings, "Seaside?")))
   })
 }
 
@@ -57,10 +110,15 @@ fn set_up_users(name: Str) -> Customer {
   expect signed_out.post("/_calls/sign_out", "").status() == 204
   ((clerk, _), (leaver, leaver_id)) =
     (invited("clerk-{name}", :staff), invited("left-{name}", :staff))
-  resident.client.send(setting_order(admin, resident, :outings, [deputy.id]))
-  go_away(deputy.client, deputy)
+  fallback = new_contact(admin, resident, UserName.of("niece-{name}") else panic("it's a name"))
+  resident.client.send(setting_order(admin, resident, :visitors, [deputy.id, fallback.id]))
+  set_able(admin, resident, :outings, false)
+  set_able(admin, resident, :visitors, false)
+  admin.send(setting_order(admin, resident, :outings, [deputy.id], "A court order"))
+  go_away(deputy.client, deputy, until: today_at(100))
   come_back(deputy)
-  _ = admin.send(Server.questions.post(resident.id, :outings, "Park?", "For {name}", none, none))
+  open = admin.send(Server.questions.post(resident.id, :outings, "Park?", "For {name}", none, none))
+  deputy.client.send(Server.answers.mark_opened(open, 1))
   answered =
     admin.send(Server.questions.post(resident.id, :spending, "Hat?", "For {name}", none, none))
   resident.client.send(Server.answers.give(answered, 1, :yes, "Says {name}"))
