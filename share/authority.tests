@@ -1,3 +1,5 @@
+import ./receipt_words { explain }
+
 fn person(name: Str) -> Person { Person { id: name, name } }
 
 fn absence(until: Moment?) -> Absence {
@@ -49,4 +51,14 @@ test "an absence is over at the very moment that it runs until" {
   end = Moment.epoch() + 1h
   expect absence(end).is_in_force(end - 1ms) and not absence(end).is_in_force(end)
   expect absence(none).is_in_force(end + 100_000h)
+}
+
+test "a receipt is put into words" {
+  unable = "Edith was recorded as unable to decide about outings."
+  expect explain(chain(false, [false, true]).receipt()) == "{unable} 0 was the first deputy."
+  expect explain(chain(false, [true, true, false]).receipt())
+    == "{unable} 2 was the third deputy, and everyone ahead was unreachable: 0, 1."
+
+  recovered = Chain { ..chain(true, []), assessed: absence(none).recorded }
+  expect explain(recovered).starts_with("Edith was recorded as able to decide about outings")
 }

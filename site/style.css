@@ -15,7 +15,21 @@
 :is(.stack, .timeline > li, .notice, .welcome-words, dialog form) > p { margin: 0 }
 main section { border-top-color: var(--border) }
 
-.own-account { display: flex; align-items: center; gap: 0.5rem; color: inherit; text-decoration: none }
+/* Words wrap, so that a long question or a phone number is never cut off. */
+.list > li :is(a, small), tbody td, tbody td a { white-space: normal }
+
+/* On a tablet the bar has room only for the links. A phone has those at the bottom. */
+.brand { line-height: 1.1 }
+@media (max-width: 72rem) { .own-name { display: none } }
+@media (48rem < width <= 62rem) { .brand-name { display: none } }
+
+.own-account {
+  display: flex;
+  align-items: center;
+  gap: 0.5rem;
+  color: inherit;
+  text-decoration: none;
+}
 .two-lines { display: grid; justify-items: start }
 .short-form { max-width: 30rem }
 
@@ -42,9 +56,30 @@ fieldset[name=code] { display: contents }
 
 /* A line of events down the page, as in a history. */
 .timeline { display: grid; margin: 0; padding: 0; list-style: none }
-.timeline > li { position: relative; display: grid; gap: 0.1rem; margin: 0; padding: 0 0 1rem 1.4rem; overflow-wrap: anywhere }
-.timeline > li::before { content: ""; position: absolute; inset: 0.45em auto auto 0; width: 0.6rem; height: 0.6rem; border-radius: 50%; background: var(--primary) }
-.timeline > li:not(:last-child)::after { content: ""; position: absolute; inset: 1.3em auto 0 calc(0.3rem - 1px); width: 2px; background: var(--border) }
+.timeline > li {
+  position: relative;
+  display: grid;
+  gap: 0.1rem;
+  margin: 0;
+  padding: 0 0 1rem 1.4rem;
+  overflow-wrap: anywhere;
+}
+.timeline > li::before {
+  content: "";
+  position: absolute;
+  inset: 0.45em auto auto 0;
+  width: 0.6rem;
+  height: 0.6rem;
+  border-radius: 50%;
+  background: var(--primary);
+}
+.timeline > li:not(:last-child)::after {
+  content: "";
+  position: absolute;
+  inset: 1.3em auto 0 calc(0.3rem - 1px);
+  width: 2px;
+  background: var(--border);
+}
 q { font-style: italic }
 
 /* Subjects */
@@ -60,33 +95,85 @@ q { font-style: italic }
   border-radius: var(--radius);
   font-size: 1.2rem;
 }
-.titled { display: flex; flex-wrap: nowrap; justify-content: start; align-items: center; gap: 0.8rem }
+.titled {
+  display: flex;
+  flex-wrap: nowrap;
+  justify-content: start;
+  align-items: center;
+  gap: 0.8rem;
+}
 .card > .titled { margin: 0 }
 .titled h2 { margin: 0 }
-.subject-cards { display: grid; grid-template-columns: repeat(auto-fit, minmax(min(100%, 18rem), 1fr)); gap: 1rem; padding: 0 }
-.subject-cards > li { margin: 0 }
+.subject-cards {
+  display: grid;
+  grid-template-columns: repeat(auto-fit, minmax(min(100%, 18rem), 1fr));
+  gap: 1rem;
+  padding: 0;
+}
+.subject-cards > li { align-items: start; margin: 0 }
 .subject-card { display: flex; flex-direction: column; gap: 0.9rem }
 .ability { display: flex; align-items: center; gap: 0.8rem; width: 100% }
 .ability > strong { flex: 1 }
-.subject-card > button { margin-top: auto }
+.subject-card > :is(button, .who-chooses) { margin: auto 0 0 }
 
 /* The list in which deputies are put in order */
-.order .place { flex: none; width: 1.2rem; color: var(--primary-text); font-weight: 700; text-align: center }
+.order .place {
+  flex: none;
+  width: 1.2rem;
+  color: var(--primary-text);
+  font-weight: 700;
+  text-align: center;
+}
 .order .who { display: grid; flex: 1 }
 
 /* A main column, with a narrower one beside it */
-.with-aside { display: grid; grid-template-columns: minmax(0, 1fr) minmax(0, 23rem); align-items: start; gap: 1.5rem }
-.pair { display: grid; grid-template-columns: repeat(auto-fit, minmax(min(100%, 13rem), 1fr)); gap: 1rem }
+.with-aside {
+  display: grid;
+  grid-template-columns: minmax(0, 1fr) minmax(0, 23rem);
+  align-items: start;
+  gap: 1.5rem;
+}
+.board { margin-top: 2.2rem }
+.board section.stack { --gap: 0.7rem }
+.board > div { --gap: 2rem }
+.pair {
+  display: grid;
+  grid-template-columns: repeat(auto-fit, minmax(min(100%, 13rem), 1fr));
+  gap: 1rem;
+}
 @media (max-width: 60rem) { .with-aside { grid-template-columns: minmax(0, 1fr) } }
 
 /* Radio buttons that are large enough for an unsteady hand */
-.tiles { display: grid; grid-template-columns: repeat(auto-fit, minmax(min(100%, 9.5rem), 1fr)); gap: 0.6rem }
-.tiles > label { display: flex; align-items: center; gap: 0.6rem; width: auto; margin: 0; padding: 0.7rem 0.9rem; border: 2px solid var(--border); border-radius: var(--radius); font-weight: 600; cursor: pointer }
+.tiles {
+  display: grid;
+  grid-template-columns: repeat(auto-fit, minmax(min(100%, 9.5rem), 1fr));
+  gap: 0.6rem;
+}
+.tiles > label {
+  display: flex;
+  align-items: center;
+  gap: 0.6rem;
+  width: auto;
+  margin: 0;
+  padding: 0.7rem 0.9rem;
+  border: 2px solid var(--border);
+  border-radius: var(--radius);
+  font-weight: 600;
+  cursor: pointer;
+}
 .tiles > label:has(:checked) { border-color: var(--primary); background: var(--selected) }
 
 /* Lists of questions. A row's link covers all of it. */
 .questions { display: grid; gap: 0.6rem; margin: 0; padding: 0; list-style: none }
-.questions > li { position: relative; display: flex; flex-wrap: wrap; align-items: center; gap: 0.6rem 1rem; margin: 0; padding: 0.9rem 1.1rem }
+.questions > li {
+  position: relative;
+  display: flex;
+  flex-wrap: wrap;
+  align-items: center;
+  gap: 0.6rem 1rem;
+  margin: 0;
+  padding: 0.9rem 1.1rem;
+}
 .questions > li:hover { border-color: var(--primary) }
 .questions > .mine { border: 2px solid var(--primary) }
 .question-words { display: grid; flex: 1 1 13rem; gap: 0.15rem; overflow-wrap: anywhere }
@@ -103,12 +190,32 @@ q { font-style: italic }
 .answer-form { max-width: none; border: 2px solid var(--primary) }
 .answer-form > footer { align-items: center; justify-content: space-between }
 .answer-form .tiles > label { padding-block: 1rem; font-size: 1.25em }
-.notice { display: grid; justify-items: start; gap: 0.6rem; padding: 1.1rem 1.3rem; border-radius: var(--radius); background: var(--secondary) }
-.availability { display: flex; flex-wrap: wrap; align-items: center; justify-content: space-between }
+.notice {
+  display: grid;
+  justify-items: start;
+  gap: 0.6rem;
+  padding: 1.1rem 1.3rem;
+  border-radius: var(--radius);
+  background: var(--secondary);
+}
+.notice button:not(.primary, dialog *) { border: 1px solid var(--input); background: var(--card) }
+.availability {
+  display: flex;
+  flex-wrap: wrap;
+  align-items: center;
+  justify-content: space-between;
+}
 .notice.attention { background: var(--warning-soft) }
 .outcome h2, .receipt h2 { display: flex; align-items: center; gap: 0.6rem }
 .said-yes { background: var(--success-soft) }
 .said-no { background: var(--destructive-soft) }
-.receipt > footer { display: grid; justify-items: start; gap: 0.7rem; margin: 0; padding-top: 0.9rem; border-top: 1px dashed var(--input) }
+.receipt > footer {
+  display: grid;
+  justify-items: start;
+  gap: 0.7rem;
+  margin: 0;
+  padding-top: 0.9rem;
+  border-top: 1px dashed var(--input);
+}
 .trail { margin-top: 1rem }
 @media print { button { display: none } }

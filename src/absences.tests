@@ -84,7 +84,7 @@ test "a deputy sees where they stand, and says when they're away and back" with 
       == ["You're the second deputy", "You're the first deputy"]
     expect tab.texts(css(".who-answers")) == ["Edith answers", "You answer"]
 
-    tab.click("I'll be away")
+    tab.click("I'm away")
     tab.type("Until", "2027-03-09T08:00")
     tab.click("Record")
     expect tab.texts(css(".who-answers")) == ["Edith answers", "Tom answers"]

@@ -1,5 +1,6 @@
 import test_tabs { css }
 import server/scenarios
+import ./account { signed_in }
 import ./cast { new_contact, new_nurse, new_resident }
 import ./main { play }
 import ./residents
@@ -47,7 +48,9 @@ test "a contact is never a resident or a member of staff" {
   play(() => {
     nurse = new_nurse()
     (edith, _) = (new_resident(nurse, "Edith"), new_resident(nurse, "Arthur"))
-    _ = new_contact(nurse, edith, "Tom")
+    tom = new_contact(nurse, edith, "Tom")
+    expect signed_in("admin").send(Server.people.set_role(tom.id, :staff)) fails e
+      and e.kind is :forbidden
     expect nurse.send(Server.contacts.add(edith.id, "Arthur", "arthur@example.com", son)) fails e
       and e.message == "A resident can't be a contact."
     expect nurse.send(Server.contacts.add(edith.id, "Priya", "priya@example.com", son)) fails e

@@ -89,8 +89,8 @@ test "a resident's first screen says who answers for her, and who would" with te
     tab = home.edith.client.open_tab("/")
     expect tab.texts(css(".who-answers")) == ["Tom answers", "You answer", "You answer"]
     expect tab.texts(css("#standing li small")) == [
-      "If you can't: Tom, then Sarah",
-      "If you can't: Sarah, then Tom, then June",
+      "Your deputies: Tom, then Sarah",
+      "Your deputies: Sarah, then Tom, then June",
       "You have no deputy for this",
     ]
   })

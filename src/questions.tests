@@ -130,3 +130,22 @@ test "a question that has been answered can't be withdrawn" {
       and e.message == "This question has already been answered."
   })
 }
+
+test "staff can ring the deputy who has a question, pass them over, and see the answer"
+    with test_tabs {
+  play(() => {
+    home = family()
+    set_able(home.nurse, home.edith, :outings, false)
+    id = ask(home, :outings, "Park?")
+    desk = home.nurse.open_tab("/questions/{id}")
+    expect desk.has_text(css(".phone"), "07700 900123")
+    desk.click("Mark unreachable: Sarah")
+    desk.click("Record")
+    expect desk.is_visible("It's waiting for Tom to answer.")
+
+    desk.click("Board")
+    home.tom.client.send(answering(home, id))
+    expect becomes_true(5s, () => desk.texts(css("#latest .badge")) == ["Yes"])
+    expect desk.is_visible("No question is waiting for an answer.")
+  })
+}

@@ -27,7 +27,7 @@ pub view AbsenceButton(person: Person, absence: Absence?, is_own: Bool = false) 
       aria-label={if not is_own { "Mark unreachable: {person.name}" }}
       on.click={@is_asking = true}
     >
-      if is_own { "I'll be away" } else { "Mark unreachable" }
+      if is_own { "I'm away" } else { "Mark unreachable" }
     </button>
   } else {
     <button

@@ -1,8 +1,11 @@
 // The form for answering an open question, or else the reason why this person can't.
 import icons { Icon }
+import ../../share/authority { Person }
 import ../../src/account { Me }
 import ../../src/answers
+import ../../src/contacts
 import ../../src/questions { Detail }
+import ./absence_controls { AbsenceButton }
 
 pub view AnswerPanel(detail: Detail, me: Me) {
   live question = detail.summary
@@ -77,10 +80,25 @@ view NotYours(detail: Detail, was_mine: Bool, is_staff: Bool) {
         "Nobody can answer it just now. It will move on by itself as soon as somebody can."
       }
     </p>
-    if is_staff and @holder is none {
+    if is_staff and @holder is some(person) and person.id != detail.summary.resident.id {
+      <Chase resident_id={detail.summary.resident.id} deputy={person} key={person.id}/>
+    } else if is_staff and @holder is none {
       <p>
         "Try the deputies again, review whether the resident can decide, or speak to the manager."
       </p>
     }
+  </div>
+}
+
+// What staff need when a deputy is slow to answer: their number, and a way to pass them over.
+view Chase(resident_id: Text, deputy: Person) {
+  live trusted = Server.contacts.list(resident_id)
+  live phone = @trusted?.first_where(contact => contact.id == deputy.id)?.details.phone else ""
+
+  <div class="row">
+    if not @phone.is_blank() {
+      <span class="phone"><Icon name={icons.phone}/>" {@phone}"</span>
+    }
+    <AbsenceButton person={deputy} absence={none}/>
   </div>
 }

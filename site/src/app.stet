@@ -24,7 +24,7 @@ view ErrorPage(error: CallError) at else in Layout {
       <SignInForm/>
     } else {
       <h1>{error.message}</h1>
-      <a href="/">"Go to your first screen"</a>
+      <a href="/">"Back to the questions"</a>
     }
   </Welcome>
 }

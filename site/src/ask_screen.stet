@@ -37,6 +37,9 @@ view AskScreen(edit resident: Text = "") at "/ask" in Shell {
           }
         </select>
       </label>
+      if @everyone.is_empty() {
+        <p>"There are no residents yet. " <a href="/residents">"Add the first."</a></p>
+      }
       <fieldset class="tiles" name="subject">
         <legend>"Subject"</legend>
         for choice in Subject.all key choice {

@@ -1,8 +1,7 @@
 // The staff's board of every open question.
 import icons { Icon }
-import ../../src/absences
 import ../../src/questions { Summary }
-import ./absence_controls { AbsenceButton, describe_absence }
+import ./board_asides { AwayDeputies, LatestDecisions }
 import ./question_list { QuestionList, is_overdue }
 
 pub view Board(open: [Summary]) {
@@ -22,7 +21,7 @@ pub view Board(open: [Summary]) {
     <div><dt>"With nobody"</dt><dd class.danger={not @stuck.is_empty()}>"{@stuck.size}"</dd></div>
     <div><dt>"Overdue"</dt><dd class.danger={@overdue > 0}>"{@overdue}"</dd></div>
   </dl>
-  <div class="with-aside">
+  <div class="with-aside board">
     <div class="stack">
       if not @stuck.is_empty() {
         <section class="stack" id="stuck">
@@ -36,29 +35,6 @@ pub view Board(open: [Summary]) {
         <QuestionList questions={@waiting}/>
       </section>
     </div>
-    <AwayDeputies/>
+    <aside class="stack"><LatestDecisions/><AwayDeputies/></aside>
   </div>
-}
-
-view AwayDeputies() {
-  live away = Server.absences.list()
-
-  <aside class="stack" id="away">
-    <h2>"Unreachable deputies"</h2>
-    if @away is some(deputies) {
-      if deputies.is_empty() { <p class="empty">"Every deputy can be reached."</p> }
-      <ul class="list">
-        for deputy in deputies key deputy.person.id {
-          <li>
-            <div>
-              <strong>{deputy.person.name}</strong>
-              <small>{describe_absence(deputy.absence)}</small>
-              if not deputy.absence.note.is_blank() { <small><q>{deputy.absence.note}</q></small> }
-            </div>
-            <AbsenceButton person={deputy.person} absence={deputy.absence}/>
-          </li>
-        }
-      </ul>
-    }
-  </aside>
 }

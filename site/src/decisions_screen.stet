@@ -72,18 +72,16 @@ view Cell(decision: Decision, field: Str) {
     </a>
     "resident" => "{decision.resident}"
     "subject" => "{decision.subject.label}"
-    "verdict" => {
-      <span
-        class="badge"
-        class.success={decision.verdict is :yes}
-        class.danger={decision.verdict is :no}
-      >
-        {label_of(decision.verdict)}
-      </span>
-    }
+    "verdict" => <VerdictBadge verdict={decision.verdict}/>
     "author" => <span class="two-lines">
       {decision.author}<small class="muted">"as {decision.footing}"</small>
     </span>
     else => "{locale.date_time(decision.closed)}"
   }
+}
+
+pub view VerdictBadge(verdict: Verdict) {
+  <span class="badge" class.success={verdict is :yes} class.danger={verdict is :no}>
+    {label_of(verdict)}
+  </span>
 }

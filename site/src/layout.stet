@@ -33,7 +33,10 @@ pub view Shell(children: view()) in Layout {
   // Residents and their families get larger text than staff, who need to see more at once.
   <div class="shell" class.large-text={not @me.is_staff}>
     <header>
-      <a class="brand" href="/"><Icon name={icons.heart_handshake}/>"Speaking for a Resident"</a>
+      <a class="brand" href="/" aria-label="Speaking for a Resident">
+        <Icon name={icons.heart_handshake}/>
+        <span class="brand-name">"Speaking for a Resident"</span>
+      </a>
       <nav>
         <NavLink href="/" section="">
           <Icon name={icons.message_circle_question_mark}/>
@@ -57,7 +60,7 @@ pub view Shell(children: view()) in Layout {
       <div class="row">
         <a class="own-account" href="/account" aria-label="Your account">
           <Avatar name={@me.name}/>
-          <span class="wide-only">{@me.name}</span>
+          <span class="own-name">{@me.name}</span>
         </a>
         <button class="ghost small" on.click={Server.sign_out("/")}>"Sign out"</button>
       </div>
@@ -83,7 +86,7 @@ fn section_of(first_segment: Str) -> Str {
 pub view Porch(children: view()) in Layout { <Welcome>children()</Welcome> }
 
 pub view Welcome(children: view()) {
-  <main class="welcome">
+  <main class="welcome large-text">
     <div class="welcome-words">
       <Icon name={icons.heart_handshake}/>
       <p class="welcome-name">"Speaking for a Resident"</p>

@@ -34,7 +34,7 @@ view Availability(me: Me, absence: Absence?) {
         "Questions are going past you, to the next deputy."
       } else {
         <strong>"You're available. "</strong>
-        "If you're going away, say so, and the next deputy will be asked."
+        "When you go away, say so, and the next deputy will be asked."
       }
     </p>
     <AbsenceButton person={Person { id: me.id, name: me.name }} absence={absence} is_own={true}/>
@@ -69,5 +69,5 @@ fn describe_order(chain: Chain, my_id: Str) -> Text {
   }
 
   if chain.deputies.is_empty() { return "You have no deputy for this" }
-  "If you can't: {chain.deputies.map(deputy => deputy.person.name).join(", then ")}"
+  "Your deputies: {chain.deputies.map(deputy => deputy.person.name).join(", then ")}"
 }

@@ -22,6 +22,14 @@ pub view SubjectCard(chain: Chain, trusted: [ListedContact], may_reorder: Bool) 
       <button aria-label="Choose deputies for {@subject.name}" on.click={@is_reordering = true}>
         "Choose deputies"
       </button>
+    } else {
+      <small class="muted who-chooses">
+        if chain.is_able {
+          "Only {chain.resident.name} can choose these deputies."
+        } else {
+          "Only the manager can change these deputies."
+        }
+      </small>
     }
     if @is_reordering {
       <OrderDialog chain={chain} trusted={trusted} on.close={@is_reordering = false}/>
