@@ -81,5 +81,11 @@ pub fn Chain.receipt(self) -> Chain {
   // Someone who has only the receipt comes to the same person.
   claim result.speaker() == @speaker()
 
+  // It leaves out nothing that a deputy's authority rested on.
+  claim result.is_able == @is_able and result.assessed == @assessed
+  claim if @acting_place() is some(place) {
+    result.deputies == @deputies[..place + 1] and result.named == @named
+  }
+
   Chain { ..self, deputies: @reached(), named: if @is_able { none } else { @named } }
 }

@@ -9,6 +9,13 @@ pub fn State.is_able(self, resident_id: Str, subject: Subject) -> Bool {
 }
 
 pub fn State.deputy_ids(self, resident_id: Str, subject: Subject) -> List<Text> {
+  // The rules and the code both call this, so only this claim would notice a mistake in it.
+  claim if @orders.row((resident_id, subject.name)) is some(saved) {
+    result == saved.deputy_ids
+  } else {
+    result.is_empty()
+  }
+
   order = @orders.get((resident_id, subject.name)) else return []
   order.deputy_ids
 }
@@ -31,6 +38,8 @@ pub fn State.chain(self, resident_id: Str, subject: Subject, now: Moment) -> Cha
   spec ids = @deputy_ids(resident_id, subject)
   claim result.resident.id == resident_id and result.subject == subject
   claim result.is_able == @is_able(resident_id, subject)
+  claim result.assessed == @capacities.row((resident_id, subject.name))?.recorded
+  claim result.named == @orders.row((resident_id, subject.name))?.named
   claim result.deputies.size == ids.size
   claim every i in 0..ids.size {
     result.deputies[i].person.id == ids[i] and result.deputies[i].absence == @absence(ids[i], now)
