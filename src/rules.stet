@@ -125,7 +125,11 @@ fn receipts_are_true(before: State, after: State, tx: Tx) -> Bool {
 }
 
 fn closings_are_recorded(before: State, after: State, tx: Tx) -> Bool {
-  after.questions.all_changes(before.questions, (id, _, new) => {
+  outcomes_close = after.outcomes.all_changes(before.outcomes, (id, _, new) => {
+    new is none or after.questions.get(id)?.status != :open
+  })
+
+  closings_have_outcomes = after.questions.all_changes(before.questions, (id, _, new) => {
     if new?.status is none | some(:open) { return true }
     stored = after.outcomes.get(id) else return false
     match stored.read(private_rows.read_as(stored.owner)) {
@@ -133,6 +137,8 @@ fn closings_are_recorded(before: State, after: State, tx: Tx) -> Bool {
       else => new?.status == :withdrawn and is_by_staff(tx)
     }
   })
+
+  outcomes_close and closings_have_outcomes
 }
 
 fn outcomes_are_final(before: State, after: State) -> Bool {

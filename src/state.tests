@@ -169,11 +169,10 @@ test "a turn ends if an absence ran out unnoticed, even though the same change r
 
 // Returns the rule that stops `user_id` from saving this answer, if any does.
 fn refusal(before: State, user_id: Str, id: Str, answer: Answer) -> Text? {
-  broken_rule(
-    before,
-    user_id,
-    db => db.outcomes.put(id, Private("edith", Outcome.answered(answer))),
-  )
+  broken_rule(before, user_id, db => {
+    db.outcomes.put(id, Private("edith", Outcome.answered(answer)))
+    _ = db.questions.update(id, saved => { saved.status = :answered })
+  })
 }
 
 fn answer(db: State, user_id: Str, subject: Subject) -> Answer {
@@ -219,6 +218,12 @@ test "a question closes by an answer, or by staff" {
 
   expect (broken is none) == (user_id == "nurse")
   expect broken_rule(with_questions(), user_id, db => db.questions.put("park", closed)) is not none
+  left_open = broken_rule(
+    with_questions(),
+    user_id,
+    db => db.outcomes.put("park", Private("edith", withdrawal)),
+  )
+  expect left_open is not none
 }
 
 test "an outcome is final" {
