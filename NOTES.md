@@ -35,6 +35,7 @@
 - Disabling a contact's account records them as unreachable. They stay so until it's enabled and someone says that they're back.
 - An answer is yes or no, with an optional comment. To change a question, staff withdraw it and post another.
 - A question can't be needed by a time that has passed. One that's overdue can still be answered.
-- Staff can see whether the person who has a question has opened it.
+- Whoever can see a question can see whether the person who has it has opened it.
+- Costs are in pounds, and times are shown in the reader's own time zone.
 - Whoever a question comes to is sent an email with a link, which says nothing of the resident or the question.
 - A resident can be moved out once they have no open questions. Their records stay, and nothing more can be asked for them unless they move back in.
