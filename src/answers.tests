@@ -191,8 +191,8 @@ test "a change that leaves their authority alone doesn't get in the way" {
 
 test "when two deputies answer as the first comes back, one answer stands, with a true receipt" {
   play(() => {
+    (home, id) = with_tom()
     simulate(only: [], () => {
-      (home, id) = with_tom()
       saved = tasks.map_index(3, i => {
         if i == 0 {
           return home.tom.client.post_call(Server.answers.give(id, 1, :yes, "")).status() == 200
