@@ -1,7 +1,10 @@
 import test_tabs { css }
 import server/scenarios { becomes_true, kill, wait }
 import ./account { signed_in }
-import ./cast { come_back, family, go_away, set_able, speaker_for, today_at }
+import ./cast {
+  come_back, family, go_away, new_contact, new_nurse, new_resident, set_able, speaker_for, today_at,
+}
+import ./contacts { ContactDetails }
 import ./history
 import ./main { play }
 import ./people
@@ -91,5 +94,24 @@ test "a deputy sees where they stand, and says when they're away and back" with 
     expect becomes_true(5s, () => desk.has_text(css("#away"), "Unreachable until Mar 9, 2027"))
     tab.click("I'm back")
     expect becomes_true(5s, () => desk.is_visible("Every deputy can be reached."))
+  })
+}
+
+test "an absence counts for each of a deputy's residents, and is listed while they're a contact" {
+  play(() => {
+    nurse = new_nurse()
+    residents = [new_resident(nurse, "Edith"), new_resident(nurse, "Arthur")]
+    tom = new_contact(nurse, residents[0], "Tom")
+    details = ContactDetails { relationship: "Son", phone: "" }
+    _ = nurse.send(Server.contacts.add(residents[1].id, "Tom", "tom@example.com", details))
+    go_away(nurse, tom)
+    for resident in residents {
+      expect nurse.send(Server.history.list(resident.id, none)).events[0].event.what
+        == :went_away("Tom", none)
+      expect nurse.send(Server.absences.list()).map(away => away.person.name) == ["Tom"]
+      nurse.send(Server.contacts.remove(resident.id, tom.id))
+    }
+
+    expect nurse.send(Server.absences.list()).is_empty()
   })
 }

@@ -1,5 +1,6 @@
 import test_tabs { css }
 import server/scenarios { TestClient, becomes_true, wait }
+import ./busy_home { busy_home }
 import ./cast { answering, ask, come_back, family, go_away, set_able, today_at }
 import ./main { play }
 
@@ -147,5 +148,18 @@ test "staff can ring the deputy who has a question, pass them over, and see the 
     home.tom.client.send(answering(home, id))
     expect becomes_true(5s, () => desk.texts(css("#latest .badge")) == ["Yes"])
     expect desk.is_visible("No question is waiting for an answer.")
+  })
+}
+
+test "a question's screen has what was asked, and each deputy's place" with test_tabs {
+  play(() => {
+    busy = busy_home()
+    tab = busy.family.tom.client.open_tab("/questions/{busy.open_id}")
+    expect tab.texts(css(".facts dd")).map(text => text.replace("\u{202f}", " "))
+      == ["£18.50", "Mar 3, 2027, 5:00 PM", "Priya Nair, Mar 1, 2027, 9:00 AM"]
+    expect tab.has_text(css(".asked"), "The minibus leaves at 10")
+    expect tab.texts(css(".chain strong"))
+      == ["Edith Hale", "Sarah Whitfield", "Tom Hale", "June Abbott"]
+    expect tab.texts(css(".chain .marker")) == ["", "1", "2", "3"]
   })
 }
