@@ -82,6 +82,7 @@ fn save(edit db: State, edit tx: Tx, person_id: Str, absence: Absence) {
 
 fn tell_residents(edit db: State, edit tx: Tx, person_id: Str, what: Happening, note: Str) {
   for resident_id in db.residents_who_know(person_id) {
+    // The loop only adds to the history.
     invariant every key: (Text, Text) {
       if (old db).history.row(key) is some(row) { db.history.row(key) == row }
     }

@@ -38,6 +38,7 @@ spec fn only_moved_on(before: State, after: State) -> Bool {
   }
 }
 
+// If this question is open, it is with whoever may answer it.
 spec fn is_in_place(db: State, id: Str, now: Moment) -> Bool {
   if db.questions.row(id) is some(question) and question.status is :open {
     is_with_speaker(db, question, now)
