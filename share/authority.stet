@@ -64,6 +64,9 @@ pub fn Chain.speaker(self) -> Person? {
   // A question is never left with nobody while a deputy could take it.
   claim if any deputy in @deputies { deputy.absence is none } { result is not none }
 
+  // It's the first of them who can be reached.
+  claim if @acting_place() is some(place) { result == @deputies[place].person }
+
   if @is_able { return @resident }
   @deputies[try @acting_place()].person
 }
@@ -80,6 +83,12 @@ pub fn Chain.reached(self) -> [Deputy] {
 pub fn Chain.receipt(self) -> Chain {
   // Someone who has only the receipt comes to the same person.
   claim result.speaker() == @speaker()
+
+  // It's about the same resident and the same subject.
+  claim result.resident == @resident and result.subject == @subject
+
+  // A resident's own answer says nothing of their deputies.
+  claim if @is_able { result.deputies.is_empty() and result.named is none }
 
   // It leaves out nothing that a deputy's authority rested on.
   claim result.is_able == @is_able and result.assessed == @assessed

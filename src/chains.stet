@@ -36,13 +36,15 @@ pub fn State.absence(self, id: Str, now: Moment) -> Absence? {
 
 pub fn State.chain(self, resident_id: Str, subject: Subject, now: Moment) -> Chain {
   spec ids = @deputy_ids(resident_id, subject)
-  claim result.resident.id == resident_id and result.subject == subject
+  claim result.resident == @person(resident_id) and result.subject == subject
   claim result.is_able == @is_able(resident_id, subject)
   claim result.assessed == @capacities.row((resident_id, subject.name))?.recorded
   claim result.named == @orders.row((resident_id, subject.name))?.named
   claim result.deputies.size == ids.size
   claim every i in 0..ids.size {
-    result.deputies[i].person.id == ids[i] and result.deputies[i].absence == @absence(ids[i], now)
+    result.deputies[i].person == @person(ids[i])
+      and result.deputies[i].relationship == @contacts.row((resident_id, ids[i]))?.relationship
+      and result.deputies[i].absence == @absence(ids[i], now)
   }
 
   claim if not result.is_able {

@@ -119,6 +119,8 @@ fn answers_are_in_turn(before: State, after: State, tx: Tx) -> Bool {
 fn receipts_are_true(before: State, after: State, tx: Tx) -> Bool {
   all_new_answers(before, after, (question, answer) => {
     answer.given == before.stamp(tx)
+      and answer.receipt.resident.id == question.resident_id
+      and answer.receipt.subject == question.subject
       and answer.receipt == before.chain(question.resident_id, question.subject, tx.now).receipt()
       and answer.receipt.speaker()?.id == tx.user_id
   })

@@ -162,10 +162,18 @@ pub State is saved_state.Stored {
 
 pub fn State.name_of(self, id: Str) -> Text { @names.get(id) else "" }
 
-pub fn State.person(self, id: Str) -> Person { Person { id, name: @name_of(id) } }
+pub fn State.person(self, id: Str) -> Person {
+  claim result.id == id and if @names.row(id) is some(name) { result.name == name }
+
+  Person { id, name: @name_of(id) }
+}
 
 // Says who is making this change, and when. In a job, the person's id and name are empty.
-pub fn State.stamp(self, tx: Tx) -> Stamp { Stamp { by: @person(tx.user_id), at: tx.now } }
+pub fn State.stamp(self, tx: Tx) -> Stamp {
+  claim result.by == @person(tx.user_id) and result.at == tx.now
+
+  Stamp { by: @person(tx.user_id), at: tx.now }
+}
 
 // The ids of the residents who have this person as a contact.
 pub fn State.residents_who_know(self, person_id: Str) -> List<Text> {

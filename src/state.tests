@@ -200,10 +200,21 @@ test "an answer is given in the turn it was opened in" {
   expect refusal(db, "sarah", "coat", stale) == "an answer is given in the turn it was opened in"
 }
 
+type Forgery = assessment | author | hour | resident | subject | relationship | naming
+
 test "an answer has a true receipt" {
   db = with_questions()
   var forged = answer(db, "sarah", :spending)
-  if each(true, false) { forged.receipt.assessed = none } else { forged.given.by.id = "tom" }
+  match each(Forgery.all) {
+    :assessment => forged.receipt.assessed = none
+    :author => forged.given.by.id = "tom"
+    :hour => forged.given.at += 1h
+    :resident => forged.receipt.resident.id = "arthur"
+    :subject => forged.receipt.subject = :outings
+    :relationship => forged.receipt.deputies[0].relationship = "Solicitor"
+    :naming => forged.receipt.named = none
+  }
+
   expect refusal(db, "sarah", "coat", forged) == "an answer has a true receipt"
 }
 
