@@ -8,13 +8,15 @@ pub fn State.open_questions(self) -> List<(Text, Question)> {
 }
 
 fn State.hand_over_questions(edit self, before: State, now: Moment) {
-  claim only_moved_on(old self, self)
+  claim only_moved_on(before, old self, self, now)
   claim questions_are_with_speakers(self, now)
+  claim every id: Text { has_noticed_lapse(before, old self, self, id, now) }
 
   ids = @questions.all_by(it => it.open_for).keys()
   for done, id in ids {
-    invariant only_moved_on(old self, self)
+    invariant only_moved_on(before, old self, self, now)
     invariant every i in 0..done { is_in_place(self, ids[i], now) }
+    invariant every i in 0..done { has_noticed_lapse(before, old self, self, ids[i], now) }
 
     saved = @questions.get(id) else continue
     if saved.status != :open { continue }
@@ -28,13 +30,48 @@ fn State.hand_over_questions(edit self, before: State, now: Moment) {
   }
 }
 
+// In these, `before` is the State before the change, `edited` is what the mutation or job made of
+// it, and `after` has the questions handed over too.
+
 // No question is added, removed or closed, and a closed one is left alone.
-spec fn only_moved_on(before: State, after: State) -> Bool {
+spec fn only_moved_on(before: State, edited: State, after: State, now: Moment) -> Bool {
   every id: Text {
-    match (before.questions.row(id), after.questions.row(id)) {
-      (some(was), some(new)) if was.status is :open => new.status is :open and new.continues(was)
+    match (edited.questions.row(id), after.questions.row(id)) {
+      (some(was), some(new)) if was.status is :open => has_moved_on(before, edited, was, new, now)
       (was, new) => identical(was, new)
     }
+  }
+}
+
+// The question has only gained turns, and only because its holder may not answer it.
+spec fn has_moved_on(
+  before: State,
+  edited: State,
+  was: Question,
+  new: Question,
+  now: Moment,
+) -> Bool {
+  kept = was.turns.size
+  has_lasted = is_with_speaker(before, was, now) and is_with_speaker(edited, was, now)
+  identical(new, Question { ..was, turns: new.turns, reached_ids: new.reached_ids })
+    and new.turns.size >= kept
+    and (every i in 0..kept { new.turns[i] == was.turns[i] })
+    and (every i in kept..new.turns.size { is_due(new.turns[i], was, before, edited, now) })
+    and if has_lasted { new.turns.size == kept }
+}
+
+// If the holder's authority had already ended when the change began, their turn is over.
+spec fn has_noticed_lapse(
+  before: State,
+  edited: State,
+  after: State,
+  id: Str,
+  now: Moment,
+) -> Bool {
+  if edited.questions.row(id) is some(was)
+      and was.status is :open
+      and not is_with_speaker(before, was, now) {
+    after.questions.row(id) is some(new) and new.turns.size > was.turns.size
   }
 }
 

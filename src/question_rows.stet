@@ -46,21 +46,30 @@ pub fn Question.is_with(self, person_id: Text?) -> Bool {
   @turns.last() is some(turn) and turn.holder?.id == person_id
 }
 
-// Whether this is the same question as `earlier`, and has changed hands only by beginning new
-// turns.
+// Whether this is the same question as `earlier`, and has all of its turns as they were. The one
+// that was current may since have been opened.
 pub fn Question.continues(self, earlier: Question) -> Bool {
-  is_same_turn =
-    @turns.size == earlier.turns.size and @turns.last()?.holder == earlier.turns.last()?.holder
-  @resident_id == earlier.resident_id
-    and @subject == earlier.subject
-    and @asked == earlier.asked
-    and (is_same_turn or @turns.size > earlier.turns.size)
+  is_same =
+    @resident_id == earlier.resident_id and @subject == earlier.subject and @asked == earlier.asked
+  current = earlier.turns.last() else return is_same
+  place = earlier.turns.size - 1
+  is_same
+    and @turns.size > place
+    and @turns[..place] == earlier.turns[..place]
+    and @turns[place].holder == current.holder
+    and @turns[place].since == current.since
+    and (current.opened is none or @turns[place].opened == current.opened)
 }
 
 // Begins a new turn, unless the question is already with whoever may answer it.
 pub fn Question.follow(edit self, chain: Chain, now: Moment) {
   claim @is_with(chain.speaker()?.id)
-  claim @continues(old self) and @status == old @status
+  claim identical(self, Question { ..old self, turns: @turns, reached_ids: @reached_ids })
+  claim if (old self).is_with(chain.speaker()?.id) {
+    @turns == old @turns
+  } else {
+    @turns == (old @turns) + [Turn { holder: chain.speaker(), since: now }]
+  }
 
   speaker = chain.speaker()
   if not @is_with(speaker?.id) { @turns.push(Turn { holder: speaker, since: now }) }

@@ -75,12 +75,46 @@ fn questions_are_with_speakers(after: State, now: Moment) -> Bool {
 }
 
 fn is_with_speaker(db: State, question: Question, now: Moment) -> Bool {
-  if db.is_able(question.resident_id, question.subject) {
-    return question.is_with(question.resident_id)
-  }
+  question.is_with(speaker_id(db, question, now))
+}
 
+fn speaker_id(db: State, question: Question, now: Moment) -> Text? {
+  if db.is_able(question.resident_id, question.subject) { return question.resident_id }
   ids = db.deputy_ids(question.resident_id, question.subject)
-  question.is_with(ids.first_where(id => db.absence(id, now) is none))
+  ids.first_where(id => db.absence(id, now) is none)
+}
+
+// If a turn outlasted its holder's authority, a stale answer would count. If it ended sooner, a
+// fair one would be refused.
+fn turns_end_with_authority(before: State, after: State, now: Moment) -> Bool {
+  after.open_questions().all(((id, question)) => {
+    was = before.questions.get(id) else return true
+    has_lasted = is_with_speaker(before, was, now) and is_with_speaker(after, was, now)
+    has_lasted == (question.turns.size == was.turns.size)
+  })
+}
+
+// The turns are shown as "Where it has been", and the last says who may go on seeing an answer.
+fn turns_are_true(before: State, after: State, tx: Tx) -> Bool {
+  after.questions.all_changes(before.questions, (_, was, new) => {
+    question = new else return true
+    kept = was?.turns.size else 0
+    if question.status is not :open { return was?.turns == question.turns }
+    if question.turns.size < kept { return false }
+    is_opened_first_hand = kept == 0
+      or question.turns[kept - 1].opened == was?.turns.last()?.opened
+      or (question.turns[kept - 1].opened == tx.now and was?.is_with(tx.user_id) == true)
+    is_opened_first_hand
+      and question.turns[kept..].all(turn => is_due(turn, question, before, after, tx.now))
+  })
+}
+
+// Whether this turn begins now, with someone who may answer just before this change or just after.
+fn is_due(turn: Turn, question: Question, before: State, after: State, now: Moment) -> Bool {
+  turn.since == now
+    and turn.opened is none
+    and (turn.holder?.id == speaker_id(before, question, now)
+      or turn.holder?.id == speaker_id(after, question, now))
 }
 
 // Tests each answer that this change saves, together with its question as it was before.

@@ -10,7 +10,7 @@ import server/saved_state { Tx }
 import server/store
 import ../share/authority { Absence, Chain, Deputy, Person, Stamp }
 import ../share/subject { Subject }
-import ./question_rows { Answer, Outcome, Question, QuestionIndexes, Wording }
+import ./question_rows { Answer, Outcome, Question, QuestionIndexes, Turn, Wording }
 import ./roles { Role }
 import ./rows {
   AbsenceIndexes, Capacity, Contact, ContactIndexes, Event, Order, Resident, UserName,
@@ -118,6 +118,15 @@ pub State is saved_state.Stored {
       questions_are_with_speakers(after, tx.now),
     )
     proved require kept_holders
+
+    kept_endings = tx.keeps_rule(
+      "a turn ends just when its holder's authority does",
+      turns_end_with_authority(before, after, tx.now),
+    )
+    proved require kept_endings
+
+    kept_trail = tx.keeps_rule("a question's turns are true", turns_are_true(before, after, tx))
+    proved require kept_trail
 
     kept_own_answers = tx.keeps_rule(
       "only a resident who can decide may answer",

@@ -1,7 +1,7 @@
 // These tests break each rule in `State.rules` on purpose. The mutations never do, so nothing else
 // would notice if a rule were weakened or removed.
 import ../share/authority { Naming }
-import ./question_rows { Title, Turn, Withdrawal }
+import ./question_rows { Title, Withdrawal }
 import ./rows { DeputyIds }
 
 // Edith's deputies for spending and outings are Sarah and then Tom. She can't decide about
@@ -165,6 +165,66 @@ test "a turn ends if an absence ran out unnoticed, even though the same change r
   after.absences.put("sarah", away("nurse"))
   after.hand_over_questions(before, Moment.epoch())
   expect holders(after) == ["tom", "sarah", "tom"]
+}
+
+// Sarah opened the question about the coat, and then went away, so it's with Tom.
+fn with_tom() -> State {
+  var sample = with_questions()
+  _ = sample.questions.update("coat", coat => { coat.turns[0].opened = Moment.epoch() })
+  before = copy sample
+  sample.absences.put("sarah", away("nurse"))
+  sample.hand_over_questions(before, Moment.epoch())
+  sample
+}
+
+// Returns the rule that stops `user_id` from making this edit to that question, if any does.
+fn broken_by_editing(user_id: Str, make_edit: fn(edit Question)) -> Text? {
+  broken_rule(with_tom(), user_id, db => { _ = db.questions.update("coat", make_edit) })
+}
+
+test "a turn isn't rewritten" {
+  (place, later) = (each(0, 1), Moment.epoch() + 1h)
+  rule = "staff post questions, and nobody rewrites one"
+  expect broken_by_editing("manager", coat => { coat.turns[place].holder = none }) == rule
+  expect broken_by_editing("manager", coat => { coat.turns[place].since = later }) == rule
+  expect broken_by_editing("sarah", coat => { coat.turns[0].opened = each(none, later) }) == rule
+}
+
+test "only its holder opens a turn, and at the time" {
+  (now, rule) = (Moment.epoch(), "a question's turns are true")
+  expect broken_by_editing("tom", coat => { coat.turns[1].opened = now }) is none
+  expect broken_by_editing("tom", coat => { coat.turns[1].opened = now + 1h }) == rule
+  expect broken_by_editing("nurse", coat => { coat.turns[1].opened = now }) == rule
+}
+
+test "a question isn't posted with turns that it never had" {
+  var backdated = question(:outings, "edith")
+  backdated.turns[0].since -= 1h
+  forged = each(backdated, question(:outings, "tom"))
+  expect broken_rule(sample_state(), "nurse", db => db.questions.put("1", forged))
+    == "a question's turns are true"
+}
+
+test "a question doesn't change hands as it's answered" {
+  before = with_questions()
+  broken = broken_rule(before, "sarah", db => {
+    db.outcomes.put("coat", Private("edith", Outcome.answered(answer(before, "sarah", :spending))))
+    _ = db.questions.update("coat", coat => {
+      coat.status = :answered
+      coat.turns.append(question(:spending, "tom").turns)
+    })
+  })
+
+  expect broken == "a question's turns are true"
+}
+
+test "a turn ends just when its holder's authority does" {
+  expect broken_by_editing("nurse", coat => coat.turns.append(question(:spending, "tom").turns))
+    == "a turn ends just when its holder's authority does"
+
+  var lapsed = with_tom()
+  lapsed.absences.put("sarah", away("nurse", Moment.epoch()))
+  expect not turns_end_with_authority(lapsed, with_tom(), Moment.epoch())
 }
 
 // Returns the rule that stops `user_id` from saving this answer, if any does.
