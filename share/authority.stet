@@ -74,6 +74,12 @@ pub fn Chain.speaker(self) -> Person? {
 // The deputies whom a question gets as far as: each who is passed over, and then the one who's
 // asked.
 pub fn Chain.reached(self) -> [Deputy] {
+  claim result.size <= @deputies.size and result == @deputies[..result.size]
+  claim every place in 0..@deputies.size {
+    (place < result.size)
+      == (not @is_able and every ahead in 0..place { @deputies[ahead].absence is not none })
+  }
+
   if @is_able { return [] }
   place = @acting_place() else return @deputies
   @deputies[..place + 1]

@@ -10,6 +10,7 @@ pub fn State.open_questions(self) -> List<(Text, Question)> {
 fn State.hand_over_questions(edit self, before: State, now: Moment) {
   claim only_moved_on(before, old self, self, now)
   claim questions_are_with_speakers(self, now)
+  claim questions_have_reached_all(self, now)
   claim every id: Text { has_noticed_lapse(before, old self, self, id, now) }
 
   ids = @questions.all_by(it => it.open_for).keys()
@@ -24,10 +25,36 @@ fn State.hand_over_questions(edit self, before: State, now: Moment) {
 
     // An absence may have run out since the last change. That ends a turn, even if this change
     // gives the question straight back.
-    question.follow(before.chain(saved.resident_id, saved.subject, now), now)
-    question.follow(@chain(saved.resident_id, saved.subject, now), now)
+    before.pass_on(edit question, now)
+    @pass_on(edit question, now)
     if question != saved { @questions.put(id, question) }
   }
+
+  prove every id: Text { is_in_place(self, id, now) }
+}
+
+// Has the question follow its chain. The claims say what that comes to in the tables' own terms.
+fn State.pass_on(self, edit question: Question, now: Moment) {
+  spec was = old question
+  claim identical(question, Question {
+    ..was,
+    turns: question.turns,
+    reached_ids: question.reached_ids,
+  })
+
+  claim is_with_speaker(self, question, now)
+  claim if is_with_speaker(self, was, now) {
+    question.turns == was.turns
+  } else {
+    question.turns.last() is some(turn)
+      and question.turns == was.turns + [Turn { holder: turn.holder, since: now }]
+  }
+
+  claim every id: Text {
+    question.reached_ids.has(id) == (was.reached_ids.has(id) or gets_to(self, was, id, now))
+  }
+
+  question.follow(@chain(question.resident_id, question.subject, now), now)
 }
 
 // In these, `before` is the State before the change, `edited` is what the mutation or job made of
@@ -43,7 +70,8 @@ spec fn only_moved_on(before: State, edited: State, after: State, now: Moment) -
   }
 }
 
-// The question has only gained turns, and only because its holder may not answer it.
+// The question has only gained turns, because its holder may not answer it, and deputies whom it
+// gets to.
 spec fn has_moved_on(
   before: State,
   edited: State,
@@ -57,7 +85,11 @@ spec fn has_moved_on(
     and new.turns.size >= kept
     and (every i in 0..kept { new.turns[i] == was.turns[i] })
     and (every i in kept..new.turns.size { is_due(new.turns[i], was, before, edited, now) })
-    and if has_lasted { new.turns.size == kept }
+    and (if has_lasted { new.turns.size == kept })
+    and (every id in was.reached_ids { new.reached_ids.has(id) })
+    and every id in new.reached_ids {
+      was.reached_ids.has(id) or gets_to(before, was, id, now) or gets_to(edited, was, id, now)
+    }
 }
 
 // If the holder's authority had already ended when the change began, their turn is over.
@@ -75,9 +107,9 @@ spec fn has_noticed_lapse(
   }
 }
 
-// If this question is open, it is with whoever may answer it.
+// If this question is open, it is with whoever may answer it, and has reached all ahead of them.
 spec fn is_in_place(db: State, id: Str, now: Moment) -> Bool {
   if db.questions.row(id) is some(question) and question.status is :open {
-    is_with_speaker(db, question, now)
+    is_with_speaker(db, question, now) and has_reached_all(db, question, now)
   }
 }

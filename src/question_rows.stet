@@ -71,6 +71,11 @@ pub fn Question.follow(edit self, chain: Chain, now: Moment) {
     @turns == (old @turns) + [Turn { holder: chain.speaker(), since: now }]
   }
 
+  claim every id: Text {
+    @reached_ids.has(id)
+      == ((old @reached_ids).has(id) or any deputy in chain.reached() { deputy.person.id == id })
+  }
+
   speaker = chain.speaker()
   if not @is_with(speaker?.id) { @turns.push(Turn { holder: speaker, since: now }) }
   for deputy in chain.reached() {

@@ -117,6 +117,36 @@ fn is_due(turn: Turn, question: Question, before: State, after: State, now: Mome
       or turn.holder?.id == speaker_id(after, question, now))
 }
 
+// A deputy may see a question once it has reached them, so this is what keeps it from the others.
+fn questions_reach_in_order(before: State, after: State, now: Moment) -> Bool {
+  none_too_soon = after.questions.all_changes(before.questions, (_, was, new) => {
+    question = new else return true
+    if question.status is not :open { return was?.reached_ids == question.reached_ids }
+    earlier = was?.reached_ids else []
+    earlier.all(id => question.reached_ids.has(id)) and question.reached_ids.all(id => {
+      earlier.has(id) or gets_to(before, question, id, now) or gets_to(after, question, id, now)
+    })
+  })
+
+  none_too_soon and questions_have_reached_all(after, now)
+}
+
+fn questions_have_reached_all(after: State, now: Moment) -> Bool {
+  after.open_questions().all(((_, question)) => has_reached_all(after, question, now))
+}
+
+fn has_reached_all(db: State, question: Question, now: Moment) -> Bool {
+  db.deputy_ids(question.resident_id, question.subject)
+    .all(id => question.reached_ids.has(id) or not gets_to(db, question, id, now))
+}
+
+// Whether the resident can't decide, this is one of their deputies, and everyone ahead is away.
+fn gets_to(db: State, question: Question, deputy_id: Str, now: Moment) -> Bool {
+  if db.is_able(question.resident_id, question.subject) { return false }
+  ids = db.deputy_ids(question.resident_id, question.subject)
+  ids.first_where(id => id == deputy_id or db.absence(id, now) is none) == deputy_id
+}
+
 // Tests each answer that this change saves, together with its question as it was before.
 inline fn all_new_answers(before: State, after: State, rule: fn(Question, Answer) -> Bool) -> Bool {
   after.outcomes.all_changes(before.outcomes, (id, _, new) => {

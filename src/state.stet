@@ -128,6 +128,12 @@ pub State is saved_state.Stored {
     kept_trail = tx.keeps_rule("a question's turns are true", turns_are_true(before, after, tx))
     proved require kept_trail
 
+    kept_reach = tx.keeps_rule(
+      "a question reaches a deputy just when all ahead are away",
+      questions_reach_in_order(before, after, tx.now),
+    )
+    proved require kept_reach
+
     kept_own_answers = tx.keeps_rule(
       "only a resident who can decide may answer",
       able_residents_answer(before, after, tx),

@@ -127,6 +127,7 @@ fn with_questions() -> State {
   sample.questions.insert("coat", question(:spending, "sarah"))
   sample.questions.insert("park", question(:outings, "edith"))
   sample.wordings.insert("coat", wording("A coat?"))
+  sample.hand_over_questions(sample_state(), Moment.epoch())
   sample
 }
 
@@ -225,6 +226,44 @@ test "a turn ends just when its holder's authority does" {
   var lapsed = with_tom()
   lapsed.absences.put("sarah", away("nurse", Moment.epoch()))
   expect not turns_end_with_authority(lapsed, with_tom(), Moment.epoch())
+}
+
+const reaches_in_order = "a question reaches a deputy just when all ahead are away"
+
+test "a question doesn't reach a stranger, a fallback too soon, or anyone while she can decide" {
+  (id, reader) = each(("coat", "mal"), ("coat", "tom"), ("park", "sarah"))
+  broken = broken_rule(with_questions(), "manager", db => {
+    _ = db.questions.update(id, saved => saved.reached_ids.push(reader))
+  })
+
+  expect broken == reaches_in_order
+}
+
+test "a question doesn't forget whom it has reached, or leave out the deputy who has it" {
+  var before = with_tom()
+  before.absences.remove("sarah")
+  before.hand_over_questions(with_tom(), Moment.epoch())
+  forgetting = broken_rule(before, "nurse", db => {
+    _ = db.questions.update("coat", coat => { coat.reached_ids = ["sarah"] })
+  })
+
+  expect forgetting == reaches_in_order
+
+  before.questions.put("coat", question(:spending, "sarah"))
+  expect not questions_reach_in_order(before, before, Moment.epoch())
+}
+
+test "a question doesn't reach anyone as it's closed" {
+  broken = broken_rule(with_questions(), "nurse", db => {
+    withdrawal = Withdrawal { reason: "Sold out", recorded: stamp("nurse") }
+    db.outcomes.put("coat", Private("edith", Outcome.withdrawn(withdrawal)))
+    _ = db.questions.update("coat", coat => {
+      coat.status = :withdrawn
+      coat.reached_ids.push("tom")
+    })
+  })
+
+  expect broken == reaches_in_order
 }
 
 // Returns the rule that stops `user_id` from saving this answer, if any does.
