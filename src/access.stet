@@ -14,6 +14,11 @@ pub fn is_staff(user: User) -> Bool { user.role >= Role.staff.rank() }
 
 // ## Residents
 
+// Who may see a resident's records. Like `is_entitled`, it's only for claims.
+pub spec fn owns_or_is_staff(user: User, resident_id: Str) -> Bool {
+  user.id == resident_id or user.role >= Role.staff.rank()
+}
+
 // Every resident, with their id.
 pub fn residents(db: State, _staff: Staff) -> List<(Text, Resident)> {
   db.residents.all().to_list()
@@ -21,6 +26,8 @@ pub fn residents(db: State, _staff: Staff) -> List<(Text, Resident)> {
 
 // Staff and the resident may see the resident's records. Anyone else is told that there are none.
 pub fn resident(db: State, user: User, id: Str) -> Resident {
+  claim succeeds == (owns_or_is_staff(user, id) and db.residents.row(id) is not none)
+
   if not is_staff(user) and user.id != id { fail calls.not_found() }
   db.residents.get(id) else fail calls.not_found()
 }
@@ -31,7 +38,7 @@ pub fn resident_for_staff(db: State, _staff: Staff, id: Str) -> Resident {
 }
 
 pub fn event(user: User, stored: Private<Event>) -> Event? {
-  claim if result is not none { user.role >= Role.staff.rank() or user.id == stored.owner }
+  claim (result is not none) == owns_or_is_staff(user, stored.owner)
 
   stored.read(private_rows.read_as(if is_staff(user) { stored.owner } else { user.id }))
 }
@@ -40,6 +47,8 @@ pub fn event(user: User, stored: Private<Event>) -> Event? {
 
 // A resident's contacts, with their ids.
 pub fn contacts(db: State, user: User, resident_id: Str) -> List<(Text, Contact)> {
+  claim if succeeds { owns_or_is_staff(user, resident_id) }
+
   _ = resident(db, user, resident_id)
   db.contacts.all().under(resident_id).map(row => (row.key().1, row.value()))
 }
@@ -52,8 +61,16 @@ pub fn contact(db: State, staff: Staff, resident_id: Str, id: Str) -> Contact {
 
 // ## Orders of deputies
 
+pub spec fn is_named(db: State, person_id: Str, resident_id: Str, subject: Subject) -> Bool {
+  db.orders.row((resident_id, subject.name)) is some(order) and order.deputy_ids.has(person_id)
+}
+
 // A resident sees who answers for them on every subject, and a deputy on those that name them.
 pub fn own_chains(db: State, user: User, now: Moment) -> List<Chain> {
+  claim every chain in result {
+    chain.resident.id == user.id or is_named(db, user.id, chain.resident.id, chain.subject)
+  }
+
   if db.residents.has(user.id) {
     return Subject.all.map(subject => db.chain(user.id, subject, now))
   }
@@ -113,6 +130,16 @@ pub fn permit_absence(db: State, tx: Tx, person_id: Str) {
 
 // ## Questions
 
+// Who may see a question, by the table in NOTES.md. The claims say this, and not `may_see`, so that
+// they'd notice a slip in that. `State.rules` sees to it that `reached_ids` and the turns are true.
+pub spec fn is_entitled(db: State, user: User, question_id: Str) -> Bool {
+  question = db.questions.row(question_id) else return false
+  has_reached_them = is_named(db, user.id, question.resident_id, question.subject)
+    and question.reached_ids.has(user.id)
+  gave_the_answer = question.status is :answered and question.turns.last()?.holder?.id == user.id
+  owns_or_is_staff(user, question.resident_id) or has_reached_them or gave_the_answer
+}
+
 fn may_see(db: State, user_id: Str, role: Int, question: Question) -> Bool {
   if role >= Role.staff.rank() or user_id == question.resident_id { return true }
   if question.status is :answered and question.is_with(user_id) { return true }
@@ -124,6 +151,9 @@ fn may_see(db: State, user_id: Str, role: Int, question: Question) -> Bool {
 const no_such_question = "That question doesn't exist, or isn't one that you can see."
 
 pub fn question(db: State, user: User, id: Str) -> Question {
+  claim succeeds == is_entitled(db, user, id)
+  claim if succeeds { db.questions.row(id) == result }
+
   if db.questions.get(id) is some(saved) and may_see(db, user.id, user.role, saved) { return saved }
   fail calls.not_found(no_such_question)
 }
@@ -133,8 +163,16 @@ pub data Contents { wording: Wording, outcome: Outcome? }
 
 // Returns none if the user may not see this question.
 pub fn contents(db: State, user: User, id: Str) -> Contents? {
-  claim if result is not none {
-    db.questions.row(id) is some(row) and may_see(db, user.id, user.role, row)
+  spec resident_id = db.questions.row(id)?.resident_id
+  claim (result is not none)
+    == (is_entitled(db, user, id) and db.wordings.row(id)?.owner == resident_id)
+
+  // They're this question's words and outcome, as they were saved.
+  claim if result is some(found) and resident_id is some(owner) {
+    db.wordings.row(id) == Private(owner, found.wording) and match found.outcome {
+      some(outcome) => db.outcomes.row(id) == Private(owner, outcome)
+      none => db.outcomes.row(id)?.owner != owner
+    }
   }
 
   saved = try db.questions.get(id)

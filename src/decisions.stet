@@ -38,6 +38,8 @@ export query list(user: User, db: State, query: Query) -> ServerPage<Decision> {
 
 // Returns none if the question is open, or the user may not see it.
 fn decision_on(db: State, user: User, id: Str, question: Question) -> Decision? {
+  claim if result is not none { access.is_entitled(db, user, id) }
+
   contents = try access.contents(db, user, id)
   (verdict, stamp, footing) = match try contents.outcome {
     :answered(answer) => (

@@ -35,6 +35,20 @@ pub fn summary_of(db: State, user: User, id: Str, question: Question) -> Summary
 // The open questions that the user may see. Those that are needed soonest come first, and then the
 // oldest.
 export query open(user: User, db: State) -> List<Summary> {
+  claim succeeds and every summary in result { access.is_entitled(db, user, summary.id) }
+
+  // None is left out, and each says whether it's this user's turn.
+  claim succeeds and every id: Text {
+    if db.questions.row(id) is some(question)
+        and question.status is :open
+        and access.is_entitled(db, user, id)
+        and db.wordings.row(id)?.owner == question.resident_id {
+      any summary in result {
+        summary.id == id and summary.is_mine == question.is_with(user.id)
+      }
+    }
+  }
+
   visible =
     db.open_questions().filter_map(((id, question)) => { summary_of(db, user, id, question) })
 
@@ -47,6 +61,8 @@ export query open(user: User, db: State) -> List<Summary> {
 pub data Detail { summary: Summary, turns: List<Turn>, chain: Chain?, outcome: Outcome? }
 
 export query one(user: User, db: State, now: Now, id: Text) -> Detail {
+  claim succeeds == access.is_entitled(db, user, id)
+
   question = access.question(db, user, id)
   Detail {
     summary: summary_of(db, user, id, question) else panic("they may see it"),

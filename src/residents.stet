@@ -25,6 +25,8 @@ fn profile_of(db: State, id: Str, resident: Resident, now: Moment) -> Profile {
 }
 
 export query one(user: User, db: State, now: Now, id: Text) -> Profile {
+  claim if succeeds { access.owns_or_is_staff(user, id) }
+
   profile_of(db, id, access.resident(db, user, id), now)
 }
 

@@ -215,3 +215,10 @@ fn outcomes_are_final(before: State, after: State) -> Bool {
 fn history_is_fixed(before: State, after: State) -> Bool {
   after.history.all_old_rows(before.history, _ => false)
 }
+
+// Whoever an open question is with is entitled to see it, so it's on their screen.
+pub proof fn holder_is_entitled(db: State, user: User, id: Str, question: Question, now: Moment) {
+  require db.questions.row(id) == question
+  require is_with_speaker(db, question, now) and has_reached_all(db, question, now)
+  claim if question.is_with(user.id) { access.is_entitled(db, user, id) }
+}

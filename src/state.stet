@@ -4,12 +4,14 @@ part chains
 part handover
 part rules
 
+import server/backend { User }
 import server/members
 import server/private_rows { Private }
 import server/saved_state { Tx }
 import server/store
 import ../share/authority { Absence, Chain, Deputy, Person, Stamp }
 import ../share/subject { Subject }
+import ./access
 import ./question_rows { Answer, Outcome, Question, QuestionIndexes, Turn, Wording }
 import ./roles { Role }
 import ./rows {
