@@ -27,6 +27,12 @@ export mutation start(
   note: Note,
   until: Moment?,
 ) {
+  claim if succeeds {
+    db.absence(person_id, (old tx).now) == Absence { note, until, recorded: (old db).stamp(old tx) }
+  }
+
+  claim db.absences.differs_only_at((old db).absences, person_id)
+
   check_may_change(db, tx, person_id, seen)
   absence = Absence { note, until, recorded: db.stamp(tx) }
   if not absence.is_in_force(tx.now) {
@@ -37,6 +43,9 @@ export mutation start(
 }
 
 export mutation end(edit db: State, edit tx: Tx, person_id: Text, seen: Seen<Moment?>) {
+  claim if succeeds { db.absences.row(person_id) is none }
+  claim db.absences.differs_only_at((old db).absences, person_id)
+
   check_may_change(db, tx, person_id, seen)
   remove(edit db, edit tx, person_id)
 }

@@ -195,15 +195,18 @@ pub fn question_to_withdraw(db: State, _staff: Staff, id: Str) -> Question {
   }
 }
 
+// The rules would all hold if every answer were refused, so this says exactly when one isn't.
+pub spec fn may_answer(db: State, tx: Tx, id: Str, opened_turn: Int) -> Bool {
+  db.questions.row(id) is some(row)
+    and row.status is :open
+    and row.turns.size == opened_turn
+    and row.is_with(tx.user_id)
+    and db.chain(row.resident_id, row.subject, tx.now).speaker()?.id == tx.user_id
+}
+
 // Returns the question if the caller may answer it now, and has had it ever since they opened it.
 pub fn question_to_answer(db: State, tx: Tx, id: Str, opened_turn: Int) -> Question {
-  // The rules would all hold if every answer were refused, so this says exactly when one isn't.
-  claim succeeds
-    == (db.questions.row(id) is some(row)
-      and row.status is :open
-      and row.turns.size == opened_turn
-      and row.is_with(tx.user_id)
-      and db.chain(row.resident_id, row.subject, tx.now).speaker()?.id == tx.user_id)
+  claim succeeds == may_answer(db, tx, id, opened_turn)
 
   saved = db.questions.get(id) else fail calls.not_found(no_such_question)
   speaker = db.chain(saved.resident_id, saved.subject, tx.now).speaker()

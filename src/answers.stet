@@ -23,6 +23,22 @@ export mutation give(
   choice: Choice,
   comment: Comment,
 ) {
+  claim succeeds == access.may_answer(old db, old tx, question_id, opened_turn)
+
+  // What's saved is what they sent, for the question and the turn that they sent it for.
+  claim if succeeds {
+    (old db).questions.row(question_id) is some(row)
+      and db.outcomes.row(question_id) == Private(row.resident_id, Outcome.answered(Answer {
+        choice,
+        comment,
+        opened_turn,
+        given: (old db).stamp(old tx),
+        receipt: (old db).chain(row.resident_id, row.subject, (old tx).now).receipt(),
+      }))
+  }
+
+  claim db.outcomes.differs_only_at((old db).outcomes, question_id)
+
   question = access.question_to_answer(db, tx, question_id, opened_turn)
   receipt = db.chain(question.resident_id, question.subject, tx.now).receipt()
   answer = Answer { choice, comment, opened_turn, given: db.stamp(tx), receipt }

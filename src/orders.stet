@@ -30,6 +30,10 @@ export mutation set(
   deputy_ids: DeputyIds,
   grounds: Reason?,
 ) {
+  spec key = (resident_id, subject.name)
+  claim if succeeds { db.deputy_ids(resident_id, subject) == deputy_ids }
+  claim db.orders.differs_only_at((old db).orders, key)
+
   needs_grounds = access.permit_order(db, tx, resident_id, subject) is :for_the_resident
   if needs_grounds and grounds is none {
     fail calls.invalid("Say which document this order comes from.", field: "grounds")

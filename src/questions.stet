@@ -88,6 +88,18 @@ export mutation post(
   cost: Cost?,
   needed_by: Moment?,
 ) -> Text {
+  claim succeeds
+    == ((old db).residents.row(resident_id)?.has_moved_out == false
+      and if needed_by is some(time) { time > (old tx).now })
+
+  claim if succeeds {
+    db.questions.row(result) is some(question)
+      and question.status is :open
+      and question.resident_id == resident_id
+      and question.subject == subject
+      and db.wordings.row(result) == Private(resident_id, Wording { title, details, cost, needed_by })
+  }
+
   if access.resident_for_staff(db, staff, resident_id).has_moved_out {
     fail calls.invalid("{db.name_of(resident_id)} has moved out.")
   }
@@ -103,6 +115,13 @@ export mutation post(
 }
 
 export mutation withdraw(staff: Staff, edit db: State, edit tx: Tx, id: Text, reason: Reason) {
+  claim succeeds == ((old db).questions.row(id)?.status == :open)
+  claim if succeeds {
+    (old db).questions.row(id) is some(row)
+      and db.outcomes.row(id)
+        == Private(row.resident_id, Outcome.withdrawn(Withdrawal { reason, recorded: (old db).stamp(old tx) }))
+  }
+
   question = access.question_to_withdraw(db, staff, id)
   withdrawal = Withdrawal { reason, recorded: db.stamp(tx) }
   db.outcomes.insert(id, Private(question.resident_id, Outcome.withdrawn(withdrawal)))

@@ -4,6 +4,9 @@ part of state
 
 fn is_by_staff(tx: Tx) -> Bool { tx.role >= Role.staff.rank() }
 
+// Whether this names whoever is making the change, and its time.
+fn is_own(stamp: Stamp, tx: Tx) -> Bool { stamp.by.id == tx.user_id and stamp.at == tx.now }
+
 fn only_staff_name_others(before: State, after: State, tx: Tx) -> Bool {
   after.names.all_changes(before.names, (id, _, _) => id == tx.user_id or is_by_staff(tx))
 }
@@ -18,7 +21,7 @@ fn only_staff_change_contacts(before: State, after: State, tx: Tx) -> Bool {
 
 fn only_staff_assess(before: State, after: State, tx: Tx) -> Bool {
   after.capacities.all_changes(before.capacities, (_, _, new) => {
-    is_by_staff(tx) and new is some(capacity) and capacity.recorded.by.id == tx.user_id
+    is_by_staff(tx) and new is some(capacity) and is_own(capacity.recorded, tx)
   })
 }
 
@@ -32,7 +35,7 @@ fn residents_choose_deputies(before: State, after: State, tx: Tx) -> Bool {
       tx.user_id == key.0 and named.grounds is none
     }
 
-    is_allowed and named.recorded.by.id == tx.user_id
+    is_allowed and is_own(named.recorded, tx)
   })
 }
 
@@ -54,7 +57,7 @@ fn absences_are_first_hand(before: State, after: State, tx: Tx) -> Bool {
   after.absences.all_changes(before.absences, (id, _, new) => {
     is_allowed = is_by_staff(tx) or id == tx.user_id
     match new {
-      some(absence) => is_allowed and absence.recorded.by.id == tx.user_id
+      some(absence) => is_allowed and is_own(absence.recorded, tx)
       none => is_allowed or before.absence(id, tx.now) is none
     }
   })
@@ -63,11 +66,29 @@ fn absences_are_first_hand(before: State, after: State, tx: Tx) -> Bool {
 fn questions_are_fixed(before: State, after: State, tx: Tx) -> Bool {
   only_moves_on = after.questions.all_changes(before.questions, (_, was, new) => {
     question = new else return false
-    earlier = was else return is_by_staff(tx) and question.asked.by.id == tx.user_id
+    earlier = was else return is_by_staff(tx) and is_own(question.asked, tx)
     question.continues(earlier)
   })
 
   only_moves_on and after.wordings.all_old_rows(before.wordings, _ => false)
+}
+
+// A question's private rows are opened in its resident's name, so nobody could read one that was
+// filed under anyone else.
+fn questions_are_filed(before: State, after: State) -> Bool {
+  has_words = after.questions.all_changes(before.questions, (id, was, new) => {
+    was is not none or after.wordings.get(id)?.owner == new?.resident_id
+  })
+
+  words_come_with_it = after.wordings.all_changes(before.wordings, (id, was, _) => {
+    was is not none or (after.questions.has(id) and not before.questions.has(id))
+  })
+
+  outcomes_are_filed = after.outcomes.all_changes(before.outcomes, (id, _, new) => {
+    new is none or new?.owner == after.questions.get(id)?.resident_id
+  })
+
+  has_words and words_come_with_it and outcomes_are_filed
 }
 
 fn questions_are_with_speakers(after: State, now: Moment) -> Bool {
@@ -192,7 +213,8 @@ fn receipts_are_true(before: State, after: State, tx: Tx) -> Bool {
 
 fn closings_are_recorded(before: State, after: State, tx: Tx) -> Bool {
   outcomes_close = after.outcomes.all_changes(before.outcomes, (id, _, new) => {
-    new is none or after.questions.get(id)?.status != :open
+    new is none
+      or (before.questions.get(id)?.status == :open and after.questions.get(id)?.status != :open)
   })
 
   closings_have_outcomes = after.questions.all_changes(before.questions, (id, _, new) => {
@@ -200,7 +222,9 @@ fn closings_are_recorded(before: State, after: State, tx: Tx) -> Bool {
     stored = after.outcomes.get(id) else return false
     match stored.read(private_rows.read_as(stored.owner)) {
       some(:answered(_)) => new?.status == :answered
-      else => new?.status == :withdrawn and is_by_staff(tx)
+      some(:withdrawn(withdrawal)) =>
+        new?.status == :withdrawn and is_by_staff(tx) and is_own(withdrawal.recorded, tx)
+      none => false
     }
   })
 

@@ -164,6 +164,12 @@ pub State is saved_state.Stored {
     )
     proved require kept_closings
 
+    kept_filing = tx.keeps_rule(
+      "a question's words and outcome are filed under its resident",
+      questions_are_filed(before, after),
+    )
+    proved require kept_filing
+
     kept_outcomes = tx.keeps_rule("an outcome is final", outcomes_are_final(before, after))
     proved require kept_outcomes
 

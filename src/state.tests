@@ -117,8 +117,8 @@ fn question(subject: Subject, holder_id: Str, asked_by: Str = "nurse") -> Questi
   Question { resident_id: "edith", subject, asked: stamp(asked_by), turns: [turn] }
 }
 
-fn wording(title: Title) -> Private<Wording> {
-  Private("edith", Wording { title, details: "", cost: none, needed_by: none })
+fn wording(title: Title, owner: Str = "edith") -> Private<Wording> {
+  Private(owner, Wording { title, details: "", cost: none, needed_by: none })
 }
 
 // Sarah has a question about a coat, and Edith has one about the park.
@@ -131,9 +131,14 @@ fn with_questions() -> State {
   sample
 }
 
+fn post(edit db: State, posted: Question) {
+  db.questions.put("1", posted)
+  db.wordings.put("1", wording("The park?"))
+}
+
 test "staff post questions, and nobody rewrites one" {
-  expect is_allowed("nurse", db => db.questions.put("1", question(:outings, "edith")))
-  expect not is_allowed("tom", db => db.questions.put("1", question(:outings, "edith", "tom")))
+  expect is_allowed("nurse", db => post(edit db, question(:outings, "edith")))
+  expect not is_allowed("tom", db => post(edit db, question(:outings, "edith", "tom")))
 
   (before, rule) = (with_questions(), "staff post questions, and nobody rewrites one")
   expect broken_rule(before, "nurse", db => db.wordings.put("coat", wording("A car?"))) == rule
@@ -202,7 +207,7 @@ test "a question isn't posted with turns that it never had" {
   var backdated = question(:outings, "edith")
   backdated.turns[0].since -= 1h
   forged = each(backdated, question(:outings, "tom"))
-  expect broken_rule(sample_state(), "nurse", db => db.questions.put("1", forged))
+  expect broken_rule(sample_state(), "nurse", db => post(edit db, forged))
     == "a question's turns are true"
 }
 
@@ -334,6 +339,62 @@ test "a question closes by an answer, or by staff" {
     db => db.outcomes.put("park", Private("edith", withdrawal)),
   )
   expect left_open is not none
+}
+
+// Returns the rule that stops the nurse from withdrawing the question about the park, if any does.
+fn broken_by_withdrawing(recorded: Stamp, owner: Str = "edith") -> Text? {
+  broken_rule(with_questions(), "nurse", db => {
+    db.outcomes.put("park", Private(owner, Outcome.withdrawn(Withdrawal {
+      reason: "Rain",
+      recorded,
+    })))
+
+    _ = db.questions.update("park", park => { park.status = :withdrawn })
+  })
+}
+
+test "a withdrawal is in the name of whoever made it" {
+  expect broken_by_withdrawing(stamp("nurse")) is none
+  expect broken_by_withdrawing(stamp("manager")) == "a question closes by an answer, or by staff"
+}
+
+test "an outcome isn't saved for a question that doesn't exist" {
+  withdrawal = Outcome.withdrawn(Withdrawal { reason: "Rain", recorded: stamp("nurse") })
+  expect broken_rule(
+    sample_state(),
+    "nurse",
+    db => db.outcomes.put("1", Private("edith", withdrawal)),
+  ) == "a question closes by an answer, or by staff"
+}
+
+test "no record is backdated" {
+  recorded = Stamp { ..stamp("manager"), at: Moment.epoch() - 1h }
+  key = ("edith", "spending")
+  expect not is_allowed("manager", db => db.capacities.put(key, Capacity {
+    is_able: true,
+    recorded,
+  }))
+
+  named = Naming { recorded, grounds: "A letter" }
+  expect not is_allowed("manager", db => db.orders.put(key, Order { deputy_ids: ["tom"], named }))
+  expect not is_allowed("manager", db => db.absences.put("tom", Absence { ..away(""), recorded }))
+  backdated = Question { ..question(:outings, "edith"), asked: recorded }
+  expect not is_allowed("manager", db => post(edit db, backdated))
+  expect broken_by_withdrawing(Stamp { ..stamp("nurse"), at: recorded.at }) is not none
+}
+
+test "a question's words and outcome are filed under its resident" {
+  (before, rule) = (sample_state(), "a question's words and outcome are filed under its resident")
+  expect broken_rule(before, "nurse", db => db.questions.put("1", question(:outings, "edith")))
+    == rule
+  expect broken_rule(before, "tom", db => db.wordings.put("1", wording("A car?"))) == rule
+  misfiled = broken_rule(before, "nurse", db => {
+    db.questions.put("1", question(:outings, "edith"))
+    db.wordings.put("1", wording("The park?", owner: "tom"))
+  })
+
+  expect misfiled == rule
+  expect broken_by_withdrawing(stamp("nurse"), owner: "tom") == rule
 }
 
 test "an outcome is final" {
