@@ -201,6 +201,7 @@ pub spec fn may_answer(db: State, tx: Tx, id: Str, opened_turn: Int) -> Bool {
     and row.status is :open
     and row.turns.size == opened_turn
     and row.is_with(tx.user_id)
+    and tx.role < Role.staff.rank()
     and db.chain(row.resident_id, row.subject, tx.now).speaker()?.id == tx.user_id
 }
 
@@ -211,8 +212,13 @@ pub fn question_to_answer(db: State, tx: Tx, id: Str, opened_turn: Int) -> Quest
   saved = db.questions.get(id) else fail calls.not_found(no_such_question)
   speaker = db.chain(saved.resident_id, saved.subject, tx.now).speaker()
   is_in_turn = saved.turns.size == opened_turn and saved.is_with(tx.user_id)
-  if saved.status is :open and is_in_turn and speaker?.id == tx.user_id { return saved }
-  fail why_not(db, tx, saved, speaker)
+  if saved.status is not :open or not is_in_turn or speaker?.id != tx.user_id {
+    fail why_not(db, tx, saved, speaker)
+  }
+
+  // No resident or contact can be made staff, but rule 8 shouldn't rest on that alone.
+  if tx.role >= Role.staff.rank() { fail calls.forbidden("Staff can't answer a question.") }
+  saved
 }
 
 const authority_ended =

@@ -11,13 +11,13 @@ fn State.hand_over_questions(edit self, before: State, now: Moment) {
   claim only_moved_on(before, old self, self, now)
   claim questions_are_with_speakers(self, now)
   claim questions_have_reached_all(self, now)
-  claim every id: Text { has_noticed_lapse(before, old self, self, id, now) }
+  claim every id: Text { ends_with_authority(before, old self, self, id, now) }
 
   ids = @questions.all_by(it => it.open_for).keys()
   for done, id in ids {
     invariant only_moved_on(before, old self, self, now)
     invariant every i in 0..done { is_in_place(self, ids[i], now) }
-    invariant every i in 0..done { has_noticed_lapse(before, old self, self, ids[i], now) }
+    invariant every i in 0..done { ends_with_authority(before, old self, self, ids[i], now) }
 
     saved = @questions.get(id) else continue
     if saved.status != :open { continue }
@@ -92,18 +92,17 @@ spec fn has_moved_on(
     }
 }
 
-// If the holder's authority had already ended when the change began, their turn is over.
-spec fn has_noticed_lapse(
+// The turn goes on just if its holder may answer, both before the change and after it.
+spec fn ends_with_authority(
   before: State,
   edited: State,
   after: State,
   id: Str,
   now: Moment,
 ) -> Bool {
-  if edited.questions.row(id) is some(was)
-      and was.status is :open
-      and not is_with_speaker(before, was, now) {
-    after.questions.row(id) is some(new) and new.turns.size > was.turns.size
+  if edited.questions.row(id) is some(was) and was.status is :open {
+    has_lasted = is_with_speaker(before, was, now) and is_with_speaker(after, was, now)
+    after.questions.row(id) is some(new) and has_lasted == (new.turns.size == was.turns.size)
   }
 }
 

@@ -97,7 +97,8 @@ export mutation post(
       and question.status is :open
       and question.resident_id == resident_id
       and question.subject == subject
-      and db.wordings.row(result) == Private(resident_id, Wording { title, details, cost, needed_by })
+      and db.wordings.row(result)
+        == Private(resident_id, Wording { title, details, cost, needed_by })
   }
 
   if access.resident_for_staff(db, staff, resident_id).has_moved_out {
@@ -118,8 +119,10 @@ export mutation withdraw(staff: Staff, edit db: State, edit tx: Tx, id: Text, re
   claim succeeds == ((old db).questions.row(id)?.status == :open)
   claim if succeeds {
     (old db).questions.row(id) is some(row)
-      and db.outcomes.row(id)
-        == Private(row.resident_id, Outcome.withdrawn(Withdrawal { reason, recorded: (old db).stamp(old tx) }))
+      and db.outcomes.row(id) == Private(row.resident_id, Outcome.withdrawn(Withdrawal {
+        reason,
+        recorded: (old db).stamp(old tx),
+      }))
   }
 
   question = access.question_to_withdraw(db, staff, id)

@@ -78,10 +78,17 @@ export mutation set_moved_out(
   id: Text,
   has_moved_out: Bool,
 ) {
+  claim if succeeds { db.residents.row(id)?.has_moved_out == has_moved_out }
+
   saved = access.resident_for_staff(db, staff, id)
   if saved.has_moved_out == has_moved_out { return }
   if db.questions.count_by(it => it.open_for, id) > 0 {
     fail calls.invalid("{db.name_of(id)} still has open questions. Withdraw those first.")
+  }
+
+  // The index leaves out no open question.
+  prove every question_id: Text {
+    if db.questions.row(question_id) is some(row) and row.status is :open { row.resident_id != id }
   }
 
   db.residents.put(id, Resident { ..saved, has_moved_out })

@@ -52,6 +52,49 @@ fn deputies_are_contacts(before: State, after: State) -> Bool {
   names_only_contacts and removes_no_deputy
 }
 
+fn open_questions_are_for_residents(before: State, after: State) -> Bool {
+  asks_only_residents = after.questions.all_changes(before.questions, (_, was, new) => {
+    question = new else return true
+    is_newly_open = question.status is :open and was?.status != :open
+    not is_newly_open or after.residents.get(question.resident_id)?.has_moved_out == false
+  })
+
+  leaves_none_behind = after.residents.all_changes(before.residents, (id, was, new) => {
+    is_moving_out = new?.has_moved_out == true and was?.has_moved_out != true
+    not is_moving_out or after.open_questions().all(((_, question)) => question.resident_id != id)
+  })
+
+  asks_only_residents and leaves_none_behind
+}
+
+// Staff record who may answer, so nobody who might answer is one of them.
+fn staff_have_no_part(before: State, after: State, tx: Tx) -> Bool {
+  promotes_only_outsiders(after, tx) and gives_staff_no_part(before, after, tx)
+}
+
+fn promotes_only_outsiders(after: State, tx: Tx) -> Bool {
+  tx.members.new_roles().all(given => {
+    is_contact = after.contacts.count_by(it => it.person, given.id) > 0
+    given.role < Role.staff.rank() or not (is_contact or after.residents.has(given.id))
+  })
+}
+
+fn gives_staff_no_part(before: State, after: State, tx: Tx) -> Bool {
+  admits_none = after.residents.all_changes(before.residents, (id, was, _) => {
+    was is not none or not works_here(tx, id)
+  })
+
+  trusts_none = after.contacts.all_changes(before.contacts, ((_, id), was, _) => {
+    was is not none or not works_here(tx, id)
+  })
+
+  admits_none and trusts_none
+}
+
+fn works_here(tx: Tx, id: Str) -> Bool {
+  tx.members.get(id) is some(member) and member.role >= Role.staff.rank()
+}
+
 // An absence that has run out has no effect, so anyone may clear it away.
 fn absences_are_first_hand(before: State, after: State, tx: Tx) -> Bool {
   after.absences.all_changes(before.absences, (id, _, new) => {
@@ -190,6 +233,10 @@ fn deputies_answer_in_order(before: State, after: State, tx: Tx) -> Bool {
     ids = before.deputy_ids(question.resident_id, question.subject)
     ids.first_where(id => before.absence(id, tx.now) is none) == tx.user_id
   })
+}
+
+fn staff_never_answer(before: State, after: State, tx: Tx) -> Bool {
+  all_new_answers(before, after, (_, _) => not is_by_staff(tx))
 }
 
 // A turn ends whenever its holder's authority does, and its number is never used again.

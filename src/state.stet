@@ -83,7 +83,12 @@ pub State is saved_state.Stored {
       history: _,
     } = after
 
-    tx.guard_rule("only staff set someone else's name", only_staff_name_others(before, after, tx))
+    kept_names =
+      tx.keeps_rule("only staff set someone else's name", only_staff_name_others(before, after, tx))
+    proved require kept_names
+
+    // A proof can't see what role the library has saved for an account, so this is only checked.
+    tx.guard_rule("no resident or contact is staff", staff_have_no_part(before, after, tx))
 
     kept_residents =
       tx.keeps_rule("only staff add residents", only_staff_add_residents(before, after, tx))
@@ -148,6 +153,9 @@ pub State is saved_state.Stored {
     )
     proved require kept_fallback
 
+    kept_staff_out = tx.keeps_rule("staff never answer", staff_never_answer(before, after, tx))
+    proved require kept_staff_out
+
     kept_turns = tx.keeps_rule(
       "an answer is given in the turn it was opened in",
       answers_are_in_turn(before, after, tx),
@@ -179,7 +187,15 @@ pub State is saved_state.Stored {
 
   // A release also tests these on the rows that it starts with.
   fn invariants(before: State, after: State, edit checks: saved_state.Checks) {
-    checks.guard_rule("every deputy is a contact", deputies_are_contacts(before, after))
+    kept_deputies =
+      checks.keeps_rule("every deputy is a contact", deputies_are_contacts(before, after))
+    proved require kept_deputies
+
+    kept_leavers = checks.keeps_rule(
+      "a resident who has moved out has no open question",
+      open_questions_are_for_residents(before, after),
+    )
+    proved require kept_leavers
   }
 }
 

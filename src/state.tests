@@ -57,6 +57,24 @@ test "only staff change contacts" {
   expect not is_allowed(each("edith", "mal"), db => db.contacts.put(("edith", "mal"), contact))
 }
 
+test "no resident or contact is staff" {
+  var tx = saved_state.fake_tx("manager", Moment.epoch(), Role.admin.rank())
+  id = members.add_account(edit tx, "ann@example.com", members.no_password(), database).id
+  var with_part = sample_state()
+  if each(true, false) {
+    with_part.residents.put(id, Resident { room: "1" })
+  } else {
+    with_part.contacts.put(("edith", id), Contact { relationship: "Niece", phone: "" })
+  }
+
+  expect staff_have_no_part(sample_state(), with_part, tx)
+  members.set_role(edit tx, id, Role.staff.rank(), members.allowed_by_app(), database)
+  expect staff_have_no_part(sample_state(), sample_state(), tx)
+  expect not gives_staff_no_part(sample_state(), with_part, tx)
+  saved_state.run_rules(with_part, with_part, edit tx)
+  expect tx.broken_rule.map(broken => "{broken.text()}") == "no resident or contact is staff"
+}
+
 test "only staff record who can decide, and in their own name" {
   key = ("edith", "outings")
   expect is_allowed("nurse", db => db.capacities.put(key, unable("nurse")))
@@ -296,6 +314,36 @@ test "a deputy answers only if all ahead are away" {
   expect refusal(db, "sarah", "coat", answer(db, "sarah", :spending)) is none
   expect refusal(db, other, "coat", answer(db, other, :spending))
     == "a deputy answers only if all ahead are away"
+}
+
+test "staff never answer, even if an order has come to name them" {
+  var db = sample_state()
+  db.contacts.put(("edith", "nurse"), Contact { relationship: "Niece", phone: "" })
+  db.orders.put(("edith", "spending"), order("edith", deputy_ids: ["nurse"]))
+  db.questions.put("coat", Question { ..question(:spending, "nurse"), reached_ids: ["nurse"] })
+  expect refusal(db, "nurse", "coat", answer(db, "nurse", :spending)) == "staff never answer"
+
+  tx = saved_state.fake_tx("nurse", Moment.epoch(), Role.staff.rank())
+  expect access.question_to_answer(db, tx, "coat", 1) fails e
+    and e.message == "Staff can't answer a question."
+}
+
+test "a resident who has moved out has no open question" {
+  (gone, rule) = (
+    Resident { room: "12", has_moved_out: true },
+    "a resident who has moved out has no open question",
+  )
+  expect is_allowed("nurse", db => db.residents.put("edith", gone))
+  expect broken_rule(with_questions(), "nurse", db => db.residents.put("edith", gone)) == rule
+
+  var before = sample_state()
+  if each(true, false) {
+    before.residents.put("edith", gone)
+  } else {
+    before.residents.remove("edith")
+  }
+
+  expect broken_rule(before, "nurse", db => post(edit db, question(:outings, "edith"))) == rule
 }
 
 test "an answer is given in the turn it was opened in" {
