@@ -1,10 +1,11 @@
 // Records that a deputy can't be reached, and that they're back.
 import calls { Seen }
 import server/backend { Now, Staff, Tx, User }
+import server/private_rows { Private }
 import ../share/authority { Absence, Person }
 import ./access
 import ./history
-import ./rows { Happening, Note }
+import ./rows { Event, Happening, Note }
 import ./state { State }
 
 // The user's own absence, if they're away.
@@ -90,11 +91,20 @@ fn save(edit db: State, edit tx: Tx, person_id: Str, absence: Absence) {
 }
 
 fn tell_residents(edit db: State, edit tx: Tx, person_id: Str, what: Happening, note: Str) {
-  for resident_id in db.residents_who_know(person_id) {
-    // The loop only adds to the history.
+  claim every id: Text {
+    if db.contacts.row((id, person_id)) is not none { state.has_gained(old db, db, id, what) }
+  }
+
+  spec event = Event { what, note, recorded: db.stamp(tx) }
+  resident_ids = db.residents_who_know(person_id)
+  for done, resident_id in resident_ids {
+    // The loop only adds this event to histories, and each resident so far has it.
     invariant every key: (Text, Text) {
-      if (old db).history.row(key) is some(row) { db.history.row(key) == row }
+      db.history.row(key) == (old db).history.row(key)
+        or ((old db).history.row(key) is none and db.history.row(key) == Private(key.0, event))
     }
+
+    invariant every i in 0..done { state.has_gained(old db, db, resident_ids[i], what) }
 
     history.record(edit db, edit tx, resident_id, what, note)
   }

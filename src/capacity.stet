@@ -29,15 +29,23 @@ export mutation record(
   changes = saved.filter(it => wanted.has(Ability { ..it, is_able: not it.is_able }))
   if changes.is_empty() { fail calls.invalid("That's what is already recorded.") }
 
+  lost = changes.filter(it => it.is_able).map(it => it.subject)
+  regained = changes.filter(it => not it.is_able).map(it => it.subject)
   for Ability { subject, is_able: was_able } in changes {
+    // Each record that has changed is one that the history will list.
+    invariant every key: (Text, Text) {
+      db.capacities.row(key) == (old db).capacities.row(key)
+        or (key.0 == resident_id
+          and db.capacities.row(key) is some(capacity)
+          and state.lists(lost, regained, key.1, capacity.is_able))
+    }
+
     db.capacities.put((resident_id, subject.name), Capacity {
       is_able: not was_able,
       recorded: db.stamp(tx),
     })
   }
 
-  lost = changes.filter(it => it.is_able).map(it => it.subject)
-  regained = changes.filter(it => not it.is_able).map(it => it.subject)
   history.record(edit db, edit tx, resident_id, :assessed(lost, regained), reason)
   abilities_of(db, resident_id)
 }

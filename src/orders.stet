@@ -49,6 +49,6 @@ export mutation set(
 
   named = Naming { recorded: db.stamp(tx), grounds: if needs_grounds { grounds } else { none } }
   db.orders.put((resident_id, subject.name), Order { deputy_ids, named })
-  names = deputy_ids.map(id => db.name_of(id))
+  names = db.names_of(deputy_ids)
   history.record(edit db, edit tx, resident_id, :order_set(subject, names), named.grounds else "")
 }

@@ -283,10 +283,6 @@ fn outcomes_are_final(before: State, after: State) -> Bool {
     and after.questions.all_old_rows(before.questions, question => question.status is :open)
 }
 
-fn history_is_fixed(before: State, after: State) -> Bool {
-  after.history.all_old_rows(before.history, _ => false)
-}
-
 // Whoever an open question is with is entitled to see it, so it's on their screen.
 pub proof fn holder_is_entitled(db: State, user: User, id: Str, question: Question, now: Moment) {
   require db.questions.row(id) == question

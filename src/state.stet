@@ -2,6 +2,7 @@
 // the reply is sent. rules.stet has the rules that every change has to follow.
 part chains
 part handover
+part history_rules
 part rules
 
 import server/backend { User }
@@ -15,7 +16,7 @@ import ./access
 import ./question_rows { Answer, Outcome, Question, QuestionIndexes, Turn, Wording }
 import ./roles { Role }
 import ./rows {
-  AbsenceIndexes, Capacity, Contact, ContactIndexes, Event, Order, Resident, UserName,
+  AbsenceIndexes, Capacity, Contact, ContactIndexes, Event, Happening, Order, Resident, UserName,
 }
 import ./turn_mail
 
@@ -183,6 +184,36 @@ pub State is saved_state.Stored {
 
     kept_history = tx.keeps_rule("a history is never changed", history_is_fixed(before, after))
     proved require kept_history
+
+    kept_signatures = tx.keeps_rule(
+      "an entry is its resident's, in its author's name",
+      entries_are_signed(before, after, tx),
+    )
+    proved require kept_signatures
+
+    kept_moves =
+      tx.keeps_rule("moving in or out goes in the history", moves_are_recorded(before, after))
+    proved require kept_moves
+
+    kept_contact_entries = tx.keeps_rule(
+      "a change of contacts goes in the history",
+      contacts_are_recorded(before, after),
+    )
+    proved require kept_contact_entries
+
+    kept_ability_entries = tx.keeps_rule(
+      "a change of ability goes in the history",
+      abilities_are_recorded(before, after),
+    )
+    proved require kept_ability_entries
+
+    kept_order_entries =
+      tx.keeps_rule("a change of order goes in the history", orders_are_recorded(before, after))
+    proved require kept_order_entries
+
+    kept_absence_entries =
+      tx.keeps_rule("a change of absence goes in the history", absences_are_recorded(before, after))
+    proved require kept_absence_entries
   }
 
   // A release also tests these on the rows that it starts with.
@@ -201,6 +232,12 @@ pub State is saved_state.Stored {
 
 pub fn State.name_of(self, id: Str) -> Text { @names.get(id) else "" }
 
+pub fn State.names_of(self, ids: [Text]) -> List<Text> {
+  claim result.size == ids.size and every i in 0..ids.size { result[i] == @name_of(ids[i]) }
+
+  ids.map(id => @name_of(id))
+}
+
 pub fn State.person(self, id: Str) -> Person {
   claim result.id == id and if @names.row(id) is some(name) { result.name == name }
 
@@ -216,5 +253,9 @@ pub fn State.stamp(self, tx: Tx) -> Stamp {
 
 // The ids of the residents who have this person as a contact.
 pub fn State.residents_who_know(self, person_id: Str) -> List<Text> {
+  claim every resident_id: Text {
+    result.has(resident_id) == (@contacts.row((resident_id, person_id)) is not none)
+  }
+
   @contacts.all_with_key(it => it.person, person_id).keys().map(key => key.0)
 }

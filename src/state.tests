@@ -27,13 +27,41 @@ table role_of(user_id: Str) -> Role {
   else      => :member
 }
 
-// Returns the name of the rule that stops `user_id` from making this edit, if any does.
+// Returns the name of the rule that stops `user_id` from making this edit, if any does. The edit is
+// put in Edith's history, so that it isn't refused just for lack of that.
 fn broken_rule(before: State, user_id: Str, make_edit: fn(edit State)) -> Text? {
+  broken_without_history(before, user_id, db => {
+    make_edit(edit db)
+    for i, what in happenings(db) {
+      db.history.put(("edith", "new {i}"), event("", what, user_id))
+    }
+  })
+}
+
+fn broken_without_history(before: State, user_id: Str, make_edit: fn(edit State)) -> Text? {
   var after = copy before
   var tx = saved_state.fake_tx(user_id, Moment.epoch(), role_of(user_id).rank())
   make_edit(edit after)
   saved_state.run_rules(before, after, edit tx)
   tx.broken_rule.map(broken => "{broken.text()}")
+}
+
+// Enough entries to cover any edit that these tests make. Nobody in them has a name.
+fn happenings(after: State) -> List<Happening> {
+  var all: List<Happening> = [
+    :moved_out,
+    :contact_added(""),
+    :contact_removed(""),
+    :assessed(Subject.all, Subject.all),
+    :went_away("", none),
+    :came_back(""),
+  ]
+
+  for subject in Subject.all {
+    all.push(:order_set(subject, after.deputy_ids("edith", subject).map(_ => "")))
+  }
+
+  all
 }
 
 fn is_allowed(user_id: Str, make_edit: fn(edit State)) -> Bool {
@@ -46,8 +74,13 @@ test "only staff can set someone else's name" {
 }
 
 test "only staff add residents, and nobody removes one" {
-  expect is_allowed("nurse", db => db.residents.put("ann", Resident { room: "1" }))
-  expect not is_allowed("ann", db => db.residents.put("ann", Resident { room: "1" }))
+  user_id = each("nurse", "ann")
+  broken = broken_rule(sample_state(), user_id, db => {
+    db.residents.put("ann", Resident { room: "1" })
+    db.history.put(("ann", "1"), event("", :moved_in, user_id, owner: "ann"))
+  })
+
+  expect broken == if user_id == "nurse" { none } else { some("only staff add residents") }
   expect not is_allowed("manager", db => db.residents.remove("edith"))
 }
 
@@ -462,15 +495,97 @@ test "a history is never changed" {
   var before = sample_state()
   before.history.insert(("edith", "1"), event("as it was"))
   expect broken_rule(before, "nurse", db => db.history.put(("edith", "2"), event("new"))) is none
-  expect broken_rule(before, "manager", db => db.history.put(("edith", "1"), event("new")))
-    is not none
-  expect broken_rule(before, "manager", db => db.history.remove(("edith", "1"))) is not none
+  rule = "a history is never changed"
+  expect broken_rule(before, "nurse", db => db.history.put(("edith", "1"), event("new"))) == rule
+  expect broken_rule(before, "manager", db => db.history.remove(("edith", "1"))) == rule
+}
+
+test "an entry is its resident's, in its author's name" {
+  forged = each(event("", owner: "tom"), event("", by_id: "manager"))
+  expect broken_rule(sample_state(), "nurse", db => db.history.put(("edith", "1"), forged))
+    == "an entry is its resident's, in its author's name"
+}
+
+// The manager's edit has to be allowed with the right entry in Edith's history, and to break `rule`
+// with no entry, with the wrong one, or with the right one in someone else's history.
+fn expect_entry_is_needed(
+  rule: Str,
+  right: Happening,
+  wrong: Happening,
+  make_edit: fn(edit State),
+) {
+  var before = sample_state()
+  before.names.put("tom", "Tom")
+  before.contacts.put(("edith", "june"), Contact { relationship: "Friend", phone: "" })
+  before.absences.put("june", away("nurse"))
+  expect broken_without_history(before, "manager", make_edit) == rule
+  for (owner, what) in [("edith", right), ("edith", wrong), ("arthur", right)] {
+    broken = broken_without_history(before, "manager", db => {
+      make_edit(edit db)
+      db.history.put((owner, "1"), event("", what, "manager", owner))
+    })
+
+    expect if owner == "edith" and what == right { broken is none } else { broken == rule }
+  }
+}
+
+test "moving in or out goes in the history" {
+  expect_entry_is_needed("moving in or out goes in the history", :moved_out, :moved_in, db => {
+    db.residents.put("edith", Resident { room: "12", has_moved_out: true })
+  })
+}
+
+test "a change of contacts goes in the history" {
+  (rule, added, removed) = (
+    "a change of contacts goes in the history",
+    Happening.contact_added(""),
+    Happening.contact_removed(""),
+  )
+  expect_entry_is_needed(rule, removed, added, db => db.contacts.remove(("edith", "june")))
+  expect_entry_is_needed(rule, added, removed, db => {
+    db.contacts.put(("edith", "mal"), Contact { relationship: "Son", phone: "" })
+  })
+}
+
+test "a change of ability goes in the history" {
+  wrong = each(Happening.assessed([], [:outings]), Happening.assessed([:visitors], []))
+  expect_entry_is_needed(
+    "a change of ability goes in the history",
+    :assessed([:outings], []),
+    wrong,
+    db => { db.capacities.put(("edith", "outings"), unable("manager")) },
+  )
+}
+
+test "a change of order goes in the history" {
+  wrong = each(Happening.order_set(:outings, ["Tom"]), Happening.order_set(:spending, []))
+  expect_entry_is_needed(
+    "a change of order goes in the history",
+    :order_set(:spending, ["Tom"]),
+    wrong,
+    db => {
+      db.orders.put(("edith", "spending"), order("manager", "A letter", ["tom"]))
+    },
+  )
+}
+
+test "a change of absence goes in the history" {
+  rule = "a change of absence goes in the history"
+  expect_entry_is_needed(rule, :came_back(""), :came_back("Tom"), db => db.absences.remove("june"))
+  expect_entry_is_needed(rule, :went_away("Tom", none), :went_away("Tom", Moment.epoch()), db => {
+    db.absences.put("tom", away("manager"))
+  })
 }
 
 fn stamp(user_id: Str) -> Stamp {
   Stamp { by: Person { id: user_id, name: "" }, at: Moment.epoch() }
 }
 
-fn event(note: Str) -> Private<Event> {
-  Private("edith", Event { what: :moved_in, note, recorded: stamp("nurse") })
+fn event(
+  note: Str,
+  what: Happening = :moved_in,
+  by_id: Str = "nurse",
+  owner: Str = "edith",
+) -> Private<Event> {
+  Private(owner, Event { what, note, recorded: stamp(by_id) })
 }
