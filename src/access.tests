@@ -6,8 +6,8 @@ import ../share/subject { Subject }
 import ./capacity { Ability }
 import ./account { joined, signed_in }
 import ./cast {
-  answering, ask, come_back, family, go_away, new_contact, new_resident, set_able, setting_order,
-  today_at,
+  answering, ask, come_back, family, go_away, new_contact, new_nurse, new_resident, set_able,
+  setting_order, today_at,
 }
 import ./rows { UserName }
 import ./main { play }
@@ -86,6 +86,42 @@ test "even the deputy who answers can't tell why the resident can't decide" with
     go_away(home.sarah.client, home.sarah)
     come_back(home.sarah)
     home.sarah.client.send(answering(home, ask(home, :outings, "Seaside?")))
+  })
+}
+
+test "another resident can't tell that Edith has been assessed" with scenarios {
+  set_time_limit(5m)
+  two_worlds.run(play, worlds => {
+    nurse = new_nurse()
+    (edith, arthur) = (new_resident(nurse, "Edith"), new_resident(nurse, "Arthur"))
+    all_able = Subject.all.map(subject => Ability { subject, is_able: true })
+    change = Edit.of(all_able, [Ability { subject: :outings, is_able: false }])
+    _ = worlds.secretly(
+      owner: nurse,
+      outsiders: [arthur.client],
+      () => nurse.post_call(Server.capacity.record(edith.id, change, "A stroke")),
+    )
+  })
+}
+
+test "a deputy who has been taken off the order can't tell what became of their question"
+    with scenarios {
+  set_time_limit(5m)
+  two_worlds.run(play, worlds => {
+    (home, manager) = (family(), signed_in("admin"))
+    set_able(home.nurse, home.edith, :outings, false)
+    id = ask(home, :outings, "Seaside?")
+    opened = answering(home, id)
+    manager.send(setting_order(manager, home.edith, :outings, [home.tom.id], "Court order"))
+    _ = worlds.secretly(
+      owner: home.tom.client,
+      outsiders: [home.sarah.client],
+      () => home.tom.client.post_call(Server.answers.give(id, 2, :yes, "")),
+    )
+
+    expect home.sarah.client.send(opened) fails e and e.message.starts_with("Your authority ended")
+    go_away(home.sarah.client, home.sarah)
+    come_back(home.sarah)
   })
 }
 

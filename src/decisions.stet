@@ -28,8 +28,13 @@ pub Decision is fields.Fields
 
 // The decisions that the user may see, in order of when they were made.
 export query list(user: User, db: State, query: Query) -> ServerPage<Decision> {
-  var found =
-    db.questions.all().to_list().filter_map(((id, question)) => decision_on(db, user, id, question))
+  questions = db.questions.all().to_list()
+  page_of(questions.map(((id, question)) => decision_on(db, user, id, question)), query)
+}
+
+// This isn't given the tables, so privacy.stet's proof knows that it can't count a hidden row.
+fn page_of(decisions: [Decision?], query: Query) -> ServerPage<Decision> {
+  var found = decisions.filter_map(decision => decision)
   found.retain(decision => is_wanted(decision, query))
   found.sort_by(decision => decision.closed)
   if query.order("-closed").is_descending { found.reverse() }

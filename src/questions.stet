@@ -49,10 +49,13 @@ export query open(user: User, db: State) -> List<Summary> {
     }
   }
 
-  visible =
-    db.open_questions().filter_map(((id, question)) => { summary_of(db, user, id, question) })
+  summaries = db.open_questions().map(((id, question)) => summary_of(db, user, id, question))
+  by_urgency(summaries.filter_map(summary => summary))
+}
 
-  visible.sorted_by(
+// This isn't given the tables, so privacy.stet's proof knows that it can't look at a hidden row.
+fn by_urgency(summaries: [Summary]) -> List<Summary> {
+  summaries.sorted_by(
     it => (it.wording.needed_by is none, it.wording.needed_by else it.asked.at, it.id[..])
   )
 }
