@@ -1,0 +1,274 @@
+// Plays random days in a home with two residents, beside a plain model of NOTES.md, and compares
+// what each person can see after every step. model.tests looks more closely at stale answers.
+import extra/data_table { Query }
+import server/scenarios { TestClient, kill, start, wait }
+import ../share/subject { Subject }
+import ./account { email_of, signed_in }
+import ./cast { Actor, come_back, family, go_away, new_resident, set_able, setting_order }
+import ./contacts { ContactDetails }
+import ./main { play }
+import ./question_rows { Choice }
+import ./questions
+import ./answers
+import ./decisions
+import ./orders
+
+type Who = edith | arthur | sarah | tom | june
+
+const deputies: List<Who> = [:sarah, :tom, :june]
+
+// One resident and one subject.
+table Topic      | resident: Who | subject: Subject {
+  edith_outings  | :edith        | :outings
+  edith_spending | :edith        | :spending
+  arthur_outings | :arthur       | :outings
+}
+
+// A number picks one of the deputies, or one of the questions.
+type Step =
+  | reassess(Topic)
+  | move_to_front(Topic, u8)
+  | take_off(Topic, u8)
+  | go_or_return(u8)
+  | pop_out(u8)
+  | time_passes
+  | post(Topic)
+  | answer(u8, Choice)
+  | withdraw(u8)
+  | restart
+
+type Ending = answered(Who, Choice) | withdrawn
+
+data Asked {
+  id: Text,
+  topic: Topic,
+  holders: List<Who?> = [],
+  reached: List<Who> = [],
+  ending: Ending? = none,
+}
+
+data Model {
+  unable: List<Topic> = [],
+  orders: List<List<Who>> = [[:sarah, :tom, :june], [:tom, :sarah], []],  // by topic
+  away: List<Who> = [],
+  back_soon: List<Who> = [],  // Those whose absences will run out, in the order that they will.
+  asked: List<Asked> = [],
+}
+
+// Everyone whom a question goes past, and then whoever may answer it, or none for nobody.
+fn Model.route(self, topic: Topic) -> (List<Who>, Who?) {
+  if not @unable.has(topic) { return ([], topic.resident) }
+  var path = List<Who>()
+  for who in @orders[Int(topic)] {
+    path.push(who)
+    if not @away.has(who) { return (path, who) }
+  }
+
+  (path, none)
+}
+
+fn Model.move_questions(edit self) {
+  for i in 0..@asked.size {
+    (path, speaker) = @route(@asked[i].topic)
+    edit question = @asked[i]
+    if question.ending is not none { continue }
+    if question.holders.is_empty() or question.holders[question.holders.size - 1] != speaker {
+      question.holders.push(speaker)
+    }
+
+    question.reached.extend(path)
+  }
+}
+
+fn Model.bring_back(edit self, who: Who) {
+  @away.retain(it => it != who)
+  @back_soon.retain(it => it != who)
+  @move_questions()
+}
+
+fn Model.may_see(self, who: Who, question: Asked) -> Bool {
+  who == question.topic.resident
+    or (question.ending is some(:answered(author, _)) and author == who)
+    or (@orders[Int(question.topic)].has(who) and question.reached.has(who))
+}
+
+data Run {
+  nurse: TestClient,
+  manager: TestClient,
+  actors: List<Actor>,
+  model: Model = Model {},
+  steps: Int = 0,
+}
+
+fn Run.actor(self, who: Who) -> Actor { copy @actors[Int(who)] }
+
+fn Run.who_is(self, id: Text?) -> Who? { Who.all.first_where(who => @actor(who).id == id) }
+
+fn deputy(pick: u8) -> Who { deputies[pick % 3] }
+
+fn Run.take_step(edit self, step: Step) {
+  @steps += 1
+  match step {
+    :reassess(topic) => {
+      is_able = @model.unable.has(topic)
+      if is_able { @model.unable.retain(it => it != topic) } else { @model.unable.push(topic) }
+      set_able(@nurse, @actor(topic.resident), topic.subject, is_able)
+    }
+    :move_to_front(topic, pick) => @reorder(topic, [deputy(pick)], deputy(pick))
+    :take_off(topic, pick) => @reorder(topic, [], deputy(pick))
+    :go_or_return(pick) | :pop_out(pick) if @model.away.has(deputy(pick)) => {
+      @model.bring_back(deputy(pick))
+      come_back(@actor(deputy(pick)))
+    }
+    :go_or_return(pick) => {
+      @model.away.push(deputy(pick))
+      go_away(@nurse, @actor(deputy(pick)))
+    }
+    :pop_out(pick) => {
+      @model.away.push(deputy(pick))
+      @model.back_soon.push(deputy(pick))
+      go_away(@nurse, @actor(deputy(pick)), until: Clock.now() + 10m + 10s * @steps)
+    }
+    :time_passes => {
+      wait(20m)
+      for who in copy @model.back_soon { @model.bring_back(who) }
+    }
+    :post(topic) => {
+      posting =
+        Server.questions.post(@actor(topic.resident).id, topic.subject, "Well?", "", none, none)
+      @model.asked.push(Asked { id: @nurse.send(posting), topic })
+    }
+    :answer(pick, choice) => @answer(Int(pick) % @model.asked.size, choice)
+    :withdraw(pick) => {
+      edit question = @model.asked[Int(pick) % @model.asked.size]
+      reply = @nurse.post_call(Server.questions.withdraw(question.id, "Rain"))
+      expect (reply.status() == 200) == (question.ending is none)
+      if question.ending is none { question.ending = :withdrawn }
+    }
+    :restart => {
+      kill()
+      start([])
+    }
+  }
+
+  @model.move_questions()
+}
+
+fn Run.reorder(edit self, topic: Topic, front: List<Who>, moved: Who) {
+  order = front + @model.orders[Int(topic)].filter(it => it != moved)
+  resident = @actor(topic.resident)
+  author = if @model.unable.has(topic) { copy @manager } else { copy resident.client }
+  author.send(
+    setting_order(author, resident, topic.subject, order.map(who => @actor(who).id), "A letter")
+  )
+  @model.orders[Int(topic)] = order
+}
+
+// Everyone tries to answer, each knowing the current turn.
+fn Run.answer(edit self, place: Int, choice: Choice) {
+  question = copy @model.asked[place]
+  call = Server.answers.give(question.id, question.holders.size, choice, "")
+  expect @manager.post_call(call).status() != 200
+  for who in Who.all {
+    may_answer = @model.asked[place].ending is none and @model.route(question.topic).1 == who
+    expect (@actor(who).client.post_call(call).status() == 200) == may_answer
+    if may_answer { @model.asked[place].ending = :answered(who, choice) }
+  }
+}
+
+fn Run.compare_lists(self, who: Who) {
+  (client, visible) = (@actor(who).client, @model.asked.filter(it => @model.may_see(who, it)))
+  expect client.send(Server.questions.open()).map(it => (it.id, it.is_mine))
+    == visible.filter(it => it.ending is none).map(it => (it.id, @model.route(it.topic).1 == who))
+  expect client.send(Server.decisions.list(Query { page_size: 50 })).rows.map(it => it.id).sorted()
+    == visible.filter(it => it.ending is not none).map(it => it.id)
+}
+
+// A deputy is shown each order that names them, and who answers for it now.
+fn Run.compare_orders(self, who: Who) {
+  chains = @actor(who).client.send(Server.orders.mine())
+  topics = Topic.all.filter(topic => @model.orders[Int(topic)].has(who))
+  expect chains.size == topics.size
+  for topic in topics {
+    expect chains.any(chain => {
+      @who_is(chain.resident.id) == topic.resident
+        and chain.subject == topic.subject
+        and @who_is(chain.speaker()?.id) == @model.route(topic).1
+    })
+  }
+}
+
+fn Run.compare_question(self, question: Asked) {
+  call = Server.questions.one(question.id)
+  for who in Who.all {
+    expect @actor(who).client.post_call(call).status()
+      == if @model.may_see(who, question) { 200 } else { 404 }
+  }
+
+  detail = @nurse.send(call)
+  expect detail.turns.map(turn => @who_is(turn.holder?.id)) == question.holders
+  ending: Ending? = match detail.outcome {
+    some(:answered(answer)) =>
+      :answered(@who_is(answer.given.by.id) else panic("a stranger"), answer.choice)
+    some(:withdrawn(_)) => :withdrawn
+    none => none
+  }
+
+  expect ending == question.ending
+}
+
+// Arthur has the same contacts as Edith. Neither can decide about outings, and each topic has an
+// open question.
+fn new_run() -> Run {
+  home = family()
+  arthur = new_resident(home.nurse, "Arthur")
+  for name in ["Sarah", "Tom", "June"] {
+    details = ContactDetails { relationship: "Friend", phone: "" }
+    _ = home.nurse.send(Server.contacts.add(arthur.id, name, email_of(name), details))
+  }
+
+  actors: List<Actor> = [home.edith, arthur, home.sarah, home.tom, home.june]
+  var run = Run { nurse: home.nurse, manager: signed_in("admin"), actors }
+  run.reorder(:arthur_outings, [:june, :tom], :june)
+  run.take_step(:reassess(:edith_outings))
+  run.take_step(:reassess(:arthur_outings))
+  for topic in Topic.all { run.take_step(:post(topic)) }
+  run
+}
+
+fn play_day(steps: [Step]) {
+  play(() => {
+    var run = new_run()
+    for step in steps {
+      run.take_step(step)
+      for who in Who.all { run.compare_lists(who) }
+    }
+
+    for who in deputies { run.compare_orders(who) }
+    for question in run.model.asked { run.compare_question(question) }
+  })
+}
+
+test "everyone sees just what the model would show them" (steps: [Step; 20]) with scenarios {
+  set_time_limit(5m)
+  play_day(steps)
+}
+
+test "so they do on a day when deputies are passed over, answer, and are taken off" with scenarios {
+  play_day([
+    :pop_out(0),
+    :go_or_return(1),
+    :pop_out(2),
+    :reassess(:edith_spending),
+    :restart,
+    :time_passes,
+    :answer(0, :no),
+    :withdraw(2),
+    :post(:edith_outings),
+    :take_off(:edith_outings, 0),
+    :take_off(:edith_outings, 1),
+    :move_to_front(:edith_outings, 1),
+    :reassess(:edith_spending),
+    :answer(1, :yes),
+  ])
+}
