@@ -2,7 +2,8 @@ import test_tabs { css }
 import server/scenarios { becomes_true, kill, wait }
 import ./account { signed_in }
 import ./cast {
-  come_back, family, go_away, new_contact, new_nurse, new_resident, set_able, speaker_for, today_at,
+  Actor, come_back, family, go_away, new_contact, new_nurse, new_resident, set_able, speaker_for,
+  today_at,
 }
 import ./contacts { ContactDetails }
 import ./history
@@ -74,6 +75,21 @@ test "a deputy whose account is disabled is passed over, and can't be marked as 
     expect speaker_for(home, :outings) == "Tom"
     expect home.nurse.send(Server.absences.end(home.sarah.id, Seen.of(none))) fails e
       and e.message.contains("account is disabled")
+  })
+}
+
+test "a disabled deputy stays away past their own return, until they're enabled and said to be back" {
+  play(() => {
+    home = family()
+    set_able(home.nurse, home.edith, :outings, false)
+    go_away(home.sarah.client, home.sarah, until: today_at(10))
+    home.nurse.send(Server.people.set_disabled(home.sarah.id, true))
+    wait(2h)
+    expect speaker_for(home, :outings) == "Tom"
+    home.nurse.send(Server.people.set_disabled(home.sarah.id, false))
+    expect speaker_for(home, :outings) == "Tom"
+    come_back(Actor { id: home.sarah.id, client: signed_in("Sarah") })
+    expect speaker_for(home, :outings) == "Sarah"
   })
 }
 

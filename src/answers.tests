@@ -210,6 +210,34 @@ test "when two deputies answer as the first comes back, one answer stands, with 
   })
 }
 
+test "when an answer meets a withdrawal and an assessment, what's saved is what each was told" {
+  play(() => {
+    manager = signed_in("admin")
+    edith = new_resident(manager, "Edith")
+    id = manager.send(Server.questions.post(edith.id, :outings, "Park?", "", none, none))
+    simulate(only: [], () => {
+      saved = tasks.map_index(3, i => {
+        if i == 0 {
+          return edith.client.post_call(Server.answers.give(id, 1, :yes, "")).status() == 200
+        }
+
+        if i == 1 {
+          return manager.post_call(Server.questions.withdraw(id, "Rain")).status() == 200
+        }
+
+        set_able(manager, edith, :outings, false)
+        true
+      })
+
+      detail = manager.send(Server.questions.one(id))
+      expect saved[0] != saved[1] and saved[1] == (detail.outcome is some(:withdrawn(_)))
+      if detail.outcome is some(:answered(answer)) {
+        expect answer.receipt.is_able and detail.turns.size == 1
+      }
+    })
+  })
+}
+
 test "an answer and its receipt are saved once, even if the server crashes or its disk fails" {
   play(() => {
     (home, id) = with_tom()

@@ -1,3 +1,4 @@
+import tasks
 import test_tabs { css }
 import server/scenarios
 import ./account { joined, signed_in }
@@ -5,6 +6,7 @@ import ./busy_home { busy_home }
 import ./cast { answer_of, answering, ask, family, new_nurse, new_resident }
 import ./main { play }
 import ./orders
+import ./questions
 
 with scenarios
 
@@ -90,5 +92,25 @@ test "a resident changes room, and moves out once their questions are closed" wi
     expect home.nurse.send(Server.residents.admit("Edith", "edith@example.com", "5"))
       == home.edith.id
     expect home.tom.client.send(Server.orders.mine()).size == 2
+  })
+}
+
+test "when a question is posted as its resident moves out, just one of the two is saved" {
+  play(() => {
+    manager = signed_in("admin")
+    id = manager.send(Server.residents.admit("Edith", "edith@example.com", "12"))
+    simulate(only: [], () => {
+      statuses = tasks.map_index(2, i => {
+        if i == 0 {
+          return manager.post_call(Server.residents.set_moved_out(id, true)).status()
+        }
+
+        manager.post_call(Server.questions.post(id, :outings, "Park?", "", none, none)).status()
+      })
+
+      has_left = manager.send(Server.residents.one(id)).has_moved_out
+      expect statuses == if has_left { [200, 400] } else { [400, 200] }
+      expect manager.send(Server.questions.open()).is_empty() == has_left
+    })
   })
 }
