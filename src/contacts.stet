@@ -17,6 +17,8 @@ fn details_of(contact: Contact) -> ContactDetails {
 }
 
 export query list(user: User, db: State, now: Now, resident_id: Text) -> List<ListedContact> {
+  claim if succeeds { access.owns_or_is_staff(user, resident_id) }
+
   listed = access.contacts(db, user, resident_id).map(((id, contact)) => {
     ListedContact {
       id,

@@ -4,6 +4,11 @@ part of state
 
 // Every open question, with its id.
 pub fn State.open_questions(self) -> List<(Text, Question)> {
+  // The rules and the code both call this, so only this claim would notice one that's left out.
+  claim every id: Text {
+    if @questions.row(id) is some(row) and row.status is :open { result.has((id, row)) }
+  }
+
   @questions.all_by(it => it.open_for).to_list()
 }
 

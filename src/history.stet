@@ -14,6 +14,8 @@ const page_size = 12
 
 // Gives the newest events first.
 export query list(user: User, db: State, resident_id: Text, before: Text?) -> HistoryPage {
+  claim if succeeds { access.owns_or_is_staff(user, resident_id) }
+
   _ = access.resident(db, user, resident_id)
   newest_first = db.history.all().under(resident_id).reversed()
   page = newest_first.page(before else "", page_size, ((_, id), stored) => {

@@ -84,6 +84,8 @@ fn new_entries(before: State, after: State, resident_id: Str) -> List<Happening>
     if key.0 == resident_id and new_entry(before, after, key) is some(what) { result.has(what) }
   }
 
+  claim every what in result { has_gained(before, after, resident_id, what) }
+
   keys = after.history.all().under(resident_id).keys().filter(key => not before.history.has(key))
   keys.filter_map(key => (try after.history.get(key)).read(private_rows.read_as(resident_id))?.what)
 }

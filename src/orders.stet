@@ -9,6 +9,10 @@ import ./rows { DeputyIds, Order, Reason }
 import ./state { State }
 
 export query mine(user: User, db: State, now: Now) -> List<Chain> {
+  claim succeeds and every chain in result {
+    chain.resident.id == user.id or access.is_named(db, user.id, chain.resident.id, chain.subject)
+  }
+
   access.own_chains(db, user, now)
 }
 

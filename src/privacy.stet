@@ -170,12 +170,28 @@ pub fn hides_history(
   proved require not access.owns_or_is_staff(user, key.0)
   claim result
 
-  // A proof can't tell that a page of their own history has the same rows, so access.tests tries
-  // that.
-  if call is :history(resident_id, _) and resident_id == user.id { return proof_only(true) }
-
+  if call is :history(_, _) { return proof_only(true) }  // That has the next proof.
   before = attempt(() => reply_to(db, user, now, call))
   db.history.put(key, event)
   after = attempt(() => reply_to(db, user, now, call))
+  proof_only(identical(before, after))
+}
+
+// A proof can't tell that a page of the user's own history has the same rows, so access.tests tries
+// that.
+pub fn history_is_refused_alike(
+  edit db: State,
+  user: User,
+  asked_id: Text,
+  cursor: Text?,
+  key: (Text, Text),
+  event: Private<Event>,
+) -> ProofOnly<Bool> fails nothing {
+  proved require not access.owns_or_is_staff(user, asked_id)
+  claim result
+
+  before = attempt(() => history.list(user, db, asked_id, cursor))
+  db.history.put(key, event)
+  after = attempt(() => history.list(user, db, asked_id, cursor))
   proof_only(identical(before, after))
 }

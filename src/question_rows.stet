@@ -43,6 +43,8 @@ pub QuestionIndexes is store.Indexes<Text, Question> {
 
 // Whether the current turn is this person's. For none, it's whether the turn is nobody's.
 pub fn Question.is_with(self, person_id: Text?) -> Bool {
+  claim result == (@turns.size > 0 and @turns[@turns.size - 1].holder?.id == person_id)
+
   @turns.last() is some(turn) and turn.holder?.id == person_id
 }
 
