@@ -12,11 +12,11 @@
 3. An answer from someone whose authority ended after they opened the question is refused. That holds even if it has since come back: they have to look at the question again.
 4. Every open question is on the screen of the person who may answer it, and moves when that changes.
 5. Every answer is kept with a receipt that says why that person had authority at that moment.
-6. A question gets at most one answer, and none once it's withdrawn. Its words, its answer and its receipt are never changed or removed.
+6. A question gets at most one answer, and none once it's withdrawn. Its words, where it has been, its answer and its receipt are never changed or removed.
 7. Only the resident chooses their deputies while they can decide. Otherwise only the manager can, on written grounds.
-8. Only staff add residents and their contacts, record who can decide, and post or withdraw questions. Staff never answer one.
+8. Only staff add residents and their contacts, record who can decide, and post or withdraw questions. Staff never answer one, and no resident or contact is staff.
 9. Only staff, or the deputy themselves, record that a deputy is unreachable or is back.
-10. A resident's history is never changed or removed.
+10. Each change to a resident's ability or deputies, to who their contacts are or whether they can be reached, or to whether they live here, goes in their history. That is never changed or removed.
 11. Nobody sees more than this table gives them.
 
 | Who | Sees | Does |

@@ -8,26 +8,47 @@ A care home's decision board. Residents name deputies, in a fallback order, for 
 Open http://127.0.0.1:8081 and sign in as that manager. Add a resident, and then their contacts. Each is invited by email, and `stet run` prints those mails, so open their links in another browser profile. The server starts without those settings too, but then nobody can sign in. `stet test` runs the tests. Both commands need Node 22.15 or later.
 
 ## What's proved
-These are proved of every mutation and job, and are checked again as each change is saved.
-- While a resident is recorded as able to decide, only their own answer is saved. Otherwise only the answer of the first reachable deputy in their order is.
-- After every change, each open question is with the person who may answer it, or with nobody if nobody may. It changes hands only by beginning a new turn, and an answer is saved only for the current turn. That the page sends the turn in which the person opened the question is only tested.
-- A receipt leads to the person who answered. It has the resident's record of ability, and for a deputy, who set the order and the absence of everyone ahead, as they stood then. The names on it, and how it's put into words, are only tested.
-- A question's words, its answer or withdrawal, and the entries in a history are never changed or removed. That entries are added to a history is only tested.
+### Of every change
+These are proved of every mutation and job, and are checked again as each change is saved. They're about changes, so they say nothing of rows that another release saved. A new release tests those rows only for the last two.
+- While a resident is recorded as able to decide, only their own answer is saved. Otherwise only the answer of the first reachable deputy in their order is. An answer from staff never is.
+- After every change, each open question is with the person who may answer it, or with nobody if nobody may. A turn ends just when its holder's authority does, and an answer is saved only for the current turn. That the page sends the turn in which the person opened the question is only tested.
+- "Where it has been" is true. Each turn begins at the time that it gives, with someone who could answer then, or with nobody if nobody could. Only its holder can mark it as opened, and it's never rewritten. The names on turns are only tested.
+- An open question reaches a deputy just when the resident can't decide and everyone ahead is away. A closed one reaches nobody new.
+- A receipt leads to the person who answered. It has the question's resident and subject, and the resident's record of ability. For a deputy, it has who set the order, and the name, relationship and absence of everyone ahead. All of that is as it stood then. How it's put into words is only tested.
+- A question's words, its answer or withdrawal, and the entries in a history are never changed or removed.
+- A change of ability, order or absence, a contact who is added or removed, and a move in or out each add an entry that says so to the history of each resident concerned. The note on an entry is only tested, and so is that no other entries are added.
 - Only the resident changes an order while they can decide, and otherwise only a manager, with grounds.
-- Only staff add residents and contacts, record ability, and post or withdraw questions. Only staff or the deputy record an absence, or end one early.
+- Only staff add residents and contacts, record ability, post or withdraw questions, or set someone else's name. Only staff or the deputy record an absence, or end one early.
+- Each assessment, order, absence, question, answer, withdrawal and entry has the account of whoever made it, and the time.
+- Every deputy is one of the resident's contacts.
+- A resident who has moved out has no open question.
 
-It's also proved that the check on an answer always passes for the person who may give it, in the current turn, and that an entry in a history is opened only for staff, or for the resident that it's filed under.
+### Of particular calls
+- An answer is accepted just when it comes from the person who may give it, in the current turn. A question is accepted just when its resident lives here and it isn't needed in the past, and a withdrawal just when its question is open. These are about the app's own refusals, so they leave out signing in, a failing disk and a panic. That other valid changes are accepted is only tested.
+- What's saved is what was sent, for an answer's choice and comment, a question's words, a withdrawal's reason, an order's deputies and an absence. For ability, rooms and contacts' details, that's only tested.
+- A question is shown just to staff, its resident, the deputy who answered it, and each deputy whom it has reached and who is still in the order. The list of open questions has all that someone may see, and says which are theirs. So whoever may answer a question has it in their list.
+- A resident's profile, contacts and history go only to staff and that resident. A deputy's list of orders has only those that name them.
+- A question's words and outcome make no difference to any query's reply or refusal, for someone who may not see it. If they ask for it, they're told just what they would be if it didn't exist. The same goes for an answer from them, unless the question was once theirs.
+- An entry in a history, which may say why a resident can't decide, makes no difference to what anyone but staff and that resident is sent. Another resident's reading of their own history is left out of that proof, and is tested.
+
+The last two are in src/privacy.stet, and cover the queries that it lists, which are all that aren't only for staff. They say nothing of timing, or of a mutation that copies a secret elsewhere. All of the proofs take the word of Stet's libraries for the store, and for who is signed in.
+
+## What's checked as it runs
+No resident or contact is staff. That's checked as each change is saved, and is tested, but isn't proved.
 
 ## What's only tested
-- Who sees what, otherwise. Questions' words and answers are private rows that a query can read only through one function, but whom that lets in is tested. One test tries every route as a stranger. Others check that a deputy can't tell that a question exists before it gets to them, or why a resident can't decide.
-- That staff and residents can't be made contacts, and that a disabled deputy is passed over.
-- The mail, and everything on the page. Scenes cover stale screens, races, lost replies, crashes and restarts, and src/model.tests plays random mornings against a plain model of the brief.
+- That the lists don't give away that a hidden question exists, and that no mutation gives away a secret. One test tries every route as a stranger, and others compare all that an outsider is sent with a secret and without it.
+- That a resident can't be made a contact, and that a disabled deputy is passed over.
+- The order of each list, and the search and the columns in the list of decisions.
+- Accounts, the mail, and everything on the page. Scenes cover stale screens, races, lost replies, crashes and restarts.
+
+Two tests play random days against plain models. src/model.tests checks which answers are taken, and src/home_model.tests checks what everyone sees, with two residents and many questions.
 
 The app can't know whether what staff record is true. It keeps who recorded it, and when. Managers can demote or disable each other.
 
 ## Finding your way
 - share/authority.stet works out who may answer. Start there.
-- src/state.stet has the tables and lists the rules, src/rules.stet says what each tests, and src/handover.stet moves questions. src/access.stet says who may see and do what.
+- src/state.stet has the tables and lists the rules, src/rules.stet and src/history_rules.stet say what each tests, and src/handover.stet moves questions. src/access.stet says who may see and do what.
 - The other files in src/ export what the screens in site/src/ call. The .tests files are the tests, and src/cast.tests has the people that they share.
 - package.stet limits what the server and the page can access. After changing a saved type, run `stet accept`.
 
