@@ -4,9 +4,13 @@ part of state
 
 // Every open question, with its id.
 pub fn State.open_questions(self) -> List<(Text, Question)> {
-  // The rules and the code both call this, so only this claim would notice one that's left out.
+  // The rules and the code both call this, so only these claims would notice a mistake in it.
   claim every id: Text {
     if @questions.row(id) is some(row) and row.status is :open { result.has((id, row)) }
+  }
+
+  claim every listed in result {
+    @questions.row(listed.0) == listed.1 and listed.1.status is :open
   }
 
   @questions.all_by(it => it.open_for).to_list()
