@@ -1,7 +1,10 @@
 import test_tabs { css }
 import server/scenarios
 import ./account { signed_in }
-import ./cast { family, new_contact, new_resident, set_able, setting_order, speaker_for }
+import ./cast {
+  answer_of, answering, ask, family, new_contact, new_resident, set_able, setting_order,
+  speaker_for,
+}
 import ./contacts
 import ./main { play }
 
@@ -57,6 +60,18 @@ test "while she can't, only the manager may, and has to say on what grounds" wit
       "entered by The manager on Mar 1, 2027, from “Court order 114”",
     )
     expect speaker_for(home, :visitors) == "Tom"
+  })
+}
+
+test "a new document for the same deputies is the one on later receipts" {
+  play(() => {
+    (home, manager) = (family(), signed_in("admin"))
+    set_able(home.nurse, home.edith, :visitors, false)
+    manager.send(setting_order(manager, home.edith, :visitors, [home.tom.id], "Power of attorney"))
+    manager.send(setting_order(manager, home.edith, :visitors, [home.tom.id], "Court order 114"))
+    id = ask(home, :visitors, "Vicar?")
+    home.tom.client.send(answering(home, id))
+    expect answer_of(home, id)?.receipt.named?.grounds == "Court order 114"
   })
 }
 
