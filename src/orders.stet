@@ -38,6 +38,11 @@ export mutation set(
   claim if succeeds { db.deputy_ids(resident_id, subject) == deputy_ids }
   claim db.orders.differs_only_at((old db).orders, key)
 
+  // A manager who is told that it's saved can rely on receipts to cite the document that they gave.
+  claim if succeeds and not (old db).is_able(resident_id, subject) {
+    db.orders.row(key)?.named.grounds == grounds
+  }
+
   needs_grounds = access.permit_order(db, tx, resident_id, subject) is :for_the_resident
   if needs_grounds and grounds is none {
     fail calls.invalid("Say which document this order comes from.", field: "grounds")
