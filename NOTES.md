@@ -31,6 +31,7 @@
 - The subjects are spending, outings and visitors. Ability to decide is recorded for each one separately, and a new resident is presumed able.
 - The reason that staff give for that record is only in the resident's history. Deputies and receipts get who recorded it and when.
 - Deputies are chosen from the resident's contacts, whom staff add. Being a contact gives no authority by itself. A contact can't be removed while an order names them.
+- The manager can give a new document for an order that a manager entered, without changing its deputies. Otherwise, saving the same deputies again doesn't change who is said to have chosen them.
 - A deputy is unreachable for all of their residents at once, either until a given time or until someone says that they're back.
 - Disabling a contact's account records them as unreachable. They stay so until it's enabled and someone says that they're back.
 - An answer is yes or no, with an optional comment. To change a question, staff withdraw it and post another.

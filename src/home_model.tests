@@ -50,6 +50,7 @@ data Asked {
 data Model {
   unable: List<Topic> = [],
   orders: List<List<Who>> = [[:sarah, :tom, :june], [:tom, :sarah], []],  // by topic
+  is_own_order: List<Bool> = [true, true, true],                          // by topic
   away: List<Who> = [],
   back_soon: List<Who> = [],  // Those whose absences will run out, in the order that they will.
   asked: List<Asked> = [],
@@ -157,10 +158,14 @@ fn Run.take_step(edit self, step: Step) {
 fn Run.reorder(edit self, topic: Topic, front: List<Who>, moved: Who) {
   order = front + @model.orders[Int(topic)].filter(it => it != moved)
   resident = @actor(topic.resident)
-  author = if @model.unable.has(topic) { copy @manager } else { copy resident.client }
-  author.send(
+  (is_unable, is_same) = (@model.unable.has(topic), order == @model.orders[Int(topic)])
+  author = if is_unable { copy @manager } else { copy resident.client }
+  reply = author.post_call(
     setting_order(author, resident, topic.subject, order.map(who => @actor(who).id), "A letter")
   )
+  is_needless = is_same and is_unable and @model.is_own_order[Int(topic)]
+  expect reply.status() == if is_needless { 400 } else { 200 }
+  if not is_same { @model.is_own_order[Int(topic)] = not is_unable }
   @model.orders[Int(topic)] = order
 }
 

@@ -21,6 +21,7 @@ type Step =
 data Model {
   is_able: Bool = false,
   order: List<Who> = [:sarah, :tom, :june],
+  is_her_order: Bool = true,
   away: List<Who> = [],
   may_answer: List<Who> = [],
 }
@@ -71,11 +72,16 @@ fn Run.take_step(edit self, step: Step) {
 }
 
 fn Run.reorder(edit self, order: List<Who>) {
-  @model.order = order
+  is_same = order == @model.order
   author = if @model.is_able { copy @home.edith.client } else { signed_in("admin") }
-  author.send(
+  reply = author.post_call(
     setting_order(author, @home.edith, :outings, order.map(who => @actor(who).id), "A letter")
   )
+  is_needless = is_same and @model.is_her_order and not @model.is_able
+  expect reply.status() == if is_needless { 400 } else { 200 }
+  if not is_same {
+    (@model.order, @model.is_her_order) = (order, @model.is_able)
+  }
 }
 
 fn Run.open(edit self, who: Who) {

@@ -53,8 +53,14 @@ export mutation set(
     fail calls.invalid("One of those people is no longer a contact.")
   }
 
-  // Saving the same order mustn't change who is said to have chosen it.
-  if deputy_ids == seen.value { return }
+  // With the same deputies, all that can change is the document behind a manager's order.
+  if deputy_ids == seen.value {
+    saved = db.orders.get((resident_id, subject.name))
+    if not needs_grounds or saved?.named.grounds == grounds { return }
+    if saved is some(order) and order.named.grounds is none {
+      fail calls.invalid("{db.name_of(resident_id)} chose this order, so it needs no document.")
+    }
+  }
 
   named = Naming { recorded: db.stamp(tx), grounds: if needs_grounds { grounds } else { none } }
   db.orders.put((resident_id, subject.name), Order { deputy_ids, named })

@@ -2,7 +2,7 @@ import test_tabs { css }
 import server/scenarios
 import ./account { signed_in }
 import ./cast {
-  answer_of, answering, ask, family, new_contact, new_resident, set_able, setting_order,
+  answer_of, answering, ask, chain_of, family, new_contact, new_resident, set_able, setting_order,
   speaker_for,
 }
 import ./contacts
@@ -72,6 +72,19 @@ test "a new document for the same deputies is the one on later receipts" {
     id = ask(home, :visitors, "Vicar?")
     home.tom.client.send(answering(home, id))
     expect answer_of(home, id)?.receipt.named?.grounds == "Court order 114"
+  })
+}
+
+test "an order that she chose stays hers, and a manager who saves it again is told so" {
+  play(() => {
+    (home, manager) = (family(), signed_in("admin"))
+    chosen = chain_of(manager, home.edith, :spending).named
+    same = setting_order(manager, home.edith, :spending, [home.tom.id, home.sarah.id], "A letter")
+    home.edith.client.send(same)
+    set_able(home.nurse, home.edith, :spending, false)
+    expect manager.send(same) fails e
+      and e.message == "Edith chose this order, so it needs no document."
+    expect chain_of(manager, home.edith, :spending).named == chosen
   })
 }
 
