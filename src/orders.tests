@@ -1,5 +1,5 @@
 import test_tabs { css }
-import server/scenarios
+import server/scenarios { wait }
 import ./account { signed_in }
 import ./cast {
   answer_of, answering, ask, chain_of, family, new_contact, new_resident, set_able, setting_order,
@@ -99,6 +99,25 @@ test "an order can't name a stranger, or replace one that its author hasn't seen
     late = setting_order(edith, home.edith, :outings, [home.june.id])
     edith.send(setting_order(edith, home.edith, :outings, [home.tom.id]))
     expect edith.send(late) fails e and e.code == "changed_elsewhere"
+  })
+}
+
+test "a manager is shown an order that was saved while theirs was open" with test_tabs {
+  play(() => {
+    (home, manager) = (family(), signed_in("admin"))
+    set_able(home.nurse, home.edith, :outings, false)
+    tab = manager.open_tab("/residents/{home.edith.id}")
+    tab.click("Choose deputies for outings")
+    tab.click("Remove June")
+    tab.type("Document that this comes from", "June's letter")
+    expect tab.count(css("dialog .notice")) == 0
+    without_sarah: List<Text> = [home.tom.id, home.june.id]
+    manager.send(setting_order(manager, home.edith, :outings, without_sarah, "Court order"))
+    wait(5s)
+    tab.click("Save order")
+    expect speaker_for(home, :outings) == "Tom"
+    expect tab.has_text(css("dialog"), "Tom, then June")
+    expect tab.texts(css(".order strong")) == ["Sarah", "Tom"]
   })
 }
 
