@@ -1,0 +1,81 @@
+// A dialog covers the screen behind it, and a second press saves. So each one that replaces a
+// record has to show for itself what somebody else has saved since it was opened.
+import calls { Edit, Seen }
+import test_tabs { BrowserTab, css }
+import server/scenarios { TestClient, wait }
+import ./absences
+import ./account { signed_in }
+import ./cast { Family, family, set_able, setting_order }
+import ./contacts { ContactDetails }
+import ./main { play }
+import ./residents
+
+// `news` is what shows the other person's change.
+table Form | submit: Str  | news: Str {
+  order    | "Save order" | "Court order 114"
+  absence  | "Record"     | "In hospital"
+  ability  | "Record"     | "This changed while you were editing"
+  room     | "Save"       | "Annex"
+  contact  | "Save"       | "Stepson"
+}
+
+fn fill_in(tab: BrowserTab, form: Form) {
+  match form {
+    :order => {
+      tab.click("Choose deputies for outings")
+      tab.click("Remove June")
+      tab.type("Document that this comes from", "June's letter")
+    }
+    :absence => {
+      tab.click("Mark unreachable: Tom")
+      tab.type("Note", "No reply")
+    }
+    :ability => {
+      tab.click("Record ability to decide")
+      tab.click("Can decide about spending")
+      tab.type("Reason", "Reviewed")
+    }
+    :room => {
+      tab.click("More for Edith")
+      tab.click("Change room")
+      tab.type("Room", "4a")
+    }
+    :contact => {
+      tab.click("More for Tom")
+      tab.click("Edit details")
+      tab.type("Relationship", "Nephew")
+    }
+  }
+}
+
+fn change_elsewhere(home: Family, manager: TestClient, form: Form) {
+  match form {
+    :order =>
+      manager.send(setting_order(manager, home.edith, :outings, [home.tom.id], "Court order 114"))
+    :absence => manager.send(Server.absences.start(home.tom.id, Seen.of(none), "In hospital", none))
+    :ability => set_able(manager, home.edith, :visitors, false)
+    :room => _ = manager.send(Server.residents.change_room(home.edith.id, Edit.of("12", "Annex")))
+    :contact => {
+      son = ContactDetails { relationship: "Son", phone: "07700 900123" }
+      change = Edit.of(son, ContactDetails { ..son, relationship: "Stepson" })
+      _ = manager.send(Server.contacts.update(home.edith.id, home.tom.id, change))
+    }
+  }
+}
+
+test "every dialog shows what it would replace, before it can replace it"
+    with scenarios, test_tabs {
+  set_time_limit(2m)
+  form = each(Form.all)
+  play(() => {
+    (home, manager) = (family(), signed_in("admin"))
+    set_able(manager, home.edith, :outings, false)
+    tab = manager.open_tab("/residents/{home.edith.id}")
+    fill_in(tab, form)
+    expect not tab.has_text(css("dialog"), form.news)
+    change_elsewhere(home, manager, form)
+    wait(5s)
+    tab.click(form.submit)
+    expect tab.has_text(css("dialog"), form.news)
+  })
+}
