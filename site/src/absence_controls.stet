@@ -47,6 +47,7 @@ pub view AbsenceButton(person: Person, absence: Absence?, is_own: Bool = false) 
           </h2>
           <p>"From now on, questions will go to the next deputy in each order."</p>
         </hgroup>
+        if absence is some(newer) { <NewerAbsence absence={newer}/> }
         <Field
           label="Note"
           hint="Residents and other deputies can read this, and it's shown on receipts."
@@ -63,4 +64,15 @@ pub view AbsenceButton(person: Person, absence: Absence?, is_own: Bool = false) 
       </form>
     </dialog.Dialog>
   }
+}
+
+view NewerAbsence(absence: Absence) {
+  <div class="notice attention" role="alert">
+    <p>
+      "Since you opened this, {absence.recorded.by.name} has recorded: "
+      <strong>{describe_absence(absence)}</strong>
+      ". Recording yours will replace it."
+    </p>
+    if not absence.note.is_blank() { <q>{absence.note}</q> }
+  </div>
 }

@@ -80,7 +80,7 @@ view Recorded(stamp: Stamp, with_time: Bool) {
   <small>"Recorded by {stamp.by.name}, {@when}"</small>
 }
 
-fn describe_naming(named: Naming) -> Text {
+pub fn describe_naming(named: Naming) -> Text {
   who_and_when = "{named.recorded.by.name} on {locale.moment_date(named.recorded.at)}"
   match named.grounds {
     some(grounds) => "This order was entered by {who_and_when}, from “{grounds}”."

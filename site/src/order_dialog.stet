@@ -7,12 +7,14 @@ import ../../share/authority { Chain }
 import ../../src/contacts { ListedContact }
 import ../../src/orders
 import ../../src/rows { DeputyIds, Reason }
+import ./chain_view { describe_naming }
 import ./layout { Field, FormButtons }
 
 pub view OrderDialog(chain: Chain, trusted: [ListedContact], on.close) {
   live saved_ids = chain.deputies.map(deputy => deputy.person.id)
   live decision = calls.deciding_on(@saved_ids)
   var ids: List<Text> = @saved_ids
+  var named_at_opening = chain.named
   live chosen = @ids.filter_map(id => trusted.first_where(contact => contact.id == id))
   live others = trusted.filter(contact => not @ids.has(contact.id))
 
@@ -28,6 +30,7 @@ pub view OrderDialog(chain: Chain, trusted: [ListedContact], on.close) {
         <h2>"Deputies for {chain.subject.name}"</h2>
         <p>"The first is asked first. Drag a name, or tap its handle and then its new place."</p>
       </hgroup>
+      if chain.named != @named_at_opening { <NewerOrder chain={chain}/> }
       if @chosen.is_empty() { <p class="empty">"Nobody has been chosen."</p> }
       <Sortable
         class="order"
@@ -77,4 +80,17 @@ pub view OrderDialog(chain: Chain, trusted: [ListedContact], on.close) {
       <FormButtons submit="Save order" on.cancel={on.close()}/>
     </form>
   </dialog.Dialog>
+}
+
+view NewerOrder(chain: Chain) {
+  live names = chain.deputies.map(deputy => deputy.person.name).join(", then ")
+
+  <div class="notice attention" role="alert">
+    <p>
+      "Since you opened this, the order has been saved as: "
+      <strong>if @names.is_empty() { "nobody" } else { "{@names}" }</strong>
+      ". Saving yours will replace it."
+    </p>
+    if chain.named is some(named) { <small>{describe_naming(named)}</small> }
+  </div>
 }
