@@ -67,6 +67,8 @@ test "the form goes when authority ends, and doesn't come back until it's reopen
   play(() => {
     (home, id) = with_tom()
     tab = home.tom.client.open_tab("/questions/{id}")
+    tab.click("No")
+    tab.type("Anything to add? (optional)", "Take her coat")
     come_back(home.sarah)
     expect becomes_true(5s, () => tab.has_text(css(".notice"), "Your authority ended"))
     go_away(home.nurse, home.sarah)
@@ -74,6 +76,8 @@ test "the form goes when authority ends, and doesn't come back until it's reopen
     expect not tab.is_visible("Send answer")
     expect tab.texts(css(".trail p")) == ["Put to Tom", "Passed to Sarah", "Passed to Tom"]
     tab.click("Open it again")
+    expect not tab.is_checked("No")
+    expect tab.value("Anything to add? (optional)") == "Take her coat"
     say(tab, "Yes")
     expect tab.is_visible("Tom said yes")
   })

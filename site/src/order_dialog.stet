@@ -88,7 +88,9 @@ view NewerOrder(chain: Chain) {
   <div class="notice attention" role="alert">
     <p>
       "Since you opened this, the order has been saved as: "
-      <strong>if @names.is_empty() { "nobody" } else { "{@names}" }</strong>
+      <strong>
+        if @names.is_empty() { "nobody" } else { "{@names}" }
+      </strong>
       ". Saving yours will replace it."
     </p>
     if chain.named is some(named) { <small>{describe_naming(named)}</small> }
