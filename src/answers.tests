@@ -106,6 +106,44 @@ test "an answer is saved once, whatever the network does" with test_tabs {
   })
 }
 
+type Interruption = reload | other_screen | restart | other_change | lost_turn | lost_turn_offline
+
+test "a comment is sent as it was typed, whatever interrupts its author" with test_tabs {
+  play(() => {
+    (home, id) = with_tom()
+    tab = home.tom.client.open_tab("/questions/{id}")
+    tab.type("Anything to add? (optional)", "Take her coat")
+    match each(Interruption.all) {
+      :reload => tab.reload()
+      :other_screen => {
+        tab.click("Decisions")
+        tab.back()
+      }
+      :restart => {
+        kill()
+        start([])
+      }
+      :other_change => go_away(home.nurse, home.june)
+      :lost_turn => {
+        set_able(home.nurse, home.edith, :outings, true)
+        wait(5s)
+        set_able(home.nurse, home.edith, :outings, false)
+      }
+      :lost_turn_offline => {
+        tab.set_network(:offline)
+        go_away(home.nurse, home.tom)
+        come_back(home.tom)
+        tab.set_network(:ok)
+      }
+    }
+
+    wait(1m)
+    if home.nurse.send(Server.questions.one(id)).turns.size > 1 { tab.click("Open it again") }
+    say(tab, "Yes")
+    expect answer_of(home, id)?.comment == "Take her coat"
+  })
+}
+
 // ## Without the page
 
 test "nobody but the person whose turn it is can answer" {
