@@ -15,6 +15,9 @@ pub view AnswerPanel(detail: Detail, me: Me) {
   // server can tell if their authority has ended since.
   var opened_turn: Int? = none
 
+  // This outlasts the form, in case the question comes back. Their yes or no has to be chosen afresh.
+  var comment = ""
+
   task open_when_mine {
     run while @question.is_mine and @opened_turn is none
 
@@ -28,6 +31,7 @@ pub view AnswerPanel(detail: Detail, me: Me) {
       id={@question.id}
       turn={@turn}
       for_whom={if me.is_resident { none } else { @question.resident.name }}
+      comment={edit @comment}
     />
   } else if @opened_turn is not none {
     <div class="notice attention" role="alert">
@@ -40,7 +44,7 @@ pub view AnswerPanel(detail: Detail, me: Me) {
 }
 
 // `for_whom` is none if the resident is answering.
-view AnswerForm(id: Text, turn: Int, for_whom: Text?) {
+view AnswerForm(id: Text, turn: Int, for_whom: Text?, edit comment: Text) {
   // This is only a courtesy to staff, so the person isn't troubled if it fails.
   task tell_staff {
     await Server.answers.mark_opened(id, turn) catch _ {}
@@ -58,7 +62,7 @@ view AnswerForm(id: Text, turn: Int, for_whom: Text?) {
         <input type="radio" name="choice" value="no" required/><Icon name={icons.thumbs_down}/>"No"
       </label>
     </fieldset>
-    <label>"Anything to add? (optional)" <textarea name="comment" rows="2"></textarea></label>
+    <label>"Anything to add? (optional)" <textarea name="comment" rows="2" value={edit @comment}></textarea></label>
     <footer>
       <small class="muted">"It can't be changed once it's sent."</small>
       <button class="primary">"Send answer"</button>
