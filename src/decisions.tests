@@ -59,3 +59,25 @@ test "a deputy sees what got as far as them, and keeps only their own answers on
     expect home.tom.client.send(Server.questions.open()).is_empty()
   })
 }
+
+// Several years of a large home's decisions. Every tenth is a refusal about Zoë's spending.
+fn many_decisions() -> List<Decision?> {
+  List.filled_by(10_000, i => {
+    is_tenth = i % 10 == 0
+    some(Decision {
+      id: "{i}",
+      title: "May she go to the concert?",
+      resident: if is_tenth { "Zoë" } else { "Edith" },
+      subject: if is_tenth { :spending } else { :outings },
+      verdict: if is_tenth { :no } else { :yes },
+      author: "Tom",
+      footing: "first deputy",
+      closed: Moment.epoch() + 1h * i,
+    })
+  })
+}
+
+test "a search of many words doesn't keep the server busy" {
+  set_time_limit(30s)
+  expect page_of(many_decisions(), Query { search: "e ".repeat(200_000) }).total == 10_000
+}

@@ -15,7 +15,8 @@ pub view AnswerPanel(detail: Detail, me: Me) {
   // server can tell if their authority has ended since.
   var opened_turn: Int? = none
 
-  // This outlasts the form, in case the question comes back. Their yes or no has to be chosen afresh.
+  // This outlasts the form, in case the question comes back. Their yes or no has to be chosen
+  // afresh.
   var comment = ""
 
   task open_when_mine {
@@ -62,7 +63,10 @@ view AnswerForm(id: Text, turn: Int, for_whom: Text?, edit comment: Text) {
         <input type="radio" name="choice" value="no" required/><Icon name={icons.thumbs_down}/>"No"
       </label>
     </fieldset>
-    <label>"Anything to add? (optional)" <textarea name="comment" rows="2" value={edit @comment}></textarea></label>
+    <label>
+      "Anything to add? (optional)"
+      <textarea name="comment" rows="2" value={edit @comment}></textarea>
+    </label>
     <footer>
       <small class="muted">"It can't be changed once it's sent."</small>
       <button class="primary">"Send answer"</button>
