@@ -81,3 +81,27 @@ test "a search of many words doesn't keep the server busy" {
   set_time_limit(30s)
   expect page_of(many_decisions(), Query { search: "e ".repeat(200_000) }).total == 10_000
 }
+
+// The time limit is part of this. Work that's done for each row and each repeat would take minutes.
+test "repeating any part of a query finds the same decisions, in good time" {
+  set_time_limit(30s)
+  (search, filter, sort, total) = each(
+    ("ZOE tom ", "", "", 1_000),
+    ("zoë nobody ", "", "", 0),
+    ("", "subject:outings,", "", 9_000),
+    ("", "verdict:no,verdict:withdrawn,", "", 1_000),
+    ("", "subject:other,", "", 0),
+    ("", "", "closed,", 10_000),
+  )
+
+  (decisions, times) = (many_decisions(), 30_000)
+  once = page_of(decisions, Query { search, filter, sort })
+  long = Query {
+    search: search.repeat(times),
+    filter: filter.repeat(times),
+    sort: sort.repeat(times),
+  }
+
+  repeated = page_of(decisions, long)
+  expect once.total == total and repeated.total == total and repeated.rows == once.rows
+}
