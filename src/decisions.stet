@@ -35,7 +35,8 @@ export query list(user: User, db: State, query: Query) -> ServerPage<Decision> {
 // This isn't given the tables, so privacy.stet's proof knows that it can't count a hidden row.
 fn page_of(decisions: [Decision?], query: Query) -> ServerPage<Decision> {
   var found = decisions.filter_map(decision => decision)
-  found.retain(decision => is_wanted(decision, query))
+  wanted = Wanted.of(query)
+  found.retain(decision => wanted.has(decision))
   found.sort_by(decision => decision.closed)
   if query.order("-closed").is_descending { found.reverse() }
   query.page_of(found)
@@ -72,11 +73,24 @@ fn footing_of(receipt: Chain) -> Text {
   "{ordinal(place + 1)} deputy"
 }
 
-fn is_wanted(decision: Decision, query: Query) -> Bool {
-  text = "{decision.title} {decision.resident} {decision.author}"
-  query.search_words().all(word => text_search.contains(text, word))
-    and passes(query.filter_values("subject"), decision.subject.name)
-    and passes(query.filter_values("verdict"), decision.verdict.name)
+// What a query asks for. A query can be as long as its sender likes, so it's read once, and not for
+// each row. `words` are folded, and none is repeated.
+data Wanted { words: Set<Text>, subjects: List<Subject>, verdicts: List<Verdict> }
+
+fn Wanted.of(query: Query) -> Wanted {
+  (subjects, verdicts) = (query.filter_values("subject"), query.filter_values("verdict"))
+  Wanted {
+    words: Set.of(query.search_words()),
+    subjects: Subject.all.filter(it => passes(subjects, it.name)),
+    verdicts: Verdict.all.filter(it => passes(verdicts, it.name)),
+  }
+}
+
+fn Wanted.has(self, decision: Decision) -> Bool {
+  text = text_search.fold("{decision.title} {decision.resident} {decision.author}")
+  @subjects.has(decision.subject)
+    and @verdicts.has(decision.verdict)
+    and @words.all(word => text.contains(word))
 }
 
 fn passes(chosen: [Text], value: Str) -> Bool { chosen.is_empty() or chosen.has(value) }
