@@ -1,7 +1,8 @@
 import test_tabs { css, open_tab }
 import server/scenarios { TestClient, anonymous, checkpoint }
 import ./account { email_of, mailed_code, signed_in }
-import ./cast { family }
+import ./cast { family, new_nurse }
+import ./contacts { ContactDetails }
 import ./main { play }
 import ./people
 import ./reset
@@ -81,5 +82,19 @@ test "the table says who everyone is, and staff can send an invitation again"
     tab.click("Send the invitation again")
     anonymous().send(Server.reset.set_password(mailed_code("Arthur", since), "a-password"))
     expect signed_in("Arthur").send(Server.account.me()).is_resident
+  })
+}
+
+test "inviting a resident or a contact again can't give them another name" with scenarios {
+  play(() => {
+    nurse = new_nurse()
+    id = nurse.send(Server.residents.admit("Arthur", "arthur@example.com", "7"))
+    details = ContactDetails { relationship: "Niece", phone: "" }
+    _ = nurse.send(Server.contacts.add(id, "Grace", "grace@example.com", details))
+    name = each("Arthur", "Grace")
+    expect nurse.send(Server.people.invite("Mal", email_of(name), :member)) fails e
+      and e.message == "That address belongs to {name}."
+    expect nurse.send(Server.residents.one(id)).name == "Arthur"
+    expect nurse.send(Server.contacts.list(id)).map(it => it.name) == ["Grace"]
   })
 }
