@@ -11,6 +11,13 @@ fn only_staff_name_others(before: State, after: State, tx: Tx) -> Bool {
   after.names.all_changes(before.names, (id, _, _) => id == tx.user_id or is_by_staff(tx))
 }
 
+// A resident chooses deputies by name, and a receipt says who answered by name.
+fn names_are_kept(before: State, after: State) -> Bool {
+  after.names.all_changes(before.names, (id, was, new) => {
+    was is none or was == new or not before.has_part(id)
+  })
+}
+
 fn only_staff_add_residents(before: State, after: State, tx: Tx) -> Bool {
   after.residents.all_changes(before.residents, (_, _, new) => is_by_staff(tx) and new is not none)
 }

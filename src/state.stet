@@ -88,6 +88,10 @@ pub State is saved_state.Stored {
       tx.keeps_rule("only staff set someone else's name", only_staff_name_others(before, after, tx))
     proved require kept_names
 
+    kept_identities =
+      tx.keeps_rule("a resident or a contact keeps their name", names_are_kept(before, after))
+    proved require kept_identities
+
     // A proof can't see what role the library has saved for an account, so this is only checked.
     tx.guard_rule("no resident or contact is staff", staff_have_no_part(before, after, tx))
 
@@ -258,4 +262,9 @@ pub fn State.residents_who_know(self, person_id: Str) -> List<Text> {
   }
 
   @contacts.all_with_key(it => it.person, person_id).keys().map(key => key.0)
+}
+
+// Whether this person is a resident or a contact.
+pub fn State.has_part(self, id: Str) -> Bool {
+  @residents.has(id) or not @residents_who_know(id).is_empty()
 }

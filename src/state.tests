@@ -73,6 +73,16 @@ test "only staff can set someone else's name" {
   expect not is_allowed("bo", db => db.names.put("ann", "Ann"))
 }
 
+test "a resident or a contact keeps their name" {
+  id = each("edith", "tom", "ann")
+  var before = sample_state()
+  before.names.put(id, "As it was")
+  rule = if id == "ann" { none } else { some("a resident or a contact keeps their name") }
+  expect broken_rule(before, id, db => db.names.put(id, "Mal")) == rule
+  expect broken_rule(before, "manager", db => db.names.put(id, "Mal")) == rule
+  expect broken_rule(before, "manager", db => db.names.remove(id)) == rule
+}
+
 test "only staff add residents, and nobody removes one" {
   user_id = each("nurse", "ann")
   broken = broken_rule(sample_state(), user_id, db => {
