@@ -17,7 +17,8 @@
 8. Only staff add residents and their contacts, record who can decide, and post or withdraw questions. Staff never answer one, and no resident or contact is staff.
 9. Only staff, or the deputy themselves, record that a deputy is unreachable or is back.
 10. Each change to a resident's ability or deputies, to who their contacts are or whether they can be reached, or to whether they live here, goes in their history. That is never changed or removed.
-11. Nobody sees more than this table gives them.
+11. A resident's or a contact's name is never changed, since deputies are chosen by name and receipts give names.
+12. Nobody sees more than this table gives them.
 
 | Who | Sees | Does |
 |-|-|-|

@@ -74,7 +74,11 @@ Invitation is backend.Change {
     member = password_reset.invite(edit tx, @email, members.as_staff(staff), database)
     if @role is not :member { check_has_no_part(db, member.id) }
     members.set_role(edit tx, member.id, @role.rank(), members.as_staff(staff), database)
-    db.names.put(member.id, @name)
+    if db.has_part(member.id) {
+      check_is_known_as(db, member.id, @name)
+    } else {
+      db.names.put(member.id, @name)
+    }
   }
 }
 
@@ -89,11 +93,10 @@ pub fn find_or_invite(
 ) -> Text {
   member = tx.members.by_name(email) else {
     invitee = password_reset.invite(edit tx, email, members.as_staff(staff), database)
-    db.names.put(invitee.id, name)
+    db.names.insert(invitee.id, name)
     return invitee.id
   }
 
-  known_as = db.name_of(member.id)
   if member.role >= Role.staff.rank() {
     fail calls.invalid("That address belongs to a member of staff.", field: "email")
   }
@@ -102,11 +105,15 @@ pub fn find_or_invite(
     fail calls.invalid("That account has been disabled.", field: "email")
   }
 
+  check_is_known_as(db, member.id, name)
+  member.id
+}
+
+fn check_is_known_as(db: State, id: Str, name: Str) {
+  known_as = db.name_of(id)
   if unicode.name_key(known_as) != unicode.name_key(name) {
     fail calls.invalid("That address belongs to {known_as}.", field: "email")
   }
-
-  member.id
 }
 
 // Removes someone who hasn't accepted, which ends their link and frees their address.
@@ -141,7 +148,7 @@ export mutation set_disabled(
 // Staff record who may answer, so nobody who might answer can be one of them. Nor can such a
 // person's account be removed, since the records refer to it.
 fn check_has_no_part(db: State, id: Str) {
-  if db.residents.has(id) or not db.residents_who_know(id).is_empty() {
+  if db.has_part(id) {
     fail calls.forbidden("A resident or a contact can't be deleted, or be made a member of staff.")
   }
 }
