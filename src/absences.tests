@@ -59,6 +59,25 @@ test "an absence can't end in the past, or be changed from a screen that's behin
   })
 }
 
+test "a deputy can't go away and come back without end, but staff can still record it"
+    with test_tabs {
+  play(() => {
+    home = family()
+    for _ in 0..30 {
+      go_away(home.sarah.client, home.sarah)
+      come_back(home.sarah)
+    }
+
+    tab = home.sarah.client.open_tab("/")
+    tab.click("I'm away")
+    tab.click("Record")
+    expect home.sarah.client.send(Server.absences.mine()) is none
+    expect tab.has_text(css("dialog"), "too many changes")
+    go_away(home.nurse, home.sarah)
+    come_back(home.sarah)
+  })
+}
+
 test "a fallback deputy can't take over by saying that the first is away" {
   play(() => {
     home = family()
