@@ -1,0 +1,66 @@
+// Entries and turns are kept for ever, and each turn sends a mail. So however hard a resident or a
+// deputy tries, there has to be a limit to what they can add in a day.
+import calls { Seen }
+import server/scenarios { checkpoint, wait }
+import ./absences
+import ./answers
+import ./cast { Family, ask, family, go_away, set_able, setting_order }
+import ./history
+import ./main { play }
+import ./questions
+
+// Each change that can be made again and again by someone who isn't staff.
+type Habit = going_and_returning | changing_an_absence | popping_out | reordering | reopening
+
+// Returns whether it was accepted.
+fn repeat_once(home: Family, question_id: Str, habit: Habit, round: Int) -> Bool {
+  (sarah, id) = (home.sarah.client, home.sarah.id)
+  reply = match habit {
+    :going_and_returning | :changing_an_absence =>
+      sarah.post_call(Server.absences.start(id, absence_seen(home), "Note {round}", none))
+    :popping_out => sarah.post_call(Server.absences.start(id, Seen.of(none), "", Clock.now() + 1s))
+    :reordering => {
+      deputy = if round % 2 == 0 { home.tom } else { home.june }
+      home.edith.client.post_call(setting_order(home.nurse, home.edith, :visitors, [deputy.id]))
+    }
+    :reopening => sarah.post_call(Server.answers.mark_opened(question_id, 1))
+  }
+
+  wait(2s)
+  if habit is :going_and_returning { sarah.send(Server.absences.end(id, absence_seen(home))) }
+  reply.status() == 200
+}
+
+fn absence_seen(home: Family) -> Seen<Moment?> {
+  Seen.of(home.sarah.client.send(Server.absences.mine())?.recorded.at)
+}
+
+fn count_entries(home: Family, before: Text? = none) -> Int {
+  page = home.nurse.send(Server.history.list(home.edith.id, before))
+  page.events.size + if page.next is none { 0 } else { count_entries(home, page.next) }
+}
+
+test "whatever someone repeats, a day of it adds few entries, turns and mails" with scenarios {
+  set_time_limit(2m)
+  habit = each(Habit.all)
+  play(() => {
+    home = family()
+    set_able(home.nurse, home.edith, :outings, false)
+    id = ask(home, :outings, "Seaside?")
+    (entries, since) = (count_entries(home), checkpoint())
+    for round in 0..70 {
+      is_accepted = repeat_once(home, id, habit, round)
+      expect is_accepted or round >= 25
+    }
+
+    // Each of 30 absences can begin and end.
+    expect count_entries(home) - entries <= 60
+    expect home.nurse.send(Server.questions.one(id)).turns.size <= 61
+    expect since.outgoing_calls("MAIL tom@example.com").size <= 30
+
+    // Nobody else is held up, and they can go on tomorrow.
+    go_away(home.june.client, home.june)
+    wait(24h)
+    expect repeat_once(home, id, habit, 0) and repeat_once(home, id, habit, 1)
+  })
+}
