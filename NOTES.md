@@ -35,6 +35,7 @@
 - The manager can give a new document for an order that a manager entered, without changing its deputies. Otherwise, saving the same deputies again doesn't change who is said to have chosen them.
 - A deputy is unreachable for all of their residents at once, either until a given time or until someone says that they're back.
 - Disabling a contact's account records them as unreachable. They stay so until it's enabled and someone says that they're back.
+- In any 24 hours, a deputy can record 30 absences of their own, and a resident can make 30 changes to their deputies. Answering, saying that one is back, and what staff do have no limit.
 - An answer is yes or no, with an optional comment. To change a question, staff withdraw it and post another.
 - A question can't be needed by a time that has passed. One that's overdue can still be answered.
 - Whoever can see a question can see whether the person who has it has opened it.

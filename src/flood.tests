@@ -5,9 +5,11 @@ import server/scenarios { checkpoint, wait }
 import ./absences
 import ./answers
 import ./cast { Family, ask, family, go_away, set_able, setting_order }
+import ./contacts { ContactDetails }
 import ./history
 import ./main { play }
 import ./questions
+import ./residents
 
 // Each change that can be made again and again by someone who isn't staff.
 type Habit = going_and_returning | changing_an_absence | popping_out | reordering | reopening
@@ -62,5 +64,19 @@ test "whatever someone repeats, a day of it adds few entries, turns and mails" w
     go_away(home.june.client, home.june)
     wait(24h)
     expect repeat_once(home, id, habit, 0) and repeat_once(home, id, habit, 1)
+  })
+}
+
+test "a deputy for many residents can be away as often as a deputy for one" with scenarios {
+  set_time_limit(2m)
+  play(() => {
+    home = family()
+    details = ContactDetails { relationship: "Solicitor", phone: "" }
+    for i in 0..40 {
+      id = home.nurse.send(Server.residents.admit("A client", "client{i}@example.com", "1"))
+      _ = home.nurse.send(Server.contacts.add(id, "Sarah", "sarah@example.com", details))
+    }
+
+    for round in 0..30 { expect repeat_once(home, "", :going_and_returning, round) }
   })
 }

@@ -13,6 +13,27 @@ fn entries_are_signed(before: State, after: State, tx: Tx) -> Bool {
   })
 }
 
+const max_entries_a_day = 30
+
+// An entry is kept for ever, and the change behind it may move questions and send mail. A deputy
+// can always say that they're back, since each return needs an absence.
+fn entries_are_few(before: State, after: State, tx: Tx) -> Bool {
+  is_by_staff(tx) or after.history.all_changes(before.history, ((resident_id, _), _, _) => {
+    count = count_recent_entries(after, resident_id, tx)
+    count <= max_entries_a_day or count == count_recent_entries(before, resident_id, tx)
+  })
+}
+
+// How many entries this change's author has added in the last day, apart from returns.
+fn count_recent_entries(db: State, resident_id: Str, tx: Tx) -> Int {
+  db.history.all().under(resident_id).values().count(stored => {
+    stored.read(private_rows.read_as(resident_id)) is some(event)
+      and event.recorded.by.id == tx.user_id
+      and event.recorded.at > tx.now - 24h
+      and event.what is not :came_back(_)
+  })
+}
+
 fn moves_are_recorded(before: State, after: State) -> Bool {
   after.residents.all_changes(before.residents, (id, was, new) => {
     resident = new else return true

@@ -218,6 +218,13 @@ pub State is saved_state.Stored {
     kept_absence_entries =
       tx.keeps_rule("a change of absence goes in the history", absences_are_recorded(before, after))
     proved require kept_absence_entries
+
+    // No mutation tests this for itself, so it has a message.
+    tx.guard_rule(
+      "only staff add to a history without limit",
+      entries_are_few(before, after, tx),
+      message: "You've made too many changes in one day. Please try tomorrow, or speak to the staff.",
+    )
   }
 
   // A release also tests these on the rows that it starts with.
