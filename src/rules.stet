@@ -59,6 +59,18 @@ fn deputies_are_contacts(before: State, after: State) -> Bool {
   names_only_contacts and removes_no_deputy
 }
 
+fn residents_are_not_contacts(before: State, after: State) -> Bool {
+  trusts_no_resident = after.contacts.all_changes(before.contacts, ((_, id), was, _) => {
+    was is not none or not after.residents.has(id)
+  })
+
+  admits_no_contact = after.residents.all_changes(before.residents, (id, was, _) => {
+    was is not none or after.residents_who_know(id).is_empty()
+  })
+
+  trusts_no_resident and admits_no_contact
+}
+
 fn open_questions_are_for_residents(before: State, after: State) -> Bool {
   asks_only_residents = after.questions.all_changes(before.questions, (_, was, new) => {
     question = new else return true

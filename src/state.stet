@@ -233,6 +233,10 @@ pub State is saved_state.Stored {
       checks.keeps_rule("every deputy is a contact", deputies_are_contacts(before, after))
     proved require kept_deputies
 
+    kept_parts =
+      checks.keeps_rule("no resident is a contact", residents_are_not_contacts(before, after))
+    proved require kept_parts
+
     kept_leavers = checks.keeps_rule(
       "a resident who has moved out has no open question",
       open_questions_are_for_residents(before, after),

@@ -153,6 +153,19 @@ test "every deputy is a contact" {
   expect not is_allowed("nurse", db => db.contacts.remove(("edith", "tom")))
 }
 
+test "no resident is a contact" {
+  broken = broken_rule(sample_state(), "nurse", db => {
+    if each(true, false) {
+      db.contacts.put(("edith", "edith"), Contact { relationship: "Friend", phone: "" })
+    } else {
+      db.residents.put("tom", Resident { room: "1" })
+      db.history.put(("tom", "1"), event("", owner: "tom"))
+    }
+  })
+
+  expect broken == "no resident is a contact"
+}
+
 fn away(by_id: Str, until: Moment? = none) -> Absence {
   Absence { note: "", until, recorded: stamp(by_id) }
 }
