@@ -23,6 +23,16 @@ export mutation record(
   abilities: Edit<List<Ability>>,
   reason: Reason,
 ) -> List<Ability> {
+  // Nobody loses their say, or gets it back, unless that's what was sent for them and that subject.
+  claim every id: Text {
+    every subject: Subject {
+      is_able = db.is_able(id, subject)
+      if is_able != (old db).is_able(id, subject) {
+        id == resident_id and abilities.stand_in().now.has(Ability { subject, is_able })
+      }
+    }
+  }
+
   _ = access.resident_for_staff(db, staff, resident_id)
   saved = abilities_of(db, resident_id)
   wanted = abilities.over(saved)
