@@ -66,6 +66,20 @@ pub data Detail { summary: Summary, turns: List<Turn>, chain: Chain?, outcome: O
 export query one(user: User, db: State, now: Now, id: Text) -> Detail {
   claim succeeds == access.is_entitled(db, user, id)
 
+  // What they read is what was asked and answered, and it has the turn that an answer must name.
+  claim if succeeds {
+    db.questions.row(id) is some(row)
+      and result.summary.id == id
+      and result.summary.resident.id == row.resident_id
+      and result.summary.subject == row.subject
+      and result.turns == row.turns
+      and db.wordings.row(id) == Private(row.resident_id, result.summary.wording)
+      and match result.outcome {
+        some(outcome) => db.outcomes.row(id) == Private(row.resident_id, outcome)
+        none => db.outcomes.row(id)?.owner != row.resident_id
+      }
+  }
+
   question = access.question(db, user, id)
   Detail {
     summary: summary_of(db, user, id, question) else panic("they may see it"),
