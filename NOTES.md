@@ -5,6 +5,11 @@
 - **May staff write down a resident's spoken answer?** We took "only her own answer counts" strictly, so they may not. Each resident needs an account, and so an email address. Whoever reads that mailbox can sign in as them, so it shouldn't be one that staff share.
 - **Is a deputy who doesn't reply unavailable?** Not by itself. A question that's overdue stays with them until staff record that they can't be reached.
 - **May one resident be another's deputy,** as a husband might? Not at present, since he could lose the ability to decide too. Nor may staff, since they record who is unavailable.
+- **Should a deputy go on seeing a question once the resident can decide again?** One that has reached them stays visible while they're in the order, so they read the resident's own answer and comment, and the form doesn't warn the resident. They also keep seeing such questions after the resident moves out. The alternative is to hide a question from deputies whenever it's back with the resident.
+- **Should a manager's order outlast the resident's recovery?** It does, until the resident changes it. So one manager can record a resident as unable, replace their deputies and record them as able again. It's all in the history and on receipts, but nobody is told. The alternatives are to tell the resident, to bring their own order back, or to need a second member of staff.
+- **What should happen to a question for someone who can't sign in?** It stays with a deputy who has never accepted their invitation, and with an able resident whose account is disabled or not yet accepted. The board only says "Not opened yet". "Move back in" also accepts a disabled resident, though "Add a resident" doesn't. The board could say why it's stuck, or such a deputy could count as unreachable.
+- **How should a wrong name or email address be put right?** Neither can be changed. Whoever gets a mistyped invitation can sign in as that resident or contact, until staff disable the account and add the person afresh. Letting staff change an address would let them sign in as anyone.
+- **Should one member of staff be able to add a resident or a contact unchecked?** They can, so they could give a second address of their own and answer under that name. A former member of staff can also be made a contact. Likewise, any one manager can demote or disable the others. The alternative is a second person's approval.
 
 ## Rules that must always hold
 1. While a resident is recorded as able to decide about a subject, only their own answer counts.

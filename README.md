@@ -9,7 +9,7 @@ Open http://127.0.0.1:8081 and sign in as that manager. Add a resident, and then
 
 ## What's proved
 ### Of every change
-These are proved of every mutation and job, and are checked again as each change is saved. They're about changes, so they say nothing of rows that another release saved. A new release tests those rows only for the last two.
+These are proved of every mutation and job, and are checked again as each change is saved. They're about changes, so they say nothing of rows that another release saved. A new release tests those rows only for the last three.
 - While a resident is recorded as able to decide, only their own answer is saved. Otherwise only the answer of the first reachable deputy in their order is. An answer from staff never is.
 - After every change, each open question is with the person who may answer it, or with nobody if nobody may. A turn ends just when its holder's authority does, and an answer is saved only for the current turn. That the page sends the turn in which the person opened the question is only tested.
 - "Where it has been" is true. Each turn begins at the time that it gives, with someone who could answer then, or with nobody if nobody could. Only its holder can mark it as opened, and it's never rewritten. The names on turns are only tested.
@@ -20,12 +20,16 @@ These are proved of every mutation and job, and are checked again as each change
 - Only the resident changes an order while they can decide, and otherwise only a manager, with grounds.
 - Only staff add residents and contacts, record ability, post or withdraw questions, or set someone else's name. Only staff or the deputy record an absence, or end one early.
 - Each assessment, order, absence, question, answer, withdrawal and entry has the account of whoever made it, and the time.
+- A resident's or a contact's name is never changed.
 - Every deputy is one of the resident's contacts.
+- No resident is a contact.
 - A resident who has moved out has no open question.
 
 ### Of particular calls
 - An answer is accepted just when it comes from the person who may give it, in the current turn. A question is accepted just when its resident lives here and it isn't needed in the past, and a withdrawal just when its question is open. These are about the app's own refusals, so they leave out signing in, a failing disk and a panic. That other valid changes are accepted is only tested.
-- What's saved is what was sent, for an answer's choice and comment, a question's words, a withdrawal's reason, an order's deputies and an absence. For ability, rooms and contacts' details, that's only tested.
+- What's saved is what was sent, for an answer's choice and comment, a question's words, a withdrawal's reason, an order's deputies, the document that a manager gives for them, and an absence. For rooms and contacts' details, that's only tested.
+- Recording ability changes it only for the resident and the subjects that were sent, and to what was sent. That it makes every change that was sent is only tested.
+- Someone who opens a question is sent its words, its turns and its outcome as they were saved.
 - A question is shown just to staff, its resident, the deputy who answered it, and each deputy whom it has reached and who is still in the order. The list of open questions has all that someone may see, and says which are theirs. So whoever may answer a question has it in their list.
 - A resident's profile, contacts and history go only to staff and that resident. A deputy's list of orders has only those that name them.
 - A question's words and outcome make no difference to any query's reply or refusal, for someone who may not see it. If they ask for it, they're told just what they would be if it didn't exist. The same goes for an answer from them, unless the question was once theirs.
@@ -34,11 +38,13 @@ These are proved of every mutation and job, and are checked again as each change
 The last two are in src/privacy.stet, and cover the queries that it lists, which are all that aren't only for staff. They say nothing of timing, or of a mutation that copies a secret elsewhere. All of the proofs take the word of Stet's libraries for the store, and for who is signed in.
 
 ## What's checked as it runs
-No resident or contact is staff. That's checked as each change is saved, and is tested, but isn't proved.
+These are checked as each change is saved, and are tested, but aren't proved.
+- No resident or contact is staff. That goes by account, so it can't tell if one person has two.
+- Someone who isn't staff adds at most 30 entries to a resident's history in 24 hours, apart from saying that they're back. That limits the turns and the mail that they can cause too. Nothing limits how many requests a signed-in person sends.
 
 ## What's only tested
 - That the lists don't give away that a hidden question exists, and that no mutation gives away a secret. One test tries every route as a stranger, and others compare all that an outsider is sent with a secret and without it.
-- That a resident can't be made a contact, and that a disabled deputy is passed over.
+- That a disabled deputy is passed over.
 - The order of each list, and the search and the columns in the list of decisions.
 - Accounts, the mail, and everything on the page. Scenes cover stale screens, races, lost replies, crashes and restarts.
 
@@ -61,5 +67,5 @@ For a hosting service, run `stet release --verify --target x86_64-linux-gnu` and
 - HOST=0.0.0.0 serves other machines, and PORT is 8080 by default. HOSTS lists the names that people call it by, separated by commas, such as board.example.com or a router's nas.lan or nas.fritz.box. The server refuses any other, apart from an address or a local name such as localhost.
 - STET_BEHIND_PROXY=https says that a proxy in front of it handles TLS. With no proxy, as on a local network, set it to `none`. Passwords and cookies then travel unencrypted.
 - DATA is the folder that it saves in, which has to be on a disk that lasts. After the first start, set DATA_THERE=1, so that it won't start empty if that disk is missing. Back it up with `out/backup --from FOLDER --to NEW_FOLDER`, and never with cp.
-- ADMIN_EMAIL and ADMIN_PASSWORD add a manager, and ADMIN_NAME is what records call them. Use an address that's yours, since its mail can reset the password. If no manager can sign in, a new address adds another.
+- ADMIN_EMAIL and ADMIN_PASSWORD add a manager, and ADMIN_NAME is what records call them. That can't be changed later, and is "The manager" if it's blank or over 100 characters. Use an address that's yours, since its mail can reset the password. If no manager can sign in, a new address adds another.
 - SMTP is the mail relay's HOST:PORT, and SMTP_LOGIN is user:password@HOST if it needs a login. MAIL_FROM is the sender's address, and SITE_URL is where a mail's links lead. Nobody can be added until mail works. To print it instead, as a trial, set SMTP=log.
