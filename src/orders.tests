@@ -75,6 +75,17 @@ test "a new document for the same deputies is the one on later receipts" {
   })
 }
 
+test "a document doesn't replace one that its author hasn't seen" {
+  play(() => {
+    (home, manager) = (family(), signed_in("admin"))
+    set_able(home.nurse, home.edith, :visitors, false)
+    manager.send(setting_order(manager, home.edith, :visitors, [home.tom.id], "A letter"))
+    late = setting_order(manager, home.edith, :visitors, [home.tom.id], "Power of attorney")
+    manager.send(setting_order(manager, home.edith, :visitors, [home.tom.id], "Court order 114"))
+    expect manager.send(late) fails e and e.code == "changed_elsewhere"
+  })
+}
+
 test "an order that she chose stays hers, and a manager who saves it again is told so" {
   play(() => {
     (home, manager) = (family(), signed_in("admin"))
