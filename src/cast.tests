@@ -82,7 +82,7 @@ pub fn setting_order(
   ids: List<Text>,
   grounds: Reason? = none,
 ) -> ExportCall<()> {
-  seen = Seen.of(chain_of(viewer, resident, subject).deputies.map(deputy => deputy.person.id))
+  seen = Seen.of(chain_of(viewer, resident, subject).named)
   Server.orders.set(resident.id, subject, seen, DeputyIds.of(ids) else panic("repeated"), grounds)
 }
 

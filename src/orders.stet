@@ -24,13 +24,13 @@ export query changeable(user: User, db: State, resident_id: Text) -> List<Subjec
   )
 }
 
-// `seen` is the order that's being replaced. Only the manager gives `grounds`.
+// `seen` says who set the order that's being replaced, and when. Only the manager gives `grounds`.
 export mutation set(
   edit db: State,
   edit tx: Tx,
   resident_id: Text,
   subject: Subject,
-  seen: Seen<List<Text>>,
+  seen: Seen<Naming?>,
   deputy_ids: DeputyIds,
   grounds: Reason?,
 ) {
@@ -48,14 +48,14 @@ export mutation set(
     fail calls.invalid("Say which document this order comes from.", field: "grounds")
   }
 
-  seen.check_unchanged(db.deputy_ids(resident_id, subject))
+  saved = db.orders.get((resident_id, subject.name))
+  seen.check_unchanged(saved?.named)
   if not deputy_ids.all(id => db.contacts.has((resident_id, id))) {
     fail calls.invalid("One of those people is no longer a contact.")
   }
 
   // With the same deputies, all that can change is the document behind a manager's order.
-  if deputy_ids == seen.value {
-    saved = db.orders.get((resident_id, subject.name))
+  if deputy_ids == db.deputy_ids(resident_id, subject) {
     if not needs_grounds or saved?.named.grounds == grounds { return }
     if saved is some(order) and order.named.grounds is none {
       fail calls.invalid("{db.name_of(resident_id)} chose this order, so it needs no document.")

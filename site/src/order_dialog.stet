@@ -3,7 +3,7 @@ import calls { Seen }
 import icons { Icon }
 import extra/sortable { Sortable }
 import widgets/dialog
-import ../../share/authority { Chain }
+import ../../share/authority { Chain, Naming }
 import ../../src/contacts { ListedContact }
 import ../../src/orders
 import ../../src/rows { DeputyIds, Reason }
@@ -11,14 +11,13 @@ import ./chain_view { describe_naming }
 import ./layout { Field, FormButtons }
 
 pub view OrderDialog(chain: Chain, trusted: [ListedContact], on.close) {
-  live saved_ids = chain.deputies.map(deputy => deputy.person.id)
-  live decision = calls.deciding_on(@saved_ids)
-  var ids: List<Text> = @saved_ids
+  live decision = calls.deciding_on(chain.named)
+  var ids: List<Text> = chain.deputies.map(deputy => deputy.person.id)
   var named_at_opening = chain.named
   live chosen = @ids.filter_map(id => trusted.first_where(contact => contact.id == id))
   live others = trusted.filter(contact => not @ids.has(contact.id))
 
-  fn save(seen: Seen<List<Text>>, grounds: Reason?) {
+  fn save(seen: Seen<Naming?>, grounds: Reason?) {
     deputy_ids = DeputyIds.of(@chosen.map(contact => contact.id)) else panic("each is added once")
     await Server.orders.set(chain.resident.id, chain.subject, seen, deputy_ids, grounds)
     await on.close()
