@@ -101,6 +101,10 @@ test "another resident can't tell that Edith has been assessed" with scenarios {
       outsiders: [arthur.client],
       () => nurse.post_call(Server.capacity.record(edith.id, change, "A stroke")),
     )
+
+    arthur.client.send(setting_order(nurse, arthur, :outings, []))
+    expect arthur.client.send(setting_order(nurse, edith, :outings, [])) fails e
+      and e.kind is :not_found
   })
 }
 
