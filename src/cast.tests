@@ -35,6 +35,14 @@ pub fn family() -> Family {
   Family { nurse, edith, sarah, tom, june }
 }
 
+// The same, but Edith has chosen Tom and then Sarah for visitors too.
+pub fn visiting_family() -> Family {
+  home = family()
+  home.edith.client
+    .send(setting_order(home.nurse, home.edith, :visitors, [home.tom.id, home.sarah.id]))
+  home
+}
+
 pub fn new_nurse(name: Str = "Priya") -> TestClient { invited(name, :staff).0 }
 
 pub fn new_resident(nurse: TestClient, name: UserName, room: Room = "12") -> Actor {
