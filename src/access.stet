@@ -136,8 +136,13 @@ pub spec fn is_entitled(db: State, user: User, question_id: Str) -> Bool {
   question = db.questions.row(question_id) else return false
   has_reached_them = is_named(db, user.id, question.resident_id, question.subject)
     and question.reached_ids.has(user.id)
-  gave_the_answer = question.status is :answered and question.turns.last()?.holder?.id == user.id
-  owns_or_is_staff(user, question.resident_id) or has_reached_them or gave_the_answer
+  last_holder_id = question.turns.last()?.holder?.id
+  is_for_deputies = last_holder_id != question.resident_id
+    and db.residents.row(question.resident_id)?.has_moved_out != true
+  gave_the_answer = question.status is :answered and last_holder_id == user.id
+  owns_or_is_staff(user, question.resident_id)
+    or (has_reached_them and is_for_deputies)
+    or gave_the_answer
 }
 
 fn may_see(db: State, user_id: Str, role: Int, question: Question) -> Bool {
@@ -166,6 +171,14 @@ pub fn contents(db: State, user: User, id: Str) -> Contents? {
   spec resident_id = db.questions.row(id)?.resident_id
   claim (result is not none)
     == (is_entitled(db, user, id) and db.wordings.row(id)?.owner == resident_id)
+
+  // What a resident answers for themselves goes only to them and staff, whatever else is saved. By
+  // `State.rules`, an answered question's last turn is that of whoever answered it, for good.
+  claim if result is not none
+      and db.questions.row(id) is some(row)
+      and row.is_with(row.resident_id) {
+    owns_or_is_staff(user, row.resident_id)
+  }
 
   // They're this question's words and outcome, as they were saved.
   claim if result is some(found) and resident_id is some(owner) {

@@ -38,8 +38,10 @@ pub fn family() -> Family {
 // The same, but Edith has chosen Tom and then Sarah for visitors too.
 pub fn visiting_family() -> Family {
   home = family()
-  home.edith.client
-    .send(setting_order(home.nurse, home.edith, :visitors, [home.tom.id, home.sarah.id]))
+  home.edith.client.send(setting_order(home.nurse, home.edith, :visitors, [
+    home.tom.id,
+    home.sarah.id,
+  ]))
   home
 }
 

@@ -12,6 +12,7 @@ import ./questions
 import ./answers
 import ./decisions
 import ./orders
+import ./residents
 
 type Who = edith | arthur | sarah | tom | june
 
@@ -35,6 +36,7 @@ type Step =
   | post(Topic)
   | answer(u8, Choice)
   | withdraw(u8)
+  | move_out_or_in(Topic)
   | restart
 
 type Ending = answered(Who, Choice) | withdrawn
@@ -53,6 +55,7 @@ data Model {
   is_own_order: List<Bool> = [true, true, true],                          // by topic
   away: List<Who> = [],
   back_soon: List<Who> = [],  // Those whose absences will run out, in the order that they will.
+  moved_out: List<Who> = [],
   asked: List<Asked> = [],
 }
 
@@ -88,9 +91,17 @@ fn Model.bring_back(edit self, who: Who) {
 }
 
 fn Model.may_see(self, who: Who, question: Asked) -> Bool {
-  who == question.topic.resident
-    or (question.ending is some(:answered(author, _)) and author == who)
-    or (@orders[Int(question.topic)].has(who) and question.reached.has(who))
+  resident = question.topic.resident
+  if who == resident { return true }
+  if question.ending is some(:answered(author, _)) and author == who { return true }
+  is_hers = match question.ending {
+    none => not @unable.has(question.topic)
+    some(:answered(author, _)) => author == resident
+    some(:withdrawn) => question.holders[question.holders.size - 1] == resident
+  }
+
+  if is_hers or @moved_out.has(resident) { return false }
+  @orders[Int(question.topic)].has(who) and question.reached.has(who)
 }
 
 data Run {
@@ -135,17 +146,14 @@ fn Run.take_step(edit self, step: Step) {
       for who in copy @model.back_soon { @model.bring_back(who) }
     }
     :post(topic) => {
+      if @model.moved_out.has(topic.resident) { @move_out_or_in(topic.resident) }
       posting =
         Server.questions.post(@actor(topic.resident).id, topic.subject, "Well?", "", none, none)
       @model.asked.push(Asked { id: @nurse.send(posting), topic })
     }
     :answer(pick, choice) => @answer(Int(pick) % @model.asked.size, choice)
-    :withdraw(pick) => {
-      edit question = @model.asked[Int(pick) % @model.asked.size]
-      reply = @nurse.post_call(Server.questions.withdraw(question.id, "Rain"))
-      expect (reply.status() == 200) == (question.ending is none)
-      if question.ending is none { question.ending = :withdrawn }
-    }
+    :withdraw(pick) => @withdraw(Int(pick) % @model.asked.size)
+    :move_out_or_in(topic) => @move_out_or_in(topic.resident)
     :restart => {
       kill()
       start([])
@@ -153,6 +161,24 @@ fn Run.take_step(edit self, step: Step) {
   }
 
   @model.move_questions()
+}
+
+fn Run.withdraw(edit self, place: Int) {
+  edit question = @model.asked[place]
+  reply = @nurse.post_call(Server.questions.withdraw(question.id, "Rain"))
+  expect (reply.status() == 200) == (question.ending is none)
+  if question.ending is none { question.ending = :withdrawn }
+}
+
+fn Run.move_out_or_in(edit self, resident: Who) {
+  is_leaving = not @model.moved_out.has(resident)
+  for place, question in copy @model.asked {
+    if question.topic.resident == resident and question.ending is none { @withdraw(place) }
+  }
+
+  @nurse.send(Server.residents.set_moved_out(@actor(resident).id, is_leaving))
+  @model.moved_out.retain(it => it != resident)
+  if is_leaving { @model.moved_out.push(resident) }
 }
 
 fn Run.reorder(edit self, topic: Topic, front: List<Who>, moved: Who) {
@@ -192,7 +218,10 @@ fn Run.compare_lists(self, who: Who) {
 // A deputy is shown each order that names them, and who answers for it now.
 fn Run.compare_orders(self, who: Who) {
   chains = @actor(who).client.send(Server.orders.mine())
-  topics = Topic.all.filter(topic => @model.orders[Int(topic)].has(who))
+  topics = Topic.all.filter(topic => {
+    @model.orders[Int(topic)].has(who) and not @model.moved_out.has(topic.resident)
+  })
+
   expect chains.size == topics.size
   for topic in topics {
     expect chains.any(chain => {
@@ -275,5 +304,20 @@ test "so they do on a day when deputies are passed over, answer, and are taken o
     :move_to_front(:edith_outings, 1),
     :reassess(:edith_spending),
     :answer(1, :yes),
+  ])
+}
+
+test "so they do on a day when residents recover, answer, and move out and back in" with scenarios {
+  play_day([
+    :post(:edith_outings),
+    :go_or_return(0),
+    :answer(3, :yes),
+    :reassess(:edith_outings),
+    :answer(0, :no),
+    :reassess(:edith_outings),
+    :move_out_or_in(:edith_outings),
+    :move_out_or_in(:arthur_outings),
+    :restart,
+    :move_out_or_in(:edith_outings),
   ])
 }

@@ -306,5 +306,6 @@ fn outcomes_are_final(before: State, after: State) -> Bool {
 pub proof fn holder_is_entitled(db: State, user: User, id: Str, question: Question, now: Moment) {
   require db.questions.row(id) == question
   require is_with_speaker(db, question, now) and has_reached_all(db, question, now)
+  require db.residents.row(question.resident_id)?.has_moved_out != true  // as it's open
   claim if question.is_with(user.id) { access.is_entitled(db, user, id) }
 }
