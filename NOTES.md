@@ -5,7 +5,6 @@
 - **May staff write down a resident's spoken answer?** We took "only her own answer counts" strictly, so they may not. Each resident needs an account, and so an email address. Whoever reads that mailbox can sign in as them, so it shouldn't be one that staff share.
 - **Is a deputy who doesn't reply unavailable?** Not by itself. A question that's overdue stays with them until staff record that they can't be reached.
 - **May one resident be another's deputy,** as a husband might? Not at present, since he could lose the ability to decide too. Nor may staff, since they record who is unavailable.
-- **Should a deputy go on seeing a question once the resident can decide again?** One that has reached them stays visible while they're in the order, so they read the resident's own answer and comment, and the form doesn't warn the resident. They also keep seeing such questions after the resident moves out. The alternative is to hide a question from deputies whenever it's back with the resident.
 - **Should a manager's order outlast the resident's recovery?** It does, until the resident changes it. So one manager can record a resident as unable, replace their deputies and record them as able again. It's all in the history and on receipts, but nobody is told. The alternatives are to tell the resident, to bring their own order back, or to need a second member of staff.
 - **What should happen to a question for someone who can't sign in?** It stays with a deputy who has never accepted their invitation, and with an able resident whose account is disabled or not yet accepted. The board only says "Not opened yet". "Move back in" also accepts a disabled resident, though "Add a resident" doesn't. The board could say why it's stuck, or such a deputy could count as unreachable.
 - **How should a wrong name or email address be put right?** Neither can be changed. Whoever gets a mistyped invitation can sign in as that resident or contact, until staff disable the account and add the person afresh. Letting staff change an address would let them sign in as anyone.
@@ -23,12 +22,13 @@
 9. Only staff, or the deputy themselves, record that a deputy is unreachable or is back.
 10. Each change to a resident's ability or deputies, to who their contacts are or whether they can be reached, or to whether they live here, goes in their history. That is never changed or removed.
 11. A resident's or a contact's name is never changed, since deputies are chosen by name and receipts give names.
-12. Nobody sees more than this table gives them.
+12. No deputy ever learns from the app what a resident answered for themselves. A deputy doesn't see a question while it's with the resident, or ever again if it was answered or withdrawn there. To them it's as if it didn't exist, except that a late answer is refused because their authority ended.
+13. Nobody sees more than this table gives them.
 
 | Who | Sees | Does |
 |-|-|-|
 | A resident | Their own questions, receipts, contacts, deputies and history | Answers, and chooses their deputies, for the subjects that they can decide about |
-| A deputy | Each order that names them, and who answers for that subject now. The questions on those subjects that were put to them, or went past them while they were away. The answers that they gave | Answers when it's their turn, and says when they're away or back |
+| A deputy | Each order that names them, and who answers for that subject now. The questions on those subjects that were put to them, or went past them while they were away, except as rule 12 says, and except while the resident is moved out. Always, the questions that they answered | Answers when it's their turn, and says when they're away or back |
 | Staff | Everything | See rules 8 and 9. They also invite and disable residents and contacts |
 | The manager (the role `admin`) | Everything | What staff do, and gives roles. See rule 7 too |
 | Anyone else | The sign-in form | Nothing. People join only by invitation |

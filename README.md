@@ -30,7 +30,8 @@ These are proved of every mutation and job, and are checked again as each change
 - What's saved is what was sent, for an answer's choice and comment, a question's words, a withdrawal's reason, an order's deputies, the document that a manager gives for them, and an absence. For rooms and contacts' details, that's only tested.
 - Recording ability changes it only for the resident and the subjects that were sent, and to what was sent. That it makes every change that was sent is only tested.
 - Someone who opens a question is sent its words, its turns and its outcome as they were saved.
-- A question is shown just to staff, its resident, the deputy who answered it, and each deputy whom it has reached and who is still in the order. The list of open questions has all that someone may see, and says which are theirs. So whoever may answer a question has it in their list.
+- A question is shown just to staff, its resident, the deputy who answered it, and each deputy whom it has reached and who is still in the order. That last kind isn't shown it while it's with the resident, if it closed there, or while the resident is moved out. The list of open questions has all that someone may see, and says which are theirs. So whoever may answer a question has it in their list.
+- The words and the outcome of a question that a resident answered for themselves go only to them and staff.
 - A resident's profile, contacts and history go only to staff and that resident. A deputy's list of orders has only those that name them.
 - A question's words and outcome make no difference to any query's reply or refusal, for someone who may not see it. If they ask for it, they're told just what they would be if it didn't exist. The same goes for an answer from them, unless the question was once theirs.
 - An entry in a history, which may say why a resident can't decide, makes no difference to what anyone but staff and that resident is sent. Another resident's reading of their own history is left out of that proof, and is tested.

@@ -148,6 +148,10 @@ pub spec fn is_entitled(db: State, user: User, question_id: Str) -> Bool {
 fn may_see(db: State, user_id: Str, role: Int, question: Question) -> Bool {
   if role >= Role.staff.rank() or user_id == question.resident_id { return true }
   if question.status is :answered and question.is_with(user_id) { return true }
+
+  // A closed question stays with whoever had it last, so this hides one that closed with them too.
+  if question.is_with(question.resident_id) { return false }
+  if db.residents.get(question.resident_id)?.has_moved_out == true { return false }
   is_deputy = db.deputy_ids(question.resident_id, question.subject).has(user_id)
   is_deputy and question.reached_ids.has(user_id)
 }

@@ -55,6 +55,28 @@ test "no deputy can tell that a resident has been asked something that she answe
   })
 }
 
+test "a deputy who once had a question can't tell how the resident answered it" with scenarios {
+  set_time_limit(5m)
+  two_worlds.run(play, worlds => {
+    home = family()
+    set_able(home.nurse, home.edith, :outings, false)
+    id = ask(home, :outings, "Dinner with Arthur?")
+    home.sarah.client.send(Server.answers.mark_opened(id, 1))
+    set_able(home.nurse, home.edith, :outings, true)
+    _ = worlds.secretly_either(
+      owner: home.edith.client,
+      outsiders: [home.sarah.client],
+      () => home.edith.client.post_call(Server.answers.give(id, 2, :yes, "")),
+      () => home.edith.client.post_call(Server.answers.give(id, 2, :no, "He frightens me")),
+    )
+
+    set_able(home.nurse, home.edith, :outings, false)
+    go_away(home.sarah.client, home.sarah)
+    come_back(home.sarah)
+    home.sarah.client.send(answering(home, ask(home, :outings, "Seaside?")))
+  })
+}
+
 test "a fallback deputy can't tell that there's a question which hasn't got as far as them"
     with scenarios {
   set_time_limit(5m)

@@ -35,7 +35,8 @@ test "a deputy who once had a question never sees what the resident answers" wit
 
     set_able(home.nurse, home.edith, :visitors, true)
     expect listed_for(home.tom) == [] and is_hidden(home.tom.client, id)
-    expect becomes_true(5s, () => tom.screen() == home.tom.client.open_tab("/questions/x").screen())
+    nowhere = home.tom.client.open_tab("/questions/none").screen()
+    expect becomes_true(5s, () => tom.screen().replace(id, "none") == nowhere)
     expect home.tom.client.send(late) fails e and e.message == ended
 
     home.edith.client.send(Server.answers.give(id, 2, :no, "She frightens me"))
@@ -92,5 +93,25 @@ test "while she's moved out, her deputies see only the questions that they answe
 
     home.nurse.send(Server.residents.set_moved_out(home.edith.id, false))
     expect listed_for(home.tom) == ["B", "A"] and listed_for(home.sarah) == ["B"]
+  })
+}
+
+test "a deputy's screen doesn't reopen a question by itself when it comes back" with test_tabs {
+  play(() => {
+    home = visiting_family()
+    set_able(home.nurse, home.edith, :visitors, false)
+    id = ask(home, :visitors, "Vicar?")
+    tom = home.tom.client.open_tab("/")
+    tom.click("Vicar?")
+    set_able(home.nurse, home.edith, :visitors, true)
+    expect becomes_true(5s, () => not tom.is_visible("Vicar?"))
+    set_able(home.nurse, home.edith, :visitors, false)
+    expect becomes_true(5s, () => tom.is_visible("Open it again"))
+    expect home.nurse.send(Server.questions.one(id)).summary.turn.opened is none
+
+    // Choosing it from his list is opening it again.
+    tom.click("Questions")
+    tom.click("Vicar?")
+    expect tom.is_visible("Send answer")
   })
 }

@@ -1,5 +1,6 @@
 // The form for answering an open question, or else the reason why this person can't.
 import icons { Icon }
+import router
 import ../../share/authority { Person }
 import ../../src/account { Me }
 import ../../src/answers
@@ -7,17 +8,39 @@ import ../../src/contacts
 import ../../src/questions { Detail }
 import ./absence_controls { AbsenceButton }
 
+// How far this person had got with answering. The error page replaces a deputy's screen while the
+// question is with the resident, so this is kept outside the view until they go elsewhere.
+data Progress { question_id: Text, opened_turn: Int?, comment: Text }
+
+var progress: Progress? = none
+
+task forget_on_leaving {
+  restart on router.url
+
+  if @progress is some(kept) and not router.segments().has(kept.question_id) { @progress = none }
+}
+
+fn progress_on(question_id: Str) -> Progress? {
+  if @progress?.question_id == question_id { @progress } else { none }
+}
+
 pub view AnswerPanel(detail: Detail, me: Me) {
   live question = detail.summary
   live turn = detail.turns.size
 
   // The turn in which this person opened the question. It doesn't follow the screen, so that the
   // server can tell if their authority has ended since.
-  var opened_turn: Int? = none
+  var opened_turn: Int? = progress_on(detail.summary.id)?.opened_turn
 
   // This outlasts the form, in case the question comes back. Their yes or no has to be chosen
   // afresh.
-  var comment = ""
+  var comment = progress_on(detail.summary.id)?.comment else ""
+
+  task keep_progress {
+    restart on @opened_turn, @comment
+
+    @progress = Progress { question_id: @question.id, opened_turn: @opened_turn, comment: @comment }
+  }
 
   task open_when_mine {
     run while @question.is_mine and @opened_turn is none
