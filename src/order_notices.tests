@@ -1,0 +1,121 @@
+// A resident who can decide again is told of each order that a manager entered for her.
+import calls { Edit }
+import test_tabs { BrowserTab, css }
+import server/scenarios { Checkpoint, becomes_true, checkpoint, kill, start, wait }
+import ../share/subject { Subject }
+import ./account { signed_in }
+import ./capacity { Ability }
+import ./cast { Family, answering, ask, chain_of, set_able, setting_order, visiting_family }
+import ./history
+import ./main { play }
+import ./rows { Reason }
+
+with scenarios
+
+fn enter_order(home: Family, subject: Subject, ids: List<Text>, grounds: Reason = "A letter") {
+  manager = signed_in("admin")
+  manager.send(setting_order(manager, home.edith, subject, ids, grounds))
+}
+
+// Changes her ability about every subject, in one record.
+fn set_all_able(home: Family, is_able: Bool) {
+  saved = Subject.all.map(subject => Ability { subject, is_able: not is_able })
+  change = Edit.of(saved, Subject.all.map(subject => Ability { subject, is_able }))
+  _ = home.nurse.send(Server.capacity.record(home.edith.id, change, "Reviewed"))
+}
+
+fn notices(tab: BrowserTab) -> List<Text> { tab.texts(css(".order-notice h2")) }
+
+fn mails_to_edith(since: Checkpoint) -> List<Text> {
+  wait(1m)
+  since.outgoing_calls("MAIL edith@example.com").map(call => call.body)
+}
+
+// The ids of the newest entries in her history.
+fn entries(home: Family) -> List<Text> {
+  home.nurse.send(Server.history.list(home.edith.id, none)).events.map(it => it.id)
+}
+
+fn naming_on_receipt(home: Family, id: Str) -> List<Text> {
+  home.nurse.open_tab("/questions/{id}").texts(css(".receipt .naming"))
+}
+
+test "she's told who replaced her deputies, and keeping them makes them her own" with test_tabs {
+  play(() => {
+    (home, since) = (visiting_family(), checkpoint())
+    set_able(home.nurse, home.edith, :visitors, false)
+    enter_order(home, :visitors, [home.sarah.id], "Court order 114")
+    a = ask(home, :visitors, "A")
+    home.sarah.client.send(answering(home, a))
+    tab = home.edith.client.open_tab("/")
+    expect notices(tab) == [] and mails_to_edith(since) == []
+
+    set_able(home.nurse, home.edith, :visitors, true)
+    expect mails_to_edith(since)
+      == ["Please sign in and check your deputies.\n\nhttps://app.example/\n"]
+    expect notices(tab) == ["Please check your deputies for visitors"]
+    kill()
+    start([])
+    tab.reload()
+    expect tab.texts(css(".order-notice p")).map(text => text.replace("\u{202f}", " ")) == [
+      "Your deputy is Sarah.",
+      "This was entered by The manager on Mar 1, 2027, 9:00 AM, from “Court order 114”.",
+    ]
+
+    earlier = entries(home)
+    tab.click("Keep this choice for visitors")
+    expect notices(tab) == [] and entries(home).find(earlier[0]) == 1
+
+    set_able(home.nurse, home.edith, :visitors, false)
+    b = ask(home, :visitors, "B")
+    home.sarah.client.send(answering(home, b))
+    expect naming_on_receipt(home, b) == ["This order was chosen by Edith on Mar 1, 2027."]
+    expect naming_on_receipt(home, a)
+      == ["This order was entered by The manager on Mar 1, 2027, from “Court order 114”."]
+    expect mails_to_edith(since).size == 1
+  })
+}
+
+test "one record sends one mail, and each subject's notice stays until she acts" with test_tabs {
+  play(() => {
+    (home, since) = (visiting_family(), checkpoint())
+    set_all_able(home, false)
+    enter_order(home, :visitors, [])
+    enter_order(home, :spending, [home.tom.id])
+    set_all_able(home, true)
+    expect mails_to_edith(since).size == 1
+
+    tab = home.edith.client.open_tab("/")
+    expect notices(tab)
+      == ["Please check your deputies for spending", "Please check your deputies for visitors"]
+    expect tab.texts(css(".order-notice strong")) == ["Your deputy is Tom.", "You have no deputy."]
+    expect notices(home.tom.client.open_tab("/")) == []
+
+    tab.click("Choose deputies for spending")
+    tab.click("Remove Tom")
+    tab.click("Add Sarah")
+    tab.click("Save order")
+    expect notices(tab) == ["Please check your deputies for visitors"]
+    expect chain_of(home.nurse, home.edith, :spending).deputies.map(it => it.person.name)
+      == ["Sarah"]
+
+    tab.click("Keep this choice for visitors")
+    expect notices(tab) == []
+  })
+}
+
+test "her own order brings no notice or mail, and saving it again adds nothing" with test_tabs {
+  play(() => {
+    (home, since) = (visiting_family(), checkpoint())
+    set_able(home.nurse, home.edith, :visitors, false)
+    set_able(home.nurse, home.edith, :visitors, true)
+    expect notices(home.edith.client.open_tab("/")) == [] and mails_to_edith(since) == []
+
+    earlier = entries(home)
+    home.edith.client.send(setting_order(home.nurse, home.edith, :visitors, [
+      home.tom.id,
+      home.sarah.id,
+    ]))
+    expect entries(home) == earlier
+  })
+}
