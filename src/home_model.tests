@@ -1,7 +1,8 @@
 // Plays random days in a home with two residents, beside a plain model of NOTES.md, and compares
 // what each person can see after every step. model.tests looks more closely at stale answers.
+import test_tabs { css }
 import extra/data_table { Query }
-import server/scenarios { TestClient, kill, start, wait }
+import server/scenarios { Checkpoint, TestClient, checkpoint, kill, start, wait }
 import ../share/subject { Subject }
 import ./account { email_of, signed_in }
 import ./cast { Actor, come_back, family, go_away, new_resident, set_able, setting_order }
@@ -56,6 +57,7 @@ data Model {
   away: List<Who> = [],
   back_soon: List<Who> = [],  // Those whose absences will run out, in the order that they will.
   moved_out: List<Who> = [],
+  reminded: List<Who> = [],  // A resident is here once for each mail about their deputies.
   asked: List<Asked> = [],
 }
 
@@ -108,6 +110,7 @@ data Run {
   nurse: TestClient,
   manager: TestClient,
   actors: List<Actor>,
+  began: Checkpoint,
   model: Model = Model {},
   steps: Int = 0,
 }
@@ -124,7 +127,9 @@ fn Run.take_step(edit self, step: Step) {
     :reassess(topic) => {
       is_able = @model.unable.has(topic)
       if is_able { @model.unable.retain(it => it != topic) } else { @model.unable.push(topic) }
+      if is_able and not @model.is_own_order[Int(topic)] { @model.reminded.push(topic.resident) }
       set_able(@nurse, @actor(topic.resident), topic.subject, is_able)
+      wait(1s)  // A mail may be sent twice if a restart interrupts it.
     }
     :move_to_front(topic, pick) => @reorder(topic, [deputy(pick)], deputy(pick))
     :take_off(topic, pick) => @reorder(topic, [], deputy(pick))
@@ -191,7 +196,7 @@ fn Run.reorder(edit self, topic: Topic, front: List<Who>, moved: Who) {
   )
   is_needless = is_same and is_unable and @model.is_own_order[Int(topic)]
   expect reply.status() == if is_needless { 400 } else { 200 }
-  if not is_same { @model.is_own_order[Int(topic)] = not is_unable }
+  if not is_same or not is_unable { @model.is_own_order[Int(topic)] = not is_unable }
   @model.orders[Int(topic)] = order
 }
 
@@ -232,6 +237,21 @@ fn Run.compare_orders(self, who: Who) {
   }
 }
 
+// A resident is shown each order that they could change and didn't choose, and was mailed about it.
+fn Run.compare_notices(self, resident: Who) {
+  unchosen = Topic.all.filter(topic => {
+    topic.resident == resident
+      and not @model.unable.has(topic)
+      and not @model.is_own_order[Int(topic)]
+  })
+
+  expect @actor(resident).client.open_tab("/").texts(css(".order-notice h2")).sorted()
+    == unchosen.map(topic => "Please check your deputies for {topic.subject.name}").sorted()
+  mails = @began.outgoing_calls("MAIL {email_of(resident.name)}")
+  expect mails.count(it => it.body.contains("deputies"))
+    == @model.reminded.count(it => it == resident)
+}
+
 fn Run.compare_question(self, question: Asked) {
   call = Server.questions.one(question.id)
   for who in Who.all {
@@ -262,7 +282,7 @@ fn new_run() -> Run {
   }
 
   actors: List<Actor> = [home.edith, arthur, home.sarah, home.tom, home.june]
-  var run = Run { nurse: home.nurse, manager: signed_in("admin"), actors }
+  var run = Run { nurse: home.nurse, manager: signed_in("admin"), actors, began: checkpoint() }
   run.reorder(:arthur_outings, [:june, :tom], :june)
   run.take_step(:reassess(:edith_outings))
   run.take_step(:reassess(:arthur_outings))
@@ -279,16 +299,19 @@ fn play_day(steps: [Step]) {
     }
 
     for who in deputies { run.compare_orders(who) }
+    for resident in [Who.edith, :arthur] { run.compare_notices(resident) }
     for question in run.model.asked { run.compare_question(question) }
   })
 }
 
-test "everyone sees just what the model would show them" (steps: [Step; 20]) with scenarios {
+test "everyone sees just what the model would show them" (steps: [Step; 20])
+    with scenarios, test_tabs {
   set_time_limit(5m)
   play_day(steps)
 }
 
-test "so they do on a day when deputies are passed over, answer, and are taken off" with scenarios {
+test "so they do on a day when deputies are passed over, answer, and are taken off"
+    with scenarios, test_tabs {
   play_day([
     :pop_out(0),
     :go_or_return(1),
@@ -307,7 +330,8 @@ test "so they do on a day when deputies are passed over, answer, and are taken o
   ])
 }
 
-test "so they do on a day when residents recover, answer, and move out and back in" with scenarios {
+test "so they do on a day when residents recover, answer, and move out and back in"
+    with scenarios, test_tabs {
   play_day([
     :post(:edith_outings),
     :go_or_return(0),
@@ -319,5 +343,22 @@ test "so they do on a day when residents recover, answer, and move out and back 
     :move_out_or_in(:arthur_outings),
     :restart,
     :move_out_or_in(:edith_outings),
+  ])
+}
+
+test "so they do on a day when a manager enters orders, and one resident keeps theirs"
+    with scenarios, test_tabs {
+  play_day([
+    :move_to_front(:edith_outings, 2),
+    :move_to_front(:arthur_outings, 0),
+    :reassess(:edith_outings),
+    :reassess(:edith_spending),
+    :reassess(:edith_spending),
+    :reassess(:arthur_outings),
+    :move_to_front(:arthur_outings, 0),
+    :reassess(:arthur_outings),
+    :reassess(:arthur_outings),
+    :reassess(:edith_outings),
+    :reassess(:edith_outings),
   ])
 }

@@ -79,7 +79,7 @@ fn Run.reorder(edit self, order: List<Who>) {
   )
   is_needless = is_same and @model.is_her_order and not @model.is_able
   expect reply.status() == if is_needless { 400 } else { 200 }
-  if not is_same {
+  if not is_same or @model.is_able {
     (@model.order, @model.is_her_order) = (order, @model.is_able)
   }
 }

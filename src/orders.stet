@@ -43,6 +43,11 @@ export mutation set(
     db.orders.row(key)?.named.grounds == grounds
   }
 
+  // Once a resident has saved an order, nothing says that it came from anyone else.
+  claim if succeeds and (old db).is_able(resident_id, subject) {
+    db.orders.row(key)?.named.grounds is none
+  }
+
   needs_grounds = access.permit_order(db, tx, resident_id, subject) is :for_the_resident
   if needs_grounds and grounds is none {
     fail calls.invalid("Say which document this order comes from.", field: "grounds")
