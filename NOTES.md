@@ -5,7 +5,6 @@
 - **May staff write down a resident's spoken answer?** We took "only her own answer counts" strictly, so they may not. Each resident needs an account, and so an email address. Whoever reads that mailbox can sign in as them, so it shouldn't be one that staff share.
 - **Is a deputy who doesn't reply unavailable?** Not by itself. A question that's overdue stays with them until staff record that they can't be reached.
 - **May one resident be another's deputy,** as a husband might? Not at present, since he could lose the ability to decide too. Nor may staff, since they record who is unavailable.
-- **Should a manager's order outlast the resident's recovery?** It does, until the resident changes it. So one manager can record a resident as unable, replace their deputies and record them as able again. It's all in the history and on receipts, but nobody is told. The alternatives are to tell the resident, to bring their own order back, or to need a second member of staff.
 - **What should happen to a question for someone who can't sign in?** It stays with a deputy who has never accepted their invitation, and with an able resident whose account is disabled or not yet accepted. The board only says "Not opened yet". "Move back in" also accepts a disabled resident, though "Add a resident" doesn't. The board could say why it's stuck, or such a deputy could count as unreachable.
 - **How should a wrong name or email address be put right?** Neither can be changed. Whoever gets a mistyped invitation can sign in as that resident or contact, until staff disable the account and add the person afresh. Letting staff change an address would let them sign in as anyone.
 - **Should one member of staff be able to add a resident or a contact unchecked?** They can, so they could give a second address of their own and answer under that name. A former member of staff can also be made a contact. Likewise, any one manager can demote or disable the others. The alternative is a second person's approval.
@@ -23,7 +22,8 @@
 10. Each change to a resident's ability or deputies, to who their contacts are or whether they can be reached, or to whether they live here, goes in their history. That is never changed or removed.
 11. A resident's or a contact's name is never changed, since deputies are chosen by name and receipts give names.
 12. No deputy ever learns from the app what a resident answered for themselves. A deputy doesn't see a question while it's with the resident, or ever again if it was answered or withdrawn there. To them it's as if it didn't exist, except that a late answer is refused because their authority ended.
-13. Nobody sees more than this table gives them.
+13. A resident who can decide is always shown when their deputies weren't their own choice. For each such subject, their first screen has a notice with the deputies, and who entered the order, when and from what document. It stays until they keep them or choose others, and the manager's order is in force meanwhile.
+14. Nobody sees more than this table gives them.
 
 | Who | Sees | Does |
 |-|-|-|
@@ -37,7 +37,9 @@
 - The subjects are spending, outings and visitors. Ability to decide is recorded for each one separately, and a new resident is presumed able.
 - The reason that staff give for that record is only in the resident's history. Deputies and receipts get who recorded it and when.
 - Deputies are chosen from the resident's contacts, whom staff add. Being a contact gives no authority by itself. A contact can't be removed while an order names them.
-- The manager can give a new document for an order that a manager entered, without changing its deputies. Otherwise, saving the same deputies again doesn't change who is said to have chosen them.
+- The manager can give a new document for an order that a manager entered, without changing its deputies.
+- A resident who keeps a manager's order, or saves the same deputies again, makes it their own. That goes in their history and counts among their 30 changes. Later receipts say that they chose it, and earlier ones don't change. Saving an order that's already their own does nothing.
+- When a record of ability gives a resident back one or more subjects whose orders a manager entered, they get one email that asks them to sign in and check their deputies. It has a link, and no names, subjects or document.
 - A deputy is unreachable for all of their residents at once, either until a given time or until someone says that they're back.
 - Disabling a contact's account records them as unreachable. They stay so until it's enabled and someone says that they're back.
 - In any 24 hours, a deputy can record 30 absences of their own, and a resident can make 30 changes to their deputies. Answering, saying that one is back, and what staff do have no limit.
@@ -46,4 +48,5 @@
 - Whoever can see a question can see whether the person who has it has opened it.
 - Costs are in pounds, and times are shown in the reader's own time zone.
 - Whoever a question comes to is sent an email with a link, which says nothing of the resident or the question.
+- A disabled account is sent neither of those emails, then or later.
 - A resident can be moved out once they have no open questions. Their records stay, and nothing more can be asked for them unless they move back in.

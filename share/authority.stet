@@ -36,6 +36,9 @@ pub data Chain {
   named: Naming?,
 }
 
+// Whether the resident is to be told of this order, since they can decide and didn't choose it.
+pub fn Chain.needs_checking(self) -> Bool { @is_able and @named?.grounds is not none }
+
 // The position of the deputy who may answer, if a deputy may.
 pub fn Chain.acting_place(self) -> Size? {
   claim if result is some(place) {

@@ -4,6 +4,7 @@ import server/backend { Staff, Tx }
 import ../share/subject { Subject }
 import ./access
 import ./history
+import ./order_mail
 import ./rows { Capacity, Reason }
 import ./state { State }
 
@@ -33,6 +34,19 @@ export mutation record(
     }
   }
 
+  // One mail is queued for them just if they get back a subject whose order a manager entered.
+  claim if succeeds {
+    has_news = any subject: Subject {
+      not (old db).is_able(resident_id, subject)
+        and db.is_able(resident_id, subject)
+        and db.orders.row((resident_id, subject.name))?.named.grounds is not none
+    }
+
+    order_mail.queue.calls.size == if has_news { 1 } else { 0 }
+  }
+
+  claim before order_mail.queue(_, recipient_id) { recipient_id == resident_id }
+
   _ = access.resident_for_staff(db, staff, resident_id)
   saved = abilities_of(db, resident_id)
   wanted = abilities.over(saved)
@@ -57,5 +71,9 @@ export mutation record(
   }
 
   history.record(edit db, edit tx, resident_id, :assessed(lost, regained), reason)
+  if regained.any(subject => db.chain(resident_id, subject, tx.now).needs_checking()) {
+    order_mail.queue(edit tx, resident_id)
+  }
+
   abilities_of(db, resident_id)
 }

@@ -8,6 +8,7 @@ import ./capacity { Ability }
 import ./cast { Family, answering, ask, chain_of, set_able, setting_order, visiting_family }
 import ./history
 import ./main { play }
+import ./people
 import ./rows { Reason }
 
 with scenarios
@@ -117,5 +118,83 @@ test "her own order brings no notice or mail, and saving it again adds nothing" 
       home.sarah.id,
     ]))
     expect entries(home) == earlier
+  })
+}
+
+// Edith can decide about visitors again, and a manager has given her Sarah alone.
+fn with_notice() -> Family {
+  home = visiting_family()
+  set_able(home.nurse, home.edith, :visitors, false)
+  enter_order(home, :visitors, [home.sarah.id])
+  set_able(home.nurse, home.edith, :visitors, true)
+  home
+}
+
+test "saving the same deputies in the dialog makes them her own too" with test_tabs {
+  play(() => {
+    home = with_notice()
+    tab = home.edith.client.open_tab("/residents/{home.edith.id}")
+    tab.click("Choose deputies for visitors")
+    tab.click("Save order")
+    expect tab.has_text(css("#subject-visitors"), "This order was chosen by Edith")
+    tab.click("Questions")
+    expect notices(tab) == []
+  })
+}
+
+test "she doesn't keep an order that she hasn't seen" with test_tabs {
+  play(() => {
+    home = with_notice()
+    tab = home.edith.client.open_tab("/")
+    tab.set_network(:late_request(5s))
+    tab.click("Keep this choice for visitors")
+    set_able(home.nurse, home.edith, :visitors, false)
+    enter_order(home, :visitors, [home.june.id, home.tom.id])
+    set_able(home.nurse, home.edith, :visitors, true)
+    wait(1m)
+    expect tab.texts(css(".order-notice strong")) == ["Your deputies are June, then Tom."]
+  })
+}
+
+test "keeping an order counts among her 30 changes in a day" {
+  play(() => {
+    home = with_notice()
+    edith = home.edith.client
+    keeping = setting_order(edith, home.edith, :visitors, [home.sarah.id])
+    keeps_first = each(true, false)
+    wait(24h)
+    if keeps_first { edith.send(keeping) }
+    for round in 0..if keeps_first { 29 } else { 30 } {
+      deputy = if round % 2 == 0 { home.tom } else { home.june }
+      edith.send(setting_order(edith, home.edith, :outings, [deputy.id]))
+    }
+
+    last = if keeps_first { setting_order(edith, home.edith, :outings, []) } else { keeping }
+    expect edith.send(last) fails e and e.message.starts_with("You've made too many changes")
+  })
+}
+
+test "a record that gives back only other subjects, or takes one away, sends no mail" {
+  play(() => {
+    home = with_notice()
+    wait(1m)
+    since = checkpoint()
+    set_able(home.nurse, home.edith, :outings, false)
+    set_able(home.nurse, home.edith, :outings, true)
+    set_able(home.nurse, home.edith, :visitors, false)
+    expect mails_to_edith(since) == []
+  })
+}
+
+test "a disabled account isn't mailed, and has its notice once it's enabled" with test_tabs {
+  play(() => {
+    (home, since) = (visiting_family(), checkpoint())
+    set_able(home.nurse, home.edith, :visitors, false)
+    enter_order(home, :visitors, [home.sarah.id])
+    home.nurse.send(Server.people.set_disabled(home.edith.id, true))
+    set_able(home.nurse, home.edith, :visitors, true)
+    expect mails_to_edith(since) == []
+    home.nurse.send(Server.people.set_disabled(home.edith.id, false))
+    expect notices(signed_in("Edith").open_tab("/")).size == 1
   })
 }

@@ -13,6 +13,22 @@ export query mine(user: User, db: State, now: Now) -> List<Chain> {
     chain.resident.id == user.id or access.is_named(db, user.id, chain.resident.id, chain.subject)
   }
 
+  // A resident is sent every order that a manager entered and that they could now change, as one
+  // to check.
+  claim every subject: Subject {
+    if db.residents.row(user.id) is not none
+        and db.is_able(user.id, subject)
+        and db.orders.row((user.id, subject.name)) is some(order)
+        and order.named.grounds is not none {
+      succeeds and any chain in result {
+        chain.resident.id == user.id
+          and chain.subject == subject
+          and chain.named == order.named
+          and chain.needs_checking()
+      }
+    }
+  }
+
   access.own_chains(db, user, now)
 }
 
@@ -59,15 +75,16 @@ export mutation set(
     fail calls.invalid("One of those people is no longer a contact.")
   }
 
-  // With the same deputies, all that can change is the document behind a manager's order.
+  // With the same deputies, only a manager's order can change: it gets another document, or the
+  // resident makes it their own.
+  named = Naming { recorded: db.stamp(tx), grounds: if needs_grounds { grounds } else { none } }
   if deputy_ids == db.deputy_ids(resident_id, subject) {
-    if not needs_grounds or saved?.named.grounds == grounds { return }
+    if saved?.named.grounds == named.grounds { return }
     if saved is some(order) and order.named.grounds is none {
       fail calls.invalid("{db.name_of(resident_id)} chose this order, so it needs no document.")
     }
   }
 
-  named = Naming { recorded: db.stamp(tx), grounds: if needs_grounds { grounds } else { none } }
   db.orders.put((resident_id, subject.name), Order { deputy_ids, named })
   names = db.names_of(deputy_ids)
   history.record(edit db, edit tx, resident_id, :order_set(subject, names), named.grounds else "")

@@ -1,11 +1,10 @@
 // The email that tells someone a question has come to them. Mail isn't private, so it has only a
 // link.
 import json { Json }
-import smtp
 import server/jobs
-import server/mail
 import server/saved_state { Tx }
 import ./mail_settings
+import ./member_mail
 import ./state { database, State }
 
 data NewTurn { question_id: Text, number: Int }
@@ -41,17 +40,11 @@ fn send(mailer: mail_settings.Mailer, site_url: Href, turn: NewTurn) {
   question = database.state().questions.get(turn.question_id) else return
   if question.status is not :open or question.turns.size != turn.number { return }
   holder = question.turns.last()?.holder else return
-  member = database.members().get(holder.id) else return
-  if member.disabled { return }
-  address = smtp.Address.parse_international(member.name) else return
-
   link: Href = "{site_url}/questions/{turn.question_id}"
-  message = smtp.Mail {
-    sender: smtp.Mailbox { name: "", address: mailer.sender },
-    to: [smtp.Mailbox { name: "", address }],
-    subject: "A question is waiting for your answer",
-    text: "The home has a question for you. To read and answer it, open this link and sign in.\n\n{link}\n",
-  }
-
-  with mail.Transport = mailer.relay { jobs.require_sent(mail.try_send("", message)) }
+  member_mail.send(
+    mailer,
+    holder.id,
+    "A question is waiting for your answer",
+    "The home has a question for you. To read and answer it, open this link and sign in.\n\n{link}\n",
+  )
 }

@@ -17,7 +17,7 @@ view HomeScreen() at "/" in Shell {
   if @me.is_staff {
     <Board open={@open}/>
   } else {
-    <Inbox me={@me} open={@open}/>
+    <Inbox me={@me} open={@open} chains={@chains}/>
     <Standing me={@me} chains={@chains} absence={@absence}/>
   }
 }

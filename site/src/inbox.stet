@@ -1,9 +1,11 @@
 // The first screen for a resident or a deputy.
+import ../../share/authority { Chain }
 import ../../src/account { Me }
 import ../../src/questions { Summary }
+import ./order_notice { OrderNotice }
 import ./question_list { QuestionList }
 
-pub view Inbox(me: Me, open: [Summary]) {
+pub view Inbox(me: Me, open: [Summary], chains: [Chain]) {
   live mine = open.filter(question => question.is_mine)
   live others = open.filter(question => not question.is_mine)
 
@@ -22,6 +24,9 @@ pub view Inbox(me: Me, open: [Summary]) {
       </p>
     </hgroup>
   </header>
+  for chain in chains if me.is_resident and chain.needs_checking() key chain.subject {
+    <OrderNotice chain={chain}/>
+  }
   if not @mine.is_empty() { <div id="mine"><QuestionList questions={@mine}/></div> }
   if not @others.is_empty() {
     <section id="others">
