@@ -1,0 +1,88 @@
+// Questions that are with someone who can't sign in.
+import test_tabs { BrowserTab, css }
+import server/scenarios { anonymous, becomes_true, checkpoint }
+import ./account { mailed_code, signed_in }
+import ./answers
+import ./cast {
+  Family, ask, new_contact, new_nurse, new_resident, set_able, setting_order, visiting_family,
+}
+import ./contacts { ContactDetails }
+import ./history
+import ./main { play }
+import ./people
+import ./questions
+import ./reset
+import ./residents
+
+with scenarios
+
+// Who has each question in this part of the board, and what it says of them.
+fn holders(desk: BrowserTab, section: Literal) -> List<Text> {
+  desk.texts(css("#{section} .holder > *"))
+}
+
+test "staff are told that a question's deputy hasn't accepted, until she does" with test_tabs {
+  play(() => {
+    (nurse, since) = (new_nurse(), checkpoint())
+    edith = new_resident(nurse, "Edith")
+    tom = new_contact(nurse, edith, "Tom")
+    details = ContactDetails { relationship: "Friend", phone: "" }
+    june_id = nurse.send(Server.contacts.add(edith.id, "June", "june@example.com", details))
+    code = mailed_code("June", since)
+    edith.client.send(setting_order(nurse, edith, :visitors, [june_id, tom.id]))
+    set_able(nurse, edith, :visitors, false)
+    id = nurse.send(Server.questions.post(edith.id, :visitors, "Vicar?", "", none, none))
+
+    (desk, screen) = (nurse.open_tab("/"), nurse.open_tab("/questions/{id}"))
+    expect holders(desk, "stuck") == ["With June", "Hasn't accepted their invitation"]
+    expect holders(desk, "waiting") == [] and desk.texts(css(".stats dd")) == ["0", "1", "0", "0"]
+    expect screen.is_visible("Hasn't accepted their invitation")
+
+    expect tom.client.send(Server.questions.open()).is_empty()
+    expect tom.client.send(Server.answers.give(id, 1, :yes, "")) fails e and e.kind is :not_found
+    expect holders(edith.client.open_tab("/"), "others") == ["With June", "Not opened yet"]
+    for path in ["/", "/questions/{id}", "/residents/{edith.id}"] {
+      expect not edith.client.open_tab(path).screen().contains("invitation")
+    }
+
+    anonymous().send(Server.reset.set_password(code, "a-password"))
+    expect becomes_true(5s, () => holders(desk, "waiting") == ["With June", "Not opened yet"])
+    expect not desk.is_visible("Needs your attention")
+    expect becomes_true(5s, () => not screen.is_visible("Hasn't accepted their invitation"))
+    signed_in("June").send(Server.answers.give(id, 1, :yes, ""))
+  })
+}
+
+test "a question stays with a resident whose account is disabled, and says so" with test_tabs {
+  play(() => {
+    home = visiting_family()
+    id = ask(home, :visitors, "Vicar?")
+    (desk, screen) = (home.nurse.open_tab("/"), home.nurse.open_tab("/questions/{id}"))
+    home.nurse.send(Server.people.set_disabled(home.edith.id, true))
+    expect becomes_true(5s, () => holders(desk, "stuck") == ["With Edith", "Account disabled"])
+    expect desk.texts(css(".stats dd")) == ["1", "0", "0", "0"]
+    expect becomes_true(5s, () => screen.is_visible("Account disabled"))
+
+    home.nurse.send(Server.questions.withdraw(id, "She has left"))
+    expect becomes_true(5s, () => not screen.is_visible("Account disabled"))
+  })
+}
+
+test "a resident whose account is disabled isn't moved back in until it's enabled" {
+  play(() => {
+    nurse = new_nurse()
+    id = new_resident(nurse, "Edith").id
+    nurse.send(Server.people.set_disabled(id, true))
+    nurse.send(Server.residents.set_moved_out(id, true))
+    earlier = nurse.send(Server.history.list(id, none))
+    refusal = "That account has been disabled."
+    expect nurse.send(Server.residents.set_moved_out(id, false)) fails e and e.message == refusal
+    expect nurse.send(Server.residents.admit("Edith", "edith@example.com", "1")) fails e
+      and e.message == refusal
+    expect nurse.send(Server.history.list(id, none)) == earlier
+
+    nurse.send(Server.people.set_disabled(id, false))
+    nurse.send(Server.residents.set_moved_out(id, false))
+    expect not nurse.send(Server.residents.one(id)).has_moved_out
+  })
+}
