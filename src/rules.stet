@@ -22,6 +22,14 @@ fn only_staff_add_residents(before: State, after: State, tx: Tx) -> Bool {
   after.residents.all_changes(before.residents, (_, _, new) => is_by_staff(tx) and new is not none)
 }
 
+// Their questions would go to someone who can't sign in.
+fn newcomers_are_enabled(before: State, after: State, tx: Tx) -> Bool {
+  after.residents.all_changes(before.residents, (id, was, new) => {
+    is_moving_in = new?.has_moved_out == false and was?.has_moved_out != false
+    not is_moving_in or tx.members.get(id)?.disabled != true
+  })
+}
+
 fn only_staff_change_contacts(before: State, after: State, tx: Tx) -> Bool {
   after.contacts.all_changes(before.contacts, (_, _, _) => is_by_staff(tx))
 }

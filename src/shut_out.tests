@@ -1,10 +1,10 @@
 // Questions that are with someone who can't sign in.
 import test_tabs { BrowserTab, css }
 import server/scenarios { anonymous, becomes_true, checkpoint }
-import ./account { mailed_code, signed_in }
+import ./account { email_of, mailed_code, signed_in }
 import ./answers
 import ./cast {
-  Family, ask, new_contact, new_nurse, new_resident, set_able, setting_order, visiting_family,
+  Actor, ask, new_contact, new_nurse, new_resident, set_able, setting_order, visiting_family,
 }
 import ./contacts { ContactDetails }
 import ./history
@@ -84,5 +84,48 @@ test "a resident whose account is disabled isn't moved back in until it's enable
     nurse.send(Server.people.set_disabled(id, false))
     nurse.send(Server.residents.set_moved_out(id, false))
     expect not nurse.send(Server.residents.one(id)).has_moved_out
+  })
+}
+
+test "whoever has a question, it needs attention just when they can't sign in" with test_tabs {
+  set_time_limit(2m)
+  (name, has_accepted) = (each("Edith", "June"), each(true, false))
+  (was_disabled, is_disabled) = each((false, false), (true, true), (true, false))
+  play(() => {
+    (manager, since) = (signed_in("admin"), checkpoint())
+    edith_id = manager.send(Server.residents.admit("Edith", "edith@example.com", "12"))
+    details = ContactDetails { relationship: "Friend", phone: "" }
+    june_id = manager.send(Server.contacts.add(edith_id, "June", "june@example.com", details))
+    if name == "June" {
+      edith = Actor { id: edith_id, client: manager }
+      set_able(manager, edith, :visitors, false)
+      manager.send(setting_order(manager, edith, :visitors, [june_id], "A letter"))
+    }
+
+    code = mailed_code(name, since)
+    _ = manager.send(Server.questions.post(edith_id, :visitors, "Vicar?", "", none, none))
+    id = if name == "June" { june_id } else { edith_id }
+    if has_accepted {
+      anonymous().send(Server.reset.set_password(code, "a-password"))
+    }
+
+    if was_disabled { manager.send(Server.people.set_disabled(id, true)) }
+    if was_disabled and not is_disabled { manager.send(Server.people.set_disabled(id, false)) }
+
+    signing_in = Server.account.sign_in(email_of(name), "a-password")
+    expected: List<Text> = if name == "June" and was_disabled {
+      ["Nobody can answer"]  // Disabling a deputy records them as unreachable.
+    } else if anonymous().post_call(signing_in).status() == 200 {
+      []
+    } else {
+      [
+        "With {name}",
+        if is_disabled { "Account disabled" } else { "Hasn't accepted their invitation" },
+      ]
+    }
+
+    desk = manager.open_tab("/")
+    expect holders(desk, "stuck") == expected
+    expect holders(desk, "waiting").is_empty() != expected.is_empty()
   })
 }

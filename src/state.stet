@@ -95,6 +95,12 @@ pub State is saved_state.Stored {
     // A proof can't see what role the library has saved for an account, so this is only checked.
     tx.guard_rule("no resident or contact is staff", staff_have_no_part(before, after, tx))
 
+    // Nor can it see whether an account is disabled.
+    tx.guard_rule(
+      "nobody moves in with a disabled account",
+      newcomers_are_enabled(before, after, tx),
+    )
+
     kept_residents =
       tx.keeps_rule("only staff add residents", only_staff_add_residents(before, after, tx))
     proved require kept_residents

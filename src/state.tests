@@ -118,6 +118,23 @@ test "no resident or contact is staff" {
   expect tx.broken_rule.map(broken => "{broken.text()}") == "no resident or contact is staff"
 }
 
+test "nobody moves in with a disabled account" {
+  var tx = saved_state.fake_tx("manager", Moment.epoch(), Role.admin.rank())
+  id = members.add_account(edit tx, "ann@example.com", members.no_password(), database).id
+  var before = sample_state()
+  if each(true, false) {
+    before.residents.put(id, Resident { room: "1", has_moved_out: true })
+  }
+
+  var after = copy before
+  after.residents.put(id, Resident { room: "1" })
+  expect newcomers_are_enabled(before, after, tx)
+  members.disable(edit tx, id, members.allowed_by_app(), database)
+  saved_state.run_rules(before, after, edit tx)
+  expect tx.broken_rule.map(broken => "{broken.text()}")
+    == "nobody moves in with a disabled account"
+}
+
 test "only staff record who can decide, and in their own name" {
   key = ("edith", "outings")
   expect is_allowed("nurse", db => db.capacities.put(key, unable("nurse")))
