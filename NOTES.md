@@ -5,7 +5,6 @@
 - **May staff write down a resident's spoken answer?** We took "only her own answer counts" strictly, so they may not. Each resident needs an account, and so an email address. Whoever reads that mailbox can sign in as them, so it shouldn't be one that staff share.
 - **Is a deputy who doesn't reply unavailable?** Not by itself. A question that's overdue stays with them until staff record that they can't be reached.
 - **May one resident be another's deputy,** as a husband might? Not at present, since he could lose the ability to decide too. Nor may staff, since they record who is unavailable.
-- **What should happen to a question for someone who can't sign in?** It stays with a deputy who has never accepted their invitation, and with an able resident whose account is disabled or not yet accepted. The board only says "Not opened yet". "Move back in" also accepts a disabled resident, though "Add a resident" doesn't. The board could say why it's stuck, or such a deputy could count as unreachable.
 - **How should a wrong name or email address be put right?** Neither can be changed. Whoever gets a mistyped invitation can sign in as that resident or contact, until staff disable the account and add the person afresh. Letting staff change an address would let them sign in as anyone.
 - **Should one member of staff be able to add a resident or a contact unchecked?** They can, so they could give a second address of their own and answer under that name. A former member of staff can also be made a contact. Likewise, any one manager can demote or disable the others. The alternative is a second person's approval.
 
@@ -46,7 +45,8 @@
 - An answer is yes or no, with an optional comment. To change a question, staff withdraw it and post another.
 - A question can't be needed by a time that has passed. One that's overdue can still be answered.
 - Whoever can see a question can see whether the person who has it has opened it.
+- A question stays with someone who can't sign in. The board lists it under "Needs your attention", and both there and on its own screen it says "Account disabled", or else "Hasn't accepted their invitation". Only staff are told that, and it goes once the person can sign in. The board's counts still have it with that person.
 - Costs are in pounds, and times are shown in the reader's own time zone.
 - Whoever a question comes to is sent an email with a link, which says nothing of the resident or the question.
 - A disabled account is sent neither of those emails, then or later.
-- A resident can be moved out once they have no open questions. Their records stay, and nothing more can be asked for them unless they move back in.
+- A resident can be moved out once they have no open questions. Their records stay, and nothing more can be asked for them unless they move back in. Nobody moves in, or back in, while their account is disabled.

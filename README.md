@@ -43,11 +43,12 @@ The last two are in src/privacy.stet, and cover the queries that it lists, which
 ## What's checked as it runs
 These are checked as each change is saved, and are tested, but aren't proved.
 - No resident or contact is staff. That goes by account, so it can't tell if one person has two.
+- Nobody moves in, or back in, while their account is disabled.
 - Someone who isn't staff adds at most 30 entries to a resident's history in 24 hours, apart from saying that they're back. That limits the turns and the mail that they can cause too. Nothing limits how many requests a signed-in person sends.
 
 ## What's only tested
 - That the lists don't give away that a hidden question exists, and that no mutation gives away a secret. One test tries every route as a stranger, and others compare all that an outsider is sent with a secret and without it.
-- That a disabled deputy is passed over.
+- That a disabled deputy is passed over, and that staff, and only they, are told when a question is with someone who can't sign in.
 - The order of each list, and the search and the columns in the list of decisions.
 - Accounts, the mail, and everything on the page. Scenes cover stale screens, races, lost replies, crashes and restarts.
 

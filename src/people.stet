@@ -58,6 +58,19 @@ export query list(staff: Staff) -> List<Account> {
   })
 }
 
+pub type Obstacle = not_accepted | disabled
+pub data ShutOut { key id: Text, obstacle: Obstacle }
+
+// Everyone who can't sign in, so that staff can be told which questions are stuck.
+export query shut_out(_: Staff) -> List<ShutOut> {
+  database.members()
+    .list().items
+    .filter(member => member.disabled or member.invited)
+    .map(member => {
+      ShutOut { id: member.id, obstacle: if member.disabled { :disabled } else { :not_accepted } }
+    })
+}
+
 // Adds a member, and mails them a link. Until they've used it, inviting them again sends a new one.
 // Checking the mail settings needs a port, which a transaction can't use. So this returns `After`,
 // and Invitation's `save` is the transaction.
@@ -82,6 +95,8 @@ Invitation is backend.Change {
   }
 }
 
+pub const account_disabled = "That account has been disabled."
+
 // Returns the id of the account for a new resident or contact, and invites them if they have none.
 // The name has to match as well, so that a slip in the address can't let the wrong person in.
 pub fn find_or_invite(
@@ -101,9 +116,7 @@ pub fn find_or_invite(
     fail calls.invalid("That address belongs to a member of staff.", field: "email")
   }
 
-  if member.disabled {
-    fail calls.invalid("That account has been disabled.", field: "email")
-  }
+  if member.disabled { fail calls.invalid(account_disabled, field: "email") }
 
   check_is_known_as(db, member.id, name)
   member.id

@@ -82,6 +82,10 @@ export mutation set_moved_out(
 
   saved = access.resident_for_staff(db, staff, id)
   if saved.has_moved_out == has_moved_out { return }
+  if not has_moved_out and tx.members.get(id)?.disabled == true {
+    fail calls.invalid(people.account_disabled)
+  }
+
   if db.questions.count_by(it => it.open_for, id) > 0 {
     fail calls.invalid("{db.name_of(id)} still has open questions. Withdraw those first.")
   }

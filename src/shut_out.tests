@@ -41,6 +41,10 @@ test "staff are told that a question's deputy hasn't accepted, until she does" w
     expect tom.client.send(Server.questions.open()).is_empty()
     expect tom.client.send(Server.answers.give(id, 1, :yes, "")) fails e and e.kind is :not_found
     expect holders(edith.client.open_tab("/"), "others") == ["With June", "Not opened yet"]
+    for client in [copy edith.client, copy tom.client] {
+      expect client.send(Server.people.shut_out()) fails e and e.kind is :forbidden
+    }
+
     for path in ["/", "/questions/{id}", "/residents/{edith.id}"] {
       expect not edith.client.open_tab(path).screen().contains("invitation")
     }

@@ -5,8 +5,10 @@ import ../../share/authority { Person }
 import ../../src/account { Me }
 import ../../src/answers
 import ../../src/contacts
-import ../../src/questions { Detail }
+import ../../src/people
+import ../../src/questions { Detail, Summary }
 import ./absence_controls { AbsenceButton }
+import ./obstacles { ObstacleBadge, obstacle_to }
 
 // How far this person had got with answering. The error page replaces a deputy's screen while the
 // question is with the resident, so this is kept outside the view until they go elsewhere.
@@ -111,6 +113,7 @@ view NotYours(detail: Detail, was_mine: Bool, is_staff: Bool) {
         "Nobody can answer it just now. It will move on by itself as soon as somebody can."
       }
     </p>
+    if is_staff { <WhyStuck question={detail.summary}/> }
     if is_staff and @holder is some(person) and person.id != detail.summary.resident.id {
       <Chase resident_id={detail.summary.resident.id} deputy={person} key={person.id}/>
     } else if is_staff and @holder is none {
@@ -119,6 +122,14 @@ view NotYours(detail: Detail, was_mine: Bool, is_staff: Bool) {
       </p>
     }
   </div>
+}
+
+view WhyStuck(question: Summary) {
+  live accounts = Server.people.shut_out()
+
+  if @accounts is some(shut_out) and obstacle_to(question, shut_out) is some(obstacle) {
+    <ObstacleBadge obstacle={obstacle}/>
+  }
 }
 
 // What staff need when a deputy is slow to answer: their number, and a way to pass them over.

@@ -1,12 +1,17 @@
 // The staff's board of every open question.
 import icons { Icon }
+import ../../src/people { ShutOut }
 import ../../src/questions { Summary }
 import ./board_asides { AwayDeputies, LatestDecisions }
+import ./obstacles { obstacle_to }
 import ./question_list { QuestionList, is_overdue }
 
 pub view Board(open: [Summary]) {
-  live stuck = open.filter(question => question.turn.holder is none)
-  live waiting = open.filter(question => question.turn.holder is not none)
+  live accounts = Server.people.shut_out()
+  live shut_out = @accounts else []
+  live stuck = open.filter(question => is_stuck(question, @shut_out))
+  live waiting = open.filter(question => not is_stuck(question, @shut_out))
+  live with_nobody = open.count(question => question.turn.holder is none)
   live with_residents = open.count(question => question.turn.holder?.id == question.resident.id)
   live overdue = open.count(question => is_overdue(question))
 
@@ -17,8 +22,8 @@ pub view Board(open: [Summary]) {
   </header>
   <dl class="stats">
     <div><dt>"With residents"</dt><dd>"{@with_residents}"</dd></div>
-    <div><dt>"With deputies"</dt><dd>"{@waiting.size - @with_residents}"</dd></div>
-    <div><dt>"With nobody"</dt><dd class.danger={not @stuck.is_empty()}>"{@stuck.size}"</dd></div>
+    <div><dt>"With deputies"</dt><dd>"{open.size - @with_nobody - @with_residents}"</dd></div>
+    <div><dt>"With nobody"</dt><dd class.danger={@with_nobody > 0}>"{@with_nobody}"</dd></div>
     <div><dt>"Overdue"</dt><dd class.danger={@overdue > 0}>"{@overdue}"</dd></div>
   </dl>
   <div class="with-aside board">
@@ -26,7 +31,7 @@ pub view Board(open: [Summary]) {
       if not @stuck.is_empty() {
         <section class="stack" id="stuck">
           <h2>"Needs your attention"</h2>
-          <QuestionList questions={@stuck}/>
+          <QuestionList questions={@stuck} shut_out={@shut_out}/>
         </section>
       }
       <section class="stack" id="waiting">
@@ -37,4 +42,8 @@ pub view Board(open: [Summary]) {
     </div>
     <aside class="stack"><LatestDecisions/><AwayDeputies/></aside>
   </div>
+}
+
+fn is_stuck(question: Summary, shut_out: [ShutOut]) -> Bool {
+  question.turn.holder is none or obstacle_to(question, shut_out) is not none
 }

@@ -1,8 +1,10 @@
 // Open questions, as they're listed on the board and on each person's first screen.
 import locale
 import widgets/relative_time { RelativeTime }
+import ../../src/people { Obstacle, ShutOut }
 import ../../src/question_rows { Cost }
 import ../../src/questions { Summary }
+import ./obstacles { ObstacleBadge, obstacle_to }
 import ./subjects { SubjectIcon }
 
 // The time, to within half a minute, for saying what's overdue.
@@ -21,13 +23,15 @@ pub fn is_overdue(question: Summary) -> Bool {
 
 pub fn pounds(cost: Cost) -> Text { locale.money(cost, "GBP") }
 
-pub view QuestionList(questions: [Summary]) {
+pub view QuestionList(questions: [Summary], shut_out: [ShutOut] = []) {
   <ul class="questions">
-    for question in questions { <QuestionRow question={question}/> }
+    for question in questions {
+      <QuestionRow question={question} obstacle={obstacle_to(question, shut_out)}/>
+    }
   </ul>
 }
 
-view QuestionRow(question: Summary) {
+view QuestionRow(question: Summary, obstacle: Obstacle?) {
   live wording = question.wording
 
   <li class="card" class.mine={question.is_mine}>
@@ -51,14 +55,13 @@ view QuestionRow(question: Summary) {
         <span class="button primary">"Answer"</span>
       } else if question.turn.holder is some(holder) {
         <strong>"With {holder.name}"</strong>
-        <small class="muted">
-          if question.turn.opened is some(time) {
-            "Opened "
-            <RelativeTime at={time} is_past={true}/>
-          } else {
-            "Not opened yet"
-          }
-        </small>
+        if obstacle is some(reason) {
+          <ObstacleBadge obstacle={reason}/>
+        } else if question.turn.opened is some(time) {
+          <small class="muted">"Opened " <RelativeTime at={time} is_past={true}/></small>
+        } else {
+          <small class="muted">"Not opened yet"</small>
+        }
       } else {
         <span class="badge danger">"Nobody can answer"</span>
       }
