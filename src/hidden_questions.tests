@@ -115,3 +115,18 @@ test "a deputy's screen doesn't reopen a question by itself when it comes back" 
     expect tom.is_visible("Send answer")
   })
 }
+
+test "an answer that's on its way as she recovers is refused, in plain words" with test_tabs {
+  play(() => {
+    home = visiting_family()
+    set_able(home.nurse, home.edith, :visitors, false)
+    id = ask(home, :visitors, "Vicar?")
+    tom = home.tom.client.open_tab("/questions/{id}")
+    tom.click("Yes")
+    tom.set_network(:late_request(1s))
+    tom.click("Send answer")
+    set_able(home.nurse, home.edith, :visitors, true)
+    expect becomes_true(10s, () => not tom.is_visible("Vicar?") and tom.screen().contains(ended))
+    expect home.nurse.send(Server.questions.one(id)).outcome is none
+  })
+}
