@@ -1,25 +1,20 @@
 # Notes
 
 ## Open questions
-- **Who names deputies for someone who arrives unable to decide?** The brief has residents name their own. So that such a resident isn't left with nobody, the manager may enter an order for a subject that the resident can't decide about, and has to say which document it comes from. Every receipt that rests on that order says so.
-- **May staff write down a resident's spoken answer?** We took "only her own answer counts" strictly, so they may not. Each resident needs an account, and so an email address. Whoever reads that mailbox can sign in as them, so it shouldn't be one that staff share.
-- **Is a deputy who doesn't reply unavailable?** Not by itself. A question that's overdue stays with them until staff record that they can't be reached.
-- **May one resident be another's deputy,** as a husband might? Not at present, since he could lose the ability to decide too. Nor may staff, since they record who is unavailable.
-- **How should a wrong name or email address be put right?** Neither can be changed. Whoever gets a mistyped invitation can sign in as that resident or contact, until staff disable the account and add the person afresh. Letting staff change an address would let them sign in as anyone.
-- **Should one member of staff be able to add a resident or a contact unchecked?** They can, so they could give a second address of their own and answer under that name. A former member of staff can also be made a contact. Likewise, any one manager can demote or disable the others. The alternative is a second person's approval.
+- **Should a resident whose account is disabled be mailed about their deputies?** They aren't, then or later, since disabling is how a mistyped address is shut out. Their notice is there once they can sign in.
 
 ## Rules that must always hold
-1. While a resident is recorded as able to decide about a subject, only their own answer counts.
+1. While a resident is recorded as able to decide about a subject, only their own answer counts. For now, staff can't write down a spoken one.
 2. Otherwise only the first reachable deputy in their order for that subject may answer. A fallback deputy is asked only when everyone ahead is unreachable. If nobody is left, nobody answers.
 3. An answer from someone whose authority ended after they opened the question is refused. That holds even if it has since come back: they have to look at the question again.
 4. Every open question is on the screen of the person who may answer it, and moves when that changes.
 5. Every answer is kept with a receipt that says why that person had authority at that moment.
 6. A question gets at most one answer, and none once it's withdrawn. Its words, where it has been, its answer and its receipt are never changed or removed.
-7. Only the resident chooses their deputies while they can decide. Otherwise only the manager can, on written grounds.
-8. Only staff add residents and their contacts, record who can decide, and post or withdraw questions. Staff never answer one, and no resident or contact is staff.
+7. Only the resident chooses their deputies while they can decide. Otherwise only the manager can, on written grounds, which each receipt that rests on that order cites.
+8. Only staff add residents and their contacts, record who can decide, and post or withdraw questions. Staff never answer one. No resident or contact is staff, and no resident is a contact, so neither staff nor residents are deputies.
 9. Only staff, or the deputy themselves, record that a deputy is unreachable or is back.
 10. Each change to a resident's ability or deputies, to who their contacts are or whether they can be reached, or to whether they live here, goes in their history. That is never changed or removed.
-11. A resident's or a contact's name is never changed, since deputies are chosen by name and receipts give names.
+11. A resident's or a contact's name is never changed, since deputies are chosen by name and receipts give names. Nor is anyone's email address, since whoever could change it could sign in as them.
 12. No deputy ever learns from the app what a resident answered for themselves. A deputy doesn't see a question while it's with the resident, or ever again if it was answered or withdrawn there. To them it's as if it didn't exist, except that a late answer is refused because their authority ended.
 13. A resident who can decide is always shown when their deputies weren't their own choice. For each such subject, their first screen has a notice with the deputies, and who entered the order, when and from what document. It stays until they keep them or choose others, and the manager's order is in force meanwhile.
 14. Nobody sees more than this table gives them.
@@ -40,6 +35,8 @@
 - A resident who keeps a manager's order, or saves the same deputies again, makes it their own. That goes in their history and counts among their 30 changes. Later receipts say that they chose it, and earlier ones don't change. Saving an order that's already their own does nothing.
 - When a record of ability gives a resident back one or more subjects whose orders a manager entered, they get one email that asks them to sign in and check their deputies. It has a link, and no names, subjects or document.
 - A deputy is unreachable for all of their residents at once, either until a given time or until someone says that they're back.
+- For now, a deputy who doesn't reply isn't unreachable. An overdue question stays with them until it's recorded that they are.
+- One member of staff may add a resident or a contact, with nobody's approval, and any manager may demote or disable another.
 - Disabling a contact's account records them as unreachable. They stay so until it's enabled and someone says that they're back.
 - In any 24 hours, a deputy can record 30 absences of their own, and a resident can make 30 changes to their deputies. Answering, saying that one is back, and what staff do have no limit.
 - An answer is yes or no, with an optional comment. To change a question, staff withdraw it and post another.
@@ -48,5 +45,5 @@
 - A question stays with someone who can't sign in. The board lists it under "Needs your attention", and both there and on its own screen it says "Account disabled", or else "Hasn't accepted their invitation". Only staff are told that, and it goes once the person can sign in. The board's counts still have it with that person.
 - Costs are in pounds, and times are shown in the reader's own time zone.
 - Whoever a question comes to is sent an email with a link, which says nothing of the resident or the question.
-- A disabled account is sent neither of those emails, then or later.
+- A disabled account is sent no email about questions or deputies.
 - A resident can be moved out once they have no open questions. Their records stay, and nothing more can be asked for them unless they move back in. Nobody moves in, or back in, while their account is disabled.

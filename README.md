@@ -1,11 +1,27 @@
 # Speaking for a Resident
 
-A care home's decision board. Residents name deputies, in a fallback order, for spending, outings and visitors. Staff record who can't decide and who can't be reached. When staff post a question, it goes to the one person who may answer it, and moves by itself when that changes. Each answer is kept with a receipt that says why that person had authority. NOTES.md has the rules, and the questions that the brief left open.
+A care home's decision board. Residents name deputies, in a fallback order, for spending, outings and visitors. Staff record who can't decide and who can't be reached. When staff post a question, it goes to the one person who may answer it, and moves by itself when that changes. Each answer is kept with a receipt that says why that person had authority. NOTES.md has the rules.
 
 ## Starting it
     ADMIN_NAME="Ann Reed" ADMIN_EMAIL=ann@example.com ADMIN_PASSWORD=a-long-password stet run --watch
 
 Open http://127.0.0.1:8081 and sign in as that manager. Add a resident, and then their contacts. Each is invited by email, and `stet run` prints those mails, so open their links in another browser profile. The server starts without those settings too, but then nobody can sign in. `stet test` runs the tests. Both commands need Node 22.15 or later.
+
+## Its limits
+- The app can't know whether what staff record is true. It keeps who recorded it, and when.
+- Staff can't write down a resident's spoken answer, so each resident needs an account and an email address. Whoever reads that mailbox can sign in as them, so it shouldn't be one that staff share.
+- A deputy who doesn't reply keeps the question until it's recorded that they can't be reached.
+- One member of staff may add a resident or a contact unchecked, even at a second address of their own. Any manager may demote or disable another.
+- A wrong name or address can't be edited.
+
+### After a mistyped address
+Whoever gets the invitation can sign in as that person, so do the first step at once.
+1. Under People, choose "Disable account" for the wrong address. That signs them out and stops the invitation's link from working.
+2. Look under Decisions, and in the resident's history, for anything done in that name. An answer can't be removed, so post its question again once the rest is done.
+3. For a contact, add them again with the right address. Have the resident, or the manager where the resident can't decide, put the new contact in place of the old in each order. The old one is marked unreachable, and can then be removed.
+4. For a resident, withdraw their open questions, move them out, and add them again with the right address. The new record is empty, and presumes that they can decide. So record their ability before posting any question, add their contacts, and have their deputies chosen again.
+
+Those steps also put a wrong name right, but they need another address, since the old account keeps its own.
 
 ## What's proved
 ### Of every change
@@ -53,8 +69,6 @@ These are checked as each change is saved, and are tested, but aren't proved.
 - Accounts, the mail, and everything on the page. Scenes cover stale screens, races, lost replies, crashes and restarts.
 
 Two tests play random days against plain models. src/model.tests checks which answers are taken, and src/home_model.tests checks what everyone sees, and the notices and mail about deputies, with two residents and many questions.
-
-The app can't know whether what staff record is true. It keeps who recorded it, and when. Managers can demote or disable each other.
 
 ## Finding your way
 - share/authority.stet works out who may answer. Start there.
