@@ -45,10 +45,10 @@ These are proved of every mutation and job, and are checked again as each change
 - An answer is accepted just when it comes from the person who may give it, in the current turn. A question is accepted just when its resident lives here and it isn't needed in the past, and a withdrawal just when its question is open. These are about the app's own refusals, so they leave out signing in, a failing disk and a panic. That other valid changes are accepted is only tested.
 - What's saved is what was sent, for an answer's choice and comment, a question's words, a withdrawal's reason, an order's deputies, the document that a manager gives for them, and an absence. For rooms and contacts' details, that's only tested.
 - Recording ability changes it only for the resident and the subjects that were sent, and to what was sent. That it makes every change that was sent is only tested.
-- A resident is sent each order that a manager entered for a subject that they can decide about, as one to check. Once they've saved an order, it cites no document, and so has no notice. That their first screen draws the notice is only tested.
+- A resident is sent each order that a manager entered for a subject that they can decide about, as one to check. Once they've saved an order, it cites no document. That their first screen has a notice for just the orders to check is only tested.
 - A record of ability queues one email for the resident just when it gives them back a subject whose order a manager entered. Sending it, and what it says, are only tested.
 - Someone who opens a question is sent its words, its turns and its outcome as they were saved.
-- A question is shown just to staff, its resident, the deputy who answered it, and each deputy whom it has reached and who is still in the order. That last kind isn't shown it while it's with the resident, if it closed there, or while the resident is moved out. The list of open questions has all that someone may see, and says which are theirs. So whoever may answer a question has it in their list.
+- A question is shown just to staff, its resident, the deputy who answered it, and each deputy whom it has reached and who is still in the order. A deputy who didn't answer it isn't shown it while it's with the resident, if it closed there, or while the resident is moved out. The list of open questions has all that someone may see, and says which are theirs. So whoever may answer a question has it in their list.
 - The words and the outcome of a question that a resident answered for themselves go only to them and staff.
 - A resident's profile, contacts and history go only to staff and that resident. A deputy's list of orders has only those that name them.
 - A question's words and outcome make no difference to any query's reply or refusal, for someone who may not see it. If they ask for it, they're told just what they would be if it didn't exist. The same goes for an answer from them, unless the question was once theirs.
