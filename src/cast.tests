@@ -51,6 +51,11 @@ pub fn new_resident(nurse: TestClient, name: UserName, room: Room = "12") -> Act
   accepting(name, () => nurse.send(Server.residents.admit(name, email_of(name), room)))
 }
 
+// Nobody can sign in as this resident, so the client is a visitor's.
+pub fn new_resident_without_account(nurse: TestClient, name: UserName, room: Room = "21") -> Actor {
+  Actor { id: nurse.send(Server.residents.admit(name, "", room)), client: anonymous() }
+}
+
 pub fn new_contact(
   nurse: TestClient,
   resident: Actor,

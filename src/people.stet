@@ -58,17 +58,19 @@ export query list(staff: Staff) -> List<Account> {
   })
 }
 
-pub type Obstacle = not_accepted | disabled
+pub type Obstacle = no_account | not_accepted | disabled
 pub data ShutOut { key id: Text, obstacle: Obstacle }
 
 // Everyone who can't sign in, so that staff can be told which questions are stuck.
 export query shut_out(_: Staff) -> List<ShutOut> {
-  database.members()
-    .list().items
-    .filter(member => member.disabled or member.invited)
-    .map(member => {
-      ShutOut { id: member.id, obstacle: if member.disabled { :disabled } else { :not_accepted } }
-    })
+  // The residents are read first, so that one who is being added isn't taken to have no account.
+  resident_ids = database.state().residents.all().keys()
+  accounts = database.members()
+  without_accounts = resident_ids.filter(id => accounts.get(id) is none)
+  unusable = accounts.list().items.filter(member => member.disabled or member.invited)
+  without_accounts.map(id => ShutOut { id, obstacle: :no_account }) + unusable.map(member => {
+    ShutOut { id: member.id, obstacle: if member.disabled { :disabled } else { :not_accepted } }
+  })
 }
 
 // Adds a member, and mails them a link. Until they've used it, inviting them again sends a new one.

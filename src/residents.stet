@@ -36,9 +36,9 @@ export query list(staff: Staff, db: State, now: Now) -> List<Profile> {
 }
 
 // Adds a resident, invites them to choose a password, and returns their id. Someone who
-// lived here before gets their records back.
+// lived here before gets their records back. If `email` is blank, they're new and get no account.
 export mutation admit(_: Staff, name: UserName, email: Text, room: Room) -> After<Admission, Text> {
-  account_mail.check_can_send()
+  if not email.is_blank() { account_mail.check_can_send() }
   After(Admission { name, email, room })
 }
 
@@ -46,7 +46,12 @@ data Admission { name: UserName, email: Text, room: Room }
 
 Admission is backend.Change {
   fn save(self, staff: Staff, edit db: State, edit tx: Tx) -> Text {
-    id = people.find_or_invite(edit db, edit tx, staff, @name, @email)
+    id = if @email.is_blank() {
+      add_without_account(edit db, edit tx, @name)
+    } else {
+      people.find_or_invite(edit db, edit tx, staff, @name, @email)
+    }
+
     if db.residents.get(id)?.has_moved_out == false {
       fail calls.invalid("{@name} is already a resident.", field: "email")
     }
@@ -62,6 +67,14 @@ Admission is backend.Change {
     history.record(edit db, edit tx, id, :moved_in)
     id
   }
+}
+
+// Returns an id that no account has or will have, so nobody can sign in as them or be sent their
+// mail.
+fn add_without_account(edit db: State, edit tx: Tx, name: UserName) -> Text {
+  id = tx.new_id()
+  db.names.insert(id, name)
+  id
 }
 
 export mutation change_room(staff: Staff, edit db: State, id: Text, change: Edit<Room>) -> Room {

@@ -21,7 +21,8 @@ pub type Reason = Text
 
 pub type Note = Text where it.char_count() <= 200, "Keep the note to 200 characters."
 
-// A resident's id is their account's, so an answer from that account is their own.
+// A resident's id is their account's, if they have one, so an answer from that account is their
+// own.
 pub data Resident { room: Room, has_moved_out: Bool = false }
 
 pub data Contact { relationship: Relationship, phone: Phone }

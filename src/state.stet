@@ -21,9 +21,9 @@ import ./rows {
 import ./turn_mail
 
 pub type State {
-  // By account id. Show these to others, and not email addresses.
+  // By the person's id. Show these to others, and not email addresses.
   pub names: store.Table<Text, UserName> = store.Table(),
-  pub residents: store.Table<Text, Resident> = store.Table(),  // by account id
+  pub residents: store.Table<Text, Resident> = store.Table(),  // by the resident's id
 
   // By the resident's id and then the contact's.
   pub contacts: store.Table<(Text, Text), Contact, store.InMemory, ContactIndexes> = store.Table(),

@@ -7,8 +7,9 @@ pub fn obstacle_to(question: Summary, shut_out: [ShutOut]) -> Obstacle? {
 }
 
 pub view ObstacleBadge(obstacle: Obstacle) {
-  <span class="badge danger">
+  <span class="badge {if obstacle is :no_account { "warning" } else { "danger" }}">
     match obstacle {
+      :no_account => "Ask in person"
       :not_accepted => "Hasn't accepted their invitation"
       :disabled => "Account disabled"
     }

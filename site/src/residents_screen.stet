@@ -73,6 +73,8 @@ view Speaker(chain: Chain) {
 }
 
 view AdmitDialog(on.close) {
+  var email = ""
+
   <dialog.Dialog aria-label="New resident" on.close={on.close()}>
     <form
       on.submit={
@@ -85,13 +87,13 @@ view AdmitDialog(on.close) {
       <Field label="Room" name="room" required autocomplete="off"/>
       <Field
         label="Email"
-        hint="They'll get a link to choose a password. Use an address that only they can read."
+        hint="They'll get a link to choose a password. Use an address that only they can read. Leave it blank if they don't use a screen, but they can't be given an account later."
         name="email"
         type="email"
-        required
+        value={edit @email}
         autocomplete="off"
       />
-      <FormButtons submit="Add and invite" on.cancel={on.close()}/>
+      <FormButtons submit={if @email.is_blank() { "Add with no account" } else { "Add and invite" }} on.cancel={on.close()}/>
     </form>
   </dialog.Dialog>
 }

@@ -1,0 +1,68 @@
+// Residents who were added with no address.
+import test_tabs { css }
+import server/scenarios { checkpoint, wait }
+import ./account { signed_in }
+import ./cast { new_contact, new_nurse, new_resident_without_account, set_able, setting_order }
+import ./contacts { ContactDetails }
+import ./main { play }
+import ./people
+import ./questions
+import ./residents
+
+with scenarios
+
+test "staff add a resident with no address, and are told to ask her in person" with test_tabs {
+  play(() => {
+    nurse = new_nurse()
+    (desk, since) = (nurse.open_tab("/residents"), checkpoint())
+    desk.click("Add a resident")
+    desk.type("Name", "Mabel")
+    desk.type("Room", "21")
+    desk.click("Add with no account")
+    expect desk.texts(css("h1")) == ["Mabel"]
+
+    mabel_id = nurse.send(Server.residents.list())[0].id
+    _ = nurse.send(Server.questions.post(mabel_id, :visitors, "The dog?", "", none, none))
+    desk.click("Board")
+    expect desk.texts(css("#stuck .holder > *")) == ["With Mabel", "Ask in person"]
+    expect desk.texts(css(".stats dd")) == ["1", "0", "0", "0"]
+    desk.click("The dog?")
+    expect desk.is_visible("Ask in person")
+    wait(1m)
+    expect since.outgoing_calls("MAIL").is_empty()
+  })
+}
+
+test "she has no account, and nothing gives her one" {
+  play(() => {
+    manager = signed_in("admin")
+    id = manager.send(Server.residents.admit("Mabel", each("", " "), "21"))
+    expect manager.send(Server.people.list()).map(it => it.name) == ["The manager"]
+    expect manager.send(Server.people.set_role(id, :member)) fails _
+    expect manager.send(Server.people.set_disabled(id, false)) fails _
+    expect manager.send(Server.people.withdraw(id)) fails _
+    for email in ["", "mabel@example.com"] {
+      expect manager.send(Server.residents.admit("Mabel", email, "21")) != id
+    }
+
+    expect manager.send(Server.residents.one(id)).name == "Mabel"
+  })
+}
+
+test "her contacts need an address, and answer for her as for anyone" with test_tabs {
+  play(() => {
+    manager = signed_in("admin")
+    mabel = new_resident_without_account(manager, "Mabel")
+    details = ContactDetails { relationship: "Friend", phone: "" }
+    expect manager.send(Server.contacts.add(mabel.id, "Tom", each("", " "), details)) fails e
+      and e.kind is :invalid
+
+    tom = new_contact(manager, mabel, "Tom")
+    set_able(manager, mabel, :visitors, false)
+    manager.send(setting_order(manager, mabel, :visitors, [tom.id], "A letter"))
+    _ = manager.send(Server.questions.post(mabel.id, :visitors, "The dog?", "", none, none))
+    expect manager.open_tab("/").texts(css("#waiting .holder > *"))
+      == ["With Tom", "Not opened yet"]
+    expect tom.client.send(Server.questions.open()).map(it => it.is_mine) == [true]
+  })
+}
