@@ -207,7 +207,7 @@ q { font-style: italic }
 }
 .notice.attention { background: var(--warning-soft) }
 .order-notice { overflow-wrap: anywhere }
-.order-notice h2 { margin: 0 }
+.order-notice :is(h2, h3) { margin: 0 }
 .outcome h2, .receipt h2 { display: flex; align-items: center; gap: 0.6rem }
 .said-yes { background: var(--success-soft) }
 .said-no { background: var(--destructive-soft) }

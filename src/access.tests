@@ -153,7 +153,7 @@ test "a deputy who has been taken off the order can't tell what became of their 
 
 const only_for_staff = """
   /_calls/people/* /_calls/residents/* /_calls/contacts/* /_calls/capacity/*
-  /_calls/absences/list /_calls/questions/post /_calls/questions/withdraw
+  /_calls/absences/list /_calls/orders/to_check /_calls/questions/post /_calls/questions/withdraw
   except /_calls/residents/one /_calls/contacts/list
   """
 

@@ -1,8 +1,11 @@
 // Residents who were added with no address.
-import test_tabs { css }
+import test_tabs { BrowserTab, css }
 import server/scenarios { checkpoint, wait }
 import ./account { signed_in }
-import ./cast { new_contact, new_nurse, new_resident_without_account, set_able, setting_order }
+import ./cast {
+  Actor, new_resident, new_contact, new_nurse, new_resident_without_account, set_able,
+  setting_order,
+}
 import ./contacts { ContactDetails }
 import ./main { play }
 import ./people
@@ -64,5 +67,45 @@ test "her contacts need an address, and answer for her as for anyone" with test_
     expect manager.open_tab("/").texts(css("#waiting .holder > *"))
       == ["With Tom", "Not opened yet"]
     expect tom.client.send(Server.questions.open()).map(it => it.is_mine) == [true]
+  })
+}
+
+type Standing = has_no_account | has_not_accepted | is_disabled | can_sign_in
+
+fn orders_to_check(desk: BrowserTab) -> List<Text> {
+  wait(5s)
+  desk.texts(css("#to-check :is(h3, p)")).map(text => text.replace("\u{202f}", " "))
+}
+
+test "the board lists an order to check just while its resident lives here and can't sign in"
+    with test_tabs {
+  standing = each(Standing.all)
+  play(() => {
+    manager = signed_in("admin")
+    mabel = match standing {
+      :has_no_account => new_resident_without_account(manager, "Mabel")
+      :has_not_accepted => Actor {
+        id: manager.send(Server.residents.admit("Mabel", "mabel@example.com", "21")),
+        client: manager,
+      }
+      :is_disabled | :can_sign_in => new_resident(manager, "Mabel")
+    }
+
+    if standing is :is_disabled { manager.send(Server.people.set_disabled(mabel.id, true)) }
+    (tom, desk) = (new_contact(manager, mabel, "Tom"), manager.open_tab("/"))
+    set_able(manager, mabel, :visitors, false)
+    manager.send(setting_order(manager, mabel, :visitors, [tom.id], "Court order 114"))
+    expect orders_to_check(desk) == []
+
+    set_able(manager, mabel, :visitors, true)
+    listed: List<Text> = [
+      "Check with Mabel",
+      "The deputy for visitors is Tom.",
+      "This was entered by The manager on Mar 1, 2027, 9:00 AM, from “Court order 114”.",
+    ]
+
+    expect orders_to_check(desk) == if standing is :can_sign_in { [] } else { listed }
+    manager.send(Server.residents.set_moved_out(mabel.id, true))
+    expect orders_to_check(desk) == []
   })
 }

@@ -1,6 +1,6 @@
 // Choosing a resident's deputies for a subject, and the order in which they're asked.
 import calls { Seen }
-import server/backend { Now, Tx, User }
+import server/backend { Now, Staff, Tx, User }
 import ../share/authority { Chain, Naming }
 import ../share/subject { Subject }
 import ./access
@@ -30,6 +30,14 @@ export query mine(user: User, db: State, now: Now) -> List<Chain> {
   }
 
   access.own_chains(db, user, now)
+}
+
+// Each order that a resident who lives here is due to check. The board lists it if they can't sign
+// in.
+export query to_check(staff: Staff, db: State, now: Now) -> List<Chain> {
+  living_here = access.residents(db, staff).filter(((_, resident)) => not resident.has_moved_out)
+  chains = living_here.flat_map(((id, _)) => Subject.all.map(subject => db.chain(id, subject, now)))
+  chains.filter(chain => chain.needs_checking()).sorted_by(chain => chain.resident.name)
 }
 
 // The subjects whose deputies this user may choose.

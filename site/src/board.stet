@@ -4,6 +4,7 @@ import ../../src/people { ShutOut }
 import ../../src/questions { Summary }
 import ./board_asides { AwayDeputies, LatestDecisions }
 import ./obstacles { obstacle_to }
+import ./orders_to_check { OrdersToCheck }
 import ./question_list { QuestionList, is_overdue }
 
 pub view Board(open: [Summary]) {
@@ -34,6 +35,7 @@ pub view Board(open: [Summary]) {
           <QuestionList questions={@stuck} shut_out={@shut_out}/>
         </section>
       }
+      <OrdersToCheck shut_out={@shut_out}/>
       <section class="stack" id="waiting">
         <h2>"Waiting for an answer"</h2>
         if @waiting.is_empty() { <p class="empty">"No question is waiting for an answer."</p> }

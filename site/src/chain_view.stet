@@ -2,6 +2,7 @@
 import icons { Icon }
 import locale
 import ../../share/authority { Chain, Deputy, Naming, Stamp }
+import ../../share/subject { Subject }
 import ./absence_controls { describe_absence }
 
 // `is_past` is for a receipt.
@@ -78,6 +79,14 @@ view Recorded(stamp: Stamp, with_time: Bool) {
   live when = if with_time { locale.date_time(stamp.at) } else { locale.moment_date(stamp.at) }
 
   <small>"Recorded by {stamp.by.name}, {@when}"</small>
+}
+
+pub fn describe_order(subject: Subject, names: [Text]) -> Text {
+  match names {
+    [] => "There are no deputies for {subject.name}"
+    [only] => "The deputy for {subject.name} is {only}"
+    else => "The deputies for {subject.name} are {names.join(", then ")}"
+  }
 }
 
 pub fn describe_naming(named: Naming) -> Text {

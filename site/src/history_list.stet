@@ -4,6 +4,7 @@ import locale
 import ../../share/subject { Subject }
 import ../../src/history
 import ../../src/rows { Event, Happening }
+import ./chain_view { describe_order }
 
 pub view HistoryList(resident_id: Text) {
   var before: Text? = none
@@ -47,11 +48,7 @@ fn describe(what: Happening) -> Text {
     :moved_out => "Moved out"
     :contact_added(name) => "{name} was added as a contact"
     :contact_removed(name) => "{name} was removed as a contact"
-    :order_set(subject, names) => match names {
-      [] => "There are no deputies for {subject.name}"
-      [only] => "The deputy for {subject.name} is {only}"
-      else => "The deputies for {subject.name} are {names.join(", then ")}"
-    }
+    :order_set(subject, names) => describe_order(subject, names)
     :went_away(name, none) => "{name} is unreachable"
     :went_away(name, some(until)) => "{name} is unreachable until {locale.date_time(until)}"
     :came_back(name) => "{name} can be reached again"

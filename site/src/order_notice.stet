@@ -21,11 +21,7 @@ pub view OrderNotice(chain: Chain) {
   <div class="notice attention order-notice">
     <h2>"Please check your deputies for {@subject}"</h2>
     <p><strong>{describe_deputies(chain)}</strong></p>
-    if chain.named is some(named) and named.grounds is some(grounds) {
-      <p>
-        "This was entered by {named.recorded.by.name} on {locale.date_time(named.recorded.at)}, from “{grounds}”."
-      </p>
-    }
+    <WhoEntered chain={chain}/>
     <div class="row">
       <button aria-label="Keep this choice for {@subject}" on.click={await keep()}>
         "Keep this choice"
@@ -37,6 +33,14 @@ pub view OrderNotice(chain: Chain) {
   </div>
   if @is_choosing and @trusted is some(trusted) {
     <OrderDialog chain={chain} trusted={trusted} on.close={@is_choosing = false}/>
+  }
+}
+
+pub view WhoEntered(chain: Chain) {
+  if chain.named is some(named) and named.grounds is some(grounds) {
+    <p>
+      "This was entered by {named.recorded.by.name} on {locale.date_time(named.recorded.at)}, from “{grounds}”."
+    </p>
   }
 }
 

@@ -1,0 +1,29 @@
+// The board's list of the orders whose notices nobody would see, since their residents can't sign
+// in.
+import ../../share/authority { Chain }
+import ../../src/orders
+import ../../src/people { ShutOut }
+import ./chain_view { describe_order }
+import ./order_notice { WhoEntered }
+
+pub view OrdersToCheck(shut_out: [ShutOut]) {
+  live due = Server.orders.to_check()
+  live unseen = (@due else []).filter(chain => shut_out.any(it => it.id == chain.resident.id))
+
+  if not @unseen.is_empty() {
+    <section class="stack" id="to-check">
+      <h2>"Deputies to check in person"</h2>
+      for chain in @unseen key (chain.resident.id, chain.subject) { <OrderToCheck chain={chain}/> }
+    </section>
+  }
+}
+
+view OrderToCheck(chain: Chain) {
+  live names = chain.deputies.map(deputy => deputy.person.name)
+
+  <div class="notice attention order-notice">
+    <h3>"Check with " <a href="/residents/{chain.resident.id}">{chain.resident.name}</a></h3>
+    <p><strong>"{describe_order(chain.subject, @names)}."</strong></p>
+    <WhoEntered chain={chain}/>
+  </div>
+}
