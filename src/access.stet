@@ -2,9 +2,11 @@
 // test the caller themselves. An export that takes `Staff` has already refused everyone else.
 import calls
 import server/backend { Staff, Tx, User }
+import server/members { Member }
 import server/private_rows { Private }
 import ../share/authority { Absence, Chain, Person }
 import ../share/subject { Subject }
+import ./note_rows { Saying, SpokenNote }
 import ./question_rows { Outcome, Question, Wording }
 import ./roles { Role }
 import ./rows { Contact, Event, Resident }
@@ -203,7 +205,7 @@ pub fn contents(db: State, user: User, id: Str) -> Contents? {
 const already_answered = "This question has already been answered."
 const already_withdrawn = "This question has been withdrawn."
 
-pub fn question_to_withdraw(db: State, _staff: Staff, id: Str) -> Question {
+pub fn open_question(db: State, _staff: Staff, id: Str) -> Question {
   saved = db.questions.get(id) else fail calls.not_found(no_such_question)
   match saved.status {
     :open => saved
@@ -262,4 +264,74 @@ fn why_not(db: State, tx: Tx, saved: Question, speaker: Person?) -> calls.CallEr
       calls.forbidden("Only {person.name} can answer this question.")
     :open => calls.forbidden("Nobody can answer this question just now.")
   }
+}
+
+// ## Notes of what a resident said
+
+pub fn can_sign_in(account: Member?) -> Bool {
+  account is some(member) and not member.disabled and not member.invited
+}
+
+// Whether this account's word for what a resident said can count.
+pub fn may_vouch(account: Member?) -> Bool {
+  can_sign_in(account) and (account?.role else 0) >= Role.staff.rank()
+}
+
+pub fn permit_note(db: State, staff: Staff, resident_id: Str, subject: Subject) {
+  name = db.name_of(resident_id)
+  if resident_for_staff(db, staff, resident_id).has_moved_out {
+    fail calls.invalid("{name} has moved out.")
+  }
+
+  if not db.is_able(resident_id, subject) {
+    fail calls.forbidden(
+      "{name} is recorded as unable to decide about {subject.name}, so this can't be written down."
+    )
+  }
+}
+
+// Returns the question if its resident may answer it now, and has had it ever since the caller
+// opened it.
+pub fn question_to_note(db: State, staff: Staff, id: Str, opened_turn: Int) -> Question {
+  saved = open_question(db, staff, id)
+  permit_note(db, staff, saved.resident_id, saved.subject)
+  if saved.turns.size != opened_turn or not saved.is_with(saved.resident_id) {
+    name = db.name_of(saved.resident_id)
+    fail calls.invalid(
+      "Since you opened this question, it has left {name} and come back. Please open it again."
+    )
+  }
+
+  saved
+}
+
+// The witness for a note that the caller is writing.
+pub fn witness(db: State, tx: Tx, id: Str) -> Person {
+  if id == tx.user_id or not may_vouch(tx.members.get(id)) {
+    fail calls.invalid(
+      "The witness has to be another member of staff who can sign in.",
+      field: "witness_id",
+    )
+  }
+
+  db.person(id)
+}
+
+// Returns none unless the user is staff or the note's resident.
+pub fn saying(db: State, user: User, note: SpokenNote) -> Saying? {
+  claim if result is not none { owns_or_is_staff(user, note.resident_id) }
+
+  if not is_staff(user) and user.id != note.resident_id { return none }
+  match note.speech {
+    :answer(question_id, _, stored) => {
+      answer = try stored.read(private_rows.read_as(note.resident_id))
+      title = (try contents(db, user, question_id)).wording.title
+      :answer(question_id, title, answer.choice, answer.words)
+    }
+  }
+}
+
+pub fn waiting_note(db: State, _staff: Staff, id: Str, now: Moment) -> SpokenNote {
+  if db.notes.get(id) is some(note) and db.is_current(note, now) { return note }
+  fail calls.not_found("That note is no longer waiting.")
 }

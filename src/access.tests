@@ -11,6 +11,8 @@ import ./cast {
 }
 import ./rows { UserName }
 import ./main { play }
+import ./note_rows { OwnWords }
+import ./notes
 import ./people { invited }
 import ./questions
 import ./answers
@@ -152,15 +154,15 @@ test "a deputy who has been taken off the order can't tell what became of their 
 }
 
 const only_for_staff = """
-  /_calls/people/* /_calls/residents/* /_calls/contacts/* /_calls/capacity/*
+  /_calls/people/* /_calls/residents/* /_calls/contacts/* /_calls/capacity/* /_calls/notes/*
   /_calls/absences/list /_calls/orders/to_check /_calls/questions/post /_calls/questions/withdraw
-  except /_calls/residents/one /_calls/contacts/list
+  except /_calls/residents/one /_calls/contacts/list /_calls/notes/waiting
   """
 
 // List what a lower role may use after `except`, so that a route that's added later is refused too.
 const only_for_admins = """
   /_calls/people/* except /_calls/people/list /_calls/people/invite /_calls/people/withdraw
-  /_calls/people/set_disabled /_calls/people/shut_out
+  /_calls/people/set_disabled /_calls/people/shut_out /_calls/people/witnesses
   """
 
 // This is called for each of two users, on one server. If the test can't make an export work, it
@@ -170,7 +172,7 @@ fn set_up_users(name: Str) -> Customer {
   resident = new_resident(admin, UserName.of(name) else panic("it's a name"))
   deputy = new_contact(admin, resident, UserName.of("son-{name}") else panic("it's a name"))
   expect signed_out.post("/_calls/sign_out", "").status() == 204
-  ((clerk, _), (leaver, leaver_id)) =
+  ((clerk, clerk_id), (leaver, leaver_id)) =
     (invited("clerk-{name}", :staff), invited("left-{name}", :staff))
   fallback = new_contact(admin, resident, UserName.of("niece-{name}") else panic("it's a name"))
   resident.client.send(setting_order(admin, resident, :visitors, [deputy.id, fallback.id]))
@@ -184,6 +186,17 @@ fn set_up_users(name: Str) -> Customer {
   answered =
     admin.send(Server.questions.post(resident.id, :spending, "Hat?", "For {name}", none, none))
   resident.client.send(Server.answers.give(answered, 1, :yes, "Says {name}"))
+  spoken =
+    admin.send(Server.questions.post(resident.id, :spending, "Tea?", "For {name}", none, none))
+  _ = admin.send(
+    Server.notes.write_answer(
+      spoken,
+      1,
+      :yes,
+      OwnWords.of("Said {name}") else panic("it's short"),
+      clerk_id,
+    )
+  )
   Customer {
     people: [resident.client, deputy.client],
     staff: [copy admin, copy clerk],  // They may see every user's data.

@@ -10,7 +10,9 @@ import unicode
 import server/backend { After, Staff, Tx }
 import server/members
 import server/password_reset
+import ../share/authority { Person }
 import ./absences
+import ./access
 import ./account { UserName }
 import ./account_mail
 import ./roles
@@ -71,6 +73,13 @@ export query shut_out(_: Staff) -> List<ShutOut> {
   without_accounts.map(id => ShutOut { id, obstacle: :no_account }) + unusable.map(member => {
     ShutOut { id: member.id, obstacle: if member.disabled { :disabled } else { :not_accepted } }
   })
+}
+
+// Whom this member of staff may name as a note's witness.
+export query witnesses(staff: Staff) -> List<Person> {
+  others = database.members().list().items.filter(it => it.id != staff.id and access.may_vouch(it))
+  db = database.state()
+  others.map(member => db.person(member.id)).sorted_by(person => person.name)
 }
 
 // Adds a member, and mails them a link. Until they've used it, inviting them again sends a new one.

@@ -12,6 +12,7 @@ import ./account
 import ./contacts
 import ./decisions
 import ./history
+import ./notes
 import ./orders
 import ./question_rows { Outcome, Wording }
 import ./questions
@@ -31,6 +32,7 @@ pub type Call =
   | open_questions
   | question(id: Text)
   | decisions(Query)
+  | notes
 
 type Reply =
   | me(account.Me)
@@ -43,6 +45,7 @@ type Reply =
   | open_questions(List<questions.Summary>)
   | question(questions.Detail)
   | decisions(ServerPage<decisions.Decision>)
+  | notes(List<notes.ListedNote>)
 
 type Attempt<T, E> = replied(T) | refused(E)
 
@@ -62,6 +65,7 @@ fn reply_to(db: State, user: User, now: Now, call: Call) -> Reply {
     :open_questions => :open_questions(questions.open(user, db))
     :question(id) => :question(questions.one(user, db, now, id))
     :decisions(query) => :decisions(decisions.list(user, db, query))
+    :notes => :notes(notes.waiting(user, db, now))
   }
 }
 

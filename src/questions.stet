@@ -142,7 +142,7 @@ export mutation withdraw(staff: Staff, edit db: State, edit tx: Tx, id: Text, re
       }))
   }
 
-  question = access.question_to_withdraw(db, staff, id)
+  question = access.open_question(db, staff, id)
   withdrawal = Withdrawal { reason, recorded: db.stamp(tx) }
   db.outcomes.insert(id, Private(question.resident_id, Outcome.withdrawn(withdrawal)))
   db.questions.put(id, Question { ..question, status: :withdrawn })

@@ -10,6 +10,7 @@ import ./capacity
 import ./contacts
 import ./decisions
 import ./history
+import ./notes
 import ./order_mail
 import ./orders
 import ./people
@@ -35,6 +36,7 @@ pub fn add(edit router: backend.Router) {
   contacts.add_routes(edit router)
   decisions.add_routes(edit router)
   history.add_routes(edit router)
+  notes.add_routes(edit router)
   orders.add_routes(edit router)
   people.add_routes(edit router)
   questions.add_routes(edit router)
@@ -48,6 +50,7 @@ pub fn add(edit router: backend.Router) {
   router.background(
     () => jobs.when_due(database, db => db.absences.times(it => it.ends), absences.run_out)
   )
+  router.background(() => jobs.when_due(database, db => db.notes.times(it => it.expires), notes.expire))
 }
 
 // Says who sent each request.

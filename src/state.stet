@@ -3,6 +3,8 @@
 part chains
 part handover
 part history_rules
+part lapses
+part note_rules
 part rules
 
 import server/backend { User }
@@ -13,6 +15,7 @@ import server/store
 import ../share/authority { Absence, Chain, Deputy, Person, Stamp }
 import ../share/subject { Subject }
 import ./access
+import ./note_rows { NoteIndexes, SpokenNote }
 import ./question_rows { Answer, Outcome, Question, QuestionIndexes, Turn, Wording }
 import ./roles { Role }
 import ./rows {
@@ -42,6 +45,9 @@ pub type State {
 
   // By the resident's id and then the event's. It's private, since it has notes on their health.
   pub history: store.Table<(Text, Text), Private<Event>> = store.Table(),
+
+  // By the note's id. A note is only here while it waits for its witness.
+  pub notes: store.Table<Text, SpokenNote, store.InMemory, NoteIndexes> = store.Table(),
 }
 
 pub State is store.Tables
@@ -64,6 +70,7 @@ pub State is saved_state.Stored {
 
   fn add_to_change(before: State, edit after: State, edit tx: Tx) {
     after.hand_over_questions(before, tx.now)
+    after.remove_lapsed_notes(tx.now)
     turn_mail.queue(before, after, edit tx)
   }
 
@@ -82,6 +89,7 @@ pub State is saved_state.Stored {
       wordings: _,
       outcomes: _,
       history: _,
+      notes: _,
     } = after
 
     kept_names =
@@ -191,6 +199,16 @@ pub State is saved_state.Stored {
 
     kept_outcomes = tx.keeps_rule("an outcome is final", outcomes_are_final(before, after))
     proved require kept_outcomes
+
+    kept_notes = tx.keeps_rule(
+      "staff write notes, and nobody rewrites one",
+      notes_are_first_hand(before, after, tx),
+    )
+    proved require kept_notes
+
+    kept_lapses =
+      tx.keeps_rule("a note that has lapsed is gone", notes_have_not_lapsed(after, tx.now))
+    proved require kept_lapses
 
     kept_history = tx.keeps_rule("a history is never changed", history_is_fixed(before, after))
     proved require kept_history

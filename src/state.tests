@@ -1,6 +1,7 @@
 // These tests break each rule in `State.rules` on purpose. The mutations never do, so nothing else
 // would notice if a rule were weakened or removed.
 import ../share/authority { Naming }
+import ./note_rows { Speech, SpokenAnswer }
 import ./question_rows { Title, Withdrawal }
 import ./rows { DeputyIds }
 
@@ -24,6 +25,7 @@ fn sample_state() -> State {
 table role_of(user_id: Str) -> Role {
   "manager" => :admin
   "nurse"   => :staff
+  "carer"   => :staff
   else      => :member
 }
 
@@ -529,6 +531,45 @@ test "an outcome is final" {
   reopened = question(:outings, "edith")
   expect broken_rule(db, "manager", it => it.questions.put("park", reopened))
     == "an outcome is final"
+}
+
+// The nurse's note that Edith said yes to the park, for the carer to confirm.
+fn note_of_answer(writer_id: Str = "nurse") -> SpokenNote {
+  speech = Speech.answer("park", 1, Private("edith", SpokenAnswer { choice: :yes, words: "Do" }))
+  witness = Person { id: "carer", name: "" }
+  SpokenNote { resident_id: "edith", subject: :outings, speech, written: stamp(writer_id), witness }
+}
+
+fn with_note(note: SpokenNote) -> State {
+  var sample = with_questions()
+  sample.notes.put("1", note)
+  sample
+}
+
+test "staff write notes, and nobody rewrites one" {
+  (before, rule) = (with_note(note_of_answer()), "staff write notes, and nobody rewrites one")
+  expect broken_rule(before, "nurse", db => db.notes.put("2", note_of_answer())) is none
+  expect broken_rule(before, "manager", db => db.notes.put("2", note_of_answer())) == rule
+  expect broken_rule(before, "tom", db => db.notes.put("2", note_of_answer("tom"))) == rule
+  expect broken_rule(before, "manager", db => db.notes.put("1", note_of_answer("manager"))) == rule
+  expect broken_rule(before, "manager", db => db.notes.remove("1")) is none
+  expect broken_rule(before, "tom", db => db.notes.remove("1")) == rule
+}
+
+// `run_rules` removes such notes before it tests this rule, so the test calls the rule itself.
+test "a note that has lapsed is gone" {
+  var db = with_note(note_of_answer()), now = Moment.epoch() + 24h - 1ms
+  expect notes_have_not_lapsed(db, now)
+  match each(0..4) {
+    0 => now += 1ms
+    1 => db.capacities.put(("edith", "outings"), unable("nurse"))
+    2 => db.residents.put("edith", Resident { room: "12", has_moved_out: true })
+    else => _ = db.questions.update("park", park => { park.status = :withdrawn })
+  }
+
+  expect not notes_have_not_lapsed(db, now)
+  db.remove_lapsed_notes(now)
+  expect db.notes.size() == 0
 }
 
 test "a history is never changed" {

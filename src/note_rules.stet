@@ -1,0 +1,32 @@
+// What the rules about notes of what a resident said test, in the same way as those in rules.stet.
+part of state
+
+fn notes_are_first_hand(before: State, after: State, tx: Tx) -> Bool {
+  after.notes.all_changes(before.notes, (_, was, new) => match (was, new) {
+    (none, some(note)) => is_by_staff(tx) and is_own(note.written, tx)
+    (some(note), none) => is_by_staff(tx) or not may_wait(after, note, tx.now)
+    else => was == new
+  })
+}
+
+fn notes_have_not_lapsed(after: State, now: Moment) -> Bool {
+  after.notes.all().to_list().all(((_, note)) => may_wait(after, note, now))
+}
+
+// This doesn't call `State.is_current`, so that a mistake there can't get past it.
+fn may_wait(after: State, note: SpokenNote, now: Moment) -> Bool {
+  if now >= note.written.at + 24h or not after.is_able(note.resident_id, note.subject) {
+    return false
+  }
+
+  if after.residents.get(note.resident_id)?.has_moved_out != false { return false }
+  match note.speech {
+    :answer(question_id, opened_turn, _) => {
+      question = after.questions.get(question_id) else return false
+      (question.resident_id, question.subject) == (note.resident_id, note.subject)
+        and question.status is :open
+        and question.is_with(note.resident_id)
+        and question.turns.size == opened_turn
+    }
+  }
+}

@@ -1,0 +1,114 @@
+import server/scenarios { wait }
+import ./answers
+import ./cast { set_able }
+import ./main { play }
+import ./people
+import ./questions
+import ./speakers { ward }
+
+with scenarios
+
+test "a note's witness is another member of staff who can sign in" {
+  play(() => {
+    home = ward()
+    (priya, ann) = (home.priya.client, home.ann.client)
+    id = home.ask(home.mabel, :visitors)
+    expect priya.send(Server.people.witnesses()).map(it => it.name)
+      == ["Ann", "Omar", "The manager"]
+
+    ann.send(Server.people.invite("Nia", "nia@example.com", :staff))
+    ann.send(Server.people.set_disabled(home.omar.id, true))
+    nia_id =
+      ann.send(Server.people.list()).first_where(it => it.is_invited)?.id else panic("invited")
+    expect priya.send(Server.people.witnesses()).map(it => it.name) == ["Ann", "The manager"]
+    for witness_id in [home.priya.id, home.tom.id, nia_id, home.omar.id, home.mabel.id, ""] {
+      expect priya.send(Server.notes.write_answer(id, 1, :no, "No", witness_id)) fails e
+        and e.message == "The witness has to be another member of staff who can sign in."
+    }
+
+    _ = priya.send(Server.notes.write_answer(id, 1, :no, "No", home.ann.id))
+  })
+}
+
+test "her own words are required, and limited like a comment" {
+  expect OwnWords.of(each("", " \n")) is none
+  expect OwnWords.of("é".repeat(1_000)) is not none and OwnWords.of("é".repeat(1_001)) is none
+}
+
+test "only staff write or cancel a note, and a question has one at a time" {
+  play(() => {
+    home = ward()
+    (priya, earlier) = (home.priya.client, home.entries(home.edith))
+    (dog, cat) = (home.ask(home.edith, :visitors), home.ask(home.edith, :visitors))
+    id = priya.send(home.noting_answer(dog, :yes))
+    for outsider in [copy home.tom.client, copy home.edith.client] {
+      expect outsider.send(home.noting_answer(cat, :yes)) fails e and e.kind is :forbidden
+      expect outsider.send(Server.notes.cancel(id)) fails e and e.kind is :forbidden
+    }
+
+    expect home.ann.client.send(home.noting_answer(dog, :no)) fails e
+      and e.message == "Another note about this is already waiting for its witness."
+    other_id = priya.send(home.noting_answer(cat, :yes))
+    home.ann.client.send(Server.notes.cancel(id))
+    expect home.waiting() == [other_id] and home.entries(home.edith) == earlier
+    _ = priya.send(home.noting_answer(dog, :no))
+  })
+}
+
+test "staff see every note, theirs to witness first, and a resident sees her own" {
+  play(() => {
+    home = ward()
+    (dog, cat) = (home.ask(home.mabel, :visitors), home.ask(home.edith, :visitors, "The cat?"))
+    for_omar = home.priya.client.send(home.noting_answer(dog, :no))
+    for_ann = home.priya.client.send(Server.notes.write_answer(cat, 1, :yes, "Do", home.ann.id))
+    for reader in [copy home.priya.client, copy home.omar.client] {
+      expect reader.send(Server.notes.waiting()).map(it => it.id) == [copy for_omar, copy for_ann]
+    }
+
+    expect home.ann.client.send(Server.notes.waiting()).map(it => (it.id, it.is_mine))
+      == [(for_ann, true), (for_omar, false)]
+    expect home.edith.client.send(Server.notes.waiting()).map(it => it.saying)
+      == [Saying.answer(cat, "The cat?", :yes, "Do")]
+    expect home.tom.client.send(Server.notes.waiting()).is_empty()
+  })
+}
+
+test "a note lapses when she's recorded unable about its subject, or after a day" {
+  play(() => {
+    home = ward()
+    priya = home.priya.client
+    question_id = home.ask(home.mabel, :outings)
+    opened_before = home.noting_answer(question_id, :yes)
+    _ = priya.send(opened_before)
+    set_able(priya, home.mabel, :outings, false)
+    expect priya.send(home.noting_answer(question_id, :yes)) fails e and e.kind is :forbidden
+    set_able(priya, home.mabel, :outings, true)
+    expect home.waiting() == []
+    expect priya.send(opened_before) fails e and e.message.contains("has left Mabel and come back")
+
+    id = priya.send(home.noting_answer(question_id, :yes))
+    set_able(priya, home.mabel, :spending, false)
+    wait(23h)
+    expect home.waiting() == [id]
+    wait(2h)
+    expect home.waiting() == []
+    expect priya.send(Server.questions.one(question_id)).outcome is none
+  })
+}
+
+test "a note lapses when its question closes" {
+  play(() => {
+    home = ward()
+    id = home.ask(home.edith, :outings)
+    noting = home.noting_answer(id, :yes)
+    _ = home.priya.client.send(noting)
+    if each(true, false) {
+      home.edith.client.send(Server.answers.give(id, 1, :no, ""))
+    } else {
+      home.ann.client.send(Server.questions.withdraw(id, "Rain"))
+    }
+
+    expect home.waiting() == []
+    expect home.priya.client.send(noting) fails e and e.message.starts_with("This question has")
+  })
+}
