@@ -7,6 +7,9 @@ pub data Person { id: Text, name: Text }
 // Who recorded something, and when.
 pub data Stamp { by: Person, at: Moment }
 
+// Who wrote down what a resident said aloud, and who then confirmed having heard it.
+pub data Vouching { written: Stamp, witnessed: Stamp }
+
 // A record that a deputy can't be reached. With no `until`, it lasts until someone ends it.
 pub data Absence { note: Text, until: Moment?, recorded: Stamp }
 

@@ -6,7 +6,7 @@ import server/members { Member }
 import server/private_rows { Private }
 import ../share/authority { Absence, Chain, Person }
 import ../share/subject { Subject }
-import ./note_rows { Saying, SpokenNote }
+import ./note_rows { Saying, SpokenAnswer, SpokenNote }
 import ./question_rows { Outcome, Question, Wording }
 import ./roles { Role }
 import ./rows { Contact, Event, Resident }
@@ -324,14 +324,42 @@ pub fn saying(db: State, user: User, note: SpokenNote) -> Saying? {
   if not is_staff(user) and user.id != note.resident_id { return none }
   match note.speech {
     :answer(question_id, _, stored) => {
-      answer = try stored.read(private_rows.read_as(note.resident_id))
+      answer = try spoken_answer(user, stored)
       title = (try contents(db, user, question_id)).wording.title
       :answer(question_id, title, answer.choice, answer.words)
     }
   }
 }
 
+pub fn spoken_answer(user: User, stored: Private<SpokenAnswer>) -> SpokenAnswer? {
+  claim (result is not none) == owns_or_is_staff(user, stored.owner)
+  claim if result is some(answer) { stored == Private(stored.owner, answer) }
+
+  stored.read(private_rows.read_as(if is_staff(user) { stored.owner } else { user.id }))
+}
+
 pub fn waiting_note(db: State, _staff: Staff, id: Str, now: Moment) -> SpokenNote {
   if db.notes.get(id) is some(note) and db.is_current(note, now) { return note }
   fail calls.not_found("That note is no longer waiting.")
+}
+
+// A note's id is never used again, so this is the very note that the caller was shown.
+pub fn note_to_witness(db: State, staff: Staff, tx: Tx, id: Str) -> SpokenNote {
+  note = waiting_note(db, staff, id, tx.now)
+  if note.witness.id != tx.user_id {
+    fail calls.forbidden("Only {note.witness.name} can confirm or reject this note.")
+  }
+
+  note
+}
+
+pub fn note_to_confirm(db: State, staff: Staff, tx: Tx, id: Str) -> SpokenNote {
+  note = note_to_witness(db, staff, tx, id)
+  if not may_vouch(tx.members.get(note.written.by.id)) {
+    fail calls.forbidden(
+      "{note.written.by.name} wrote this note, and can no longer sign in as staff, so it can't be confirmed."
+    )
+  }
+
+  note
 }

@@ -39,6 +39,9 @@ test "only staff can tell what a member's email address is" with scenarios {
       () => admin.post_call(Server.people.invite("Ann", "ann@example.com", :member)),
       () => admin.post_call(Server.people.invite("Ann", "amy@example.com", :member)),
     )
+
+    expect bo.send(Server.notes.write_answer("1", 1, :yes, "Do", "1")) fails e
+      and e.kind is :forbidden
   })
 }
 

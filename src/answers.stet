@@ -42,6 +42,10 @@ export mutation give(
   question = access.question_to_answer(db, tx, question_id, opened_turn)
   receipt = db.chain(question.resident_id, question.subject, tx.now).receipt()
   answer = Answer { choice, comment, opened_turn, given: db.stamp(tx), receipt }
+  close(edit db, question_id, question, answer)
+}
+
+pub fn close(edit db: State, question_id: Str, question: Question, answer: Answer) {
   db.outcomes.insert(question_id, Private(question.resident_id, Outcome.answered(answer)))
   db.questions.put(question_id, Question { ..question, status: :answered })
 }

@@ -30,3 +30,31 @@ fn may_wait(after: State, note: SpokenNote, now: Moment) -> Bool {
     }
   }
 }
+
+fn spoken_answers_are_vouched_for(before: State, after: State, tx: Tx) -> Bool {
+  after.outcomes.all_changes(before.outcomes, (id, _, new) => {
+    stored = new else return true
+    some(:answered(answer)) = stored.read(private_rows.read_as(stored.owner)) else return true
+    spoken = answer.spoken else return true
+    before.notes.all().to_list().any(((_, note)) => {
+      note.resident_id == stored.owner
+        and note.subject == answer.receipt.subject
+        and note.speech is :answer(question_id, opened_turn, private_answer)
+        and (question_id, opened_turn) == (id, answer.opened_turn)
+        and private_answer.read(private_rows.read_as(private_answer.owner)) is some(said)
+        and (said.choice, said.words) == (answer.choice, answer.comment)
+        and is_confirmation(before, note, spoken, tx)
+    })
+  })
+}
+
+// Whether this change is the witness's, in time, and its record names both members of staff. A note
+// is gone after any change that leaves its resident unable, so they were able all along.
+fn is_confirmation(before: State, note: SpokenNote, spoken: Vouching, tx: Tx) -> Bool {
+  is_by_staff(tx)
+    and tx.user_id == note.witness.id
+    and tx.user_id != note.written.by.id
+    and spoken == Vouching { written: note.written, witnessed: before.stamp(tx) }
+    and tx.now < note.written.at + 24h
+    and before.is_able(note.resident_id, note.subject)
+}

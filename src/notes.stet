@@ -2,11 +2,13 @@
 import calls
 import server/backend { Now, Staff, Tx, User }
 import server/private_rows { Private }
-import ../share/authority { Person, Stamp }
+import ../share/authority { Person, Stamp, Vouching }
 import ../share/subject { Subject }
 import ./access
+import ./answers
+import ./history
 import ./note_rows { OwnWords, Saying, Speech, SpokenAnswer, SpokenNote }
-import ./question_rows { Choice }
+import ./question_rows { Answer, Choice }
 import ./state { State }
 
 pub data ListedNote {
@@ -83,6 +85,40 @@ fn are_rivals(note: SpokenNote, other: SpokenNote) -> Bool {
   match (note.speech, other.speech) {
     (:answer(question_id, _, _), :answer(other_id, _, _)) => question_id == other_id
   }
+}
+
+// Makes what the note says the resident's own, from this moment.
+export mutation confirm(staff: Staff, edit db: State, edit tx: Tx, id: Text) {
+  note = access.note_to_confirm(db, staff, tx, id)
+  own = Stamp { by: db.person(note.resident_id), at: tx.now }
+  spoken = Vouching { written: note.written, witnessed: db.stamp(tx) }
+  db.notes.remove(id)
+  match note.speech {
+    :answer(question_id, opened_turn, stored) => {
+      said = access.spoken_answer(User.of_staff(staff), stored) else panic("staff may read it")
+      answers.close(edit db, question_id, access.open_question(db, staff, question_id), Answer {
+        choice: said.choice,
+        comment: said.words,
+        opened_turn,
+        given: own,
+        receipt: db.chain(note.resident_id, note.subject, tx.now).receipt(),
+        spoken,
+      })
+    }
+  }
+}
+
+// For a witness who didn't hear what the note says.
+export mutation reject(staff: Staff, edit db: State, edit tx: Tx, id: Text) {
+  note = access.note_to_witness(db, staff, tx, id)
+  saying = access.saying(db, User.of_staff(staff), note) else panic("staff may read it")
+  db.notes.remove(id)
+  history.record(
+    edit db,
+    edit tx,
+    note.resident_id,
+    :note_rejected(note.subject, saying, note.written),
+  )
 }
 
 export mutation cancel(staff: Staff, edit db: State, edit tx: Tx, id: Text) {

@@ -1,12 +1,16 @@
 import server/scenarios { wait }
+import ./account { signed_in }
 import ./answers
 import ./cast { set_able }
 import ./main { play }
 import ./people
 import ./questions
+import ./rows { Happening }
 import ./speakers { ward }
 
 with scenarios
+
+const gone = "That note is no longer waiting."
 
 test "a note's witness is another member of staff who can sign in" {
   play(() => {
@@ -79,11 +83,12 @@ test "a note lapses when she's recorded unable about its subject, or after a day
     priya = home.priya.client
     question_id = home.ask(home.mabel, :outings)
     opened_before = home.noting_answer(question_id, :yes)
-    _ = priya.send(opened_before)
+    lapsed_id = priya.send(opened_before)
     set_able(priya, home.mabel, :outings, false)
     expect priya.send(home.noting_answer(question_id, :yes)) fails e and e.kind is :forbidden
     set_able(priya, home.mabel, :outings, true)
     expect home.waiting() == []
+    expect home.omar.client.send(Server.notes.confirm(lapsed_id)) fails e and e.message == gone
     expect priya.send(opened_before) fails e and e.message.contains("has left Mabel and come back")
 
     id = priya.send(home.noting_answer(question_id, :yes))
@@ -92,6 +97,7 @@ test "a note lapses when she's recorded unable about its subject, or after a day
     expect home.waiting() == [id]
     wait(2h)
     expect home.waiting() == []
+    expect home.omar.client.send(Server.notes.confirm(id)) fails e and e.message == gone
     expect priya.send(Server.questions.one(question_id)).outcome is none
   })
 }
@@ -110,5 +116,78 @@ test "a note lapses when its question closes" {
 
     expect home.waiting() == []
     expect home.priya.client.send(noting) fails e and e.message.starts_with("This question has")
+  })
+}
+
+test "only its witness confirms or rejects a note" {
+  play(() => {
+    home = ward()
+    question_id = home.ask(home.edith, :visitors)
+    id = home.priya.client.send(home.noting_answer(question_id, :no, "Not the dog"))
+    for other in [copy home.priya, copy home.ann, copy home.edith, copy home.tom] {
+      expect other.client.send(Server.notes.confirm(id)) fails e and e.kind is :forbidden
+      expect other.client.send(Server.notes.reject(id)) fails e and e.kind is :forbidden
+    }
+
+    expect home.ann.client.send(Server.questions.one(question_id)).outcome is none
+    home.omar.client.send(Server.notes.confirm(id))
+    some(:answered(answer)) =
+      home.ann.client.send(Server.questions.one(question_id)).outcome else panic("it's answered")
+    expect (answer.given.by.id, answer.choice, answer.comment)
+      == (home.edith.id, Choice.no, "Not the dog")
+    expect answer.spoken?.written.by.id == home.priya.id
+    expect answer.spoken?.witnessed
+      == Stamp { by: Person { id: home.omar.id, name: "Omar" }, at: answer.given.at }
+    expect home.waiting() == []
+    expect home.omar.client.send(Server.notes.reject(id)) fails e and e.message == gone
+  })
+}
+
+test "a note isn't confirmed while its writer or its witness can't sign in as staff" {
+  play(() => {
+    home = ward()
+    ann = home.ann.client
+    id = home.priya.client.send(home.noting_answer(home.ask(home.mabel, :visitors), :no))
+    (leaver_id, is_demoted) = (each(home.priya.id, home.omar.id), each(true, false))
+    ann.send(
+      if is_demoted {
+        Server.people.set_role(leaver_id, :member)
+      } else {
+        Server.people.set_disabled(leaver_id, true)
+      }
+    )
+
+    expect home.omar.client.send(Server.notes.confirm(id)) fails e
+      and e.kind is :forbidden | :signed_out
+    expect home.waiting() == [id]
+    ann.send(
+      if is_demoted {
+        Server.people.set_role(leaver_id, :admin)
+      } else {
+        Server.people.set_disabled(leaver_id, false)
+      }
+    )
+
+    signed_in("Omar").send(Server.notes.confirm(id))
+  })
+}
+
+test "the witness can't confirm a note that was replaced, and rejecting one goes in her history" {
+  play(() => {
+    home = ward()
+    (priya, omar, earlier) = (home.priya.client, home.omar.client, home.entries(home.mabel))
+    question_id = home.ask(home.mabel, :outings, "The park?")
+    first_id = priya.send(home.noting_answer(question_id, :yes))
+    priya.send(Server.notes.cancel(first_id))
+    second_id = priya.send(home.noting_answer(question_id, :no, "Too cold"))
+    expect omar.send(Server.notes.confirm(first_id)) fails e and e.message == gone
+    [second] = omar.send(Server.notes.waiting()) else panic("one is waiting")
+
+    omar.send(Server.notes.reject(second_id))
+    expect home.waiting() == [] and priya.send(Server.questions.one(question_id)).outcome is none
+    entries = home.entries(home.mabel)
+    expect entries[1..] == earlier and entries[0].recorded.by.id == home.omar.id
+    saying = Saying.answer(question_id, "The park?", :no, "Too cold")
+    expect entries[0].what == Happening.note_rejected(:outings, saying, second.written)
   })
 }

@@ -2,7 +2,7 @@
 // so that it can be private, and never has to change.
 import json { Json }
 import server/store
-import ../share/authority { Chain, Person, Stamp }
+import ../share/authority { Chain, Person, Stamp, Vouching }
 import ../share/subject { Subject }
 import ./rows { Reason }
 
@@ -87,8 +87,9 @@ pub fn Question.follow(edit self, chain: Chain, now: Moment) {
 
 pub type Choice = yes | no
 
-// The receipt is a copy of the facts, so nothing that's recorded later can change it.
-pub data Answer { choice: Choice, comment: Comment, opened_turn: Int, given: Stamp, receipt: Chain }
+// The receipt is a copy of the facts, so nothing that's recorded later can change it. A spoken
+// answer is `given` by its resident, at the moment that its witness confirmed it.
+pub data Answer { choice: Choice, comment: Comment, opened_turn: Int, given: Stamp, receipt: Chain, spoken: Vouching? = none }
 
 pub data Withdrawal { reason: Reason, recorded: Stamp }
 

@@ -3,6 +3,7 @@ import json { Json }
 import server/store
 import ../share/authority { Absence, Naming, Stamp }
 import ../share/subject { Subject }
+import ./note_rows { Saying }
 
 pub type UserName = Text
   where not it.is_blank() and it.char_count() <= 100, "Enter a name of up to 100 characters."
@@ -61,3 +62,4 @@ pub type Happening =
   | order_set(subject: Subject, names: List<Text>)
   | went_away(name: Text, until: Moment?)
   | came_back(name: Text)
+  | note_rejected(subject: Subject, saying: Saying, written: Stamp)  // by the entry's author

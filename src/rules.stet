@@ -247,10 +247,17 @@ inline fn all_new_answers(before: State, after: State, rule: fn(Question, Answer
   })
 }
 
+// Whose answer this is. `spoken_answers_are_vouched_for` sees to it that a spoken one is the
+// resident's.
+fn author_id(question: Question, answer: Answer, tx: Tx) -> Text {
+  if answer.spoken is none { tx.user_id } else { question.resident_id }
+}
+
 // This and the next read the tables themselves, so that a mistake in `Chain` can't get past them.
 fn able_residents_answer(before: State, after: State, tx: Tx) -> Bool {
-  all_new_answers(before, after, (question, _) => {
-    tx.user_id == question.resident_id or not before.is_able(question.resident_id, question.subject)
+  all_new_answers(before, after, (question, answer) => {
+    author_id(question, answer, tx) == question.resident_id
+      or not before.is_able(question.resident_id, question.subject)
   })
 }
 
@@ -263,25 +270,28 @@ fn deputies_answer_in_order(before: State, after: State, tx: Tx) -> Bool {
 }
 
 fn staff_never_answer(before: State, after: State, tx: Tx) -> Bool {
-  all_new_answers(before, after, (_, _) => not is_by_staff(tx))
+  all_new_answers(before, after, (question, answer) => {
+    not is_by_staff(tx)
+      or (answer.spoken is not none and answer.given.by.id == question.resident_id)
+  })
 }
 
 // A turn ends whenever its holder's authority does, and its number is never used again.
 fn answers_are_in_turn(before: State, after: State, tx: Tx) -> Bool {
   all_new_answers(before, after, (question, answer) => {
     question.status is :open
-      and question.is_with(tx.user_id)
+      and question.is_with(author_id(question, answer, tx))
       and answer.opened_turn == question.turns.size
   })
 }
 
 fn receipts_are_true(before: State, after: State, tx: Tx) -> Bool {
   all_new_answers(before, after, (question, answer) => {
-    answer.given == before.stamp(tx)
+    answer.given == Stamp { by: before.person(author_id(question, answer, tx)), at: tx.now }
       and answer.receipt.resident.id == question.resident_id
       and answer.receipt.subject == question.subject
       and answer.receipt == before.chain(question.resident_id, question.subject, tx.now).receipt()
-      and answer.receipt.speaker()?.id == tx.user_id
+      and answer.receipt.speaker()?.id == author_id(question, answer, tx)
   })
 }
 

@@ -12,7 +12,7 @@ import server/members
 import server/private_rows { Private }
 import server/saved_state { Tx }
 import server/store
-import ../share/authority { Absence, Chain, Deputy, Person, Stamp }
+import ../share/authority { Absence, Chain, Deputy, Person, Stamp, Vouching }
 import ../share/subject { Subject }
 import ./access
 import ./note_rows { NoteIndexes, SpokenNote }
@@ -209,6 +209,12 @@ pub State is saved_state.Stored {
     kept_lapses =
       tx.keeps_rule("a note that has lapsed is gone", notes_have_not_lapsed(after, tx.now))
     proved require kept_lapses
+
+    kept_spoken_answers = tx.keeps_rule(
+      "two members of staff vouch for a spoken answer",
+      spoken_answers_are_vouched_for(before, after, tx),
+    )
+    proved require kept_spoken_answers
 
     kept_history = tx.keeps_rule("a history is never changed", history_is_fixed(before, after))
     proved require kept_history

@@ -572,6 +572,60 @@ test "a note that has lapsed is gone" {
   expect db.notes.size() == 0
 }
 
+const vouched = Vouching { written: stamp("nurse"), witnessed: stamp("carer") }
+
+// What the carer saves by confirming `note_of_answer`.
+fn spoken_answer(db: State) -> Answer {
+  Answer { ..answer(db, "edith", :outings), comment: "Do", spoken: vouched }
+}
+
+const needs_vouching = "two members of staff vouch for a spoken answer"
+
+test "a spoken answer needs a note, and that note's witness" {
+  db = with_note(note_of_answer())
+  expect refusal(db, "carer", "park", spoken_answer(db)) is none
+  expect refusal(with_questions(), "carer", "park", spoken_answer(db)) == needs_vouching
+
+  other = each("nurse", "manager", "edith", "tom")
+  forged = Answer { ..spoken_answer(db), spoken: Vouching { ..vouched, witnessed: stamp(other) } }
+  expect refusal(db, other, "park", forged) == needs_vouching
+}
+
+test "a note counts for nothing if its witness isn't staff, or it's a day old" {
+  var note = note_of_answer(), witness_id = "carer"
+  if each(true, false) { witness_id = "tom" } else { note.written.at -= 24h }
+  db = with_note(SpokenNote { ..note, witness: stamp(witness_id).by })
+  spoken = Vouching { written: note.written, witnessed: stamp(witness_id) }
+  expect refusal(db, witness_id, "park", Answer { ..spoken_answer(db), spoken }) == needs_vouching
+}
+
+test "a spoken answer is the resident's, says what its note did, and names both who vouched" {
+  db = with_note(note_of_answer())
+  true_answer = spoken_answer(db)
+  forged = each(
+    Answer { ..true_answer, choice: :no },
+    Answer { ..true_answer, comment: "Don't" },
+    Answer { ..true_answer, spoken: Vouching { ..vouched, written: stamp("manager") } },
+    Answer { ..true_answer, spoken: Vouching { ..vouched, witnessed: stamp("manager") } },
+  )
+
+  expect refusal(db, "carer", "park", forged) == needs_vouching
+  expect refusal(db, "carer", "park", Answer { ..true_answer, given: stamp("carer") })
+    == "staff never answer"
+}
+
+test "staff can't vouch for an answer while she can't decide" {
+  speech = Speech.answer("coat", 1, Private("edith", SpokenAnswer { choice: :yes, words: "Do" }))
+  db = with_note(SpokenNote { ..note_of_answer(), subject: :spending, speech })
+  forged = Answer {
+    ..answer(db, each("edith", "sarah"), :spending),
+    comment: "Do",
+    spoken: vouched,
+  }
+
+  expect refusal(db, "carer", "coat", forged) == "a deputy answers only if all ahead are away"
+}
+
 test "a history is never changed" {
   var before = sample_state()
   before.history.insert(("edith", "1"), event("as it was"))

@@ -1,7 +1,7 @@
 // Draws who may answer as a line of people, from the resident down through their deputies.
 import icons { Icon }
 import locale
-import ../../share/authority { Chain, Deputy, Naming, Stamp }
+import ../../share/authority { Chain, Deputy, Naming, Stamp, Vouching }
 import ../../share/subject { Subject }
 import ./absence_controls { describe_absence }
 
@@ -90,9 +90,15 @@ pub fn describe_order(subject: Subject, names: [Text]) -> Text {
 }
 
 pub fn describe_naming(named: Naming) -> Text {
-  who_and_when = "{named.recorded.by.name} on {locale.moment_date(named.recorded.at)}"
+  who_and_day = "{named.recorded.by.name} on {locale.moment_date(named.recorded.at)}"
   match named.grounds {
-    some(grounds) => "This order was entered by {who_and_when}, from “{grounds}”."
-    none => "This order was chosen by {who_and_when}."
+    some(grounds) => "This order was entered by {who_and_day}, from “{grounds}”."
+    none => "This order was chosen by {who_and_day}."
   }
 }
+
+pub fn describe_vouching(spoken: Vouching) -> Text {
+  "It was written down by {who_and_when(spoken.written)}, and witnessed by {who_and_when(spoken.witnessed)}."
+}
+
+fn who_and_when(stamp: Stamp) -> Text { "{stamp.by.name} on {locale.date_time(stamp.at)}" }

@@ -3,6 +3,7 @@ import calls
 import locale
 import ../../share/subject { Subject }
 import ../../src/history
+import ../../src/note_rows { Saying }
 import ../../src/rows { Event, Happening }
 import ./chain_view { describe_order }
 
@@ -33,7 +34,7 @@ view EventItem(event: Event) {
   live recorded = event.recorded
 
   <li>
-    <p>{describe(event.what)}</p>
+    <p>{describe(event.what, @recorded.by.name)}</p>
     if not event.note.is_blank() { <q>{event.note}</q> }
     <small class="muted">
       {locale.date_time(@recorded.at)}
@@ -42,7 +43,7 @@ view EventItem(event: Event) {
   </li>
 }
 
-fn describe(what: Happening) -> Text {
+fn describe(what: Happening, author: Str) -> Text {
   match what {
     :moved_in => "Moved in"
     :moved_out => "Moved out"
@@ -52,6 +53,8 @@ fn describe(what: Happening) -> Text {
     :went_away(name, none) => "{name} is unreachable"
     :went_away(name, some(until)) => "{name} is unreachable until {locale.date_time(until)}"
     :came_back(name) => "{name} can be reached again"
+    :note_rejected(subject, saying, written) =>
+      "{author} rejected a note that {written.by.name} wrote on {locale.date_time(written.at)}. {describe_saying(subject, saying)}"
     :assessed(lost, regained) => {
       var sentences = List<Text>()
       if not lost.is_empty() { sentences.push("Can't decide about {list_of(lost)}.") }
@@ -61,6 +64,12 @@ fn describe(what: Happening) -> Text {
 
       sentences.join(" ")
     }
+  }
+}
+
+fn describe_saying(_subject: Subject, saying: Saying) -> Text {
+  match saying {
+    :answer(_, title, choice, words) => "It answered “{title}” with {choice.name}: “{words}”"
   }
 }
 

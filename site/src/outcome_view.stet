@@ -3,7 +3,7 @@ import icons { Icon }
 import locale
 import ../../share/receipt_words
 import ../../src/question_rows { Answer, Outcome }
-import ./chain_view { ChainView }
+import ./chain_view { ChainView, describe_vouching }
 
 pub view OutcomeView(outcome: Outcome) {
   match outcome {
@@ -31,6 +31,9 @@ pub view Receipt(answer: Answer) {
   <aside class="card stack receipt">
     <h2><Icon name={icons.receipt_text}/>"Receipt"</h2>
     <p class="why">{receipt_words.explain(answer.receipt)}</p>
+    if answer.spoken is some(spoken) {
+      <p class="why">"{answer.given.by.name} spoke this answer. {describe_vouching(spoken)}"</p>
+    }
     <ChainView chain={answer.receipt} is_past={true}/>
     <footer>
       <small class="muted">"As things stood on {locale.date_time(answer.given.at)}."</small>
