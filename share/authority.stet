@@ -25,8 +25,9 @@ pub fn Absence.is_in_force(self, now: Moment) -> Bool {
 pub data Deputy { person: Person, relationship: Text, absence: Absence? }
 
 // How an order of deputies came to be. It has `grounds` if the manager entered it, and none if the
-// resident chose it.
-pub data Naming { recorded: Stamp, grounds: Text? }
+// resident chose it. One that they chose aloud is `recorded` in their name, at the moment that its
+// witness confirmed it.
+pub data Naming { recorded: Stamp, grounds: Text?, spoken: Vouching? = none }
 
 // Every fact that decides who answers for one resident on one subject, as they stood at one moment.
 // `assessed` is none while the resident is only presumed able, and `named` until there's an order.

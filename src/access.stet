@@ -328,6 +328,7 @@ pub fn saying(db: State, user: User, note: SpokenNote) -> Saying? {
       title = (try contents(db, user, question_id)).wording.title
       :answer(question_id, title, answer.choice, answer.words)
     }
+    :order(deputy_ids) => :order(db.names_of(deputy_ids))
   }
 }
 

@@ -1,12 +1,12 @@
-import calls { Edit }
+import calls { Edit, Seen }
 import server/access_test { Customer }
-import server/scenarios { anonymous }
+import server/scenarios { TestClient, anonymous }
 import server/two_worlds
 import ../share/subject { Subject }
 import ./capacity { Ability }
 import ./account { joined, signed_in }
 import ./cast {
-  answering, ask, come_back, family, go_away, new_contact, new_nurse, new_resident, set_able,
+  Actor, answering, ask, come_back, family, go_away, new_contact, new_nurse, new_resident, set_able,
   setting_order, today_at,
 }
 import ./rows { UserName }
@@ -55,6 +55,7 @@ test "no deputy can tell that a resident has been asked something that she answe
       home.edith.client.post_call(answering(home, id))
     })
 
+    try_writing_an_order(home.sarah.client, home.edith)
     go_away(home.sarah.client, home.sarah)
     come_back(home.sarah)
   })
@@ -94,6 +95,8 @@ test "a fallback deputy can't tell that there's a question which hasn't got as f
       outsiders: [home.tom.client],
       () => home.nurse.post_call(posting),
     )
+
+    try_writing_an_order(home.tom.client, home.edith)
   })
 }
 
@@ -110,6 +113,7 @@ test "even the deputy who answers can't tell why the resident can't decide" with
       () => home.nurse.post_call(Server.capacity.record(home.edith.id, change, "Dementia")),
     )
 
+    try_writing_an_order(home.sarah.client, home.edith)
     go_away(home.sarah.client, home.sarah)
     come_back(home.sarah)
     home.sarah.client.send(answering(home, ask(home, :outings, "Seaside?")))
@@ -129,6 +133,7 @@ test "another resident can't tell that Edith has been assessed" with scenarios {
       () => nurse.post_call(Server.capacity.record(edith.id, change, "A stroke")),
     )
 
+    try_writing_an_order(arthur.client, edith)
     arthur.client.send(setting_order(nurse, arthur, :outings, []))
     expect arthur.client.send(setting_order(nurse, edith, :outings, [])) fails e
       and e.kind is :not_found
@@ -154,6 +159,12 @@ test "a deputy who has been taken off the order can't tell what became of their 
     go_away(home.sarah.client, home.sarah)
     come_back(home.sarah)
   })
+}
+
+// two_worlds can't always guess this call's arguments.
+fn try_writing_an_order(outsider: TestClient, resident: Actor) {
+  noting = Server.notes.write_order(resident.id, :outings, Seen.of(none), [], "1")
+  expect outsider.send(noting) fails e and e.kind is :forbidden | :signed_out
 }
 
 const only_for_staff = """

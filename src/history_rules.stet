@@ -69,9 +69,13 @@ fn orders_are_recorded(before: State, after: State) -> Bool {
   after.orders.all_changes(before.orders, ((resident_id, subject_name), _, new) => {
     order = new else return true
     new_entries(before, after, resident_id).any(what => {
-      what is :order_set(subject, names)
-        and subject.name == subject_name
-        and are_names_of(after, names, order.deputy_ids)
+      (subject, names) = match what {
+        :order_set(subject, names) if order.named.spoken is none => (subject, names)
+        :order_spoken(subject, names, named) if named == order.named => (subject, names)
+        else => return false
+      }
+
+      subject.name == subject_name and are_names_of(after, names, order.deputy_ids)
     })
   })
 }

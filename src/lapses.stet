@@ -14,6 +14,7 @@ pub fn State.is_current(self, note: SpokenNote, now: Moment) -> Bool {
         and question.subject == note.subject
         and question.turns.size == opened_turn
         and question.is_with(note.resident_id)
+      :order(deputy_ids) => deputy_ids.all(id => @contacts.has((note.resident_id, id)))
     }
 }
 
@@ -22,8 +23,10 @@ pub fn State.waiting_notes(self, now: Moment) -> List<(Text, SpokenNote)> {
   @notes.all().to_list().filter(((_, note)) => @is_current(note, now))
 }
 
-fn State.remove_lapsed_notes(edit self, now: Moment) {
+fn State.remove_lapsed_notes(edit self, before: State, now: Moment) {
   for (id, note) in @notes.all().to_list() {
-    if not @is_current(note, now) { @notes.remove(id) }
+    key = (note.resident_id, note.subject.name)
+    is_overtaken = note.speech is :order(_) and @orders.get(key) != before.orders.get(key)
+    if is_overtaken or not @is_current(note, now) { @notes.remove(id) }
   }
 }

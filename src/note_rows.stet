@@ -5,6 +5,7 @@ import server/store
 import ../share/authority { Person, Stamp }
 import ../share/subject { Subject }
 import ./question_rows { Choice }
+import ./rows { DeputyIds }
 
 pub type OwnWords = Text
   where not it.is_blank() and it.char_count() <= 1_000,
@@ -15,6 +16,7 @@ pub data SpokenAnswer { choice: Choice, words: OwnWords }
 // An answer is private. The rest has to be read by any change that might make the note lapse.
 pub type Speech =
   | answer(question_id: Text, opened_turn: Int, answer: Private<SpokenAnswer>)
+  | order(deputy_ids: DeputyIds)
 
 pub data SpokenNote {
   resident_id: Text,
@@ -35,5 +37,6 @@ pub NoteIndexes is store.Indexes<Text, SpokenNote> {
 // What a note says, as people read it.
 pub type Saying =
   | answer(question_id: Text, title: Text, choice: Choice, words: Text)
+  | order(names: List<Text>)
 
 pub Saying is Json  // Whoever may see a note is sent all that it says.

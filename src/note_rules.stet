@@ -4,17 +4,17 @@ part of state
 fn notes_are_first_hand(before: State, after: State, tx: Tx) -> Bool {
   after.notes.all_changes(before.notes, (_, was, new) => match (was, new) {
     (none, some(note)) => is_by_staff(tx) and is_own(note.written, tx)
-    (some(note), none) => is_by_staff(tx) or not may_wait(after, note, tx.now)
+    (some(note), none) => is_by_staff(tx) or not may_wait(before, after, note, tx.now)
     else => was == new
   })
 }
 
-fn notes_have_not_lapsed(after: State, now: Moment) -> Bool {
-  after.notes.all().to_list().all(((_, note)) => may_wait(after, note, now))
+fn notes_have_not_lapsed(before: State, after: State, now: Moment) -> Bool {
+  after.notes.all().to_list().all(((_, note)) => may_wait(before, after, note, now))
 }
 
 // This doesn't call `State.is_current`, so that a mistake there can't get past it.
-fn may_wait(after: State, note: SpokenNote, now: Moment) -> Bool {
+fn may_wait(before: State, after: State, note: SpokenNote, now: Moment) -> Bool {
   if now >= note.written.at + 24h or not after.is_able(note.resident_id, note.subject) {
     return false
   }
@@ -27,6 +27,11 @@ fn may_wait(after: State, note: SpokenNote, now: Moment) -> Bool {
         and question.status is :open
         and question.is_with(note.resident_id)
         and question.turns.size == opened_turn
+    }
+    :order(deputy_ids) => {
+      key = (note.resident_id, note.subject.name)
+      after.orders.get(key) == before.orders.get(key)
+        and deputy_ids.all(id => after.contacts.has((note.resident_id, id)))
     }
   }
 }
@@ -43,6 +48,20 @@ fn spoken_answers_are_vouched_for(before: State, after: State, tx: Tx) -> Bool {
         and (question_id, opened_turn) == (id, answer.opened_turn)
         and private_answer.read(private_rows.read_as(private_answer.owner)) is some(said)
         and (said.choice, said.words) == (answer.choice, answer.comment)
+        and is_confirmation(before, note, spoken, tx)
+    })
+  })
+}
+
+fn spoken_orders_are_vouched_for(before: State, after: State, tx: Tx) -> Bool {
+  after.orders.all_changes(before.orders, ((resident_id, subject_name), _, new) => {
+    order = new else return true
+    spoken = order.named.spoken else return true
+    before.notes.all().to_list().any(((_, note)) => {
+      note.resident_id == resident_id
+        and note.subject.name == subject_name
+        and note.speech is :order(deputy_ids)
+        and deputy_ids == order.deputy_ids
         and is_confirmation(before, note, spoken, tx)
     })
   })

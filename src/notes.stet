@@ -1,14 +1,16 @@
 // Notes of what a resident said aloud. A note has no effect until its witness confirms it.
-import calls
+import calls { Seen }
 import server/backend { Now, Staff, Tx, User }
 import server/private_rows { Private }
-import ../share/authority { Person, Stamp, Vouching }
+import ../share/authority { Naming, Person, Stamp, Vouching }
 import ../share/subject { Subject }
 import ./access
 import ./answers
 import ./history
 import ./note_rows { OwnWords, Saying, Speech, SpokenAnswer, SpokenNote }
+import ./orders
 import ./question_rows { Answer, Choice }
+import ./rows { DeputyIds, Order }
 import ./state { State }
 
 pub data ListedNote {
@@ -61,6 +63,28 @@ export mutation write_answer(
   write(edit db, edit tx, question.resident_id, question.subject, speech, witness_id)
 }
 
+// Returns the note's id. `seen` says who had set the order when the writer opened it, and when.
+export mutation write_order(
+  staff: Staff,
+  edit db: State,
+  edit tx: Tx,
+  resident_id: Text,
+  subject: Subject,
+  seen: Seen<Naming?>,
+  deputy_ids: DeputyIds,
+  witness_id: Text,
+) -> Text {
+  access.permit_note(db, staff, resident_id, subject)
+  named = db.orders.get((resident_id, subject.name))?.named
+  seen.check_unchanged(named, "This order has changed since you opened it. Please open it again.")
+  orders.check_are_contacts(db, resident_id, deputy_ids)
+  if deputy_ids == db.deputy_ids(resident_id, subject) and named?.grounds is none {
+    fail calls.invalid("That's already {db.name_of(resident_id)}'s own choice.")
+  }
+
+  write(edit db, edit tx, resident_id, subject, :order(deputy_ids), witness_id)
+}
+
 fn write(
   edit db: State,
   edit tx: Tx,
@@ -80,10 +104,13 @@ fn write(
   id
 }
 
-// Whether these are about the same question.
+// Whether these are about the same question, or the same order.
 fn are_rivals(note: SpokenNote, other: SpokenNote) -> Bool {
   match (note.speech, other.speech) {
     (:answer(question_id, _, _), :answer(other_id, _, _)) => question_id == other_id
+    (:order(_), :order(_)) =>
+      note.resident_id == other.resident_id and note.subject == other.subject
+    else => false
   }
 }
 
@@ -104,6 +131,12 @@ export mutation confirm(staff: Staff, edit db: State, edit tx: Tx, id: Text) {
         receipt: db.chain(note.resident_id, note.subject, tx.now).receipt(),
         spoken,
       })
+    }
+    :order(deputy_ids) => {
+      named = Naming { recorded: own, grounds: none, spoken }
+      db.orders.put((note.resident_id, note.subject.name), Order { deputy_ids, named })
+      names = db.names_of(deputy_ids)
+      history.record(edit db, edit tx, note.resident_id, :order_spoken(note.subject, names, named))
     }
   }
 }

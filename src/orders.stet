@@ -79,9 +79,7 @@ export mutation set(
 
   saved = db.orders.get((resident_id, subject.name))
   seen.check_unchanged(saved?.named)
-  if not deputy_ids.all(id => db.contacts.has((resident_id, id))) {
-    fail calls.invalid("One of those people is no longer a contact.")
-  }
+  check_are_contacts(db, resident_id, deputy_ids)
 
   // With the same deputies, only a manager's order can change: it gets another document, or the
   // resident makes it their own.
@@ -96,4 +94,10 @@ export mutation set(
   db.orders.put((resident_id, subject.name), Order { deputy_ids, named })
   names = db.names_of(deputy_ids)
   history.record(edit db, edit tx, resident_id, :order_set(subject, names), named.grounds else "")
+}
+
+pub fn check_are_contacts(db: State, resident_id: Str, deputy_ids: DeputyIds) {
+  if not deputy_ids.all(id => db.contacts.has((resident_id, id))) {
+    fail calls.invalid("One of those people is no longer a contact.")
+  }
 }

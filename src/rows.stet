@@ -60,6 +60,7 @@ pub type Happening =
   | contact_removed(name: Text)
   | assessed(lost: List<Subject>, regained: List<Subject>)
   | order_set(subject: Subject, names: List<Text>)
+  | order_spoken(subject: Subject, names: List<Text>, named: Naming)
   | went_away(name: Text, until: Moment?)
   | came_back(name: Text)
   | note_rejected(subject: Subject, saying: Saying, written: Stamp)  // by the entry's author

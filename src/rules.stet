@@ -41,16 +41,18 @@ fn only_staff_assess(before: State, after: State, tx: Tx) -> Bool {
 }
 
 // Only the manager may stand in for a resident, and only where they can't decide.
+// `spoken_orders_are_vouched_for` sees to it that a spoken order is the resident's.
 fn residents_choose_deputies(before: State, after: State, tx: Tx) -> Bool {
   after.orders.all_changes(before.orders, (key, _, new) => {
     named = new?.named else return false
+    chooser_id = if named.spoken is none { tx.user_id } else { key.0 }
     is_allowed = if before.capacities.get(key)?.is_able == false {
-      tx.role >= Role.admin.rank() and named.grounds is not none
+      tx.role >= Role.admin.rank() and named.grounds is not none and named.spoken is none
     } else {
-      tx.user_id == key.0 and named.grounds is none
+      chooser_id == key.0 and named.grounds is none
     }
 
-    is_allowed and is_own(named.recorded, tx)
+    is_allowed and named.recorded.by.id == chooser_id and named.recorded.at == tx.now
   })
 }
 

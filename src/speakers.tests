@@ -1,8 +1,8 @@
 // The people in the scenes about what a resident says aloud.
-import calls { ExportCall }
+import calls { ExportCall, Seen }
 import ../share/subject { Subject }
 import ./account { email_of }
-import ./cast { Actor, new_contact, new_resident, new_resident_without_account, setting_order }
+import ./cast { Actor, chain_of, new_contact, new_resident, new_resident_without_account, setting_order }
 import ./contacts { ContactDetails }
 import ./history
 import ./note_rows { OwnWords }
@@ -11,7 +11,7 @@ import ./people { invited }
 import ./question_rows { Choice, Title }
 import ./questions
 import ./roles { Role }
-import ./rows { Event }
+import ./rows { DeputyIds, Event }
 
 pub data Ward {
   priya: Actor,
@@ -58,6 +58,17 @@ pub fn Ward.noting_answer(
 ) -> ExportCall<Text> {
   turn = @ann.client.send(Server.questions.one(question_id)).turns.size
   Server.notes.write_answer(question_id, turn, choice, words, @omar.id)
+}
+
+// The same for an order.
+pub fn Ward.noting_order(self, resident: Actor, subject: Subject, ids: List<Text>) -> ExportCall<Text> {
+  seen = Seen.of(chain_of(@ann.client, resident, subject).named)
+  deputy_ids = DeputyIds.of(ids) else panic("repeated")
+  Server.notes.write_order(resident.id, subject, seen, deputy_ids, @omar.id)
+}
+
+pub fn Ward.deputies(self, resident: Actor, subject: Subject) -> List<Text> {
+  chain_of(@ann.client, resident, subject).deputies.map(it => it.person.name)
 }
 
 // The ids of the waiting notes.

@@ -70,7 +70,7 @@ pub State is saved_state.Stored {
 
   fn add_to_change(before: State, edit after: State, edit tx: Tx) {
     after.hand_over_questions(before, tx.now)
-    after.remove_lapsed_notes(tx.now)
+    after.remove_lapsed_notes(before, tx.now)
     turn_mail.queue(before, after, edit tx)
   }
 
@@ -207,7 +207,7 @@ pub State is saved_state.Stored {
     proved require kept_notes
 
     kept_lapses =
-      tx.keeps_rule("a note that has lapsed is gone", notes_have_not_lapsed(after, tx.now))
+      tx.keeps_rule("a note that has lapsed is gone", notes_have_not_lapsed(before, after, tx.now))
     proved require kept_lapses
 
     kept_spoken_answers = tx.keeps_rule(
@@ -215,6 +215,12 @@ pub State is saved_state.Stored {
       spoken_answers_are_vouched_for(before, after, tx),
     )
     proved require kept_spoken_answers
+
+    kept_spoken_orders = tx.keeps_rule(
+      "two members of staff vouch for a spoken order",
+      spoken_orders_are_vouched_for(before, after, tx),
+    )
+    proved require kept_spoken_orders
 
     kept_history = tx.keeps_rule("a history is never changed", history_is_fixed(before, after))
     proved require kept_history

@@ -60,7 +60,10 @@ fn happenings(after: State) -> List<Happening> {
   ]
 
   for subject in Subject.all {
-    all.push(:order_set(subject, after.deputy_ids("edith", subject).map(_ => "")))
+    names = after.deputy_ids("edith", subject).map(_ => Text(""))
+    all.push(:order_set(subject, names))
+    order = after.orders.get(("edith", subject.name)) else continue
+    all.push(:order_spoken(subject, names, order.named))
   }
 
   all
@@ -559,7 +562,7 @@ test "staff write notes, and nobody rewrites one" {
 // `run_rules` removes such notes before it tests this rule, so the test calls the rule itself.
 test "a note that has lapsed is gone" {
   var db = with_note(note_of_answer()), now = Moment.epoch() + 24h - 1ms
-  expect notes_have_not_lapsed(db, now)
+  expect notes_have_not_lapsed(db, db, now)
   match each(0..4) {
     0 => now += 1ms
     1 => db.capacities.put(("edith", "outings"), unable("nurse"))
@@ -567,8 +570,8 @@ test "a note that has lapsed is gone" {
     else => _ = db.questions.update("park", park => { park.status = :withdrawn })
   }
 
-  expect not notes_have_not_lapsed(db, now)
-  db.remove_lapsed_notes(now)
+  expect not notes_have_not_lapsed(db, db, now)
+  db.remove_lapsed_notes(copy db, now)
   expect db.notes.size() == 0
 }
 
@@ -624,6 +627,72 @@ test "staff can't vouch for an answer while she can't decide" {
   }
 
   expect refusal(db, "carer", "coat", forged) == "a deputy answers only if all ahead are away"
+}
+
+// The nurse's note that Edith chose Tom alone, for the carer to confirm.
+fn note_of_order(subject: Subject = :visitors) -> SpokenNote {
+  SpokenNote { ..note_of_answer(), subject, speech: :order(["tom"]) }
+}
+
+fn spoken_order(
+  spoken: Vouching = vouched,
+  by_id: Str = "edith",
+  ids: DeputyIds = ["tom"],
+) -> Order {
+  Order { deputy_ids: ids, named: Naming { recorded: stamp(by_id), grounds: none, spoken } }
+}
+
+test "a note of an order is gone once that order changes, or a contact that it names is removed" {
+  before = with_note(note_of_order())
+  var after = copy before
+  after.orders.put(("edith", "outings"), order("edith", deputy_ids: []))
+  expect notes_have_not_lapsed(before, after, Moment.epoch())
+  if each(true, false) {
+    after.orders.put(("edith", "visitors"), order("edith"))
+  } else {
+    after.contacts.remove(("edith", "tom"))
+  }
+
+  expect not notes_have_not_lapsed(before, after, Moment.epoch())
+  after.remove_lapsed_notes(before, Moment.epoch())
+  expect after.notes.size() == 0
+}
+
+test "a spoken order needs a note that says so, and that note's witness" {
+  before = with_note(note_of_order())
+  key = ("edith", "visitors")
+  expect broken_rule(before, "carer", db => db.orders.put(key, spoken_order())) is none
+
+  rule = "two members of staff vouch for a spoken order"
+  expect broken_rule(with_questions(), "carer", db => db.orders.put(key, spoken_order())) == rule
+  expect broken_rule(before, "carer", db => db.orders.put(("edith", "outings"), spoken_order()))
+    == rule
+  expect broken_rule(before, "carer", db => db.orders.put(key, spoken_order(ids: ["sarah"])))
+    == rule
+  other = each("nurse", "manager", "edith")
+  forged = spoken_order(Vouching { ..vouched, witnessed: stamp(other) })
+  expect broken_rule(before, other, db => db.orders.put(key, forged)) == rule
+}
+
+test "a spoken order is in the resident's name, and only while she can decide" {
+  (subject, by_id) = each((Subject.visitors, "carer"), (Subject.spending, "edith"))
+  broken = broken_rule(with_note(note_of_order(subject)), "carer", db => {
+    db.orders.put(("edith", subject.name), spoken_order(by_id: by_id))
+  })
+
+  expect broken == "residents choose their own deputies"
+}
+
+test "a spoken order's entry names both who vouched for it" {
+  unsigned = Naming { ..spoken_order().named, spoken: none }
+  what =
+    each(Happening.order_set(:visitors, [""]), Happening.order_spoken(:visitors, [""], unsigned))
+  broken = broken_without_history(with_note(note_of_order()), "carer", db => {
+    db.orders.put(("edith", "visitors"), spoken_order())
+    db.history.put(("edith", "1"), event("", what, "carer"))
+  })
+
+  expect broken == "a change of order goes in the history"
 }
 
 test "a history is never changed" {

@@ -90,6 +90,10 @@ pub fn describe_order(subject: Subject, names: [Text]) -> Text {
 }
 
 pub fn describe_naming(named: Naming) -> Text {
+  if named.spoken is some(spoken) {
+    return "This order was chosen aloud by {named.recorded.by.name}. {describe_vouching(spoken)}"
+  }
+
   who_and_day = "{named.recorded.by.name} on {locale.moment_date(named.recorded.at)}"
   match named.grounds {
     some(grounds) => "This order was entered by {who_and_day}, from “{grounds}”."

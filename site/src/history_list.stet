@@ -5,7 +5,7 @@ import ../../share/subject { Subject }
 import ../../src/history
 import ../../src/note_rows { Saying }
 import ../../src/rows { Event, Happening }
-import ./chain_view { describe_order }
+import ./chain_view { describe_naming, describe_order }
 
 pub view HistoryList(resident_id: Text) {
   var before: Text? = none
@@ -50,6 +50,7 @@ fn describe(what: Happening, author: Str) -> Text {
     :contact_added(name) => "{name} was added as a contact"
     :contact_removed(name) => "{name} was removed as a contact"
     :order_set(subject, names) => describe_order(subject, names)
+    :order_spoken(subject, names, named) => "{describe_order(subject, names)}. {describe_naming(named)}"
     :went_away(name, none) => "{name} is unreachable"
     :went_away(name, some(until)) => "{name} is unreachable until {locale.date_time(until)}"
     :came_back(name) => "{name} can be reached again"
@@ -67,9 +68,11 @@ fn describe(what: Happening, author: Str) -> Text {
   }
 }
 
-fn describe_saying(_subject: Subject, saying: Saying) -> Text {
+fn describe_saying(subject: Subject, saying: Saying) -> Text {
   match saying {
     :answer(_, title, choice, words) => "It answered “{title}” with {choice.name}: “{words}”"
+    :order([]) => "It chose nobody for {subject.name}."
+    :order(names) => "It chose {names.join(", then ")} for {subject.name}."
   }
 }
 
