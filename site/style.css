@@ -219,5 +219,7 @@ q { font-style: italic }
   padding-top: 0.9rem;
   border-top: 1px dashed var(--input);
 }
+.note { max-width: 44rem }
+.waiting-link { margin: 0; overflow-wrap: anywhere }
 .trail { margin-top: 1rem }
 @media print { button { display: none } }

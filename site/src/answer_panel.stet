@@ -26,7 +26,7 @@ fn progress_on(question_id: Str) -> Progress? {
   if @progress?.question_id == question_id { @progress } else { none }
 }
 
-pub view AnswerPanel(detail: Detail, me: Me) {
+pub view AnswerPanel(detail: Detail, me: Me, has_note: Bool) {
   live question = detail.summary
   live turn = detail.turns.size
 
@@ -51,7 +51,7 @@ pub view AnswerPanel(detail: Detail, me: Me) {
   }
 
   if not @question.is_mine {
-    <NotYours detail={detail} was_mine={@opened_turn is not none} is_staff={me.is_staff}/>
+    <NotYours detail={detail} was_mine={@opened_turn is not none} is_staff={me.is_staff} has_note={has_note}/>
   } else if @opened_turn == @turn {
     <AnswerForm
       id={@question.id}
@@ -99,7 +99,7 @@ view AnswerForm(id: Text, turn: Int, for_whom: Text?, edit comment: Text) {
   </form>
 }
 
-view NotYours(detail: Detail, was_mine: Bool, is_staff: Bool) {
+view NotYours(detail: Detail, was_mine: Bool, is_staff: Bool, has_note: Bool) {
   live holder = detail.summary.turn.holder
 
   <div class="notice" class.attention={was_mine or @holder is none} role="status">
@@ -113,7 +113,7 @@ view NotYours(detail: Detail, was_mine: Bool, is_staff: Bool) {
         "Nobody can answer it just now. It will move on by itself as soon as somebody can."
       }
     </p>
-    if is_staff { <WhyStuck question={detail.summary}/> }
+    if is_staff and not has_note { <WhyStuck question={detail.summary}/> }
     if is_staff and @holder is some(person) and person.id != detail.summary.resident.id {
       <Chase resident_id={detail.summary.resident.id} deputy={person} key={person.id}/>
     } else if is_staff and @holder is none {

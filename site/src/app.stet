@@ -6,6 +6,7 @@ import ./account_screen
 import ./ask_screen
 import ./decisions_screen
 import ./home_screen
+import ./note_screen
 import ./people_screen
 import ./question_screen
 import ./reset_screens

@@ -1,13 +1,15 @@
 // The staff's board of every open question.
 import icons { Icon }
+import ../../src/notes { ListedNote }
 import ../../src/people { ShutOut }
 import ../../src/questions { Summary }
 import ./board_asides { AwayDeputies, LatestDecisions }
+import ./note_list { NoteList }
 import ./obstacles { obstacle_to }
 import ./orders_to_check { OrdersToCheck }
 import ./question_list { QuestionList, is_overdue }
 
-pub view Board(open: [Summary]) {
+pub view Board(open: [Summary], notes: [ListedNote]) {
   live accounts = Server.people.shut_out()
   live shut_out = @accounts else []
   live stuck = open.filter(question => is_stuck(question, @shut_out))
@@ -29,17 +31,23 @@ pub view Board(open: [Summary]) {
   </dl>
   <div class="with-aside board">
     <div class="stack">
+      if not notes.is_empty() {
+        <section class="stack" id="notes">
+          <h2>"Waiting for a witness"</h2>
+          <NoteList notes={notes}/>
+        </section>
+      }
       if not @stuck.is_empty() {
         <section class="stack" id="stuck">
           <h2>"Needs your attention"</h2>
-          <QuestionList questions={@stuck} shut_out={@shut_out}/>
+          <QuestionList questions={@stuck} notes={notes} shut_out={@shut_out}/>
         </section>
       }
       <OrdersToCheck shut_out={@shut_out}/>
       <section class="stack" id="waiting">
         <h2>"Waiting for an answer"</h2>
         if @waiting.is_empty() { <p class="empty">"No question is waiting for an answer."</p> }
-        <QuestionList questions={@waiting}/>
+        <QuestionList questions={@waiting} notes={notes}/>
       </section>
     </div>
     <aside class="stack"><LatestDecisions/><AwayDeputies/></aside>

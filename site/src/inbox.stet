@@ -1,11 +1,13 @@
 // The first screen for a resident or a deputy.
 import ../../share/authority { Chain }
 import ../../src/account { Me }
+import ../../src/notes { ListedNote }
 import ../../src/questions { Summary }
+import ./note_list { NoteList }
 import ./order_notice { OrderNotice }
 import ./question_list { QuestionList }
 
-pub view Inbox(me: Me, open: [Summary], chains: [Chain]) {
+pub view Inbox(me: Me, open: [Summary], notes: [ListedNote], chains: [Chain]) {
   live mine = open.filter(question => question.is_mine)
   live others = open.filter(question => not question.is_mine)
 
@@ -27,7 +29,10 @@ pub view Inbox(me: Me, open: [Summary], chains: [Chain]) {
   for chain in chains if me.is_resident and chain.needs_checking() key chain.subject {
     <OrderNotice chain={chain}/>
   }
-  if not @mine.is_empty() { <div id="mine"><QuestionList questions={@mine}/></div> }
+  if not @mine.is_empty() { <div id="mine"><QuestionList questions={@mine} notes={notes}/></div> }
+  if not notes.is_empty() {
+    <section id="notes"><h2>"What staff have written down for you"</h2><NoteList notes={notes}/></section>
+  }
   if not @others.is_empty() {
     <section id="others">
       <h2>

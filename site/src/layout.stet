@@ -79,7 +79,7 @@ view NavLink(section: Str, children: view(), ...a) {
 }
 
 fn section_of(first_segment: Str) -> Str {
-  if first_segment is "ask" | "questions" { "" } else { first_segment }
+  if first_segment is "ask" | "notes" | "questions" { "" } else { first_segment }
 }
 
 // Goes around the screens for someone who isn't signed in.

@@ -1,9 +1,11 @@
 // Open questions, as they're listed on the board and on each person's first screen.
 import locale
 import widgets/relative_time { RelativeTime }
+import ../../src/notes { ListedNote }
 import ../../src/people { Obstacle, ShutOut }
 import ../../src/question_rows { Cost }
 import ../../src/questions { Summary }
+import ./note_list { note_on_question, waiting_for }
 import ./obstacles { ObstacleBadge, obstacle_to }
 import ./subjects { SubjectIcon }
 
@@ -23,15 +25,15 @@ pub fn is_overdue(question: Summary) -> Bool {
 
 pub fn pounds(cost: Cost) -> Text { locale.money(cost, "GBP") }
 
-pub view QuestionList(questions: [Summary], shut_out: [ShutOut] = []) {
+pub view QuestionList(questions: [Summary], notes: [ListedNote] = [], shut_out: [ShutOut] = []) {
   <ul class="questions">
     for question in questions {
-      <QuestionRow question={question} obstacle={obstacle_to(question, shut_out)}/>
+      <QuestionRow question={question} note={note_on_question(question.id, notes)} obstacle={obstacle_to(question, shut_out)}/>
     }
   </ul>
 }
 
-view QuestionRow(question: Summary, obstacle: Obstacle?) {
+view QuestionRow(question: Summary, note: ListedNote?, obstacle: Obstacle?) {
   live wording = question.wording
 
   <li class="card" class.mine={question.is_mine}>
@@ -53,9 +55,12 @@ view QuestionRow(question: Summary, obstacle: Obstacle?) {
     <div class="holder">
       if question.is_mine {
         <span class="button primary">"Answer"</span>
+        if note is some(waiting) { <small class="muted">{waiting_for(waiting)}</small> }
       } else if question.turn.holder is some(holder) {
         <strong>"With {holder.name}"</strong>
-        if obstacle is some(reason) {
+        if note is some(waiting) {
+          <span class="badge">{waiting_for(waiting)}</span>
+        } else if obstacle is some(reason) {
           <ObstacleBadge obstacle={reason}/>
         } else if question.turn.opened is some(time) {
           <small class="muted">"Opened " <RelativeTime at={time} is_past={true}/></small>

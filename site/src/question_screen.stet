@@ -2,11 +2,13 @@
 import locale
 import widgets/dialog
 import ../../src/account
+import ../../src/notes
 import ../../src/question_rows { Turn }
 import ../../src/questions { Summary }
 import ./answer_panel { AnswerPanel }
 import ./chain_view { ChainView }
 import ./layout { Field, FormButtons, Shell }
+import ./note_list { NoteList, note_on_question }
 import ./outcome_view { OutcomeView, Receipt }
 import ./question_list { is_overdue, pounds }
 import ./subjects { SubjectIcon }
@@ -14,7 +16,9 @@ import ./subjects { SubjectIcon }
 view QuestionScreen(id: Text) at "/questions/{id}" in Shell {
   live me = await Server.account.me()
   live detail = await Server.questions.one(id)
+  live spoken = await Server.notes.waiting()
   live question = @detail.summary
+  live note = note_on_question(id, @spoken)
 
   <title>{@question.wording.title}</title>
   <div class="with-aside">
@@ -23,7 +27,8 @@ view QuestionScreen(id: Text) at "/questions/{id}" in Shell {
       if @detail.outcome is some(outcome) {
         <OutcomeView outcome={outcome}/>
       } else {
-        <AnswerPanel detail={@detail} me={@me}/>
+        if @note is some(waiting) { <NoteList notes={[waiting]}/> }
+        <AnswerPanel detail={@detail} me={@me} has_note={@note is not none}/>
         if @me.is_staff { <WithdrawButton id={id}/> }
       }
       <Trail turns={@detail.turns}/>

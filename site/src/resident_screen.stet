@@ -1,6 +1,7 @@
 // One resident's screen, for staff and for the resident.
 import ../../src/account
 import ../../src/contacts
+import ../../src/notes
 import ../../src/orders
 import ../../src/questions
 import ../../src/residents
@@ -8,6 +9,7 @@ import ./capacity_dialog { CapacityDialog }
 import ./contact_list { ContactList }
 import ./history_list { HistoryList }
 import ./layout { Shell }
+import ./note_list { note_on_order }
 import ./question_list { QuestionList }
 import ./resident_menu { ResidentMenu }
 import ./subject_card { SubjectCard }
@@ -19,6 +21,7 @@ view ResidentScreen(id: Text) at "/residents/{id}" in Shell {
   live changeable = await Server.orders.changeable(id)
   live all_open = await Server.questions.open()
   live open = @all_open.filter(question => question.resident.id == id)
+  live spoken = await Server.notes.waiting()
   var is_assessing = false
 
   <title>{@resident.name}</title>
@@ -42,11 +45,11 @@ view ResidentScreen(id: Text) at "/residents/{id}" in Shell {
   }
   <div class="subject-cards">
     for chain in @resident.chains key chain.subject {
-      <SubjectCard chain={chain} trusted={@trusted} may_reorder={@changeable.has(chain.subject)}/>
+      <SubjectCard chain={chain} trusted={@trusted} note={note_on_order(chain, @spoken)} may_reorder={@changeable.has(chain.subject)}/>
     }
   </div>
   if not @open.is_empty() {
-    <section id="open"><h2>"Open questions"</h2><QuestionList questions={@open}/></section>
+    <section id="open"><h2>"Open questions"</h2><QuestionList questions={@open} notes={@spoken}/></section>
   }
   <div class="columns">
     <ContactList resident_id={id} trusted={@trusted} may_change={@me.is_staff}/>

@@ -1,11 +1,13 @@
 // Who answers for a resident on one subject.
 import ../../share/authority { Chain }
 import ../../src/contacts { ListedContact }
+import ../../src/notes { ListedNote }
 import ./chain_view { ChainView }
+import ./note_list { WaitingLink }
 import ./order_dialog { OrderDialog }
 import ./subjects { SubjectIcon }
 
-pub view SubjectCard(chain: Chain, trusted: [ListedContact], may_reorder: Bool) {
+pub view SubjectCard(chain: Chain, trusted: [ListedContact], note: ListedNote?, may_reorder: Bool) {
   live subject = chain.subject
   var is_reordering = false
 
@@ -18,6 +20,7 @@ pub view SubjectCard(chain: Chain, trusted: [ListedContact], may_reorder: Bool) 
     if chain.is_able and chain.deputies.is_empty() {
       <p class="muted">"No deputy has been named yet."</p>
     }
+    if note is some(waiting) { <WaitingLink note={waiting}/> }
     if may_reorder {
       <button aria-label="Choose deputies for {@subject.name}" on.click={@is_reordering = true}>
         "Choose deputies"
