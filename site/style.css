@@ -115,6 +115,7 @@ q { font-style: italic }
 .ability { display: flex; align-items: center; gap: 0.8rem; width: 100% }
 .ability > strong { flex: 1 }
 .subject-card > :is(button, .who-chooses) { margin: auto 0 0 }
+.subject-card > .who-chooses + button { margin: 0 }
 
 /* The list in which deputies are put in order */
 .order .place {

@@ -80,14 +80,7 @@ view AnswerForm(id: Text, turn: Int, for_whom: Text?, edit comment: Text) {
     <h2>
       if for_whom is some(name) { "Your answer for {name}" } else { "Your answer" }
     </h2>
-    <fieldset class="tiles" name="choice" aria-label="Your answer">
-      <label>
-        <input type="radio" name="choice" value="yes" required/><Icon name={icons.thumbs_up}/>"Yes"
-      </label>
-      <label>
-        <input type="radio" name="choice" value="no" required/><Icon name={icons.thumbs_down}/>"No"
-      </label>
-    </fieldset>
+    <ChoiceTiles label="Your answer"/>
     <label>
       "Anything to add? (optional)"
       <textarea name="comment" rows="2" value={edit @comment}></textarea>
@@ -97,6 +90,17 @@ view AnswerForm(id: Text, turn: Int, for_whom: Text?, edit comment: Text) {
       <button class="primary">"Send answer"</button>
     </footer>
   </form>
+}
+
+pub view ChoiceTiles(label: Str) {
+  <fieldset class="tiles" name="choice" aria-label={label}>
+    <label>
+      <input type="radio" name="choice" value="yes" required/><Icon name={icons.thumbs_up}/>"Yes"
+    </label>
+    <label>
+      <input type="radio" name="choice" value="no" required/><Icon name={icons.thumbs_down}/>"No"
+    </label>
+  </fieldset>
 }
 
 view NotYours(detail: Detail, was_mine: Bool, is_staff: Bool, has_note: Bool) {

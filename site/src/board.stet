@@ -43,7 +43,7 @@ pub view Board(open: [Summary], notes: [ListedNote]) {
           <QuestionList questions={@stuck} notes={notes} shut_out={@shut_out}/>
         </section>
       }
-      <OrdersToCheck shut_out={@shut_out}/>
+      <OrdersToCheck shut_out={@shut_out} notes={notes}/>
       <section class="stack" id="waiting">
         <h2>"Waiting for an answer"</h2>
         if @waiting.is_empty() { <p class="empty">"No question is waiting for an answer."</p> }

@@ -14,11 +14,9 @@ pub view OrderDialog(chain: Chain, trusted: [ListedContact], on.close) {
   live decision = calls.deciding_on(chain.named)
   var ids: List<Text> = chain.deputies.map(deputy => deputy.person.id)
   var named_at_opening = chain.named
-  live chosen = @ids.filter_map(id => trusted.first_where(contact => contact.id == id))
-  live others = trusted.filter(contact => not @ids.has(contact.id))
 
   fn save(seen: Seen<Naming?>, grounds: Reason?) {
-    deputy_ids = DeputyIds.of(@chosen.map(contact => contact.id)) else panic("each is added once")
+    deputy_ids = picked_ids(@ids, trusted)
     await Server.orders.set(chain.resident.id, chain.subject, seen, deputy_ids, grounds)
     await on.close()
   }
@@ -30,44 +28,7 @@ pub view OrderDialog(chain: Chain, trusted: [ListedContact], on.close) {
         <p>"The first is asked first. Drag a name, or tap its handle and then its new place."</p>
       </hgroup>
       if chain.named != @named_at_opening { <NewerOrder chain={chain}/> }
-      if @chosen.is_empty() { <p class="empty">"Nobody has been chosen."</p> }
-      <Sortable
-        class="order"
-        items={@chosen}
-        id={contact => contact.id}
-        name={contact => contact.name}
-        label="Deputies, in order"
-        on.move={value.apply(edit @ids, id => id)}
-      >
-        view row(contact) {
-          <span class="place">"{(@ids.find(contact.id) else 0) + 1}"</span>
-          <span class="who">
-            <strong>{contact.name}</strong>
-            <small class="muted">{contact.details.relationship}</small>
-          </span>
-          <button
-            type="button"
-            class="ghost small"
-            aria-label="Remove {contact.name}"
-            on.click={@ids.retain(id => id != contact.id)}
-          >
-            "Remove"
-          </button>
-        }
-      </Sortable>
-      <div class="row">
-        for contact in @others {
-          <button
-            type="button"
-            class="small"
-            on.click={if not @ids.has(contact.id) { @ids.push(contact.id) }}
-          >
-            <Icon name={icons.plus}/>
-            "Add {contact.name}"
-          </button>
-        }
-      </div>
-      <p class="muted">"To choose someone who isn't here, have staff add them as a contact."</p>
+      <DeputyPicker ids={edit @ids} trusted={trusted}/>
       if not chain.is_able {
         <Field
           label="Document that this comes from"
@@ -79,6 +40,55 @@ pub view OrderDialog(chain: Chain, trusted: [ListedContact], on.close) {
       <FormButtons submit="Save order" on.cancel={on.close()}/>
     </form>
   </dialog.Dialog>
+}
+
+pub view DeputyPicker(edit ids: List<Text>, trusted: [ListedContact]) {
+  live chosen = @ids.filter_map(id => trusted.first_where(contact => contact.id == id))
+  live others = trusted.filter(contact => not @ids.has(contact.id))
+
+  if @chosen.is_empty() { <p class="empty">"Nobody has been chosen."</p> }
+  <Sortable
+    class="order"
+    items={@chosen}
+    id={contact => contact.id}
+    name={contact => contact.name}
+    label="Deputies, in order"
+    on.move={value.apply(edit @ids, id => id)}
+  >
+    view row(contact) {
+      <span class="place">"{(@ids.find(contact.id) else 0) + 1}"</span>
+      <span class="who">
+        <strong>{contact.name}</strong>
+        <small class="muted">{contact.details.relationship}</small>
+      </span>
+      <button
+        type="button"
+        class="ghost small"
+        aria-label="Remove {contact.name}"
+        on.click={@ids.retain(id => id != contact.id)}
+      >
+        "Remove"
+      </button>
+    }
+  </Sortable>
+  <div class="row">
+    for contact in @others {
+      <button
+        type="button"
+        class="small"
+        on.click={if not @ids.has(contact.id) { @ids.push(contact.id) }}
+      >
+        <Icon name={icons.plus}/>
+        "Add {contact.name}"
+      </button>
+    }
+  </div>
+  <p class="muted">"To choose someone who isn't here, have staff add them as a contact."</p>
+}
+
+// Those whom the picker shows. Someone may have been removed as a contact since they were picked.
+pub fn picked_ids(ids: [Text], trusted: [ListedContact]) -> DeputyIds {
+  DeputyIds.of(ids.filter(id => trusted.any(it => it.id == id))) else panic("each is added once")
 }
 
 view NewerOrder(chain: Chain) {

@@ -8,6 +8,7 @@ import ../../src/questions { Summary }
 import ./answer_panel { AnswerPanel }
 import ./chain_view { ChainView }
 import ./layout { Field, FormButtons, Shell }
+import ./note_forms { AnswerWriter }
 import ./note_list { NoteList, note_on_question }
 import ./outcome_view { OutcomeView, Receipt }
 import ./question_list { is_overdue, pounds }
@@ -29,7 +30,10 @@ view QuestionScreen(id: Text) at "/questions/{id}" in Shell {
       } else {
         if @note is some(waiting) { <NoteList notes={[waiting]}/> }
         <AnswerPanel detail={@detail} me={@me} has_note={@note is not none}/>
-        if @me.is_staff { <WithdrawButton id={id}/> }
+        if @me.is_staff {
+          <AnswerWriter detail={@detail} has_note={@note is not none}/>
+          <WithdrawButton id={id}/>
+        }
       }
       <Trail turns={@detail.turns}/>
     </div>

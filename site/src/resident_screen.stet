@@ -45,7 +45,7 @@ view ResidentScreen(id: Text) at "/residents/{id}" in Shell {
   }
   <div class="subject-cards">
     for chain in @resident.chains key chain.subject {
-      <SubjectCard chain={chain} trusted={@trusted} note={note_on_order(chain, @spoken)} may_reorder={@changeable.has(chain.subject)}/>
+      <SubjectCard chain={chain} trusted={@trusted} note={note_on_order(chain, @spoken)} may_reorder={@changeable.has(chain.subject)} may_write_down={@me.is_staff and chain.is_able and not @resident.has_moved_out}/>
     }
   </div>
   if not @open.is_empty() {

@@ -3,11 +3,12 @@ import ../../share/authority { Chain }
 import ../../src/contacts { ListedContact }
 import ../../src/notes { ListedNote }
 import ./chain_view { ChainView }
+import ./note_forms { OrderWriter }
 import ./note_list { WaitingLink }
 import ./order_dialog { OrderDialog }
 import ./subjects { SubjectIcon }
 
-pub view SubjectCard(chain: Chain, trusted: [ListedContact], note: ListedNote?, may_reorder: Bool) {
+pub view SubjectCard(chain: Chain, trusted: [ListedContact], note: ListedNote?, may_reorder: Bool, may_write_down: Bool) {
   live subject = chain.subject
   var is_reordering = false
 
@@ -34,6 +35,7 @@ pub view SubjectCard(chain: Chain, trusted: [ListedContact], note: ListedNote?, 
         }
       </small>
     }
+    if may_write_down { <OrderWriter chain={chain} has_note={note is not none}/> }
     if @is_reordering {
       <OrderDialog chain={chain} trusted={trusted} on.close={@is_reordering = false}/>
     }
