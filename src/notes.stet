@@ -7,6 +7,7 @@ import ../share/subject { Subject }
 import ./access
 import ./answers
 import ./history
+import ./note_mail
 import ./note_rows { OwnWords, Saying, Speech, SpokenAnswer, SpokenNote }
 import ./orders
 import ./question_rows { Answer, Choice }
@@ -139,6 +140,8 @@ export mutation confirm(staff: Staff, edit db: State, edit tx: Tx, id: Text) {
       history.record(edit db, edit tx, note.resident_id, :order_spoken(note.subject, names, named))
     }
   }
+
+  if access.can_sign_in(tx.members.get(note.resident_id)) { note_mail.queue(edit tx, note) }
 }
 
 // For a witness who didn't hear what the note says.

@@ -10,6 +10,7 @@ import ./capacity
 import ./contacts
 import ./decisions
 import ./history
+import ./note_mail
 import ./notes
 import ./order_mail
 import ./orders
@@ -47,6 +48,7 @@ pub fn add(edit router: backend.Router) {
   router.background(() => account_mail.send_links(database))
   router.background(() => turn_mail.send_queued())
   router.background(() => order_mail.send_queued())
+  router.background(() => note_mail.send_queued())
   router.background(
     () => jobs.when_due(database, db => db.absences.times(it => it.ends), absences.run_out)
   )

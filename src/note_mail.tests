@@ -1,0 +1,84 @@
+import extra/data_table { Query }
+import server/scenarios { Checkpoint, checkpoint, wait }
+import ./answers
+import ./cast { Actor, set_able }
+import ./decisions
+import ./main { play }
+import ./notes
+import ./people
+import ./questions
+import ./residents
+import ./speakers { ward }
+
+with scenarios
+
+const opening =
+  "Staff have recorded something that you said. To read it, open this link and sign in."
+
+fn mails(since: Checkpoint, prefix: Str = "MAIL") -> List<Text> {
+  wait(1m)
+  since.outgoing_calls(prefix).map(call => call.body)
+}
+
+fn from_now() -> Checkpoint {
+  wait(1m)
+  checkpoint()
+}
+
+test "she's mailed of the answer that's confirmed, and her deputy learns of neither" {
+  play(() => {
+    home = ward()
+    (priya, omar, edith) = (home.priya.client, home.omar.client, home.edith.client)
+    set_able(priya, home.edith, :visitors, false)
+    (a, b) = (home.ask(home.edith, :visitors, "A"), home.ask(home.edith, :visitors, "B"))
+    expect home.tom.client.send(Server.questions.open()).size == 2
+    set_able(priya, home.edith, :visitors, true)
+    since = from_now()
+    (note_a, note_b) =
+      (priya.send(home.noting_answer(a, :yes)), priya.send(home.noting_answer(b, :yes)))
+    expect edith.send(Server.notes.waiting()).size == 2
+    for id in [copy note_a, copy note_b] {
+      expect edith.send(Server.notes.confirm(id)) fails e and e.kind is :forbidden
+    }
+
+    edith.send(Server.answers.give(a, 2, :no, ""))
+    expect omar.send(Server.notes.confirm(note_a)) fails e and e.kind is :not_found
+    omar.send(Server.notes.confirm(note_b))
+    expect mails(since) == ["{opening}\n\nhttps://app.example/questions/{b}\n"]
+    expect mails(since, "MAIL edith@example.com").size == 1
+
+    set_able(priya, home.edith, :visitors, false)
+    for id in [copy a, copy b] {
+      expect home.tom.client.send(Server.questions.one(id)) fails e and e.kind is :not_found
+    }
+
+    expect home.tom.client.send(Server.decisions.list(Query {})).total == 0
+  })
+}
+
+test "she's mailed of an order that's confirmed, and not of one that's rejected or canceled" {
+  play(() => {
+    home = ward()
+    (priya, omar, since) = (home.priya.client, home.omar.client, from_now())
+    noting = home.noting_order(home.edith, :outings, [home.sarah.id])
+    omar.send(Server.notes.reject(priya.send(noting)))
+    omar.send(Server.notes.cancel(priya.send(noting)))
+    omar.send(Server.notes.confirm(priya.send(noting)))
+    expect mails(since) == ["{opening}\n\nhttps://app.example/residents/{home.edith.id}\n"]
+  })
+}
+
+test "a resident who can't sign in isn't mailed" {
+  play(() => {
+    home = ward()
+    priya = home.priya.client
+    invitee_id = priya.send(Server.residents.admit("Arthur", "arthur@example.com", "7"))
+    priya.send(Server.people.set_disabled(home.edith.id, true))
+    for resident in [copy home.mabel, copy home.edith, Actor { ..home.mabel, id: invitee_id }] {
+      id = priya.send(home.noting_answer(home.ask(resident, :outings), :yes))
+      since = from_now()
+      home.omar.client.send(Server.notes.confirm(id))
+      expect mails(since) == []
+    }
+  })
+}
