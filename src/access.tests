@@ -1,6 +1,6 @@
 import calls { Edit, Seen }
 import server/access_test { Customer }
-import server/scenarios { TestClient, anonymous }
+import server/scenarios { Reply, TestClient, anonymous }
 import server/two_worlds
 import ../share/subject { Subject }
 import ./capacity { Ability }
@@ -14,6 +14,7 @@ import ./main { play }
 import ./note_rows { OwnWords }
 import ./notes
 import ./people { invited }
+import ./question_rows { Choice, Title }
 import ./questions
 import ./answers
 
@@ -81,6 +82,49 @@ test "a deputy who once had a question can't tell how the resident answered it" 
     come_back(home.sarah)
     home.sarah.client.send(answering(home, ask(home, :outings, "Seaside?")))
   })
+}
+
+test "nor can she tell what was written down, whether it waits, is rejected or is confirmed"
+    with scenarios {
+  set_time_limit(5m)
+  two_worlds.run(play, worlds => {
+    (home, manager) = (family(), signed_in("admin"))
+    witness_id = manager.send(Server.account.me()).id
+    set_able(home.nurse, home.edith, :outings, false)
+    ids = ["Dinner?", "Dancing?", "Drinks?"].map(
+      title => ask(home, :outings, Title.of(title) else panic("it's short"))
+    )
+    home.sarah.client.send(Server.answers.mark_opened(ids[0], 1))
+    set_able(home.nurse, home.edith, :outings, true)
+    _ = worlds.secretly_either(
+      owner: home.nurse,
+      outsiders: [home.sarah.client],
+      () => write_down_three(home.nurse, manager, ids, :yes, "Gladly", witness_id),
+      () => write_down_three(home.nurse, manager, ids, :no, "He frightens me", witness_id),
+    )
+
+    try_writing_an_order(home.sarah.client, home.edith)
+    set_able(home.nurse, home.edith, :outings, false)
+    go_away(home.sarah.client, home.sarah)
+    come_back(home.sarah)
+    home.sarah.client.send(answering(home, ids[1]))
+  })
+}
+
+// The first note is confirmed, the second is rejected, and the third is left waiting.
+fn write_down_three(
+  writer: TestClient,
+  witness: TestClient,
+  question_ids: [Text],
+  choice: Choice,
+  words: OwnWords,
+  witness_id: Str,
+) -> Reply {
+  ids = question_ids.map(
+    id => writer.send(Server.notes.write_answer(id, 2, choice, words, witness_id))
+  )
+  witness.send(Server.notes.confirm(ids[0]))
+  witness.post_call(Server.notes.reject(ids[1]))
 }
 
 test "a fallback deputy can't tell that there's a question which hasn't got as far as them"

@@ -1,19 +1,22 @@
 // Plays random days in a home with two residents, beside a plain model of NOTES.md, and compares
 // what each person can see after every step. model.tests looks more closely at stale answers.
+import calls { ExportCall, Seen }
 import test_tabs { css }
 import extra/data_table { Query }
 import server/scenarios { Checkpoint, TestClient, checkpoint, kill, start, wait }
 import ../share/subject { Subject }
 import ./account { email_of, signed_in }
-import ./cast { Actor, come_back, family, go_away, new_resident, set_able, setting_order }
+import ./cast { Actor, chain_of, come_back, family, go_away, new_resident, set_able, setting_order }
 import ./contacts { ContactDetails }
 import ./main { play }
 import ./question_rows { Choice }
 import ./questions
 import ./answers
 import ./decisions
+import ./notes
 import ./orders
 import ./residents
+import ./rows { DeputyIds }
 
 type Who = edith | arthur | sarah | tom | june
 
@@ -40,6 +43,19 @@ type Step =
   | move_out_or_in(Topic)
   | restart
 
+// The nurse writes each note, and the manager is its witness. A number picks one of the latest
+// notes too.
+type NoteStep =
+  | write_answer(u8, Choice)
+  | write_order(Topic, u8)
+  | confirm(u8)
+  | reject_or_cancel(u8, is_rejected: Bool)
+  | thirteen_hours_pass
+
+type Said = answer(place: Int, Choice) | order(List<Who>)
+
+data Noted { id: Text, topic: Topic, said: Said, hours_old: Int = 0, is_waiting: Bool = true }
+
 type Ending = answered(Who, Choice) | withdrawn
 
 data Asked {
@@ -59,6 +75,8 @@ data Model {
   moved_out: List<Who> = [],
   reminded: List<Who> = [],  // A resident is here once for each mail about their deputies.
   asked: List<Asked> = [],
+  noted: List<Noted> = [],
+  confirmed: List<Who> = [],  // A resident is here once for each note of theirs that counted.
 }
 
 // Everyone whom a question goes past, and then whoever may answer it, or none for nobody.
@@ -83,6 +101,27 @@ fn Model.move_questions(edit self) {
     }
 
     question.reached.extend(path)
+  }
+}
+
+fn Model.may_speak(self, topic: Topic) -> Bool {
+  not @unable.has(topic) and not @moved_out.has(topic.resident)
+}
+
+fn Model.lapse_notes(edit self) {
+  for i, note in copy @noted {
+    is_closed = note.said is :answer(place, _) and @asked[place].ending is not none
+    if is_closed or note.hours_old >= 24 or not @may_speak(note.topic) {
+      @noted[i].is_waiting = false
+    }
+  }
+}
+
+fn Model.change_order(edit self, topic: Topic, order: List<Who>, is_own: Bool) {
+  @orders[Int(topic)] = order
+  @is_own_order[Int(topic)] = is_own
+  for edit note in @noted {
+    if note.topic == topic and note.said is :order(_) { note.is_waiting = false }
   }
 }
 
@@ -166,6 +205,82 @@ fn Run.take_step(edit self, step: Step) {
   }
 
   @model.move_questions()
+  @model.lapse_notes()
+}
+
+fn Run.take_note_step(edit self, step: NoteStep) {
+  match step {
+    :write_answer(pick, choice) => @write_answer(Int(pick) % @model.asked.size, choice)
+    :write_order(topic, pick) => @write_order(topic, deputy(pick))
+    :confirm(pick) => if @latest_note(pick) is some(place) { @confirm(place) }
+    :reject_or_cancel(pick, is_rejected) => {
+      place = @latest_note(pick) else return
+      edit note = @model.noted[place]
+      call = if is_rejected { Server.notes.reject(note.id) } else { Server.notes.cancel(note.id) }
+      expect (@manager.post_call(call).status() == 200) == note.is_waiting
+      note.is_waiting = false
+    }
+    :thirteen_hours_pass => {
+      wait(13h)
+      for edit note in @model.noted { note.hours_old += 13 }
+      for who in copy @model.back_soon { @model.bring_back(who) }
+    }
+  }
+
+  @model.lapse_notes()
+}
+
+fn Run.latest_note(self, pick: u8) -> Int? {
+  count = @model.noted.size
+  if count == 0 { none } else { count - 1 - Int(pick) % min(count, 3) }
+}
+
+fn Run.write_answer(edit self, place: Int, choice: Choice) {
+  question = copy @model.asked[place]
+  has_note =
+    @model.noted.any(it => it.is_waiting and it.said is :answer(other, _) and other == place)
+  call =
+    Server.notes.write_answer(question.id, question.holders.size, choice, "Well", @manager_id())
+  @write(call, question.topic, :answer(place, choice), question.ending is none and not has_note)
+}
+
+fn Run.write_order(edit self, topic: Topic, first: Who) {
+  (resident, current) = (@actor(topic.resident), copy @model.orders[Int(topic)])
+  order: List<Who> = [first] + current.filter(it => it != first)
+  has_note = @model.noted.any(it => it.is_waiting and it.said is :order(_) and it.topic == topic)
+  is_repeat = order == current and @model.is_own_order[Int(topic)]
+  seen = Seen.of(chain_of(@nurse, resident, topic.subject).named)
+  ids = DeputyIds.of(order.map(who => @actor(who).id)) else panic("repeated")
+  call = Server.notes.write_order(resident.id, topic.subject, seen, ids, @manager_id())
+  @write(call, topic, :order(order), not has_note and not is_repeat)
+}
+
+fn Run.manager_id(self) -> Text { @manager.send(Server.account.me()).id }
+
+fn Run.write(edit self, call: ExportCall<Text>, topic: Topic, said: Said, is_wanted: Bool) {
+  if is_wanted and @model.may_speak(topic) {
+    @model.noted.push(Noted { id: @nurse.send(call), topic, said })
+  } else {
+    expect @nurse.send(call) fails e and e.kind is :invalid | :forbidden
+  }
+}
+
+// The writer and the resident try first.
+fn Run.confirm(edit self, place: Int) {
+  note = copy @model.noted[place]
+  (resident, call) = (note.topic.resident, Server.notes.confirm(note.id))
+  expect @nurse.post_call(call).status() != 200
+  expect @actor(resident).client.post_call(call).status() == 403
+  expect @manager.post_call(call).status() == if note.is_waiting { 200 } else { 404 }
+  if not note.is_waiting { return }
+
+  match note.said {
+    :answer(asked, choice) => @model.asked[asked].ending = :answered(resident, choice)
+    :order(order) => @model.change_order(note.topic, order, true)
+  }
+
+  @model.confirmed.push(resident)
+  wait(1s)  // for the mail, as above
 }
 
 fn Run.withdraw(edit self, place: Int) {
@@ -196,8 +311,9 @@ fn Run.reorder(edit self, topic: Topic, front: List<Who>, moved: Who) {
   )
   is_needless = is_same and is_unable and @model.is_own_order[Int(topic)]
   expect reply.status() == if is_needless { 400 } else { 200 }
-  if not is_same or not is_unable { @model.is_own_order[Int(topic)] = not is_unable }
-  @model.orders[Int(topic)] = order
+  if not is_same or not (is_unable or @model.is_own_order[Int(topic)]) {
+    @model.change_order(topic, order, not is_unable)
+  }
 }
 
 // Everyone tries to answer, each knowing the current turn.
@@ -218,6 +334,8 @@ fn Run.compare_lists(self, who: Who) {
     == visible.filter(it => it.ending is none).map(it => (it.id, @model.route(it.topic).1 == who))
   expect client.send(Server.decisions.list(Query { page_size: 50 })).rows.map(it => it.id).sorted()
     == visible.filter(it => it.ending is not none).map(it => it.id)
+  expect client.send(Server.notes.waiting()).map(it => it.id)
+    == @model.noted.filter(it => it.is_waiting and it.topic.resident == who).map(it => it.id)
 }
 
 // A deputy is shown each order that names them, and who answers for it now.
@@ -250,6 +368,8 @@ fn Run.compare_notices(self, resident: Who) {
   mails = @began.outgoing_calls("MAIL {email_of(resident.name)}")
   expect mails.count(it => it.body.contains("deputies"))
     == @model.reminded.count(it => it == resident)
+  expect mails.count(it => it.body.contains("you said"))
+    == @model.confirmed.count(it => it == resident)
 }
 
 fn Run.compare_question(self, question: Asked) {
@@ -298,9 +418,42 @@ fn play_day(steps: [Step]) {
       for who in Who.all { run.compare_lists(who) }
     }
 
-    for who in deputies { run.compare_orders(who) }
-    for resident in [Who.edith, :arthur] { run.compare_notices(resident) }
-    for question in run.model.asked { run.compare_question(question) }
+    run.compare_the_rest()
+  })
+}
+
+fn Run.compare_the_rest(self) {
+  for who in deputies { @compare_orders(who) }
+  for resident in [Who.edith, :arthur] { @compare_notices(resident) }
+  for question in @model.asked { @compare_question(question) }
+}
+
+// Both residents begin by recovering, and each topic has a note of its question and of its order.
+// A manager entered Edith's order for outings.
+fn play_days_with_notes(steps: [(Step, NoteStep)]) {
+  play(() => {
+    var run = new_run()
+    run.take_step(:move_to_front(:edith_outings, 2))
+    run.take_step(:reassess(:edith_outings))
+    run.take_step(:reassess(:arthur_outings))
+    for topic in Topic.all {
+      run.write_answer(Int(topic), :yes)
+      run.write_order(topic, if topic is :edith_outings { :june } else { :sarah })
+    }
+
+    for (step, note_step) in steps {
+      run.take_step(step)
+      run.take_note_step(note_step)
+      for who in Who.all { run.compare_lists(who) }
+    }
+
+    // Whatever has lapsed stays so, and whatever still waits can count.
+    for place in 0..run.model.noted.size {
+      run.confirm(place)
+      run.model.lapse_notes()
+    }
+
+    run.compare_the_rest()
   })
 }
 
@@ -308,6 +461,12 @@ test "everyone sees just what the model would show them" (steps: [Step; 20])
     with scenarios, test_tabs {
   set_time_limit(5m)
   play_day(steps)
+}
+
+test "so they do when staff write down what residents say" (steps: [(Step, NoteStep); 8])
+    with scenarios, test_tabs {
+  set_time_limit(5m)
+  play_days_with_notes(steps)
 }
 
 test "so they do on a day when deputies are passed over, answer, and are taken off"
