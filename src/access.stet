@@ -354,7 +354,21 @@ pub fn note_to_witness(db: State, staff: Staff, tx: Tx, id: Str) -> SpokenNote {
   note
 }
 
+// The rules would all hold if no note were ever confirmed, so this says exactly when one is.
+pub spec fn may_confirm(db: State, tx: Tx, id: Str) -> Bool {
+  db.notes.row(id) is some(note)
+    and db.is_current(note, tx.now)
+    and note.witness.id == tx.user_id
+    and tx.members.get(note.written.by.id) is some(writer)
+    and writer.role >= Role.staff.rank()
+    and not writer.disabled
+    and not writer.invited
+}
+
 pub fn note_to_confirm(db: State, staff: Staff, tx: Tx, id: Str) -> SpokenNote {
+  claim succeeds == may_confirm(db, tx, id)
+  claim if succeeds { db.notes.row(id) == result }
+
   note = note_to_witness(db, staff, tx, id)
   if not may_vouch(tx.members.get(note.written.by.id)) {
     fail calls.forbidden(

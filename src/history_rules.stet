@@ -68,14 +68,23 @@ pub fn lists(lost: [Subject], regained: [Subject], subject_name: Str, is_able: B
 fn orders_are_recorded(before: State, after: State) -> Bool {
   after.orders.all_changes(before.orders, ((resident_id, subject_name), _, new) => {
     order = new else return true
-    new_entries(before, after, resident_id).any(what => {
-      (subject, names) = match what {
-        :order_set(subject, names) if order.named.spoken is none => (subject, names)
-        :order_spoken(subject, names, named) if named == order.named => (subject, names)
-        else => return false
-      }
+    order.named.spoken is not none or new_entries(before, after, resident_id).any(what => {
+      what is :order_set(subject, names)
+        and subject.name == subject_name
+        and are_names_of(after, names, order.deputy_ids)
+    })
+  })
+}
 
-      subject.name == subject_name and are_names_of(after, names, order.deputy_ids)
+// A spoken order's entry also says who vouched for it.
+fn spoken_orders_are_recorded(before: State, after: State) -> Bool {
+  after.orders.all_changes(before.orders, ((resident_id, subject_name), _, new) => {
+    order = new else return true
+    order.named.spoken is none or new_entries(before, after, resident_id).any(what => {
+      what is :order_spoken(subject, names, named)
+        and subject.name == subject_name
+        and are_names_of(after, names, order.deputy_ids)
+        and named == order.named
     })
   })
 }

@@ -24,9 +24,41 @@ pub fn State.waiting_notes(self, now: Moment) -> List<(Text, SpokenNote)> {
 }
 
 fn State.remove_lapsed_notes(edit self, before: State, now: Moment) {
-  for (id, note) in @notes.all().to_list() {
-    key = (note.resident_id, note.subject.name)
-    is_overtaken = note.speech is :order(_) and @orders.get(key) != before.orders.get(key)
-    if is_overtaken or not @is_current(note, now) { @notes.remove(id) }
+  claim notes_have_not_lapsed(before, self, now)
+  claim every id: Text {
+    match (old self).notes.row(id) {
+      some(note) if may_wait(before, self, note, now) => identical(@notes.row(id), some(note))
+      else => @notes.row(id) is none
+    }
   }
+
+  lapsed_ids = @lapsed_note_ids(before, now)
+  for done, lapsed_id in lapsed_ids {
+    invariant every id: Text {
+      if lapsed_ids[..done].has(id) {
+        @notes.row(id) is none
+      } else {
+        identical(@notes.row(id), (old self).notes.row(id))
+      }
+    }
+
+    @notes.remove(lapsed_id)
+  }
+}
+
+fn State.lapsed_note_ids(self, before: State, now: Moment) -> List<Text> {
+  claim every id: Text {
+    result.has(id) == (@notes.row(id) is some(note) and not may_wait(before, self, note, now))
+  }
+
+  lapsed = @notes.all().to_list().filter(((_, note)) => @has_lapsed(before, note, now))
+  lapsed.map(((id, _)) => id)
+}
+
+fn State.has_lapsed(self, before: State, note: SpokenNote, now: Moment) -> Bool {
+  claim result != may_wait(before, self, note, now)
+
+  key = (note.resident_id, note.subject.name)
+  is_overtaken = note.speech is :order(_) and @orders.get(key) != before.orders.get(key)
+  is_overtaken or not @is_current(note, now)
 }

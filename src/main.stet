@@ -18,9 +18,14 @@ import ./privacy
 import ./routes
 import ./state { database }
 
-// Only these can look inside a private row. The first three each have a claim about whom they do that
-// for, and the rules send nothing to anyone.
-claim never uses private_rows.read_as except [access.event, access.contents, access.spoken_answer, state.State.rules]
+// Only these can look inside a private row. The first three each have a claim about whom they do
+// that for, and the rules send nothing to anyone.
+claim never uses private_rows.read_as except [
+  access.event,
+  access.contents,
+  access.spoken_answer,
+  state.State.rules,
+]
 
 fn main() {
   system.private_file_modes()  // so that this machine's other users can't read what it saves

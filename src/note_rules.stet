@@ -43,14 +43,20 @@ fn spoken_answers_are_vouched_for(before: State, after: State, tx: Tx) -> Bool {
     spoken = answer.spoken else return true
     before.notes.all().to_list().any(((_, note)) => {
       note.resident_id == stored.owner
-        and note.subject == answer.receipt.subject
-        and note.speech is :answer(question_id, opened_turn, private_answer)
-        and (question_id, opened_turn) == (id, answer.opened_turn)
-        and private_answer.read(private_rows.read_as(private_answer.owner)) is some(said)
-        and (said.choice, said.words) == (answer.choice, answer.comment)
+        and says_answer(note, id, answer)
         and is_confirmation(before, note, spoken, tx)
     })
   })
+}
+
+fn says_answer(note: SpokenNote, question_id: Str, answer: Answer) -> Bool {
+  :answer(noted_id, opened_turn, stored) = note.speech else return false
+  said = stored.read(private_rows.read_as(stored.owner)) else return false
+  noted_id == question_id
+    and note.subject == answer.receipt.subject
+    and opened_turn == answer.opened_turn
+    and said.choice == answer.choice
+    and said.words == answer.comment
 }
 
 fn spoken_orders_are_vouched_for(before: State, after: State, tx: Tx) -> Bool {

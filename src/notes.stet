@@ -29,12 +29,16 @@ pub data ListedNote {
 export query waiting(user: User, db: State, now: Now) -> List<ListedNote> {
   claim succeeds and every note in result { access.owns_or_is_staff(user, note.resident.id) }
 
-  listed = db.waiting_notes(now).filter_map(((id, note)) => listing_of(db, user, id, note))
-  listed.sorted_by(note => not note.is_mine)
+  mine_first(db.waiting_notes(now).map(((id, note)) => listing_of(db, user, id, note)))
+}
+
+// This isn't given the tables, so privacy.stet's proof knows that it can't look at a hidden row.
+fn mine_first(listings: [ListedNote?]) -> List<ListedNote> {
+  listings.filter_map(note => note).sorted_by(note => not note.is_mine)
 }
 
 // Returns none if the user may not see this note.
-fn listing_of(db: State, user: User, id: Str, note: SpokenNote) -> ListedNote? {
+pub fn listing_of(db: State, user: User, id: Str, note: SpokenNote) -> ListedNote? {
   ListedNote {
     id,
     saying: try access.saying(db, user, note),
@@ -58,6 +62,18 @@ export mutation write_answer(
   words: OwnWords,
   witness_id: Text,
 ) -> Text {
+  claim has_no_effect(old db, db)
+  claim if succeeds {
+    db.notes.row(result) is some(note)
+      and note.speech
+        == Speech.answer(question_id, opened_turn, Private(note.resident_id, SpokenAnswer {
+          choice,
+          words,
+        }))
+      and note.witness.id == witness_id
+      and db.is_current(note, (old tx).now)
+  }
+
   question = access.question_to_note(db, staff, question_id, opened_turn)
   answer = Private(question.resident_id, SpokenAnswer { choice, words })
   speech = Speech.answer(question_id, opened_turn, answer)
@@ -75,6 +91,15 @@ export mutation write_order(
   deputy_ids: DeputyIds,
   witness_id: Text,
 ) -> Text {
+  claim has_no_effect(old db, db)
+  claim if succeeds {
+    db.notes.row(result) is some(note)
+      and (note.resident_id, note.subject) == (resident_id, subject)
+      and note.speech == Speech.order(deputy_ids)
+      and note.witness.id == witness_id
+      and db.is_current(note, (old tx).now)
+  }
+
   access.permit_note(db, staff, resident_id, subject)
   named = db.orders.get((resident_id, subject.name))?.named
   seen.check_unchanged(named, "This order has changed since you opened it. Please open it again.")
@@ -84,6 +109,11 @@ export mutation write_order(
   }
 
   write(edit db, edit tx, resident_id, subject, :order(deputy_ids), witness_id)
+}
+
+// Nothing has changed but the notes.
+spec fn has_no_effect(before: State, after: State) -> Bool {
+  identical(after, State { ..before, notes: after.notes })
 }
 
 fn write(
@@ -117,9 +147,37 @@ fn are_rivals(note: SpokenNote, other: SpokenNote) -> Bool {
 
 // Makes what the note says the resident's own, from this moment.
 export mutation confirm(staff: Staff, edit db: State, edit tx: Tx, id: Text) {
+  claim succeeds == access.may_confirm(old db, old tx, id)
+
+  // What comes to count is what this very note says, and nothing else does.
+  claim if succeeds {
+    (old db).notes.row(id) is some(row) and match row.speech {
+      :answer(question_id, _, stored) => db.outcomes.row(question_id) is some(saved)
+        and saved.read(private_rows.read_as(row.resident_id)) is some(:answered(answer))
+        and stored.read(private_rows.read_as(stored.owner)) is some(said)
+        and (answer.choice, answer.comment) == (said.choice, said.words)
+        and answer.spoken?.written == row.written
+        and db.outcomes.differs_only_at((old db).outcomes, question_id)
+        and identical(db.orders, (old db).orders)
+      :order(deputy_ids) => db.orders.row((row.resident_id, row.subject.name)) is some(order)
+        and order.deputy_ids == deputy_ids
+        and order.named.spoken?.written == row.written
+        and db.orders.differs_only_at((old db).orders, (row.resident_id, row.subject.name))
+        and identical(db.outcomes, (old db).outcomes)
+    }
+  }
+
+  // One mail is queued for the resident just if they can sign in.
+  claim if succeeds and (old db).notes.row(id) is some(row) {
+    is_mailed = access.can_sign_in((old tx).members.get(row.resident_id))
+    note_mail.queue.calls.size == if is_mailed { 1 } else { 0 }
+  }
+
   note = access.note_to_confirm(db, staff, tx, id)
+  prove db.notes.entries().has((id, note))
   own = Stamp { by: db.person(note.resident_id), at: tx.now }
   spoken = Vouching { written: note.written, witnessed: db.stamp(tx) }
+  if access.can_sign_in(tx.members.get(note.resident_id)) { note_mail.queue(edit tx, note) }
   db.notes.remove(id)
   match note.speech {
     :answer(question_id, opened_turn, stored) => {
@@ -140,12 +198,15 @@ export mutation confirm(staff: Staff, edit db: State, edit tx: Tx, id: Text) {
       history.record(edit db, edit tx, note.resident_id, :order_spoken(note.subject, names, named))
     }
   }
-
-  if access.can_sign_in(tx.members.get(note.resident_id)) { note_mail.queue(edit tx, note) }
 }
 
 // For a witness who didn't hear what the note says.
 export mutation reject(staff: Staff, edit db: State, edit tx: Tx, id: Text) {
+  claim identical(db, State { ..old db, notes: db.notes, history: db.history })
+  claim if succeeds {
+    (old db).notes.row(id)?.witness.id == (old tx).user_id and db.notes.row(id) is none
+  }
+
   note = access.note_to_witness(db, staff, tx, id)
   saying = access.saying(db, User.of_staff(staff), note) else panic("staff may read it")
   db.notes.remove(id)
@@ -158,6 +219,8 @@ export mutation reject(staff: Staff, edit db: State, edit tx: Tx, id: Text) {
 }
 
 export mutation cancel(staff: Staff, edit db: State, edit tx: Tx, id: Text) {
+  claim has_no_effect(old db, db) and if succeeds { db.notes.row(id) is none }
+
   _ = access.waiting_note(db, staff, id, tx.now)
   db.notes.remove(id)
 }

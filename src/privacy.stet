@@ -12,6 +12,7 @@ import ./account
 import ./contacts
 import ./decisions
 import ./history
+import ./note_rows { SpokenNote }
 import ./notes
 import ./orders
 import ./question_rows { Outcome, Wording }
@@ -72,8 +73,9 @@ fn reply_to(db: State, user: User, now: Now, call: Call) -> Reply {
 // Other words and another outcome for a question.
 pub data Rewrite { id: Text, wording: Private<Wording>, outcome: Private<Outcome> }
 
-// The words and the outcome of a question make no difference to someone who may not see it. The two
-// lists of questions each have a proof of their own, since one for all the calls is too long.
+// The words and the outcome of a question make no difference to someone who may not see it. The
+// lists of questions, decisions and notes each have a proof of their own, since one for all the
+// calls is too long.
 pub fn hides_contents(
   edit db: State,
   user: User,
@@ -84,7 +86,7 @@ pub fn hides_contents(
   proved require not access.is_entitled(db, user, rewrite.id)
   claim result
 
-  if call is :open_questions | :decisions(_) { return proof_only(true) }
+  if call is :open_questions | :decisions(_) | :notes { return proof_only(true) }
   before = attempt(() => reply_to(db, user, now, call))
   db.wordings.put(rewrite.id, rewrite.wording)
   db.outcomes.put(rewrite.id, rewrite.outcome)
@@ -125,6 +127,29 @@ pub fn decisions_hide_contents(
   db.wordings.put(rewrite.id, rewrite.wording)
   db.outcomes.put(rewrite.id, rewrite.outcome)
   after = attempt(() => decisions.list(user, db, query))
+  proof_only(identical(before, after))
+}
+
+pub fn notes_hide_contents(
+  edit db: State,
+  user: User,
+  now: Now,
+  rewrite: Rewrite,
+) -> ProofOnly<Bool> fails nothing {
+  proved require not access.is_entitled(db, user, rewrite.id)
+  claim result
+
+  before = attempt(() => notes.waiting(user, db, now))
+  db.wordings.put(rewrite.id, rewrite.wording)
+  db.outcomes.put(rewrite.id, rewrite.outcome)
+
+  // Each note is listed just as it was.
+  prove identical(db.waiting_notes(now), (old db).waiting_notes(now))
+  prove identical(
+    db.waiting_notes(now).map(((id, note)) => notes.listing_of(db, user, id, note)),
+    (old db).waiting_notes(now).map(((id, note)) => notes.listing_of(old db, user, id, note)),
+  )
+  after = attempt(() => notes.waiting(user, db, now))
   proof_only(identical(before, after))
 }
 
@@ -197,5 +222,25 @@ pub fn history_is_refused_alike(
   before = attempt(() => history.list(user, db, asked_id, cursor))
   db.history.put(key, event)
   after = attempt(() => history.list(user, db, asked_id, cursor))
+  proof_only(identical(before, after))
+}
+
+// A note makes no difference to anyone but its resident and staff. The list of notes has its own
+// claim, that it has none of anyone else's.
+pub fn hides_notes(
+  edit db: State,
+  user: User,
+  now: Now,
+  call: Call,
+  id: Text,
+  note: SpokenNote,
+) -> ProofOnly<Bool> fails nothing {
+  proved require not access.owns_or_is_staff(user, note.resident_id)
+  claim result
+
+  if call is :notes { return proof_only(true) }
+  before = attempt(() => reply_to(db, user, now, call))
+  db.notes.put(id, note)
+  after = attempt(() => reply_to(db, user, now, call))
   proof_only(identical(before, after))
 }

@@ -89,7 +89,14 @@ pub type Choice = yes | no
 
 // The receipt is a copy of the facts, so nothing that's recorded later can change it. A spoken
 // answer is `given` by its resident, at the moment that its witness confirmed it.
-pub data Answer { choice: Choice, comment: Comment, opened_turn: Int, given: Stamp, receipt: Chain, spoken: Vouching? = none }
+pub data Answer {
+  choice: Choice,
+  comment: Comment,
+  opened_turn: Int,
+  given: Stamp,
+  receipt: Chain,
+  spoken: Vouching? = none,
+}
 
 pub data Withdrawal { reason: Reason, recorded: Stamp }
 

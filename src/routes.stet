@@ -52,7 +52,9 @@ pub fn add(edit router: backend.Router) {
   router.background(
     () => jobs.when_due(database, db => db.absences.times(it => it.ends), absences.run_out)
   )
-  router.background(() => jobs.when_due(database, db => db.notes.times(it => it.expires), notes.expire))
+  router.background(
+    () => jobs.when_due(database, db => db.notes.times(it => it.expires), notes.expire)
+  )
 }
 
 // Says who sent each request.

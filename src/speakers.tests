@@ -2,7 +2,9 @@
 import calls { ExportCall, Seen }
 import ../share/subject { Subject }
 import ./account { email_of }
-import ./cast { Actor, chain_of, new_contact, new_resident, new_resident_without_account, setting_order }
+import ./cast {
+  Actor, chain_of, new_contact, new_resident, new_resident_without_account, setting_order,
+}
 import ./contacts { ContactDetails }
 import ./history
 import ./note_rows { OwnWords }
@@ -29,7 +31,8 @@ pub fn ward() -> Ward {
   (priya, omar, ann) = (hire("Priya", :staff), hire("Omar", :staff), hire("Ann", :admin))
   mabel = new_resident_without_account(priya.client, "Mabel")
   edith = new_resident(priya.client, "Edith")
-  (tom, sarah) = (new_contact(priya.client, edith, "Tom"), new_contact(priya.client, edith, "Sarah"))
+  (tom, sarah) =
+    (new_contact(priya.client, edith, "Tom"), new_contact(priya.client, edith, "Sarah"))
   edith.client.send(setting_order(priya.client, edith, :visitors, [tom.id]))
   details = ContactDetails { relationship: "Friend", phone: "" }
   for name in ["Tom", "Sarah"] {
@@ -61,7 +64,12 @@ pub fn Ward.noting_answer(
 }
 
 // The same for an order.
-pub fn Ward.noting_order(self, resident: Actor, subject: Subject, ids: List<Text>) -> ExportCall<Text> {
+pub fn Ward.noting_order(
+  self,
+  resident: Actor,
+  subject: Subject,
+  ids: List<Text>,
+) -> ExportCall<Text> {
   seen = Seen.of(chain_of(@ann.client, resident, subject).named)
   deputy_ids = DeputyIds.of(ids) else panic("repeated")
   Server.notes.write_order(resident.id, subject, seen, deputy_ids, @omar.id)
@@ -72,7 +80,9 @@ pub fn Ward.deputies(self, resident: Actor, subject: Subject) -> List<Text> {
 }
 
 // The ids of the waiting notes.
-pub fn Ward.waiting(self) -> List<Text> { @ann.client.send(Server.notes.waiting()).map(it => it.id) }
+pub fn Ward.waiting(self) -> List<Text> {
+  @ann.client.send(Server.notes.waiting()).map(it => it.id)
+}
 
 // The newest entries in a resident's history.
 pub fn Ward.entries(self, resident: Actor) -> List<Event> {

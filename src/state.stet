@@ -251,6 +251,10 @@ pub State is saved_state.Stored {
       tx.keeps_rule("a change of order goes in the history", orders_are_recorded(before, after))
     proved require kept_order_entries
 
+    kept_spoken_entries =
+      tx.keeps_rule("a spoken order goes in the history", spoken_orders_are_recorded(before, after))
+    proved require kept_spoken_entries
+
     kept_absence_entries =
       tx.keeps_rule("a change of absence goes in the history", absences_are_recorded(before, after))
     proved require kept_absence_entries

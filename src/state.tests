@@ -692,7 +692,7 @@ test "a spoken order's entry names both who vouched for it" {
     db.history.put(("edith", "1"), event("", what, "carer"))
   })
 
-  expect broken == "a change of order goes in the history"
+  expect broken == "a spoken order goes in the history"
 }
 
 test "a history is never changed" {

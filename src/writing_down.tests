@@ -7,7 +7,6 @@ import ./cast { chain_of, set_able, setting_order }
 import ./decisions { Verdict }
 import ./main { play }
 import ./notes
-import ./orders
 import ./people
 import ./questions
 import ./speakers { ward }

@@ -51,7 +51,12 @@ pub view AnswerPanel(detail: Detail, me: Me, has_note: Bool) {
   }
 
   if not @question.is_mine {
-    <NotYours detail={detail} was_mine={@opened_turn is not none} is_staff={me.is_staff} has_note={has_note}/>
+    <NotYours
+      detail={detail}
+      was_mine={@opened_turn is not none}
+      is_staff={me.is_staff}
+      has_note={has_note}
+    />
   } else if @opened_turn == @turn {
     <AnswerForm
       id={@question.id}

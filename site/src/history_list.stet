@@ -50,12 +50,12 @@ fn describe(what: Happening, author: Str) -> Text {
     :contact_added(name) => "{name} was added as a contact"
     :contact_removed(name) => "{name} was removed as a contact"
     :order_set(subject, names) => describe_order(subject, names)
-    :order_spoken(subject, names, named) => "{describe_order(subject, names)}. {describe_naming(named)}"
+    :order_spoken(subject, names, named) =>
+      "{describe_order(subject, names)}. {describe_naming(named)}"
     :went_away(name, none) => "{name} is unreachable"
     :went_away(name, some(until)) => "{name} is unreachable until {locale.date_time(until)}"
     :came_back(name) => "{name} can be reached again"
-    :note_rejected(subject, saying, written) =>
-      "{author} rejected a note that {written.by.name} wrote on {locale.date_time(written.at)}. {describe_saying(subject, saying)}"
+    :note_rejected(subject, saying, written) => "{author} rejected a note that {written.by.name} wrote on {locale.date_time(written.at)}. {describe_saying(subject, saying)}"
     :assessed(lost, regained) => {
       var sentences = List<Text>()
       if not lost.is_empty() { sentences.push("Can't decide about {list_of(lost)}.") }

@@ -29,9 +29,13 @@ pub view Inbox(me: Me, open: [Summary], notes: [ListedNote], chains: [Chain]) {
   for chain in chains if me.is_resident and chain.needs_checking() key chain.subject {
     <OrderNotice chain={chain}/>
   }
-  if not @mine.is_empty() { <div id="mine"><QuestionList questions={@mine} notes={notes}/></div> }
+  if not @mine.is_empty() {
+    <div id="mine"><QuestionList questions={@mine} notes={notes}/></div>
+  }
   if not notes.is_empty() {
-    <section id="notes"><h2>"What staff have written down for you"</h2><NoteList notes={notes}/></section>
+    <section id="notes">
+      <h2>"What staff have written down for you"</h2><NoteList notes={notes}/>
+    </section>
   }
   if not @others.is_empty() {
     <section id="others">

@@ -27,14 +27,19 @@ pub view AnswerWriter(detail: Detail, has_note: Bool) {
   }
 
   opened = @opened_turn else return
+
   if @is_with_resident and opened != @turn {
     <div class="notice attention" role="alert">
-      <p>"Since you opened this question, it has left {@resident.name} and come back. Things may have changed."</p>
+      <p>
+        "Since you opened this question, it has left {@resident.name} and come back. Things may have changed."
+      </p>
       <button on.click={@opened_turn = @turn}>"Open it again"</button>
     </div>
   } else if @is_with_resident and not has_note {
     <div>
-      <button class="primary" on.click={@is_writing = true}>"Write down {@resident.name}'s answer"</button>
+      <button class="primary" on.click={@is_writing = true}>
+        "Write down {@resident.name}'s answer"
+      </button>
     </div>
   }
   if @is_writing {
@@ -66,7 +71,9 @@ pub view OrderWriter(chain: Chain, has_note: Bool) {
       "Write down their choice"
     </button>
   }
-  if @is_writing { <SpokenOrderDialog chain={chain} on.close={@is_writing = false}/> }
+  if @is_writing {
+    <SpokenOrderDialog chain={chain} on.close={@is_writing = false}/>
+  }
 }
 
 view SpokenOrderDialog(chain: Chain, on.close) {
@@ -78,13 +85,19 @@ view SpokenOrderDialog(chain: Chain, on.close) {
   var named_at_opening = chain.named
 
   fn save(trusted: List<ListedContact>, witness_id: Text) {
-    (seen, deputy_ids) = (Seen.of(@named_at_opening), picked_ids(@ids, trusted))
-    _ = await Server.notes.write_order(chain.resident.id, chain.subject, seen, deputy_ids, witness_id)
+    // allow(unchecked-edit): no refresh changes this value.
+    seen = Seen.of(@named_at_opening)
+    deputy_ids = picked_ids(@ids, trusted)
+    _ = await Server.notes.write_order(
+      chain.resident.id, chain.subject, seen, deputy_ids, witness_id,
+    )
     await on.close()
   }
 
   trusted = @contacts_now else return
+
   <dialog.Dialog aria-label="Spoken order of deputies" on.close={on.close()}>
+    // allow(unchecked-edit): the witness is its only named field, and starts blank.
     <form on.submit={await save(trusted, form)}>
       <hgroup>
         <h2>"Whom {chain.resident.name} chose for {chain.subject.name}"</h2>

@@ -10,7 +10,9 @@ pub fn note_on_question(id: Str, waiting: [ListedNote]) -> ListedNote? {
 
 pub fn note_on_order(chain: Chain, waiting: [ListedNote]) -> ListedNote? {
   waiting.first_where(note => {
-    note.saying is :order(_) and note.resident.id == chain.resident.id and note.subject == chain.subject
+    note.saying is :order(_)
+      and note.resident.id == chain.resident.id
+      and note.subject == chain.subject
   })
 }
 
@@ -32,7 +34,9 @@ pub fn gist_of(note: ListedNote) -> Text {
 pub fn waiting_for(note: ListedNote) -> Text { "Waiting for {note.witness.name} to confirm" }
 
 pub view WaitingLink(note: ListedNote) {
-  <p class="waiting-link">"{gist_of(note)}, aloud. " <a href="/notes/{note.id}">{waiting_for(note)}</a></p>
+  <p class="waiting-link">
+    "{gist_of(note)}, aloud. " <a href="/notes/{note.id}">{waiting_for(note)}</a>
+  </p>
 }
 
 pub view NoteList(notes: [ListedNote]) {

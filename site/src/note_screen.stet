@@ -23,7 +23,9 @@ view NoteScreen(id: Text) at "/notes/{id}" in Shell {
       <div class="notice outcome">
         <h2>{gist_of(note)}</h2>
         if note.saying is :answer(_, _, _, words) { <q class="as-typed">{words}</q> }
-        <small>"Written down by {note.written.by.name} on {locale.date_time(note.written.at)}"</small>
+        <small>
+          "Written down by {note.written.by.name} on {locale.date_time(note.written.at)}"
+        </small>
       </div>
       <p role="status">
         <strong>{waiting_for(note)}</strong>
@@ -52,7 +54,9 @@ view NoteButtons(note: ListedNote) {
   }
 
   if note.is_mine {
-    <p>"Confirm this only if you heard {note.resident.name} say it. It then counts as their own."</p>
+    <p>
+      "Confirm this only if you heard {note.resident.name} say it. It then counts as their own."
+    </p>
   }
   <div class="row">
     if note.is_mine {

@@ -16,7 +16,9 @@ pub view OrdersToCheck(shut_out: [ShutOut], notes: [ListedNote]) {
   if not @unseen.is_empty() {
     <section class="stack" id="to-check">
       <h2>"Deputies to check in person"</h2>
-      for chain in @unseen key (chain.resident.id, chain.subject) { <OrderToCheck chain={chain} note={note_on_order(chain, notes)}/> }
+      for chain in @unseen key (chain.resident.id, chain.subject) {
+        <OrderToCheck chain={chain} note={note_on_order(chain, notes)}/>
+      }
     </section>
   }
 }

@@ -28,7 +28,11 @@ pub fn pounds(cost: Cost) -> Text { locale.money(cost, "GBP") }
 pub view QuestionList(questions: [Summary], notes: [ListedNote] = [], shut_out: [ShutOut] = []) {
   <ul class="questions">
     for question in questions {
-      <QuestionRow question={question} note={note_on_question(question.id, notes)} obstacle={obstacle_to(question, shut_out)}/>
+      <QuestionRow
+        question={question}
+        note={note_on_question(question.id, notes)}
+        obstacle={obstacle_to(question, shut_out)}
+      />
     }
   </ul>
 }

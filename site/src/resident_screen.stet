@@ -45,11 +45,19 @@ view ResidentScreen(id: Text) at "/residents/{id}" in Shell {
   }
   <div class="subject-cards">
     for chain in @resident.chains key chain.subject {
-      <SubjectCard chain={chain} trusted={@trusted} note={note_on_order(chain, @spoken)} may_reorder={@changeable.has(chain.subject)} may_write_down={@me.is_staff and chain.is_able and not @resident.has_moved_out}/>
+      <SubjectCard
+        chain={chain}
+        trusted={@trusted}
+        note={note_on_order(chain, @spoken)}
+        may_reorder={@changeable.has(chain.subject)}
+        may_write_down={@me.is_staff and chain.is_able and not @resident.has_moved_out}
+      />
     }
   </div>
   if not @open.is_empty() {
-    <section id="open"><h2>"Open questions"</h2><QuestionList questions={@open} notes={@spoken}/></section>
+    <section id="open">
+      <h2>"Open questions"</h2><QuestionList questions={@open} notes={@spoken}/>
+    </section>
   }
   <div class="columns">
     <ContactList resident_id={id} trusted={@trusted} may_change={@me.is_staff}/>

@@ -93,7 +93,10 @@ view AdmitDialog(on.close) {
         value={edit @email}
         autocomplete="off"
       />
-      <FormButtons submit={if @email.is_blank() { "Add with no account" } else { "Add and invite" }} on.cancel={on.close()}/>
+      <FormButtons
+        submit={if @email.is_blank() { "Add with no account" } else { "Add and invite" }}
+        on.cancel={on.close()}
+      />
     </form>
   </dialog.Dialog>
 }

@@ -8,7 +8,13 @@ import ./note_list { WaitingLink }
 import ./order_dialog { OrderDialog }
 import ./subjects { SubjectIcon }
 
-pub view SubjectCard(chain: Chain, trusted: [ListedContact], note: ListedNote?, may_reorder: Bool, may_write_down: Bool) {
+pub view SubjectCard(
+  chain: Chain,
+  trusted: [ListedContact],
+  note: ListedNote?,
+  may_reorder: Bool,
+  may_write_down: Bool,
+) {
   live subject = chain.subject
   var is_reordering = false
 
