@@ -1,15 +1,17 @@
 # Speaking for a Resident
 
-A care home's decision board. Residents name deputies, in a fallback order, for spending, outings and visitors. Staff record who can't decide and who can't be reached. When staff post a question, it goes to the one person who may answer it, and moves by itself when that changes. Each answer is kept with a receipt that says why that person had authority. NOTES.md has the rules.
+A care home's decision board. Residents name deputies, in a fallback order, for spending, outings and visitors. Staff record who can't decide and who can't be reached. When staff post a question, it goes to the one person who may answer it, and moves by itself when that changes. Each answer is kept with a receipt that says why that person had authority. A resident who uses no screen speaks for themselves: one member of staff writes down what they say, and it counts once another confirms having heard it. NOTES.md has the rules.
 
 ## Starting it
     ADMIN_NAME="Ann Reed" ADMIN_EMAIL=ann@example.com ADMIN_PASSWORD=a-long-password stet run --watch
 
-Open http://127.0.0.1:8081 and sign in as that manager. Add a resident, and then their contacts. Each is invited by email, and `stet run` prints those mails, so open their links in another browser profile. The server starts without those settings too, but then nobody can sign in. `stet test` runs the tests. Both commands need Node 22.15 or later.
+Open http://127.0.0.1:8081 and sign in as that manager. Add a resident, and then their contacts. Each who has an address is invited by email, and `stet run` prints those mails, so open their links in another browser profile. The server starts without those settings too, but then nobody can sign in. `stet test` runs the tests. Both commands need Node 22.15 or later.
 
 ## Its limits
 - The app can't know whether what staff record is true. It keeps who recorded it, and when.
-- Staff can't write down a resident's spoken answer, so each resident needs an account and an email address. Whoever reads that mailbox can sign in as them, so it shouldn't be one that staff share.
+- Whoever reads a resident's mailbox can sign in as them, so it shouldn't be one that staff share. Leave the address blank instead. Such a resident can't be given an account later.
+- What a resident says aloud rests on the word of two staff accounts. The app can't tell if both are one person's, and a manager can invite a second address of their own as staff.
+- A witness isn't mailed. They find the note at the top of their board.
 - A deputy who doesn't reply keeps the question until it's recorded that they can't be reached.
 - One member of staff may add a resident or a contact unchecked, even at a second address of their own. Any manager may demote or disable another.
 - A wrong name or address can't be edited.
@@ -21,40 +23,47 @@ Whoever gets the invitation can sign in as that person, so do the first step at 
 3. For a contact, add them again with the right address. Have the resident, or the manager where the resident can't decide, put the new contact in place of the old in each order. The old one is marked unreachable, and can then be removed.
 4. For a resident, withdraw their open questions, move them out, and add them again with the right address. The new record is empty, and presumes that they can decide. So record their ability before posting any question, add their contacts, and have their deputies chosen again.
 
-Those steps also put a wrong name right, but they need another address, since the old account keeps its own.
+Those steps also put a wrong name right, but they need another address or none, since the old account keeps its own.
 
 ## What's proved
 ### Of every change
 These are proved of every mutation and job, and are checked again as each change is saved. They're about changes, so they say nothing of rows that another release saved. A new release tests those rows only for the last three.
-- While a resident is recorded as able to decide, only their own answer is saved. Otherwise only the answer of the first reachable deputy in their order is. An answer from staff never is.
+- While a resident is recorded as able to decide, only their own answer is saved, from their account or spoken. Otherwise only the answer of the first reachable deputy in their order is. An answer in the name of a member of staff never is.
+- A spoken answer or order is saved only by the witness of a waiting note that says just that, within 24 hours of its writing. The witness is staff then, and isn't the writer. The record is in the resident's name, and has both of theirs and when each acted.
+- Only staff write a note, in their own name, and nobody rewrites one. Only staff remove one that hasn't lapsed.
+- After every change, no note is left that's 24 hours old, or whose resident is recorded unable about its subject or has moved out. Nor is one whose question has closed or changed hands, whose order has just changed, or that names someone who isn't a contact. So whatever is spoken counts only if the resident was able from its writing to its confirming.
 - After every change, each open question is with the person who may answer it, or with nobody if nobody may. A turn ends just when its holder's authority does, and an answer is saved only for the current turn. That the page sends the turn in which the person opened the question is only tested.
 - "Where it has been" is true. Each turn begins at the time that it gives, with someone who could answer then, or with nobody if nobody could. Only its holder can mark it as opened, and it's never rewritten. The names on turns are only tested.
 - An open question reaches a deputy just when the resident can't decide and everyone ahead is away. A closed one reaches nobody new.
 - A receipt leads to the person who answered. It has the question's resident and subject, and the resident's record of ability. For a deputy, it has who set the order, and the name, relationship and absence of everyone ahead. All of that is as it stood then. How it's put into words is only tested.
 - A question's words, its answer or withdrawal, and the entries in a history are never changed or removed.
-- A change of ability, order or absence, a contact who is added or removed, and a move in or out each add an entry that says so to the history of each resident concerned. The note on an entry is only tested, and so is that no other entries are added.
-- Only the resident changes an order while they can decide, and otherwise only a manager, with grounds.
+- A change of ability, order or absence, a contact who is added or removed, and a move in or out each add an entry that says so to the history of each resident concerned. A spoken order's entry names its writer and its witness. The note on an entry is only tested, and so is that no other entries are added.
+- Only the resident changes an order while they can decide, from their account or aloud, and otherwise only a manager, with grounds.
 - Only staff add residents and contacts, record ability, post or withdraw questions, or set someone else's name. Only staff or the deputy record an absence, or end one early.
-- Each assessment, order, absence, question, answer, withdrawal and entry has the account of whoever made it, and the time.
+- Each assessment, order, absence, question, answer, withdrawal and entry has the account of whoever made it, and the time. A spoken answer or order has its resident in place of that account, as above.
 - A resident's or a contact's name is never changed.
 - Every deputy is one of the resident's contacts.
 - No resident is a contact.
 - A resident who has moved out has no open question.
 
 ### Of particular calls
-- An answer is accepted just when it comes from the person who may give it, in the current turn. A question is accepted just when its resident lives here and it isn't needed in the past, and a withdrawal just when its question is open. These are about the app's own refusals, so they leave out signing in, a failing disk and a panic. That other valid changes are accepted is only tested.
+- An answer on a screen is accepted just when it comes from the person who may give it, in the current turn. A question is accepted just when its resident lives here and it isn't needed in the past, and a withdrawal just when its question is open. These are about the app's own refusals, so they leave out signing in, a failing disk and a panic. That other valid changes are accepted is only tested.
+- Confirming a note succeeds just when it's still waiting, the caller is its witness, and its writer's account is staff, enabled and accepted. What then counts is what that very note says, and no other answer or order changes. One email is queued just if the resident can sign in. Whom it goes to, and what it says, are only tested.
+- Writing a note saves the answer or deputies and the witness that were sent. Writing or canceling one changes nothing but the notes, and rejecting one only those and the histories. Only its witness can reject one. Which notes are refused as they're written, and what a rejected one leaves in the history, are only tested.
 - What's saved is what was sent, for an answer's choice and comment, a question's words, a withdrawal's reason, an order's deputies, the document that a manager gives for them, and an absence. For rooms and contacts' details, that's only tested.
 - Recording ability changes it only for the resident and the subjects that were sent, and to what was sent. That it makes every change that was sent is only tested.
 - A resident is sent each order that a manager entered for a subject that they can decide about, as one to check. Once they've saved an order, it cites no document. That their first screen has a notice for just the orders to check is only tested.
 - A record of ability queues one email for the resident just when it gives them back a subject whose order a manager entered. Sending it, and what it says, are only tested.
 - Someone who opens a question is sent its words, its turns and its outcome as they were saved.
 - A question is shown just to staff, its resident, the deputy who answered it, and each deputy whom it has reached and who is still in the order. A deputy who didn't answer it isn't shown it while it's with the resident, if it closed there, or while the resident is moved out. The list of open questions has all that someone may see, and says which are theirs. So whoever may answer a question has it in their list.
-- The words and the outcome of a question that a resident answered for themselves go only to them and staff.
+- The words and the outcome of a question that a resident answered for themselves, aloud or on a screen, go only to them and staff.
+- The list of waiting notes has a resident's only for them and staff. That it has all of them, and in what order, is only tested.
 - A resident's profile, contacts and history go only to staff and that resident. A deputy's list of orders has only those that name them.
 - A question's words and outcome make no difference to any query's reply or refusal, for someone who may not see it. If they ask for it, they're told just what they would be if it didn't exist. The same goes for an answer from them, unless the question was once theirs.
-- An entry in a history, which may say why a resident can't decide, makes no difference to what anyone but staff and that resident is sent. Another resident's reading of their own history is left out of that proof, and is tested.
+- An entry in a history, which may say why a resident can't decide, makes no difference to what anyone but staff and that resident is sent. Another resident's reading of their own history is left out of that proof, and is tested. A rejected note is such an entry.
+- A waiting note makes no difference to any other query's reply or refusal, for anyone but staff and its resident.
 
-The last two are in src/privacy.stet, and cover the queries that it lists, which are all that aren't only for staff. They say nothing of timing, or of a mutation that copies a secret elsewhere. All of the proofs take the word of Stet's libraries for the store, and for who is signed in.
+The last three are in src/privacy.stet, and cover the queries that it lists, which are all that aren't only for staff. They say nothing of timing, or of a mutation that copies a secret elsewhere. All of the proofs take the word of Stet's libraries for the store, and for who is signed in.
 
 ## What's checked as it runs
 These are checked as each change is saved, and are tested, but aren't proved.
@@ -65,18 +74,19 @@ These are checked as each change is saved, and are tested, but aren't proved.
 ## What's only tested
 - That the lists don't give away that a hidden question exists, and that no mutation gives away a secret. One test tries every route as a stranger, and others compare all that an outsider is sent with a secret and without it.
 - That a disabled deputy is passed over, and that staff, and only they, are told when a question is with someone who can't sign in.
+- That a resident with no address has no account and gets no mail, and that the board lists the orders to check with those who can't sign in.
 - The order of each list, and the search and the columns in the list of decisions.
 - Accounts, the mail, and everything on the page. Scenes cover stale screens, races, lost replies, crashes and restarts.
 
-Two tests play random days against plain models. src/model.tests checks which answers are taken, and src/home_model.tests checks what everyone sees, and the notices and mail about deputies, with two residents and many questions.
+Two tests play random days against plain models. src/model.tests checks which answers are taken, and src/home_model.tests checks what everyone sees, the notices and mail about deputies, and which notes wait and count, with two residents and many questions.
 
 ## Finding your way
 - share/authority.stet works out who may answer. Start there.
-- src/state.stet has the tables and lists the rules, src/rules.stet and src/history_rules.stet say what each tests, and src/handover.stet moves questions. src/access.stet says who may see and do what.
-- The other files in src/ export what the screens in site/src/ call. The .tests files are the tests, and src/cast.tests has the people that they share.
+- src/state.stet has the tables and lists the rules, src/rules.stet, src/history_rules.stet and src/note_rules.stet say what each tests, src/handover.stet moves questions, and src/lapses.stet removes notes that have lapsed. src/access.stet says who may see and do what.
+- The other files in src/ export what the screens in site/src/ call. The .tests files are the tests, and src/cast.tests and src/speakers.tests have the people that they share.
 - package.stet limits what the server and the page can access. After changing a saved type, run `stet accept`.
 
-The page uses Stet's data table, sortable list, dialogs, menus, toasts, avatars and relative times. It leaves out the combobox, since a home has few enough residents for a plain select and a resident has few enough contacts for buttons, and tabs, since a resident's screen is meant to be read as a whole.
+The page uses Stet's data table, sortable list, dialogs, menus, toasts, avatars and relative times. It leaves out the combobox, since a home has few enough residents and staff for a plain select and a resident has few enough contacts for buttons, and tabs, since a resident's screen is meant to be read as a whole.
 
 ## Putting it online
 Stet's pages are experimental, and `stet doc KNOWN.pages` lists their known bugs.
@@ -86,4 +96,6 @@ For a hosting service, run `stet release --verify --target x86_64-linux-gnu` and
 - STET_BEHIND_PROXY=https says that a proxy in front of it handles TLS. With no proxy, as on a local network, set it to `none`. Passwords and cookies then travel unencrypted.
 - DATA is the folder that it saves in, which has to be on a disk that lasts. After the first start, set DATA_THERE=1, so that it won't start empty if that disk is missing. Back it up with `out/backup --from FOLDER --to NEW_FOLDER`, and never with cp.
 - ADMIN_EMAIL and ADMIN_PASSWORD add a manager, and ADMIN_NAME is what records call them. That can't be changed later, and is "The manager" if it's blank or over 100 characters. Use an address that's yours, since its mail can reset the password. If no manager can sign in, a new address adds another.
-- SMTP is the mail relay's HOST:PORT, and SMTP_LOGIN is user:password@HOST if it needs a login. MAIL_FROM is the sender's address, and SITE_URL is where a mail's links lead. Nobody can be added until mail works. To print it instead, as a trial, set SMTP=log.
+- SMTP is the mail relay's HOST:PORT, and SMTP_LOGIN is user:password@HOST if it needs a login. MAIL_FROM is the sender's address, and SITE_URL is where a mail's links lead. Nobody can be invited until mail works. To print it instead, as a trial, set SMTP=log.
+
+Once a note has been written, a release from before notes won't start on the data, so going back to one takes a backup.
