@@ -48,7 +48,7 @@ These are proved of every mutation and job, and are checked again as each change
 
 ### Of particular calls
 - An answer on a screen is accepted just when it comes from the person who may give it, in the current turn. A question is accepted just when its resident lives here and it isn't needed in the past, and a withdrawal just when its question is open. These are about the app's own refusals, so they leave out signing in, a failing disk and a panic. That other valid changes are accepted is only tested.
-- Confirming a note succeeds just when it's still waiting, the caller is its witness, and its writer's account is staff, enabled and accepted. What then counts is what that very note says, and no other answer or order changes. One email is queued just if the resident can sign in. Whom it goes to, and what it says, are only tested.
+- Confirming a note succeeds just when it's still waiting, the caller is its witness, and its writer's account is staff, enabled and accepted, with the same exceptions. What then counts is what that very note says, and no other answer or order changes. One email is queued just if the resident can sign in. Whom it goes to, and what it says, are only tested.
 - Writing a note saves the answer or deputies and the witness that were sent. Writing or canceling one changes nothing but the notes, and rejecting one only those and the histories. Only its witness can reject one. Which notes are refused as they're written, and what a rejected one leaves in the history, are only tested.
 - What's saved is what was sent, for an answer's choice and comment, a question's words, a withdrawal's reason, an order's deputies, the document that a manager gives for them, and an absence. For rooms and contacts' details, that's only tested.
 - Recording ability changes it only for the resident and the subjects that were sent, and to what was sent. That it makes every change that was sent is only tested.

@@ -169,7 +169,8 @@ export mutation confirm(staff: Staff, edit db: State, edit tx: Tx, id: Text) {
 
   // One mail is queued for the resident just if they can sign in.
   claim if succeeds and (old db).notes.row(id) is some(row) {
-    is_mailed = access.can_sign_in((old tx).members.get(row.resident_id))
+    account = (old tx).members.get(row.resident_id)
+    is_mailed = account?.disabled == false and account?.invited == false
     note_mail.queue.calls.size == if is_mailed { 1 } else { 0 }
   }
 
