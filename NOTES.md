@@ -1,7 +1,7 @@
 # Notes
 
 ## Open questions
-- **Should a resident be able to stop a note herself?** Only staff can cancel one. She ends it by answering the question, or by changing the order, but saving again an order that's already hers changes nothing, so the note still waits.
+- **Should a deputy be told all that has been agreed lately?** The ticket adds up all of the resident's spending, but rules 12 and 16 hide some answers from a deputy, and a total would give away their costs and that they were a yes. So the rules are kept: a deputy's earlier answers and total have only the questions that they may see, and their screen says so. Their total can be lower than the one that staff see.
 
 ## Rules that must always hold
 1. While a resident is recorded as able to decide about a subject, only their own answer counts, whether they give it on a screen or aloud.
@@ -19,7 +19,7 @@
 13. A resident who can decide is always shown when their deputies weren't their own choice. For each such subject, their first screen has a notice with the deputies, and who entered the order, when and from what document. It stays until they keep them or choose others, and the manager's order is in force meanwhile. If they live here and can't sign in, the board lists each such order with the same details, for staff to check with them.
 14. Nothing spoken counts unless two different members of staff vouched for it, each signed in as themselves, and its record names both. One writes a note and names the other as its witness. The note has no effect until that witness confirms that very note.
 15. A spoken answer or order counts only if the resident was able to decide about that subject the whole time from its writing to its confirming.
-16. Nobody sees more than this table gives them.
+16. Nobody sees more than this table gives them, even as part of a total.
 
 | Who | Sees | Does |
 |-|-|-|
@@ -28,6 +28,9 @@
 | Staff | Everything | See rules 8, 9 and 14. They also invite and disable residents and contacts |
 | The manager (the role `admin`) | Everything | What staff do, and gives roles. See rule 7 too |
 | Anyone else | The sign-in form | Nothing. People join only by invitation |
+
+17. The total that's been agreed is exact to the penny. It never counts a no, an open or withdrawn question, another resident's, or one answer twice.
+18. Showing earlier answers changes nothing. It marks no other question as opened, and never stops someone from answering.
 
 ## Other rules that a user would notice
 - The subjects are spending, outings and visitors. Ability to decide is recorded for each one separately, and a new resident is presumed able.
@@ -45,11 +48,19 @@
 - An answer is yes or no, with an optional comment. To change a question, staff withdraw it and post another.
 - A question can't be needed by a time that has passed. One that's overdue can still be answered.
 - Whoever can see a question can see whether the person who has it has opened it.
-- A question stays with someone who can't sign in. The board lists it under "Needs your attention", and both there and on its own screen it says "Ask in person" if they have no account, "Account disabled", or else "Hasn't accepted their invitation". Only staff are told that, and it goes once the person can sign in. The board's counts still have it with that person.
+- A question stays with someone who can't sign in. The board lists it under "Needs your attention", and there, on its own screen and on its resident's it says "Ask in person" if they have no account, "Account disabled", or else "Hasn't accepted their invitation". Only staff are told that, and it goes once the person can sign in. The board's counts still have it with that person.
 - Costs are in pounds, and times are shown in the reader's own time zone.
 - Whoever a question comes to is sent an email with a link, which says nothing of the resident or the question.
 - A disabled account is sent no email about questions, deputies or notes, then or later.
 - A resident can be moved out once they have no open questions. Their records stay, and nothing more can be asked for them unless they move back in. Nobody moves in, or back in, while their account is disabled.
+
+### Earlier answers
+- An open question's screen lists up to three of that resident's answered questions on the same subject, out of those that the reader may see. The most recently answered comes first, and on a tie the one posted later. With none, it says "No earlier answers". A closed question's screen has no such list.
+- Each has its title, yes or no, who answered, the date and any cost, and links to its own screen. A spoken answer is the resident's, and is listed from when it's confirmed.
+- A question about spending also says "Agreed in the last 30 days". That adds up the costs of all such questions, listed or not, that were answered yes less than 720 hours ago. One that grows too old may stay in the total until the screen is next opened.
+- If the open question has a cost, even £0.00, "With this one" is the total plus that cost.
+- A deputy is always told that these cover only the answers that they can see, whether or not there are others.
+- They follow new answers without a reload. On a phone they come below the answer form.
 
 ### Notes of what a resident said
 - Staff can write one for any resident who lives here, with or without an account, on a subject that they can decide about. Managers count as staff. The witness is another member of staff who can sign in.
@@ -57,7 +68,7 @@
 - A note of an order follows the rules for any order, and may keep a manager's. It's refused if it repeats one that's already the resident's own, or names nobody where there has never been an order.
 - Writing is refused if, since the writer opened it, the order has changed or the question has left the resident, even if it came back. It's also refused while another note waits for that question or order.
 - The board lists the waiting notes: first those that the reader is to witness, and otherwise the oldest first. A question with one says "Waiting for Omar to confirm", with the witness's name, in place of any flag about signing in or asking in person. It stays in the same part of the board.
-- Only the named witness can confirm or reject a note. Confirming is refused unless the writer is still staff and can sign in, and the note goes on waiting. Any member of staff can cancel one.
+- Only the named witness can confirm or reject a note. Confirming is refused unless the writer is still staff and can sign in, and the note goes on waiting. Any member of staff can cancel one, and nobody else can, not even its resident.
 - A rejected note goes in the resident's history, with what it said and both names. One that's canceled or lapses leaves no entry.
 - A note lapses for good 24 hours after it was written, or when the resident is recorded unable about its subject, they move out, its question closes, its order changes, or a contact that it names is removed.
 - Once it's confirmed, the answer or order is the resident's own, dated from that moment, and lists give them as the one who answered. The answer's receipt says that they spoke it, who wrote it down, who witnessed it, and when each did. An order says the same wherever it's said who chose it, so its deputies see that too.
