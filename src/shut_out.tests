@@ -13,6 +13,7 @@ import ./people
 import ./questions
 import ./reset
 import ./residents
+import ./speakers { ward }
 
 with scenarios
 
@@ -69,6 +70,31 @@ test "a question stays with a resident whose account is disabled, and says so" w
 
     home.nurse.send(Server.questions.withdraw(id, "She has left"))
     expect becomes_true(5s, () => not screen.is_visible("Account disabled"))
+  })
+}
+
+test "a resident's screen gives staff the same flags as the board" with test_tabs {
+  play(() => {
+    home = ward()
+    arthur = new_resident(home.priya.client, "Arthur")
+    mabels_id = home.ask(home.mabel, :spending)
+    _ = (home.ask(arthur, :spending), home.ask(home.edith, :spending))
+    home.priya.client.send(Server.people.set_disabled(arthur.id, true))
+    desk = home.priya.client.open_tab("/residents/{home.edith.id}")
+    expect holders(desk, "open") == ["With Edith", "Not opened yet"]
+
+    desk.visit("/residents/{arthur.id}")
+    expect holders(desk, "open") == ["With Arthur", "Account disabled"]
+    home.priya.client.send(Server.people.set_disabled(arthur.id, false))
+    expect becomes_true(5s, () => holders(desk, "open") == ["With Arthur", "Not opened yet"])
+
+    desk.visit("/residents/{home.mabel.id}")
+    expect holders(desk, "open") == ["With Mabel", "Ask in person"]
+    _ = home.priya.client.send(home.noting_answer(mabels_id, :yes))
+    expect becomes_true(
+      5s,
+      () => holders(desk, "open") == ["With Mabel", "Waiting for Omar to confirm"],
+    )
   })
 }
 

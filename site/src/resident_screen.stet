@@ -1,9 +1,10 @@
 // One resident's screen, for staff and for the resident.
 import ../../src/account
 import ../../src/contacts
-import ../../src/notes
+import ../../src/notes { ListedNote }
 import ../../src/orders
-import ../../src/questions
+import ../../src/people
+import ../../src/questions { Summary }
 import ../../src/residents
 import ./capacity_dialog { CapacityDialog }
 import ./contact_list { ContactList }
@@ -56,11 +57,23 @@ view ResidentScreen(id: Text) at "/residents/{id}" in Shell {
   </div>
   if not @open.is_empty() {
     <section id="open">
-      <h2>"Open questions"</h2><QuestionList questions={@open} notes={@spoken}/>
+      <h2>"Open questions"</h2>
+      if @me.is_staff {
+        <FlaggedQuestions questions={@open} notes={@spoken}/>
+      } else {
+        <QuestionList questions={@open} notes={@spoken}/>
+      }
     </section>
   }
   <div class="columns">
     <ContactList resident_id={id} trusted={@trusted} may_change={@me.is_staff}/>
     <HistoryList resident_id={id}/>
   </div>
+}
+
+// Only staff may ask who can't sign in.
+view FlaggedQuestions(questions: [Summary], notes: [ListedNote]) {
+  live accounts = Server.people.shut_out()
+
+  <QuestionList questions={questions} notes={notes} shut_out={@accounts else []}/>
 }
