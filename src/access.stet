@@ -147,6 +147,11 @@ pub spec fn is_entitled(db: State, user: User, question_id: Str) -> Bool {
     or gave_the_answer
 }
 
+// Some of a resident's questions may be hidden from anyone else.
+pub fn sees_every_question(user: User, resident_id: Str) -> Bool {
+  is_staff(user) or user.id == resident_id
+}
+
 fn may_see(db: State, user_id: Str, role: Int, question: Question) -> Bool {
   if role >= Role.staff.rank() or user_id == question.resident_id { return true }
   if question.status is :answered and question.is_with(user_id) { return true }

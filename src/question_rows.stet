@@ -33,11 +33,15 @@ pub data Question {
   reached_ids: List<Text> = [],  // The deputies whom it has been put to, or has gone past.
 }
 
-pub data QuestionIndexes { open_for: store.Index<Text> }
+// `answered_for` is by the resident's id and then the subject's name.
+pub data QuestionIndexes { open_for: store.Index<Text>, answered_for: store.Index<(Text, Text)> }
 
 pub QuestionIndexes is store.Indexes<Text, Question> {
   fn add_keys(edit self, _id: Text, question: Question) {
     if question.status == :open { @open_for.add(question.resident_id) }
+    if question.status == :answered {
+      @answered_for.add((question.resident_id, question.subject.name))
+    }
   }
 }
 

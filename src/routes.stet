@@ -9,6 +9,7 @@ import ./answers
 import ./capacity
 import ./contacts
 import ./decisions
+import ./earlier_answers
 import ./history
 import ./note_mail
 import ./notes
@@ -36,6 +37,7 @@ pub fn add(edit router: backend.Router) {
   capacity.add_routes(edit router)
   contacts.add_routes(edit router)
   decisions.add_routes(edit router)
+  earlier_answers.add_routes(edit router)
   history.add_routes(edit router)
   notes.add_routes(edit router)
   orders.add_routes(edit router)

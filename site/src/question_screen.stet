@@ -7,6 +7,7 @@ import ../../src/question_rows { Turn }
 import ../../src/questions { Summary }
 import ./answer_panel { AnswerPanel }
 import ./chain_view { ChainView }
+import ./earlier_card { EarlierCard }
 import ./layout { Field, FormButtons, Shell }
 import ./note_forms { AnswerWriter }
 import ./note_list { NoteList, note_on_question }
@@ -38,12 +39,15 @@ view QuestionScreen(id: Text) at "/questions/{id}" in Shell {
       <Trail turns={@detail.turns}/>
     </div>
     if @detail.chain is some(chain) {
-      <aside class="card stack">
-        <h2>"Who may answer"</h2>
-        <ChainView chain={chain}/>
-        if @me.is_staff or @me.id == chain.resident.id {
-          <a href="/residents/{chain.resident.id}">"See deputies and contacts"</a>
-        }
+      <aside class="stack">
+        <EarlierCard question_id={id}/>
+        <section class="card stack">
+          <h2>"Who may answer"</h2>
+          <ChainView chain={chain}/>
+          if @me.is_staff or @me.id == chain.resident.id {
+            <a href="/residents/{chain.resident.id}">"See deputies and contacts"</a>
+          }
+        </section>
       </aside>
     } else if @detail.outcome is some(:answered(answer)) {
       <Receipt answer={answer}/>

@@ -1,0 +1,188 @@
+// The earlier answers on an open question's screen.
+import test_tabs { BrowserTab, css }
+import server/scenarios { becomes_true, wait }
+import ../share/subject { Subject }
+import ./answers
+import ./cast { Actor, new_resident, set_able, setting_order }
+import ./main { play }
+import ./notes
+import ./question_rows { Title }
+import ./questions
+import ./speakers { Ward, ward }
+
+with scenarios
+
+// Edith has chosen Tom alone for spending.
+fn spending_ward() -> Ward {
+  home = ward()
+  home.edith.client.send(setting_order(home.priya.client, home.edith, :spending, [home.tom.id]))
+  home
+}
+
+// The question is about Edith, unless another resident is given.
+fn post(
+  home: Ward,
+  title: Title,
+  cost: Cost?,
+  subject: Subject = :spending,
+  about: Actor? = none,
+) -> Text {
+  resident_id = about?.id else home.edith.id
+  home.priya.client.send(Server.questions.post(resident_id, subject, title, "", cost, none))
+}
+
+// Answers a minute from now.
+fn say(person: Actor, choice: Choice, id: Str) {
+  wait(1m)
+  turn = person.client.send(Server.questions.one(id)).turns.size
+  person.client.send(Server.answers.give(id, turn, choice, ""))
+}
+
+fn open(person: Actor, id: Str) -> BrowserTab { person.client.open_tab("/questions/{id}") }
+
+fn titles(tab: BrowserTab) -> List<Text> { tab.texts(css("#earlier li a")) }
+
+fn small_print(tab: BrowserTab) -> List<Text> { tab.texts(css("#earlier li small")) }
+
+const only_what_you_see = "This covers only the answers that you can see."
+
+test "the latest three answers are listed, and each links to its own screen" with test_tabs {
+  play(() => {
+    home = spending_ward()
+    say(home.edith, :yes, post(home, "Slippers", 24))
+    say(home.edith, :no, post(home, "Radio", 80))
+    say(home.edith, :yes, post(home, "Haircut", 18.5))
+    say(home.edith, :yes, post(home, "Raffle", none))
+    cardigan = post(home, "Cardigan", 32.25)
+    for reader in [copy home.edith, copy home.priya] {
+      tab = open(reader, cardigan)
+      expect titles(tab) == ["Raffle", "Haircut", "Radio"]
+      expect tab.texts(css("#earlier .badge")) == ["Yes", "Yes", "No"]
+      expect small_print(tab) == [
+        "by Edith, Mar 1, 2027",
+        "£18.50 · by Edith, Mar 1, 2027",
+        "£80.00 · by Edith, Mar 1, 2027",
+      ]
+      expect not tab.is_visible("No earlier answers") and not tab.is_visible(only_what_you_see)
+
+      tab.click("Radio")
+      expect tab.is_visible("Edith said no") and tab.is_visible("Receipt")
+      expect not tab.is_visible("Earlier answers")
+    }
+  })
+}
+
+test "only her answered questions on this subject count, in the order of their answers"
+    with test_tabs {
+  play(() => {
+    home = spending_ward()
+    arthur = new_resident(home.priya.client, "Arthur")
+    (soap, stamps) = (post(home, "Soap", 0.10), post(home, "Stamps", 0.20))
+    say(home.edith, :yes, stamps)
+    say(home.edith, :yes, soap)
+    (lamp, rug) = (post(home, "Lamp", 40), post(home, "Rug", 60))
+    home.priya.client.send(Server.questions.withdraw(lamp, "Sold out"))
+    say(home.edith, :yes, post(home, "Seaside", 15, subject: :outings))
+    say(arthur, :yes, post(home, "Cap", 7, about: arthur))
+    id = post(home, "A treat?", none)
+    for reader in [copy home.edith, copy home.priya] {
+      tab = open(reader, id)
+      expect titles(tab) == ["Soap", "Stamps"]
+    }
+
+    expect home.priya.client.send(Server.questions.one(rug)).summary.turn.opened is none
+    expect home.priya.client.open_tab("/")
+      .has_text(css(".questions li", showing: "Rug"), "Not opened yet")
+    expect not open(home.priya, lamp).is_visible("Earlier answers")
+  })
+}
+
+test "of two that were answered at the same moment, the one posted later comes first" {
+  (by, now) = (authority.Person { id: "e", name: "Edith" }, Clock.now())
+  given = [("2", now), ("4", now - 1ms), ("3", now), ("0", now + 1ms), ("1", now)].map(
+    ((id, at)) => {
+      EarlierAnswer { id, title: "", choice: :yes, given: Stamp { by, at }, cost: none }
+    }
+  )
+
+  expect latest_of(given).map(it => it.id) == ["0", "3", "2"]
+}
+
+test "a deputy's screen follows new answers, and keeps what he has typed" with test_tabs {
+  play(() => {
+    home = spending_ward()
+    set_able(home.priya.client, home.edith, :spending, false)
+    first = open(home.tom, post(home, "Slippers", 24))
+    expect first.is_visible("No earlier answers") and first.is_visible(only_what_you_see)
+    first.click("Yes")
+    first.click("Send answer")
+    expect first.is_visible("Tom said yes") and not first.is_visible("Earlier answers")
+
+    (cardigan, soap) = (post(home, "Cardigan", 32.25), post(home, "Soap", 0.10))
+    tab = open(home.tom, cardigan)
+    tab.type("Anything to add? (optional)", "The blue one, if")
+    wait(1m)
+    other = open(home.tom, soap)
+    other.click("Yes")
+    other.click("Send answer")
+    expect becomes_true(5s, () => titles(tab) == ["Soap", "Slippers"])
+    expect small_print(tab) == ["£0.10 · by Tom, Mar 1, 2027", "£24.00 · by Tom, Mar 1, 2027"]
+    expect tab.value("Anything to add? (optional)") == "The blue one, if"
+
+    wait(1s)
+    tab.click("Yes")
+    tab.click("Send answer")
+    expect tab.is_visible("Tom said yes") and tab.texts(css(".outcome q")) == ["The blue one, if"]
+  })
+}
+
+test "a spoken answer is listed as the resident's, once it's confirmed" with test_tabs {
+  play(() => {
+    home = spending_ward()
+    haircut = post(home, "Haircut", 18.5, about: home.mabel)
+    note_id = home.priya.client.send(home.noting_answer(haircut, :yes))
+    tab = open(home.priya, post(home, "Wool", none, about: home.mabel))
+    expect tab.is_visible("No earlier answers")
+
+    home.omar.client.send(Server.notes.confirm(note_id))
+    expect becomes_true(5s, () => titles(tab) == ["Haircut"])
+    expect small_print(tab) == ["£18.50 · by Mabel, Mar 1, 2027"]
+  })
+}
+
+test "a question about outings lists only outings" with test_tabs {
+  play(() => {
+    home = spending_ward()
+    say(home.edith, :yes, post(home, "Slippers", 24))
+    say(home.edith, :no, post(home, "The park?", none, subject: :outings))
+    tab = open(home.edith, post(home, "The pier?", 5, subject: :outings))
+    expect titles(tab) == ["The park?"]
+  })
+}
+
+test "a deputy is shown only answers that he may see, and the others take no place in his three"
+    with test_tabs {
+  play(() => {
+    home = spending_ward()
+    set_able(home.priya.client, home.edith, :spending, false)
+    say(home.tom, :yes, post(home, "Slippers", 24))
+    gin = post(home, "Gin", 19)  // This reaches Tom, and then goes back to her.
+    set_able(home.priya.client, home.edith, :spending, true)
+    say(home.edith, :yes, gin)
+    say(home.edith, :yes, post(home, "Bingo", 5))
+    say(home.edith, :no, post(home, "Radio", 80))
+    set_able(home.priya.client, home.edith, :spending, false)
+    wool = post(home, "Wool", 6)
+    (toms, ediths) = (open(home.tom, wool), open(home.edith, wool))
+    expect titles(toms) == ["Slippers"] and toms.is_visible(only_what_you_see)
+    expect titles(ediths) == ["Radio", "Bingo", "Gin"]
+
+    // A new deputy isn't shown what never reached her, and the old one is shown nothing more.
+    order = [home.sarah.id]
+    home.ann.client.send(setting_order(home.ann.client, home.edith, :spending, order, "A letter"))
+    sarahs = open(home.sarah, wool)
+    expect sarahs.is_visible("No earlier answers")
+    expect home.tom.client.send(Server.earlier_answers.beside(wool)) fails e
+      and e.kind is :not_found
+  })
+}
