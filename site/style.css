@@ -220,6 +220,9 @@ q { font-style: italic }
   padding-top: 0.9rem;
   border-top: 1px dashed var(--input);
 }
+#earlier { overflow-wrap: anywhere }
+.totals { padding-top: 0.9rem; border-top: 1px solid var(--border) }
+.totals > p { margin: 0 }
 .note { max-width: 44rem }
 .waiting-link { margin: 0; overflow-wrap: anywhere }
 .trail { margin-top: 1rem }

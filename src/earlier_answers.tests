@@ -2,6 +2,7 @@
 import test_tabs { BrowserTab, css }
 import server/scenarios { becomes_true, wait }
 import ../share/subject { Subject }
+import ./account { signed_in }
 import ./answers
 import ./cast { Actor, new_resident, set_able, setting_order }
 import ./main { play }
@@ -44,6 +45,8 @@ fn titles(tab: BrowserTab) -> List<Text> { tab.texts(css("#earlier li a")) }
 
 fn small_print(tab: BrowserTab) -> List<Text> { tab.texts(css("#earlier li small")) }
 
+fn totals(tab: BrowserTab) -> List<Text> { tab.texts(css("#earlier .totals p")) }
+
 const only_what_you_see = "This covers only the answers that you can see."
 
 test "the latest three answers are listed, and each links to its own screen" with test_tabs {
@@ -63,6 +66,7 @@ test "the latest three answers are listed, and each links to its own screen" wit
         "£18.50 · by Edith, Mar 1, 2027",
         "£80.00 · by Edith, Mar 1, 2027",
       ]
+      expect totals(tab) == ["Agreed in the last 30 days: £42.50", "With this one: £74.75"]
       expect not tab.is_visible("No earlier answers") and not tab.is_visible(only_what_you_see)
 
       tab.click("Radio")
@@ -88,6 +92,7 @@ test "only her answered questions on this subject count, in the order of their a
     for reader in [copy home.edith, copy home.priya] {
       tab = open(reader, id)
       expect titles(tab) == ["Soap", "Stamps"]
+      expect totals(tab) == ["Agreed in the last 30 days: £0.30"]
     }
 
     expect home.priya.client.send(Server.questions.one(rug)).summary.turn.opened is none
@@ -108,12 +113,65 @@ test "of two that were answered at the same moment, the one posted later comes f
   expect latest_of(given).map(it => it.id) == ["0", "3", "2"]
 }
 
+test "a yes is in the total for 720 hours from when it was given, and stays listed" with test_tabs {
+  set_time_limit(2m)
+  play(() => {
+    home = spending_ward()
+    (slippers, wool) = (post(home, "Slippers", 24), post(home, "Wool", 6))
+    wait(24h * 40)
+    say(Actor { ..home.edith, client: signed_in("Edith") }, :yes, slippers)
+    wait(719h)
+    edith = Actor { ..home.edith, client: signed_in("Edith") }
+    tab = open(edith, wool)
+    expect totals(tab) == ["Agreed in the last 30 days: £24.00", "With this one: £30.00"]
+
+    tab.click("Questions")
+    wait(1h)
+    tab.click("Wool")
+    expect totals(tab) == ["Agreed in the last 30 days: £0.00", "With this one: £6.00"]
+    expect titles(tab) == ["Slippers"] and small_print(tab) == ["£24.00 · by Edith, Apr 10, 2027"]
+  })
+}
+
+test "it leaves the total at 720 hours exactly" {
+  given = Stamp { by: authority.Person { id: "e", name: "Edith" }, at: Clock.now() }
+  slippers = EarlierAnswer { id: "1", title: "Slippers", choice: :yes, given, cost: 24 }
+  expect spending_of([slippers], none, given.at + 720h - 1ms).agreed == 2400
+  expect spending_of([slippers], 0, given.at + 720h) == Spending { agreed: 0, with_this_one: 0 }
+}
+
+test "the largest costs add up to the penny, and the question can still be answered"
+    with test_tabs {
+  play(() => {
+    (home, largest) = (spending_ward(), Cost.units(Int.max_value()))
+    say(home.edith, :yes, post(home, "The moon", largest))
+    tab = open(home.edith, post(home, "A stamp", 0.01))
+    expect totals(tab) == [
+      "Agreed in the last 30 days: £92,233,720,368,547,758.07",
+      "With this one: £92233720368547758.08",
+    ]
+
+    say(home.edith, :yes, post(home, "The sun", largest))
+    expect becomes_true(5s, () => titles(tab) == ["The sun", "The moon"])
+    expect totals(tab) == [
+      "Agreed in the last 30 days: £184467440737095516.14",
+      "With this one: £184467440737095516.15",
+    ]
+
+    wait(1s)
+    tab.click("No")
+    tab.click("Send answer")
+    expect tab.is_visible("Edith said no")
+  })
+}
+
 test "a deputy's screen follows new answers, and keeps what he has typed" with test_tabs {
   play(() => {
     home = spending_ward()
     set_able(home.priya.client, home.edith, :spending, false)
     first = open(home.tom, post(home, "Slippers", 24))
     expect first.is_visible("No earlier answers") and first.is_visible(only_what_you_see)
+    expect totals(first) == ["Agreed in the last 30 days: £0.00", "With this one: £24.00"]
     first.click("Yes")
     first.click("Send answer")
     expect first.is_visible("Tom said yes") and not first.is_visible("Earlier answers")
@@ -127,6 +185,7 @@ test "a deputy's screen follows new answers, and keeps what he has typed" with t
     other.click("Send answer")
     expect becomes_true(5s, () => titles(tab) == ["Soap", "Slippers"])
     expect small_print(tab) == ["£0.10 · by Tom, Mar 1, 2027", "£24.00 · by Tom, Mar 1, 2027"]
+    expect totals(tab) == ["Agreed in the last 30 days: £24.10", "With this one: £56.35"]
     expect tab.value("Anything to add? (optional)") == "The blue one, if"
 
     wait(1s)
@@ -143,24 +202,26 @@ test "a spoken answer is listed as the resident's, once it's confirmed" with tes
     note_id = home.priya.client.send(home.noting_answer(haircut, :yes))
     tab = open(home.priya, post(home, "Wool", none, about: home.mabel))
     expect tab.is_visible("No earlier answers")
+    expect totals(tab) == ["Agreed in the last 30 days: £0.00"]
 
     home.omar.client.send(Server.notes.confirm(note_id))
     expect becomes_true(5s, () => titles(tab) == ["Haircut"])
     expect small_print(tab) == ["£18.50 · by Mabel, Mar 1, 2027"]
+    expect totals(tab) == ["Agreed in the last 30 days: £18.50"]
   })
 }
 
-test "a question about outings lists only outings" with test_tabs {
+test "a question about outings lists only outings, and has no total" with test_tabs {
   play(() => {
     home = spending_ward()
     say(home.edith, :yes, post(home, "Slippers", 24))
     say(home.edith, :no, post(home, "The park?", none, subject: :outings))
     tab = open(home.edith, post(home, "The pier?", 5, subject: :outings))
-    expect titles(tab) == ["The park?"]
+    expect titles(tab) == ["The park?"] and totals(tab) == []
   })
 }
 
-test "a deputy is shown only answers that he may see, and the others take no place in his three"
+test "a deputy is shown only answers that he may see, and the others aren't in his three or his total"
     with test_tabs {
   play(() => {
     home = spending_ward()
@@ -176,12 +237,15 @@ test "a deputy is shown only answers that he may see, and the others take no pla
     (toms, ediths) = (open(home.tom, wool), open(home.edith, wool))
     expect titles(toms) == ["Slippers"] and toms.is_visible(only_what_you_see)
     expect titles(ediths) == ["Radio", "Bingo", "Gin"]
+    expect totals(toms) == ["Agreed in the last 30 days: £24.00", "With this one: £30.00"]
+    expect totals(ediths) == ["Agreed in the last 30 days: £48.00", "With this one: £54.00"]
 
     // A new deputy isn't shown what never reached her, and the old one is shown nothing more.
     order = [home.sarah.id]
     home.ann.client.send(setting_order(home.ann.client, home.edith, :spending, order, "A letter"))
     sarahs = open(home.sarah, wool)
     expect sarahs.is_visible("No earlier answers")
+    expect totals(sarahs) == ["Agreed in the last 30 days: £0.00", "With this one: £6.00"]
     expect home.tom.client.send(Server.earlier_answers.beside(wool)) fails e
       and e.kind is :not_found
   })

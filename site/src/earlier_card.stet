@@ -1,6 +1,7 @@
 // The earlier answers that are shown beside an open question.
 import locale
-import ../../src/earlier_answers { EarlierAnswer }
+import ../../src/earlier_answers { EarlierAnswer, Spending }
+import ../../src/question_rows { Cost }
 import ./decisions_screen { VerdictBadge }
 import ./question_list { pounds }
 
@@ -17,6 +18,7 @@ pub view EarlierCard(question_id: Text) {
           for answer in precedents.latest { <EarlierRow answer={answer}/> }
         </ul>
       }
+      if precedents.spending is some(spending) { <Totals spending={spending}/> }
       if precedents.may_be_partial {
         <small class="muted">"This covers only the answers that you can see."</small>
       }
@@ -37,4 +39,19 @@ view EarlierRow(answer: EarlierAnswer) {
     </div>
     <VerdictBadge verdict={if answer.choice is :yes { :yes } else { :no }}/>
   </li>
+}
+
+view Totals(spending: Spending) {
+  <div class="totals">
+    <p>"Agreed in the last 30 days: " <strong>{pence_as_pounds(spending.agreed)}</strong></p>
+    if spending.with_this_one is some(total) {
+      <p>"With this one: " <strong>{pence_as_pounds(total)}</strong></p>
+    }
+  </div>
+}
+
+// `locale` can't show a sum that's too large for a Decimal, so that's written in plain digits.
+fn pence_as_pounds(pence: i128) -> Text {
+  units = Int.of(pence) else return "£{pence / 100}.{Int(pence % 100).zero_pad(2)}"
+  pounds(Cost.units(units))
 }
