@@ -17,6 +17,7 @@ import ./people { invited }
 import ./question_rows { Choice, Title }
 import ./questions
 import ./answers
+import ./earlier_answers
 
 // This fails if a user can see or change what's another's, or use what's only for staff. It finds
 // each export by itself. If the app is meant to share something, list that here.
@@ -125,6 +126,24 @@ fn write_down_three(
   )
   witness.send(Server.notes.confirm(ids[0]))
   witness.post_call(Server.notes.reject(ids[1]))
+}
+
+test "earlier answers don't tell a deputy what the resident agreed to spend" with scenarios {
+  set_time_limit(5m)
+  two_worlds.run(play, worlds => {
+    home = family()
+    posting = Server.questions.post(home.edith.id, :spending, "Gin?", "", 19, none)
+    _ = worlds.secretly(owner: home.nurse, outsiders: [home.tom.client], () => {
+      home.edith.client.post_call(answering(home, home.nurse.send(posting)))
+    })
+
+    try_writing_an_order(home.tom.client, home.edith)
+    set_able(home.nurse, home.edith, :spending, false)
+    go_away(home.tom.client, home.tom)
+    come_back(home.tom)
+    home.tom.client.send(answering(home, ask(home, :spending, "Slippers?")))
+    _ = home.tom.client.send(Server.earlier_answers.beside(ask(home, :spending, "Wool?")))
+  })
 }
 
 test "a fallback deputy can't tell that there's a question which hasn't got as far as them"

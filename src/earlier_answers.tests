@@ -250,3 +250,50 @@ test "a deputy is shown only answers that he may see, and the others aren't in h
       and e.kind is :not_found
   })
 }
+
+test "the answer form doesn't wait for a slow request for the earlier answers" with test_tabs {
+  play(() => {
+    home = spending_ward()
+    say(home.edith, :yes, post(home, "Slippers", 24))
+    _ = post(home, "Wool", 6)
+    tab = home.edith.client.open_tab("/")
+    tab.set_network(:late_request(20s), only: "POST /_calls/earlier_answers")
+    began = Clock.now()
+    tab.click("Wool")
+    tab.click("Yes")
+    tab.click("Send answer")
+    expect tab.is_visible("Edith said yes") and Clock.now() - began < 20s
+
+    wait(30s)
+    expect tab.is_visible("Edith said yes") and not tab.is_visible("Earlier answers")
+  })
+}
+
+test "an answer that's sent twice is counted once" with test_tabs {
+  play(() => {
+    home = spending_ward()
+    desk = open(home.priya, post(home, "Wool", 6))
+    tab = open(home.edith, post(home, "Slippers", 24))
+    tab.click("Yes")
+    tab.set_network(:lost_reply(1), only: "answers/give")
+    tab.click("Send answer")
+    wait(1m)
+    expect titles(desk) == ["Slippers"]
+    expect totals(desk) == ["Agreed in the last 30 days: £24.00", "With this one: £30.00"]
+  })
+}
+
+test "they're beside the answer form on a wide screen, and below it on a phone" with test_tabs {
+  set_time_limit(2m)
+  play(() => {
+    home = spending_ward()
+    long_word = Title.of("W".repeat(160)) else panic("it fits")
+    say(home.edith, :yes, post(home, long_word, Cost.units(Int.max_value())))
+    tab = open(home.edith, post(home, "Wool", 6))
+    (form, card) = (css(".answer-form"), css("#earlier"))
+    expect tab.bounding_box(card).x >= tab.bounding_box(form).x + tab.bounding_box(form).width
+    tab.resize(390, 800)
+    expect tab.bounding_box(card).y >= tab.bounding_box(form).y + tab.bounding_box(form).height
+    expect not tab.overflows_horizontally(card)
+  })
+}

@@ -9,10 +9,11 @@ import ./account { email_of, signed_in }
 import ./cast { Actor, chain_of, come_back, family, go_away, new_resident, set_able, setting_order }
 import ./contacts { ContactDetails }
 import ./main { play }
-import ./question_rows { Choice }
+import ./question_rows { Choice, Cost }
 import ./questions
 import ./answers
 import ./decisions
+import ./earlier_answers
 import ./notes
 import ./orders
 import ./residents
@@ -61,6 +62,7 @@ type Ending = answered(Who, Choice) | withdrawn
 data Asked {
   id: Text,
   topic: Topic,
+  pence: Int?,
   holders: List<Who?> = [],
   reached: List<Who> = [],
   ending: Ending? = none,
@@ -75,6 +77,7 @@ data Model {
   moved_out: List<Who> = [],
   reminded: List<Who> = [],  // A resident is here once for each mail about their deputies.
   asked: List<Asked> = [],
+  answered: List<Int> = [],  // Places in `asked`, in the order that they were answered.
   noted: List<Noted> = [],
   confirmed: List<Who> = [],  // A resident is here once for each note of theirs that counted.
 }
@@ -123,6 +126,11 @@ fn Model.change_order(edit self, topic: Topic, order: List<Who>, is_own: Bool) {
   for edit note in @noted {
     if note.topic == topic and note.said is :order(_) { note.is_waiting = false }
   }
+}
+
+fn Model.record_answer(edit self, place: Int, who: Who, choice: Choice) {
+  @asked[place].ending = :answered(who, choice)
+  @answered.push(place)
 }
 
 fn Model.bring_back(edit self, who: Who) {
@@ -191,9 +199,14 @@ fn Run.take_step(edit self, step: Step) {
     }
     :post(topic) => {
       if @model.moved_out.has(topic.resident) { @move_out_or_in(topic.resident) }
+
+      // No two sets of costs have the same total.
+      place = @model.asked.size
+      pence: Int? = if place % 5 == 4 { none } else { 1 << place }
+      cost = pence.map(it => Cost.units(it))
       posting =
-        Server.questions.post(@actor(topic.resident).id, topic.subject, "Well?", "", none, none)
-      @model.asked.push(Asked { id: @nurse.send(posting), topic })
+        Server.questions.post(@actor(topic.resident).id, topic.subject, "Well?", "", cost, none)
+      @model.asked.push(Asked { id: @nurse.send(posting), topic, pence })
     }
     :answer(pick, choice) => @answer(Int(pick) % @model.asked.size, choice)
     :withdraw(pick) => @withdraw(Int(pick) % @model.asked.size)
@@ -275,7 +288,7 @@ fn Run.confirm(edit self, place: Int) {
   if not note.is_waiting { return }
 
   match note.said {
-    :answer(asked, choice) => @model.asked[asked].ending = :answered(resident, choice)
+    :answer(asked, choice) => @model.record_answer(asked, resident, choice)
     :order(order) => @model.change_order(note.topic, order, true)
   }
 
@@ -324,7 +337,7 @@ fn Run.answer(edit self, place: Int, choice: Choice) {
   for who in Who.all {
     may_answer = @model.asked[place].ending is none and @model.route(question.topic).1 == who
     expect (@actor(who).client.post_call(call).status() == 200) == may_answer
-    if may_answer { @model.asked[place].ending = :answered(who, choice) }
+    if may_answer { @model.record_answer(place, who, choice) }
   }
 }
 
@@ -372,11 +385,46 @@ fn Run.compare_notices(self, resident: Who) {
     == @model.confirmed.count(it => it == resident)
 }
 
+// No run lasts 30 days, so every yes is recent.
+fn Run.compare_earlier_answers(self, who: Who, question: Asked) {
+  (client, call) = (@actor(who).client, Server.earlier_answers.beside(question.id))
+  if not @model.may_see(who, question) {
+    expect client.send(call) fails e and e.kind is :not_found
+    return
+  }
+
+  found = client.send(call)
+  expect (found is none) == (question.ending is not none)
+  shown = found else return
+  var listed = List<(Text, Ending?)>(), agreed = 0
+  for place in reverse @model.answered {
+    other = @model.asked[place]
+    if other.topic != question.topic or not @model.may_see(who, other) { continue }
+    if listed.size < 3 { listed.push((other.id, other.ending)) }
+    if other.ending is some(:answered(_, :yes)) { agreed += (other.pence else 0) }
+  }
+
+  expect listed == shown.latest.map(
+    it => (it.id, @who_is(it.given.by.id).map(author => Ending.answered(author, it.choice)))
+  )
+  expect shown.may_be_partial == deputies.has(who)
+  expect shown.spending
+    == if question.topic.subject is :spending {
+      some(earlier_answers.Spending {
+        agreed,
+        with_this_one: question.pence.map(it => i128(agreed + it)),
+      })
+    } else {
+      none
+    }
+}
+
 fn Run.compare_question(self, question: Asked) {
   call = Server.questions.one(question.id)
   for who in Who.all {
     expect @actor(who).client.post_call(call).status()
       == if @model.may_see(who, question) { 200 } else { 404 }
+    @compare_earlier_answers(who, question)
   }
 
   detail = @nurse.send(call)
@@ -519,5 +567,30 @@ test "so they do on a day when a manager enters orders, and one resident keeps t
     :reassess(:arthur_outings),
     :reassess(:edith_outings),
     :reassess(:edith_outings),
+  ])
+}
+
+test "so they do on a day when Edith and two deputies each answer about spending"
+    with scenarios, test_tabs {
+  play_day([
+    :post(:edith_spending),
+    :post(:edith_spending),
+    :post(:edith_spending),
+    :post(:edith_spending),
+    :post(:edith_spending),
+    :post(:edith_spending),
+    :post(:edith_spending),
+    :answer(5, :yes),
+    :reassess(:edith_spending),
+    :answer(6, :yes),
+    :answer(4, :yes),
+    :withdraw(7),
+    :go_or_return(1),
+    :answer(3, :no),
+    :restart,
+    :answer(1, :yes),
+    :reassess(:edith_spending),
+    :answer(8, :yes),
+    :reassess(:edith_spending),
   ])
 }
