@@ -106,7 +106,7 @@ test "of two that were answered at the same moment, the one posted later comes f
   (by, now) = (authority.Person { id: "e", name: "Edith" }, Clock.now())
   given = [("2", now), ("4", now - 1ms), ("3", now), ("0", now + 1ms), ("1", now)].map(
     ((id, at)) => {
-      EarlierAnswer { id, title: "", choice: :yes, given: Stamp { by, at }, cost: none }
+      some(EarlierAnswer { id, title: "", choice: :yes, given: Stamp { by, at }, cost: none })
     }
   )
 

@@ -11,6 +11,7 @@ import ./access
 import ./account
 import ./contacts
 import ./decisions
+import ./earlier_answers
 import ./history
 import ./note_rows { SpokenNote }
 import ./notes
@@ -32,6 +33,7 @@ pub type Call =
   | history(resident_id: Text, before: Text?)
   | open_questions
   | question(id: Text)
+  | earlier_answers(id: Text)
   | decisions(Query)
   | notes
 
@@ -45,6 +47,7 @@ type Reply =
   | history(history.HistoryPage)
   | open_questions(List<questions.Summary>)
   | question(questions.Detail)
+  | earlier_answers(earlier_answers.Precedents?)
   | decisions(ServerPage<decisions.Decision>)
   | notes(List<notes.ListedNote>)
 
@@ -65,6 +68,7 @@ fn reply_to(db: State, user: User, now: Now, call: Call) -> Reply {
     :history(id, before) => :history(history.list(user, db, id, before))
     :open_questions => :open_questions(questions.open(user, db))
     :question(id) => :question(questions.one(user, db, now, id))
+    :earlier_answers(id) => :earlier_answers(earlier_answers.beside(user, db, now, id))
     :decisions(query) => :decisions(decisions.list(user, db, query))
     :notes => :notes(notes.waiting(user, db, now))
   }
@@ -74,8 +78,8 @@ fn reply_to(db: State, user: User, now: Now, call: Call) -> Reply {
 pub data Rewrite { id: Text, wording: Private<Wording>, outcome: Private<Outcome> }
 
 // The words and the outcome of a question make no difference to someone who may not see it. The
-// lists of questions, decisions and notes each have a proof of their own, since one for all the
-// calls is too long.
+// lists of questions, earlier answers, decisions and notes each have a proof of their own, since
+// one for all the calls is too long.
 pub fn hides_contents(
   edit db: State,
   user: User,
@@ -86,7 +90,10 @@ pub fn hides_contents(
   proved require not access.is_entitled(db, user, rewrite.id)
   claim result
 
-  if call is :open_questions | :decisions(_) | :notes { return proof_only(true) }
+  if call is :open_questions | :earlier_answers(_) | :decisions(_) | :notes {
+    return proof_only(true)
+  }
+
   before = attempt(() => reply_to(db, user, now, call))
   db.wordings.put(rewrite.id, rewrite.wording)
   db.outcomes.put(rewrite.id, rewrite.outcome)
@@ -110,6 +117,34 @@ pub fn open_questions_hide_contents(edit db: State, user: User, rewrite: Rewrite
       .map(((id, question)) => questions.summary_of(old db, user, id, question)),
   )
   after = attempt(() => questions.open(user, db))
+  proof_only(identical(before, after))
+}
+
+// This covers the totals, as well as the answers that are listed.
+pub fn earlier_answers_hide_contents(
+  edit db: State,
+  user: User,
+  now: Now,
+  id: Text,
+  rewrite: Rewrite,
+) -> ProofOnly<Bool> fails nothing {
+  proved require not access.is_entitled(db, user, rewrite.id)
+  claim result
+
+  before = attempt(() => earlier_answers.beside(user, db, now, id))
+  db.wordings.put(rewrite.id, rewrite.wording)
+  db.outcomes.put(rewrite.id, rewrite.outcome)
+
+  // Each answer is read just as it was.
+  prove if db.questions.row(id) is some(asked) {
+    identical(
+      earlier_answers.answered_like(db, asked).map(it => earlier_answers.answer_to(db, user, it)),
+      earlier_answers.answered_like(old db, asked)
+        .map(it => earlier_answers.answer_to(old db, user, it)),
+    )
+  }
+
+  after = attempt(() => earlier_answers.beside(user, db, now, id))
   proof_only(identical(before, after))
 }
 
@@ -160,9 +195,15 @@ pub fn hides_existence(edit db: State, user: User, now: Now, id: Text) -> ProofO
   proved require not access.is_entitled(db, user, id)
   claim result
 
-  before = attempt(() => questions.one(user, db, now, id))
+  before = (
+    attempt(() => questions.one(user, db, now, id)),
+    attempt(() => earlier_answers.beside(user, db, now, id)),
+  )
   db.questions.remove(id)
-  after = attempt(() => questions.one(user, db, now, id))
+  after = (
+    attempt(() => questions.one(user, db, now, id)),
+    attempt(() => earlier_answers.beside(user, db, now, id)),
+  )
   proof_only(identical(before, after))
 }
 
