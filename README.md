@@ -1,6 +1,6 @@
 # Speaking for a Resident
 
-A care home's decision board. Residents name deputies, in a fallback order, for spending, outings and visitors. Staff record who can't decide and who can't be reached. When staff post a question, it goes to the one person who may answer it, and moves by itself when that changes. Each answer is kept with a receipt that says why that person had authority. A resident who uses no screen speaks for themselves: one member of staff writes down what they say, and it counts once another confirms having heard it. NOTES.md has the rules.
+A care home's decision board. Residents name deputies, in a fallback order, for spending, outings and visitors. Staff record who can't decide and who can't be reached. When staff post a question, it goes to the one person who may answer it, and moves by itself when that changes. Each answer is kept with a receipt that says why that person had authority. An open question shows the latest answers on its subject, and for spending, what has been agreed in the last 30 days. A resident who uses no screen speaks for themselves: one member of staff writes down what they say, and it counts once another confirms having heard it. NOTES.md has the rules.
 
 ## Starting it
     ADMIN_NAME="Ann Reed" ADMIN_EMAIL=ann@example.com ADMIN_PASSWORD=a-long-password stet run --watch
@@ -11,6 +11,7 @@ Open http://127.0.0.1:8081 and sign in as that manager. Add a resident, and then
 - The app can't know whether what staff record is true. It keeps who recorded it, and when.
 - Whoever reads a resident's mailbox can sign in as them, so it shouldn't be one that staff share. Leave the address blank instead. Such a resident can't be given an account later.
 - What a resident says aloud rests on the word of two staff accounts. The app can't tell if both are one person's, and a manager can invite a second address of their own as staff.
+- A deputy's earlier answers and total leave out what that deputy may not see, such as anything that the resident answered for themselves. So more may have been agreed than a deputy is told. Staff and the resident see it all.
 - A witness isn't mailed. They find the note at the top of their board.
 - A deputy who doesn't reply keeps the question until it's recorded that they can't be reached.
 - One member of staff may add a resident or a contact unchecked, even at a second address of their own. Any manager may demote or disable another.
@@ -56,10 +57,12 @@ These are proved of every mutation and job, and are checked again as each change
 - A record of ability queues one email for the resident just when it gives them back a subject whose order a manager entered. Sending it, and what it says, are only tested.
 - Someone who opens a question is sent its words, its turns and its outcome as they were saved.
 - A question is shown just to staff, its resident, the deputy who answered it, and each deputy whom it has reached and who is still in the order. A deputy who didn't answer it isn't shown it while it's with the resident, if it closed there, or while the resident is moved out. The list of open questions has all that someone may see, and says which are theirs. So whoever may answer a question has it in their list.
+- Whoever may see an open question is sent its earlier answers: the three newest that they may see, or all if there are fewer, for that resident and subject, and as they were saved. A tie goes to the greater id, which Stet's library gives to the one posted later. A closed question is sent none.
+- The total that's sent with a spending question is exactly the sum of the costs of that resident's spending questions that were answered yes less than 720 hours ago, and that the reader may see, each taken once. "With this one" is sent just if the question has a cost, and is the total plus that. Other subjects get no total. Writing the sums out in pounds is only tested.
 - The words and the outcome of a question that a resident answered for themselves, aloud or on a screen, go only to them and staff.
 - The list of waiting notes has a resident's only for them and staff. That it has all of them, and in what order, is only tested.
 - A resident's profile, contacts and history go only to staff and that resident. A deputy's list of orders has only those that name them.
-- A question's words and outcome make no difference to any query's reply or refusal, for someone who may not see it. If they ask for it, they're told just what they would be if it didn't exist. The same goes for an answer from them, unless the question was once theirs.
+- A question's words and outcome make no difference to any query's reply or refusal, for someone who may not see it. That includes the earlier answers and their total. If they ask for it, they're told just what they would be if it didn't exist. The same goes for an answer from them, unless the question was once theirs.
 - An entry in a history, which may say why a resident can't decide, makes no difference to what anyone but staff and that resident is sent. Another resident's reading of their own history is left out of that proof, and is tested. A rejected note is such an entry.
 - A waiting note makes no difference to any other query's reply or refusal, for anyone but staff and its resident.
 
@@ -75,10 +78,11 @@ These are checked as each change is saved, and are tested, but aren't proved.
 - That the lists don't give away that a hidden question exists, and that no mutation gives away a secret. One test tries every route as a stranger, and others compare all that an outsider is sent with a secret and without it.
 - That a disabled deputy is passed over, and that staff, and only they, are told when a question is with someone who can't sign in.
 - That a resident with no address has no account and gets no mail, and that the board lists the orders to check with those who can't sign in.
-- The order of each list, and the search and the columns in the list of decisions.
+- That the answer form doesn't wait for the earlier answers, that showing them marks nothing as opened, and that a deputy is told that they may be incomplete.
+- The order of the other lists, and the search and the columns in the list of decisions.
 - Accounts, the mail, and everything on the page. Scenes cover stale screens, races, lost replies, crashes and restarts.
 
-Two tests play random days against plain models. src/model.tests checks which answers are taken, and src/home_model.tests checks what everyone sees, the notices and mail about deputies, and which notes wait and count, with two residents and many questions.
+Two tests play random days against plain models. src/model.tests checks which answers are taken, and src/home_model.tests checks what everyone sees, earlier answers and totals included, the notices and mail about deputies, and which notes wait and count, with two residents and many questions.
 
 ## Finding your way
 - share/authority.stet works out who may answer. Start there.
@@ -86,7 +90,7 @@ Two tests play random days against plain models. src/model.tests checks which an
 - The other files in src/ export what the screens in site/src/ call. The .tests files are the tests, and src/cast.tests and src/speakers.tests have the people that they share.
 - package.stet limits what the server and the page can access. After changing a saved type, run `stet accept`.
 
-The page uses Stet's data table, sortable list, dialogs, menus, toasts, avatars and relative times. It leaves out the combobox, since a home has few enough residents and staff for a plain select and a resident has few enough contacts for buttons, and tabs, since a resident's screen is meant to be read as a whole.
+The page uses Stet's data table, sortable list, dialogs, menus, toasts, avatars and relative times. It leaves out the combobox, since a home has few enough residents and staff for a plain select and a resident has few enough contacts for buttons, and tabs, since a resident's screen is meant to be read as a whole. The earlier answers are a plain list and not a data table, since there are at most three, in a fixed order.
 
 ## Putting it online
 Stet's pages are experimental, and `stet doc KNOWN.pages` lists their known bugs.
