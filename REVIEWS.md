@@ -1,5 +1,42 @@
 # Reviews
 
+## 2027-01-09, second review, of a8924d7
+Three minor bugs, all on the page. I found no answer taken from the wrong person, no wrong sum, no leak, no lost data and no panic.
+
+### What I tried
+I read the server and the page, and used the built server, by its calls and in Chromium, where the review below hadn't looked.
+- **Hands on the page:** double clicks where another row slides under the pointer, dragging deputies, a date with no time, jumping between two questions or two residents by the browser's history, a half-written question across a reload and a change of resident, odd searches and page numbers, and the main screens from 320 to 1,000 px wide.
+- **Accounts:** being demoted or disabled with a screen or a dialog open, Back after signing out, a run of wrong passwords, and restarting with a disabled or demoted manager's ADMIN_EMAIL.
+- **Many at once:** 94,000 random calls from ten callers, with accounts disabled, contacts removed and residents moved out among them, and then a kill. None got a 500. All 1,522 answers that were accepted on a screen were still there, each with a receipt that leads to whoever gave it.
+- **Running it:** upgrading from each of the last two releases under a half-written answer, and going back. A log that's cut short or damaged, and a second server on the same folder, are all refused at start. Plain HTTP under a local name works, though with six or more windows showing at once, a new one can take 21 s to open. Background tabs don't do that.
+- **Not tried:** `stet deploy docker` and out/backup, which need tools that this copy of Stet lacks.
+
+The last review's closing note had a long scene stop with "more than 1000 requests with no time passing". That isn't this app's doing. Stet's own starter does the same at `wait(120h)`, once it calls `follow_changes`.
+
+### Bugs
+1. **A deputy is told that nobody has named them, and can't say that they're back (minor).**
+   - Input: Sarah is Edith's deputy for spending and outings, and nobody else's. She says that she's away, with no end. Staff move Edith out, as for a stay in hospital. Sarah opens her first screen.
+   - Right: nothing untrue. Both orders still name her, and count again if Edith returns. She's still recorded as unreachable, and rules 9 and 16 let her say that she's back.
+   - Seen: "Nobody has named you as a deputy yet." Her absence isn't shown, and there's no "I'm back". When Edith moves back in, Sarah is still unreachable.
+2. **The dialog for choosing deputies can show the wrong places (minor).**
+   - Input: Edith opens "Choose deputies" for outings, which has Sarah, Tom and June. She adds Zed, and drags him to the top. Staff then remove Zed as a contact. She drags June to the top, and saves.
+   - Right: June, Sarah and Tom are numbered 1, 2 and 3, since that's the order that will be saved.
+   - Seen: they're numbered 2, 3 and 4. June is shown as 2, and is saved as the first deputy.
+3. **An absence with an end makes a resident's screen scroll sideways on a small phone (minor).**
+   - Input: Tom is away until 22 Jan 2027, 18:00. Edith opens "My deputies" on a 360 px phone.
+   - Right: the words wrap, as they do in her history just below.
+   - Seen: under "Trusted contacts", the line is cut off after "22 Jan 2027, 18", and the page is 386 px wide.
+
+### For the owner to decide
+I saw each of these happen. They follow the rules as they're written, and are in addition to the six below. Worst first.
+1. **A deputy isn't told that staff have marked them unreachable.** Priya records "No reply to three calls" for Tom, and leaves the end blank. Sarah then agrees to three things at £900 each. Tom gets no mail about the record or the questions. Mail is what brings a deputy to the app, so he may be passed over for good without knowing.
+2. **The board's "Unreachable deputies" fills with people who can't be cleared.** Edith moves out while recorded as able, and staff disable her account and Tom's. Tom is then listed, though he's a deputy for nobody who lives here. "Mark as back" is refused since he's disabled, removing him since he's on her order, and the manager's change to that order with "Only Edith can choose these deputies". Staff would have to leave his account enabled, or record something untrue.
+3. **An absence can't be lengthened or corrected without saying that the deputy is back.** Tom's holiday runs on, and his screen and staff's offer only to end it. So he presses "I'm back", and then "I'm away". Edith's history says for good that "Tom can be reached again". Her question passes to him and back, both deputies are mailed, and Sarah, who had chosen her answer, has to open it again.
+4. **A former resident can never be a contact under their own address.** Walter stays for a while, and goes home. When his wife moves in, adding him as her contact is refused with "A resident can't be a contact." No step undoes that, so he needs a second address to be her deputy.
+5. **A resident who returns is still recorded unable.** Edith is recorded unable during a delirium, and moves out. Staff later use "Add a resident" with the same address, and her first question goes to Tom. Nothing asks them to assess her again. Nor can a review that finds her still unable be recorded, since it's refused with "That's what is already recorded."
+6. **A note about one resident's deputy goes in another resident's history.** Tom is a contact of Edith and of Arthur. Priya marks him unreachable with "No reply about Edith's hip operation". Arthur can read that in his own history, which is never changed. The form says "Residents and other deputies can read this", but not that those may be another family.
+7. **"Opened" can mean only that a screen was left on.** Tom leaves a question showing while it's with Sarah. When his absence runs out, it's marked as opened by him 25 ms later, with nobody there. Staff who read that may not ring him.
+
 ## 2027-01-09, of 60c86e8
 One small bug, in the layout. I found no answer taken from the wrong person, no wrong sum, no leak, no lost data and no panic.
 
