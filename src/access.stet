@@ -4,7 +4,7 @@ import calls
 import server/backend { Staff, Tx, User }
 import server/members { Member }
 import server/private_rows { Private }
-import ../share/authority { Absence, Chain, Person }
+import ../share/authority { Absence, Chain, Person, Stamp }
 import ../share/subject { Subject }
 import ./note_rows { Saying, SpokenAnswer, SpokenNote }
 import ./question_rows { Outcome, Question, Wording }
@@ -117,6 +117,21 @@ pub fn permit_order(db: State, tx: Tx, resident_id: Str, subject: Subject) -> Or
 }
 
 // ## Absences
+
+// Who may read the note on an absence that was recorded with this stamp. Nobody can tell which of a
+// deputy's residents it's about. This is only for claims.
+pub spec fn wrote_or_is_staff(user: User, recorded: Stamp) -> Bool {
+  user.id == recorded.by.id or user.role >= Role.staff.rank()
+}
+
+// Whether this has no note that the user may not read.
+pub spec fn keeps_note(user: User, sent: Absence?) -> Bool {
+  if sent is some(absence) and absence.note != "" { wrote_or_is_staff(user, absence.recorded) }
+}
+
+pub spec fn keeps_notes(user: User, sent: Chain) -> Bool {
+  every deputy in sent.deputies { keeps_note(user, deputy.absence) }
+}
 
 // The deputies who are away, with their ids.
 pub fn absences(db: State, _staff: Staff, now: Moment) -> List<(Text, Absence)> {

@@ -18,6 +18,7 @@ import ./question_rows { Choice, Title }
 import ./questions
 import ./answers
 import ./earlier_answers
+import ./two_families { marking, two_families }
 
 // This fails if a user can see or change what's another's, or use what's only for staff. It finds
 // each export by itself. If the app is meant to share something, list that here.
@@ -221,6 +222,28 @@ test "a deputy who has been taken off the order can't tell what became of their 
     expect home.sarah.client.send(opened) fails e and e.message.starts_with("Your authority ended")
     go_away(home.sarah.client, home.sarah)
     come_back(home.sarah)
+  })
+}
+
+test "neither family can tell what was noted on a deputy's absence, while it lasts or afterwards"
+    with scenarios {
+  set_time_limit(5m)
+  (is_own, is_over) = each((false, false), (true, true))
+  two_worlds.run(play, worlds => {
+    home = two_families()
+    writer = if is_own { home.tom.client } else { home.priya.client }
+    outsiders: List<TestClient> = [home.arthur.client, home.june.client]
+    _ = worlds.secretly_either(
+      owner: writer,
+      outsiders: if is_own { outsiders } else { outsiders + [home.tom.client] },
+      () => writer.post_call(marking(home.tom, "About Edith's hip")),
+      () => writer.post_call(marking(home.tom, "About Edith's will")),
+    )
+
+    home.june.client.send(Server.answers.give(home.ask(home.arthur, :spending), 1, :yes, ""))
+    _ = home.ask(home.arthur, :spending)
+    if is_over { come_back(home.tom) }
+    try_writing_an_order(home.june.client, home.arthur)
   })
 }
 

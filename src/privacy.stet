@@ -37,7 +37,7 @@ pub type Call =
   | decisions(Query)
   | notes
 
-type Reply =
+pub type Reply =
   | me(account.Me)
   | own_absence(Absence?)
   | own_orders(List<Chain>)
@@ -57,7 +57,10 @@ fn attempt<T, E>(call: fn() -> T fails E) -> Attempt<T, E> {
   :replied(call() catch refusal { return :refused(refusal) })
 }
 
-fn reply_to(db: State, user: User, now: Now, call: Call) -> Reply {
+pub fn reply_to(db: State, user: User, now: Now, call: Call) -> Reply {
+  // Nobody but staff and its writer is ever sent the note on an absence.
+  claim if succeeds { keeps_absence_notes(user, result) }
+
   match call {
     :me => :me(account.me(user, db))
     :own_absence => :own_absence(absences.mine(user, db, now))
@@ -71,6 +74,30 @@ fn reply_to(db: State, user: User, now: Now, call: Call) -> Reply {
     :earlier_answers(id) => :earlier_answers(earlier_answers.beside(user, db, now, id))
     :decisions(query) => :decisions(decisions.list(user, db, query))
     :notes => :notes(notes.waiting(user, db, now))
+  }
+}
+
+// Each kind of reply is listed, so that a new one won't compile until it's said where its absences
+// are.
+spec fn keeps_absence_notes(user: User, reply: Reply) -> Bool {
+  match reply {
+    :own_absence(absence) => access.keeps_note(user, absence)
+    :own_orders(chains) => every chain in chains { access.keeps_notes(user, chain) }
+    :resident(profile) => every chain in profile.chains { access.keeps_notes(user, chain) }
+    :contacts(listed) => every contact in listed { access.keeps_note(user, contact.absence) }
+    :history(page) => every listed in page.events {
+      if listed.event.what is :went_away(_, _) and listed.event.note != "" {
+        access.wrote_or_is_staff(user, listed.event.recorded)
+      }
+    }
+    :question(detail) => (if detail.chain is some(chain) { access.keeps_notes(user, chain) })
+      and if detail.outcome is some(:answered(answer)) { access.keeps_notes(user, answer.receipt) }
+    :me(_)
+      | :changeable_orders(_)
+      | :open_questions(_)
+      | :earlier_answers(_)
+      | :decisions(_)
+      | :notes(_) => true
   }
 }
 
