@@ -31,6 +31,7 @@
 
 17. The total that's been agreed is exact to the penny. It never counts a no, an open or withdrawn question, another resident's, or one answer twice.
 18. Showing earlier answers changes nothing. It marks no other question as opened, and never stops someone from answering.
+19. Nobody but staff and its writer is ever sent the note on an absence, in a history, on a receipt or anywhere else, whatever the table gives them. Others still see that the deputy is unreachable, until when, and who recorded it and when. The note stays saved.
 
 ## Other rules that a user would notice
 - The subjects are spending, outings and visitors. Ability to decide is recorded for each one separately, and a new resident is presumed able.

@@ -13,7 +13,7 @@ pub data Vouching { written: Stamp, witnessed: Stamp }
 // A record that a deputy can't be reached. With no `until`, it lasts until someone ends it.
 pub data Absence { note: Text, until: Moment?, recorded: Stamp }
 
-pub Absence is Json  // Whoever may see an absence is sent all of it.
+pub Absence is Json  // Send it through `access.absence_for`, since its note isn't for everyone.
 
 pub fn Absence.is_in_force(self, now: Moment) -> Bool {
   claim result == not (@until is some(end) and end <= now)

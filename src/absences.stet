@@ -9,7 +9,9 @@ import ./rows { Event, Happening, Note }
 import ./state { State }
 
 // The user's own absence, if they're away.
-export query mine(user: User, db: State, now: Now) -> Absence? { db.absence(user.id, now) }
+export query mine(user: User, db: State, now: Now) -> Absence? {
+  access.absence_for(user, db.absence(user.id, now))
+}
 
 pub data AwayDeputy { person: Person, absence: Absence }
 

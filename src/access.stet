@@ -4,10 +4,10 @@ import calls
 import server/backend { Staff, Tx, User }
 import server/members { Member }
 import server/private_rows { Private }
-import ../share/authority { Absence, Chain, Person, Stamp }
+import ../share/authority { Absence, Chain, Deputy, Person, Stamp }
 import ../share/subject { Subject }
 import ./note_rows { Saying, SpokenAnswer, SpokenNote }
-import ./question_rows { Outcome, Question, Wording }
+import ./question_rows { Answer, Outcome, Question, Wording }
 import ./roles { Role }
 import ./rows { Contact, Event, Resident }
 import ./state { State }
@@ -42,7 +42,9 @@ pub fn resident_for_staff(db: State, _staff: Staff, id: Str) -> Resident {
 pub fn event(user: User, stored: Private<Event>) -> Event? {
   claim (result is not none) == owns_or_is_staff(user, stored.owner)
 
-  stored.read(private_rows.read_as(if is_staff(user) { stored.owner } else { user.id }))
+  saved = try stored.read(private_rows.read_as(if is_staff(user) { stored.owner } else { user.id }))
+  if saved.what is not :went_away(_, _) { return saved }
+  Event { ..saved, note: note_for(user, saved.note, saved.recorded) }
 }
 
 // ## Contacts
@@ -73,14 +75,17 @@ pub fn own_chains(db: State, user: User, now: Moment) -> List<Chain> {
     chain.resident.id == user.id or is_named(db, user.id, chain.resident.id, chain.subject)
   }
 
+  claim every chain in result { keeps_notes(user, chain) }
+
   if db.residents.has(user.id) {
-    return Subject.all.map(subject => db.chain(user.id, subject, now))
+    return Subject.all.map(subject => chain_for(user, db.chain(user.id, subject, now)))
   }
 
   still_here =
     db.residents_who_know(user.id).filter(id => db.residents.get(id)?.has_moved_out == false)
   still_here.flat_map(resident_id => {
-    db.subjects_of_deputy(resident_id, user.id).map(subject => db.chain(resident_id, subject, now))
+    db.subjects_of_deputy(resident_id, user.id)
+      .map(subject => chain_for(user, db.chain(resident_id, subject, now)))
   })
 }
 
@@ -131,6 +136,48 @@ pub spec fn keeps_note(user: User, sent: Absence?) -> Bool {
 
 pub spec fn keeps_notes(user: User, sent: Chain) -> Bool {
   every deputy in sent.deputies { keeps_note(user, deputy.absence) }
+}
+
+// These four give what the user is sent of something that may have such a note. To anyone who may
+// not read the note, it's as if it had been left blank.
+
+fn note_for(user: User, note: Str, recorded: Stamp) -> Text {
+  if is_staff(user) or user.id == recorded.by.id { note } else { "" }
+}
+
+pub fn absence_for(user: User, saved: Absence?) -> Absence? {
+  claim match saved {
+    some(absence) if not wrote_or_is_staff(user, absence.recorded) => result
+      == Absence { ..absence, note: "" }
+    else => result == saved
+  }
+
+  saved.map(absence => Absence { ..absence, note: note_for(user, absence.note, absence.recorded) })
+}
+
+pub fn chain_for(user: User, chain: Chain) -> Chain {
+  claim keeps_notes(user, result)
+
+  // Nothing else differs, so what they're sent leads to the same person.
+  claim result == Chain { ..chain, deputies: result.deputies }
+    and result.speaker() == chain.speaker()
+  claim result.deputies.size == chain.deputies.size and every i, deputy in chain.deputies {
+    result.deputies[i] == Deputy { ..deputy, absence: absence_for(user, deputy.absence) }
+  }
+
+  deputies = chain.deputies.map(it => Deputy { ..it, absence: absence_for(user, it.absence) })
+  Chain { ..chain, deputies }
+}
+
+pub fn outcome_for(user: User, outcome: Outcome) -> Outcome {
+  claim match (outcome, result) {
+    (:answered(saved), :answered(sent)) => sent
+      == Answer { ..saved, receipt: chain_for(user, saved.receipt) }
+    else => result == outcome
+  }
+
+  :answered(answer) = outcome else return outcome
+  :answered(Answer { ..answer, receipt: chain_for(user, answer.receipt) })
 }
 
 // The deputies who are away, with their ids.
@@ -206,10 +253,10 @@ pub fn contents(db: State, user: User, id: Str) -> Contents? {
     owns_or_is_staff(user, row.resident_id)
   }
 
-  // They're this question's words and outcome, as they were saved.
+  // They're this question's words and outcome as they were saved, apart from the notes on absences.
   claim if result is some(found) and resident_id is some(owner) {
     db.wordings.row(id) == Private(owner, found.wording) and match found.outcome {
-      some(outcome) => db.outcomes.row(id) == Private(owner, outcome)
+      some(outcome) => is_outcome_for(db, user, id, owner, outcome)
       none => db.outcomes.row(id)?.owner != owner
     }
   }
@@ -219,7 +266,13 @@ pub fn contents(db: State, user: User, id: Str) -> Contents? {
   reader = private_rows.read_as(saved.resident_id)
   wording = try (try db.wordings.get(id)).read(reader)
   outcome = db.outcomes.get(id) else return Contents { wording, outcome: none }
-  Contents { wording, outcome: outcome.read(reader) }
+  Contents { wording, outcome: outcome.read(reader).map(it => outcome_for(user, it)) }
+}
+
+pub spec fn is_outcome_for(db: State, user: User, id: Str, owner: Str, sent: Outcome) -> Bool {
+  db.outcomes.row(id) is some(stored)
+    and stored.read(private_rows.read_as(owner)) is some(saved)
+    and sent == outcome_for(user, saved)
 }
 
 const already_answered = "This question has already been answered."

@@ -58,7 +58,8 @@ test "a fallback's receipt names who was ahead, and stays as it was" with test_t
       "Edith was recorded as unable to decide about outings. Tom was the second deputy, and Sarah, who was ahead, was unreachable.",
     ]
     expect tab.texts(css(".receipt .chain strong")) == ["Edith", "Sarah", "Tom"]
-    expect tab.texts(css(".receipt .chain p"))
+    expect tab.texts(css(".receipt .chain p")) == ["Couldn't decide", "Unreachable", "Answered"]
+    expect home.nurse.open_tab("/questions/{id}").texts(css(".receipt .chain p"))
       == ["Couldn't decide", "Unreachable: On holiday", "Answered"]
   })
 }

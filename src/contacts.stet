@@ -24,7 +24,7 @@ export query list(user: User, db: State, now: Now, resident_id: Text) -> List<Li
       id,
       name: db.name_of(id),
       details: details_of(contact),
-      absence: db.absence(id, now),
+      absence: access.absence_for(user, db.absence(id, now)),
     }
   })
 

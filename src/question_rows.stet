@@ -106,7 +106,7 @@ pub data Withdrawal { reason: Reason, recorded: Stamp }
 
 pub type Outcome = answered(Answer) | withdrawn(Withdrawal)
 
-// Whoever may see a question is sent all of its outcome.
+// Whoever may see a question is sent all of its outcome that `access.contents` gives.
 pub Outcome is Json
 pub Answer is Json
 pub Withdrawal is Json

@@ -75,7 +75,7 @@ export query one(user: User, db: State, now: Now, id: Text) -> Detail {
       and result.turns == row.turns
       and db.wordings.row(id) == Private(row.resident_id, result.summary.wording)
       and match result.outcome {
-        some(outcome) => db.outcomes.row(id) == Private(row.resident_id, outcome)
+        some(outcome) => access.is_outcome_for(db, user, id, row.resident_id, outcome)
         none => db.outcomes.row(id)?.owner != row.resident_id
       }
   }
@@ -85,7 +85,7 @@ export query one(user: User, db: State, now: Now, id: Text) -> Detail {
     summary: summary_of(db, user, id, question) else panic("they may see it"),
     turns: question.turns,
     chain: if question.status is :open {
-      db.chain(question.resident_id, question.subject, now)
+      access.chain_for(user, db.chain(question.resident_id, question.subject, now))
     } else {
       none
     },

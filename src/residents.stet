@@ -13,8 +13,8 @@ import ./state { State }
 // `chains` has one for each subject.
 pub data Profile { key id: Text, name: Text, room: Room, has_moved_out: Bool, chains: List<Chain> }
 
-fn profile_of(db: State, id: Str, resident: Resident, now: Moment) -> Profile {
-  chains = Subject.all.map(subject => db.chain(id, subject, now))
+fn profile_of(db: State, user: User, id: Str, resident: Resident, now: Moment) -> Profile {
+  chains = Subject.all.map(subject => access.chain_for(user, db.chain(id, subject, now)))
   Profile {
     id,
     name: db.name_of(id),
@@ -27,11 +27,13 @@ fn profile_of(db: State, id: Str, resident: Resident, now: Moment) -> Profile {
 export query one(user: User, db: State, now: Now, id: Text) -> Profile {
   claim if succeeds { access.owns_or_is_staff(user, id) }
 
-  profile_of(db, id, access.resident(db, user, id), now)
+  profile_of(db, user, id, access.resident(db, user, id), now)
 }
 
 export query list(staff: Staff, db: State, now: Now) -> List<Profile> {
-  listed = access.residents(db, staff).map(((id, resident)) => profile_of(db, id, resident, now))
+  user = User.of_staff(staff)
+  listed =
+    access.residents(db, staff).map(((id, resident)) => profile_of(db, user, id, resident, now))
   listed.sorted_by(resident => resident.name)
 }
 

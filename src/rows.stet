@@ -51,7 +51,7 @@ pub AbsenceIndexes is store.Indexes<Text, Absence> {
 // An entry in a resident's history. It has people's names as they were at the time.
 pub data Event { what: Happening, note: Text, recorded: Stamp }
 
-pub Event is Json  // Whoever may see an event is sent all of it.
+pub Event is Json  // Whoever may see an event is sent all that `access.event` gives.
 
 pub type Happening =
   | moved_in

@@ -50,7 +50,9 @@ pub view AbsenceButton(person: Person, absence: Absence?, is_own: Bool = false) 
         if absence is some(newer) { <NewerAbsence absence={newer}/> }
         <Field
           label="Note"
-          hint="Residents and other deputies can read this, and it's shown on receipts."
+          hint={
+            if is_own { "Only you and staff can read this." } else { "Only staff can read this." }
+          }
           name="note"
           placeholder={if is_own { "On holiday" } else { "No reply to three calls" }}
         />
