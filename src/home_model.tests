@@ -74,6 +74,7 @@ data Model {
   is_own_order: List<Bool> = [true, true, true],                          // by topic
   away: List<Who> = [],
   back_soon: List<Who> = [],  // Those whose absences will run out, in the order that they will.
+  told_away: List<Who> = [],  // A deputy is here once for each absence that staff recorded.
   moved_out: List<Who> = [],
   reminded: List<Who> = [],  // A resident is here once for each mail about their deputies.
   asked: List<Asked> = [],
@@ -184,14 +185,10 @@ fn Run.take_step(edit self, step: Step) {
       @model.bring_back(deputy(pick))
       come_back(@actor(deputy(pick)))
     }
-    :go_or_return(pick) => {
-      @model.away.push(deputy(pick))
-      go_away(@nurse, @actor(deputy(pick)))
-    }
+    :go_or_return(pick) => @mark_away(deputy(pick), none)
     :pop_out(pick) => {
-      @model.away.push(deputy(pick))
       @model.back_soon.push(deputy(pick))
-      go_away(@nurse, @actor(deputy(pick)), until: Clock.now() + 10m + 10s * @steps)
+      @mark_away(deputy(pick), Clock.now() + 10m + 10s * @steps)
     }
     :time_passes => {
       wait(20m)
@@ -219,6 +216,13 @@ fn Run.take_step(edit self, step: Step) {
 
   @model.move_questions()
   @model.lapse_notes()
+}
+
+fn Run.mark_away(edit self, who: Who, until: Moment?) {
+  @model.away.push(who)
+  @model.told_away.push(who)
+  go_away(@nurse, @actor(who), until)
+  wait(1s)  // for the mail, as above
 }
 
 fn Run.take_note_step(edit self, step: NoteStep) {
@@ -368,6 +372,12 @@ fn Run.compare_orders(self, who: Who) {
   }
 }
 
+fn Run.compare_absence_mail(self, who: Who) {
+  mails = @began.outgoing_calls("MAIL {email_of(who.name)}")
+  expect mails.count(it => it.body.contains("you're back"))
+    == @model.told_away.count(it => it == who)
+}
+
 // A resident is shown each order that they could change and didn't choose, and was mailed about it.
 fn Run.compare_notices(self, resident: Who) {
   unchosen = Topic.all.filter(topic => {
@@ -472,6 +482,7 @@ fn play_day(steps: [Step]) {
 
 fn Run.compare_the_rest(self) {
   for who in deputies { @compare_orders(who) }
+  for who in Who.all { @compare_absence_mail(who) }
   for resident in [Who.edith, :arthur] { @compare_notices(resident) }
   for question in @model.asked { @compare_question(question) }
 }
