@@ -32,6 +32,7 @@
 17. The total that's been agreed is exact to the penny. It never counts a no, an open or withdrawn question, another resident's, or one answer twice.
 18. Showing earlier answers changes nothing. It marks no other question as opened, and never stops someone from answering.
 19. Nobody but staff and its writer is ever sent the note on an absence, in a history, on a receipt or anywhere else, whatever the table gives them. Others still see that the deputy is unreachable, until when, and who recorded it and when. The note stays saved.
+20. A contact who can sign in is told when staff record them as unreachable.
 
 ## Other rules that a user would notice
 - The subjects are spending, outings and visitors. Ability to decide is recorded for each one separately, and a new resident is presumed able.
@@ -41,6 +42,7 @@
 - A resident who keeps a manager's order, or saves the same deputies again, makes it their own. That goes in their history and counts among their 30 changes. Later receipts say that they chose it, and earlier ones don't change. Saving an order that's already their own does nothing.
 - When a record of ability gives a resident back one or more subjects whose orders a manager entered, they get one email that asks them to sign in and check their deputies. It has a link, and no names, subjects or document.
 - A deputy is unreachable for all of their residents at once, either until a given time or until someone says that they're back.
+- Each time staff record that a contact is unreachable, even in place of another absence, that contact gets one email, whether or not they've accepted their invitation. It asks them to sign in and say when they're back, and has a link to their first screen, and no names, subjects or note. There's none for their own record, a refused one, the end of an absence, or the disabling of their account.
 - For now, a deputy who doesn't reply isn't unreachable. An overdue question stays with them until it's recorded that they are.
 - A resident may be added with no address. Nobody can sign in as them, and they get no mail. Each one who is added that way is a new resident, whatever their name, so one who returns is moved back in from their own screen. A contact needs an address.
 - One member of staff may add a resident or a contact, with nobody's approval, and any manager may demote or disable another.
@@ -52,7 +54,7 @@
 - A question stays with someone who can't sign in. The board lists it under "Needs your attention", and there, on its own screen and on its resident's it says "Ask in person" if they have no account, "Account disabled", or else "Hasn't accepted their invitation". Only staff are told that, and it goes once the person can sign in. The board's counts still have it with that person.
 - Costs are in pounds, and times are shown in the reader's own time zone.
 - Whoever a question comes to is sent an email with a link, which says nothing of the resident or the question.
-- A disabled account is sent no email about questions, deputies or notes, then or later.
+- A disabled account is sent no email about questions, deputies, notes or absences, then or later.
 - A resident can be moved out once they have no open questions. Their records stay, and nothing more can be asked for them unless they move back in. Nobody moves in, or back in, while their account is disabled.
 
 ### Earlier answers

@@ -1,6 +1,5 @@
 import test_tabs { css }
-import server/scenarios { Checkpoint, checkpoint, wait }
-import ./absences
+import server/scenarios { Checkpoint, checkpoint, kill, set_peer, start, wait }
 import ./cast { come_back }
 import ./main { play }
 import ./people
@@ -43,5 +42,35 @@ test "nobody is mailed about a contact's own absence, when it starts or when it 
     home.tom.client.send(marking(home.tom, "On holiday"))
     come_back(home.tom)
     expect mails(since).is_empty()
+  })
+}
+
+test "the mail outlasts a relay that's down and a crash, and isn't sent for a disabling" {
+  play(() => {
+    home = two_families()
+    set_peer("smtp", :down)
+    home.priya.client.send(marking(home.tom, "No reply"))
+    for is_disabled in [true, false] {
+      home.priya.client.send(Server.people.set_disabled(home.june.id, is_disabled))
+    }
+
+    wait(1m)
+    kill()
+    set_peer("smtp", :ok)
+    since = checkpoint()
+    start([])
+    wait(20m)
+    expect mails(since).size == 1 and mails(since, "MAIL tom@example.com").size == 1
+  })
+}
+
+test "a record whose reply is lost, and is sent again, brings one mail" with test_tabs {
+  play(() => {
+    (home, since) = (two_families(), checkpoint())
+    desk = home.priya.client.open_tab("/residents/{home.edith.id}")
+    desk.click("Mark unreachable: Tom")
+    desk.set_network(:lost_reply(1), only: "absences/start")
+    desk.click("Record")
+    expect mails(since).size == 1 and desk.is_visible("Mark as back: Tom")
   })
 }

@@ -3,6 +3,7 @@ import calls { Seen }
 import server/backend { Now, Staff, Tx, User }
 import server/private_rows { Private }
 import ../share/authority { Absence, Person }
+import ./absence_mail
 import ./access
 import ./history
 import ./rows { Event, Happening, Note }
@@ -36,12 +37,19 @@ export mutation start(
 
   claim db.absences.differs_only_at((old db).absences, person_id)
 
+  // One mail is queued for them just if someone else recorded it, and never for a disabled account.
+  claim absence_mail.queue.calls.size
+    == if succeeds and (old tx).user_id != person_id { 1 } else { 0 }
+  claim before absence_mail.queue(_, recipient_id) { recipient_id == person_id }
+  claim if succeeds { (old tx).members.get(person_id)?.disabled != true }
+
   check_may_change(db, tx, person_id, seen)
   absence = Absence { note, until, recorded: db.stamp(tx) }
   if not absence.is_in_force(tx.now) {
     fail calls.invalid("That time has already passed.", field: "until")
   }
 
+  if tx.user_id != person_id { absence_mail.queue(edit tx, person_id) }
   save(edit db, edit tx, person_id, absence)
 }
 

@@ -2,6 +2,7 @@
 import server/backend
 import server/http
 import server/jobs
+import ./absence_mail
 import ./absences
 import ./account
 import ./account_mail
@@ -51,6 +52,7 @@ pub fn add(edit router: backend.Router) {
   router.background(() => turn_mail.send_queued())
   router.background(() => order_mail.send_queued())
   router.background(() => note_mail.send_queued())
+  router.background(() => absence_mail.send_queued())
   router.background(
     () => jobs.when_due(database, db => db.absences.times(it => it.ends), absences.run_out)
   )

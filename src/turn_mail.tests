@@ -19,7 +19,11 @@ test "each person whom a question comes to is mailed once, with a link and nothi
     expect mails_to("tom", since).is_empty()
     go_away(home.nurse, home.sarah)
     wait(1m)
-    expect ["edith", "sarah", "tom", "june"].map(name => mails_to(name, since).size) == [0, 1, 1, 0]
+    mails = ["edith", "sarah", "tom", "june"].map(name => mails_to(name, since))
+    expect mails.map(theirs => theirs.count(body => body.contains("a question"))) == [0, 1, 1, 0]
+
+    // Sarah and June are also told that they've been marked unreachable.
+    expect mails.map(theirs => theirs.size) == [0, 2, 1, 1]
 
     body = copy mails_to("tom", since)[0]
     expect body.contains("https://app.example/questions/{id}")
