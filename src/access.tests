@@ -232,10 +232,11 @@ test "neither family can tell what was noted on a deputy's absence, while it las
   two_worlds.run(play, worlds => {
     home = two_families()
     writer = if is_own { home.tom.client } else { home.priya.client }
-    outsiders: List<TestClient> = [home.arthur.client, home.june.client]
+    others: List<TestClient> = [home.arthur.client, home.june.client]
+    outsiders = if is_own { others } else { others + [home.tom.client] }
     _ = worlds.secretly_either(
       owner: writer,
-      outsiders: if is_own { outsiders } else { outsiders + [home.tom.client] },
+      outsiders: outsiders,
       () => writer.post_call(marking(home.tom, "About Edith's hip")),
       () => writer.post_call(marking(home.tom, "About Edith's will")),
     )
@@ -243,7 +244,9 @@ test "neither family can tell what was noted on a deputy's absence, while it las
     home.june.client.send(Server.answers.give(home.ask(home.arthur, :spending), 1, :yes, ""))
     _ = home.ask(home.arthur, :spending)
     if is_over { come_back(home.tom) }
-    try_writing_an_order(home.june.client, home.arthur)
+    for outsider in outsiders { try_writing_an_order(outsider, home.arthur) }
+    go_away(home.june.client, home.june)
+    come_back(home.june)
   })
 }
 
