@@ -11,6 +11,9 @@ import ./state { State }
 
 // The user's own absence, if they're away.
 export query mine(user: User, db: State, now: Now) -> Absence? {
+  spec saved = db.absence(user.id, now)
+  claim succeeds and (result?.recorded, result?.until) == (saved?.recorded, saved?.until)
+
   access.absence_for(user, db.absence(user.id, now))
 }
 
@@ -56,6 +59,14 @@ export mutation start(
 export mutation end(edit db: State, edit tx: Tx, person_id: Text, seen: Seen<Moment?>) {
   claim if succeeds { db.absences.row(person_id) is none }
   claim db.absences.differs_only_at((old db).absences, person_id)
+
+  // Whoever can sign in and has been shown their own absence can end it.
+  claim if person_id == (old tx).user_id
+      and (old tx).members.get(person_id)?.disabled != true
+      and (old db).absence(person_id, (old tx).now) is some(absence)
+      and seen.value == absence.recorded.at {
+    succeeds
+  }
 
   check_may_change(db, tx, person_id, seen)
   remove(edit db, edit tx, person_id)
