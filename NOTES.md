@@ -32,7 +32,7 @@
 17. The total that's been agreed is exact to the penny. It never counts a no, an open or withdrawn question, another resident's, or one answer twice.
 18. Showing earlier answers changes nothing. It marks no other question as opened, and never stops someone from answering.
 19. Nobody but staff and its writer is ever sent the note on an absence, in a history, on a receipt or anywhere else, whatever the table gives them. Others still see that the deputy is unreachable, until when, and who recorded it and when. The note stays saved.
-20. A contact who can sign in is told when staff record them as unreachable.
+20. A contact who can sign in is told when staff record them as unreachable, and can always see that on their first screen and say that they're back. That holds whether or not an order names them, or their resident lives here.
 
 ## Other rules that a user would notice
 - The subjects are spending, outings and visitors. Ability to decide is recorded for each one separately, and a new resident is presumed able.
@@ -43,6 +43,7 @@
 - When a record of ability gives a resident back one or more subjects whose orders a manager entered, they get one email that asks them to sign in and check their deputies. It has a link, and no names, subjects or document.
 - A deputy is unreachable for all of their residents at once, either until a given time or until someone says that they're back.
 - Each time staff record that a contact is unreachable, even in place of another absence, that contact gets one email, whether or not they've accepted their invitation. It asks them to sign in and say when they're back, and has a link to their first screen, and no names, subjects or note. There's none for their own record, a refused one, the end of an absence, or the disabling of their account.
+- With no orders to list, a contact's first screen says "You aren't a deputy for anyone who lives here.", and doesn't offer "I'm away". An absence outlasts being a contact, so someone who has been removed is still shown theirs, and can end it.
 - For now, a deputy who doesn't reply isn't unreachable. An overdue question stays with them until it's recorded that they are.
 - A resident may be added with no address. Nobody can sign in as them, and they get no mail. Each one who is added that way is a new resident, whatever their name, so one who returns is moved back in from their own screen. A contact needs an address.
 - One member of staff may add a resident or a contact, with nobody's approval, and any manager may demote or disable another.

@@ -46,7 +46,8 @@ export mutation start(
   claim before absence_mail.queue(_, recipient_id) { recipient_id == person_id }
   claim if succeeds { (old tx).members.get(person_id)?.disabled != true }
 
-  check_may_change(db, tx, person_id, seen)
+  access.permit_absence(db, tx, person_id)
+  check_can_change(db, tx, person_id, seen)
   absence = Absence { note, until, recorded: db.stamp(tx) }
   if not absence.is_in_force(tx.now) {
     fail calls.invalid("That time has already passed.", field: "until")
@@ -68,12 +69,12 @@ export mutation end(edit db: State, edit tx: Tx, person_id: Text, seen: Seen<Mom
     succeeds
   }
 
-  check_may_change(db, tx, person_id, seen)
+  access.permit_return(db, tx, person_id)
+  check_can_change(db, tx, person_id, seen)
   remove(edit db, edit tx, person_id)
 }
 
-fn check_may_change(db: State, tx: Tx, person_id: Str, seen: Seen<Moment?>) {
-  access.permit_absence(db, tx, person_id)
+fn check_can_change(db: State, tx: Tx, person_id: Str, seen: Seen<Moment?>) {
   if tx.members.get(person_id)?.disabled == true {
     fail calls.invalid("{db.name_of(person_id)}'s account is disabled, so they can't be asked.")
   }

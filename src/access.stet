@@ -192,6 +192,13 @@ pub fn permit_absence(db: State, tx: Tx, person_id: Str) {
   if not may_record or db.residents_who_know(person_id).is_empty() { fail calls.not_found() }
 }
 
+// An absence outlasts being a contact, and counts again if they're added back. So people can always
+// end their own.
+pub fn permit_return(db: State, tx: Tx, person_id: Str) {
+  if tx.user_id == person_id and db.absences.has(person_id) { return }
+  permit_absence(db, tx, person_id)
+}
+
 // ## Questions
 
 // Who may see a question, by the table in NOTES.md. The claims say this, and not `may_see`, so that

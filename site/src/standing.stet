@@ -14,10 +14,11 @@ pub view Standing(me: Me, chains: [Chain], absence: Absence?) {
       </header>
     } else {
       <h2>"Where you're a deputy"</h2>
+      if absence is not none or not chains.is_empty() {
+        <Availability me={me} absence={absence} has_orders={not chains.is_empty()}/>
+      }
       if chains.is_empty() {
-        <p class="empty">"Nobody has named you as a deputy yet."</p>
-      } else {
-        <Availability me={me} absence={absence}/>
+        <p class="empty">"You aren't a deputy for anyone who lives here."</p>
       }
     }
     <ul class="subject-cards">
@@ -26,12 +27,16 @@ pub view Standing(me: Me, chains: [Chain], absence: Absence?) {
   </section>
 }
 
-view Availability(me: Me, absence: Absence?) {
+view Availability(me: Me, absence: Absence?, has_orders: Bool) {
   <div class="notice availability" class.attention={absence is not none}>
     <p>
       if absence is some(away) {
         <strong>"{describe_absence(away)}. "</strong>
-        "Questions are going past you, to the next deputy."
+        if has_orders {
+          "Questions are going past you, to the next deputy."
+        } else {
+          "No question can come to you until you're back."
+        }
       } else {
         <strong>"You're available. "</strong>
         "When you go away, say so, and the next deputy will be asked."
