@@ -1,8 +1,9 @@
 // The place that's shown beside a deputy is the place that's saved.
 import test_tabs { BrowserTab, css }
-import server/scenarios { becomes_true }
+import server/scenarios { becomes_true, wait }
+import ./account { email_of }
 import ./cast { chain_of, new_contact }
-import ./contacts
+import ./contacts { ContactDetails }
 import ./main { play }
 import ./notes
 import ./two_families { TwoFamilies, two_families }
@@ -66,5 +67,64 @@ test "the places close up when a contact is removed while the dialog is open" {
     move(tab, 3, 1)
     expect names(tab) == ["June", "Sarah", "Tom"] and places(tab) == ["1", "2", "3"]
     expect save(home, tab, chooser) == ["June", "Sarah", "Tom"]
+  })
+}
+
+// Zed and Yan are in no saved order, so staff can remove them. A number picks one of the rows.
+type Spare = zed | yan
+type Step = add_or_drop(u8) | move(u8, u8) | remove_or_add_contact(Spare)
+
+const everyone: List<Text> = ["Sarah", "Tom", "June", "Zed", "Yan"]
+
+fn take_step(home: TwoFamilies, tab: BrowserTab, step: Step) {
+  var shown = names(tab)
+  match step {
+    :add_or_drop(pick) => {
+      name = everyone[pick % 5]
+      button = if shown.has(name) { "Remove {name}" } else { "Add {name}" }
+      if tab.is_visible(button) { tab.click(button) }
+    }
+    :move(row, gap) => {
+      if shown.is_empty() { return }
+      (from, to) = (Int(row) % shown.size, Int(gap) % shown.size)
+      move(tab, from + 1, to + 1)
+      moved = shown.remove(from)
+      shown.insert(to, moved)
+      expect names(tab) == shown
+    }
+    :remove_or_add_contact(spare) => {
+      (nurse, name) = (home.priya.client, if spare is :zed { "Zed" } else { "Yan" })
+      trusted = nurse.send(Server.contacts.list(home.edith.id))
+      if trusted.first_where(it => it.name == name) is some(contact) {
+        nurse.send(Server.contacts.remove(home.edith.id, contact.id))
+      } else {
+        details = ContactDetails { relationship: "Friend", phone: "" }
+        _ = nurse.send(Server.contacts.add(home.edith.id, name, email_of(name), details))
+      }
+
+      wait(5s)
+    }
+  }
+}
+
+test "whatever happens in the dialog, the places run from 1 in the order that's saved" (
+  chooser: Chooser,
+  steps: [Step; 6],
+) {
+  set_time_limit(5m)
+  play(() => {
+    home = two_families()
+    for name in ["Zed", "Yan"] { _ = new_contact(home.priya.client, home.edith, name) }
+    tab = open_dialog(home, chooser)
+    tab.click("Remove Tom")
+    for name in ["Zed", "Tom", "Yan"] { tab.click("Add {name}") }
+    for step in steps {
+      take_step(home, tab, step)
+      expect places(tab) == List.filled_by(names(tab).size, i => "{i + 1}")
+    }
+
+    // Staff can't write down the order that she already has.
+    shown = names(tab)
+    if shown != ["Sarah", "Tom", "June"] { expect save(home, tab, chooser) == shown }
   })
 }
