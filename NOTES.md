@@ -33,6 +33,7 @@
 18. Showing earlier answers changes nothing. It marks no other question as opened, and never stops someone from answering.
 19. Nobody but staff and its writer is ever sent the note on an absence, in a history, on a receipt or anywhere else, whatever the table gives them. Others still see that the deputy is unreachable, until when, and who recorded it and when. The note stays saved.
 20. A contact who can sign in is told when staff record them as unreachable, and can always see that on their first screen and say that they're back. That holds whether or not an order names them, or their resident lives here.
+21. The place shown beside a deputy is the place that's saved. The places run from 1 with no gaps, even if a contact is removed while an order is being chosen or written down.
 
 ## Other rules that a user would notice
 - The subjects are spending, outings and visitors. Ability to decide is recorded for each one separately, and a new resident is presumed able.

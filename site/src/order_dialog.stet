@@ -43,7 +43,8 @@ pub view OrderDialog(chain: Chain, trusted: [ListedContact], on.close) {
 }
 
 pub view DeputyPicker(edit ids: List<Text>, trusted: [ListedContact]) {
-  live chosen = @ids.filter_map(id => trusted.first_where(contact => contact.id == id))
+  live picked = picked_ids(@ids, trusted)
+  live chosen = @picked.filter_map(id => trusted.first_where(contact => contact.id == id))
   live others = trusted.filter(contact => not @ids.has(contact.id))
 
   if @chosen.is_empty() { <p class="empty">"Nobody has been chosen."</p> }
@@ -56,7 +57,7 @@ pub view DeputyPicker(edit ids: List<Text>, trusted: [ListedContact]) {
     on.move={value.apply(edit @ids, id => id)}
   >
     view row(contact) {
-      <span class="place">"{(@ids.find(contact.id) else 0) + 1}"</span>
+      if @picked.find(contact.id) is some(place) { <span class="place">"{place + 1}"</span> }
       <span class="who">
         <strong>{contact.name}</strong>
         <small class="muted">{contact.details.relationship}</small>
@@ -86,7 +87,8 @@ pub view DeputyPicker(edit ids: List<Text>, trusted: [ListedContact]) {
   <p class="muted">"To choose someone who isn't here, have staff add them as a contact."</p>
 }
 
-// Those whom the picker shows. Someone may have been removed as a contact since they were picked.
+// Those whom the picker shows and numbers, and who are saved. Someone may have been removed as a
+// contact since they were picked.
 pub fn picked_ids(ids: [Text], trusted: [ListedContact]) -> DeputyIds {
   DeputyIds.of(ids.filter(id => trusted.any(it => it.id == id))) else panic("each is added once")
 }
