@@ -1,11 +1,23 @@
 // Words wrap within their card, and no screen scrolls sideways.
+import calls { Edit, Seen }
 import test_tabs { BrowserTab, css }
-import server/scenarios
+import server/scenarios { TestClient }
+import ../share/subject { Subject }
+import ./absences
 import ./answers
-import ./cast { go_away, set_able, setting_order, today_at }
+import ./cast {
+  Actor, chain_of, go_away, new_contact, new_resident, new_resident_without_account, set_able,
+  setting_order, today_at,
+}
+import ./contacts { ContactDetails }
 import ./main { play }
+import ./note_rows { OwnWords }
+import ./notes
+import ./question_rows { Comment, Cost, Details, Title }
+import ./questions
+import ./rows { DeputyIds, Note, Phone, Reason, Relationship, Room, UserName }
+import ./speakers { hire }
 import ./two_families { two_families }
-import ./rows { Reason }
 
 with scenarios, test_tabs
 
@@ -57,5 +69,160 @@ test "the end of an absence can be read among a resident's contacts on a small p
         expect_inside(tab, part, "Unreachable until Mar 22, 2027, 6:00", [320, 360])
       }
     }
+  })
+}
+
+test "a long link in a question doesn't push the other columns out of the list of decisions" {
+  set_time_limit(2m)
+  play(() => {
+    home = two_families()
+    id = home.ask(home.edith, :spending, Title("May we buy {link}?"))
+    home.tom.client.send(Server.answers.give(id, 1, :yes, ""))
+    tab = home.edith.client.open_tab("/decisions")
+    for width in [320, 800, 1200] {
+      tab.resize(width, 800)
+      expect tab.bounding_boxes(css("td")).all(cell => cell.x + cell.width <= F64(width))
+    }
+  })
+}
+
+// Every text in this home is as long as it may be, and has nowhere to break.
+data WordyHome { manager: Actor, resident: Actor, deputy: Actor, screens: List<Text> }
+
+fn wide(size: Size) -> Text { "W".repeat(size) }
+fn wide_name(first: Str) -> UserName { UserName("{first} {wide(99 - first.size)}") }
+
+fn wordy_home() -> WordyHome {
+  (manager, witness) = (hire(wide_name("Ann"), :admin), hire(wide_name("Omar"), :staff))
+  (ann, reason) = (manager.client, Reason(wide(500)))
+  edith = new_resident(ann, wide_name("Edith"), Room(wide(20)))
+  mabel = new_resident_without_account(ann, wide_name("Mabel"))
+  relationship = Relationship(wide(40))
+  tom = new_contact(ann, edith, wide_name("Tom"), relationship)
+  sarah = new_contact(ann, edith, wide_name("Sarah"), relationship)
+  details = ContactDetails { relationship, phone: Phone(wide(30)) }
+  _ = ann.send(
+    Server.contacts.update(
+      edith.id,
+      sarah.id,
+      Edit.of(ContactDetails { ..details, phone: "07700 900123" }, details),
+    )
+  )
+  for resident in [edith, mabel] {
+    for subject in Subject.all {
+      set_able(ann, resident, subject, false)
+      ids: List<Text> = if resident.id == edith.id { [tom.id, sarah.id] } else { [] }
+      ann.send(setting_order(ann, resident, subject, ids, reason))
+      if subject is not :spending { set_able(ann, resident, subject, true) }
+    }
+  }
+
+  ann.send(Server.absences.start(tom.id, Seen.of(none), Note(wide(200)), today_at(500)))
+  (answered, withdrawn, open, noted) = (
+    post(ann, edith, :spending),
+    post(ann, edith, :spending),
+    post(ann, edith, :spending),
+    post(ann, edith, :outings),
+  )
+  _ = post(ann, mabel, :outings)
+  sarah.client.send(Server.answers.give(answered, 1, :yes, Comment(wide(1_000))))
+  ann.send(Server.questions.withdraw(withdrawn, reason))
+  said = ann.send(Server.notes.write_answer(noted, 1, :no, OwnWords(wide(1_000)), witness.id))
+  seen = Seen.of(chain_of(ann, edith, :visitors).named)
+  chose =
+    ann.send(Server.notes.write_order(edith.id, :visitors, seen, DeputyIds([sarah.id]), witness.id))
+  screens: List<Text> = [
+    "/",
+    "/decisions",
+    "/account",
+    "/residents",
+    "/people",
+    "/residents/{edith.id}",
+    "/ask?resident={edith.id}",
+  ]
+    + [answered, withdrawn, open, noted].map(id => "/questions/{id}")
+    + [said, chose].map(id => "/notes/{id}")
+  WordyHome { manager, resident: edith, deputy: sarah, screens }
+}
+
+fn post(staff: TestClient, resident: Actor, subject: Subject) -> Text {
+  (title, details, cost) = (Title(wide(160)), Details(wide(2_000)), Cost.units(Int.max_value()))
+  staff.send(Server.questions.post(resident.id, subject, title, details, cost, today_at(500)))
+}
+
+// A data table scrolls within its own box, so its cells aren't among these.
+const boxes: List<Text> = [
+  "html",
+  ".card",
+  ".notice",
+  "dialog",
+  "hgroup",
+  ".list > li",
+  ".list > li > div",
+  ".order > li",
+  "main :is(h1, h2, p, small, strong, button, .status, .badge):not(table *)",
+]
+
+// Lists each kind of box that has something wider than itself, at any width.
+fn spills(tab: BrowserTab) -> List<Text> {
+  var found = List<Text>()
+  for width in [320, 390, 800, 1200] {
+    tab.resize(width, 800)
+    for box in boxes {
+      if tab.is_visible(css(box)) and tab.overflows_horizontally(css(box)) {
+        found.push("{box} at {width} px")
+      }
+    }
+  }
+
+  found
+}
+
+test "the longest words wrap on every screen, whoever reads it" {
+  set_time_limit(5m)
+  play(() => {
+    home = wordy_home()
+    for reader in [home.manager, home.resident, home.deputy] {
+      tab = reader.client.open_tab("/")
+      for screen in home.screens {
+        tab.visit(screen)
+        expect spills(tab).map(spill => "{screen}: {spill}") == []
+      }
+    }
+  })
+}
+
+test "so they do in every dialog that has a name or a title" {
+  set_time_limit(5m)
+  play(() => {
+    home = wordy_home()
+    (edith, tom, sarah) = (wide_name("Edith"), wide_name("Tom"), wide_name("Sarah"))
+    tab = home.manager.client.open_tab("/")
+    ways_in: List<List<Text>> = [
+      ["Choose deputies for spending", "Remove {tom}"],
+      ["Write down {edith}'s choice for outings"],
+      ["Record ability to decide"],
+      ["Mark unreachable: {sarah}"],
+      ["More for {tom}", "Edit details"],
+      ["More for {tom}", "Remove contact"],
+      ["More for {edith}", "Change room"],
+      ["More for {edith}", "Move out"],
+    ]
+
+    for presses in ways_in {
+      tab.visit("/residents/{home.resident.id}")
+      for target in presses { tab.click(target) }
+      expect tab.is_visible(css("dialog")) and spills(tab) == []
+    }
+
+    tab.visit("/questions/{post(home.manager.client, home.resident, :outings)}")
+    expect spills(tab) == []
+    tab.click("Write down {edith}'s answer")
+    expect spills(tab) == []
+
+    // This screen has names only once a subject is chosen.
+    tab.visit("/ask?resident={home.resident.id}")
+    tab.click("Spending")
+    expect spills(tab) == []
   })
 }
