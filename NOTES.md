@@ -54,6 +54,7 @@
 - A question can't be needed by a time that has passed. One that's overdue can still be answered.
 - Whoever can see a question can see whether the person who has it has opened it.
 - A question stays with someone who can't sign in. The board lists it under "Needs your attention", and there, on its own screen and on its resident's it says "Ask in person" if they have no account, "Account disabled", or else "Hasn't accepted their invitation". Only staff are told that, and it goes once the person can sign in. The board's counts still have it with that person.
+- Words wrap within their card, even inside a long link, and from 320 px wide up no screen scrolls sideways. Only the reader's own name in the top bar is shortened. On a wide screen, a table with a name or an address that's too long for it scrolls within its own box.
 - Costs are in pounds, and times are shown in the reader's own time zone.
 - Whoever a question comes to is sent an email with a link, which says nothing of the resident or the question.
 - A disabled account is sent no email about questions, deputies, notes or absences, then or later.

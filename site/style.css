@@ -15,11 +15,17 @@
 :is(.stack, .timeline > li, .notice, .welcome-words, dialog form) > p { margin: 0 }
 main section { border-top-color: var(--border) }
 
-/* Words wrap, so that a long question or a phone number is never cut off. */
-.list > li :is(a, small), tbody td, tbody td a { white-space: normal }
+/* Words wrap everywhere, even inside a long link, so that none is cut off or runs off the screen.
+   In a table only a row's title may break, or it would squeeze the other columns to a letter. */
+body { overflow-wrap: anywhere }
+table { overflow-wrap: normal }
+.row-link { display: block; min-width: 6rem; overflow-wrap: anywhere }
+.list > li :is(a, small, strong), .status, .badge, tbody td, tbody td a { white-space: normal }
+button.has-name { max-width: 100%; height: auto; white-space: normal }
 
 /* On a tablet the bar has room only for the links. A phone has those at the bottom. */
 .brand { line-height: 1.1 }
+.own-name { max-width: 14rem; overflow: hidden; text-overflow: ellipsis; white-space: nowrap }
 @media (max-width: 72rem) { .own-name { display: none } }
 @media (48rem < width <= 62rem) { .brand-name { display: none } }
 
@@ -32,6 +38,12 @@ main section { border-top-color: var(--border) }
 }
 .two-lines { display: grid; justify-items: start }
 .short-form { max-width: 30rem }
+
+/* On the smallest phones the bar has two lines, and a contact's buttons go under their name. */
+@media (max-width: 22rem) {
+  .brand-name { font-size: 14px }
+  .contacts .list > li > div { flex-basis: 9rem }
+}
 
 /* Signing in */
 .welcome {
@@ -62,7 +74,6 @@ fieldset[name=code] { display: contents }
   gap: 0.1rem;
   margin: 0;
   padding: 0 0 1rem 1.4rem;
-  overflow-wrap: anywhere;
 }
 .timeline > li::before {
   content: "";
@@ -120,7 +131,7 @@ q { font-style: italic }
 /* The list in which deputies are put in order */
 .order .place {
   flex: none;
-  width: 1.2rem;
+  min-width: 1.2rem;
   color: var(--primary-text);
   font-weight: 700;
   text-align: center;
@@ -177,14 +188,13 @@ q { font-style: italic }
 }
 .questions > li:hover { border-color: var(--primary) }
 .questions > .mine { border: 2px solid var(--primary) }
-.question-words { display: grid; flex: 1 1 13rem; gap: 0.15rem; overflow-wrap: anywhere }
+.question-words { display: grid; flex: 1 1 13rem; gap: 0.15rem }
 .question-words > a { color: inherit; font-size: 1.1em; font-weight: 600; text-decoration: none }
 .question-words > a::after { content: ""; position: absolute; z-index: 1; inset: 0 }
 .holder { display: grid; justify-items: end; margin-inline-start: auto; text-align: end }
 
 /* One question */
-.asked { overflow-wrap: anywhere }
-.as-typed { white-space: pre-line; overflow-wrap: anywhere }
+.as-typed { white-space: pre-line }
 .facts { display: flex; flex-wrap: wrap; gap: 0.6rem 2rem; margin: 0 }
 .facts dt { color: var(--muted-foreground); font-size: 0.85em }
 .facts dd { margin: 0; font-weight: 500 }
@@ -207,7 +217,6 @@ q { font-style: italic }
   justify-content: space-between;
 }
 .notice.attention { background: var(--warning-soft) }
-.order-notice { overflow-wrap: anywhere }
 .order-notice :is(h2, h3) { margin: 0 }
 .outcome h2, .receipt h2 { display: flex; align-items: center; gap: 0.6rem }
 .said-yes { background: var(--success-soft) }
@@ -220,10 +229,9 @@ q { font-style: italic }
   padding-top: 0.9rem;
   border-top: 1px dashed var(--input);
 }
-#earlier { overflow-wrap: anywhere }
 .totals { padding-top: 0.9rem; border-top: 1px solid var(--border) }
 .totals > p { margin: 0 }
 .note { max-width: 44rem }
-.waiting-link { margin: 0; overflow-wrap: anywhere }
+.waiting-link { margin: 0 }
 .trail { margin-top: 1rem }
 @media print { button { display: none } }

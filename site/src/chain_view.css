@@ -8,7 +8,6 @@ li {
   margin: 0;
   padding: 0.55rem 0.6rem;
   border-radius: var(--radius);
-  overflow-wrap: anywhere;
 }
 li:not(:last-child)::after {
   content: "";

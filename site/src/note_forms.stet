@@ -37,7 +37,7 @@ pub view AnswerWriter(detail: Detail, has_note: Bool) {
     </div>
   } else if @is_with_resident and not has_note {
     <div>
-      <button class="primary" on.click={@is_writing = true}>
+      <button class="primary has-name" on.click={@is_writing = true}>
         "Write down {@resident.name}'s answer"
       </button>
     </div>

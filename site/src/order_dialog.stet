@@ -76,7 +76,7 @@ pub view DeputyPicker(edit ids: List<Text>, trusted: [ListedContact]) {
     for contact in @others {
       <button
         type="button"
-        class="small"
+        class="small has-name"
         on.click={if not @ids.has(contact.id) { @ids.push(contact.id) }}
       >
         <Icon name={icons.plus}/>
