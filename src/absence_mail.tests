@@ -1,6 +1,8 @@
+import tasks
 import test_tabs { css }
 import server/scenarios { Checkpoint, checkpoint, kill, set_peer, start, wait }
-import ./cast { come_back }
+import ./account { signed_in }
+import ./cast { come_back, new_contact, new_resident_without_account }
 import ./main { play }
 import ./people
 import ./two_families { marking, two_families }
@@ -72,5 +74,22 @@ test "a record whose reply is lost, and is sent again, brings one mail" with tes
     desk.set_network(:lost_reply(1), only: "absences/start")
     desk.click("Record")
     expect mails(since).size == 1 and desk.is_visible("Mark as back: Tom")
+  })
+}
+
+test "when a contact and staff record an absence at once, he's mailed just if theirs is saved" {
+  play(() => {
+    manager = signed_in("admin")
+    tom = new_contact(manager, new_resident_without_account(manager, "Mabel"), "Tom")
+    since = checkpoint()
+    simulate(only: [], () => {
+      is_saved = tasks.map_index(3, i => {
+        client = if i == 0 { copy tom.client } else { copy manager }
+        client.post_call(marking(tom, "Away")).status() == 200
+      })
+
+      expect is_saved.count(it => it) == 1
+      expect mails(since).size == if is_saved[0] { 0 } else { 1 }
+    })
   })
 }
