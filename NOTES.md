@@ -1,7 +1,7 @@
 # Notes
 
 ## Open questions
-- **Should a deputy be told all that has been agreed lately?** The ticket adds up all of the resident's spending, but rules 12 and 16 hide some answers from a deputy, and a total would give away their costs and that they were a yes. So the rules are kept: a deputy's earlier answers and total have only the questions that they may see, and their screen says so. Their total can be lower than the one that staff see.
+None.
 
 ## Rules that must always hold
 1. While a resident is recorded as able to decide about a subject, only their own answer counts, whether they give it on a screen or aloud.
@@ -65,7 +65,7 @@
 - Each has its title, yes or no, who answered, the date and any cost, and links to its own screen. A spoken answer is the resident's, and is listed from when it's confirmed.
 - A question about spending also says "Agreed in the last 30 days". That adds up the costs of all such questions, listed or not, that were answered yes less than 720 hours ago. One that grows too old may stay in the total until the screen is next opened.
 - If the open question has a cost, even £0.00, "With this one" is the total plus that cost.
-- A deputy is always told that these cover only the answers that they can see, whether or not there are others.
+- A deputy's list and total have only the questions that they may see, so their total can be lower than the one that staff see. They're always told that these cover only the answers that they can see, whether or not there are others.
 - They follow new answers without a reload. On a phone they come below the answer form.
 
 ### Notes of what a resident said

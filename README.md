@@ -10,10 +10,18 @@ Open http://127.0.0.1:8081 and sign in as that manager. Add a resident, and then
 ## Its limits
 - The app can't know whether what staff record is true. It keeps who recorded it, and when.
 - Whoever reads a resident's mailbox can sign in as them, so it shouldn't be one that staff share. Leave the address blank instead. Such a resident can't be given an account later.
-- What a resident says aloud rests on the word of two staff accounts. The app can't tell if both are one person's, and a manager can invite a second address of their own as staff.
-- A deputy's earlier answers and total leave out what that deputy may not see, such as anything that the resident answered for themselves. So more may have been agreed than a deputy is told. Staff and the resident see it all.
-- A witness isn't mailed. They find the note at the top of their board.
-- A deputy who doesn't reply keeps the question until it's recorded that they can't be reached.
+- What a resident says aloud rests on the word of two staff accounts. The app can't tell if both are one person's, and a manager can invite a second address of their own as staff, even under a colleague's name.
+- A manager alone can add a contact, record a resident as unable, and make that contact their deputy. A resident with no account is told of none of it.
+- A deputy's earlier answers and total leave out what that deputy may not see, such as anything that the resident answered for themselves, or that a deputy ahead of them agreed to. So far more may have been agreed than a deputy is told. Staff and the resident see it all.
+- A witness isn't mailed. They find the note at the top of their board. If they don't within a day, it lapses with nobody told, and leaves nothing in the history.
+- A deputy who doesn't reply keeps the question until it's recorded that they can't be reached. They aren't reminded, and the board counts it as overdue but doesn't put it under "Needs your attention".
+- "Opened" may mean only that the question's screen had been left on when it came to that person.
+- An absence can't be lengthened or corrected on the page without first saying that the deputy is back. That goes in the history, and may pass questions to them and back.
+- Disabling a contact records them as unreachable with no mail, and enabling them sends none. So tell them to sign in and say that they're back.
+- A disabled deputy of a resident who moved out while able stays under "Unreachable deputies". They can't be marked as back until they're enabled, or removed until that resident changes the order.
+- For the same reason, such a resident's deputy can't move in under their own address. Nor can a former resident ever be a contact under theirs. Each needs another address.
+- A resident who returns has their old record of ability, and nothing asks staff to assess them again. A review that changes nothing can't be recorded.
+- People with the same name look the same on the board, on questions and receipts, and to a witness.
 - One member of staff may add a resident or a contact unchecked, even at a second address of their own. Any manager may demote or disable another.
 - A wrong name or address can't be edited.
 
@@ -32,7 +40,7 @@ The proofs are about what the server saves and sends. They take the word of Stet
 - Where a record says who made it, the account is proved. The name that's shown for it is only tested, as for a note's writer and witness, and so are the names in "Where it has been". The names of the person who answered, and of the deputies ahead of them, are proved.
 - Where an email is promised, it's proved that the app asks for one. That it's queued and sent, to the right person and with the right words, is only tested.
 
-A *turn* is a stretch of time for which a question is with one person, or with nobody. An *order* is a resident's list of deputies for one subject. A *note* is what staff wrote down of a resident's words, while it waits for its witness.
+A *turn* is a stretch of time for which a question is with one person, or with nobody. An *order* is a resident's list of deputies for one subject. A *note* is what staff wrote down of a resident's words, while it waits for its witness. The *note on an absence* is something else: the remark that was typed when a deputy was recorded as unreachable.
 
 ### Of every change
 These hold for every change, whether a person or a timer makes it, and are checked again as it's saved. They say nothing of what another release saved. A new release checks that data only against the last three.
@@ -63,7 +71,9 @@ Where these say that something is accepted, they leave out signing in, a failing
 - Recording ability changes it only for the resident and the subjects that were sent, and to what was sent. That it makes every change that was sent is only tested.
 - A resident is sent each order that a manager entered for a subject that they can decide about, as one to check. Once they've saved an order, it cites no document. That their first screen has a notice for just the orders to check is only tested.
 - A record of ability emails the resident once if it gives them back a subject whose order a manager entered, and otherwise not.
-- Someone who opens a question is sent its words, its turns and its outcome as they were saved. What it says under "Who may answer" is only tested.
+- Recording an absence emails that contact once if someone else recorded it. It doesn't if it's their own or is refused, as it is for a disabled account. That nothing else sends that mail, such as ending an absence or disabling an account, is only tested.
+- Anyone who is recorded as unreachable is sent that, with its end and who recorded it, and can end it unless their account is disabled. That their first screen shows it, with "I'm back", is only tested.
+- Someone who opens a question is sent its words, its turns and its outcome as they were saved, apart from any note on an absence that they may not read. What it says under "Who may answer" is only tested.
 - A question is shown just to staff, its resident, the deputy who answered it, and each deputy whom it has reached and who is still in the order. It's hidden from a deputy who didn't answer it while it's with the resident, if it closed there, and while the resident is moved out.
 - The list of open questions has all that someone may see, and says which are theirs. So whoever may answer a question has it in their list. The rest of what each row says is only tested.
 - An open question's earlier answers are the three newest on that resident and subject that the reader may see, or all of them if there are fewer. Each is as it was saved. On a tie, the one posted later comes first, going by the ids that Stet's library gives. A closed question has no such list.
@@ -71,12 +81,13 @@ Where these say that something is accepted, they leave out signing in, a failing
 - The words and the outcome of a question that a resident answered for themselves, aloud or on a screen, go only to them and staff.
 - A waiting note is listed only for its resident and staff. That every one is listed, and in what order, is only tested.
 - Only staff and the resident can open a resident's profile, contacts or history, or read an entry in that history. That a profile or a list of contacts has nothing of another resident's is only tested.
-- A deputy's list of orders has only those that name them. Each does tell them whether the resident can decide about that subject, and the other deputies' names, relationships and absences.
+- A deputy's list of orders has only those that name them. Each does tell them whether the resident can decide about that subject, and the other deputies' names, relationships and absences, without the notes on them.
+- Wherever a query's reply has an absence, on a receipt too, or a history's entry for one, its note is blank for everyone but staff and its writer. On a receipt, they do get it. That they get it elsewhere, and that no other part of any reply gives it away, is only tested.
 - Someone who may not see a question can look up nothing that depends on its words or its answer, not even a total. If they ask for it, they're told just what they would be if it didn't exist. The same goes if they try to answer it, unless it was once theirs.
 - Nobody but staff and the resident can look up anything that depends on an entry in that resident's history, such as why they can't decide, or a rejected note. For another resident who reads their own history, that's only tested.
 - The same goes for a waiting note. For the list of notes itself, it's only proved that the note isn't in it.
 
-The last three are in src/privacy.stet, and cover the queries that it lists, which are all that aren't only for staff. They say nothing of how long a reply takes, or of a change that copies a secret elsewhere.
+The last four are in src/privacy.stet, and cover the queries that it lists, which are all that aren't only for staff. They say nothing of how long a reply takes, or of a change that copies a secret elsewhere.
 
 ## What's checked as it runs
 These are checked as each change is saved, and are tested, but aren't proved.
@@ -89,15 +100,17 @@ These are checked as each change is saved, and are tested, but aren't proved.
 - That a disabled deputy is passed over, and that staff, and only they, are told when a question is with someone who can't sign in.
 - That a resident with no address has no account and gets no mail, and that the board lists the orders to check with those who can't sign in.
 - That the answer form doesn't wait for the earlier answers, that showing them marks nothing as opened, and that a deputy is told that they may be incomplete.
+- That the place beside a deputy in a dialog is the one that's saved.
+- That words wrap. Each screen, and each dialog that shows a name, is measured in Chromium from 320 to 1,200 px wide, with every text at its longest.
 - The order of the other lists, and the search and the columns in the list of decisions.
 - Accounts, the mail, and everything on the page. Scenes cover stale screens, races, lost replies, crashes and restarts.
 
-Two tests play random days against plain models. src/model.tests checks which answers are taken, and src/home_model.tests checks what everyone sees, earlier answers and totals included, the notices and mail about deputies, and which notes wait and count, with two residents and many questions.
+Three tests play random days against plain models. src/model.tests checks which answers are taken, and src/absence_model.tests checks one contact's mail and first screen. src/home_model.tests checks what everyone sees, earlier answers and totals included, the notices, the mail about deputies and absences, and which notes wait and count, with two residents and many questions.
 
 ## Finding your way
 - share/authority.stet works out who may answer. Start there.
 - src/state.stet has the tables and lists the rules, src/rules.stet, src/history_rules.stet and src/note_rules.stet say what each tests, src/handover.stet moves questions, and src/lapses.stet removes notes that have lapsed. src/access.stet says who may see and do what.
-- The other files in src/ export what the screens in site/src/ call. The .tests files are the tests, and src/cast.tests and src/speakers.tests have the people that they share.
+- The other files in src/ export what the screens in site/src/ call. The .tests files are the tests, and src/cast.tests, src/speakers.tests and src/two_families.tests have the people that they share.
 - package.stet limits what the server and the page can access. After changing a saved type, run `stet accept`.
 
 The page uses Stet's data table, sortable list, dialogs, menus, toasts, avatars and relative times. It leaves out the combobox, since a home has few enough residents and staff for a plain select and a resident has few enough contacts for buttons, and tabs, since a resident's screen is meant to be read as a whole. The earlier answers are a plain list and not a data table, since there are at most three, in a fixed order.
@@ -112,4 +125,4 @@ For a hosting service, run `stet release --verify --target x86_64-linux-gnu` and
 - ADMIN_EMAIL and ADMIN_PASSWORD add a manager, and ADMIN_NAME is what records call them. That can't be changed later, and is "The manager" if it's blank or over 100 characters. Use an address that's yours, since its mail can reset the password. If no manager can sign in, a new address adds another.
 - SMTP is the mail relay's HOST:PORT, and SMTP_LOGIN is user:password@HOST if it needs a login. MAIL_FROM is the sender's address, and SITE_URL is where a mail's links lead. Nobody can be invited until mail works. To print it instead, as a trial, set SMTP=log.
 
-Once a note has been written, a release from before notes won't start on the data, so going back to one takes a backup.
+Once a note has been written, a release from before notes won't start on the data, so going back to one takes a backup. A release from before the notes on absences were private does start on it, and shows them to residents and deputies.
