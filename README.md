@@ -81,7 +81,7 @@ Where these say that something is accepted, they leave out signing in, a failing
 - The words and the outcome of a question that a resident answered for themselves, aloud or on a screen, go only to them and staff.
 - A waiting note is listed only for its resident and staff. That every one is listed, and in what order, is only tested.
 - Only staff and the resident can open a resident's profile, contacts or history, or read an entry in that history. That a profile or a list of contacts has nothing of another resident's is only tested.
-- A deputy's list of orders has only those that name them. Each does tell them whether the resident can decide about that subject, and the other deputies' names, relationships and absences, without the notes on them.
+- A deputy's list of orders has only those that name them. Each does tell them whether the resident can decide about that subject, and the other deputies' names, relationships and absences, though not what others noted on those.
 - Wherever a query's reply has an absence, on a receipt too, or a history's entry for one, its note is blank for everyone but staff and its writer. On a receipt, they do get it. That they get it elsewhere, and that no other part of any reply gives it away, is only tested.
 - Someone who may not see a question can look up nothing that depends on its words or its answer, not even a total. If they ask for it, they're told just what they would be if it didn't exist. The same goes if they try to answer it, unless it was once theirs.
 - Nobody but staff and the resident can look up anything that depends on an entry in that resident's history, such as why they can't decide, or a rejected note. For another resident who reads their own history, that's only tested.
@@ -101,7 +101,7 @@ These are checked as each change is saved, and are tested, but aren't proved.
 - That a resident with no address has no account and gets no mail, and that the board lists the orders to check with those who can't sign in.
 - That the answer form doesn't wait for the earlier answers, that showing them marks nothing as opened, and that a deputy is told that they may be incomplete.
 - That the place beside a deputy in a dialog is the one that's saved.
-- That words wrap. Each screen, and each dialog that shows a name, is measured in Chromium from 320 to 1,200 px wide, with every text at its longest.
+- That words wrap. The screens for those who are signed in, and the dialogs that show a name, are measured in Chromium at four widths from 320 to 1,200 px, with the longest names, titles, notes and documents.
 - The order of the other lists, and the search and the columns in the list of decisions.
 - Accounts, the mail, and everything on the page. Scenes cover stale screens, races, lost replies, crashes and restarts.
 
