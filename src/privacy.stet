@@ -1,6 +1,6 @@
 // Proves that what's private makes no difference to anyone who may not see it. Each proof makes a
-// call, changes a secret, makes the call again, and compares the replies or the refusals. Nothing
-// runs this code.
+// call, changes a secret, makes the call again, and compares the replies or the refusals. The note
+// on an absence has a plain claim instead, on `reply_to`. Nothing runs this code.
 import extra/data_table { Query, ServerPage }
 import server/backend { Now, Tx, User }
 import server/private_rows { Private }
@@ -37,7 +37,7 @@ pub type Call =
   | decisions(Query)
   | notes
 
-pub type Reply =
+type Reply =
   | me(account.Me)
   | own_absence(Absence?)
   | own_orders(List<Chain>)
@@ -57,7 +57,7 @@ fn attempt<T, E>(call: fn() -> T fails E) -> Attempt<T, E> {
   :replied(call() catch refusal { return :refused(refusal) })
 }
 
-pub fn reply_to(db: State, user: User, now: Now, call: Call) -> Reply {
+fn reply_to(db: State, user: User, now: Now, call: Call) -> Reply {
   // Nobody but staff and its writer is ever sent the note on an absence.
   claim if succeeds { keeps_absence_notes(user, result) }
 
