@@ -1,26 +1,22 @@
 import tasks
 import test_tabs { css }
-import server/scenarios { Checkpoint, checkpoint, kill, set_peer, start, wait }
+import server/scenarios { checkpoint, kill, set_peer, start, wait }
 import ./account { signed_in }
 import ./cast { come_back, new_contact, new_resident_without_account }
 import ./main { play }
 import ./people
+import ./reading { mails }
 import ./two_families { marking, two_families }
 
 with scenarios
-
-fn mails(since: Checkpoint, prefix: Str = "MAIL") -> List<Text> {
-  wait(1m)
-  since.outgoing_calls(prefix).map(call => call.text)
-}
 
 test "a contact is mailed each time that staff mark them unreachable, with only a link"
     with test_tabs {
   play(() => {
     (home, since) = (two_families(), checkpoint())
     home.priya.client.send(marking(home.tom, "No reply to three calls"))
-    expect mails(since).size == 1 and mails(since, "MAIL tom@example.com").size == 1
-    mail = copy mails(since)[0]
+    expect mails(since).size == 1 and mails(since, to: "Tom").size == 1
+    mail = copy mails(since)[0].text
     expect mail.contains("can't be reached") and mail.contains("sign in and say when you're back")
     expect mail.lines().any(line => line.trim() == "https://app.example/")
     for secret in ["Edith", "Arthur", "Priya", "Tom", "three calls", "spending", "outings"] {
@@ -31,7 +27,7 @@ test "a contact is mailed each time that staff mark them unreachable, with only 
     tab.click("I'm back")
     expect tab.has_text(css(".availability"), "You're available.") and mails(since).size == 1
     home.priya.client.send(marking(home.tom, "No reply"))
-    expect mails(since, "MAIL tom@example.com").size == 2
+    expect mails(since, to: "Tom").size == 2
 
     home.priya.client.send(Server.people.set_disabled(home.june.id, true))
     expect mails(since).size == 2
@@ -62,7 +58,7 @@ test "the mail outlasts a relay that's down and a crash, and isn't sent for a di
     since = checkpoint()
     start([])
     wait(20m)
-    expect mails(since).size == 1 and mails(since, "MAIL tom@example.com").size == 1
+    expect mails(since).size == 1 and mails(since, to: "Tom").size == 1
   })
 }
 

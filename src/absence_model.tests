@@ -9,6 +9,7 @@ import ./cast { Actor, new_contact, new_nurse, new_resident, setting_order }
 import ./contacts { ContactDetails }
 import ./main { play }
 import ./people
+import ./reading { mails }
 import ./residents
 
 type Recorder = nurse | manager | zed | edith
@@ -109,8 +110,6 @@ fn Run.take_step(edit self, step: Step) {
       @model.away = none
     }
   }
-
-  wait(1s)  // A mail may be sent twice if a restart interrupts it.
 }
 
 fn Run.mark(edit self, recorder: Recorder, length: Length) {
@@ -157,8 +156,7 @@ fn Run.compare_first_screen(self) {
 }
 
 fn Run.compare_mail(self) {
-  expect @began.outgoing_calls("MAIL zed@example.com").size == @model.mails
-  expect @began.outgoing_calls("MAIL").size == @model.mails
+  expect mails(@began).map(it => it.header("to")) == List.filled(@model.mails, "zed@example.com")
 }
 
 // Zed begins as Edith's deputy for outings.

@@ -1,9 +1,10 @@
 // Whoever is recorded as unreachable can see that on their first screen, and say that they're back.
 import test_tabs { css }
-import server/scenarios { becomes_true, checkpoint, wait }
+import server/scenarios { becomes_true, checkpoint }
 import ./cast { go_away, new_contact, set_able }
 import ./main { play }
 import ./questions
+import ./reading { mails }
 import ./residents
 import ./two_families { two_families }
 
@@ -34,8 +35,7 @@ test "a contact whom no order names is told, and says that he's back" {
     home = two_families()
     (zed, since) = (new_contact(home.priya.client, home.edith, "Zed"), checkpoint())
     go_away(home.priya.client, zed)
-    wait(1m)
-    expect since.outgoing_calls("MAIL zed@example.com").size == 1
+    expect mails(since, to: "Zed").size == 1
     (tab, desk) = (zed.client.open_tab("/"), home.priya.client.open_tab("/"))
     expect desk.texts(css("#away strong")) == ["Zed"]
     expect tab.is_visible(no_orders) and tab.has_text(css(".availability"), "Unreachable")

@@ -9,6 +9,7 @@ import ./contacts { ContactDetails }
 import ./history
 import ./main { play }
 import ./questions
+import ./reading { mails }
 import ./residents
 
 // Each change that can be made again and again by someone who isn't staff.
@@ -58,7 +59,7 @@ test "whatever someone repeats, a day of it adds few entries, turns and mails" w
     // Each of 30 absences can begin and end.
     expect count_entries(home) - entries <= 60
     expect home.nurse.send(Server.questions.one(id)).turns.size <= 61
-    expect since.outgoing_calls("MAIL tom@example.com").size <= 30
+    expect mails(since, to: "Tom").size <= 30
 
     // Nobody else is held up, and they can go on tomorrow.
     go_away(home.june.client, home.june)

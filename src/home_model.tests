@@ -16,6 +16,7 @@ import ./decisions
 import ./earlier_answers
 import ./notes
 import ./orders
+import ./reading { mails }
 import ./residents
 import ./rows { DeputyIds }
 
@@ -372,13 +373,14 @@ fn Run.compare_orders(self, who: Who) {
   }
 }
 
-fn Run.compare_absence_mail(self, who: Who) {
-  mails = @began.outgoing_calls("MAIL {email_of(who.name)}")
-  expect mails.count(it => it.body.contains("you're back"))
-    == @model.told_away.count(it => it == who)
+fn Run.compare_mail(self, who: Who) {
+  bodies = mails(@began, to: who.name).map(it => it.body)
+  expect bodies.count(it => it.contains("you're back")) == @model.told_away.count(it => it == who)
+  expect bodies.count(it => it.contains("deputies")) == @model.reminded.count(it => it == who)
+  expect bodies.count(it => it.contains("you said")) == @model.confirmed.count(it => it == who)
 }
 
-// A resident is shown each order that they could change and didn't choose, and was mailed about it.
+// A resident is shown each order that they could change and didn't choose.
 fn Run.compare_notices(self, resident: Who) {
   unchosen = Topic.all.filter(topic => {
     topic.resident == resident
@@ -388,11 +390,6 @@ fn Run.compare_notices(self, resident: Who) {
 
   expect @actor(resident).client.open_tab("/").texts(css(".order-notice h2")).sorted()
     == unchosen.map(topic => "Please check your deputies for {topic.subject.name}").sorted()
-  mails = @began.outgoing_calls("MAIL {email_of(resident.name)}")
-  expect mails.count(it => it.body.contains("deputies"))
-    == @model.reminded.count(it => it == resident)
-  expect mails.count(it => it.body.contains("you said"))
-    == @model.confirmed.count(it => it == resident)
 }
 
 // No run lasts 30 days, so every yes is recent.
@@ -482,9 +479,11 @@ fn play_day(steps: [Step]) {
 
 fn Run.compare_the_rest(self) {
   for who in deputies { @compare_orders(who) }
-  for who in Who.all { @compare_absence_mail(who) }
   for resident in [Who.edith, :arthur] { @compare_notices(resident) }
   for question in @model.asked { @compare_question(question) }
+
+  // This comes last, since an absence may run out while it waits.
+  for who in Who.all { @compare_mail(who) }
 }
 
 // Both residents begin by recovering, and each topic has a note of its question and of its order.

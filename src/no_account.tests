@@ -10,6 +10,7 @@ import ./contacts { ContactDetails }
 import ./main { play }
 import ./people
 import ./questions
+import ./reading { mails, read }
 import ./residents
 
 with scenarios
@@ -31,8 +32,7 @@ test "staff add a resident with no address, and are told to ask her in person" w
     expect desk.texts(css(".stats dd")) == ["1", "0", "0", "0"]
     desk.click("The dog?")
     expect desk.is_visible("Ask in person")
-    wait(1m)
-    expect since.outgoing_calls("MAIL").is_empty()
+    expect mails(since).is_empty()
   })
 }
 
@@ -74,7 +74,7 @@ type Standing = has_no_account | has_not_accepted | is_disabled | can_sign_in
 
 fn orders_to_check(desk: BrowserTab) -> List<Text> {
   wait(5s)
-  desk.texts(css("#to-check :is(h3, p)")).map(text => text.replace("\u{202f}", " "))
+  read(desk, "#to-check :is(h3, p)")
 }
 
 test "the board lists an order to check just while its resident lives here and can't sign in"

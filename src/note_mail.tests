@@ -1,5 +1,5 @@
 import extra/data_table { Query }
-import server/scenarios { Checkpoint, checkpoint, wait }
+import server/scenarios
 import ./answers
 import ./cast { Actor, set_able }
 import ./decisions
@@ -7,6 +7,7 @@ import ./main { play }
 import ./notes
 import ./people
 import ./questions
+import ./reading { from_now, mails }
 import ./residents
 import ./speakers { ward }
 
@@ -14,16 +15,6 @@ with scenarios
 
 const opening =
   "Staff have recorded something that you said. To read it, open this link and sign in."
-
-fn mails(since: Checkpoint, prefix: Str = "MAIL") -> List<Text> {
-  wait(1m)
-  since.outgoing_calls(prefix).map(call => call.body)
-}
-
-fn from_now() -> Checkpoint {
-  wait(1m)
-  checkpoint()
-}
 
 test "she's mailed of the answer that's confirmed, and her deputy learns of neither" {
   play(() => {
@@ -44,8 +35,8 @@ test "she's mailed of the answer that's confirmed, and her deputy learns of neit
     edith.send(Server.answers.give(a, 2, :no, ""))
     expect omar.send(Server.notes.confirm(note_a)) fails e and e.kind is :not_found
     omar.send(Server.notes.confirm(note_b))
-    expect mails(since) == ["{opening}\n\nhttps://app.example/questions/{b}\n"]
-    expect mails(since, "MAIL edith@example.com").size == 1
+    expect mails(since).map(it => it.body) == ["{opening}\n\nhttps://app.example/questions/{b}\n"]
+    expect mails(since, to: "Edith").size == 1
 
     set_able(priya, home.edith, :visitors, false)
     for id in [copy a, copy b] {
@@ -64,7 +55,8 @@ test "she's mailed of an order that's confirmed, and not of one that's rejected 
     omar.send(Server.notes.reject(priya.send(noting)))
     omar.send(Server.notes.cancel(priya.send(noting)))
     omar.send(Server.notes.confirm(priya.send(noting)))
-    expect mails(since) == ["{opening}\n\nhttps://app.example/residents/{home.edith.id}\n"]
+    expect mails(since).map(it => it.body)
+      == ["{opening}\n\nhttps://app.example/residents/{home.edith.id}\n"]
   })
 }
 
@@ -78,7 +70,7 @@ test "a resident who can't sign in isn't mailed" {
       id = priya.send(home.noting_answer(home.ask(resident, :outings), :yes))
       since = from_now()
       home.omar.client.send(Server.notes.confirm(id))
-      expect mails(since) == []
+      expect mails(since).is_empty()
     }
   })
 }

@@ -1,7 +1,7 @@
 // A resident who can decide again is told of each order that a manager entered for her.
 import calls { Edit }
 import test_tabs { BrowserTab, css }
-import server/scenarios { Checkpoint, becomes_true, checkpoint, kill, start, wait }
+import server/scenarios { checkpoint, kill, start, wait }
 import ../share/subject { Subject }
 import ./account { signed_in }
 import ./capacity { Ability }
@@ -9,6 +9,7 @@ import ./cast { Family, answering, ask, chain_of, set_able, setting_order, visit
 import ./history
 import ./main { play }
 import ./people
+import ./reading { from_now, mails, read }
 import ./rows { Reason }
 
 with scenarios
@@ -27,11 +28,6 @@ fn set_all_able(home: Family, is_able: Bool) {
 
 fn notices(tab: BrowserTab) -> List<Text> { tab.texts(css(".order-notice h2")) }
 
-fn mails_to_edith(since: Checkpoint) -> List<Text> {
-  wait(1m)
-  since.outgoing_calls("MAIL edith@example.com").map(call => call.body)
-}
-
 // The ids of the newest entries in her history.
 fn entries(home: Family) -> List<Text> {
   home.nurse.send(Server.history.list(home.edith.id, none)).events.map(it => it.id)
@@ -49,16 +45,16 @@ test "she's told who replaced her deputies, and keeping them makes them her own"
     a = ask(home, :visitors, "A")
     home.sarah.client.send(answering(home, a))
     tab = home.edith.client.open_tab("/")
-    expect notices(tab) == [] and mails_to_edith(since) == []
+    expect notices(tab) == [] and mails(since, to: "Edith").is_empty()
 
     set_able(home.nurse, home.edith, :visitors, true)
-    expect mails_to_edith(since)
+    expect mails(since, to: "Edith").map(it => it.body)
       == ["Please sign in and check your deputies.\n\nhttps://app.example/\n"]
     expect notices(tab) == ["Please check your deputies for visitors"]
     kill()
     start([])
     tab.reload()
-    expect tab.texts(css(".order-notice p")).map(text => text.replace("\u{202f}", " ")) == [
+    expect read(tab, ".order-notice p") == [
       "Your deputy is Sarah.",
       "This was entered by The manager on Mar 1, 2027, 9:00 AM, from “Court order 114”.",
     ]
@@ -73,7 +69,7 @@ test "she's told who replaced her deputies, and keeping them makes them her own"
     expect naming_on_receipt(home, b) == ["This order was chosen by Edith on Mar 1, 2027."]
     expect naming_on_receipt(home, a)
       == ["This order was entered by The manager on Mar 1, 2027, from “Court order 114”."]
-    expect mails_to_edith(since).size == 1
+    expect mails(since, to: "Edith").size == 1
   })
 }
 
@@ -84,7 +80,7 @@ test "one record sends one mail, and each subject's notice stays until she acts"
     enter_order(home, :visitors, [])
     enter_order(home, :spending, [home.tom.id])
     set_all_able(home, true)
-    expect mails_to_edith(since).size == 1
+    expect mails(since, to: "Edith").size == 1
 
     tab = home.edith.client.open_tab("/")
     expect notices(tab)
@@ -110,7 +106,7 @@ test "her own order brings no notice or mail, and saving it again adds nothing" 
     (home, since) = (visiting_family(), checkpoint())
     set_able(home.nurse, home.edith, :visitors, false)
     set_able(home.nurse, home.edith, :visitors, true)
-    expect notices(home.edith.client.open_tab("/")) == [] and mails_to_edith(since) == []
+    expect notices(home.edith.client.open_tab("/")) == [] and mails(since, to: "Edith").is_empty()
 
     earlier = entries(home)
     home.edith.client.send(setting_order(home.nurse, home.edith, :visitors, [
@@ -176,13 +172,11 @@ test "keeping an order counts among her 30 changes in a day" {
 
 test "a record that gives back only other subjects, or takes one away, sends no mail" {
   play(() => {
-    home = with_notice()
-    wait(1m)
-    since = checkpoint()
+    (home, since) = (with_notice(), from_now())
     set_able(home.nurse, home.edith, :outings, false)
     set_able(home.nurse, home.edith, :outings, true)
     set_able(home.nurse, home.edith, :visitors, false)
-    expect mails_to_edith(since) == []
+    expect mails(since, to: "Edith").is_empty()
   })
 }
 
@@ -193,7 +187,7 @@ test "a disabled account isn't mailed, and has its notice once it's enabled" wit
     enter_order(home, :visitors, [home.sarah.id])
     home.nurse.send(Server.people.set_disabled(home.edith.id, true))
     set_able(home.nurse, home.edith, :visitors, true)
-    expect mails_to_edith(since) == []
+    expect mails(since, to: "Edith").is_empty()
     home.nurse.send(Server.people.set_disabled(home.edith.id, false))
     expect notices(signed_in("Edith").open_tab("/")).size == 1
   })

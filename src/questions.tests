@@ -3,6 +3,7 @@ import server/scenarios { TestClient, becomes_true, wait }
 import ./busy_home { busy_home }
 import ./cast { answering, ask, come_back, family, go_away, set_able, today_at }
 import ./main { play }
+import ./reading { read }
 
 with scenarios
 
@@ -155,7 +156,7 @@ test "a question's screen has what was asked, and each deputy's place" with test
   play(() => {
     busy = busy_home()
     tab = busy.family.tom.client.open_tab("/questions/{busy.open_id}")
-    expect tab.texts(css(".facts dd")).map(text => text.replace("\u{202f}", " "))
+    expect read(tab, ".facts dd")
       == ["£18.50", "Mar 3, 2027, 5:00 PM", "Priya Nair, Mar 1, 2027, 9:00 AM"]
     expect tab.has_text(css(".asked"), "The minibus leaves at 10")
     expect tab.texts(css(".chain strong"))

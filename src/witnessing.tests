@@ -1,17 +1,13 @@
 // The screens on which a note is read, confirmed, rejected or canceled.
-import test_tabs { BrowserTab, css }
+import test_tabs
 import server/scenarios { becomes_true, wait }
 import ./main { play }
 import ./notes
 import ./people
+import ./reading { read }
 import ./speakers { ward }
 
 with scenarios
-
-// The texts that match, with plain spaces in their times.
-pub fn read(tab: BrowserTab, selector: Literal) -> List<Text> {
-  tab.texts(css(selector)).map(text => text.replace("\u{202f}", " "))
-}
 
 test "the board lists the waiting notes, and first those that the reader is to witness"
     with test_tabs {

@@ -9,8 +9,8 @@ import ./main { play }
 import ./notes
 import ./people
 import ./questions
+import ./reading { mails, read }
 import ./speakers { ward }
-import ./witnessing { read }
 
 with scenarios, test_tabs
 
@@ -144,8 +144,7 @@ test "from the board, staff write down that she keeps a manager's order" {
     ]
 
     home.omar.client.send(Server.notes.confirm(home.waiting()[0]))
-    wait(1m)
-    expect read(desk, "#to-check p") == [] and since.outgoing_calls("MAIL").is_empty()
+    expect mails(since).is_empty() and read(desk, "#to-check p") == []
     named = chain_of(ann, home.mabel, :visitors).named
     expect named?.recorded.by.name == "Mabel" and named?.grounds is none
     expect home.priya.client.send(home.noting_order(home.mabel, :visitors, [home.tom.id])) fails e
