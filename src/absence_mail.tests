@@ -1,8 +1,7 @@
 import tasks
 import test_tabs { css }
 import server/scenarios { checkpoint, kill, set_peer, start, wait }
-import ./account { signed_in }
-import ./cast { come_back, new_contact, new_resident_without_account }
+import ./cast { come_back, new_contact, new_resident_without_account, signed_in }
 import ./main { play }
 import ./people
 import ./reading { mails }
@@ -14,7 +13,7 @@ test "a contact is mailed each time that staff mark them unreachable, with only 
     with test_tabs {
   play(() => {
     (home, since) = (two_families(), checkpoint())
-    home.priya.client.send(marking(home.tom, "No reply to three calls"))
+    home.priya.send(marking(home.tom, "No reply to three calls"))
     expect mails(since).size == 1 and mails(since, to: "Tom").size == 1
     mail = copy mails(since)[0].text
     expect mail.contains("can't be reached") and mail.contains("sign in and say when you're back")
@@ -23,13 +22,13 @@ test "a contact is mailed each time that staff mark them unreachable, with only 
       expect not mail.contains(secret)
     }
 
-    tab = home.tom.client.open_tab("/")
+    tab = home.tom.open_tab("/")
     tab.click("I'm back")
     expect tab.has_text(css(".availability"), "You're available.") and mails(since).size == 1
-    home.priya.client.send(marking(home.tom, "No reply"))
+    home.priya.send(marking(home.tom, "No reply"))
     expect mails(since, to: "Tom").size == 2
 
-    home.priya.client.send(Server.people.set_disabled(home.june.id, true))
+    home.priya.send(Server.people.set_disabled(home.june.id, true))
     expect mails(since).size == 2
   })
 }
@@ -37,7 +36,7 @@ test "a contact is mailed each time that staff mark them unreachable, with only 
 test "nobody is mailed about a contact's own absence, when it starts or when it ends" {
   play(() => {
     (home, since) = (two_families(), checkpoint())
-    home.tom.client.send(marking(home.tom, "On holiday"))
+    home.tom.send(marking(home.tom, "On holiday"))
     come_back(home.tom)
     expect mails(since).is_empty()
   })
@@ -47,9 +46,9 @@ test "the mail outlasts a relay that's down and a crash, and isn't sent for a di
   play(() => {
     home = two_families()
     set_peer("smtp", :down)
-    home.priya.client.send(marking(home.tom, "No reply"))
+    home.priya.send(marking(home.tom, "No reply"))
     for is_disabled in [true, false] {
-      home.priya.client.send(Server.people.set_disabled(home.june.id, is_disabled))
+      home.priya.send(Server.people.set_disabled(home.june.id, is_disabled))
     }
 
     wait(1m)
@@ -65,7 +64,7 @@ test "the mail outlasts a relay that's down and a crash, and isn't sent for a di
 test "a record whose reply is lost, and is sent again, brings one mail" with test_tabs {
   play(() => {
     (home, since) = (two_families(), checkpoint())
-    desk = home.priya.client.open_tab("/residents/{home.edith.id}")
+    desk = home.priya.open_tab("/residents/{home.edith.id}")
     desk.click("Mark unreachable: Tom")
     desk.set_network(:lost_reply(1), only: "absences/start")
     desk.click("Record")
@@ -80,8 +79,8 @@ test "when a contact and staff record an absence at once, he's mailed just if th
     since = checkpoint()
     simulate(only: [], () => {
       is_saved = tasks.map_index(3, i => {
-        client = if i == 0 { copy tom.client } else { copy manager }
-        client.post_call(marking(tom, "Away")).status() == 200
+        person = if i == 0 { copy tom } else { copy manager }
+        person.post_call(marking(tom, "Away")).status() == 200
       })
 
       expect is_saved.count(it => it) == 1

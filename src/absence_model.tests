@@ -2,17 +2,16 @@
 // compares their mail and their first screen after every step.
 import calls { Seen }
 import test_tabs
-import server/scenarios { Checkpoint, TestClient, checkpoint, kill, start, wait }
+import server/scenarios { Checkpoint, checkpoint, kill, start, wait }
 import ./absences
-import ./account { signed_in }
-import ./cast { Actor, new_contact, new_nurse, new_resident, setting_order }
+import ./cast { Actor, invited, new_contact, new_resident, setting_order, signed_in }
 import ./contacts { ContactDetails }
 import ./main { play }
 import ./people
 import ./reading { mails }
 import ./residents
 
-type Recorder = nurse | manager | zed | edith
+type Recorder = priya | manager | zed | edith
 type Length = no_end | an_hour | already_over
 
 type Step =
@@ -46,29 +45,29 @@ fn Model.may_mark_back(self, recorder: Recorder) -> Bool {
 }
 
 data Run {
-  nurse: TestClient,
-  manager: TestClient,
+  priya: Actor,
+  manager: Actor,
   edith: Actor,
   zed: Actor,
   began: Checkpoint,
   model: Model = Model {},
 }
 
-fn Run.client(self, recorder: Recorder) -> TestClient {
+fn Run.actor(self, recorder: Recorder) -> Actor {
   match recorder {
-    :nurse => @nurse
+    :priya => @priya
     :manager => @manager
-    :zed => @zed.client
-    :edith => @edith.client
+    :zed => @zed
+    :edith => @edith
   }
 }
 
 fn Run.seen(self) -> Seen<Moment?> {
   if @model.is_disabled {
-    return Seen.of(@nurse.send(Server.absences.list()).first()?.absence.recorded.at)
+    return Seen.of(@priya.send(Server.absences.list()).first()?.absence.recorded.at)
   }
 
-  Seen.of(@zed.client.send(Server.absences.mine())?.recorded.at)
+  Seen.of(@zed.send(Server.absences.mine())?.recorded.at)
 }
 
 fn Run.take_step(edit self, step: Step) {
@@ -76,10 +75,10 @@ fn Run.take_step(edit self, step: Step) {
     :mark(recorder, length) => @mark(recorder, length)
     :mark_from_stale_screen(recorder) => {
       call = Server.absences.start(@zed.id, Seen.of(some(Moment.epoch())), "", none)
-      expect @client(recorder).post_call(call).status() != 200
+      expect @actor(recorder).post_call(call).status() != 200
     }
     :mark_back(recorder) => {
-      reply = @client(recorder).post_call(Server.absences.end(@zed.id, @seen()))
+      reply = @actor(recorder).post_call(Server.absences.end(@zed.id, @seen()))
       expect (reply.status() == 200) == @model.may_mark_back(recorder)
       if @model.may_mark_back(recorder) { @model.away = none }
     }
@@ -89,9 +88,9 @@ fn Run.take_step(edit self, step: Step) {
     }
     :disable_or_enable => {
       @model.is_disabled = not @model.is_disabled
-      @nurse.send(Server.people.set_disabled(@zed.id, @model.is_disabled))
+      @priya.send(Server.people.set_disabled(@zed.id, @model.is_disabled))
       if @model.is_disabled and @model.is_contact { @model.away = :no_end }
-      if not @model.is_disabled { @zed.client = signed_in("Zed") }
+      if not @model.is_disabled { @zed = signed_in("Zed") }
     }
     :restart => {
       kill()
@@ -100,11 +99,11 @@ fn Run.take_step(edit self, step: Step) {
     :name_or_take_off => @set_named(@model.is_contact and not @model.is_named)
     :move_out_or_in => {
       @model.has_moved_out = not @model.has_moved_out
-      @nurse.send(Server.residents.set_moved_out(@edith.id, @model.has_moved_out))
+      @priya.send(Server.residents.set_moved_out(@edith.id, @model.has_moved_out))
     }
     :remove_or_add => @remove_or_add()
     :press_im_back => if @model.away is not none and not @model.is_disabled {
-      tab = @zed.client.open_tab("/")
+      tab = @zed.open_tab("/")
       tab.click("I'm back")
       tab.close()
       @model.away = none
@@ -119,34 +118,34 @@ fn Run.mark(edit self, recorder: Recorder, length: Length) {
     :already_over => Clock.now() - 1h
   }
 
-  reply = @client(recorder).post_call(Server.absences.start(@zed.id, @seen(), "No reply", until))
+  reply = @actor(recorder).post_call(Server.absences.start(@zed.id, @seen(), "No reply", until))
   is_accepted = @model.may_mark(recorder) and length != :already_over
   expect (reply.status() == 200) == is_accepted
   if not is_accepted { return }
   @model.away = length
-  if recorder is :nurse | :manager { @model.mails += 1 }
+  if recorder is :priya | :manager { @model.mails += 1 }
 }
 
 fn Run.set_named(edit self, is_named: Bool) {
   @model.is_named = is_named
-  @edith.client.send(setting_order(@nurse, @edith, :outings, if is_named { [@zed.id] } else { [] }))
+  @edith.send(setting_order(@priya, @edith, :outings, if is_named { [@zed.id] } else { [] }))
 }
 
 fn Run.remove_or_add(edit self) {
   if @model.is_contact {
     @set_named(false)
-    @nurse.send(Server.contacts.remove(@edith.id, @zed.id))
+    @priya.send(Server.contacts.remove(@edith.id, @zed.id))
     @model.is_contact = false
   } else if not @model.is_disabled {
     details = ContactDetails { relationship: "Friend", phone: "" }
-    _ = @nurse.send(Server.contacts.add(@edith.id, "Zed", "zed@example.com", details))
+    _ = @priya.send(Server.contacts.add(@edith.id, "Zed", "zed@example.com", details))
     @model.is_contact = true
   }
 }
 
 fn Run.compare_first_screen(self) {
   if @model.is_disabled { return }
-  tab = @zed.client.open_tab("/")
+  tab = @zed.open_tab("/")
   (is_away, has_orders) = (@model.away is not none, @model.is_named and not @model.has_moved_out)
   expect tab.is_visible("I'm back") == is_away and tab.screen().contains("Unreachable") == is_away
   expect tab.screen().contains("Unreachable until") == (@model.away == :an_hour)
@@ -162,10 +161,10 @@ fn Run.compare_mail(self) {
 // Zed begins as Edith's deputy for outings.
 fn play_steps(steps: [Step]) {
   play(() => {
-    nurse = new_nurse()
-    edith = new_resident(nurse, "Edith")
-    zed = new_contact(nurse, edith, "Zed")
-    var run = Run { nurse, manager: signed_in("admin"), edith, zed, began: checkpoint() }
+    priya = invited("Priya", :staff)
+    edith = new_resident(priya, "Edith")
+    zed = new_contact(priya, edith, "Zed")
+    var run = Run { priya, manager: signed_in("admin"), edith, zed, began: checkpoint() }
     run.set_named(true)
     for step in steps {
       run.take_step(step)
@@ -183,5 +182,5 @@ test "a contact is mailed once for each absence that staff record, and can see i
 }
 
 test "so he can if he's removed as a contact before he signs in" with scenarios, test_tabs {
-  play_steps([:mark(:nurse, :no_end), :remove_or_add, :press_im_back, :remove_or_add])
+  play_steps([:mark(:priya, :no_end), :remove_or_add, :press_im_back, :remove_or_add])
 }

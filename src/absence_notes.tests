@@ -12,7 +12,7 @@ const hip = "No reply about Edith's hip operation"
 
 // Whether these words reach the reader's browser, on any screen that could have an absence.
 fn is_sent(home: TwoFamilies, reader: Actor, question_id: Str, words: Str) -> Bool {
-  tab = reader.client.open_tab("/")
+  tab = reader.open_tab("/")
   for resident in [home.edith, home.arthur] { tab.visit("/residents/{resident.id}") }
   tab.visit("/questions/{question_id}")
   tab.visit("/decisions")
@@ -24,14 +24,14 @@ fn expect_only_staff_read_it(home: TwoFamilies, id: Str) {
     expect not is_sent(home, outsider, id, "hip operation")
   }
 
-  desk = home.omar.client.open_tab("/questions/{id}")
+  desk = home.omar.open_tab("/questions/{id}")
   expect desk.has_text(css(".receipt"), "Unreachable: {hip}")
   for resident in [home.edith, home.arthur] {
     desk.visit("/residents/{resident.id}")
     expect desk.has_text(css(".history"), hip)
   }
 
-  tab = home.arthur.client.open_tab("/questions/{id}")
+  tab = home.arthur.open_tab("/questions/{id}")
   expect tab.texts(css(".receipt .chain p")) == ["Couldn't decide", "Unreachable", "Answered"]
   expect tab.has_text(css(".receipt li", showing: "Tom"), "Recorded by Priya, Mar 1, 2027, 9:")
   tab.visit("/residents/{home.arthur.id}")
@@ -43,11 +43,11 @@ test "what staff write about Tom's absence reaches neither family, then or later
   set_time_limit(2m)
   play(() => {
     home = two_families()
-    home.priya.client.send(marking(home.tom, hip))
+    home.priya.send(marking(home.tom, hip))
     id = home.ask(home.arthur, :spending)
     expect not is_sent(home, home.june, id, "hip operation")
-    home.june.client.send(Server.answers.give(id, 1, :yes, ""))
-    expect home.omar.client.open_tab("/").has_text(css("#away"), hip)
+    home.june.send(Server.answers.give(id, 1, :yes, ""))
+    expect home.omar.open_tab("/").has_text(css("#away"), hip)
     expect_only_staff_read_it(home, id)
 
     come_back(home.tom)
@@ -61,16 +61,16 @@ test "what Tom writes about his own is for him and staff" {
   set_time_limit(2m)
   play(() => {
     home = two_families()
-    home.tom.client.send(marking(home.tom, "On holiday"))
+    home.tom.send(marking(home.tom, "On holiday"))
     id = home.ask(home.edith, :spending)
-    home.sarah.client.send(Server.answers.give(id, 1, :yes, ""))
+    home.sarah.send(Server.answers.give(id, 1, :yes, ""))
     for reader in [home.tom, home.priya] {
-      tab = reader.client.open_tab("/questions/{id}")
+      tab = reader.open_tab("/questions/{id}")
       expect tab.has_text(css(".receipt"), "Unreachable: On holiday")
     }
 
     for outsider in [home.edith, home.sarah] {
-      expect outsider.client.open_tab("/questions/{id}").has_text(css(".receipt"), "Unreachable")
+      expect outsider.open_tab("/questions/{id}").has_text(css(".receipt"), "Unreachable")
       expect not is_sent(home, outsider, id, "On holiday")
     }
   })
@@ -79,10 +79,10 @@ test "what Tom writes about his own is for him and staff" {
 test "the form says who can read the note" {
   play(() => {
     home = two_families()
-    desk = home.priya.client.open_tab("/residents/{home.edith.id}")
+    desk = home.priya.open_tab("/residents/{home.edith.id}")
     desk.click("Mark unreachable: Tom")
     expect desk.is_visible("Only staff can read this.")
-    tab = home.tom.client.open_tab("/")
+    tab = home.tom.open_tab("/")
     tab.click("I'm away")
     expect tab.is_visible("Only you and staff can read this.")
   })

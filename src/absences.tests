@@ -1,8 +1,7 @@
 import test_tabs { css }
 import server/scenarios { becomes_true, kill, wait }
-import ./account { signed_in }
 import ./cast {
-  Actor, come_back, family, go_away, new_contact, new_nurse, new_resident, set_able, speaker_for,
+  come_back, family, go_away, invited, new_contact, new_resident, set_able, signed_in, speaker_for,
   today_at,
 }
 import ./contacts { ContactDetails }
@@ -15,16 +14,16 @@ with scenarios
 test "authority goes down the order as deputies become unreachable, and back up" with test_tabs {
   play(() => {
     home = family()
-    set_able(home.nurse, home.edith, :outings, false)
-    tab = home.nurse.open_tab("/residents/{home.edith.id}")
+    set_able(home.priya, home.edith, :outings, false)
+    tab = home.priya.open_tab("/residents/{home.edith.id}")
     tab.click("Mark unreachable: Sarah")
     tab.type("Note", "No reply")
     tab.click("Record")
     expect tab.texts(css("#subject-outings .chain p"))
       == ["Can't decide at present", "Unreachable: No reply", "Answers now", "Standing by"]
 
-    go_away(home.tom.client, home.tom)
-    go_away(home.nurse, home.june)
+    go_away(home.tom, home.tom)
+    go_away(home.priya, home.june)
     expect speaker_for(home, :outings) == "nobody" and speaker_for(home, :spending) == "Edith"
     come_back(home.june)
     expect speaker_for(home, :outings) == "June"
@@ -36,15 +35,15 @@ test "authority goes down the order as deputies become unreachable, and back up"
 test "an absence ends by itself at its time, even across a restart" {
   play(() => {
     home = family()
-    set_able(home.nurse, home.edith, :outings, false)
-    go_away(home.nurse, home.sarah, until: today_at(11))
+    set_able(home.priya, home.edith, :outings, false)
+    go_away(home.priya, home.sarah, until: today_at(11))
     wait(110m)
     expect speaker_for(home, :outings) == "Tom"
     kill()
     scenarios.start([])
     wait(10m)
     expect speaker_for(home, :outings) == "Sarah"
-    newest = copy home.nurse.send(Server.history.list(home.edith.id, none)).events[0].event
+    newest = copy home.priya.send(Server.history.list(home.edith.id, none)).events[0].event
     expect newest.what == :came_back("Sarah")
   })
 }
@@ -52,10 +51,10 @@ test "an absence ends by itself at its time, even across a restart" {
 test "an absence can't end in the past, or be changed from a screen that's behind" {
   play(() => {
     home = family()
-    expect go_away(home.nurse, home.sarah, until: today_at(8)) fails e
+    expect go_away(home.priya, home.sarah, until: today_at(8)) fails e
       and e.message == "That time has already passed."
-    go_away(home.nurse, home.sarah)
-    expect go_away(home.nurse, home.sarah) fails e and e.code == "changed_elsewhere"
+    go_away(home.priya, home.sarah)
+    expect go_away(home.priya, home.sarah) fails e and e.code == "changed_elsewhere"
   })
 }
 
@@ -64,16 +63,16 @@ test "a deputy can't go away and come back without end, but staff can still reco
   play(() => {
     home = family()
     for _ in 0..30 {
-      go_away(home.sarah.client, home.sarah)
+      go_away(home.sarah, home.sarah)
       come_back(home.sarah)
     }
 
-    tab = home.sarah.client.open_tab("/")
+    tab = home.sarah.open_tab("/")
     tab.click("I'm away")
     tab.click("Record")
-    expect home.sarah.client.send(Server.absences.mine()) is none
+    expect home.sarah.send(Server.absences.mine()) is none
     expect tab.has_text(css("dialog"), "too many changes")
-    go_away(home.nurse, home.sarah)
+    go_away(home.priya, home.sarah)
     come_back(home.sarah)
   })
 }
@@ -81,18 +80,18 @@ test "a deputy can't go away and come back without end, but staff can still reco
 test "a fallback deputy can't take over by saying that the first is away" {
   play(() => {
     home = family()
-    expect go_away(home.tom.client, home.sarah) fails e and e.kind is :not_found
-    expect go_away(home.edith.client, home.sarah) fails e and e.kind is :not_found
+    expect go_away(home.tom, home.sarah) fails e and e.kind is :not_found
+    expect go_away(home.edith, home.sarah) fails e and e.kind is :not_found
   })
 }
 
 test "a deputy whose account is disabled is passed over, and can't be marked as back" {
   play(() => {
     (home, manager) = (family(), signed_in("admin"))
-    set_able(home.nurse, home.edith, :outings, false)
+    set_able(home.priya, home.edith, :outings, false)
     manager.send(Server.people.set_disabled(home.sarah.id, true))
     expect speaker_for(home, :outings) == "Tom"
-    expect home.nurse.send(Server.absences.end(home.sarah.id, Seen.of(none))) fails e
+    expect home.priya.send(Server.absences.end(home.sarah.id, Seen.of(none))) fails e
       and e.message.contains("account is disabled")
   })
 }
@@ -100,14 +99,14 @@ test "a deputy whose account is disabled is passed over, and can't be marked as 
 test "a disabled deputy stays away past their own return, until they're enabled and said to be back" {
   play(() => {
     home = family()
-    set_able(home.nurse, home.edith, :outings, false)
-    go_away(home.sarah.client, home.sarah, until: today_at(10))
-    home.nurse.send(Server.people.set_disabled(home.sarah.id, true))
+    set_able(home.priya, home.edith, :outings, false)
+    go_away(home.sarah, home.sarah, until: today_at(10))
+    home.priya.send(Server.people.set_disabled(home.sarah.id, true))
     wait(2h)
     expect speaker_for(home, :outings) == "Tom"
-    home.nurse.send(Server.people.set_disabled(home.sarah.id, false))
+    home.priya.send(Server.people.set_disabled(home.sarah.id, false))
     expect speaker_for(home, :outings) == "Tom"
-    come_back(Actor { id: home.sarah.id, client: signed_in("Sarah") })
+    come_back(signed_in("Sarah"))
     expect speaker_for(home, :outings) == "Sarah"
   })
 }
@@ -115,8 +114,8 @@ test "a disabled deputy stays away past their own return, until they're enabled 
 test "a deputy sees where they stand, and says when they're away and back" with test_tabs {
   play(() => {
     home = family()
-    set_able(home.nurse, home.edith, :outings, false)
-    (tab, desk) = (home.sarah.client.open_tab("/"), home.nurse.open_tab("/"))
+    set_able(home.priya, home.edith, :outings, false)
+    (tab, desk) = (home.sarah.open_tab("/"), home.priya.open_tab("/"))
     expect tab.texts(css("#standing li strong")) == ["Spending for Edith", "Outings for Edith"]
     expect tab.texts(css("#standing li small"))
       == ["You're the second deputy", "You're the first deputy"]
@@ -134,19 +133,19 @@ test "a deputy sees where they stand, and says when they're away and back" with 
 
 test "an absence counts for each of a deputy's residents, and is listed while they're a contact" {
   play(() => {
-    nurse = new_nurse()
-    residents = [new_resident(nurse, "Edith"), new_resident(nurse, "Arthur")]
-    tom = new_contact(nurse, residents[0], "Tom")
+    priya = invited("Priya", :staff)
+    residents = [new_resident(priya, "Edith"), new_resident(priya, "Arthur")]
+    tom = new_contact(priya, residents[0], "Tom")
     details = ContactDetails { relationship: "Son", phone: "" }
-    _ = nurse.send(Server.contacts.add(residents[1].id, "Tom", "tom@example.com", details))
-    go_away(nurse, tom)
+    _ = priya.send(Server.contacts.add(residents[1].id, "Tom", "tom@example.com", details))
+    go_away(priya, tom)
     for resident in residents {
-      expect nurse.send(Server.history.list(resident.id, none)).events[0].event.what
+      expect priya.send(Server.history.list(resident.id, none)).events[0].event.what
         == :went_away("Tom", none)
-      expect nurse.send(Server.absences.list()).map(away => away.person.name) == ["Tom"]
-      nurse.send(Server.contacts.remove(resident.id, tom.id))
+      expect priya.send(Server.absences.list()).map(away => away.person.name) == ["Tom"]
+      priya.send(Server.contacts.remove(resident.id, tom.id))
     }
 
-    expect nurse.send(Server.absences.list()).is_empty()
+    expect priya.send(Server.absences.list()).is_empty()
   })
 }

@@ -3,9 +3,8 @@ import test_tabs { BrowserTab, css }
 import server/scenarios { anonymous, becomes_true, kill, start, wait }
 import ./cast {
   Family, answer_of, answering, ask, come_back, family, go_away, new_contact, new_resident,
-  set_able, setting_order, today_at,
+  set_able, setting_order, signed_in, today_at,
 }
-import ./account { signed_in }
 import ./main { play }
 import ./questions
 
@@ -16,8 +15,8 @@ const ended = "Your authority ended after you opened this question, so your answ
 // Edith can't decide about outings, and Sarah is away, so this question is with Tom.
 fn with_tom(sarah_returns: Moment? = none) -> (Family, Text) {
   home = family()
-  set_able(home.nurse, home.edith, :outings, false)
-  go_away(home.nurse, home.sarah, until: sarah_returns)
+  set_able(home.priya, home.edith, :outings, false)
+  go_away(home.priya, home.sarah, until: sarah_returns)
   id = ask(home, :outings, "Seaside?")
   (home, id)
 }
@@ -33,7 +32,7 @@ test "a resident answers for herself, and the receipt says why" with test_tabs {
   play(() => {
     home = family()
     _ = ask(home, :outings, "Seaside?")
-    tab = home.edith.client.open_tab("/")
+    tab = home.edith.open_tab("/")
     tab.click("Seaside?")
     tab.click("Send answer")
     expect tab.count(css(".outcome")) == 0
@@ -48,18 +47,18 @@ test "a resident answers for herself, and the receipt says why" with test_tabs {
 test "a fallback's receipt names who was ahead, and stays as it was" with test_tabs {
   play(() => {
     (home, id) = with_tom()
-    tab = home.tom.client.open_tab("/questions/{id}")
+    tab = home.tom.open_tab("/questions/{id}")
     say(tab, "Yes")
     come_back(home.sarah)
-    set_able(home.nurse, home.edith, :outings, true)
-    home.edith.client.send(setting_order(home.nurse, home.edith, :outings, [home.june.id]))
+    set_able(home.priya, home.edith, :outings, true)
+    home.edith.send(setting_order(home.priya, home.edith, :outings, [home.june.id]))
     tab.reload()
     expect tab.texts(css(".why")) == [
       "Edith was recorded as unable to decide about outings. Tom was the second deputy, and Sarah, who was ahead, was unreachable.",
     ]
     expect tab.texts(css(".receipt .chain strong")) == ["Edith", "Sarah", "Tom"]
     expect tab.texts(css(".receipt .chain p")) == ["Couldn't decide", "Unreachable", "Answered"]
-    expect home.nurse.open_tab("/questions/{id}").texts(css(".receipt .chain p"))
+    expect home.priya.open_tab("/questions/{id}").texts(css(".receipt .chain p"))
       == ["Couldn't decide", "Unreachable: On holiday", "Answered"]
   })
 }
@@ -67,12 +66,12 @@ test "a fallback's receipt names who was ahead, and stays as it was" with test_t
 test "the form goes when authority ends, and doesn't come back until it's reopened" with test_tabs {
   play(() => {
     (home, id) = with_tom()
-    tab = home.tom.client.open_tab("/questions/{id}")
+    tab = home.tom.open_tab("/questions/{id}")
     tab.click("No")
     tab.type("Anything to add? (optional)", "Take her coat")
     come_back(home.sarah)
     expect becomes_true(5s, () => tab.has_text(css(".notice"), "Your authority ended"))
-    go_away(home.nurse, home.sarah)
+    go_away(home.priya, home.sarah)
     expect becomes_true(5s, () => tab.is_visible("Open it again"))
     expect not tab.is_visible("Send answer")
     expect tab.texts(css(".trail p")) == ["Put to Tom", "Passed to Sarah", "Passed to Tom"]
@@ -87,7 +86,7 @@ test "the form goes when authority ends, and doesn't come back until it's reopen
 test "an answer that's on its way when authority ends is refused, in plain words" with test_tabs {
   play(() => {
     (home, id) = with_tom()
-    tab = home.tom.client.open_tab("/questions/{id}")
+    tab = home.tom.open_tab("/questions/{id}")
     tab.set_network(:late_request(1s))
     say(tab, "Yes")
     come_back(home.sarah)
@@ -99,7 +98,7 @@ test "an answer that's on its way when authority ends is refused, in plain words
 test "an answer is saved once, whatever the network does" with test_tabs {
   play(() => {
     (home, id) = with_tom()
-    tab = home.tom.client.open_tab("/questions/{id}")
+    tab = home.tom.open_tab("/questions/{id}")
     tab.set_network(each(:lost_request(1), :lost_reply(1), :repeat(5s)))
     say(tab, "Yes")
     wait(45s)
@@ -112,7 +111,7 @@ type Interruption = reload | other_screen | restart | other_change | lost_turn |
 test "a comment is sent as it was typed, whatever interrupts its author" with test_tabs {
   play(() => {
     (home, id) = with_tom()
-    tab = home.tom.client.open_tab("/questions/{id}")
+    tab = home.tom.open_tab("/questions/{id}")
     tab.type("Anything to add? (optional)", "Take her coat")
     match each(Interruption.all) {
       :reload => tab.reload()
@@ -124,22 +123,22 @@ test "a comment is sent as it was typed, whatever interrupts its author" with te
         kill()
         start([])
       }
-      :other_change => go_away(home.nurse, home.june)
+      :other_change => go_away(home.priya, home.june)
       :lost_turn => {
-        set_able(home.nurse, home.edith, :outings, true)
+        set_able(home.priya, home.edith, :outings, true)
         wait(5s)
-        set_able(home.nurse, home.edith, :outings, false)
+        set_able(home.priya, home.edith, :outings, false)
       }
       :lost_turn_offline => {
         tab.set_network(:offline)
-        go_away(home.nurse, home.tom)
+        go_away(home.priya, home.tom)
         come_back(home.tom)
         tab.set_network(:ok)
       }
     }
 
     wait(1m)
-    if home.nurse.send(Server.questions.one(id)).turns.size > 1 { tab.click("Open it again") }
+    if home.priya.send(Server.questions.one(id)).turns.size > 1 { tab.click("Open it again") }
     say(tab, "Yes")
     expect answer_of(home, id)?.comment == "Take her coat"
   })
@@ -151,18 +150,13 @@ test "nobody but the person whose turn it is can answer" {
   play(() => {
     (home, id) = with_tom()
     late = answering(home, id)
-    for other in [
-      copy home.edith.client,
-      copy home.sarah.client,
-      copy home.nurse,
-      signed_in("admin"),
-    ] {
+    for other in [copy home.edith, copy home.sarah, copy home.priya, signed_in("admin")] {
       expect other.send(late) fails e and e.message == "Only Tom can answer this question."
     }
 
-    stranger = new_contact(home.nurse, new_resident(home.nurse, "Arthur"), "Mal")
-    expect stranger.client.send(late) fails e and e.kind is :not_found
-    expect home.june.client.send(late) fails e and e.kind is :not_found
+    stranger = new_contact(home.priya, new_resident(home.priya, "Arthur"), "Mal")
+    expect stranger.send(late) fails e and e.kind is :not_found
+    expect home.june.send(late) fails e and e.kind is :not_found
     expect anonymous().send(late) fails e and e.kind is :signed_out
     expect answer_of(home, id) is none
   })
@@ -183,8 +177,8 @@ test "an answer is refused however its author's authority ended" {
     match each(Ending.all) {
       :first_is_back => come_back(home.sarah)
       :absence_runs_out => wait(1h)
-      :resident_recovers => set_able(home.nurse, home.edith, :outings, true)
-      :goes_away => go_away(home.nurse, home.tom)
+      :resident_recovers => set_able(home.priya, home.edith, :outings, true)
+      :goes_away => go_away(home.priya, home.tom)
       :is_taken_off => manager.send(setting_order(manager, home.edith, :outings, [], "Court order"))
       :is_outranked => {
         manager.send(
@@ -193,7 +187,7 @@ test "an answer is refused however its author's authority ended" {
       }
     }
 
-    expect home.tom.client.send(opened) fails e and e.message == ended
+    expect home.tom.send(opened) fails e and e.message == ended
     expect answer_of(home, id) is none
   })
 }
@@ -202,8 +196,8 @@ test "a resident's answer is refused if she was found unable to decide after ope
   play(() => {
     home = family()
     opened = answering(home, ask(home, :outings, "Seaside?"))
-    set_able(home.nurse, home.edith, :outings, false)
-    expect home.edith.client.send(opened) fails e and e.message == ended
+    set_able(home.priya, home.edith, :outings, false)
+    expect home.edith.send(opened) fails e and e.message == ended
   })
 }
 
@@ -212,11 +206,11 @@ test "it's refused even if that authority has come back, until they open it agai
     (home, id) = with_tom()
     opened = answering(home, id)
     come_back(home.sarah)
-    go_away(home.nurse, home.sarah)
+    go_away(home.priya, home.sarah)
     kill()
     start([])
-    expect home.tom.client.send(opened) fails e and e.message.starts_with(ended)
-    home.tom.client.send(answering(home, id))
+    expect home.tom.send(opened) fails e and e.message.starts_with(ended)
+    home.tom.send(answering(home, id))
   })
 }
 
@@ -224,11 +218,10 @@ test "a change that leaves their authority alone doesn't get in the way" {
   play(() => {
     (home, id) = with_tom()
     opened = answering(home, id)
-    go_away(home.nurse, home.june)
-    set_able(home.nurse, home.edith, :spending, false)
-    home.tom.client.send(opened)
-    expect home.tom.client.send(opened) fails e
-      and e.message == "This question has already been answered."
+    go_away(home.priya, home.june)
+    set_able(home.priya, home.edith, :spending, false)
+    home.tom.send(opened)
+    expect home.tom.send(opened) fails e and e.message == "This question has already been answered."
   })
 }
 
@@ -238,11 +231,11 @@ test "when two deputies answer as the first comes back, one answer stands, with 
     simulate(only: [], () => {
       saved = tasks.map_index(3, i => {
         if i == 0 {
-          return home.tom.client.post_call(Server.answers.give(id, 1, :yes, "")).status() == 200
+          return home.tom.post_call(Server.answers.give(id, 1, :yes, "")).status() == 200
         }
 
         if i == 1 { come_back(home.sarah) }
-        home.sarah.client.post_call(Server.answers.give(id, 2, :no, "")).status() == 200
+        home.sarah.post_call(Server.answers.give(id, 2, :no, "")).status() == 200
       })
 
       answer = answer_of(home, id) else panic("Tom answers in time, or else Sarah does")
@@ -261,7 +254,7 @@ test "when an answer meets a withdrawal and an assessment, what's saved is what 
     simulate(only: [], () => {
       saved = tasks.map_index(3, i => {
         if i == 0 {
-          return edith.client.post_call(Server.answers.give(id, 1, :yes, "")).status() == 200
+          return edith.post_call(Server.answers.give(id, 1, :yes, "")).status() == 200
         }
 
         if i == 1 {
@@ -288,6 +281,6 @@ test "an answer and its receipt are saved once, even if the server crashes or it
     _ = simulate(() => tom.post_call(opened))
     tom.send(opened)
     expect answer_of(home, id)?.receipt.speaker()?.name == "Tom"
-    expect home.nurse.send(Server.questions.open()).is_empty()
+    expect home.priya.send(Server.questions.open()).is_empty()
   })
 }

@@ -1,10 +1,10 @@
 // A home with a realistic morning's business. It suits screenshots too, with `stet eval`.
-import server/scenarios { TestClient, wait }
+import server/scenarios { wait }
 import ../share/subject { Subject }
-import ./account { signed_in }
 import ./answers
 import ./cast {
-  Actor, Family, go_away, new_contact, new_nurse, new_resident, set_able, setting_order, today_at,
+  Actor, Family, go_away, invited, new_contact, new_resident, set_able, setting_order, signed_in,
+  today_at,
 }
 import ./question_rows { Cost, Details, Title }
 import ./questions
@@ -12,45 +12,43 @@ import ./questions
 pub data BusyHome { family: Family, open_id: Text, answered_id: Text, stuck_id: Text }
 
 pub fn busy_home() -> BusyHome {
-  nurse = new_nurse("Priya Nair")
-  edith = new_resident(nurse, "Edith Hale", "12")
-  arthur = new_resident(nurse, "Arthur Okonkwo", "7")
-  mabel = new_resident(nurse, "Mabel Fitzwilliam-Jones", "21")
-  sarah = new_contact(nurse, edith, "Sarah Whitfield", "Daughter")
-  tom = new_contact(nurse, edith, "Tom Hale", "Son")
-  june = new_contact(nurse, edith, "June Abbott", "Friend")
-  grace = new_contact(nurse, arthur, "Grace Okonkwo", "Niece")
-  edith.client.send(setting_order(nurse, edith, :spending, [tom.id, sarah.id]))
-  edith.client.send(setting_order(nurse, edith, :outings, [sarah.id, tom.id, june.id]))
-  edith.client.send(setting_order(nurse, edith, :visitors, [june.id]))
-  set_able(nurse, edith, :spending, false)
-  set_able(nurse, edith, :outings, false)
-  set_able(nurse, arthur, :spending, false)
+  priya = invited("Priya Nair", :staff)
+  edith = new_resident(priya, "Edith Hale", "12")
+  arthur = new_resident(priya, "Arthur Okonkwo", "7")
+  mabel = new_resident(priya, "Mabel Fitzwilliam-Jones", "21")
+  sarah = new_contact(priya, edith, "Sarah Whitfield", "Daughter")
+  tom = new_contact(priya, edith, "Tom Hale", "Son")
+  june = new_contact(priya, edith, "June Abbott", "Friend")
+  grace = new_contact(priya, arthur, "Grace Okonkwo", "Niece")
+  edith.send(setting_order(priya, edith, :spending, [tom.id, sarah.id]))
+  edith.send(setting_order(priya, edith, :outings, [sarah.id, tom.id, june.id]))
+  edith.send(setting_order(priya, edith, :visitors, [june.id]))
+  set_able(priya, edith, :spending, false)
+  set_able(priya, edith, :outings, false)
+  set_able(priya, arthur, :spending, false)
   signed_in("admin")
-    .send(setting_order(nurse, arthur, :spending, [grace.id], "Power of attorney, 4 May 2025"))
+    .send(setting_order(priya, arthur, :spending, [grace.id], "Power of attorney, 4 May 2025"))
 
-  answered_id = post(nurse, edith, :outings, "May Edith go to the concert at St Mark's?")
-  stuck_id = post(nurse, arthur, :spending, "Can we replace Arthur's glasses?", 89, today_at(10))
+  answered_id = post(priya, edith, :outings, "May Edith go to the concert at St Mark's?")
+  stuck_id = post(priya, arthur, :spending, "Can we replace Arthur's glasses?", 89, today_at(10))
   open_id =
-    post(nurse, edith, :outings, "May Edith join the seaside trip?", 18.5, today_at(65), trip)
-  _ = post(nurse, edith, :spending, "Shall we book the hairdresser every fortnight?", 22)
-  _ = post(nurse, edith, :visitors, "Would you like the vicar to call on Sunday?")
-  _ = post(nurse, mabel, :visitors, "May your nephew bring his dog?")
+    post(priya, edith, :outings, "May Edith join the seaside trip?", 18.5, today_at(65), trip)
+  _ = post(priya, edith, :spending, "Shall we book the hairdresser every fortnight?", 22)
+  _ = post(priya, edith, :visitors, "Would you like the vicar to call on Sunday?")
+  _ = post(priya, mabel, :visitors, "May your nephew bring his dog?")
 
   wait(25m)
-  go_away(sarah.client, sarah, until: today_at(200))
-  go_away(nurse, grace)
+  go_away(sarah, sarah, until: today_at(200))
+  go_away(priya, grace)
   wait(50m)
-  tom.client.send(
-    Server.answers.give(answered_id, 2, :yes, "She'd love that. Please take her warm coat.")
-  )
-  BusyHome { family: Family { nurse, edith, sarah, tom, june }, open_id, answered_id, stuck_id }
+  tom.send(Server.answers.give(answered_id, 2, :yes, "She'd love that. Please take her warm coat."))
+  BusyHome { family: Family { priya, edith, sarah, tom, june }, open_id, answered_id, stuck_id }
 }
 
 const trip = "The minibus leaves at 10 and is back by 4. Two carers are going, with her wheelchair."
 
 fn post(
-  nurse: TestClient,
+  priya: Actor,
   resident: Actor,
   subject: Subject,
   title: Title,
@@ -58,5 +56,5 @@ fn post(
   needed_by: Moment? = none,
   details: Details = "",
 ) -> Text {
-  nurse.send(Server.questions.post(resident.id, subject, title, details, cost, needed_by))
+  priya.send(Server.questions.post(resident.id, subject, title, details, cost, needed_by))
 }

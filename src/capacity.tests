@@ -1,6 +1,6 @@
 import test_tabs { css }
 import server/scenarios
-import ./cast { new_contact, new_nurse, new_resident, set_able }
+import ./cast { invited, new_contact, new_resident, set_able }
 import ./main { play }
 
 with scenarios
@@ -8,8 +8,8 @@ with scenarios
 test "staff record that a resident can't decide about one subject, and then that they can"
     with test_tabs {
   play(() => {
-    nurse = new_nurse()
-    tab = nurse.open_tab("/residents/{new_resident(nurse, "Edith").id}")
+    priya = invited("Priya", :staff)
+    tab = priya.open_tab("/residents/{new_resident(priya, "Edith").id}")
     expect tab.texts(css(".speaking strong")) == ["Edith", "Edith", "Edith"]
 
     tab.click("Record ability to decide")
@@ -36,24 +36,24 @@ test "staff record that a resident can't decide about one subject, and then that
 
 test "a record isn't saved over one that its author hasn't seen, or if it changes nothing" {
   play(() => {
-    nurse = new_nurse()
-    edith = new_resident(nurse, "Edith")
+    priya = invited("Priya", :staff)
+    edith = new_resident(priya, "Edith")
     all_able = Subject.all.map(subject => Ability { subject, is_able: true })
     unchanged = Server.capacity.record(edith.id, Edit.of(all_able, all_able), "Fine")
-    expect nurse.send(unchanged) fails e and e.message == "That's what is already recorded."
-    set_able(nurse, edith, :spending, false)
-    expect nurse.send(unchanged) fails e and e.code == "changed_elsewhere"
+    expect priya.send(unchanged) fails e and e.message == "That's what is already recorded."
+    set_able(priya, edith, :spending, false)
+    expect priya.send(unchanged) fails e and e.code == "changed_elsewhere"
   })
 }
 
 test "neither the resident nor a contact can make that record" {
   play(() => {
-    nurse = new_nurse()
-    edith = new_resident(nurse, "Edith")
+    priya = invited("Priya", :staff)
+    edith = new_resident(priya, "Edith")
     all_able = Subject.all.map(subject => Ability { subject, is_able: true })
     change = Edit.of(all_able, [Ability { subject: :spending, is_able: false }])
-    for client in [new_contact(nurse, edith, "Tom").client, copy edith.client] {
-      expect client.send(Server.capacity.record(edith.id, change, "Why")) fails e
+    for person in [new_contact(priya, edith, "Tom"), copy edith] {
+      expect person.send(Server.capacity.record(edith.id, change, "Why")) fails e
         and e.kind is :forbidden
     }
   })

@@ -1,97 +1,121 @@
 // The people whom the scenes share.
 import calls { Edit, ExportCall, Seen }
+import test_tabs { BrowserTab }
 import time
-import server/scenarios { TestClient, anonymous, checkpoint }
+import server/scenarios { Reply, TestClient, anonymous, as_user, checkpoint }
 import ./absences
-import ./account { email_of, mailed_code, signed_in }
+import ./account
 import ../share/authority { Chain }
 import ../share/subject { Subject }
 import ./answers
 import ./capacity { Ability }
 import ./contacts { ContactDetails }
 import ./orders
-import ./people { invited }
+import ./people
 import ./question_rows { Answer, Title }
 import ./questions
+import ./reading { mailed_code }
 import ./reset
+import ./roles { Role }
 import ./residents
 import ./rows { DeputyIds, Reason, Relationship, Room, UserName }
 
-// Someone who is signed in.
+// Someone in a scene. `Server.FILE.NAME(…)` makes the call that the page would, for them to send.
 pub data Actor { id: Text, client: TestClient }
 
-pub data Family { nurse: TestClient, edith: Actor, sarah: Actor, tom: Actor, june: Actor }
+// Returns the call's result, or fails as it would on the page.
+pub fn Actor.send<T: Owned>(self, call: ExportCall<T>) -> T { @client.send(call) }
+
+// Returns the whole reply.
+pub fn Actor.post_call<T: Owned>(self, call: ExportCall<T>) -> Reply { @client.post_call(call) }
+
+pub fn Actor.open_tab(self, address: Str) -> BrowserTab { @client.open_tab(address) }
+
+// Edith Hale's address is edith@example.com.
+pub fn email_of(name: Str) -> Text { "{name.cut(' ').0.lower_ascii()}@example.com" }
+
+// The settings in `play` add a manager, who is `signed_in("admin")`.
+pub fn signed_in(name: Str) -> Actor {
+  signing_in = Server.account.sign_in(email_of(name), "a-password")
+  client = as_user(name).with_login(anonymous().post_call(signing_in))
+  Actor { id: client.send(Server.account.me()).id, client }
+}
+
+// Someone who can't sign in, or hasn't. What they send comes from a visitor.
+pub fn not_signed_in(id: Str) -> Actor { Actor { id, client: anonymous() } }
+
+// Someone whom the first manager has invited, and who has accepted.
+pub fn invited(name: Str, role: Role = :member) -> Actor {
+  admin = signed_in("admin")
+  accepting(name, () => admin.send(Server.people.invite(name, email_of(name), role)))
+}
+
+pub data Family { priya: Actor, edith: Actor, sarah: Actor, tom: Actor, june: Actor }
 
 // Edith can decide about everything. Her deputies are Tom and then Sarah for spending; Sarah, Tom
 // and then June for outings; and nobody for visitors.
 pub fn family() -> Family {
-  nurse = new_nurse()
-  edith = new_resident(nurse, "Edith")
-  sarah = new_contact(nurse, edith, "Sarah", "Daughter")
-  tom = new_contact(nurse, edith, "Tom", "Son")
-  june = new_contact(nurse, edith, "June")
-  edith.client.send(setting_order(nurse, edith, :spending, [tom.id, sarah.id]))
-  edith.client.send(setting_order(nurse, edith, :outings, [sarah.id, tom.id, june.id]))
-  Family { nurse, edith, sarah, tom, june }
+  priya = invited("Priya", :staff)
+  edith = new_resident(priya, "Edith")
+  sarah = new_contact(priya, edith, "Sarah", "Daughter")
+  tom = new_contact(priya, edith, "Tom", "Son")
+  june = new_contact(priya, edith, "June")
+  edith.send(setting_order(priya, edith, :spending, [tom.id, sarah.id]))
+  edith.send(setting_order(priya, edith, :outings, [sarah.id, tom.id, june.id]))
+  Family { priya, edith, sarah, tom, june }
 }
 
 // The same, but Edith has chosen Tom and then Sarah for visitors too.
 pub fn visiting_family() -> Family {
   home = family()
-  home.edith.client.send(setting_order(home.nurse, home.edith, :visitors, [
-    home.tom.id,
-    home.sarah.id,
-  ]))
+  home.edith.send(setting_order(home.priya, home.edith, :visitors, [home.tom.id, home.sarah.id]))
   home
 }
 
-pub fn new_nurse(name: Str = "Priya") -> TestClient { invited(name, :staff).0 }
-
-pub fn new_resident(nurse: TestClient, name: UserName, room: Room = "12") -> Actor {
-  accepting(name, () => nurse.send(Server.residents.admit(name, email_of(name), room)))
+pub fn new_resident(staff: Actor, name: UserName, room: Room = "12") -> Actor {
+  accepting(name, () => staff.send(Server.residents.admit(name, email_of(name), room)))
 }
 
-// Nobody can sign in as this resident, so the client is a visitor's.
-pub fn new_resident_without_account(nurse: TestClient, name: UserName, room: Room = "21") -> Actor {
-  Actor { id: nurse.send(Server.residents.admit(name, "", room)), client: anonymous() }
+pub fn new_resident_without_account(staff: Actor, name: UserName, room: Room = "21") -> Actor {
+  not_signed_in(staff.send(Server.residents.admit(name, "", room)))
 }
 
 pub fn new_contact(
-  nurse: TestClient,
+  staff: Actor,
   resident: Actor,
   name: UserName,
   relationship: Relationship = "Friend",
 ) -> Actor {
   details = ContactDetails { relationship, phone: "07700 900123" }
-  accepting(name, () => nurse.send(Server.contacts.add(resident.id, name, email_of(name), details)))
+  accepting(name, () => staff.send(Server.contacts.add(resident.id, name, email_of(name), details)))
 }
 
-// Runs `invite`, which returns the new account's id, and then has that person accept and sign in.
-fn accepting(name: Str, invite: fn() -> Text fails calls.CallError) -> Actor {
+// Runs `invite`, and then has that person accept and sign in.
+fn accepting<T>(name: Str, invite: fn() -> T fails calls.CallError) -> Actor {
   since = checkpoint()
-  id = invite()
+  _ = invite()
   anonymous().send(Server.reset.set_password(mailed_code(name, since), "a-password"))
-  Actor { id, client: signed_in(name) }
+  signed_in(name)
 }
 
-pub fn set_able(nurse: TestClient, resident: Actor, subject: Subject, is_able: Bool) {
-  chains = nurse.send(Server.residents.one(resident.id)).chains
+pub fn set_able(staff: Actor, resident: Actor, subject: Subject, is_able: Bool) {
+  chains = staff.send(Server.residents.one(resident.id)).chains
   saved = chains.map(chain => Ability { subject: chain.subject, is_able: chain.is_able })
   change = Edit.of(saved, [Ability { subject, is_able }])
-  _ = nurse.send(Server.capacity.record(resident.id, change, "Assessed this morning"))
+  _ = staff.send(Server.capacity.record(resident.id, change, "Assessed this morning"))
 }
 
-pub fn chain_of(viewer: TestClient, resident: Actor, subject: Subject) -> Chain {
+pub fn chain_of(viewer: Actor, resident: Actor, subject: Subject) -> Chain {
   copy viewer.send(Server.residents.one(resident.id)).chains[Int(subject)]
 }
 
 pub fn speaker_for(home: Family, subject: Subject) -> Text {
-  chain_of(home.nurse, home.edith, subject).speaker()?.name else "nobody"
+  chain_of(home.priya, home.edith, subject).speaker()?.name else "nobody"
 }
 
 // The call that replaces the order which `viewer` sees now.
 pub fn setting_order(
-  viewer: TestClient,
+  viewer: Actor,
   resident: Actor,
   subject: Subject,
   ids: List<Text>,
@@ -102,13 +126,13 @@ pub fn setting_order(
 }
 
 // Has `recorder` say that a deputy who was reachable no longer is.
-pub fn go_away(recorder: TestClient, deputy: Actor, until: Moment? = none) {
+pub fn go_away(recorder: Actor, deputy: Actor, until: Moment? = none) {
   recorder.send(Server.absences.start(deputy.id, Seen.of(none), "On holiday", until))
 }
 
 pub fn come_back(deputy: Actor) {
-  seen = Seen.of(deputy.client.send(Server.absences.mine())?.recorded.at)
-  deputy.client.send(Server.absences.end(deputy.id, seen))
+  seen = Seen.of(deputy.send(Server.absences.mine())?.recorded.at)
+  deputy.send(Server.absences.end(deputy.id, seen))
 }
 
 // A scene starts just after 9.
@@ -118,15 +142,15 @@ pub fn today_at(hour: Int) -> Moment {
 
 // Posts a question about Edith, and returns its id.
 pub fn ask(home: Family, subject: Subject, title: Title, needed_by: Moment? = none) -> Text {
-  home.nurse.send(Server.questions.post(home.edith.id, subject, title, "", none, needed_by))
+  home.priya.send(Server.questions.post(home.edith.id, subject, title, "", none, needed_by))
 }
 
 // The call that someone would send to say yes, if they opened the question now.
 pub fn answering(home: Family, id: Str) -> ExportCall<()> {
-  Server.answers.give(id, home.nurse.send(Server.questions.one(id)).turns.size, :yes, "")
+  Server.answers.give(id, home.priya.send(Server.questions.one(id)).turns.size, :yes, "")
 }
 
 pub fn answer_of(home: Family, id: Str) -> Answer? {
-  some(:answered(answer)) = home.nurse.send(Server.questions.one(id)).outcome else return none
+  some(:answered(answer)) = home.priya.send(Server.questions.one(id)).outcome else return none
   answer
 }

@@ -15,28 +15,28 @@ const no_orders = "You aren't a deputy for anyone who lives here."
 test "a deputy whose only resident has moved out says that she's back, and is asked again" {
   play(() => {
     home = two_families()
-    nurse = home.priya.client
-    go_away(home.sarah.client, home.sarah)
-    nurse.send(Server.residents.set_moved_out(home.edith.id, true))
-    tab = home.sarah.client.open_tab("/")
+    priya = home.priya
+    go_away(home.sarah, home.sarah)
+    priya.send(Server.residents.set_moved_out(home.edith.id, true))
+    tab = home.sarah.open_tab("/")
     expect tab.is_visible(no_orders) and tab.has_text(css(".availability"), "Unreachable")
     tab.click("I'm back")
     expect not tab.screen().contains("Unreachable") and not tab.received_text().contains("Edith")
 
-    nurse.send(Server.residents.set_moved_out(home.edith.id, false))
-    set_able(nurse, home.edith, :outings, false)
+    priya.send(Server.residents.set_moved_out(home.edith.id, false))
+    set_able(priya, home.edith, :outings, false)
     id = home.ask(home.edith, :outings)
-    expect nurse.send(Server.questions.one(id)).turns.map(turn => turn.holder?.name) == ["Sarah"]
+    expect priya.send(Server.questions.one(id)).turns.map(turn => turn.holder?.name) == ["Sarah"]
   })
 }
 
 test "a contact whom no order names is told, and says that he's back" {
   play(() => {
     home = two_families()
-    (zed, since) = (new_contact(home.priya.client, home.edith, "Zed"), checkpoint())
-    go_away(home.priya.client, zed)
+    (zed, since) = (new_contact(home.priya, home.edith, "Zed"), checkpoint())
+    go_away(home.priya, zed)
     expect mails(since, to: "Zed").size == 1
-    (tab, desk) = (zed.client.open_tab("/"), home.priya.client.open_tab("/"))
+    (tab, desk) = (zed.open_tab("/"), home.priya.open_tab("/"))
     expect desk.texts(css("#away strong")) == ["Zed"]
     expect tab.is_visible(no_orders) and tab.has_text(css(".availability"), "Unreachable")
     tab.click("I'm back")

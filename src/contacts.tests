@@ -1,7 +1,6 @@
 import test_tabs { css }
 import server/scenarios
-import ./account { signed_in }
-import ./cast { new_contact, new_nurse, new_resident }
+import ./cast { invited, new_contact, new_resident, signed_in }
 import ./main { play }
 import ./residents
 
@@ -11,8 +10,8 @@ const son = ContactDetails { relationship: "Son", phone: "" }
 
 test "staff add, edit and remove a contact, and the history says so" with test_tabs {
   play(() => {
-    nurse = new_nurse()
-    tab = nurse.open_tab("/residents/{new_resident(nurse, "Edith").id}")
+    priya = invited("Priya", :staff)
+    tab = priya.open_tab("/residents/{new_resident(priya, "Edith").id}")
     tab.click("Add a contact")
     tab.type("Name", "Tom")
     tab.type("Relationship", "Son")
@@ -35,37 +34,37 @@ test "staff add, edit and remove a contact, and the history says so" with test_t
 
 test "one account can be a contact of two residents, but only once for each" {
   play(() => {
-    nurse = new_nurse()
-    (edith, arthur) = (new_resident(nurse, "Edith"), new_resident(nurse, "Arthur"))
-    tom = new_contact(nurse, edith, "Tom")
+    priya = invited("Priya", :staff)
+    (edith, arthur) = (new_resident(priya, "Edith"), new_resident(priya, "Arthur"))
+    tom = new_contact(priya, edith, "Tom")
     adding = Server.contacts.add(arthur.id, "tom", "tom@example.com", son)
-    expect nurse.send(adding) == tom.id
-    expect nurse.send(adding) fails e and e.message == "tom is already a contact."
+    expect priya.send(adding) == tom.id
+    expect priya.send(adding) fails e and e.message == "tom is already a contact."
   })
 }
 
 test "a contact is never a resident or a member of staff" {
   play(() => {
-    nurse = new_nurse()
-    (edith, _) = (new_resident(nurse, "Edith"), new_resident(nurse, "Arthur"))
-    tom = new_contact(nurse, edith, "Tom")
+    priya = invited("Priya", :staff)
+    (edith, _) = (new_resident(priya, "Edith"), new_resident(priya, "Arthur"))
+    tom = new_contact(priya, edith, "Tom")
     expect signed_in("admin").send(Server.people.set_role(tom.id, :staff)) fails e
       and e.kind is :forbidden
-    expect nurse.send(Server.contacts.add(edith.id, "Arthur", "arthur@example.com", son)) fails e
+    expect priya.send(Server.contacts.add(edith.id, "Arthur", "arthur@example.com", son)) fails e
       and e.message == "A resident can't be a contact."
-    expect nurse.send(Server.contacts.add(edith.id, "Priya", "priya@example.com", son)) fails e
+    expect priya.send(Server.contacts.add(edith.id, "Priya", "priya@example.com", son)) fails e
       and e.message == "That address belongs to a member of staff."
-    expect nurse.send(Server.residents.admit("Tom", "tom@example.com", "3")) fails e
+    expect priya.send(Server.residents.admit("Tom", "tom@example.com", "3")) fails e
       and e.message.contains("is a resident's contact")
   })
 }
 
 test "a contact can't see the resident's other contacts or history" {
   play(() => {
-    nurse = new_nurse()
-    edith = new_resident(nurse, "Edith")
-    tom = new_contact(nurse, edith, "Tom").client
-    expect edith.client.send(Server.contacts.list(edith.id)).size == 1
+    priya = invited("Priya", :staff)
+    edith = new_resident(priya, "Edith")
+    tom = new_contact(priya, edith, "Tom")
+    expect edith.send(Server.contacts.list(edith.id)).size == 1
     expect tom.send(Server.contacts.list(edith.id)) fails e and e.kind is :not_found
     expect tom.send(Server.history.list(edith.id, none)) fails e and e.kind is :not_found
   })

@@ -1,8 +1,7 @@
 import test_tabs { css }
-import server/scenarios { TestClient, becomes_true, wait }
-import ./account { signed_in }
+import server/scenarios { becomes_true, wait }
 import ./answers
-import ./cast { Family, answering, ask, family, go_away, set_able, setting_order }
+import ./cast { Actor, Family, answering, ask, family, go_away, set_able, setting_order, signed_in }
 import ./main { play }
 import ./questions
 
@@ -12,25 +11,25 @@ with scenarios
 // about later. The vicar's visit is withdrawn, and the park is still open.
 fn with_decisions() -> Family {
   home = family()
-  set_able(home.nurse, home.edith, :outings, false)
-  go_away(home.nurse, home.sarah)
+  set_able(home.priya, home.edith, :outings, false)
+  go_away(home.priya, home.sarah)
   (seaside, coat) = (ask(home, :outings, "Seaside?"), ask(home, :spending, "Coat?"))
-  home.edith.client.send(Server.answers.give(coat, 1, :no, ""))
+  home.edith.send(Server.answers.give(coat, 1, :no, ""))
   wait(1m)
-  home.tom.client.send(answering(home, seaside))
+  home.tom.send(answering(home, seaside))
   wait(1m)
-  home.nurse.send(Server.questions.withdraw(ask(home, :visitors, "Vicar?"), "He's ill"))
+  home.priya.send(Server.questions.withdraw(ask(home, :visitors, "Vicar?"), "He's ill"))
   _ = ask(home, :outings, "Park?")
   home
 }
 
-fn titles(client: TestClient, query: Query = Query {}) -> List<Text> {
-  client.send(Server.decisions.list(query)).rows.map(decision => decision.title)
+fn titles(person: Actor, query: Query = Query {}) -> List<Text> {
+  person.send(Server.decisions.list(query)).rows.map(decision => decision.title)
 }
 
 test "the table has each decision, latest first, with who made it and as what" with test_tabs {
   play(() => {
-    tab = with_decisions().nurse.open_tab("/decisions")
+    tab = with_decisions().priya.open_tab("/decisions")
     expect tab.texts(css("tbody strong")) == ["Vicar?", "Seaside?", "Coat?"]
     expect tab.texts(css("tbody .badge")) == ["Withdrawn", "Yes", "No"]
     expect tab.texts(css("tbody small")) == ["as staff", "as second deputy", "as the resident"]
@@ -41,22 +40,22 @@ test "the table has each decision, latest first, with who made it and as what" w
 
 test "decisions can be searched, filtered and turned round" {
   play(() => {
-    nurse = with_decisions().nurse
-    expect titles(nurse, Query { search: "edith TOM" }) == ["Seaside?"]
-    expect titles(nurse, Query {}.with_filter_value("subject", "spending")) == ["Coat?"]
-    expect titles(nurse, Query {}.with_filter_value("verdict", "withdrawn")) == ["Vicar?"]
-    expect titles(nurse, Query { sort: "closed", page_size: 2 }) == ["Coat?", "Seaside?"]
+    priya = with_decisions().priya
+    expect titles(priya, Query { search: "edith TOM" }) == ["Seaside?"]
+    expect titles(priya, Query {}.with_filter_value("subject", "spending")) == ["Coat?"]
+    expect titles(priya, Query {}.with_filter_value("verdict", "withdrawn")) == ["Vicar?"]
+    expect titles(priya, Query { sort: "closed", page_size: 2 }) == ["Coat?", "Seaside?"]
   })
 }
 
 test "a deputy sees what got as far as them, and keeps only their own answers once removed" {
   play(() => {
     (home, manager) = (with_decisions(), signed_in("admin"))
-    expect titles(home.edith.client).size == 3 and titles(home.june.client) == []
-    expect titles(home.sarah.client) == ["Seaside?"] and titles(home.tom.client) == ["Seaside?"]
+    expect titles(home.edith).size == 3 and titles(home.june) == []
+    expect titles(home.sarah) == ["Seaside?"] and titles(home.tom) == ["Seaside?"]
     manager.send(setting_order(manager, home.edith, :outings, [home.june.id], "Court order"))
-    expect titles(home.sarah.client) == [] and titles(home.tom.client) == ["Seaside?"]
-    expect home.tom.client.send(Server.questions.open()).is_empty()
+    expect titles(home.sarah) == [] and titles(home.tom) == ["Seaside?"]
+    expect home.tom.send(Server.questions.open()).is_empty()
   })
 }
 

@@ -2,9 +2,8 @@
 import test_tabs { BrowserTab, css }
 import server/scenarios { becomes_true, wait }
 import ../share/subject { Subject }
-import ./account { signed_in }
 import ./answers
-import ./cast { Actor, new_resident, set_able, setting_order }
+import ./cast { Actor, new_resident, set_able, setting_order, signed_in }
 import ./main { play }
 import ./notes
 import ./question_rows { Title }
@@ -16,7 +15,7 @@ with scenarios
 // Edith has chosen Tom alone for spending.
 fn spending_ward() -> Ward {
   home = ward()
-  home.edith.client.send(setting_order(home.priya.client, home.edith, :spending, [home.tom.id]))
+  home.edith.send(setting_order(home.priya, home.edith, :spending, [home.tom.id]))
   home
 }
 
@@ -29,17 +28,17 @@ fn post(
   about: Actor? = none,
 ) -> Text {
   resident_id = about?.id else home.edith.id
-  home.priya.client.send(Server.questions.post(resident_id, subject, title, "", cost, none))
+  home.priya.send(Server.questions.post(resident_id, subject, title, "", cost, none))
 }
 
 // Answers a minute from now.
 fn say(person: Actor, choice: Choice, id: Str) {
   wait(1m)
-  turn = person.client.send(Server.questions.one(id)).turns.size
-  person.client.send(Server.answers.give(id, turn, choice, ""))
+  turn = person.send(Server.questions.one(id)).turns.size
+  person.send(Server.answers.give(id, turn, choice, ""))
 }
 
-fn open(person: Actor, id: Str) -> BrowserTab { person.client.open_tab("/questions/{id}") }
+fn open(person: Actor, id: Str) -> BrowserTab { person.open_tab("/questions/{id}") }
 
 fn titles(tab: BrowserTab) -> List<Text> { tab.texts(css("#earlier li a")) }
 
@@ -80,12 +79,12 @@ test "only her answered questions on this subject count, in the order of their a
     with test_tabs {
   play(() => {
     home = spending_ward()
-    arthur = new_resident(home.priya.client, "Arthur")
+    arthur = new_resident(home.priya, "Arthur")
     (soap, stamps) = (post(home, "Soap", 0.10), post(home, "Stamps", 0.20))
     say(home.edith, :yes, stamps)
     say(home.edith, :yes, soap)
     (lamp, rug) = (post(home, "Lamp", 40), post(home, "Rug", 60))
-    home.priya.client.send(Server.questions.withdraw(lamp, "Sold out"))
+    home.priya.send(Server.questions.withdraw(lamp, "Sold out"))
     say(home.edith, :yes, post(home, "Seaside", 15, subject: :outings))
     say(arthur, :yes, post(home, "Cap", 7, about: arthur))
     id = post(home, "A treat?", none)
@@ -95,9 +94,8 @@ test "only her answered questions on this subject count, in the order of their a
       expect totals(tab) == ["Agreed in the last 30 days: £0.30"]
     }
 
-    expect home.priya.client.send(Server.questions.one(rug)).summary.turn.opened is none
-    expect home.priya.client.open_tab("/")
-      .has_text(css(".questions li", showing: "Rug"), "Not opened yet")
+    expect home.priya.send(Server.questions.one(rug)).summary.turn.opened is none
+    expect home.priya.open_tab("/").has_text(css(".questions li", showing: "Rug"), "Not opened yet")
     expect not open(home.priya, lamp).is_visible("Earlier answers")
   })
 }
@@ -119,9 +117,9 @@ test "a yes is in the total for 720 hours from when it was given, and stays list
     home = spending_ward()
     (slippers, wool) = (post(home, "Slippers", 24), post(home, "Wool", 6))
     wait(24h * 40)
-    say(Actor { ..home.edith, client: signed_in("Edith") }, :yes, slippers)
+    say(signed_in("Edith"), :yes, slippers)
     wait(719h)
-    edith = Actor { ..home.edith, client: signed_in("Edith") }
+    edith = signed_in("Edith")
     tab = open(edith, wool)
     expect totals(tab) == ["Agreed in the last 30 days: £24.00", "With this one: £30.00"]
 
@@ -168,7 +166,7 @@ test "the largest costs add up to the penny, and the question can still be answe
 test "a deputy's screen follows new answers, and keeps what he has typed" with test_tabs {
   play(() => {
     home = spending_ward()
-    set_able(home.priya.client, home.edith, :spending, false)
+    set_able(home.priya, home.edith, :spending, false)
     first = open(home.tom, post(home, "Slippers", 24))
     expect first.is_visible("No earlier answers") and first.is_visible(only_what_you_see)
     expect totals(first) == ["Agreed in the last 30 days: £0.00", "With this one: £24.00"]
@@ -199,12 +197,12 @@ test "a spoken answer is listed as the resident's, once it's confirmed" with tes
   play(() => {
     home = spending_ward()
     haircut = post(home, "Haircut", 18.5, about: home.mabel)
-    note_id = home.priya.client.send(home.noting_answer(haircut, :yes))
+    note_id = home.priya.send(home.noting_answer(haircut, :yes))
     tab = open(home.priya, post(home, "Wool", none, about: home.mabel))
     expect tab.is_visible("No earlier answers")
     expect totals(tab) == ["Agreed in the last 30 days: £0.00"]
 
-    home.omar.client.send(Server.notes.confirm(note_id))
+    home.omar.send(Server.notes.confirm(note_id))
     expect becomes_true(5s, () => titles(tab) == ["Haircut"])
     expect small_print(tab) == ["£18.50 · by Mabel, Mar 1, 2027"]
     expect totals(tab) == ["Agreed in the last 30 days: £18.50"]
@@ -225,14 +223,14 @@ test "a deputy is shown only answers that he may see, and the others aren't in h
     with test_tabs {
   play(() => {
     home = spending_ward()
-    set_able(home.priya.client, home.edith, :spending, false)
+    set_able(home.priya, home.edith, :spending, false)
     say(home.tom, :yes, post(home, "Slippers", 24))
     gin = post(home, "Gin", 19)  // This reaches Tom, and then goes back to her.
-    set_able(home.priya.client, home.edith, :spending, true)
+    set_able(home.priya, home.edith, :spending, true)
     say(home.edith, :yes, gin)
     say(home.edith, :yes, post(home, "Bingo", 5))
     say(home.edith, :no, post(home, "Radio", 80))
-    set_able(home.priya.client, home.edith, :spending, false)
+    set_able(home.priya, home.edith, :spending, false)
     wool = post(home, "Wool", 6)
     (toms, ediths) = (open(home.tom, wool), open(home.edith, wool))
     expect titles(toms) == ["Slippers"] and toms.is_visible(only_what_you_see)
@@ -242,12 +240,11 @@ test "a deputy is shown only answers that he may see, and the others aren't in h
 
     // A new deputy isn't shown what never reached her, and the old one is shown nothing more.
     order = [home.sarah.id]
-    home.ann.client.send(setting_order(home.ann.client, home.edith, :spending, order, "A letter"))
+    home.ann.send(setting_order(home.ann, home.edith, :spending, order, "A letter"))
     sarahs = open(home.sarah, wool)
     expect sarahs.is_visible("No earlier answers")
     expect totals(sarahs) == ["Agreed in the last 30 days: £0.00", "With this one: £6.00"]
-    expect home.tom.client.send(Server.earlier_answers.beside(wool)) fails e
-      and e.kind is :not_found
+    expect home.tom.send(Server.earlier_answers.beside(wool)) fails e and e.kind is :not_found
   })
 }
 
@@ -256,7 +253,7 @@ test "the answer form doesn't wait for a slow request for the earlier answers" w
     home = spending_ward()
     say(home.edith, :yes, post(home, "Slippers", 24))
     _ = post(home, "Wool", 6)
-    tab = home.edith.client.open_tab("/")
+    tab = home.edith.open_tab("/")
     tab.set_network(:late_request(20s), only: "POST /_calls/earlier_answers")
     began = Clock.now()
     tab.click("Wool")

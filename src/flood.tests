@@ -17,14 +17,14 @@ type Habit = going_and_returning | changing_an_absence | popping_out | reorderin
 
 // Returns whether it was accepted.
 fn repeat_once(home: Family, question_id: Str, habit: Habit, round: Int) -> Bool {
-  (sarah, id) = (home.sarah.client, home.sarah.id)
+  (sarah, id) = (home.sarah, home.sarah.id)
   reply = match habit {
     :going_and_returning | :changing_an_absence =>
       sarah.post_call(Server.absences.start(id, absence_seen(home), "Note {round}", none))
     :popping_out => sarah.post_call(Server.absences.start(id, Seen.of(none), "", Clock.now() + 1s))
     :reordering => {
       deputy = if round % 2 == 0 { home.tom } else { home.june }
-      home.edith.client.post_call(setting_order(home.nurse, home.edith, :visitors, [deputy.id]))
+      home.edith.post_call(setting_order(home.priya, home.edith, :visitors, [deputy.id]))
     }
     :reopening => sarah.post_call(Server.answers.mark_opened(question_id, 1))
   }
@@ -35,11 +35,11 @@ fn repeat_once(home: Family, question_id: Str, habit: Habit, round: Int) -> Bool
 }
 
 fn absence_seen(home: Family) -> Seen<Moment?> {
-  Seen.of(home.sarah.client.send(Server.absences.mine())?.recorded.at)
+  Seen.of(home.sarah.send(Server.absences.mine())?.recorded.at)
 }
 
 fn count_entries(home: Family, before: Text? = none) -> Int {
-  page = home.nurse.send(Server.history.list(home.edith.id, before))
+  page = home.priya.send(Server.history.list(home.edith.id, before))
   page.events.size + if page.next is none { 0 } else { count_entries(home, page.next) }
 }
 
@@ -48,7 +48,7 @@ test "whatever someone repeats, a day of it adds few entries, turns and mails" w
   habit = each(Habit.all)
   play(() => {
     home = family()
-    set_able(home.nurse, home.edith, :outings, false)
+    set_able(home.priya, home.edith, :outings, false)
     id = ask(home, :outings, "Seaside?")
     (entries, since) = (count_entries(home), checkpoint())
     for round in 0..70 {
@@ -58,11 +58,11 @@ test "whatever someone repeats, a day of it adds few entries, turns and mails" w
 
     // Each of 30 absences can begin and end.
     expect count_entries(home) - entries <= 60
-    expect home.nurse.send(Server.questions.one(id)).turns.size <= 61
+    expect home.priya.send(Server.questions.one(id)).turns.size <= 61
     expect mails(since, to: "Tom").size <= 30
 
     // Nobody else is held up, and they can go on tomorrow.
-    go_away(home.june.client, home.june)
+    go_away(home.june, home.june)
     wait(24h)
     expect repeat_once(home, id, habit, 0) and repeat_once(home, id, habit, 1)
   })
@@ -74,8 +74,8 @@ test "a deputy for many residents can be away as often as a deputy for one" with
     home = family()
     details = ContactDetails { relationship: "Solicitor", phone: "" }
     for i in 0..40 {
-      id = home.nurse.send(Server.residents.admit("A client", "client{i}@example.com", "1"))
-      _ = home.nurse.send(Server.contacts.add(id, "Sarah", "sarah@example.com", details))
+      id = home.priya.send(Server.residents.admit("A client", "client{i}@example.com", "1"))
+      _ = home.priya.send(Server.contacts.add(id, "Sarah", "sarah@example.com", details))
     }
 
     for round in 0..30 { expect repeat_once(home, "", :going_and_returning, round) }

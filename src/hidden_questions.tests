@@ -1,7 +1,7 @@
 // What a deputy stops seeing when a question goes back to the resident, or she moves out.
 import test_tabs { css }
 import extra/data_table { Query }
-import server/scenarios { TestClient, becomes_true }
+import server/scenarios { becomes_true }
 import ./answers
 import ./cast { Actor, answering, ask, go_away, set_able, visiting_family }
 import ./decisions
@@ -15,40 +15,40 @@ const ended = "Your authority ended after you opened this question, so your answ
 
 // The titles in this person's list of open questions, and then in their decisions.
 fn listed_for(person: Actor) -> List<Text> {
-  person.client.send(Server.questions.open()).map(it => Text(it.wording.title))
-    + person.client.send(Server.decisions.list(Query {})).rows.map(it => it.title)
+  person.send(Server.questions.open()).map(it => Text(it.wording.title))
+    + person.send(Server.decisions.list(Query {})).rows.map(it => it.title)
 }
 
 // Whether this question's link tells them just what a link to no question would.
-fn is_hidden(client: TestClient, id: Str) -> Bool {
-  reply = client.post_call(Server.questions.one(id))
-  reply.status() == 404 and reply.body == client.post_call(Server.questions.one("none")).body
+fn is_hidden(person: Actor, id: Str) -> Bool {
+  reply = person.post_call(Server.questions.one(id))
+  reply.status() == 404 and reply.body == person.post_call(Server.questions.one("none")).body
 }
 
 test "a deputy who once had a question never sees what the resident answers" with test_tabs {
   play(() => {
     home = visiting_family()
-    set_able(home.nurse, home.edith, :visitors, false)
+    set_able(home.priya, home.edith, :visitors, false)
     id = ask(home, :visitors, "May Mal call?")
-    (tom, late) = (home.tom.client.open_tab("/questions/{id}"), answering(home, id))
+    (tom, late) = (home.tom.open_tab("/questions/{id}"), answering(home, id))
     expect tom.is_visible("Send answer")
 
-    set_able(home.nurse, home.edith, :visitors, true)
-    expect listed_for(home.tom) == [] and is_hidden(home.tom.client, id)
-    nowhere = home.tom.client.open_tab("/questions/none").screen()
+    set_able(home.priya, home.edith, :visitors, true)
+    expect listed_for(home.tom) == [] and is_hidden(home.tom, id)
+    nowhere = home.tom.open_tab("/questions/none").screen()
     expect becomes_true(5s, () => tom.screen().replace(id, "none") == nowhere)
-    expect home.tom.client.send(late) fails e and e.message == ended
+    expect home.tom.send(late) fails e and e.message == ended
 
-    home.edith.client.send(Server.answers.give(id, 2, :no, "She frightens me"))
-    set_able(home.nurse, home.edith, :visitors, false)
-    expect is_hidden(home.tom.client, id)
-    expect home.tom.client.send(late) fails e and e.message == ended
+    home.edith.send(Server.answers.give(id, 2, :no, "She frightens me"))
+    set_able(home.priya, home.edith, :visitors, false)
+    expect is_hidden(home.tom, id)
+    expect home.tom.send(late) fails e and e.message == ended
     for search in ["", "Mal", "Edith"] {
-      expect home.tom.client.send(Server.decisions.list(Query { search })).total == 0
+      expect home.tom.send(Server.decisions.list(Query { search })).total == 0
     }
 
-    for client in [copy home.edith.client, copy home.nurse] {
-      tab = client.open_tab("/questions/{id}")
+    for person in [copy home.edith, copy home.priya] {
+      tab = person.open_tab("/questions/{id}")
       expect tab.is_visible("Edith said no")
         and tab.texts(css(".outcome q")) == ["She frightens me"]
       expect tab.has_text(css(".receipt"), "Edith was recorded as able to decide about visitors")
@@ -59,39 +59,39 @@ test "a deputy who once had a question never sees what the resident answers" wit
 test "a question that leaves her again is seen again, but not one that was withdrawn with her" {
   play(() => {
     home = visiting_family()
-    set_able(home.nurse, home.edith, :visitors, false)
+    set_able(home.priya, home.edith, :visitors, false)
     (a, b) = (ask(home, :visitors, "A"), ask(home, :visitors, "B"))
     late = answering(home, a)
-    set_able(home.nurse, home.edith, :visitors, true)
-    home.nurse.send(Server.questions.withdraw(b, "She asked us to"))
-    set_able(home.nurse, home.edith, :visitors, false)
-    expect listed_for(home.tom) == ["A"] and is_hidden(home.tom.client, b)
+    set_able(home.priya, home.edith, :visitors, true)
+    home.priya.send(Server.questions.withdraw(b, "She asked us to"))
+    set_able(home.priya, home.edith, :visitors, false)
+    expect listed_for(home.tom) == ["A"] and is_hidden(home.tom, b)
     expect listed_for(home.sarah) == []
-    expect is_hidden(home.sarah.client, a) and is_hidden(home.sarah.client, b)
+    expect is_hidden(home.sarah, a) and is_hidden(home.sarah, b)
 
-    expect home.tom.client.send(late) fails e and e.message.starts_with(ended)
-    turn = home.tom.client.send(Server.questions.one(a)).turns.size
-    home.tom.client.send(Server.answers.give(a, turn, :yes, ""))
+    expect home.tom.send(late) fails e and e.message.starts_with(ended)
+    turn = home.tom.send(Server.questions.one(a)).turns.size
+    home.tom.send(Server.answers.give(a, turn, :yes, ""))
   })
 }
 
 test "while she's moved out, her deputies see only the questions that they answered" {
   play(() => {
     home = visiting_family()
-    set_able(home.nurse, home.edith, :visitors, false)
+    set_able(home.priya, home.edith, :visitors, false)
     a = ask(home, :visitors, "A")
-    home.tom.client.send(answering(home, a))
-    go_away(home.tom.client, home.tom)
+    home.tom.send(answering(home, a))
+    go_away(home.tom, home.tom)
     b = ask(home, :visitors, "B")
-    home.sarah.client.send(answering(home, b))
+    home.sarah.send(answering(home, b))
     expect listed_for(home.tom) == ["B", "A"] and listed_for(home.sarah) == ["B"]
 
-    home.nurse.send(Server.residents.set_moved_out(home.edith.id, true))
+    home.priya.send(Server.residents.set_moved_out(home.edith.id, true))
     expect listed_for(home.tom) == ["A"] and listed_for(home.sarah) == ["B"]
-    expect is_hidden(home.tom.client, b) and not is_hidden(home.tom.client, a)
+    expect is_hidden(home.tom, b) and not is_hidden(home.tom, a)
     expect listed_for(home.edith) == ["B", "A"]
 
-    home.nurse.send(Server.residents.set_moved_out(home.edith.id, false))
+    home.priya.send(Server.residents.set_moved_out(home.edith.id, false))
     expect listed_for(home.tom) == ["B", "A"] and listed_for(home.sarah) == ["B"]
   })
 }
@@ -99,15 +99,15 @@ test "while she's moved out, her deputies see only the questions that they answe
 test "a deputy's screen doesn't reopen a question by itself when it comes back" with test_tabs {
   play(() => {
     home = visiting_family()
-    set_able(home.nurse, home.edith, :visitors, false)
+    set_able(home.priya, home.edith, :visitors, false)
     id = ask(home, :visitors, "Vicar?")
-    tom = home.tom.client.open_tab("/")
+    tom = home.tom.open_tab("/")
     tom.click("Vicar?")
-    set_able(home.nurse, home.edith, :visitors, true)
+    set_able(home.priya, home.edith, :visitors, true)
     expect becomes_true(5s, () => not tom.is_visible("Vicar?"))
-    set_able(home.nurse, home.edith, :visitors, false)
+    set_able(home.priya, home.edith, :visitors, false)
     expect becomes_true(5s, () => tom.is_visible("Open it again"))
-    expect home.nurse.send(Server.questions.one(id)).summary.turn.opened is none
+    expect home.priya.send(Server.questions.one(id)).summary.turn.opened is none
 
     // Choosing it from his list is opening it again.
     tom.click("Questions")
@@ -119,14 +119,14 @@ test "a deputy's screen doesn't reopen a question by itself when it comes back" 
 test "an answer that's on its way as she recovers is refused, in plain words" with test_tabs {
   play(() => {
     home = visiting_family()
-    set_able(home.nurse, home.edith, :visitors, false)
+    set_able(home.priya, home.edith, :visitors, false)
     id = ask(home, :visitors, "Vicar?")
-    tom = home.tom.client.open_tab("/questions/{id}")
+    tom = home.tom.open_tab("/questions/{id}")
     tom.click("Yes")
     tom.set_network(:late_request(1s))
     tom.click("Send answer")
-    set_able(home.nurse, home.edith, :visitors, true)
+    set_able(home.priya, home.edith, :visitors, true)
     expect becomes_true(10s, () => not tom.is_visible("Vicar?") and tom.screen().contains(ended))
-    expect home.nurse.send(Server.questions.one(id)).outcome is none
+    expect home.priya.send(Server.questions.one(id)).outcome is none
   })
 }

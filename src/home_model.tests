@@ -3,10 +3,12 @@
 import calls { ExportCall, Seen }
 import test_tabs { css }
 import extra/data_table { Query }
-import server/scenarios { Checkpoint, TestClient, checkpoint, kill, start, wait }
+import server/scenarios { Checkpoint, checkpoint, kill, start, wait }
 import ../share/subject { Subject }
-import ./account { email_of, signed_in }
-import ./cast { Actor, chain_of, come_back, family, go_away, new_resident, set_able, setting_order }
+import ./cast {
+  Actor, chain_of, come_back, email_of, family, go_away, new_resident, set_able, setting_order,
+  signed_in,
+}
 import ./contacts { ContactDetails }
 import ./main { play }
 import ./question_rows { Choice, Cost }
@@ -156,8 +158,8 @@ fn Model.may_see(self, who: Who, question: Asked) -> Bool {
 }
 
 data Run {
-  nurse: TestClient,
-  manager: TestClient,
+  priya: Actor,
+  manager: Actor,
   actors: List<Actor>,
   began: Checkpoint,
   model: Model = Model {},
@@ -177,7 +179,7 @@ fn Run.take_step(edit self, step: Step) {
       is_able = @model.unable.has(topic)
       if is_able { @model.unable.retain(it => it != topic) } else { @model.unable.push(topic) }
       if is_able and not @model.is_own_order[Int(topic)] { @model.reminded.push(topic.resident) }
-      set_able(@nurse, @actor(topic.resident), topic.subject, is_able)
+      set_able(@priya, @actor(topic.resident), topic.subject, is_able)
       wait(1s)  // A mail may be sent twice if a restart interrupts it.
     }
     :move_to_front(topic, pick) => @reorder(topic, [deputy(pick)], deputy(pick))
@@ -204,7 +206,7 @@ fn Run.take_step(edit self, step: Step) {
       cost = pence.map(it => Cost.units(it))
       posting =
         Server.questions.post(@actor(topic.resident).id, topic.subject, "Well?", "", cost, none)
-      @model.asked.push(Asked { id: @nurse.send(posting), topic, pence })
+      @model.asked.push(Asked { id: @priya.send(posting), topic, pence })
     }
     :answer(pick, choice) => @answer(Int(pick) % @model.asked.size, choice)
     :withdraw(pick) => @withdraw(Int(pick) % @model.asked.size)
@@ -222,7 +224,7 @@ fn Run.take_step(edit self, step: Step) {
 fn Run.mark_away(edit self, who: Who, until: Moment?) {
   @model.away.push(who)
   @model.told_away.push(who)
-  go_away(@nurse, @actor(who), until)
+  go_away(@priya, @actor(who), until)
   wait(1s)  // for the mail, as above
 }
 
@@ -257,8 +259,7 @@ fn Run.write_answer(edit self, place: Int, choice: Choice) {
   question = copy @model.asked[place]
   has_note =
     @model.noted.any(it => it.is_waiting and it.said is :answer(other, _) and other == place)
-  call =
-    Server.notes.write_answer(question.id, question.holders.size, choice, "Well", @manager_id())
+  call = Server.notes.write_answer(question.id, question.holders.size, choice, "Well", @manager.id)
   @write(call, question.topic, :answer(place, choice), question.ending is none and not has_note)
 }
 
@@ -267,19 +268,17 @@ fn Run.write_order(edit self, topic: Topic, first: Who) {
   order: List<Who> = [first] + current.filter(it => it != first)
   has_note = @model.noted.any(it => it.is_waiting and it.said is :order(_) and it.topic == topic)
   is_repeat = order == current and @model.is_own_order[Int(topic)]
-  seen = Seen.of(chain_of(@nurse, resident, topic.subject).named)
+  seen = Seen.of(chain_of(@priya, resident, topic.subject).named)
   ids = DeputyIds.of(order.map(who => @actor(who).id)) else panic("repeated")
-  call = Server.notes.write_order(resident.id, topic.subject, seen, ids, @manager_id())
+  call = Server.notes.write_order(resident.id, topic.subject, seen, ids, @manager.id)
   @write(call, topic, :order(order), not has_note and not is_repeat)
 }
 
-fn Run.manager_id(self) -> Text { @manager.send(Server.account.me()).id }
-
 fn Run.write(edit self, call: ExportCall<Text>, topic: Topic, said: Said, is_wanted: Bool) {
   if is_wanted and @model.may_speak(topic) {
-    @model.noted.push(Noted { id: @nurse.send(call), topic, said })
+    @model.noted.push(Noted { id: @priya.send(call), topic, said })
   } else {
-    expect @nurse.send(call) fails e and e.kind is :invalid | :forbidden
+    expect @priya.send(call) fails e and e.kind is :invalid | :forbidden
   }
 }
 
@@ -287,8 +286,8 @@ fn Run.write(edit self, call: ExportCall<Text>, topic: Topic, said: Said, is_wan
 fn Run.confirm(edit self, place: Int) {
   note = copy @model.noted[place]
   (resident, call) = (note.topic.resident, Server.notes.confirm(note.id))
-  expect @nurse.post_call(call).status() != 200
-  expect @actor(resident).client.post_call(call).status() == 403
+  expect @priya.post_call(call).status() != 200
+  expect @actor(resident).post_call(call).status() == 403
   expect @manager.post_call(call).status() == if note.is_waiting { 200 } else { 404 }
   if not note.is_waiting { return }
 
@@ -303,7 +302,7 @@ fn Run.confirm(edit self, place: Int) {
 
 fn Run.withdraw(edit self, place: Int) {
   edit question = @model.asked[place]
-  reply = @nurse.post_call(Server.questions.withdraw(question.id, "Rain"))
+  reply = @priya.post_call(Server.questions.withdraw(question.id, "Rain"))
   expect (reply.status() == 200) == (question.ending is none)
   if question.ending is none { question.ending = :withdrawn }
 }
@@ -314,7 +313,7 @@ fn Run.move_out_or_in(edit self, resident: Who) {
     if question.topic.resident == resident and question.ending is none { @withdraw(place) }
   }
 
-  @nurse.send(Server.residents.set_moved_out(@actor(resident).id, is_leaving))
+  @priya.send(Server.residents.set_moved_out(@actor(resident).id, is_leaving))
   @model.moved_out.retain(it => it != resident)
   if is_leaving { @model.moved_out.push(resident) }
 }
@@ -323,7 +322,7 @@ fn Run.reorder(edit self, topic: Topic, front: List<Who>, moved: Who) {
   order = front + @model.orders[Int(topic)].filter(it => it != moved)
   resident = @actor(topic.resident)
   (is_unable, is_same) = (@model.unable.has(topic), order == @model.orders[Int(topic)])
-  author = if is_unable { copy @manager } else { copy resident.client }
+  author = if is_unable { copy @manager } else { copy resident }
   reply = author.post_call(
     setting_order(author, resident, topic.subject, order.map(who => @actor(who).id), "A letter")
   )
@@ -341,24 +340,24 @@ fn Run.answer(edit self, place: Int, choice: Choice) {
   expect @manager.post_call(call).status() != 200
   for who in Who.all {
     may_answer = @model.asked[place].ending is none and @model.route(question.topic).1 == who
-    expect (@actor(who).client.post_call(call).status() == 200) == may_answer
+    expect (@actor(who).post_call(call).status() == 200) == may_answer
     if may_answer { @model.record_answer(place, who, choice) }
   }
 }
 
 fn Run.compare_lists(self, who: Who) {
-  (client, visible) = (@actor(who).client, @model.asked.filter(it => @model.may_see(who, it)))
-  expect client.send(Server.questions.open()).map(it => (it.id, it.is_mine))
+  (person, visible) = (@actor(who), @model.asked.filter(it => @model.may_see(who, it)))
+  expect person.send(Server.questions.open()).map(it => (it.id, it.is_mine))
     == visible.filter(it => it.ending is none).map(it => (it.id, @model.route(it.topic).1 == who))
-  expect client.send(Server.decisions.list(Query { page_size: 50 })).rows.map(it => it.id).sorted()
+  expect person.send(Server.decisions.list(Query { page_size: 50 })).rows.map(it => it.id).sorted()
     == visible.filter(it => it.ending is not none).map(it => it.id)
-  expect client.send(Server.notes.waiting()).map(it => it.id)
+  expect person.send(Server.notes.waiting()).map(it => it.id)
     == @model.noted.filter(it => it.is_waiting and it.topic.resident == who).map(it => it.id)
 }
 
 // A deputy is shown each order that names them, and who answers for it now.
 fn Run.compare_orders(self, who: Who) {
-  chains = @actor(who).client.send(Server.orders.mine())
+  chains = @actor(who).send(Server.orders.mine())
   topics = Topic.all.filter(topic => {
     @model.orders[Int(topic)].has(who) and not @model.moved_out.has(topic.resident)
   })
@@ -388,19 +387,19 @@ fn Run.compare_notices(self, resident: Who) {
       and not @model.is_own_order[Int(topic)]
   })
 
-  expect @actor(resident).client.open_tab("/").texts(css(".order-notice h2")).sorted()
+  expect @actor(resident).open_tab("/").texts(css(".order-notice h2")).sorted()
     == unchosen.map(topic => "Please check your deputies for {topic.subject.name}").sorted()
 }
 
 // No run lasts 30 days, so every yes is recent.
 fn Run.compare_earlier_answers(self, who: Who, question: Asked) {
-  (client, call) = (@actor(who).client, Server.earlier_answers.beside(question.id))
+  (person, call) = (@actor(who), Server.earlier_answers.beside(question.id))
   if not @model.may_see(who, question) {
-    expect client.send(call) fails e and e.kind is :not_found
+    expect person.send(call) fails e and e.kind is :not_found
     return
   }
 
-  found = client.send(call)
+  found = person.send(call)
   expect (found is none) == (question.ending is not none)
   shown = found else return
   var listed = List<(Text, Ending?)>(), agreed = 0
@@ -429,12 +428,12 @@ fn Run.compare_earlier_answers(self, who: Who, question: Asked) {
 fn Run.compare_question(self, question: Asked) {
   call = Server.questions.one(question.id)
   for who in Who.all {
-    expect @actor(who).client.post_call(call).status()
+    expect @actor(who).post_call(call).status()
       == if @model.may_see(who, question) { 200 } else { 404 }
     @compare_earlier_answers(who, question)
   }
 
-  detail = @nurse.send(call)
+  detail = @priya.send(call)
   expect detail.turns.map(turn => @who_is(turn.holder?.id)) == question.holders
   ending: Ending? = match detail.outcome {
     some(:answered(answer)) =>
@@ -450,14 +449,14 @@ fn Run.compare_question(self, question: Asked) {
 // open question.
 fn new_run() -> Run {
   home = family()
-  arthur = new_resident(home.nurse, "Arthur")
+  arthur = new_resident(home.priya, "Arthur")
   for name in ["Sarah", "Tom", "June"] {
     details = ContactDetails { relationship: "Friend", phone: "" }
-    _ = home.nurse.send(Server.contacts.add(arthur.id, name, email_of(name), details))
+    _ = home.priya.send(Server.contacts.add(arthur.id, name, email_of(name), details))
   }
 
   actors: List<Actor> = [home.edith, arthur, home.sarah, home.tom, home.june]
-  var run = Run { nurse: home.nurse, manager: signed_in("admin"), actors, began: checkpoint() }
+  var run = Run { priya: home.priya, manager: signed_in("admin"), actors, began: checkpoint() }
   run.reorder(:arthur_outings, [:june, :tom], :june)
   run.take_step(:reassess(:edith_outings))
   run.take_step(:reassess(:arthur_outings))

@@ -1,9 +1,10 @@
 // Plays random mornings against the real server, beside a plain model of the brief. All of the
 // questions are about Edith's outings, for which her deputies begin as Sarah, Tom and June.
 import server/scenarios
-import ./account { signed_in }
 import ./answers
-import ./cast { Actor, Family, answer_of, ask, come_back, family, go_away, set_able, setting_order }
+import ./cast {
+  Actor, Family, answer_of, ask, come_back, family, go_away, set_able, setting_order, signed_in,
+}
 import ./main { play }
 import ./questions
 
@@ -51,7 +52,7 @@ fn Run.take_step(edit self, step: Step) {
   match step {
     :go_or_return(:edith) | :move_to_front(:edith) | :take_off(:edith) | :reassess => {
       @model.is_able = not @model.is_able
-      set_able(@home.nurse, @home.edith, :outings, @model.is_able)
+      set_able(@home.priya, @home.edith, :outings, @model.is_able)
     }
     :go_or_return(who) if @model.away.has(who) => {
       @model.away.retain(it => it != who)
@@ -59,7 +60,7 @@ fn Run.take_step(edit self, step: Step) {
     }
     :go_or_return(who) => {
       @model.away.push(who)
-      go_away(@home.nurse, @actor(who))
+      go_away(@home.priya, @actor(who))
     }
     :move_to_front(who) => @reorder(List.filled(1, who) + @model.order.filter(it => it != who))
     :take_off(who) => @reorder(@model.order.filter(it => it != who))
@@ -73,7 +74,7 @@ fn Run.take_step(edit self, step: Step) {
 
 fn Run.reorder(edit self, order: List<Who>) {
   is_same = order == @model.order
-  author = if @model.is_able { copy @home.edith.client } else { signed_in("admin") }
+  author = if @model.is_able { copy @home.edith } else { signed_in("admin") }
   reply = author.post_call(
     setting_order(author, @home.edith, :outings, order.map(who => @actor(who).id), "A letter")
   )
@@ -86,13 +87,13 @@ fn Run.reorder(edit self, order: List<Who>) {
 
 fn Run.open(edit self, who: Who) {
   if @model.speaker() != who { return }
-  @opened[who] = @actor(who).client.send(Server.questions.one(@question_id)).turns.size
+  @opened[who] = @actor(who).send(Server.questions.one(@question_id)).turns.size
   @model.may_answer.push(who)
 }
 
 fn Run.answer(edit self, who: Who) {
   call = Server.answers.give(@question_id, @opened.get(who) else 0, :yes, "")
-  was_saved = @actor(who).client.post_call(call).status() == 200
+  was_saved = @actor(who).post_call(call).status() == 200
   expect was_saved == @model.may_answer.has(who)
   if not was_saved { return }
 
@@ -107,14 +108,13 @@ test "the server asks whom the model would, and takes just the answers that it w
   set_time_limit(5m)
   play(() => {
     home = family()
-    set_able(home.nurse, home.edith, :outings, false)
+    set_able(home.priya, home.edith, :outings, false)
     var run = Run { home, question_id: ask(home, :outings, "Seaside?") }
     run.open(:sarah)
     for step in steps {
       run.take_step(step)
-      asked = Who.all.filter(
-        who => run.actor(who).client.send(Server.questions.open()).any(it => it.is_mine)
-      )
+      asked =
+        Who.all.filter(who => run.actor(who).send(Server.questions.open()).any(it => it.is_mine))
       expect asked == Who.all.filter(who => who == run.model.speaker())
     }
   })

@@ -1,10 +1,9 @@
 // Residents who were added with no address.
 import test_tabs { BrowserTab, css }
 import server/scenarios { checkpoint, wait }
-import ./account { signed_in }
 import ./cast {
-  Actor, new_resident, new_contact, new_nurse, new_resident_without_account, set_able,
-  setting_order,
+  invited, new_contact, new_resident, new_resident_without_account, not_signed_in, set_able,
+  setting_order, signed_in,
 }
 import ./contacts { ContactDetails }
 import ./main { play }
@@ -17,16 +16,16 @@ with scenarios
 
 test "staff add a resident with no address, and are told to ask her in person" with test_tabs {
   play(() => {
-    nurse = new_nurse()
-    (desk, since) = (nurse.open_tab("/residents"), checkpoint())
+    priya = invited("Priya", :staff)
+    (desk, since) = (priya.open_tab("/residents"), checkpoint())
     desk.click("Add a resident")
     desk.type("Name", "Mabel")
     desk.type("Room", "21")
     desk.click("Add with no account")
     expect desk.texts(css("h1")) == ["Mabel"]
 
-    mabel_id = nurse.send(Server.residents.list())[0].id
-    _ = nurse.send(Server.questions.post(mabel_id, :visitors, "The dog?", "", none, none))
+    mabel_id = priya.send(Server.residents.list())[0].id
+    _ = priya.send(Server.questions.post(mabel_id, :visitors, "The dog?", "", none, none))
     desk.click("Board")
     expect desk.texts(css("#stuck .holder > *")) == ["With Mabel", "Ask in person"]
     expect desk.texts(css(".stats dd")) == ["1", "0", "0", "0"]
@@ -66,7 +65,7 @@ test "her contacts need an address, and answer for her as for anyone" with test_
     _ = manager.send(Server.questions.post(mabel.id, :visitors, "The dog?", "", none, none))
     expect manager.open_tab("/").texts(css("#waiting .holder > *"))
       == ["With Tom", "Not opened yet"]
-    expect tom.client.send(Server.questions.open()).map(it => it.is_mine) == [true]
+    expect tom.send(Server.questions.open()).map(it => it.is_mine) == [true]
   })
 }
 
@@ -84,10 +83,8 @@ test "the board lists an order to check just while its resident lives here and c
     manager = signed_in("admin")
     mabel = match standing {
       :has_no_account => new_resident_without_account(manager, "Mabel")
-      :has_not_accepted => Actor {
-        id: manager.send(Server.residents.admit("Mabel", "mabel@example.com", "21")),
-        client: manager,
-      }
+      :has_not_accepted =>
+        not_signed_in(manager.send(Server.residents.admit("Mabel", "mabel@example.com", "21")))
       :is_disabled | :can_sign_in => new_resident(manager, "Mabel")
     }
 

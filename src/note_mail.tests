@@ -1,7 +1,7 @@
 import extra/data_table { Query }
 import server/scenarios
 import ./answers
-import ./cast { Actor, set_able }
+import ./cast { not_signed_in, set_able }
 import ./decisions
 import ./main { play }
 import ./notes
@@ -19,10 +19,10 @@ const opening =
 test "she's mailed of the answer that's confirmed, and her deputy learns of neither" {
   play(() => {
     home = ward()
-    (priya, omar, edith) = (home.priya.client, home.omar.client, home.edith.client)
+    (priya, omar, edith) = (home.priya, home.omar, home.edith)
     set_able(priya, home.edith, :visitors, false)
     (a, b) = (home.ask(home.edith, :visitors, "A"), home.ask(home.edith, :visitors, "B"))
-    expect home.tom.client.send(Server.questions.open()).size == 2
+    expect home.tom.send(Server.questions.open()).size == 2
     set_able(priya, home.edith, :visitors, true)
     since = from_now()
     (note_a, note_b) =
@@ -40,17 +40,17 @@ test "she's mailed of the answer that's confirmed, and her deputy learns of neit
 
     set_able(priya, home.edith, :visitors, false)
     for id in [copy a, copy b] {
-      expect home.tom.client.send(Server.questions.one(id)) fails e and e.kind is :not_found
+      expect home.tom.send(Server.questions.one(id)) fails e and e.kind is :not_found
     }
 
-    expect home.tom.client.send(Server.decisions.list(Query {})).total == 0
+    expect home.tom.send(Server.decisions.list(Query {})).total == 0
   })
 }
 
 test "she's mailed of an order that's confirmed, and not of one that's rejected or canceled" {
   play(() => {
     home = ward()
-    (priya, omar, since) = (home.priya.client, home.omar.client, from_now())
+    (priya, omar, since) = (home.priya, home.omar, from_now())
     noting = home.noting_order(home.edith, :outings, [home.sarah.id])
     omar.send(Server.notes.reject(priya.send(noting)))
     omar.send(Server.notes.cancel(priya.send(noting)))
@@ -63,13 +63,13 @@ test "she's mailed of an order that's confirmed, and not of one that's rejected 
 test "a resident who can't sign in isn't mailed" {
   play(() => {
     home = ward()
-    priya = home.priya.client
+    priya = home.priya
     invitee_id = priya.send(Server.residents.admit("Arthur", "arthur@example.com", "7"))
     priya.send(Server.people.set_disabled(home.edith.id, true))
-    for resident in [copy home.mabel, copy home.edith, Actor { ..home.mabel, id: invitee_id }] {
+    for resident in [copy home.mabel, copy home.edith, not_signed_in(invitee_id)] {
       id = priya.send(home.noting_answer(home.ask(resident, :outings), :yes))
       since = from_now()
-      home.omar.client.send(Server.notes.confirm(id))
+      home.omar.send(Server.notes.confirm(id))
       expect mails(since).is_empty()
     }
   })

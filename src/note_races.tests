@@ -1,24 +1,22 @@
 // Notes, when several people act at once or the server fails.
 import tasks
-import server/scenarios { TestClient }
-import ./account { signed_in }
+import server/scenarios
 import ./answers
-import ./cast { Actor, new_resident, set_able }
+import ./cast { Actor, invited, new_resident, set_able, signed_in }
 import ./main { play }
 import ./notes
 import ./questions
-import ./speakers { hire }
 
 with scenarios
 
 // As few people as will do, so that a simulation has time to try many orders.
-data Scene { writer: TestClient, omar: Actor, edith: Actor, question_id: Text }
+data Scene { writer: Actor, omar: Actor, edith: Actor, question_id: Text }
 
 fn scene() -> Scene {
   writer = signed_in("admin")
   edith = new_resident(writer, "Edith")
   question_id = writer.send(Server.questions.post(edith.id, :outings, "Park?", "", none, none))
-  Scene { writer, omar: hire("Omar", :staff), edith, question_id }
+  Scene { writer, omar: invited("Omar", :staff), edith, question_id }
 }
 
 fn Scene.write_yes(self) -> Text {
@@ -28,16 +26,15 @@ fn Scene.write_yes(self) -> Text {
 test "of two notes that are written at once for a question, just one is saved" {
   play(() => {
     home = scene()
-    writer_id = home.writer.send(Server.account.me()).id
     simulate(only: [], () => {
       statuses = tasks.map_index(2, i => {
-        (client, witness_id) = if i == 0 {
+        (person, witness_id) = if i == 0 {
           (copy home.writer, copy home.omar.id)
         } else {
-          (copy home.omar.client, copy writer_id)
+          (copy home.omar, copy home.writer.id)
         }
 
-        client.post_call(Server.notes.write_answer(home.question_id, 1, :yes, "Do", witness_id))
+        person.post_call(Server.notes.write_answer(home.question_id, 1, :yes, "Do", witness_id))
           .status()
       })
 
@@ -56,13 +53,12 @@ test "when confirming meets what would end the note, what's saved is what each w
     simulate(only: [], () => {
       saved = tasks.map_index(2, i => {
         if i == 0 {
-          return home.omar.client.post_call(Server.notes.confirm(id)).status() == 200
+          return home.omar.post_call(Server.notes.confirm(id)).status() == 200
         }
 
         match rival {
-          :own_answer => home.edith.client.post_call(
-            Server.answers.give(home.question_id, 1, :no, "")
-          ).status() == 200
+          :own_answer =>
+            home.edith.post_call(Server.answers.give(home.question_id, 1, :no, "")).status() == 200
           :cancellation => home.writer.post_call(Server.notes.cancel(id)).status() == 200
           :assessment => {
             set_able(home.writer, home.edith, :outings, false)

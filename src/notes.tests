@@ -1,7 +1,6 @@
 import server/scenarios { wait }
-import ./account { signed_in }
 import ./answers
-import ./cast { set_able }
+import ./cast { set_able, signed_in }
 import ./main { play }
 import ./people
 import ./questions
@@ -15,7 +14,7 @@ const gone = "That note is no longer waiting."
 test "a note's witness is another member of staff who can sign in" {
   play(() => {
     home = ward()
-    (priya, ann) = (home.priya.client, home.ann.client)
+    (priya, ann) = (home.priya, home.ann)
     id = home.ask(home.mabel, :visitors)
     expect priya.send(Server.people.witnesses()).map(it => it.name)
       == ["Ann", "Omar", "The manager"]
@@ -42,18 +41,18 @@ test "her own words are required, and limited like a comment" {
 test "only staff write or cancel a note, and a question has one at a time" {
   play(() => {
     home = ward()
-    (priya, earlier) = (home.priya.client, home.entries(home.edith))
+    (priya, earlier) = (home.priya, home.entries(home.edith))
     (dog, cat) = (home.ask(home.edith, :visitors), home.ask(home.edith, :visitors))
     id = priya.send(home.noting_answer(dog, :yes))
-    for outsider in [copy home.tom.client, copy home.edith.client] {
+    for outsider in [copy home.tom, copy home.edith] {
       expect outsider.send(home.noting_answer(cat, :yes)) fails e and e.kind is :forbidden
       expect outsider.send(Server.notes.cancel(id)) fails e and e.kind is :forbidden
     }
 
-    expect home.ann.client.send(home.noting_answer(dog, :no)) fails e
+    expect home.ann.send(home.noting_answer(dog, :no)) fails e
       and e.message == "Another note about this is already waiting for its witness."
     other_id = priya.send(home.noting_answer(cat, :yes))
-    home.ann.client.send(Server.notes.cancel(id))
+    home.ann.send(Server.notes.cancel(id))
     expect home.waiting() == [other_id] and home.entries(home.edith) == earlier
     _ = priya.send(home.noting_answer(dog, :no))
   })
@@ -63,24 +62,24 @@ test "staff see every note, theirs to witness first, and a resident sees her own
   play(() => {
     home = ward()
     (dog, cat) = (home.ask(home.mabel, :visitors), home.ask(home.edith, :visitors, "The cat?"))
-    for_omar = home.priya.client.send(home.noting_answer(dog, :no))
-    for_ann = home.priya.client.send(Server.notes.write_answer(cat, 1, :yes, "Do", home.ann.id))
-    for reader in [copy home.priya.client, copy home.omar.client] {
+    for_omar = home.priya.send(home.noting_answer(dog, :no))
+    for_ann = home.priya.send(Server.notes.write_answer(cat, 1, :yes, "Do", home.ann.id))
+    for reader in [copy home.priya, copy home.omar] {
       expect reader.send(Server.notes.waiting()).map(it => it.id) == [copy for_omar, copy for_ann]
     }
 
-    expect home.ann.client.send(Server.notes.waiting()).map(it => (it.id, it.is_mine))
+    expect home.ann.send(Server.notes.waiting()).map(it => (it.id, it.is_mine))
       == [(for_ann, true), (for_omar, false)]
-    expect home.edith.client.send(Server.notes.waiting()).map(it => it.saying)
+    expect home.edith.send(Server.notes.waiting()).map(it => it.saying)
       == [Saying.answer(cat, "The cat?", :yes, "Do")]
-    expect home.tom.client.send(Server.notes.waiting()).is_empty()
+    expect home.tom.send(Server.notes.waiting()).is_empty()
   })
 }
 
 test "a note lapses when she's recorded unable about its subject, or after a day" {
   play(() => {
     home = ward()
-    priya = home.priya.client
+    priya = home.priya
     question_id = home.ask(home.mabel, :outings)
     opened_before = home.noting_answer(question_id, :yes)
     lapsed_id = priya.send(opened_before)
@@ -88,7 +87,7 @@ test "a note lapses when she's recorded unable about its subject, or after a day
     expect priya.send(home.noting_answer(question_id, :yes)) fails e and e.kind is :forbidden
     set_able(priya, home.mabel, :outings, true)
     expect home.waiting() == []
-    expect home.omar.client.send(Server.notes.confirm(lapsed_id)) fails e and e.message == gone
+    expect home.omar.send(Server.notes.confirm(lapsed_id)) fails e and e.message == gone
     expect priya.send(opened_before) fails e and e.message.contains("has left Mabel and come back")
 
     id = priya.send(home.noting_answer(question_id, :yes))
@@ -97,7 +96,7 @@ test "a note lapses when she's recorded unable about its subject, or after a day
     expect home.waiting() == [id]
     wait(2h)
     expect home.waiting() == []
-    expect home.omar.client.send(Server.notes.confirm(id)) fails e and e.message == gone
+    expect home.omar.send(Server.notes.confirm(id)) fails e and e.message == gone
     expect priya.send(Server.questions.one(question_id)).outcome is none
   })
 }
@@ -107,15 +106,15 @@ test "a note lapses when its question closes" {
     home = ward()
     id = home.ask(home.edith, :outings)
     noting = home.noting_answer(id, :yes)
-    _ = home.priya.client.send(noting)
+    _ = home.priya.send(noting)
     if each(true, false) {
-      home.edith.client.send(Server.answers.give(id, 1, :no, ""))
+      home.edith.send(Server.answers.give(id, 1, :no, ""))
     } else {
-      home.ann.client.send(Server.questions.withdraw(id, "Rain"))
+      home.ann.send(Server.questions.withdraw(id, "Rain"))
     }
 
     expect home.waiting() == []
-    expect home.priya.client.send(noting) fails e and e.message.starts_with("This question has")
+    expect home.priya.send(noting) fails e and e.message.starts_with("This question has")
   })
 }
 
@@ -123,31 +122,31 @@ test "only its witness confirms or rejects a note" {
   play(() => {
     home = ward()
     question_id = home.ask(home.edith, :visitors)
-    id = home.priya.client.send(home.noting_answer(question_id, :no, "Not the dog"))
+    id = home.priya.send(home.noting_answer(question_id, :no, "Not the dog"))
     for other in [copy home.priya, copy home.ann, copy home.edith, copy home.tom] {
-      expect other.client.send(Server.notes.confirm(id)) fails e and e.kind is :forbidden
-      expect other.client.send(Server.notes.reject(id)) fails e and e.kind is :forbidden
+      expect other.send(Server.notes.confirm(id)) fails e and e.kind is :forbidden
+      expect other.send(Server.notes.reject(id)) fails e and e.kind is :forbidden
     }
 
-    expect home.ann.client.send(Server.questions.one(question_id)).outcome is none
-    home.omar.client.send(Server.notes.confirm(id))
+    expect home.ann.send(Server.questions.one(question_id)).outcome is none
+    home.omar.send(Server.notes.confirm(id))
     some(:answered(answer)) =
-      home.ann.client.send(Server.questions.one(question_id)).outcome else panic("it's answered")
+      home.ann.send(Server.questions.one(question_id)).outcome else panic("it's answered")
     expect (answer.given.by.id, answer.choice, answer.comment)
       == (home.edith.id, Choice.no, "Not the dog")
     expect answer.spoken?.written.by.id == home.priya.id
     expect answer.spoken?.witnessed
       == Stamp { by: Person { id: home.omar.id, name: "Omar" }, at: answer.given.at }
     expect home.waiting() == []
-    expect home.omar.client.send(Server.notes.reject(id)) fails e and e.message == gone
+    expect home.omar.send(Server.notes.reject(id)) fails e and e.message == gone
   })
 }
 
 test "a note isn't confirmed while its writer or its witness can't sign in as staff" {
   play(() => {
     home = ward()
-    ann = home.ann.client
-    id = home.priya.client.send(home.noting_answer(home.ask(home.mabel, :visitors), :no))
+    ann = home.ann
+    id = home.priya.send(home.noting_answer(home.ask(home.mabel, :visitors), :no))
     (leaver_id, is_demoted) = (each(home.priya.id, home.omar.id), each(true, false))
     ann.send(
       if is_demoted {
@@ -157,8 +156,7 @@ test "a note isn't confirmed while its writer or its witness can't sign in as st
       }
     )
 
-    expect home.omar.client.send(Server.notes.confirm(id)) fails e
-      and e.kind is :forbidden | :signed_out
+    expect home.omar.send(Server.notes.confirm(id)) fails e and e.kind is :forbidden | :signed_out
     expect home.waiting() == [id]
     ann.send(
       if is_demoted {
@@ -175,7 +173,7 @@ test "a note isn't confirmed while its writer or its witness can't sign in as st
 test "the witness can't confirm a note that was replaced, and rejecting one goes in her history" {
   play(() => {
     home = ward()
-    (priya, omar, earlier) = (home.priya.client, home.omar.client, home.entries(home.mabel))
+    (priya, omar, earlier) = (home.priya, home.omar, home.entries(home.mabel))
     question_id = home.ask(home.mabel, :outings, "The park?")
     first_id = priya.send(home.noting_answer(question_id, :yes))
     priya.send(Server.notes.cancel(first_id))

@@ -3,9 +3,10 @@ import calls { Edit }
 import test_tabs { BrowserTab, css }
 import server/scenarios { checkpoint, kill, start, wait }
 import ../share/subject { Subject }
-import ./account { signed_in }
 import ./capacity { Ability }
-import ./cast { Family, answering, ask, chain_of, set_able, setting_order, visiting_family }
+import ./cast {
+  Family, answering, ask, chain_of, set_able, setting_order, signed_in, visiting_family,
+}
 import ./history
 import ./main { play }
 import ./people
@@ -23,31 +24,31 @@ fn enter_order(home: Family, subject: Subject, ids: List<Text>, grounds: Reason 
 fn set_all_able(home: Family, is_able: Bool) {
   saved = Subject.all.map(subject => Ability { subject, is_able: not is_able })
   change = Edit.of(saved, Subject.all.map(subject => Ability { subject, is_able }))
-  _ = home.nurse.send(Server.capacity.record(home.edith.id, change, "Reviewed"))
+  _ = home.priya.send(Server.capacity.record(home.edith.id, change, "Reviewed"))
 }
 
 fn notices(tab: BrowserTab) -> List<Text> { tab.texts(css(".order-notice h2")) }
 
 // The ids of the newest entries in her history.
 fn entries(home: Family) -> List<Text> {
-  home.nurse.send(Server.history.list(home.edith.id, none)).events.map(it => it.id)
+  home.priya.send(Server.history.list(home.edith.id, none)).events.map(it => it.id)
 }
 
 fn naming_on_receipt(home: Family, id: Str) -> List<Text> {
-  home.nurse.open_tab("/questions/{id}").texts(css(".receipt .naming"))
+  home.priya.open_tab("/questions/{id}").texts(css(".receipt .naming"))
 }
 
 test "she's told who replaced her deputies, and keeping them makes them her own" with test_tabs {
   play(() => {
     (home, since) = (visiting_family(), checkpoint())
-    set_able(home.nurse, home.edith, :visitors, false)
+    set_able(home.priya, home.edith, :visitors, false)
     enter_order(home, :visitors, [home.sarah.id], "Court order 114")
     a = ask(home, :visitors, "A")
-    home.sarah.client.send(answering(home, a))
-    tab = home.edith.client.open_tab("/")
+    home.sarah.send(answering(home, a))
+    tab = home.edith.open_tab("/")
     expect notices(tab) == [] and mails(since, to: "Edith").is_empty()
 
-    set_able(home.nurse, home.edith, :visitors, true)
+    set_able(home.priya, home.edith, :visitors, true)
     expect mails(since, to: "Edith").map(it => it.body)
       == ["Please sign in and check your deputies.\n\nhttps://app.example/\n"]
     expect notices(tab) == ["Please check your deputies for visitors"]
@@ -63,9 +64,9 @@ test "she's told who replaced her deputies, and keeping them makes them her own"
     tab.click("Keep this choice for visitors")
     expect notices(tab) == [] and entries(home).find(earlier[0]) == 1
 
-    set_able(home.nurse, home.edith, :visitors, false)
+    set_able(home.priya, home.edith, :visitors, false)
     b = ask(home, :visitors, "B")
-    home.sarah.client.send(answering(home, b))
+    home.sarah.send(answering(home, b))
     expect naming_on_receipt(home, b) == ["This order was chosen by Edith on Mar 1, 2027."]
     expect naming_on_receipt(home, a)
       == ["This order was entered by The manager on Mar 1, 2027, from “Court order 114”."]
@@ -82,18 +83,18 @@ test "one record sends one mail, and each subject's notice stays until she acts"
     set_all_able(home, true)
     expect mails(since, to: "Edith").size == 1
 
-    tab = home.edith.client.open_tab("/")
+    tab = home.edith.open_tab("/")
     expect notices(tab)
       == ["Please check your deputies for spending", "Please check your deputies for visitors"]
     expect tab.texts(css(".order-notice strong")) == ["Your deputy is Tom.", "You have no deputy."]
-    expect notices(home.tom.client.open_tab("/")) == []
+    expect notices(home.tom.open_tab("/")) == []
 
     tab.click("Choose deputies for spending")
     tab.click("Remove Tom")
     tab.click("Add Sarah")
     tab.click("Save order")
     expect notices(tab) == ["Please check your deputies for visitors"]
-    expect chain_of(home.nurse, home.edith, :spending).deputies.map(it => it.person.name)
+    expect chain_of(home.priya, home.edith, :spending).deputies.map(it => it.person.name)
       == ["Sarah"]
 
     tab.click("Keep this choice for visitors")
@@ -104,15 +105,12 @@ test "one record sends one mail, and each subject's notice stays until she acts"
 test "her own order brings no notice or mail, and saving it again adds nothing" with test_tabs {
   play(() => {
     (home, since) = (visiting_family(), checkpoint())
-    set_able(home.nurse, home.edith, :visitors, false)
-    set_able(home.nurse, home.edith, :visitors, true)
-    expect notices(home.edith.client.open_tab("/")) == [] and mails(since, to: "Edith").is_empty()
+    set_able(home.priya, home.edith, :visitors, false)
+    set_able(home.priya, home.edith, :visitors, true)
+    expect notices(home.edith.open_tab("/")) == [] and mails(since, to: "Edith").is_empty()
 
     earlier = entries(home)
-    home.edith.client.send(setting_order(home.nurse, home.edith, :visitors, [
-      home.tom.id,
-      home.sarah.id,
-    ]))
+    home.edith.send(setting_order(home.priya, home.edith, :visitors, [home.tom.id, home.sarah.id]))
     expect entries(home) == earlier
   })
 }
@@ -120,16 +118,16 @@ test "her own order brings no notice or mail, and saving it again adds nothing" 
 // Edith can decide about visitors again, and a manager has given her Sarah alone.
 fn with_notice() -> Family {
   home = visiting_family()
-  set_able(home.nurse, home.edith, :visitors, false)
+  set_able(home.priya, home.edith, :visitors, false)
   enter_order(home, :visitors, [home.sarah.id])
-  set_able(home.nurse, home.edith, :visitors, true)
+  set_able(home.priya, home.edith, :visitors, true)
   home
 }
 
 test "saving the same deputies in the dialog makes them her own too" with test_tabs {
   play(() => {
     home = with_notice()
-    tab = home.edith.client.open_tab("/residents/{home.edith.id}")
+    tab = home.edith.open_tab("/residents/{home.edith.id}")
     tab.click("Choose deputies for visitors")
     tab.click("Save order")
     expect tab.has_text(css("#subject-visitors"), "This order was chosen by Edith")
@@ -141,12 +139,12 @@ test "saving the same deputies in the dialog makes them her own too" with test_t
 test "she doesn't keep an order that she hasn't seen" with test_tabs {
   play(() => {
     home = with_notice()
-    tab = home.edith.client.open_tab("/")
+    tab = home.edith.open_tab("/")
     tab.set_network(:late_request(5s))
     tab.click("Keep this choice for visitors")
-    set_able(home.nurse, home.edith, :visitors, false)
+    set_able(home.priya, home.edith, :visitors, false)
     enter_order(home, :visitors, [home.june.id, home.tom.id])
-    set_able(home.nurse, home.edith, :visitors, true)
+    set_able(home.priya, home.edith, :visitors, true)
     wait(1m)
     expect tab.texts(css(".order-notice strong")) == ["Your deputies are June, then Tom."]
   })
@@ -155,7 +153,7 @@ test "she doesn't keep an order that she hasn't seen" with test_tabs {
 test "keeping an order counts among her 30 changes in a day" {
   play(() => {
     home = with_notice()
-    edith = home.edith.client
+    edith = home.edith
     keeping = setting_order(edith, home.edith, :visitors, [home.sarah.id])
     keeps_first = each(true, false)
     wait(24h)
@@ -173,9 +171,9 @@ test "keeping an order counts among her 30 changes in a day" {
 test "a record that gives back only other subjects, or takes one away, sends no mail" {
   play(() => {
     (home, since) = (with_notice(), from_now())
-    set_able(home.nurse, home.edith, :outings, false)
-    set_able(home.nurse, home.edith, :outings, true)
-    set_able(home.nurse, home.edith, :visitors, false)
+    set_able(home.priya, home.edith, :outings, false)
+    set_able(home.priya, home.edith, :outings, true)
+    set_able(home.priya, home.edith, :visitors, false)
     expect mails(since, to: "Edith").is_empty()
   })
 }
@@ -183,12 +181,12 @@ test "a record that gives back only other subjects, or takes one away, sends no 
 test "a disabled account isn't mailed, and has its notice once it's enabled" with test_tabs {
   play(() => {
     (home, since) = (visiting_family(), checkpoint())
-    set_able(home.nurse, home.edith, :visitors, false)
+    set_able(home.priya, home.edith, :visitors, false)
     enter_order(home, :visitors, [home.sarah.id])
-    home.nurse.send(Server.people.set_disabled(home.edith.id, true))
-    set_able(home.nurse, home.edith, :visitors, true)
+    home.priya.send(Server.people.set_disabled(home.edith.id, true))
+    set_able(home.priya, home.edith, :visitors, true)
     expect mails(since, to: "Edith").is_empty()
-    home.nurse.send(Server.people.set_disabled(home.edith.id, false))
+    home.priya.send(Server.people.set_disabled(home.edith.id, false))
     expect notices(signed_in("Edith").open_tab("/")).size == 1
   })
 }

@@ -1,9 +1,8 @@
 import test_tabs { css }
 import server/scenarios { wait }
-import ./account { signed_in }
 import ./cast {
   answer_of, answering, ask, chain_of, family, new_contact, new_resident, set_able, setting_order,
-  speaker_for,
+  signed_in, speaker_for,
 }
 import ./contacts
 import ./main { play }
@@ -13,7 +12,7 @@ with scenarios
 test "a resident chooses her deputies, and puts them in order" with test_tabs {
   play(() => {
     home = family()
-    tab = home.edith.client.open_tab("/")
+    tab = home.edith.open_tab("/")
     tab.click("My deputies")
     tab.click("Choose deputies for visitors")
     for name in ["Sarah", "Tom", "June"] { tab.click("Add {name}") }
@@ -31,22 +30,22 @@ test "a resident chooses her deputies, and puts them in order" with test_tabs {
 test "while she can decide, nobody else chooses her deputies" {
   play(() => {
     home = family()
-    takeover = setting_order(home.nurse, home.edith, :outings, [home.tom.id], grounds: "A letter")
-    for staff in [copy home.nurse, signed_in("admin")] {
+    takeover = setting_order(home.priya, home.edith, :outings, [home.tom.id], grounds: "A letter")
+    for staff in [copy home.priya, signed_in("admin")] {
       expect staff.send(takeover) fails e and e.message == "Only Edith can choose these deputies."
     }
 
-    expect home.tom.client.send(takeover) fails e and e.kind is :not_found
+    expect home.tom.send(takeover) fails e and e.kind is :not_found
   })
 }
 
 test "while she can't, only the manager may, and has to say on what grounds" with test_tabs {
   play(() => {
     (home, manager) = (family(), signed_in("admin"))
-    set_able(home.nurse, home.edith, :visitors, false)
+    set_able(home.priya, home.edith, :visitors, false)
     change = setting_order(manager, home.edith, :visitors, [home.tom.id])
-    expect home.edith.client.send(change) fails e and e.kind is :forbidden
-    expect home.nurse.send(change) fails e and e.kind is :forbidden
+    expect home.edith.send(change) fails e and e.kind is :forbidden
+    expect home.priya.send(change) fails e and e.kind is :forbidden
     expect manager.send(change) fails e and e.field == "grounds"
 
     tab = manager.open_tab("/residents/{home.edith.id}")
@@ -66,11 +65,11 @@ test "while she can't, only the manager may, and has to say on what grounds" wit
 test "a new document for the same deputies is the one on later receipts" {
   play(() => {
     (home, manager) = (family(), signed_in("admin"))
-    set_able(home.nurse, home.edith, :visitors, false)
+    set_able(home.priya, home.edith, :visitors, false)
     manager.send(setting_order(manager, home.edith, :visitors, [home.tom.id], "Power of attorney"))
     manager.send(setting_order(manager, home.edith, :visitors, [home.tom.id], "Court order 114"))
     id = ask(home, :visitors, "Vicar?")
-    home.tom.client.send(answering(home, id))
+    home.tom.send(answering(home, id))
     expect answer_of(home, id)?.receipt.named?.grounds == "Court order 114"
   })
 }
@@ -78,7 +77,7 @@ test "a new document for the same deputies is the one on later receipts" {
 test "a document doesn't replace one that its author hasn't seen" {
   play(() => {
     (home, manager) = (family(), signed_in("admin"))
-    set_able(home.nurse, home.edith, :visitors, false)
+    set_able(home.priya, home.edith, :visitors, false)
     manager.send(setting_order(manager, home.edith, :visitors, [home.tom.id], "A letter"))
     late = setting_order(manager, home.edith, :visitors, [home.tom.id], "Power of attorney")
     manager.send(setting_order(manager, home.edith, :visitors, [home.tom.id], "Court order 114"))
@@ -91,8 +90,8 @@ test "an order that she chose stays hers, and a manager who saves it again is to
     (home, manager) = (family(), signed_in("admin"))
     chosen = chain_of(manager, home.edith, :spending).named
     same = setting_order(manager, home.edith, :spending, [home.tom.id, home.sarah.id], "A letter")
-    home.edith.client.send(same)
-    set_able(home.nurse, home.edith, :spending, false)
+    home.edith.send(same)
+    set_able(home.priya, home.edith, :spending, false)
     expect manager.send(same) fails e
       and e.message == "Edith chose this order, so it needs no document."
     expect chain_of(manager, home.edith, :spending).named == chosen
@@ -102,8 +101,8 @@ test "an order that she chose stays hers, and a manager who saves it again is to
 test "an order can't name a stranger, or replace one that its author hasn't seen" {
   play(() => {
     home = family()
-    stranger = new_contact(home.nurse, new_resident(home.nurse, "Arthur"), "Mal")
-    edith = home.edith.client
+    stranger = new_contact(home.priya, new_resident(home.priya, "Arthur"), "Mal")
+    edith = home.edith
     expect edith.send(setting_order(edith, home.edith, :outings, [stranger.id])) fails e
       and e.kind is :invalid
 
@@ -116,7 +115,7 @@ test "an order can't name a stranger, or replace one that its author hasn't seen
 test "a manager is shown an order that was saved while theirs was open" with test_tabs {
   play(() => {
     (home, manager) = (family(), signed_in("admin"))
-    set_able(home.nurse, home.edith, :outings, false)
+    set_able(home.priya, home.edith, :outings, false)
     tab = manager.open_tab("/residents/{home.edith.id}")
     tab.click("Choose deputies for outings")
     tab.click("Remove June")
@@ -135,7 +134,7 @@ test "a manager is shown an order that was saved while theirs was open" with tes
 test "a contact can't be removed while they're a deputy" {
   play(() => {
     home = family()
-    expect home.nurse.send(Server.contacts.remove(home.edith.id, home.june.id)) fails e
+    expect home.priya.send(Server.contacts.remove(home.edith.id, home.june.id)) fails e
       and e.message == "June is a deputy for outings, and has to be taken off that order first."
   })
 }
@@ -143,8 +142,8 @@ test "a contact can't be removed while they're a deputy" {
 test "a resident's first screen says who answers for her, and who would" with test_tabs {
   play(() => {
     home = family()
-    set_able(home.nurse, home.edith, :spending, false)
-    tab = home.edith.client.open_tab("/")
+    set_able(home.priya, home.edith, :spending, false)
+    tab = home.edith.open_tab("/")
     expect tab.texts(css(".who-answers")) == ["Tom answers", "You answer", "You answer"]
     expect tab.texts(css("#standing li small")) == [
       "Your deputies: Tom, then Sarah",

@@ -1,26 +1,13 @@
 import test_tabs { css }
-import server/scenarios { TestClient, anonymous, checkpoint }
-import ./account { email_of, mailed_code, signed_in }
-import ./cast { family, new_nurse }
+import server/scenarios { anonymous, checkpoint }
+import ./account
+import ./cast { email_of, family, invited, signed_in }
 import ./contacts { ContactDetails }
 import ./main { play }
 import ./people
+import ./reading { mailed_code }
 import ./reset
-import ./roles { Role }
 import ./residents
-
-// Returns someone whom the admin has invited, and their account's id.
-pub fn invited(name: Str, role: Role = :member) -> (TestClient, Text) {
-  (admin, since) = (signed_in("admin"), checkpoint())
-  admin.send(Server.people.invite(name, email_of(name), role))
-  anonymous().send(Server.reset.set_password(mailed_code(name, since), "a-password"))
-  (signed_in(name), id_of(admin, name))
-}
-
-fn id_of(staff: TestClient, name: Str) -> Text {
-  everyone = staff.send(Server.people.list())
-  copy (everyone.first_where(it => it.email == email_of(name)) else panic("not listed")).id
-}
 
 test "an admin invites someone as staff, demotes them, and disables them"
     with scenarios, test_tabs {
@@ -47,7 +34,7 @@ test "an admin invites someone as staff, demotes them, and disables them"
 
 test "staff can't give a role, or change their equals or an admin" with scenarios {
   play(() => {
-    ((ann, _), _) = (invited("ann", :staff), invited("bo", :staff))
+    (ann, _) = (invited("ann", :staff), invited("bo", :staff))
     inviting = Server.people.invite("cy", "cy@example.com", :staff)
     expect ann.send(inviting) fails e and e.kind is :forbidden
     for person in ann.send(Server.people.list()) {
@@ -58,10 +45,10 @@ test "staff can't give a role, or change their equals or an admin" with scenario
 
 test "an admin can disable another, even the first, but not themselves" with scenarios {
   play(() => {
-    ((ann, ann_id), first) = (invited("ann", :admin), signed_in("admin"))
-    ann.send(Server.people.set_disabled(id_of(ann, "admin"), true))
+    (ann, first) = (invited("ann", :admin), signed_in("admin"))
+    ann.send(Server.people.set_disabled(first.id, true))
     expect first.send(Server.people.list()) fails e and e.kind is :signed_out
-    expect ann.send(Server.people.set_disabled(ann_id, true)) fails e and e.kind is :forbidden
+    expect ann.send(Server.people.set_disabled(ann.id, true)) fails e and e.kind is :forbidden
   })
 }
 
@@ -69,8 +56,8 @@ test "the table says who everyone is, and staff can send an invitation again"
     with scenarios, test_tabs {
   play(() => {
     home = family()
-    _ = home.nurse.send(Server.residents.admit("Arthur", "arthur@example.com", "7"))
-    tab = home.nurse.open_tab("/people")
+    _ = home.priya.send(Server.residents.admit("Arthur", "arthur@example.com", "7"))
+    tab = home.priya.open_tab("/people")
     contact = "Contact of Edith"
     expect tab.texts(css("tbody strong"))
       == ["Arthur", "Edith", "June", "Priya", "Sarah", "The manager", "Tom"]
@@ -87,14 +74,14 @@ test "the table says who everyone is, and staff can send an invitation again"
 
 test "inviting a resident or a contact again can't give them another name" with scenarios {
   play(() => {
-    nurse = new_nurse()
-    id = nurse.send(Server.residents.admit("Arthur", "arthur@example.com", "7"))
+    priya = invited("Priya", :staff)
+    id = priya.send(Server.residents.admit("Arthur", "arthur@example.com", "7"))
     details = ContactDetails { relationship: "Niece", phone: "" }
-    _ = nurse.send(Server.contacts.add(id, "Grace", "grace@example.com", details))
+    _ = priya.send(Server.contacts.add(id, "Grace", "grace@example.com", details))
     name = each("Arthur", "Grace")
-    expect nurse.send(Server.people.invite("Mal", email_of(name), :member)) fails e
+    expect priya.send(Server.people.invite("Mal", email_of(name), :member)) fails e
       and e.message == "That address belongs to {name}."
-    expect nurse.send(Server.residents.one(id)).name == "Arthur"
-    expect nurse.send(Server.contacts.list(id)).map(it => it.name) == ["Grace"]
+    expect priya.send(Server.residents.one(id)).name == "Arthur"
+    expect priya.send(Server.contacts.list(id)).map(it => it.name) == ["Grace"]
   })
 }

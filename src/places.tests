@@ -1,8 +1,7 @@
 // The place that's shown beside a deputy is the place that's saved.
 import test_tabs { BrowserTab, css }
 import server/scenarios { becomes_true, wait }
-import ./account { email_of }
-import ./cast { chain_of, new_contact }
+import ./cast { chain_of, email_of, new_contact }
 import ./contacts { ContactDetails }
 import ./main { play }
 import ./notes
@@ -15,7 +14,7 @@ type Chooser = edith | omar
 
 fn open_dialog(home: TwoFamilies, chooser: Chooser) -> BrowserTab {
   actor = if chooser is :edith { home.edith } else { home.omar }
-  tab = actor.client.open_tab("/residents/{home.edith.id}")
+  tab = actor.open_tab("/residents/{home.edith.id}")
   tab.click(match chooser {
     :edith => "Choose deputies for outings"
     :omar => "Write down Edith's choice for outings"
@@ -31,11 +30,11 @@ fn save(home: TwoFamilies, tab: BrowserTab, chooser: Chooser) -> List<Text> {
   } else {
     tab.type("Witness", "Priya")
     tab.click("Write it down")
-    witness = home.priya.client
+    witness = home.priya
     witness.send(Server.notes.confirm(witness.send(Server.notes.waiting())[0].id))
   }
 
-  chain_of(home.priya.client, home.edith, :outings).deputies.map(deputy => deputy.person.name)
+  chain_of(home.priya, home.edith, :outings).deputies.map(deputy => deputy.person.name)
 }
 
 fn names(tab: BrowserTab) -> List<Text> { tab.texts(css(".order strong")) }
@@ -56,12 +55,12 @@ test "the places close up when a contact is removed while the dialog is open" {
   chooser = each(Chooser.all)
   play(() => {
     home = two_families()
-    zed = new_contact(home.priya.client, home.edith, "Zed")
+    zed = new_contact(home.priya, home.edith, "Zed")
     tab = open_dialog(home, chooser)
     tab.click("Add Zed")
     move(tab, 4, 1)
     expect names(tab) == ["Zed", "Sarah", "Tom", "June"] and places(tab) == ["1", "2", "3", "4"]
-    home.priya.client.send(Server.contacts.remove(home.edith.id, zed.id))
+    home.priya.send(Server.contacts.remove(home.edith.id, zed.id))
     expect becomes_true(5s, () => names(tab) == ["Sarah", "Tom", "June"])
     expect places(tab) == ["1", "2", "3"]
     move(tab, 3, 1)
@@ -93,13 +92,13 @@ fn take_step(home: TwoFamilies, tab: BrowserTab, step: Step) {
       expect names(tab) == shown
     }
     :remove_or_add_contact(spare) => {
-      (nurse, name) = (home.priya.client, if spare is :zed { "Zed" } else { "Yan" })
-      trusted = nurse.send(Server.contacts.list(home.edith.id))
+      (priya, name) = (home.priya, if spare is :zed { "Zed" } else { "Yan" })
+      trusted = priya.send(Server.contacts.list(home.edith.id))
       if trusted.first_where(it => it.name == name) is some(contact) {
-        nurse.send(Server.contacts.remove(home.edith.id, contact.id))
+        priya.send(Server.contacts.remove(home.edith.id, contact.id))
       } else {
         details = ContactDetails { relationship: "Friend", phone: "" }
-        _ = nurse.send(Server.contacts.add(home.edith.id, name, email_of(name), details))
+        _ = priya.send(Server.contacts.add(home.edith.id, name, email_of(name), details))
       }
 
       wait(5s)
@@ -114,7 +113,7 @@ test "whatever happens in the dialog, the places run from 1 in the order that's 
   set_time_limit(5m)
   play(() => {
     home = two_families()
-    for name in ["Zed", "Yan"] { _ = new_contact(home.priya.client, home.edith, name) }
+    for name in ["Zed", "Yan"] { _ = new_contact(home.priya, home.edith, name) }
     tab = open_dialog(home, chooser)
     tab.click("Remove Tom")
     for name in ["Zed", "Tom", "Yan"] { tab.click("Add {name}") }

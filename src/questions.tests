@@ -1,23 +1,23 @@
 import test_tabs { css }
-import server/scenarios { TestClient, becomes_true, wait }
+import server/scenarios { becomes_true, wait }
 import ./busy_home { busy_home }
-import ./cast { answering, ask, come_back, family, go_away, set_able, today_at }
+import ./cast { Actor, answering, ask, come_back, family, go_away, set_able, today_at }
 import ./main { play }
 import ./reading { read }
 
 with scenarios
 
 // Each open question that this person sees, as its title and who has it.
-fn seen_by(client: TestClient) -> List<Text> {
-  client.send(Server.questions.open())
+fn seen_by(person: Actor) -> List<Text> {
+  person.send(Server.questions.open())
     .map(it => "{it.wording.title}: {it.turn.holder?.name else "nobody"}")
 }
 
 test "staff see whom a question will go to, and it appears on that person's screen" with test_tabs {
   play(() => {
     home = family()
-    set_able(home.nurse, home.edith, :spending, false)
-    (tom, desk) = (home.tom.client.open_tab("/"), home.nurse.open_tab("/"))
+    set_able(home.priya, home.edith, :spending, false)
+    (tom, desk) = (home.tom.open_tab("/"), home.priya.open_tab("/"))
     expect tom.is_visible("Nothing needs your answer just now.")
     desk.click("Ask a question")
     desk.type("Resident", "Edith, room 12")
@@ -37,27 +37,27 @@ test "a question follows authority, and a deputy sees it only once it has got to
   play(() => {
     home = family()
     _ = ask(home, :outings, "Seaside?")
-    expect seen_by(home.edith.client) == ["Seaside?: Edith"] and seen_by(home.sarah.client) == []
+    expect seen_by(home.edith) == ["Seaside?: Edith"] and seen_by(home.sarah) == []
 
-    go_away(home.nurse, home.sarah)
-    set_able(home.nurse, home.edith, :outings, false)
-    expect seen_by(home.tom.client) == ["Seaside?: Tom"]
-    expect seen_by(home.sarah.client) == ["Seaside?: Tom"] and seen_by(home.june.client) == []
+    go_away(home.priya, home.sarah)
+    set_able(home.priya, home.edith, :outings, false)
+    expect seen_by(home.tom) == ["Seaside?: Tom"]
+    expect seen_by(home.sarah) == ["Seaside?: Tom"] and seen_by(home.june) == []
 
     come_back(home.sarah)
-    expect seen_by(home.tom.client) == ["Seaside?: Sarah"]
-    set_able(home.nurse, home.edith, :outings, true)
-    expect seen_by(home.nurse) == ["Seaside?: Edith"]
+    expect seen_by(home.tom) == ["Seaside?: Sarah"]
+    set_able(home.priya, home.edith, :outings, true)
+    expect seen_by(home.priya) == ["Seaside?: Edith"]
   })
 }
 
 test "a question goes back by itself when an absence runs out" with test_tabs {
   play(() => {
     home = family()
-    set_able(home.nurse, home.edith, :outings, false)
-    go_away(home.nurse, home.sarah, until: today_at(9) + 5m)
+    set_able(home.priya, home.edith, :outings, false)
+    go_away(home.priya, home.sarah, until: today_at(9) + 5m)
     _ = ask(home, :outings, "Seaside?")
-    sarah = home.sarah.client.open_tab("/")
+    sarah = home.sarah.open_tab("/")
     expect sarah.texts(css("#others .holder strong")) == ["With Tom"]
     expect becomes_true(6m, () => sarah.texts(css("#mine li a")) == ["Seaside?"])
   })
@@ -66,15 +66,15 @@ test "a question goes back by itself when an absence runs out" with test_tabs {
 test "the board counts who has each question, and lists the most urgent first" with test_tabs {
   play(() => {
     home = family()
-    set_able(home.nurse, home.edith, :spending, false)
-    set_able(home.nurse, home.edith, :visitors, false)
+    set_able(home.priya, home.edith, :spending, false)
+    set_able(home.priya, home.edith, :visitors, false)
     _ = ask(home, :outings, "Park?")
     _ = ask(home, :spending, "Coat?", needed_by: today_at(15))
     _ = ask(home, :outings, "Church?")
     _ = ask(home, :visitors, "Vicar?")
     _ = ask(home, :outings, "Shops?", needed_by: today_at(9) + 3m)
     _ = ask(home, :spending, "Hair?")
-    tab = home.nurse.open_tab("/")
+    tab = home.priya.open_tab("/")
     expect tab.texts(css(".stats dd")) == ["3", "2", "1", "0"]
     expect tab.texts(css("#stuck li a")) == ["Vicar?"]
     expect tab.texts(css("#waiting li a")) == ["Shops?", "Coat?", "Park?", "Church?", "Hair?"]
@@ -88,7 +88,7 @@ test "only staff post a question, and not one that's needed in the past" {
     home = family()
     expect ask(home, :outings, "Park?", needed_by: today_at(8)) fails e and e.field == "needed_by"
     posting = Server.questions.post(home.edith.id, :spending, "A gift for Tom?", "", 500, none)
-    expect home.tom.client.send(posting) fails e and e.kind is :forbidden
+    expect home.tom.send(posting) fails e and e.kind is :forbidden
   })
 }
 
@@ -96,12 +96,12 @@ test "staff see when a question is opened, and that starts again with each turn"
   play(() => {
     home = family()
     id = ask(home, :outings, "Park?")
-    desk = home.nurse.open_tab("/")
-    _ = home.nurse.open_tab("/questions/{id}")
+    desk = home.priya.open_tab("/")
+    _ = home.priya.open_tab("/questions/{id}")
     expect desk.texts(css(".holder small")) == ["Not opened yet"]
-    _ = home.edith.client.open_tab("/questions/{id}")
+    _ = home.edith.open_tab("/questions/{id}")
     expect becomes_true(5s, () => desk.has_text(css(".holder"), "Opened"))
-    set_able(home.nurse, home.edith, :outings, false)
+    set_able(home.priya, home.edith, :outings, false)
     expect becomes_true(5s, () => desk.texts(css(".holder small")) == ["Not opened yet"])
   })
 }
@@ -111,15 +111,13 @@ test "a question that staff withdraw can't be answered" with test_tabs {
     home = family()
     id = ask(home, :outings, "Park?")
     opened = answering(home, id)
-    expect home.edith.client.send(Server.questions.withdraw(id, "No")) fails e
-      and e.kind is :forbidden
-    desk = home.nurse.open_tab("/questions/{id}")
+    expect home.edith.send(Server.questions.withdraw(id, "No")) fails e and e.kind is :forbidden
+    desk = home.priya.open_tab("/questions/{id}")
     desk.click("Withdraw this question")
     desk.type("Reason", "It's raining")
     desk.click("Withdraw")
-    expect desk.is_visible("Withdrawn by Priya") and seen_by(home.nurse) == []
-    expect home.edith.client.send(opened) fails e
-      and e.message == "This question has been withdrawn."
+    expect desk.is_visible("Withdrawn by Priya") and seen_by(home.priya) == []
+    expect home.edith.send(opened) fails e and e.message == "This question has been withdrawn."
   })
 }
 
@@ -127,8 +125,8 @@ test "a question that has been answered can't be withdrawn" {
   play(() => {
     home = family()
     id = ask(home, :outings, "Park?")
-    home.edith.client.send(answering(home, id))
-    expect home.nurse.send(Server.questions.withdraw(id, "Rain")) fails e
+    home.edith.send(answering(home, id))
+    expect home.priya.send(Server.questions.withdraw(id, "Rain")) fails e
       and e.message == "This question has already been answered."
   })
 }
@@ -137,16 +135,16 @@ test "staff can ring the deputy who has a question, pass them over, and see the 
     with test_tabs {
   play(() => {
     home = family()
-    set_able(home.nurse, home.edith, :outings, false)
+    set_able(home.priya, home.edith, :outings, false)
     id = ask(home, :outings, "Park?")
-    desk = home.nurse.open_tab("/questions/{id}")
+    desk = home.priya.open_tab("/questions/{id}")
     expect desk.has_text(css(".phone"), "07700 900123")
     desk.click("Mark unreachable: Sarah")
     desk.click("Record")
     expect desk.is_visible("It's waiting for Tom to answer.")
 
     desk.click("Board")
-    home.tom.client.send(answering(home, id))
+    home.tom.send(answering(home, id))
     expect becomes_true(5s, () => desk.texts(css("#latest .badge")) == ["Yes"])
     expect desk.is_visible("No question is waiting for an answer.")
   })
@@ -155,7 +153,7 @@ test "staff can ring the deputy who has a question, pass them over, and see the 
 test "a question's screen has what was asked, and each deputy's place" with test_tabs {
   play(() => {
     busy = busy_home()
-    tab = busy.family.tom.client.open_tab("/questions/{busy.open_id}")
+    tab = busy.family.tom.open_tab("/questions/{busy.open_id}")
     expect read(tab, ".facts dd")
       == ["£18.50", "Mar 3, 2027, 5:00 PM", "Priya Nair, Mar 1, 2027, 9:00 AM"]
     expect tab.has_text(css(".asked"), "The minibus leaves at 10")

@@ -1,9 +1,8 @@
 import tasks
 import test_tabs { css }
 import server/scenarios
-import ./account { joined, signed_in }
 import ./busy_home { busy_home }
-import ./cast { answer_of, answering, ask, family, new_nurse, new_resident }
+import ./cast { answer_of, answering, ask, family, invited, new_resident, signed_in }
 import ./main { play }
 import ./orders
 import ./questions
@@ -12,9 +11,9 @@ with scenarios
 
 test "staff add a resident, who is then listed in order of name" with test_tabs {
   play(() => {
-    nurse = new_nurse()
-    _ = new_resident(nurse, "Edith")
-    tab = nurse.open_tab("/residents")
+    priya = invited("Priya", :staff)
+    _ = new_resident(priya, "Edith")
+    tab = priya.open_tab("/residents")
     tab.click("Add a resident")
     tab.type("Name", "Arthur")
     tab.type("Email", "arthur@example.com")
@@ -28,14 +27,14 @@ test "staff add a resident, who is then listed in order of name" with test_tabs 
 
 test "an address that's someone else's, or a resident's already, is refused" {
   play(() => {
-    nurse = new_nurse()
-    _ = (new_resident(nurse, "Edith"), joined("Bo"))
+    priya = invited("Priya", :staff)
+    _ = (new_resident(priya, "Edith"), invited("Bo"))
     for (name, email, refusal) in [
       ("Edith", "EDITH@example.com", "Edith is already a resident."),
       ("Edith", "bo@example.com", "That address belongs to Bo."),
       ("Priya", "priya@example.com", "That address belongs to a member of staff."),
     ] {
-      expect nurse.send(Server.residents.admit(name, email, "1")) fails e and e.message == refusal
+      expect priya.send(Server.residents.admit(name, email, "1")) fails e and e.message == refusal
     }
   })
 }
@@ -53,7 +52,7 @@ test "a resident can't be made staff, or be deleted" {
 
 test "the table says who would answer for each resident on each subject" with test_tabs {
   play(() => {
-    tab = busy_home().family.nurse.open_tab("/residents")
+    tab = busy_home().family.priya.open_tab("/residents")
     expect tab.texts(css(".speaker > span")) == [
       "Nobody", "Own decision", "Own decision",        // Arthur
       "Tom Hale", "Tom Hale", "Own decision",          // Edith
@@ -68,30 +67,30 @@ test "a resident changes room, and moves out once their questions are closed" wi
   play(() => {
     home = family()
     id = ask(home, :outings, "Park?")
-    tab = home.nurse.open_tab("/residents/{home.edith.id}")
+    tab = home.priya.open_tab("/residents/{home.edith.id}")
     tab.click("More for Edith")
     tab.click("Change room")
     tab.type("Room", "4a")
     tab.click("Save")
     expect tab.is_visible("Room 4a") and tab.texts(css("#open li a")) == ["Park?"]
-    expect home.nurse.send(Server.residents.set_moved_out(home.edith.id, true)) fails e
+    expect home.priya.send(Server.residents.set_moved_out(home.edith.id, true)) fails e
       and e.message == "Edith still has open questions. Withdraw those first."
 
-    home.edith.client.send(answering(home, id))
+    home.edith.send(answering(home, id))
     tab.click("More for Edith")
     tab.click("Move out")
     tab.click("Yes, moved out")
     expect ask(home, :outings, "Park?") fails e and e.message == "Edith has moved out."
-    expect home.tom.client.send(Server.orders.mine()).is_empty()
+    expect home.tom.send(Server.orders.mine()).is_empty()
     expect answer_of(home, id) is not none
 
     tab.visit("/residents")
     expect tab.texts(css("tbody strong")) == []
     tab.click("Moved out")
     expect tab.texts(css("tbody strong")) == ["Edith"]
-    expect home.nurse.send(Server.residents.admit("Edith", "edith@example.com", "5"))
+    expect home.priya.send(Server.residents.admit("Edith", "edith@example.com", "5"))
       == home.edith.id
-    expect home.tom.client.send(Server.orders.mine()).size == 2
+    expect home.tom.send(Server.orders.mine()).size == 2
   })
 }
 

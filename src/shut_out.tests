@@ -1,16 +1,18 @@
 // Questions that are with someone who can't sign in.
 import test_tabs { BrowserTab, css }
 import server/scenarios { anonymous, becomes_true, checkpoint }
-import ./account { email_of, mailed_code, signed_in }
+import ./account
 import ./answers
 import ./cast {
-  Actor, ask, new_contact, new_nurse, new_resident, set_able, setting_order, visiting_family,
+  ask, email_of, invited, new_contact, new_resident, not_signed_in, set_able, setting_order,
+  signed_in, visiting_family,
 }
 import ./contacts { ContactDetails }
 import ./history
 import ./main { play }
 import ./people
 import ./questions
+import ./reading { mailed_code }
 import ./reset
 import ./residents
 import ./speakers { ward }
@@ -24,30 +26,30 @@ fn holders(desk: BrowserTab, section: Literal) -> List<Text> {
 
 test "staff are told that a question's deputy hasn't accepted, until she does" with test_tabs {
   play(() => {
-    (nurse, since) = (new_nurse(), checkpoint())
-    edith = new_resident(nurse, "Edith")
-    tom = new_contact(nurse, edith, "Tom")
+    (priya, since) = (invited("Priya", :staff), checkpoint())
+    edith = new_resident(priya, "Edith")
+    tom = new_contact(priya, edith, "Tom")
     details = ContactDetails { relationship: "Friend", phone: "" }
-    june_id = nurse.send(Server.contacts.add(edith.id, "June", "june@example.com", details))
+    june_id = priya.send(Server.contacts.add(edith.id, "June", "june@example.com", details))
     code = mailed_code("June", since)
-    edith.client.send(setting_order(nurse, edith, :visitors, [june_id, tom.id]))
-    set_able(nurse, edith, :visitors, false)
-    id = nurse.send(Server.questions.post(edith.id, :visitors, "Vicar?", "", none, none))
+    edith.send(setting_order(priya, edith, :visitors, [june_id, tom.id]))
+    set_able(priya, edith, :visitors, false)
+    id = priya.send(Server.questions.post(edith.id, :visitors, "Vicar?", "", none, none))
 
-    (desk, screen) = (nurse.open_tab("/"), nurse.open_tab("/questions/{id}"))
+    (desk, screen) = (priya.open_tab("/"), priya.open_tab("/questions/{id}"))
     expect holders(desk, "stuck") == ["With June", "Hasn't accepted their invitation"]
     expect holders(desk, "waiting") == [] and desk.texts(css(".stats dd")) == ["0", "1", "0", "0"]
     expect screen.is_visible("Hasn't accepted their invitation")
 
-    expect tom.client.send(Server.questions.open()).is_empty()
-    expect tom.client.send(Server.answers.give(id, 1, :yes, "")) fails e and e.kind is :not_found
-    expect holders(edith.client.open_tab("/"), "others") == ["With June", "Not opened yet"]
-    for client in [copy edith.client, copy tom.client] {
-      expect client.send(Server.people.shut_out()) fails e and e.kind is :forbidden
+    expect tom.send(Server.questions.open()).is_empty()
+    expect tom.send(Server.answers.give(id, 1, :yes, "")) fails e and e.kind is :not_found
+    expect holders(edith.open_tab("/"), "others") == ["With June", "Not opened yet"]
+    for person in [copy edith, copy tom] {
+      expect person.send(Server.people.shut_out()) fails e and e.kind is :forbidden
     }
 
     for path in ["/", "/questions/{id}", "/residents/{edith.id}"] {
-      expect not edith.client.open_tab(path).screen().contains("invitation")
+      expect not edith.open_tab(path).screen().contains("invitation")
     }
 
     anonymous().send(Server.reset.set_password(code, "a-password"))
@@ -62,13 +64,13 @@ test "a question stays with a resident whose account is disabled, and says so" w
   play(() => {
     home = visiting_family()
     id = ask(home, :visitors, "Vicar?")
-    (desk, screen) = (home.nurse.open_tab("/"), home.nurse.open_tab("/questions/{id}"))
-    home.nurse.send(Server.people.set_disabled(home.edith.id, true))
+    (desk, screen) = (home.priya.open_tab("/"), home.priya.open_tab("/questions/{id}"))
+    home.priya.send(Server.people.set_disabled(home.edith.id, true))
     expect becomes_true(5s, () => holders(desk, "stuck") == ["With Edith", "Account disabled"])
     expect desk.texts(css(".stats dd")) == ["1", "0", "0", "0"]
     expect becomes_true(5s, () => screen.is_visible("Account disabled"))
 
-    home.nurse.send(Server.questions.withdraw(id, "She has left"))
+    home.priya.send(Server.questions.withdraw(id, "She has left"))
     expect becomes_true(5s, () => not screen.is_visible("Account disabled"))
   })
 }
@@ -76,21 +78,21 @@ test "a question stays with a resident whose account is disabled, and says so" w
 test "a resident's screen gives staff the same flags as the board" with test_tabs {
   play(() => {
     home = ward()
-    arthur = new_resident(home.priya.client, "Arthur")
+    arthur = new_resident(home.priya, "Arthur")
     mabels_id = home.ask(home.mabel, :spending)
     _ = (home.ask(arthur, :spending), home.ask(home.edith, :spending))
-    home.priya.client.send(Server.people.set_disabled(arthur.id, true))
-    desk = home.priya.client.open_tab("/residents/{home.edith.id}")
+    home.priya.send(Server.people.set_disabled(arthur.id, true))
+    desk = home.priya.open_tab("/residents/{home.edith.id}")
     expect holders(desk, "open") == ["With Edith", "Not opened yet"]
 
     desk.visit("/residents/{arthur.id}")
     expect holders(desk, "open") == ["With Arthur", "Account disabled"]
-    home.priya.client.send(Server.people.set_disabled(arthur.id, false))
+    home.priya.send(Server.people.set_disabled(arthur.id, false))
     expect becomes_true(5s, () => holders(desk, "open") == ["With Arthur", "Not opened yet"])
 
     desk.visit("/residents/{home.mabel.id}")
     expect holders(desk, "open") == ["With Mabel", "Ask in person"]
-    _ = home.priya.client.send(home.noting_answer(mabels_id, :yes))
+    _ = home.priya.send(home.noting_answer(mabels_id, :yes))
     expect becomes_true(
       5s,
       () => holders(desk, "open") == ["With Mabel", "Waiting for Omar to confirm"],
@@ -100,20 +102,20 @@ test "a resident's screen gives staff the same flags as the board" with test_tab
 
 test "a resident whose account is disabled isn't moved back in until it's enabled" {
   play(() => {
-    nurse = new_nurse()
-    id = new_resident(nurse, "Edith").id
-    nurse.send(Server.people.set_disabled(id, true))
-    nurse.send(Server.residents.set_moved_out(id, true))
-    earlier = nurse.send(Server.history.list(id, none))
+    priya = invited("Priya", :staff)
+    id = new_resident(priya, "Edith").id
+    priya.send(Server.people.set_disabled(id, true))
+    priya.send(Server.residents.set_moved_out(id, true))
+    earlier = priya.send(Server.history.list(id, none))
     refusal = "That account has been disabled."
-    expect nurse.send(Server.residents.set_moved_out(id, false)) fails e and e.message == refusal
-    expect nurse.send(Server.residents.admit("Edith", "edith@example.com", "1")) fails e
+    expect priya.send(Server.residents.set_moved_out(id, false)) fails e and e.message == refusal
+    expect priya.send(Server.residents.admit("Edith", "edith@example.com", "1")) fails e
       and e.message == refusal
-    expect nurse.send(Server.history.list(id, none)) == earlier
+    expect priya.send(Server.history.list(id, none)) == earlier
 
-    nurse.send(Server.people.set_disabled(id, false))
-    nurse.send(Server.residents.set_moved_out(id, false))
-    expect not nurse.send(Server.residents.one(id)).has_moved_out
+    priya.send(Server.people.set_disabled(id, false))
+    priya.send(Server.residents.set_moved_out(id, false))
+    expect not priya.send(Server.residents.one(id)).has_moved_out
   })
 }
 
@@ -127,7 +129,7 @@ test "whoever has a question, it needs attention just when they can't sign in" w
     details = ContactDetails { relationship: "Friend", phone: "" }
     june_id = manager.send(Server.contacts.add(edith_id, "June", "june@example.com", details))
     if name == "June" {
-      edith = Actor { id: edith_id, client: manager }
+      edith = not_signed_in(edith_id)
       set_able(manager, edith, :visitors, false)
       manager.send(setting_order(manager, edith, :visitors, [june_id], "A letter"))
     }

@@ -13,28 +13,26 @@ with scenarios
 test "a note of an order follows the rules for any order" {
   play(() => {
     home = ward()
-    (priya, june) = (home.priya.client, new_contact(home.priya.client, home.edith, "June"))
+    (priya, june) = (home.priya, new_contact(home.priya, home.edith, "June"))
     expect priya.send(home.noting_order(home.mabel, :outings, [june.id])) fails e
       and e.message == "One of those people is no longer a contact."
     expect priya.send(home.noting_order(home.edith, :visitors, [home.tom.id])) fails e
       and e.message == "That's already Edith's own choice."
     expect priya.send(home.noting_order(home.mabel, :visitors, [])) fails e
       and e.message == "That's already Mabel's own choice."
-    for outsider in [copy home.tom.client, copy home.edith.client] {
+    for outsider in [copy home.tom, copy home.edith] {
       expect outsider.send(home.noting_order(home.edith, :visitors, [])) fails e
         and e.kind is :forbidden
     }
 
     set_able(priya, home.mabel, :outings, false)
-    expect home.ann.client.send(home.noting_order(home.mabel, :outings, [home.tom.id])) fails e
+    expect home.ann.send(home.noting_order(home.mabel, :outings, [home.tom.id])) fails e
       and e.kind is :forbidden
     priya.send(Server.residents.set_moved_out(home.mabel.id, true))
     expect priya.send(home.noting_order(home.mabel, :visitors, [home.tom.id])) fails e
       and e.message == "Mabel has moved out."
 
-    home.omar.client.send(
-      Server.notes.confirm(priya.send(home.noting_order(home.edith, :visitors, [])))
-    )
+    home.omar.send(Server.notes.confirm(priya.send(home.noting_order(home.edith, :visitors, []))))
     expect home.deputies(home.edith, :visitors) == []
   })
 }
@@ -42,14 +40,14 @@ test "a note of an order follows the rules for any order" {
 test "an order has one note at a time, which holds up no other" {
   play(() => {
     home = ward()
-    (priya, sarah_id) = (home.priya.client, home.sarah.id)
+    (priya, sarah_id) = (home.priya, home.sarah.id)
     _ = priya.send(home.noting_order(home.mabel, :visitors, [sarah_id]))
     expect priya.send(home.noting_order(home.mabel, :visitors, [home.tom.id])) fails e
       and e.message == "Another note about this is already waiting for its witness."
     _ = priya.send(home.noting_answer(home.ask(home.mabel, :visitors), :yes))
     _ = priya.send(home.noting_order(home.mabel, :outings, [sarah_id]))
     _ = priya.send(home.noting_order(home.edith, :visitors, [sarah_id]))
-    for id in home.waiting() { home.omar.client.send(Server.notes.confirm(id)) }
+    for id in home.waiting() { home.omar.send(Server.notes.confirm(id)) }
   })
 }
 
@@ -57,13 +55,12 @@ test "writing is refused if the order has changed since it was opened, even if i
   play(() => {
     home = ward()
     opened = home.noting_order(home.edith, :visitors, [home.sarah.id])
-    home.edith.client.send(setting_order(home.ann.client, home.edith, :visitors, []))
+    home.edith.send(setting_order(home.ann, home.edith, :visitors, []))
     if each(true, false) {
-      home.edith.client.send(setting_order(home.ann.client, home.edith, :visitors, [home.tom.id]))
+      home.edith.send(setting_order(home.ann, home.edith, :visitors, [home.tom.id]))
     }
 
-    expect home.priya.client.send(opened) fails e
-      and e.message.starts_with("This order has changed")
+    expect home.priya.send(opened) fails e and e.message.starts_with("This order has changed")
   })
 }
 
@@ -73,7 +70,7 @@ test "a note of an order lapses for good, even if what ended it is undone" {
   upset = each(Upset.all)
   play(() => {
     home = ward()
-    (priya, sarah_id) = (home.priya.client, home.sarah.id)
+    (priya, sarah_id) = (home.priya, home.sarah.id)
     resident = if upset is :order_saved { home.edith } else { home.mabel }
     id = priya.send(home.noting_order(resident, :visitors, [sarah_id]))
     match upset {
@@ -89,10 +86,10 @@ test "a note of an order lapses for good, even if what ended it is undone" {
       :unable => for is_able in [false, true] { set_able(priya, resident, :visitors, is_able) }
       :day_passed => wait(24h)
       :order_saved =>
-        resident.client.send(setting_order(priya, resident, :visitors, [sarah_id, home.tom.id]))
+        resident.send(setting_order(priya, resident, :visitors, [sarah_id, home.tom.id]))
     }
 
-    expect home.omar.client.send(Server.notes.confirm(id)) fails e
+    expect home.omar.send(Server.notes.confirm(id)) fails e
       and e.message == "That note is no longer waiting."
     expect home.deputies(resident, :visitors)
       == if upset is :order_saved { ["Sarah", "Tom"] } else { [] }
@@ -102,7 +99,7 @@ test "a note of an order lapses for good, even if what ended it is undone" {
 test "a spoken order clears her notice, and isn't among her 30 changes in a day" {
   play(() => {
     home = ward()
-    (edith, ann) = (home.edith.client, home.ann.client)
+    (edith, ann) = (home.edith, home.ann)
     set_able(ann, home.edith, :visitors, false)
     ann.send(setting_order(ann, home.edith, :visitors, [home.sarah.id], "A letter"))
     set_able(ann, home.edith, :visitors, true)
@@ -111,7 +108,7 @@ test "a spoken order clears her notice, and isn't among her 30 changes in a day"
       if round == 15 {
         expect edith.send(Server.orders.mine()).any(it => it.needs_checking())
         keeping = home.noting_order(home.edith, :visitors, [home.sarah.id])
-        home.omar.client.send(Server.notes.confirm(home.priya.client.send(keeping)))
+        home.omar.send(Server.notes.confirm(home.priya.send(keeping)))
         expect not edith.send(Server.orders.mine()).any(it => it.needs_checking())
       }
 
@@ -121,8 +118,8 @@ test "a spoken order clears her notice, and isn't among her 30 changes in a day"
 
     expect edith.send(setting_order(edith, home.edith, :outings, [])) fails e
       and e.message.starts_with("You've made too many changes")
-    home.omar.client.send(
-      Server.notes.confirm(home.priya.client.send(home.noting_order(home.edith, :outings, [])))
+    home.omar.send(
+      Server.notes.confirm(home.priya.send(home.noting_order(home.edith, :outings, [])))
     )
     expect chain_of(edith, home.edith, :outings).named?.recorded.by.name == "Edith"
   })

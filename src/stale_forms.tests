@@ -2,10 +2,9 @@
 // record has to show for itself what somebody else has saved since it was opened.
 import calls { Edit, Seen }
 import test_tabs { BrowserTab, css }
-import server/scenarios { TestClient, wait }
+import server/scenarios { wait }
 import ./absences
-import ./account { signed_in }
-import ./cast { Family, family, set_able, setting_order }
+import ./cast { Actor, Family, family, set_able, setting_order, signed_in }
 import ./contacts { ContactDetails }
 import ./main { play }
 import ./residents
@@ -48,7 +47,7 @@ fn fill_in(tab: BrowserTab, form: Form) {
   }
 }
 
-fn change_elsewhere(home: Family, manager: TestClient, form: Form) {
+fn change_elsewhere(home: Family, manager: Actor, form: Form) {
   match form {
     :order =>
       manager.send(setting_order(manager, home.edith, :outings, [home.tom.id], "Court order 114"))

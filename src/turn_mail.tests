@@ -8,13 +8,13 @@ with scenarios
 test "each person whom a question comes to is mailed once, with a link and nothing private" {
   play(() => {
     home = family()
-    set_able(home.nurse, home.edith, :outings, false)
+    set_able(home.priya, home.edith, :outings, false)
     since = checkpoint()
     id = ask(home, :outings, "Seaside?")
     wait(1m)
-    go_away(home.nurse, home.june)
+    go_away(home.priya, home.june)
     expect mails(since, to: "Tom").is_empty()
-    go_away(home.nurse, home.sarah)
+    go_away(home.priya, home.sarah)
     sent = ["Edith", "Sarah", "Tom", "June"].map(name => mails(since, to: name))
     expect sent.map(theirs => theirs.count(it => it.body.contains("a question"))) == [0, 1, 1, 0]
 

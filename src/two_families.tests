@@ -1,14 +1,12 @@
 // A home in which two residents share deputies.
 import calls { ExportCall, Seen }
 import ./absences
-import ./account { email_of }
-import ./cast { Actor, new_contact, new_resident, set_able, setting_order }
+import ./cast { Actor, email_of, invited, new_contact, new_resident, set_able, setting_order }
 import ./contacts { ContactDetails }
 import ../share/subject { Subject }
 import ./question_rows { Title }
 import ./questions
 import ./rows { Note }
-import ./speakers { hire }
 
 pub data TwoFamilies {
   priya: Actor,
@@ -25,27 +23,26 @@ pub data TwoFamilies {
 // and Sarah, Tom and then June for outings. Arthur has chosen Tom and then June for spending.
 // Neither can decide about spending.
 pub fn two_families() -> TwoFamilies {
-  (priya, omar, ann) = (hire("Priya", :staff), hire("Omar", :staff), hire("Ann", :admin))
-  nurse = priya.client
-  (edith, arthur) = (new_resident(nurse, "Edith"), new_resident(nurse, "Arthur"))
-  tom = new_contact(nurse, edith, "Tom")
-  sarah = new_contact(nurse, edith, "Sarah")
-  june = new_contact(nurse, edith, "June")
+  (priya, omar, ann) = (invited("Priya", :staff), invited("Omar", :staff), invited("Ann", :admin))
+  (edith, arthur) = (new_resident(priya, "Edith"), new_resident(priya, "Arthur"))
+  tom = new_contact(priya, edith, "Tom")
+  sarah = new_contact(priya, edith, "Sarah")
+  june = new_contact(priya, edith, "June")
   details = ContactDetails { relationship: "Friend", phone: "" }
   for name in ["Tom", "June"] {
-    _ = nurse.send(Server.contacts.add(arthur.id, name, email_of(name), details))
+    _ = priya.send(Server.contacts.add(arthur.id, name, email_of(name), details))
   }
 
-  edith.client.send(setting_order(nurse, edith, :spending, [tom.id, sarah.id]))
-  edith.client.send(setting_order(nurse, edith, :outings, [sarah.id, tom.id, june.id]))
-  arthur.client.send(setting_order(nurse, arthur, :spending, [tom.id, june.id]))
-  for resident in [edith, arthur] { set_able(nurse, resident, :spending, false) }
+  edith.send(setting_order(priya, edith, :spending, [tom.id, sarah.id]))
+  edith.send(setting_order(priya, edith, :outings, [sarah.id, tom.id, june.id]))
+  arthur.send(setting_order(priya, arthur, :spending, [tom.id, june.id]))
+  for resident in [edith, arthur] { set_able(priya, resident, :spending, false) }
   TwoFamilies { priya, omar, ann, edith, arthur, tom, sarah, june }
 }
 
 // Posts a question, and returns its id.
 pub fn TwoFamilies.ask(self, resident: Actor, subject: Subject, title: Title = "Hat") -> Text {
-  @priya.client.send(Server.questions.post(resident.id, subject, title, "", none, none))
+  @priya.send(Server.questions.post(resident.id, subject, title, "", none, none))
 }
 
 // The call that records a reachable contact as unreachable, with no end.

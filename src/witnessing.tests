@@ -13,11 +13,11 @@ test "the board lists the waiting notes, and first those that the reader is to w
     with test_tabs {
   play(() => {
     home = ward()
-    (priya, dog) = (home.priya.client, home.ask(home.mabel, :visitors))
+    (priya, dog) = (home.priya, home.ask(home.mabel, :visitors))
     _ = priya.send(home.noting_order(home.mabel, :spending, [home.sarah.id, home.tom.id]))
     _ = priya.send(Server.notes.write_answer(dog, 1, :no, "Not the dog", home.ann.id))
     _ = priya.send(home.noting_answer(home.ask(home.edith, :outings, "The park?"), :yes))
-    desk = home.ann.client.open_tab("/")
+    desk = home.ann.open_tab("/")
     expect read(desk, "#notes a") == [
       "Mabel's answer to “The dog?”",
       "Mabel's deputies for spending",
@@ -28,7 +28,7 @@ test "the board lists the waiting notes, and first those that the reader is to w
     expect read(desk, "#stuck .holder > *") == ["With Mabel", "Waiting for Ann to confirm"]
     expect read(desk, "#waiting .holder > *") == ["With Edith", "Waiting for Omar to confirm"]
 
-    home.ann.client.send(Server.people.set_disabled(home.edith.id, true))
+    home.ann.send(Server.people.set_disabled(home.edith.id, true))
     expect becomes_true(
       5s,
       () => read(desk, "#stuck .badge")
@@ -45,17 +45,14 @@ test "the board lists the waiting notes, and first those that the reader is to w
 test "only the witness is offered Confirm and Reject, and only staff Cancel" with test_tabs {
   play(() => {
     home = ward()
-    id = home.priya.client.send(
-      home.noting_answer(home.ask(home.edith, :visitors), :no, "Not the dog")
-    )
+    id = home.priya.send(home.noting_answer(home.ask(home.edith, :visitors), :no, "Not the dog"))
     cancel = "Cancel this note"
-    expect read(home.omar.client.open_tab("/notes/{id}"), ".note button")
+    expect read(home.omar.open_tab("/notes/{id}"), ".note button")
       == ["Confirm that I heard this", "Reject this note", cancel]
-    expect read(home.priya.client.open_tab("/notes/{id}"), ".note button") == [cancel]
-    expect read(home.tom.client.open_tab("/notes/{id}"), "h1")
-      == ["That note is no longer waiting."]
+    expect read(home.priya.open_tab("/notes/{id}"), ".note button") == [cancel]
+    expect read(home.tom.open_tab("/notes/{id}"), "h1") == ["That note is no longer waiting."]
 
-    tab = home.edith.client.open_tab("/")
+    tab = home.edith.open_tab("/")
     expect read(tab, "#mine .holder > *") == ["Answer", "Waiting for Omar to confirm"]
     tab.click("Edith's answer to “The dog?”")
     expect read(tab, ".note .notice > *")
@@ -67,9 +64,9 @@ test "only the witness is offered Confirm and Reject, and only staff Cancel" wit
 test "a press that arrives late doesn't confirm the note that has taken its place" with test_tabs {
   play(() => {
     home = ward()
-    (priya, question_id) = (home.priya.client, home.ask(home.mabel, :outings, "The park?"))
+    (priya, question_id) = (home.priya, home.ask(home.mabel, :outings, "The park?"))
     first_id = priya.send(home.noting_answer(question_id, :yes))
-    tab = home.omar.client.open_tab("/")
+    tab = home.omar.open_tab("/")
     tab.click("Mabel's answer to “The park?”")
     tab.set_network(:late_request(5s))
     tab.click("Confirm that I heard this")
@@ -93,11 +90,8 @@ test "a press that arrives late doesn't confirm the note that has taken its plac
 test "a rejected note of an order says whom it named" with test_tabs {
   play(() => {
     home = ward()
-    id = home.priya.client.send(home.noting_order(home.mabel, :spending, [
-      home.sarah.id,
-      home.tom.id,
-    ]))
-    tab = home.omar.client.open_tab("/notes/{id}")
+    id = home.priya.send(home.noting_order(home.mabel, :spending, [home.sarah.id, home.tom.id]))
+    tab = home.omar.open_tab("/notes/{id}")
     tab.click("Reject this note")
     expect read(tab, ".history p")[0]
       == "Omar rejected a note that Priya wrote on Mar 1, 2027, 9:00 AM. It chose Sarah, then Tom for spending."
@@ -109,9 +103,9 @@ test "a note leaves an open board when it's a day old, though nobody has done an
     with test_tabs {
   play(() => {
     home = ward()
-    _ = home.priya.client.send(home.noting_answer(home.ask(home.mabel, :visitors), :no))
+    _ = home.priya.send(home.noting_answer(home.ask(home.mabel, :visitors), :no))
     wait(24h - 1m)
-    desk = home.omar.client.open_tab("/")
+    desk = home.omar.open_tab("/")
     expect read(desk, "#notes a").size == 1
     wait(2m)
     expect read(desk, "#notes a") == [] and read(desk, "#stuck .badge") == ["Ask in person"]

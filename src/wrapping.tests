@@ -1,13 +1,13 @@
 // Words wrap within their card, and no screen scrolls sideways.
 import calls { Edit, Seen }
 import test_tabs { BrowserTab, css }
-import server/scenarios { TestClient }
+import server/scenarios
 import ../share/subject { Subject }
 import ./absences
 import ./answers
 import ./cast {
-  Actor, chain_of, go_away, new_contact, new_resident, new_resident_without_account, set_able,
-  setting_order, today_at,
+  Actor, chain_of, go_away, invited, new_contact, new_resident, new_resident_without_account,
+  set_able, setting_order, today_at,
 }
 import ./contacts { ContactDetails }
 import ./main { play }
@@ -16,7 +16,6 @@ import ./notes
 import ./question_rows { Comment, Cost, Details, Title }
 import ./questions
 import ./rows { DeputyIds, Note, Phone, Reason, Relationship, Room, UserName }
-import ./speakers { hire }
 import ./two_families { two_families }
 
 with scenarios, test_tabs
@@ -39,16 +38,16 @@ test "a long link in a manager's document stays inside each card that cites it" 
   set_time_limit(2m)
   play(() => {
     (home, widths) = (two_families(), [320, 390, 1200])
-    (ann, edith) = (home.ann.client, home.edith)
+    (ann, edith) = (home.ann, home.edith)
     document = "Power of attorney, scanned at {link}"
     ann.send(setting_order(ann, edith, :spending, [home.tom.id], Reason.of(document)))
-    hers = edith.client.open_tab("/residents/{edith.id}")
+    hers = edith.open_tab("/residents/{edith.id}")
     expect_inside(hers, "#subject-spending", link, widths)
 
     id = home.ask(edith, :spending)
-    his = home.tom.client.open_tab("/questions/{id}")
+    his = home.tom.open_tab("/questions/{id}")
     expect_inside(his, "aside .card:has(.chain)", link, widths)
-    home.tom.client.send(Server.answers.give(id, 1, :yes, ""))
+    home.tom.send(Server.answers.give(id, 1, :yes, ""))
     his.reload()
     expect_inside(his, ".receipt", link, widths)
 
@@ -62,9 +61,9 @@ test "the end of an absence can be read among a resident's contacts on a small p
   set_time_limit(2m)
   play(() => {
     home = two_families()
-    go_away(home.tom.client, home.tom, until: today_at(21 * 24 + 18))
+    go_away(home.tom, home.tom, until: today_at(21 * 24 + 18))
     for reader in [home.edith, home.priya] {
-      tab = reader.client.open_tab("/residents/{home.edith.id}")
+      tab = reader.open_tab("/residents/{home.edith.id}")
       for part in [".contacts li:has(.status)", ".contacts li > div:has(.status)"] {
         expect_inside(tab, part, "Unreachable until Mar 22, 2027, 6:00", [320, 360])
       }
@@ -77,8 +76,8 @@ test "a long link in a question doesn't push the other columns out of the list o
   play(() => {
     home = two_families()
     id = home.ask(home.edith, :spending, Title("May we buy {link}?"))
-    home.tom.client.send(Server.answers.give(id, 1, :yes, ""))
-    tab = home.edith.client.open_tab("/decisions")
+    home.tom.send(Server.answers.give(id, 1, :yes, ""))
+    tab = home.edith.open_tab("/decisions")
     for width in [320, 800, 1200] {
       tab.resize(width, 800)
       expect tab.bounding_boxes(css("td")).all(cell => cell.x + cell.width <= F64(width))
@@ -93,8 +92,8 @@ fn wide(size: Size) -> Text { "W".repeat(size) }
 fn wide_name(first: Str) -> UserName { UserName("{first} {wide(99 - first.size)}") }
 
 fn wordy_home() -> WordyHome {
-  (manager, witness) = (hire(wide_name("Ann"), :admin), hire(wide_name("Omar"), :staff))
-  (ann, reason) = (manager.client, Reason(wide(500)))
+  (manager, witness) = (invited(wide_name("Ann"), :admin), invited(wide_name("Omar"), :staff))
+  (ann, reason) = (manager, Reason(wide(500)))
   edith = new_resident(ann, wide_name("Edith"), Room(wide(20)))
   mabel = new_resident_without_account(ann, wide_name("Mabel"))
   relationship = Relationship(wide(40))
@@ -125,7 +124,7 @@ fn wordy_home() -> WordyHome {
     post(ann, edith, :outings),
   )
   _ = post(ann, mabel, :outings)
-  sarah.client.send(Server.answers.give(answered, 1, :yes, Comment(wide(1_000))))
+  sarah.send(Server.answers.give(answered, 1, :yes, Comment(wide(1_000))))
   ann.send(Server.questions.withdraw(withdrawn, reason))
   said = ann.send(Server.notes.write_answer(noted, 1, :no, OwnWords(wide(1_000)), witness.id))
   seen = Seen.of(chain_of(ann, edith, :visitors).named)
@@ -145,7 +144,7 @@ fn wordy_home() -> WordyHome {
   WordyHome { manager, resident: edith, deputy: sarah, screens }
 }
 
-fn post(staff: TestClient, resident: Actor, subject: Subject) -> Text {
+fn post(staff: Actor, resident: Actor, subject: Subject) -> Text {
   (title, details, cost) = (Title(wide(160)), Details(wide(2_000)), Cost.units(Int.max_value()))
   staff.send(Server.questions.post(resident.id, subject, title, details, cost, today_at(500)))
 }
@@ -183,7 +182,7 @@ test "the longest words wrap on every screen, whoever reads it" {
   play(() => {
     home = wordy_home()
     for reader in [home.manager, home.resident, home.deputy] {
-      tab = reader.client.open_tab("/")
+      tab = reader.open_tab("/")
       for screen in home.screens {
         tab.visit(screen)
         expect spills(tab).map(spill => "{screen}: {spill}") == []
@@ -197,7 +196,7 @@ test "so they do in every dialog that has a name or a title" {
   play(() => {
     home = wordy_home()
     (edith, tom, sarah) = (wide_name("Edith"), wide_name("Tom"), wide_name("Sarah"))
-    tab = home.manager.client.open_tab("/")
+    tab = home.manager.open_tab("/")
     ways_in: List<List<Text>> = [
       ["Choose deputies for spending", "Remove {tom}"],
       ["Write down {edith}'s choice for outings"],
@@ -215,7 +214,7 @@ test "so they do in every dialog that has a name or a title" {
       expect tab.is_visible(css("dialog")) and spills(tab) == []
     }
 
-    tab.visit("/questions/{post(home.manager.client, home.resident, :outings)}")
+    tab.visit("/questions/{post(home.manager, home.resident, :outings)}")
     expect spills(tab) == []
     tab.click("Write down {edith}'s answer")
     expect spills(tab) == []

@@ -28,7 +28,7 @@ fn fill_in_answer(tab: BrowserTab, choice: Str, words: Str) {
 test "an answer is written down, and is hers once its witness confirms it" {
   play(() => {
     home = ward()
-    (priya, id) = (home.priya.client, home.ask(home.mabel, :visitors))
+    (priya, id) = (home.priya, home.ask(home.mabel, :visitors))
     desk = priya.open_tab("/questions/{id}")
     fill_in_answer(desk, "No", " ")
     send_for_omar(desk)
@@ -43,7 +43,7 @@ test "an answer is written down, and is hers once its witness confirms it" {
     kill()
     start([])
     wait(10m)
-    tab = home.omar.client.open_tab("/")
+    tab = home.omar.open_tab("/")
     tab.click("Mabel's answer to “The dog?”")
     tab.click("Confirm that I heard this")
     expect tab.is_visible("Mabel said no") and read(tab, ".outcome q") == ["Not the dog"]
@@ -61,13 +61,13 @@ test "a note whose writer was disabled is refused, and once it's canceled she's 
   play(() => {
     home = ward()
     (question_id, earlier) = (home.ask(home.mabel, :visitors), home.entries(home.mabel))
-    id = home.priya.client.send(home.noting_answer(question_id, :yes))
-    home.ann.client.send(Server.people.set_disabled(home.priya.id, true))
-    tab = home.omar.client.open_tab("/notes/{id}")
+    id = home.priya.send(home.noting_answer(question_id, :yes))
+    home.ann.send(Server.people.set_disabled(home.priya.id, true))
+    tab = home.omar.open_tab("/notes/{id}")
     tab.click("Confirm that I heard this")
     expect tab.screen().contains("Priya wrote this note, and can no longer sign in as staff")
 
-    office = home.ann.client.open_tab("/notes/{id}")
+    office = home.ann.open_tab("/notes/{id}")
     office.click("Cancel this note")
     expect read(office, ".badge") == ["Ask in person"] and home.entries(home.mabel) == earlier
   })
@@ -76,12 +76,12 @@ test "a note whose writer was disabled is refused, and once it's canceled she's 
 test "a screen that was opened before the question left her has to be opened again" {
   play(() => {
     home = ward()
-    desk = home.priya.client.open_tab("/questions/{home.ask(home.mabel, :outings)}")
+    desk = home.priya.open_tab("/questions/{home.ask(home.mabel, :outings)}")
     fill_in_answer(desk, "Yes", "Lovely")
-    set_able(home.ann.client, home.mabel, :outings, false)
+    set_able(home.ann, home.mabel, :outings, false)
     wait(5s)
     expect not desk.is_visible("Write down Mabel's answer")
-    set_able(home.ann.client, home.mabel, :outings, true)
+    set_able(home.ann, home.mabel, :outings, true)
     wait(5s)
     send_for_omar(desk)
     desk.click("Write it down")
@@ -99,7 +99,7 @@ test "a screen that was opened before the question left her has to be opened aga
 test "an order is written down, and its history and later receipts say who vouched for it" {
   play(() => {
     home = ward()
-    (priya, sarah, earlier) = (home.priya.client, home.sarah.client, home.entries(home.mabel))
+    (priya, sarah, earlier) = (home.priya, home.sarah, home.entries(home.mabel))
     desk = priya.open_tab("/residents/{home.mabel.id}")
     desk.click("Write down Mabel's choice for spending")
     desk.click("Add Sarah")
@@ -109,7 +109,7 @@ test "an order is written down, and its history and later receipts say who vouch
     expect not sarah.open_tab("/").screen().contains("Mabel")
 
     wait(10m)
-    tab = home.omar.client.open_tab("/notes/{home.waiting()[0]}")
+    tab = home.omar.open_tab("/notes/{home.waiting()[0]}")
     tab.click("Confirm that I heard this")
     aloud = "This order was chosen aloud by Mabel. It was written down by Priya on Mar 1, 2027, 9:00 AM, and witnessed by Omar on Mar 1, 2027, 9:10 AM."
     expect read(tab, "#subject-spending .naming") == [aloud]
@@ -130,11 +130,11 @@ test "an order is written down, and its history and later receipts say who vouch
 test "from the board, staff write down that she keeps a manager's order" {
   play(() => {
     home = ward()
-    (ann, since) = (home.ann.client, checkpoint())
+    (ann, since) = (home.ann, checkpoint())
     set_able(ann, home.mabel, :visitors, false)
     ann.send(setting_order(ann, home.mabel, :visitors, [home.tom.id], "Court order 114"))
     set_able(ann, home.mabel, :visitors, true)
-    desk = home.priya.client.open_tab("/")
+    desk = home.priya.open_tab("/")
     desk.click("Write down Mabel's choice for visitors")
     send_for_omar(desk)
     expect read(desk, "#to-check p") == [
@@ -143,11 +143,11 @@ test "from the board, staff write down that she keeps a manager's order" {
       "Chose Tom, aloud. Waiting for Omar to confirm",
     ]
 
-    home.omar.client.send(Server.notes.confirm(home.waiting()[0]))
+    home.omar.send(Server.notes.confirm(home.waiting()[0]))
     expect mails(since).is_empty() and read(desk, "#to-check p") == []
     named = chain_of(ann, home.mabel, :visitors).named
     expect named?.recorded.by.name == "Mabel" and named?.grounds is none
-    expect home.priya.client.send(home.noting_order(home.mabel, :visitors, [home.tom.id])) fails e
+    expect home.priya.send(home.noting_order(home.mabel, :visitors, [home.tom.id])) fails e
       and e.message == "That's already Mabel's own choice."
   })
 }
@@ -155,10 +155,10 @@ test "from the board, staff write down that she keeps a manager's order" {
 test "no number of presses writes a note over an order that has changed since it was opened" {
   play(() => {
     home = ward()
-    desk = home.priya.client.open_tab("/residents/{home.edith.id}")
+    desk = home.priya.open_tab("/residents/{home.edith.id}")
     desk.click("Write down Edith's choice for visitors")
     desk.click("Add Sarah")
-    home.edith.client.send(setting_order(home.ann.client, home.edith, :visitors, []))
+    home.edith.send(setting_order(home.ann, home.edith, :visitors, []))
     wait(5s)
     send_for_omar(desk)
     desk.click("Write it down")
