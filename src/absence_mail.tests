@@ -1,18 +1,19 @@
 import tasks
 import test_tabs { css }
 import server/scenarios { checkpoint, kill, set_peer, start, wait }
-import ./cast { come_back, new_contact, new_resident_without_account, signed_in }
+import ./cast { come_back, marking, new_contact, new_home, new_resident_without_account, signed_in }
 import ./main { play }
 import ./people
 import ./reading { mails }
-import ./two_families { marking, two_families }
 
 with scenarios
 
 test "a contact is mailed each time that staff mark them unreachable, with only a link"
     with test_tabs {
   play(() => {
-    (home, since) = (two_families(), checkpoint())
+    home = new_home()
+    _ = home.add_arthur()  // Being a contact of two residents doesn't bring Tom two mails.
+    since = checkpoint()
     home.priya.send(marking(home.tom, "No reply to three calls"))
     expect mails(since).size == 1 and mails(since, to: "Tom").size == 1
     mail = copy mails(since)[0].text
@@ -35,7 +36,9 @@ test "a contact is mailed each time that staff mark them unreachable, with only 
 
 test "nobody is mailed about a contact's own absence, when it starts or when it ends" {
   play(() => {
-    (home, since) = (two_families(), checkpoint())
+    home = new_home()
+    _ = home.add_arthur()
+    since = checkpoint()
     home.tom.send(marking(home.tom, "On holiday"))
     come_back(home.tom)
     expect mails(since).is_empty()
@@ -44,7 +47,8 @@ test "nobody is mailed about a contact's own absence, when it starts or when it 
 
 test "the mail outlasts a relay that's down and a crash, and isn't sent for a disabling" {
   play(() => {
-    home = two_families()
+    home = new_home()
+    _ = home.add_arthur()
     set_peer("smtp", :down)
     home.priya.send(marking(home.tom, "No reply"))
     for is_disabled in [true, false] {
@@ -63,7 +67,9 @@ test "the mail outlasts a relay that's down and a crash, and isn't sent for a di
 
 test "a record whose reply is lost, and is sent again, brings one mail" with test_tabs {
   play(() => {
-    (home, since) = (two_families(), checkpoint())
+    home = new_home()
+    _ = home.add_arthur()
+    since = checkpoint()
     desk = home.priya.open_tab("/residents/{home.edith.id}")
     desk.click("Mark unreachable: Tom")
     desk.set_network(:lost_reply(1), only: "absences/start")

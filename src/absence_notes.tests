@@ -2,39 +2,38 @@
 import test_tabs { css }
 import server/scenarios { kill, start }
 import ./answers
-import ./cast { Actor, come_back }
+import ./cast { Actor, Home, come_back, marking, new_home, set_able }
 import ./main { play }
-import ./two_families { TwoFamilies, marking, two_families }
 
 with scenarios, test_tabs
 
 const hip = "No reply about Edith's hip operation"
 
 // Whether these words reach the reader's browser, on any screen that could have an absence.
-fn is_sent(home: TwoFamilies, reader: Actor, question_id: Str, words: Str) -> Bool {
+fn is_sent(residents: [Actor], reader: Actor, question_id: Str, words: Str) -> Bool {
   tab = reader.open_tab("/")
-  for resident in [home.edith, home.arthur] { tab.visit("/residents/{resident.id}") }
+  for resident in residents { tab.visit("/residents/{resident.id}") }
   tab.visit("/questions/{question_id}")
   tab.visit("/decisions")
   tab.received_text().contains(words)
 }
 
-fn expect_only_staff_read_it(home: TwoFamilies, id: Str) {
-  for outsider in [home.arthur, home.edith, home.june, home.sarah, home.tom] {
-    expect not is_sent(home, outsider, id, "hip operation")
+fn expect_only_staff_read_it(home: Home, arthur: Actor, id: Str) {
+  for outsider in [arthur, home.edith, home.june, home.sarah, home.tom] {
+    expect not is_sent([home.edith, arthur], outsider, id, "hip operation")
   }
 
   desk = home.omar.open_tab("/questions/{id}")
   expect desk.has_text(css(".receipt"), "Unreachable: {hip}")
-  for resident in [home.edith, home.arthur] {
+  for resident in [home.edith, arthur] {
     desk.visit("/residents/{resident.id}")
     expect desk.has_text(css(".history"), hip)
   }
 
-  tab = home.arthur.open_tab("/questions/{id}")
+  tab = arthur.open_tab("/questions/{id}")
   expect tab.texts(css(".receipt .chain p")) == ["Couldn't decide", "Unreachable", "Answered"]
   expect tab.has_text(css(".receipt li", showing: "Tom"), "Recorded by Priya, Mar 1, 2027, 9:")
-  tab.visit("/residents/{home.arthur.id}")
+  tab.visit("/residents/{arthur.id}")
   entry = css(".history li", showing: "Tom is unreachable")
   expect tab.has_text(entry, "Mar 1, 2027, 9:") and tab.has_text(entry, "Priya")
 }
@@ -42,25 +41,29 @@ fn expect_only_staff_read_it(home: TwoFamilies, id: Str) {
 test "what staff write about Tom's absence reaches neither family, then or later" {
   set_time_limit(2m)
   play(() => {
-    home = two_families()
+    home = new_home()
+    arthur = home.add_arthur()
+    set_able(home.priya, home.edith, :spending, false)
     home.priya.send(marking(home.tom, hip))
-    id = home.ask(home.arthur, :spending)
-    expect not is_sent(home, home.june, id, "hip operation")
+    id = home.ask(arthur, :spending)
+    expect not is_sent([home.edith, arthur], home.june, id, "hip operation")
     home.june.send(Server.answers.give(id, 1, :yes, ""))
     expect home.omar.open_tab("/").has_text(css("#away"), hip)
-    expect_only_staff_read_it(home, id)
+    expect_only_staff_read_it(home, arthur, id)
 
     come_back(home.tom)
     kill()
     start([])
-    expect_only_staff_read_it(home, id)
+    expect_only_staff_read_it(home, arthur, id)
   })
 }
 
 test "what Tom writes about his own is for him and staff" {
   set_time_limit(2m)
   play(() => {
-    home = two_families()
+    home = new_home()
+    arthur = home.add_arthur()
+    set_able(home.priya, home.edith, :spending, false)
     home.tom.send(marking(home.tom, "On holiday"))
     id = home.ask(home.edith, :spending)
     home.sarah.send(Server.answers.give(id, 1, :yes, ""))
@@ -71,14 +74,14 @@ test "what Tom writes about his own is for him and staff" {
 
     for outsider in [home.edith, home.sarah] {
       expect outsider.open_tab("/questions/{id}").has_text(css(".receipt"), "Unreachable")
-      expect not is_sent(home, outsider, id, "On holiday")
+      expect not is_sent([home.edith, arthur], outsider, id, "On holiday")
     }
   })
 }
 
 test "the form says who can read the note" {
   play(() => {
-    home = two_families()
+    home = new_home()
     desk = home.priya.open_tab("/residents/{home.edith.id}")
     desk.click("Mark unreachable: Tom")
     expect desk.is_visible("Only staff can read this.")

@@ -1,8 +1,8 @@
 import test_tabs { css }
 import server/scenarios { becomes_true, kill, wait }
 import ./cast {
-  come_back, family, go_away, invited, new_contact, new_resident, set_able, signed_in, speaker_for,
-  today_at,
+  come_back, go_away, invited, new_contact, new_home, new_resident, set_able, signed_in,
+  speaker_for, today_at,
 }
 import ./contacts { ContactDetails }
 import ./history
@@ -13,7 +13,7 @@ with scenarios
 
 test "authority goes down the order as deputies become unreachable, and back up" with test_tabs {
   play(() => {
-    home = family()
+    home = new_home()
     set_able(home.priya, home.edith, :outings, false)
     tab = home.priya.open_tab("/residents/{home.edith.id}")
     tab.click("Mark unreachable: Sarah")
@@ -34,7 +34,7 @@ test "authority goes down the order as deputies become unreachable, and back up"
 
 test "an absence ends by itself at its time, even across a restart" {
   play(() => {
-    home = family()
+    home = new_home()
     set_able(home.priya, home.edith, :outings, false)
     go_away(home.priya, home.sarah, until: today_at(11))
     wait(110m)
@@ -50,7 +50,7 @@ test "an absence ends by itself at its time, even across a restart" {
 
 test "an absence can't end in the past, or be changed from a screen that's behind" {
   play(() => {
-    home = family()
+    home = new_home()
     expect go_away(home.priya, home.sarah, until: today_at(8)) fails e
       and e.message == "That time has already passed."
     go_away(home.priya, home.sarah)
@@ -61,7 +61,7 @@ test "an absence can't end in the past, or be changed from a screen that's behin
 test "a deputy can't go away and come back without end, but staff can still record it"
     with test_tabs {
   play(() => {
-    home = family()
+    home = new_home()
     for _ in 0..30 {
       go_away(home.sarah, home.sarah)
       come_back(home.sarah)
@@ -79,7 +79,7 @@ test "a deputy can't go away and come back without end, but staff can still reco
 
 test "a fallback deputy can't take over by saying that the first is away" {
   play(() => {
-    home = family()
+    home = new_home()
     expect go_away(home.tom, home.sarah) fails e and e.kind is :not_found
     expect go_away(home.edith, home.sarah) fails e and e.kind is :not_found
   })
@@ -87,9 +87,9 @@ test "a fallback deputy can't take over by saying that the first is away" {
 
 test "a deputy whose account is disabled is passed over, and can't be marked as back" {
   play(() => {
-    (home, manager) = (family(), signed_in("admin"))
+    home = new_home()
     set_able(home.priya, home.edith, :outings, false)
-    manager.send(Server.people.set_disabled(home.sarah.id, true))
+    home.ann.send(Server.people.set_disabled(home.sarah.id, true))
     expect speaker_for(home, :outings) == "Tom"
     expect home.priya.send(Server.absences.end(home.sarah.id, Seen.of(none))) fails e
       and e.message.contains("account is disabled")
@@ -98,7 +98,7 @@ test "a deputy whose account is disabled is passed over, and can't be marked as 
 
 test "a disabled deputy stays away past their own return, until they're enabled and said to be back" {
   play(() => {
-    home = family()
+    home = new_home()
     set_able(home.priya, home.edith, :outings, false)
     go_away(home.sarah, home.sarah, until: today_at(10))
     home.priya.send(Server.people.set_disabled(home.sarah.id, true))
@@ -113,7 +113,7 @@ test "a disabled deputy stays away past their own return, until they're enabled 
 
 test "a deputy sees where they stand, and says when they're away and back" with test_tabs {
   play(() => {
-    home = family()
+    home = new_home()
     set_able(home.priya, home.edith, :outings, false)
     (tab, desk) = (home.sarah.open_tab("/"), home.priya.open_tab("/"))
     expect tab.texts(css("#standing li strong")) == ["Spending for Edith", "Outings for Edith"]

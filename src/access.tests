@@ -5,8 +5,8 @@ import server/two_worlds
 import ../share/subject { Subject }
 import ./capacity { Ability }
 import ./cast {
-  Actor, answering, ask, come_back, family, go_away, invited, new_contact, new_resident, set_able,
-  setting_order, signed_in, today_at,
+  Actor, answering, ask, come_back, go_away, invited, marking, new_contact, new_home, new_resident,
+  set_able, setting_order, signed_in, today_at,
 }
 import ./rows { UserName }
 import ./main { play }
@@ -17,7 +17,6 @@ import ./question_rows { Choice, Title }
 import ./questions
 import ./answers
 import ./earlier_answers
-import ./two_families { marking, two_families }
 
 // This fails if a user can see or change what's another's, or use what's only for staff. It finds
 // each export by itself. If the app is meant to share something, list that here.
@@ -51,7 +50,7 @@ test "no deputy can tell that a resident has been asked something that she answe
     with scenarios {
   set_time_limit(5m)
   two_worlds.run(play, worlds => {
-    home = family()
+    home = new_home()
     _ = worlds.secretly(
       owner: home.priya.client,
       outsiders: [home.sarah.client, anonymous()],
@@ -70,7 +69,7 @@ test "no deputy can tell that a resident has been asked something that she answe
 test "a deputy who once had a question can't tell how the resident answered it" with scenarios {
   set_time_limit(5m)
   two_worlds.run(play, worlds => {
-    home = family()
+    home = new_home()
     set_able(home.priya, home.edith, :outings, false)
     id = ask(home, :outings, "Dinner with Arthur?")
     home.sarah.send(Server.answers.mark_opened(id, 1))
@@ -93,7 +92,7 @@ test "nor can she tell what was written down, whether it waits, is rejected or i
     with scenarios {
   set_time_limit(5m)
   two_worlds.run(play, worlds => {
-    (home, manager) = (family(), signed_in("admin"))
+    home = new_home()
     set_able(home.priya, home.edith, :outings, false)
     ids = ["Dinner?", "Dancing?", "Drinks?"].map(
       title => ask(home, :outings, Title.of(title) else panic("it's short"))
@@ -103,8 +102,8 @@ test "nor can she tell what was written down, whether it waits, is rejected or i
     _ = worlds.secretly_either(
       owner: home.priya.client,
       outsiders: [home.sarah.client],
-      () => write_down_three(home.priya, manager, ids, :yes, "Gladly"),
-      () => write_down_three(home.priya, manager, ids, :no, "He frightens me"),
+      () => write_down_three(home.priya, home.ann, ids, :yes, "Gladly"),
+      () => write_down_three(home.priya, home.ann, ids, :no, "He frightens me"),
     )
 
     try_writing_an_order(home.sarah, home.edith)
@@ -133,7 +132,7 @@ fn write_down_three(
 test "earlier answers don't tell a deputy what the resident agreed to spend" with scenarios {
   set_time_limit(5m)
   two_worlds.run(play, worlds => {
-    home = family()
+    home = new_home()
     posting = Server.questions.post(home.edith.id, :spending, "Gin?", "", 19, none)
     _ = worlds.secretly(owner: home.priya.client, outsiders: [home.tom.client], () => {
       home.edith.post_call(answering(home, home.priya.send(posting)))
@@ -152,7 +151,7 @@ test "a fallback deputy can't tell that there's a question which hasn't got as f
     with scenarios {
   set_time_limit(5m)
   two_worlds.run(play, worlds => {
-    home = family()
+    home = new_home()
     set_able(home.priya, home.edith, :outings, false)
     posting = Server.questions.post(home.edith.id, :outings, "Seaside?", "", none, none)
     _ = worlds.secretly(
@@ -168,7 +167,7 @@ test "a fallback deputy can't tell that there's a question which hasn't got as f
 test "even the deputy who answers can't tell why the resident can't decide" with scenarios {
   set_time_limit(5m)
   two_worlds.run(play, worlds => {
-    home = family()
+    home = new_home()
     all_able = Subject.all.map(subject => Ability { subject, is_able: true })
     change = Edit.of(all_able, [Ability { subject: :outings, is_able: false }])
     _ = worlds.secretly_either(
@@ -208,11 +207,11 @@ test "a deputy who has been taken off the order can't tell what became of their 
     with scenarios {
   set_time_limit(5m)
   two_worlds.run(play, worlds => {
-    (home, manager) = (family(), signed_in("admin"))
+    home = new_home()
     set_able(home.priya, home.edith, :outings, false)
     id = ask(home, :outings, "Seaside?")
     opened = answering(home, id)
-    manager.send(setting_order(manager, home.edith, :outings, [home.tom.id], "Court order"))
+    home.ann.send(setting_order(home.ann, home.edith, :outings, [home.tom.id], "Court order"))
     _ = worlds.secretly(
       owner: home.tom.client,
       outsiders: [home.sarah.client],
@@ -230,9 +229,11 @@ test "neither family can tell what was noted on a deputy's absence, while it las
   set_time_limit(5m)
   (is_own, is_over) = each((false, false), (true, true))
   two_worlds.run(play, worlds => {
-    home = two_families()
+    home = new_home()
+    arthur = home.add_arthur()
+    set_able(home.priya, home.edith, :spending, false)
     writer = if is_own { home.tom } else { home.priya }
-    others: List<Actor> = [home.arthur, home.june]
+    others: List<Actor> = [arthur, home.june]
     outsiders = if is_own { others } else { others + [home.tom] }
     _ = worlds.secretly_either(
       owner: writer.client,
@@ -241,10 +242,10 @@ test "neither family can tell what was noted on a deputy's absence, while it las
       () => writer.post_call(marking(home.tom, "About Edith's will")),
     )
 
-    home.june.send(Server.answers.give(home.ask(home.arthur, :spending), 1, :yes, ""))
-    _ = home.ask(home.arthur, :spending)
+    home.june.send(Server.answers.give(home.ask(arthur, :spending), 1, :yes, ""))
+    _ = home.ask(arthur, :spending)
     if is_over { come_back(home.tom) }
-    for outsider in outsiders { try_writing_an_order(outsider, home.arthur) }
+    for outsider in outsiders { try_writing_an_order(outsider, arthur) }
     go_away(home.june, home.june)
     come_back(home.june)
   })

@@ -2,7 +2,7 @@ import tasks
 import test_tabs { BrowserTab, css }
 import server/scenarios { anonymous, becomes_true, kill, start, wait }
 import ./cast {
-  Family, answer_of, answering, ask, come_back, family, go_away, new_contact, new_resident,
+  Home, answer_of, answering, ask, come_back, go_away, new_contact, new_home, new_resident,
   set_able, setting_order, signed_in, today_at,
 }
 import ./main { play }
@@ -13,8 +13,8 @@ with scenarios
 const ended = "Your authority ended after you opened this question, so your answer wasn't saved."
 
 // Edith can't decide about outings, and Sarah is away, so this question is with Tom.
-fn with_tom(sarah_returns: Moment? = none) -> (Family, Text) {
-  home = family()
+fn with_tom(sarah_returns: Moment? = none) -> (Home, Text) {
+  home = new_home()
   set_able(home.priya, home.edith, :outings, false)
   go_away(home.priya, home.sarah, until: sarah_returns)
   id = ask(home, :outings, "Seaside?")
@@ -30,7 +30,7 @@ fn say(tab: BrowserTab, choice: Str) {
 
 test "a resident answers for herself, and the receipt says why" with test_tabs {
   play(() => {
-    home = family()
+    home = new_home()
     _ = ask(home, :outings, "Seaside?")
     tab = home.edith.open_tab("/")
     tab.click("Seaside?")
@@ -150,7 +150,7 @@ test "nobody but the person whose turn it is can answer" {
   play(() => {
     (home, id) = with_tom()
     late = answering(home, id)
-    for other in [copy home.edith, copy home.sarah, copy home.priya, signed_in("admin")] {
+    for other in [copy home.edith, copy home.sarah, copy home.priya, home.ann] {
       expect other.send(late) fails e and e.message == "Only Tom can answer this question."
     }
 
@@ -173,16 +173,17 @@ type Ending =
 test "an answer is refused however its author's authority ended" {
   play(() => {
     (home, id) = with_tom(sarah_returns: today_at(10))
-    (opened, manager) = (answering(home, id), signed_in("admin"))
+    opened = answering(home, id)
     match each(Ending.all) {
       :first_is_back => come_back(home.sarah)
       :absence_runs_out => wait(1h)
       :resident_recovers => set_able(home.priya, home.edith, :outings, true)
       :goes_away => go_away(home.priya, home.tom)
-      :is_taken_off => manager.send(setting_order(manager, home.edith, :outings, [], "Court order"))
+      :is_taken_off =>
+        home.ann.send(setting_order(home.ann, home.edith, :outings, [], "Court order"))
       :is_outranked => {
-        manager.send(
-          setting_order(manager, home.edith, :outings, [home.june.id, home.tom.id], "Court order")
+        home.ann.send(
+          setting_order(home.ann, home.edith, :outings, [home.june.id, home.tom.id], "Court order")
         )
       }
     }
@@ -194,7 +195,7 @@ test "an answer is refused however its author's authority ended" {
 
 test "a resident's answer is refused if she was found unable to decide after opening it" {
   play(() => {
-    home = family()
+    home = new_home()
     opened = answering(home, ask(home, :outings, "Seaside?"))
     set_able(home.priya, home.edith, :outings, false)
     expect home.edith.send(opened) fails e and e.message == ended

@@ -3,16 +3,16 @@ import server/scenarios { wait }
 import ../share/subject { Subject }
 import ./answers
 import ./cast {
-  Actor, Family, go_away, invited, new_contact, new_resident, set_able, setting_order, signed_in,
-  today_at,
+  Actor, Home, go_away, invited, new_contact, new_resident, set_able, setting_order, today_at,
 }
 import ./question_rows { Cost, Details, Title }
 import ./questions
 
-pub data BusyHome { family: Family, open_id: Text, answered_id: Text, stuck_id: Text }
+pub data BusyHome { home: Home, open_id: Text, answered_id: Text, stuck_id: Text }
 
 pub fn busy_home() -> BusyHome {
   priya = invited("Priya Nair", :staff)
+  (omar, ann) = (invited("Omar Haddad", :staff), invited("Ann Reed", :admin))
   edith = new_resident(priya, "Edith Hale", "12")
   arthur = new_resident(priya, "Arthur Okonkwo", "7")
   mabel = new_resident(priya, "Mabel Fitzwilliam-Jones", "21")
@@ -26,8 +26,7 @@ pub fn busy_home() -> BusyHome {
   set_able(priya, edith, :spending, false)
   set_able(priya, edith, :outings, false)
   set_able(priya, arthur, :spending, false)
-  signed_in("admin")
-    .send(setting_order(priya, arthur, :spending, [grace.id], "Power of attorney, 4 May 2025"))
+  ann.send(setting_order(priya, arthur, :spending, [grace.id], "Power of attorney, 4 May 2025"))
 
   answered_id = post(priya, edith, :outings, "May Edith go to the concert at St Mark's?")
   stuck_id = post(priya, arthur, :spending, "Can we replace Arthur's glasses?", 89, today_at(10))
@@ -42,7 +41,12 @@ pub fn busy_home() -> BusyHome {
   go_away(priya, grace)
   wait(50m)
   tom.send(Server.answers.give(answered_id, 2, :yes, "She'd love that. Please take her warm coat."))
-  BusyHome { family: Family { priya, edith, sarah, tom, june }, open_id, answered_id, stuck_id }
+  BusyHome {
+    home: Home { priya, omar, ann, edith, sarah, tom, june },
+    open_id,
+    answered_id,
+    stuck_id,
+  }
 }
 
 const trip = "The minibus leaves at 10 and is back by 4. Two carers are going, with her wheelchair."

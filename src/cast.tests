@@ -10,15 +10,18 @@ import ../share/subject { Subject }
 import ./answers
 import ./capacity { Ability }
 import ./contacts { ContactDetails }
+import ./history
+import ./note_rows { OwnWords }
+import ./notes
 import ./orders
 import ./people
-import ./question_rows { Answer, Title }
+import ./question_rows { Answer, Choice, Title }
 import ./questions
 import ./reading { mailed_code }
 import ./reset
 import ./roles { Role }
 import ./residents
-import ./rows { DeputyIds, Reason, Relationship, Room, UserName }
+import ./rows { DeputyIds, Event, Note, Reason, Relationship, Room, UserName }
 
 // Someone in a scene. `Server.FILE.NAME(…)` makes the call that the page would, for them to send.
 pub data Actor { id: Text, client: TestClient }
@@ -50,27 +53,70 @@ pub fn invited(name: Str, role: Role = :member) -> Actor {
   accepting(name, () => admin.send(Server.people.invite(name, email_of(name), role)))
 }
 
-pub data Family { priya: Actor, edith: Actor, sarah: Actor, tom: Actor, june: Actor }
+// ## The home
 
-// Edith can decide about everything. Her deputies are Tom and then Sarah for spending; Sarah, Tom
-// and then June for outings; and nobody for visitors.
-pub fn family() -> Family {
-  priya = invited("Priya", :staff)
+pub data Home {
+  priya: Actor,
+  omar: Actor,
+  ann: Actor,
+  edith: Actor,
+  sarah: Actor,
+  tom: Actor,
+  june: Actor,
+}
+
+pub type Trusted = sarah | tom | june
+
+// Priya and Omar are staff, and Ann is a manager. Edith is a resident who can decide about
+// everything. Sarah, Tom and June are her contacts, and she has chosen these orders.
+pub fn new_home(
+  spending: [Trusted] = [:tom, :sarah],
+  outings: [Trusted] = [:sarah, :tom, :june],
+  visitors: [Trusted] = [],
+) -> Home {
+  (priya, omar, ann) = (invited("Priya", :staff), invited("Omar", :staff), invited("Ann", :admin))
   edith = new_resident(priya, "Edith")
   sarah = new_contact(priya, edith, "Sarah", "Daughter")
   tom = new_contact(priya, edith, "Tom", "Son")
   june = new_contact(priya, edith, "June")
-  edith.send(setting_order(priya, edith, :spending, [tom.id, sarah.id]))
-  edith.send(setting_order(priya, edith, :outings, [sarah.id, tom.id, june.id]))
-  Family { priya, edith, sarah, tom, june }
+  ids = [sarah.id, tom.id, june.id]
+  for (subject, order) in [
+    (Subject.spending, spending),
+    (Subject.outings, outings),
+    (Subject.visitors, visitors),
+  ] {
+    if order.is_empty() { continue }
+    edith.send(setting_order(edith, edith, subject, order.map(who => ids[Int(who)])))
+  }
+
+  Home { priya, omar, ann, edith, sarah, tom, june }
 }
 
-// The same, but Edith has chosen Tom and then Sarah for visitors too.
-pub fn visiting_family() -> Family {
-  home = family()
-  home.edith.send(setting_order(home.priya, home.edith, :visitors, [home.tom.id, home.sarah.id]))
-  home
+// A resident with no account and no deputies. Tom and Sarah are her contacts too.
+pub fn Home.add_mabel(self) -> Actor {
+  mabel = new_resident_without_account(@priya, "Mabel")
+  @share_contacts(mabel, ["Tom", "Sarah"])
+  mabel
 }
+
+// A resident who has chosen Tom and then June for spending, and can't decide about that now.
+pub fn Home.add_arthur(self) -> Actor {
+  arthur = new_resident(@priya, "Arthur")
+  @share_contacts(arthur, ["Tom", "June"])
+  arthur.send(setting_order(arthur, arthur, :spending, [@tom.id, @june.id]))
+  set_able(@priya, arthur, :spending, false)
+  arthur
+}
+
+// Makes people who already have accounts this resident's contacts.
+pub fn Home.share_contacts(self, resident: Actor, names: [UserName]) {
+  details = ContactDetails { relationship: "Friend", phone: "" }
+  for name in names {
+    _ = @priya.send(Server.contacts.add(resident.id, name, email_of(name), details))
+  }
+}
+
+// ## More people
 
 pub fn new_resident(staff: Actor, name: UserName, room: Room = "12") -> Actor {
   accepting(name, () => staff.send(Server.residents.admit(name, email_of(name), room)))
@@ -109,7 +155,7 @@ pub fn chain_of(viewer: Actor, resident: Actor, subject: Subject) -> Chain {
   copy viewer.send(Server.residents.one(resident.id)).chains[Int(subject)]
 }
 
-pub fn speaker_for(home: Family, subject: Subject) -> Text {
+pub fn speaker_for(home: Home, subject: Subject) -> Text {
   chain_of(home.priya, home.edith, subject).speaker()?.name else "nobody"
 }
 
@@ -141,16 +187,61 @@ pub fn today_at(hour: Int) -> Moment {
 }
 
 // Posts a question about Edith, and returns its id.
-pub fn ask(home: Family, subject: Subject, title: Title, needed_by: Moment? = none) -> Text {
+pub fn ask(home: Home, subject: Subject, title: Title, needed_by: Moment? = none) -> Text {
   home.priya.send(Server.questions.post(home.edith.id, subject, title, "", none, needed_by))
 }
 
 // The call that someone would send to say yes, if they opened the question now.
-pub fn answering(home: Family, id: Str) -> ExportCall<()> {
+pub fn answering(home: Home, id: Str) -> ExportCall<()> {
   Server.answers.give(id, home.priya.send(Server.questions.one(id)).turns.size, :yes, "")
 }
 
-pub fn answer_of(home: Family, id: Str) -> Answer? {
+pub fn answer_of(home: Home, id: Str) -> Answer? {
   some(:answered(answer)) = home.priya.send(Server.questions.one(id)).outcome else return none
   answer
+}
+
+// Posts a question, and returns its id.
+pub fn Home.ask(self, resident: Actor, subject: Subject, title: Title = "The dog?") -> Text {
+  @priya.send(Server.questions.post(resident.id, subject, title, "", none, none))
+}
+
+// The call that would write down an answer for Omar to confirm, if the question were opened now.
+pub fn Home.noting_answer(
+  self,
+  question_id: Str,
+  choice: Choice,
+  words: OwnWords = "If you like",
+) -> ExportCall<Text> {
+  turn = @ann.send(Server.questions.one(question_id)).turns.size
+  Server.notes.write_answer(question_id, turn, choice, words, @omar.id)
+}
+
+// The same for an order.
+pub fn Home.noting_order(
+  self,
+  resident: Actor,
+  subject: Subject,
+  ids: List<Text>,
+) -> ExportCall<Text> {
+  seen = Seen.of(chain_of(@ann, resident, subject).named)
+  deputy_ids = DeputyIds.of(ids) else panic("repeated")
+  Server.notes.write_order(resident.id, subject, seen, deputy_ids, @omar.id)
+}
+
+pub fn Home.deputies(self, resident: Actor, subject: Subject) -> List<Text> {
+  chain_of(@ann, resident, subject).deputies.map(it => it.person.name)
+}
+
+// The ids of the waiting notes.
+pub fn Home.waiting(self) -> List<Text> { @ann.send(Server.notes.waiting()).map(it => it.id) }
+
+// The newest entries in a resident's history.
+pub fn Home.entries(self, resident: Actor) -> List<Event> {
+  @ann.send(Server.history.list(resident.id, none)).events.map(it => it.event)
+}
+
+// The call that records a reachable contact as unreachable, with no end.
+pub fn marking(contact: Actor, note: Note) -> ExportCall<()> {
+  Server.absences.start(contact.id, Seen.of(none), note, none)
 }

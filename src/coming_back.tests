@@ -1,12 +1,11 @@
 // Whoever is recorded as unreachable can see that on their first screen, and say that they're back.
 import test_tabs { css }
 import server/scenarios { becomes_true, checkpoint }
-import ./cast { go_away, new_contact, set_able }
+import ./cast { go_away, new_contact, new_home, set_able }
 import ./main { play }
 import ./questions
 import ./reading { mails }
 import ./residents
-import ./two_families { two_families }
 
 with scenarios, test_tabs
 
@@ -14,8 +13,9 @@ const no_orders = "You aren't a deputy for anyone who lives here."
 
 test "a deputy whose only resident has moved out says that she's back, and is asked again" {
   play(() => {
-    home = two_families()
+    home = new_home()
     priya = home.priya
+    _ = home.add_arthur()
     go_away(home.sarah, home.sarah)
     priya.send(Server.residents.set_moved_out(home.edith.id, true))
     tab = home.sarah.open_tab("/")
@@ -32,7 +32,7 @@ test "a deputy whose only resident has moved out says that she's back, and is as
 
 test "a contact whom no order names is told, and says that he's back" {
   play(() => {
-    home = two_families()
+    home = new_home()
     (zed, since) = (new_contact(home.priya, home.edith, "Zed"), checkpoint())
     go_away(home.priya, zed)
     expect mails(since, to: "Zed").size == 1

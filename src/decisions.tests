@@ -1,7 +1,7 @@
 import test_tabs { css }
 import server/scenarios { becomes_true, wait }
 import ./answers
-import ./cast { Actor, Family, answering, ask, family, go_away, set_able, setting_order, signed_in }
+import ./cast { Actor, Home, answering, ask, go_away, new_home, set_able, setting_order }
 import ./main { play }
 import ./questions
 
@@ -9,8 +9,8 @@ with scenarios
 
 // Tom decides on the seaside while Sarah is away, after Edith has refused the coat that was asked
 // about later. The vicar's visit is withdrawn, and the park is still open.
-fn with_decisions() -> Family {
-  home = family()
+fn with_decisions() -> Home {
+  home = new_home()
   set_able(home.priya, home.edith, :outings, false)
   go_away(home.priya, home.sarah)
   (seaside, coat) = (ask(home, :outings, "Seaside?"), ask(home, :spending, "Coat?"))
@@ -50,10 +50,10 @@ test "decisions can be searched, filtered and turned round" {
 
 test "a deputy sees what got as far as them, and keeps only their own answers once removed" {
   play(() => {
-    (home, manager) = (with_decisions(), signed_in("admin"))
+    home = with_decisions()
     expect titles(home.edith).size == 3 and titles(home.june) == []
     expect titles(home.sarah) == ["Seaside?"] and titles(home.tom) == ["Seaside?"]
-    manager.send(setting_order(manager, home.edith, :outings, [home.june.id], "Court order"))
+    home.ann.send(setting_order(home.ann, home.edith, :outings, [home.june.id], "Court order"))
     expect titles(home.sarah) == [] and titles(home.tom) == ["Seaside?"]
     expect home.tom.send(Server.questions.open()).is_empty()
   })

@@ -3,25 +3,17 @@ import test_tabs { BrowserTab, css }
 import server/scenarios { becomes_true, wait }
 import ../share/subject { Subject }
 import ./answers
-import ./cast { Actor, new_resident, set_able, setting_order, signed_in }
+import ./cast { Actor, Home, new_home, new_resident, set_able, setting_order, signed_in }
 import ./main { play }
 import ./notes
 import ./question_rows { Title }
 import ./questions
-import ./speakers { Ward, ward }
 
 with scenarios
 
-// Edith has chosen Tom alone for spending.
-fn spending_ward() -> Ward {
-  home = ward()
-  home.edith.send(setting_order(home.priya, home.edith, :spending, [home.tom.id]))
-  home
-}
-
 // The question is about Edith, unless another resident is given.
 fn post(
-  home: Ward,
+  home: Home,
   title: Title,
   cost: Cost?,
   subject: Subject = :spending,
@@ -50,7 +42,7 @@ const only_what_you_see = "This covers only the answers that you can see."
 
 test "the latest three answers are listed, and each links to its own screen" with test_tabs {
   play(() => {
-    home = spending_ward()
+    home = new_home(spending: [:tom])
     say(home.edith, :yes, post(home, "Slippers", 24))
     say(home.edith, :no, post(home, "Radio", 80))
     say(home.edith, :yes, post(home, "Haircut", 18.5))
@@ -78,7 +70,7 @@ test "the latest three answers are listed, and each links to its own screen" wit
 test "only her answered questions on this subject count, in the order of their answers"
     with test_tabs {
   play(() => {
-    home = spending_ward()
+    home = new_home(spending: [:tom])
     arthur = new_resident(home.priya, "Arthur")
     (soap, stamps) = (post(home, "Soap", 0.10), post(home, "Stamps", 0.20))
     say(home.edith, :yes, stamps)
@@ -114,7 +106,7 @@ test "of two that were answered at the same moment, the one posted later comes f
 test "a yes is in the total for 720 hours from when it was given, and stays listed" with test_tabs {
   set_time_limit(2m)
   play(() => {
-    home = spending_ward()
+    home = new_home(spending: [:tom])
     (slippers, wool) = (post(home, "Slippers", 24), post(home, "Wool", 6))
     wait(24h * 40)
     say(signed_in("Edith"), :yes, slippers)
@@ -141,7 +133,7 @@ test "it leaves the total at 720 hours exactly" {
 test "the largest costs add up to the penny, and the question can still be answered"
     with test_tabs {
   play(() => {
-    (home, largest) = (spending_ward(), Cost.units(Int.max_value()))
+    (home, largest) = (new_home(spending: [:tom]), Cost.units(Int.max_value()))
     say(home.edith, :yes, post(home, "The moon", largest))
     tab = open(home.edith, post(home, "A stamp", 0.01))
     expect totals(tab) == [
@@ -165,7 +157,7 @@ test "the largest costs add up to the penny, and the question can still be answe
 
 test "a deputy's screen follows new answers, and keeps what he has typed" with test_tabs {
   play(() => {
-    home = spending_ward()
+    home = new_home(spending: [:tom])
     set_able(home.priya, home.edith, :spending, false)
     first = open(home.tom, post(home, "Slippers", 24))
     expect first.is_visible("No earlier answers") and first.is_visible(only_what_you_see)
@@ -195,10 +187,11 @@ test "a deputy's screen follows new answers, and keeps what he has typed" with t
 
 test "a spoken answer is listed as the resident's, once it's confirmed" with test_tabs {
   play(() => {
-    home = spending_ward()
-    haircut = post(home, "Haircut", 18.5, about: home.mabel)
+    home = new_home(spending: [:tom])
+    mabel = home.add_mabel()
+    haircut = post(home, "Haircut", 18.5, about: mabel)
     note_id = home.priya.send(home.noting_answer(haircut, :yes))
-    tab = open(home.priya, post(home, "Wool", none, about: home.mabel))
+    tab = open(home.priya, post(home, "Wool", none, about: mabel))
     expect tab.is_visible("No earlier answers")
     expect totals(tab) == ["Agreed in the last 30 days: £0.00"]
 
@@ -211,7 +204,7 @@ test "a spoken answer is listed as the resident's, once it's confirmed" with tes
 
 test "a question about outings lists only outings, and has no total" with test_tabs {
   play(() => {
-    home = spending_ward()
+    home = new_home(spending: [:tom])
     say(home.edith, :yes, post(home, "Slippers", 24))
     say(home.edith, :no, post(home, "The park?", none, subject: :outings))
     tab = open(home.edith, post(home, "The pier?", 5, subject: :outings))
@@ -222,7 +215,7 @@ test "a question about outings lists only outings, and has no total" with test_t
 test "a deputy is shown only answers that he may see, and the others aren't in his three or his total"
     with test_tabs {
   play(() => {
-    home = spending_ward()
+    home = new_home(spending: [:tom])
     set_able(home.priya, home.edith, :spending, false)
     say(home.tom, :yes, post(home, "Slippers", 24))
     gin = post(home, "Gin", 19)  // This reaches Tom, and then goes back to her.
@@ -250,7 +243,7 @@ test "a deputy is shown only answers that he may see, and the others aren't in h
 
 test "the answer form doesn't wait for a slow request for the earlier answers" with test_tabs {
   play(() => {
-    home = spending_ward()
+    home = new_home(spending: [:tom])
     say(home.edith, :yes, post(home, "Slippers", 24))
     _ = post(home, "Wool", 6)
     tab = home.edith.open_tab("/")
@@ -268,7 +261,7 @@ test "the answer form doesn't wait for a slow request for the earlier answers" w
 
 test "an answer that's sent twice is counted once" with test_tabs {
   play(() => {
-    home = spending_ward()
+    home = new_home(spending: [:tom])
     desk = open(home.priya, post(home, "Wool", 6))
     tab = open(home.edith, post(home, "Slippers", 24))
     tab.click("Yes")
@@ -283,7 +276,7 @@ test "an answer that's sent twice is counted once" with test_tabs {
 test "they're beside the answer form on a wide screen, and below it on a phone" with test_tabs {
   set_time_limit(2m)
   play(() => {
-    home = spending_ward()
+    home = new_home(spending: [:tom])
     long_word = Title.of("W".repeat(160)) else panic("it fits")
     say(home.edith, :yes, post(home, long_word, Cost.units(Int.max_value())))
     tab = open(home.edith, post(home, "Wool", 6))

@@ -4,7 +4,7 @@ import calls { Seen }
 import server/scenarios { checkpoint, wait }
 import ./absences
 import ./answers
-import ./cast { Family, ask, family, go_away, set_able, setting_order }
+import ./cast { Home, ask, go_away, new_home, set_able, setting_order }
 import ./contacts { ContactDetails }
 import ./history
 import ./main { play }
@@ -16,7 +16,7 @@ import ./residents
 type Habit = going_and_returning | changing_an_absence | popping_out | reordering | reopening
 
 // Returns whether it was accepted.
-fn repeat_once(home: Family, question_id: Str, habit: Habit, round: Int) -> Bool {
+fn repeat_once(home: Home, question_id: Str, habit: Habit, round: Int) -> Bool {
   (sarah, id) = (home.sarah, home.sarah.id)
   reply = match habit {
     :going_and_returning | :changing_an_absence =>
@@ -34,11 +34,11 @@ fn repeat_once(home: Family, question_id: Str, habit: Habit, round: Int) -> Bool
   reply.status() == 200
 }
 
-fn absence_seen(home: Family) -> Seen<Moment?> {
+fn absence_seen(home: Home) -> Seen<Moment?> {
   Seen.of(home.sarah.send(Server.absences.mine())?.recorded.at)
 }
 
-fn count_entries(home: Family, before: Text? = none) -> Int {
+fn count_entries(home: Home, before: Text? = none) -> Int {
   page = home.priya.send(Server.history.list(home.edith.id, before))
   page.events.size + if page.next is none { 0 } else { count_entries(home, page.next) }
 }
@@ -47,7 +47,7 @@ test "whatever someone repeats, a day of it adds few entries, turns and mails" w
   set_time_limit(2m)
   habit = each(Habit.all)
   play(() => {
-    home = family()
+    home = new_home()
     set_able(home.priya, home.edith, :outings, false)
     id = ask(home, :outings, "Seaside?")
     (entries, since) = (count_entries(home), checkpoint())
@@ -71,7 +71,7 @@ test "whatever someone repeats, a day of it adds few entries, turns and mails" w
 test "a deputy for many residents can be away as often as a deputy for one" with scenarios {
   set_time_limit(2m)
   play(() => {
-    home = family()
+    home = new_home()
     details = ContactDetails { relationship: "Solicitor", phone: "" }
     for i in 0..40 {
       id = home.priya.send(Server.residents.admit("A client", "client{i}@example.com", "1"))

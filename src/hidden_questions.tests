@@ -3,7 +3,7 @@ import test_tabs { css }
 import extra/data_table { Query }
 import server/scenarios { becomes_true }
 import ./answers
-import ./cast { Actor, answering, ask, go_away, set_able, visiting_family }
+import ./cast { Actor, answering, ask, go_away, new_home, set_able }
 import ./decisions
 import ./main { play }
 import ./questions
@@ -27,7 +27,7 @@ fn is_hidden(person: Actor, id: Str) -> Bool {
 
 test "a deputy who once had a question never sees what the resident answers" with test_tabs {
   play(() => {
-    home = visiting_family()
+    home = new_home(visitors: [:tom, :sarah])
     set_able(home.priya, home.edith, :visitors, false)
     id = ask(home, :visitors, "May Mal call?")
     (tom, late) = (home.tom.open_tab("/questions/{id}"), answering(home, id))
@@ -58,7 +58,7 @@ test "a deputy who once had a question never sees what the resident answers" wit
 
 test "a question that leaves her again is seen again, but not one that was withdrawn with her" {
   play(() => {
-    home = visiting_family()
+    home = new_home(visitors: [:tom, :sarah])
     set_able(home.priya, home.edith, :visitors, false)
     (a, b) = (ask(home, :visitors, "A"), ask(home, :visitors, "B"))
     late = answering(home, a)
@@ -77,7 +77,7 @@ test "a question that leaves her again is seen again, but not one that was withd
 
 test "while she's moved out, her deputies see only the questions that they answered" {
   play(() => {
-    home = visiting_family()
+    home = new_home(visitors: [:tom, :sarah])
     set_able(home.priya, home.edith, :visitors, false)
     a = ask(home, :visitors, "A")
     home.tom.send(answering(home, a))
@@ -98,7 +98,7 @@ test "while she's moved out, her deputies see only the questions that they answe
 
 test "a deputy's screen doesn't reopen a question by itself when it comes back" with test_tabs {
   play(() => {
-    home = visiting_family()
+    home = new_home(visitors: [:tom, :sarah])
     set_able(home.priya, home.edith, :visitors, false)
     id = ask(home, :visitors, "Vicar?")
     tom = home.tom.open_tab("/")
@@ -118,7 +118,7 @@ test "a deputy's screen doesn't reopen a question by itself when it comes back" 
 
 test "an answer that's on its way as she recovers is refused, in plain words" with test_tabs {
   play(() => {
-    home = visiting_family()
+    home = new_home(visitors: [:tom, :sarah])
     set_able(home.priya, home.edith, :visitors, false)
     id = ask(home, :visitors, "Vicar?")
     tom = home.tom.open_tab("/questions/{id}")

@@ -6,10 +6,8 @@ import extra/data_table { Query }
 import server/scenarios { Checkpoint, checkpoint, kill, start, wait }
 import ../share/subject { Subject }
 import ./cast {
-  Actor, chain_of, come_back, email_of, family, go_away, new_resident, set_able, setting_order,
-  signed_in,
+  Actor, chain_of, come_back, go_away, new_home, new_resident, set_able, setting_order,
 }
-import ./contacts { ContactDetails }
 import ./main { play }
 import ./question_rows { Choice, Cost }
 import ./questions
@@ -47,8 +45,7 @@ type Step =
   | move_out_or_in(Topic)
   | restart
 
-// The nurse writes each note, and the manager is its witness. A number picks one of the latest
-// notes too.
+// Priya writes each note, and Ann is its witness. A number picks one of the latest notes too.
 type NoteStep =
   | write_answer(u8, Choice)
   | write_order(Topic, u8)
@@ -159,7 +156,7 @@ fn Model.may_see(self, who: Who, question: Asked) -> Bool {
 
 data Run {
   priya: Actor,
-  manager: Actor,
+  ann: Actor,
   actors: List<Actor>,
   began: Checkpoint,
   model: Model = Model {},
@@ -237,7 +234,7 @@ fn Run.take_note_step(edit self, step: NoteStep) {
       place = @latest_note(pick) else return
       edit note = @model.noted[place]
       call = if is_rejected { Server.notes.reject(note.id) } else { Server.notes.cancel(note.id) }
-      expect (@manager.post_call(call).status() == 200) == note.is_waiting
+      expect (@ann.post_call(call).status() == 200) == note.is_waiting
       note.is_waiting = false
     }
     :thirteen_hours_pass => {
@@ -259,7 +256,7 @@ fn Run.write_answer(edit self, place: Int, choice: Choice) {
   question = copy @model.asked[place]
   has_note =
     @model.noted.any(it => it.is_waiting and it.said is :answer(other, _) and other == place)
-  call = Server.notes.write_answer(question.id, question.holders.size, choice, "Well", @manager.id)
+  call = Server.notes.write_answer(question.id, question.holders.size, choice, "Well", @ann.id)
   @write(call, question.topic, :answer(place, choice), question.ending is none and not has_note)
 }
 
@@ -270,7 +267,7 @@ fn Run.write_order(edit self, topic: Topic, first: Who) {
   is_repeat = order == current and @model.is_own_order[Int(topic)]
   seen = Seen.of(chain_of(@priya, resident, topic.subject).named)
   ids = DeputyIds.of(order.map(who => @actor(who).id)) else panic("repeated")
-  call = Server.notes.write_order(resident.id, topic.subject, seen, ids, @manager.id)
+  call = Server.notes.write_order(resident.id, topic.subject, seen, ids, @ann.id)
   @write(call, topic, :order(order), not has_note and not is_repeat)
 }
 
@@ -288,7 +285,7 @@ fn Run.confirm(edit self, place: Int) {
   (resident, call) = (note.topic.resident, Server.notes.confirm(note.id))
   expect @priya.post_call(call).status() != 200
   expect @actor(resident).post_call(call).status() == 403
-  expect @manager.post_call(call).status() == if note.is_waiting { 200 } else { 404 }
+  expect @ann.post_call(call).status() == if note.is_waiting { 200 } else { 404 }
   if not note.is_waiting { return }
 
   match note.said {
@@ -322,7 +319,7 @@ fn Run.reorder(edit self, topic: Topic, front: List<Who>, moved: Who) {
   order = front + @model.orders[Int(topic)].filter(it => it != moved)
   resident = @actor(topic.resident)
   (is_unable, is_same) = (@model.unable.has(topic), order == @model.orders[Int(topic)])
-  author = if is_unable { copy @manager } else { copy resident }
+  author = if is_unable { copy @ann } else { copy resident }
   reply = author.post_call(
     setting_order(author, resident, topic.subject, order.map(who => @actor(who).id), "A letter")
   )
@@ -337,7 +334,7 @@ fn Run.reorder(edit self, topic: Topic, front: List<Who>, moved: Who) {
 fn Run.answer(edit self, place: Int, choice: Choice) {
   question = copy @model.asked[place]
   call = Server.answers.give(question.id, question.holders.size, choice, "")
-  expect @manager.post_call(call).status() != 200
+  expect @ann.post_call(call).status() != 200
   for who in Who.all {
     may_answer = @model.asked[place].ending is none and @model.route(question.topic).1 == who
     expect (@actor(who).post_call(call).status() == 200) == may_answer
@@ -448,15 +445,11 @@ fn Run.compare_question(self, question: Asked) {
 // Arthur has the same contacts as Edith. Neither can decide about outings, and each topic has an
 // open question.
 fn new_run() -> Run {
-  home = family()
+  home = new_home()
   arthur = new_resident(home.priya, "Arthur")
-  for name in ["Sarah", "Tom", "June"] {
-    details = ContactDetails { relationship: "Friend", phone: "" }
-    _ = home.priya.send(Server.contacts.add(arthur.id, name, email_of(name), details))
-  }
-
+  home.share_contacts(arthur, ["Sarah", "Tom", "June"])
   actors: List<Actor> = [home.edith, arthur, home.sarah, home.tom, home.june]
-  var run = Run { priya: home.priya, manager: signed_in("admin"), actors, began: checkpoint() }
+  var run = Run { priya: home.priya, ann: home.ann, actors, began: checkpoint() }
   run.reorder(:arthur_outings, [:june, :tom], :june)
   run.take_step(:reassess(:edith_outings))
   run.take_step(:reassess(:arthur_outings))

@@ -2,7 +2,7 @@
 import server/scenarios { anonymous, checkpoint }
 import ./account
 import ./cast {
-  ask, family, new_contact, new_resident, not_signed_in, set_able, setting_order, signed_in,
+  ask, new_contact, new_home, new_resident, not_signed_in, set_able, setting_order, signed_in,
 }
 import ./contacts { ContactDetails }
 import ./main { play }
@@ -16,7 +16,7 @@ with scenarios
 
 test "a contact with a mistyped address is shut out, and added afresh" {
   play(() => {
-    (home, since) = (family(), checkpoint())
+    (home, since) = (new_home(), checkpoint())
     details = ContactDetails { relationship: "Niece", phone: "" }
     wrong_id =
       home.priya.send(Server.contacts.add(home.edith.id, "Grace", "grcae@example.com", details))

@@ -2,9 +2,7 @@
 // questions are about Edith's outings, for which her deputies begin as Sarah, Tom and June.
 import server/scenarios
 import ./answers
-import ./cast {
-  Actor, Family, answer_of, ask, come_back, family, go_away, set_able, setting_order, signed_in,
-}
+import ./cast { Actor, Home, answer_of, ask, come_back, go_away, new_home, set_able, setting_order }
 import ./main { play }
 import ./questions
 
@@ -37,7 +35,7 @@ fn Model.speaker(self) -> Who? {
 }
 
 // `opened` has the turn that each person saw when they last opened the question as theirs.
-data Run { home: Family, question_id: Text, model: Model = Model {}, opened: Map<Who, Int> = Map() }
+data Run { home: Home, question_id: Text, model: Model = Model {}, opened: Map<Who, Int> = Map() }
 
 fn Run.actor(self, who: Who) -> Actor {
   match who {
@@ -74,7 +72,7 @@ fn Run.take_step(edit self, step: Step) {
 
 fn Run.reorder(edit self, order: List<Who>) {
   is_same = order == @model.order
-  author = if @model.is_able { copy @home.edith } else { signed_in("admin") }
+  author = if @model.is_able { copy @home.edith } else { @home.ann }
   reply = author.post_call(
     setting_order(author, @home.edith, :outings, order.map(who => @actor(who).id), "A letter")
   )
@@ -107,7 +105,7 @@ test "the server asks whom the model would, and takes just the answers that it w
 ) with scenarios {
   set_time_limit(5m)
   play(() => {
-    home = family()
+    home = new_home()
     set_able(home.priya, home.edith, :outings, false)
     var run = Run { home, question_id: ask(home, :outings, "Seaside?") }
     run.open(:sarah)

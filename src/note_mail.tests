@@ -1,7 +1,7 @@
 import extra/data_table { Query }
 import server/scenarios
 import ./answers
-import ./cast { not_signed_in, set_able }
+import ./cast { new_home, not_signed_in, set_able }
 import ./decisions
 import ./main { play }
 import ./notes
@@ -9,7 +9,6 @@ import ./people
 import ./questions
 import ./reading { from_now, mails }
 import ./residents
-import ./speakers { ward }
 
 with scenarios
 
@@ -18,7 +17,7 @@ const opening =
 
 test "she's mailed of the answer that's confirmed, and her deputy learns of neither" {
   play(() => {
-    home = ward()
+    home = new_home(visitors: [:tom])
     (priya, omar, edith) = (home.priya, home.omar, home.edith)
     set_able(priya, home.edith, :visitors, false)
     (a, b) = (home.ask(home.edith, :visitors, "A"), home.ask(home.edith, :visitors, "B"))
@@ -49,7 +48,7 @@ test "she's mailed of the answer that's confirmed, and her deputy learns of neit
 
 test "she's mailed of an order that's confirmed, and not of one that's rejected or canceled" {
   play(() => {
-    home = ward()
+    home = new_home()
     (priya, omar, since) = (home.priya, home.omar, from_now())
     noting = home.noting_order(home.edith, :outings, [home.sarah.id])
     omar.send(Server.notes.reject(priya.send(noting)))
@@ -62,11 +61,12 @@ test "she's mailed of an order that's confirmed, and not of one that's rejected 
 
 test "a resident who can't sign in isn't mailed" {
   play(() => {
-    home = ward()
+    home = new_home()
+    mabel = home.add_mabel()
     priya = home.priya
     invitee_id = priya.send(Server.residents.admit("Arthur", "arthur@example.com", "7"))
     priya.send(Server.people.set_disabled(home.edith.id, true))
-    for resident in [copy home.mabel, copy home.edith, not_signed_in(invitee_id)] {
+    for resident in [copy mabel, copy home.edith, not_signed_in(invitee_id)] {
       id = priya.send(home.noting_answer(home.ask(resident, :outings), :yes))
       since = from_now()
       home.omar.send(Server.notes.confirm(id))

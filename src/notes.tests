@@ -1,11 +1,10 @@
 import server/scenarios { wait }
 import ./answers
-import ./cast { set_able, signed_in }
+import ./cast { new_home, set_able, signed_in }
 import ./main { play }
 import ./people
 import ./questions
 import ./rows { Happening }
-import ./speakers { ward }
 
 with scenarios
 
@@ -13,9 +12,10 @@ const gone = "That note is no longer waiting."
 
 test "a note's witness is another member of staff who can sign in" {
   play(() => {
-    home = ward()
+    home = new_home()
+    mabel = home.add_mabel()
     (priya, ann) = (home.priya, home.ann)
-    id = home.ask(home.mabel, :visitors)
+    id = home.ask(mabel, :visitors)
     expect priya.send(Server.people.witnesses()).map(it => it.name)
       == ["Ann", "Omar", "The manager"]
 
@@ -24,7 +24,7 @@ test "a note's witness is another member of staff who can sign in" {
     nia_id =
       ann.send(Server.people.list()).first_where(it => it.is_invited)?.id else panic("invited")
     expect priya.send(Server.people.witnesses()).map(it => it.name) == ["Ann", "The manager"]
-    for witness_id in [home.priya.id, home.tom.id, nia_id, home.omar.id, home.mabel.id, ""] {
+    for witness_id in [home.priya.id, home.tom.id, nia_id, home.omar.id, mabel.id, ""] {
       expect priya.send(Server.notes.write_answer(id, 1, :no, "No", witness_id)) fails e
         and e.message == "The witness has to be another member of staff who can sign in."
     }
@@ -40,7 +40,7 @@ test "her own words are required, and limited like a comment" {
 
 test "only staff write or cancel a note, and a question has one at a time" {
   play(() => {
-    home = ward()
+    home = new_home(visitors: [:tom])
     (priya, earlier) = (home.priya, home.entries(home.edith))
     (dog, cat) = (home.ask(home.edith, :visitors), home.ask(home.edith, :visitors))
     id = priya.send(home.noting_answer(dog, :yes))
@@ -60,8 +60,9 @@ test "only staff write or cancel a note, and a question has one at a time" {
 
 test "staff see every note, theirs to witness first, and a resident sees her own" {
   play(() => {
-    home = ward()
-    (dog, cat) = (home.ask(home.mabel, :visitors), home.ask(home.edith, :visitors, "The cat?"))
+    home = new_home(visitors: [:tom])
+    mabel = home.add_mabel()
+    (dog, cat) = (home.ask(mabel, :visitors), home.ask(home.edith, :visitors, "The cat?"))
     for_omar = home.priya.send(home.noting_answer(dog, :no))
     for_ann = home.priya.send(Server.notes.write_answer(cat, 1, :yes, "Do", home.ann.id))
     for reader in [copy home.priya, copy home.omar] {
@@ -78,20 +79,21 @@ test "staff see every note, theirs to witness first, and a resident sees her own
 
 test "a note lapses when she's recorded unable about its subject, or after a day" {
   play(() => {
-    home = ward()
+    home = new_home()
+    mabel = home.add_mabel()
     priya = home.priya
-    question_id = home.ask(home.mabel, :outings)
+    question_id = home.ask(mabel, :outings)
     opened_before = home.noting_answer(question_id, :yes)
     lapsed_id = priya.send(opened_before)
-    set_able(priya, home.mabel, :outings, false)
+    set_able(priya, mabel, :outings, false)
     expect priya.send(home.noting_answer(question_id, :yes)) fails e and e.kind is :forbidden
-    set_able(priya, home.mabel, :outings, true)
+    set_able(priya, mabel, :outings, true)
     expect home.waiting() == []
     expect home.omar.send(Server.notes.confirm(lapsed_id)) fails e and e.message == gone
     expect priya.send(opened_before) fails e and e.message.contains("has left Mabel and come back")
 
     id = priya.send(home.noting_answer(question_id, :yes))
-    set_able(priya, home.mabel, :spending, false)
+    set_able(priya, mabel, :spending, false)
     wait(23h)
     expect home.waiting() == [id]
     wait(2h)
@@ -103,7 +105,7 @@ test "a note lapses when she's recorded unable about its subject, or after a day
 
 test "a note lapses when its question closes" {
   play(() => {
-    home = ward()
+    home = new_home()
     id = home.ask(home.edith, :outings)
     noting = home.noting_answer(id, :yes)
     _ = home.priya.send(noting)
@@ -120,7 +122,7 @@ test "a note lapses when its question closes" {
 
 test "only its witness confirms or rejects a note" {
   play(() => {
-    home = ward()
+    home = new_home(visitors: [:tom])
     question_id = home.ask(home.edith, :visitors)
     id = home.priya.send(home.noting_answer(question_id, :no, "Not the dog"))
     for other in [copy home.priya, copy home.ann, copy home.edith, copy home.tom] {
@@ -144,9 +146,10 @@ test "only its witness confirms or rejects a note" {
 
 test "a note isn't confirmed while its writer or its witness can't sign in as staff" {
   play(() => {
-    home = ward()
+    home = new_home()
+    mabel = home.add_mabel()
     ann = home.ann
-    id = home.priya.send(home.noting_answer(home.ask(home.mabel, :visitors), :no))
+    id = home.priya.send(home.noting_answer(home.ask(mabel, :visitors), :no))
     (leaver_id, is_demoted) = (each(home.priya.id, home.omar.id), each(true, false))
     ann.send(
       if is_demoted {
@@ -172,9 +175,10 @@ test "a note isn't confirmed while its writer or its witness can't sign in as st
 
 test "the witness can't confirm a note that was replaced, and rejecting one goes in her history" {
   play(() => {
-    home = ward()
-    (priya, omar, earlier) = (home.priya, home.omar, home.entries(home.mabel))
-    question_id = home.ask(home.mabel, :outings, "The park?")
+    home = new_home()
+    mabel = home.add_mabel()
+    (priya, omar, earlier) = (home.priya, home.omar, home.entries(mabel))
+    question_id = home.ask(mabel, :outings, "The park?")
     first_id = priya.send(home.noting_answer(question_id, :yes))
     priya.send(Server.notes.cancel(first_id))
     second_id = priya.send(home.noting_answer(question_id, :no, "Too cold"))
@@ -183,7 +187,7 @@ test "the witness can't confirm a note that was replaced, and rejecting one goes
 
     omar.send(Server.notes.reject(second_id))
     expect home.waiting() == [] and priya.send(Server.questions.one(question_id)).outcome is none
-    entries = home.entries(home.mabel)
+    entries = home.entries(mabel)
     expect entries[1..] == earlier and entries[0].recorded.by.id == home.omar.id
     saying = Saying.answer(question_id, "The park?", :no, "Too cold")
     expect entries[0].what == Happening.note_rejected(:outings, saying, second.written)

@@ -4,9 +4,7 @@ import test_tabs { BrowserTab, css }
 import server/scenarios { checkpoint, kill, start, wait }
 import ../share/subject { Subject }
 import ./capacity { Ability }
-import ./cast {
-  Family, answering, ask, chain_of, set_able, setting_order, signed_in, visiting_family,
-}
+import ./cast { Home, answering, ask, chain_of, new_home, set_able, setting_order, signed_in }
 import ./history
 import ./main { play }
 import ./people
@@ -15,13 +13,12 @@ import ./rows { Reason }
 
 with scenarios
 
-fn enter_order(home: Family, subject: Subject, ids: List<Text>, grounds: Reason = "A letter") {
-  manager = signed_in("admin")
-  manager.send(setting_order(manager, home.edith, subject, ids, grounds))
+fn enter_order(home: Home, subject: Subject, ids: List<Text>, grounds: Reason = "A letter") {
+  home.ann.send(setting_order(home.ann, home.edith, subject, ids, grounds))
 }
 
 // Changes her ability about every subject, in one record.
-fn set_all_able(home: Family, is_able: Bool) {
+fn set_all_able(home: Home, is_able: Bool) {
   saved = Subject.all.map(subject => Ability { subject, is_able: not is_able })
   change = Edit.of(saved, Subject.all.map(subject => Ability { subject, is_able }))
   _ = home.priya.send(Server.capacity.record(home.edith.id, change, "Reviewed"))
@@ -30,17 +27,17 @@ fn set_all_able(home: Family, is_able: Bool) {
 fn notices(tab: BrowserTab) -> List<Text> { tab.texts(css(".order-notice h2")) }
 
 // The ids of the newest entries in her history.
-fn entries(home: Family) -> List<Text> {
+fn entries(home: Home) -> List<Text> {
   home.priya.send(Server.history.list(home.edith.id, none)).events.map(it => it.id)
 }
 
-fn naming_on_receipt(home: Family, id: Str) -> List<Text> {
+fn naming_on_receipt(home: Home, id: Str) -> List<Text> {
   home.priya.open_tab("/questions/{id}").texts(css(".receipt .naming"))
 }
 
 test "she's told who replaced her deputies, and keeping them makes them her own" with test_tabs {
   play(() => {
-    (home, since) = (visiting_family(), checkpoint())
+    (home, since) = (new_home(visitors: [:tom, :sarah]), checkpoint())
     set_able(home.priya, home.edith, :visitors, false)
     enter_order(home, :visitors, [home.sarah.id], "Court order 114")
     a = ask(home, :visitors, "A")
@@ -57,7 +54,7 @@ test "she's told who replaced her deputies, and keeping them makes them her own"
     tab.reload()
     expect read(tab, ".order-notice p") == [
       "Your deputy is Sarah.",
-      "This was entered by The manager on Mar 1, 2027, 9:00 AM, from “Court order 114”.",
+      "This was entered by Ann on Mar 1, 2027, 9:00 AM, from “Court order 114”.",
     ]
 
     earlier = entries(home)
@@ -69,14 +66,14 @@ test "she's told who replaced her deputies, and keeping them makes them her own"
     home.sarah.send(answering(home, b))
     expect naming_on_receipt(home, b) == ["This order was chosen by Edith on Mar 1, 2027."]
     expect naming_on_receipt(home, a)
-      == ["This order was entered by The manager on Mar 1, 2027, from “Court order 114”."]
+      == ["This order was entered by Ann on Mar 1, 2027, from “Court order 114”."]
     expect mails(since, to: "Edith").size == 1
   })
 }
 
 test "one record sends one mail, and each subject's notice stays until she acts" with test_tabs {
   play(() => {
-    (home, since) = (visiting_family(), checkpoint())
+    (home, since) = (new_home(visitors: [:tom, :sarah]), checkpoint())
     set_all_able(home, false)
     enter_order(home, :visitors, [])
     enter_order(home, :spending, [home.tom.id])
@@ -104,7 +101,7 @@ test "one record sends one mail, and each subject's notice stays until she acts"
 
 test "her own order brings no notice or mail, and saving it again adds nothing" with test_tabs {
   play(() => {
-    (home, since) = (visiting_family(), checkpoint())
+    (home, since) = (new_home(visitors: [:tom, :sarah]), checkpoint())
     set_able(home.priya, home.edith, :visitors, false)
     set_able(home.priya, home.edith, :visitors, true)
     expect notices(home.edith.open_tab("/")) == [] and mails(since, to: "Edith").is_empty()
@@ -116,8 +113,8 @@ test "her own order brings no notice or mail, and saving it again adds nothing" 
 }
 
 // Edith can decide about visitors again, and a manager has given her Sarah alone.
-fn with_notice() -> Family {
-  home = visiting_family()
+fn with_notice() -> Home {
+  home = new_home(visitors: [:tom, :sarah])
   set_able(home.priya, home.edith, :visitors, false)
   enter_order(home, :visitors, [home.sarah.id])
   set_able(home.priya, home.edith, :visitors, true)
@@ -180,7 +177,7 @@ test "a record that gives back only other subjects, or takes one away, sends no 
 
 test "a disabled account isn't mailed, and has its notice once it's enabled" with test_tabs {
   play(() => {
-    (home, since) = (visiting_family(), checkpoint())
+    (home, since) = (new_home(visitors: [:tom, :sarah]), checkpoint())
     set_able(home.priya, home.edith, :visitors, false)
     enter_order(home, :visitors, [home.sarah.id])
     home.priya.send(Server.people.set_disabled(home.edith.id, true))

@@ -1,8 +1,8 @@
 import test_tabs { css }
 import server/scenarios { wait }
 import ./cast {
-  answer_of, answering, ask, chain_of, family, new_contact, new_resident, set_able, setting_order,
-  signed_in, speaker_for,
+  answer_of, answering, ask, chain_of, new_contact, new_home, new_resident, set_able, setting_order,
+  speaker_for,
 }
 import ./contacts
 import ./main { play }
@@ -11,7 +11,7 @@ with scenarios
 
 test "a resident chooses her deputies, and puts them in order" with test_tabs {
   play(() => {
-    home = family()
+    home = new_home()
     tab = home.edith.open_tab("/")
     tab.click("My deputies")
     tab.click("Choose deputies for visitors")
@@ -29,9 +29,9 @@ test "a resident chooses her deputies, and puts them in order" with test_tabs {
 
 test "while she can decide, nobody else chooses her deputies" {
   play(() => {
-    home = family()
+    home = new_home()
     takeover = setting_order(home.priya, home.edith, :outings, [home.tom.id], grounds: "A letter")
-    for staff in [copy home.priya, signed_in("admin")] {
+    for staff in [copy home.priya, home.ann] {
       expect staff.send(takeover) fails e and e.message == "Only Edith can choose these deputies."
     }
 
@@ -41,14 +41,14 @@ test "while she can decide, nobody else chooses her deputies" {
 
 test "while she can't, only the manager may, and has to say on what grounds" with test_tabs {
   play(() => {
-    (home, manager) = (family(), signed_in("admin"))
+    home = new_home()
     set_able(home.priya, home.edith, :visitors, false)
-    change = setting_order(manager, home.edith, :visitors, [home.tom.id])
+    change = setting_order(home.ann, home.edith, :visitors, [home.tom.id])
     expect home.edith.send(change) fails e and e.kind is :forbidden
     expect home.priya.send(change) fails e and e.kind is :forbidden
-    expect manager.send(change) fails e and e.field == "grounds"
+    expect home.ann.send(change) fails e and e.field == "grounds"
 
-    tab = manager.open_tab("/residents/{home.edith.id}")
+    tab = home.ann.open_tab("/residents/{home.edith.id}")
     expect not tab.is_visible("Choose deputies for outings")
     tab.click("Choose deputies for visitors")
     tab.click("Add Tom")
@@ -56,7 +56,7 @@ test "while she can't, only the manager may, and has to say on what grounds" wit
     tab.click("Save order")
     expect tab.has_text(
       css("#subject-visitors"),
-      "entered by The manager on Mar 1, 2027, from “Court order 114”",
+      "entered by Ann on Mar 1, 2027, from “Court order 114”",
     )
     expect speaker_for(home, :visitors) == "Tom"
   })
@@ -64,10 +64,12 @@ test "while she can't, only the manager may, and has to say on what grounds" wit
 
 test "a new document for the same deputies is the one on later receipts" {
   play(() => {
-    (home, manager) = (family(), signed_in("admin"))
+    home = new_home()
     set_able(home.priya, home.edith, :visitors, false)
-    manager.send(setting_order(manager, home.edith, :visitors, [home.tom.id], "Power of attorney"))
-    manager.send(setting_order(manager, home.edith, :visitors, [home.tom.id], "Court order 114"))
+    home.ann.send(
+      setting_order(home.ann, home.edith, :visitors, [home.tom.id], "Power of attorney")
+    )
+    home.ann.send(setting_order(home.ann, home.edith, :visitors, [home.tom.id], "Court order 114"))
     id = ask(home, :visitors, "Vicar?")
     home.tom.send(answering(home, id))
     expect answer_of(home, id)?.receipt.named?.grounds == "Court order 114"
@@ -76,31 +78,31 @@ test "a new document for the same deputies is the one on later receipts" {
 
 test "a document doesn't replace one that its author hasn't seen" {
   play(() => {
-    (home, manager) = (family(), signed_in("admin"))
+    home = new_home()
     set_able(home.priya, home.edith, :visitors, false)
-    manager.send(setting_order(manager, home.edith, :visitors, [home.tom.id], "A letter"))
-    late = setting_order(manager, home.edith, :visitors, [home.tom.id], "Power of attorney")
-    manager.send(setting_order(manager, home.edith, :visitors, [home.tom.id], "Court order 114"))
-    expect manager.send(late) fails e and e.code == "changed_elsewhere"
+    home.ann.send(setting_order(home.ann, home.edith, :visitors, [home.tom.id], "A letter"))
+    late = setting_order(home.ann, home.edith, :visitors, [home.tom.id], "Power of attorney")
+    home.ann.send(setting_order(home.ann, home.edith, :visitors, [home.tom.id], "Court order 114"))
+    expect home.ann.send(late) fails e and e.code == "changed_elsewhere"
   })
 }
 
 test "an order that she chose stays hers, and a manager who saves it again is told so" {
   play(() => {
-    (home, manager) = (family(), signed_in("admin"))
-    chosen = chain_of(manager, home.edith, :spending).named
-    same = setting_order(manager, home.edith, :spending, [home.tom.id, home.sarah.id], "A letter")
+    home = new_home()
+    chosen = chain_of(home.ann, home.edith, :spending).named
+    same = setting_order(home.ann, home.edith, :spending, [home.tom.id, home.sarah.id], "A letter")
     home.edith.send(same)
     set_able(home.priya, home.edith, :spending, false)
-    expect manager.send(same) fails e
+    expect home.ann.send(same) fails e
       and e.message == "Edith chose this order, so it needs no document."
-    expect chain_of(manager, home.edith, :spending).named == chosen
+    expect chain_of(home.ann, home.edith, :spending).named == chosen
   })
 }
 
 test "an order can't name a stranger, or replace one that its author hasn't seen" {
   play(() => {
-    home = family()
+    home = new_home()
     stranger = new_contact(home.priya, new_resident(home.priya, "Arthur"), "Mal")
     edith = home.edith
     expect edith.send(setting_order(edith, home.edith, :outings, [stranger.id])) fails e
@@ -114,15 +116,15 @@ test "an order can't name a stranger, or replace one that its author hasn't seen
 
 test "a manager is shown an order that was saved while theirs was open" with test_tabs {
   play(() => {
-    (home, manager) = (family(), signed_in("admin"))
+    home = new_home()
     set_able(home.priya, home.edith, :outings, false)
-    tab = manager.open_tab("/residents/{home.edith.id}")
+    tab = home.ann.open_tab("/residents/{home.edith.id}")
     tab.click("Choose deputies for outings")
     tab.click("Remove June")
     tab.type("Document that this comes from", "June's letter")
     expect tab.count(css("dialog .notice")) == 0
     without_sarah: List<Text> = [home.tom.id, home.june.id]
-    manager.send(setting_order(manager, home.edith, :outings, without_sarah, "Court order"))
+    home.ann.send(setting_order(home.ann, home.edith, :outings, without_sarah, "Court order"))
     wait(5s)
     tab.click("Save order")
     expect speaker_for(home, :outings) == "Tom"
@@ -133,7 +135,7 @@ test "a manager is shown an order that was saved while theirs was open" with tes
 
 test "a contact can't be removed while they're a deputy" {
   play(() => {
-    home = family()
+    home = new_home()
     expect home.priya.send(Server.contacts.remove(home.edith.id, home.june.id)) fails e
       and e.message == "June is a deputy for outings, and has to be taken off that order first."
   })
@@ -141,7 +143,7 @@ test "a contact can't be removed while they're a deputy" {
 
 test "a resident's first screen says who answers for her, and who would" with test_tabs {
   play(() => {
-    home = family()
+    home = new_home()
     set_able(home.priya, home.edith, :spending, false)
     tab = home.edith.open_tab("/")
     expect tab.texts(css(".who-answers")) == ["Tom answers", "You answer", "You answer"]

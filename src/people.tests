@@ -1,7 +1,7 @@
 import test_tabs { css }
 import server/scenarios { anonymous, checkpoint }
 import ./account
-import ./cast { email_of, family, invited, signed_in }
+import ./cast { email_of, invited, new_home, signed_in }
 import ./contacts { ContactDetails }
 import ./main { play }
 import ./people
@@ -55,14 +55,14 @@ test "an admin can disable another, even the first, but not themselves" with sce
 test "the table says who everyone is, and staff can send an invitation again"
     with scenarios, test_tabs {
   play(() => {
-    home = family()
+    home = new_home()
     _ = home.priya.send(Server.residents.admit("Arthur", "arthur@example.com", "7"))
     tab = home.priya.open_tab("/people")
     contact = "Contact of Edith"
     expect tab.texts(css("tbody strong"))
-      == ["Arthur", "Edith", "June", "Priya", "Sarah", "The manager", "Tom"]
+      == ["Ann", "Arthur", "Edith", "June", "Omar", "Priya", "Sarah", "The manager", "Tom"]
     expect tab.texts(css("tbody .part"))
-      == ["Resident", "Resident", contact, "Staff", contact, "Manager", contact]
+      == ["Manager", "Resident", "Resident", contact, "Staff", "Staff", contact, "Manager", contact]
 
     since = checkpoint()
     tab.click("More for Arthur")

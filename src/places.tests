@@ -1,18 +1,17 @@
 // The place that's shown beside a deputy is the place that's saved.
 import test_tabs { BrowserTab, css }
 import server/scenarios { becomes_true, wait }
-import ./cast { chain_of, email_of, new_contact }
+import ./cast { Home, chain_of, email_of, new_contact, new_home }
 import ./contacts { ContactDetails }
 import ./main { play }
 import ./notes
-import ./two_families { TwoFamilies, two_families }
 
 with scenarios, test_tabs
 
 // Who puts Edith's deputies for outings in order.
 type Chooser = edith | omar
 
-fn open_dialog(home: TwoFamilies, chooser: Chooser) -> BrowserTab {
+fn open_dialog(home: Home, chooser: Chooser) -> BrowserTab {
   actor = if chooser is :edith { home.edith } else { home.omar }
   tab = actor.open_tab("/residents/{home.edith.id}")
   tab.click(match chooser {
@@ -24,7 +23,7 @@ fn open_dialog(home: TwoFamilies, chooser: Chooser) -> BrowserTab {
 }
 
 // Returns the names in the order that was saved.
-fn save(home: TwoFamilies, tab: BrowserTab, chooser: Chooser) -> List<Text> {
+fn save(home: Home, tab: BrowserTab, chooser: Chooser) -> List<Text> {
   if chooser is :edith {
     tab.click("Save order")
   } else {
@@ -54,7 +53,7 @@ test "the places close up when a contact is removed while the dialog is open" {
   set_time_limit(2m)
   chooser = each(Chooser.all)
   play(() => {
-    home = two_families()
+    home = new_home()
     zed = new_contact(home.priya, home.edith, "Zed")
     tab = open_dialog(home, chooser)
     tab.click("Add Zed")
@@ -75,7 +74,7 @@ type Step = add_or_drop(u8) | move(u8, u8) | remove_or_add_contact(Spare)
 
 const everyone: List<Text> = ["Sarah", "Tom", "June", "Zed", "Yan"]
 
-fn take_step(home: TwoFamilies, tab: BrowserTab, step: Step) {
+fn take_step(home: Home, tab: BrowserTab, step: Step) {
   var shown = names(tab)
   match step {
     :add_or_drop(pick) => {
@@ -112,7 +111,7 @@ test "whatever happens in the dialog, the places run from 1 in the order that's 
 ) {
   set_time_limit(5m)
   play(() => {
-    home = two_families()
+    home = new_home()
     for name in ["Zed", "Yan"] { _ = new_contact(home.priya, home.edith, name) }
     tab = open_dialog(home, chooser)
     tab.click("Remove Tom")

@@ -1,7 +1,7 @@
 import test_tabs { css }
 import server/scenarios { becomes_true, wait }
 import ./busy_home { busy_home }
-import ./cast { Actor, answering, ask, come_back, family, go_away, set_able, today_at }
+import ./cast { Actor, answering, ask, come_back, go_away, new_home, set_able, today_at }
 import ./main { play }
 import ./reading { read }
 
@@ -15,7 +15,7 @@ fn seen_by(person: Actor) -> List<Text> {
 
 test "staff see whom a question will go to, and it appears on that person's screen" with test_tabs {
   play(() => {
-    home = family()
+    home = new_home()
     set_able(home.priya, home.edith, :spending, false)
     (tom, desk) = (home.tom.open_tab("/"), home.priya.open_tab("/"))
     expect tom.is_visible("Nothing needs your answer just now.")
@@ -35,7 +35,7 @@ test "staff see whom a question will go to, and it appears on that person's scre
 
 test "a question follows authority, and a deputy sees it only once it has got to them" {
   play(() => {
-    home = family()
+    home = new_home()
     _ = ask(home, :outings, "Seaside?")
     expect seen_by(home.edith) == ["Seaside?: Edith"] and seen_by(home.sarah) == []
 
@@ -53,7 +53,7 @@ test "a question follows authority, and a deputy sees it only once it has got to
 
 test "a question goes back by itself when an absence runs out" with test_tabs {
   play(() => {
-    home = family()
+    home = new_home()
     set_able(home.priya, home.edith, :outings, false)
     go_away(home.priya, home.sarah, until: today_at(9) + 5m)
     _ = ask(home, :outings, "Seaside?")
@@ -65,7 +65,7 @@ test "a question goes back by itself when an absence runs out" with test_tabs {
 
 test "the board counts who has each question, and lists the most urgent first" with test_tabs {
   play(() => {
-    home = family()
+    home = new_home()
     set_able(home.priya, home.edith, :spending, false)
     set_able(home.priya, home.edith, :visitors, false)
     _ = ask(home, :outings, "Park?")
@@ -85,7 +85,7 @@ test "the board counts who has each question, and lists the most urgent first" w
 
 test "only staff post a question, and not one that's needed in the past" {
   play(() => {
-    home = family()
+    home = new_home()
     expect ask(home, :outings, "Park?", needed_by: today_at(8)) fails e and e.field == "needed_by"
     posting = Server.questions.post(home.edith.id, :spending, "A gift for Tom?", "", 500, none)
     expect home.tom.send(posting) fails e and e.kind is :forbidden
@@ -94,7 +94,7 @@ test "only staff post a question, and not one that's needed in the past" {
 
 test "staff see when a question is opened, and that starts again with each turn" with test_tabs {
   play(() => {
-    home = family()
+    home = new_home()
     id = ask(home, :outings, "Park?")
     desk = home.priya.open_tab("/")
     _ = home.priya.open_tab("/questions/{id}")
@@ -108,7 +108,7 @@ test "staff see when a question is opened, and that starts again with each turn"
 
 test "a question that staff withdraw can't be answered" with test_tabs {
   play(() => {
-    home = family()
+    home = new_home()
     id = ask(home, :outings, "Park?")
     opened = answering(home, id)
     expect home.edith.send(Server.questions.withdraw(id, "No")) fails e and e.kind is :forbidden
@@ -123,7 +123,7 @@ test "a question that staff withdraw can't be answered" with test_tabs {
 
 test "a question that has been answered can't be withdrawn" {
   play(() => {
-    home = family()
+    home = new_home()
     id = ask(home, :outings, "Park?")
     home.edith.send(answering(home, id))
     expect home.priya.send(Server.questions.withdraw(id, "Rain")) fails e
@@ -134,7 +134,7 @@ test "a question that has been answered can't be withdrawn" {
 test "staff can ring the deputy who has a question, pass them over, and see the answer"
     with test_tabs {
   play(() => {
-    home = family()
+    home = new_home()
     set_able(home.priya, home.edith, :outings, false)
     id = ask(home, :outings, "Park?")
     desk = home.priya.open_tab("/questions/{id}")
@@ -153,7 +153,7 @@ test "staff can ring the deputy who has a question, pass them over, and see the 
 test "a question's screen has what was asked, and each deputy's place" with test_tabs {
   play(() => {
     busy = busy_home()
-    tab = busy.family.tom.open_tab("/questions/{busy.open_id}")
+    tab = busy.home.tom.open_tab("/questions/{busy.open_id}")
     expect read(tab, ".facts dd")
       == ["£18.50", "Mar 3, 2027, 5:00 PM", "Priya Nair, Mar 1, 2027, 9:00 AM"]
     expect tab.has_text(css(".asked"), "The minibus leaves at 10")

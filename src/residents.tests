@@ -2,7 +2,7 @@ import tasks
 import test_tabs { css }
 import server/scenarios
 import ./busy_home { busy_home }
-import ./cast { answer_of, answering, ask, family, invited, new_resident, signed_in }
+import ./cast { answer_of, answering, ask, invited, new_home, new_resident, signed_in }
 import ./main { play }
 import ./orders
 import ./questions
@@ -52,7 +52,7 @@ test "a resident can't be made staff, or be deleted" {
 
 test "the table says who would answer for each resident on each subject" with test_tabs {
   play(() => {
-    tab = busy_home().family.priya.open_tab("/residents")
+    tab = busy_home().home.priya.open_tab("/residents")
     expect tab.texts(css(".speaker > span")) == [
       "Nobody", "Own decision", "Own decision",        // Arthur
       "Tom Hale", "Tom Hale", "Own decision",          // Edith
@@ -65,7 +65,7 @@ test "the table says who would answer for each resident on each subject" with te
 
 test "a resident changes room, and moves out once their questions are closed" with test_tabs {
   play(() => {
-    home = family()
+    home = new_home()
     id = ask(home, :outings, "Park?")
     tab = home.priya.open_tab("/residents/{home.edith.id}")
     tab.click("More for Edith")

@@ -4,8 +4,8 @@ import server/scenarios { anonymous, becomes_true, checkpoint }
 import ./account
 import ./answers
 import ./cast {
-  ask, email_of, invited, new_contact, new_resident, not_signed_in, set_able, setting_order,
-  signed_in, visiting_family,
+  ask, email_of, invited, new_contact, new_home, new_resident, not_signed_in, set_able,
+  setting_order, signed_in,
 }
 import ./contacts { ContactDetails }
 import ./history
@@ -15,7 +15,6 @@ import ./questions
 import ./reading { mailed_code }
 import ./reset
 import ./residents
-import ./speakers { ward }
 
 with scenarios
 
@@ -62,7 +61,7 @@ test "staff are told that a question's deputy hasn't accepted, until she does" w
 
 test "a question stays with a resident whose account is disabled, and says so" with test_tabs {
   play(() => {
-    home = visiting_family()
+    home = new_home(visitors: [:tom, :sarah])
     id = ask(home, :visitors, "Vicar?")
     (desk, screen) = (home.priya.open_tab("/"), home.priya.open_tab("/questions/{id}"))
     home.priya.send(Server.people.set_disabled(home.edith.id, true))
@@ -77,9 +76,10 @@ test "a question stays with a resident whose account is disabled, and says so" w
 
 test "a resident's screen gives staff the same flags as the board" with test_tabs {
   play(() => {
-    home = ward()
+    home = new_home()
+    mabel = home.add_mabel()
     arthur = new_resident(home.priya, "Arthur")
-    mabels_id = home.ask(home.mabel, :spending)
+    mabels_id = home.ask(mabel, :spending)
     _ = (home.ask(arthur, :spending), home.ask(home.edith, :spending))
     home.priya.send(Server.people.set_disabled(arthur.id, true))
     desk = home.priya.open_tab("/residents/{home.edith.id}")
@@ -90,7 +90,7 @@ test "a resident's screen gives staff the same flags as the board" with test_tab
     home.priya.send(Server.people.set_disabled(arthur.id, false))
     expect becomes_true(5s, () => holders(desk, "open") == ["With Arthur", "Not opened yet"])
 
-    desk.visit("/residents/{home.mabel.id}")
+    desk.visit("/residents/{mabel.id}")
     expect holders(desk, "open") == ["With Mabel", "Ask in person"]
     _ = home.priya.send(home.noting_answer(mabels_id, :yes))
     expect becomes_true(

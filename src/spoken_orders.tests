@@ -1,35 +1,35 @@
 // Notes of whom a resident chose as her deputies.
 import server/scenarios { wait }
-import ./cast { chain_of, new_contact, set_able, setting_order }
+import ./cast { chain_of, new_home, set_able, setting_order }
 import ./contacts { ContactDetails }
 import ./main { play }
 import ./notes
 import ./orders
 import ./residents
-import ./speakers { ward }
 
 with scenarios
 
 test "a note of an order follows the rules for any order" {
   play(() => {
-    home = ward()
-    (priya, june) = (home.priya, new_contact(home.priya, home.edith, "June"))
-    expect priya.send(home.noting_order(home.mabel, :outings, [june.id])) fails e
+    home = new_home(visitors: [:tom])
+    mabel = home.add_mabel()
+    priya = home.priya
+    expect priya.send(home.noting_order(mabel, :outings, [home.june.id])) fails e
       and e.message == "One of those people is no longer a contact."
     expect priya.send(home.noting_order(home.edith, :visitors, [home.tom.id])) fails e
       and e.message == "That's already Edith's own choice."
-    expect priya.send(home.noting_order(home.mabel, :visitors, [])) fails e
+    expect priya.send(home.noting_order(mabel, :visitors, [])) fails e
       and e.message == "That's already Mabel's own choice."
     for outsider in [copy home.tom, copy home.edith] {
       expect outsider.send(home.noting_order(home.edith, :visitors, [])) fails e
         and e.kind is :forbidden
     }
 
-    set_able(priya, home.mabel, :outings, false)
-    expect home.ann.send(home.noting_order(home.mabel, :outings, [home.tom.id])) fails e
+    set_able(priya, mabel, :outings, false)
+    expect home.ann.send(home.noting_order(mabel, :outings, [home.tom.id])) fails e
       and e.kind is :forbidden
-    priya.send(Server.residents.set_moved_out(home.mabel.id, true))
-    expect priya.send(home.noting_order(home.mabel, :visitors, [home.tom.id])) fails e
+    priya.send(Server.residents.set_moved_out(mabel.id, true))
+    expect priya.send(home.noting_order(mabel, :visitors, [home.tom.id])) fails e
       and e.message == "Mabel has moved out."
 
     home.omar.send(Server.notes.confirm(priya.send(home.noting_order(home.edith, :visitors, []))))
@@ -39,13 +39,14 @@ test "a note of an order follows the rules for any order" {
 
 test "an order has one note at a time, which holds up no other" {
   play(() => {
-    home = ward()
+    home = new_home(visitors: [:tom])
+    mabel = home.add_mabel()
     (priya, sarah_id) = (home.priya, home.sarah.id)
-    _ = priya.send(home.noting_order(home.mabel, :visitors, [sarah_id]))
-    expect priya.send(home.noting_order(home.mabel, :visitors, [home.tom.id])) fails e
+    _ = priya.send(home.noting_order(mabel, :visitors, [sarah_id]))
+    expect priya.send(home.noting_order(mabel, :visitors, [home.tom.id])) fails e
       and e.message == "Another note about this is already waiting for its witness."
-    _ = priya.send(home.noting_answer(home.ask(home.mabel, :visitors), :yes))
-    _ = priya.send(home.noting_order(home.mabel, :outings, [sarah_id]))
+    _ = priya.send(home.noting_answer(home.ask(mabel, :visitors), :yes))
+    _ = priya.send(home.noting_order(mabel, :outings, [sarah_id]))
     _ = priya.send(home.noting_order(home.edith, :visitors, [sarah_id]))
     for id in home.waiting() { home.omar.send(Server.notes.confirm(id)) }
   })
@@ -53,7 +54,7 @@ test "an order has one note at a time, which holds up no other" {
 
 test "writing is refused if the order has changed since it was opened, even if it changed back" {
   play(() => {
-    home = ward()
+    home = new_home(visitors: [:tom])
     opened = home.noting_order(home.edith, :visitors, [home.sarah.id])
     home.edith.send(setting_order(home.ann, home.edith, :visitors, []))
     if each(true, false) {
@@ -69,9 +70,10 @@ type Upset = contact_removed | moved_out | unable | day_passed | order_saved
 test "a note of an order lapses for good, even if what ended it is undone" {
   upset = each(Upset.all)
   play(() => {
-    home = ward()
+    home = new_home(visitors: [:tom])
+    mabel = home.add_mabel()
     (priya, sarah_id) = (home.priya, home.sarah.id)
-    resident = if upset is :order_saved { home.edith } else { home.mabel }
+    resident = if upset is :order_saved { home.edith } else { mabel }
     id = priya.send(home.noting_order(resident, :visitors, [sarah_id]))
     match upset {
       :contact_removed => {
@@ -98,7 +100,7 @@ test "a note of an order lapses for good, even if what ended it is undone" {
 
 test "a spoken order clears her notice, and isn't among her 30 changes in a day" {
   play(() => {
-    home = ward()
+    home = new_home(visitors: [:tom])
     (edith, ann) = (home.edith, home.ann)
     set_able(ann, home.edith, :visitors, false)
     ann.send(setting_order(ann, home.edith, :visitors, [home.sarah.id], "A letter"))

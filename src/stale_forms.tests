@@ -4,7 +4,7 @@ import calls { Edit, Seen }
 import test_tabs { BrowserTab, css }
 import server/scenarios { wait }
 import ./absences
-import ./cast { Actor, Family, family, set_able, setting_order, signed_in }
+import ./cast { Home, new_home, set_able, setting_order }
 import ./contacts { ContactDetails }
 import ./main { play }
 import ./residents
@@ -47,17 +47,18 @@ fn fill_in(tab: BrowserTab, form: Form) {
   }
 }
 
-fn change_elsewhere(home: Family, manager: Actor, form: Form) {
+fn change_elsewhere(home: Home, form: Form) {
   match form {
     :order =>
-      manager.send(setting_order(manager, home.edith, :outings, [home.tom.id], "Court order 114"))
-    :absence => manager.send(Server.absences.start(home.tom.id, Seen.of(none), "In hospital", none))
-    :ability => set_able(manager, home.edith, :visitors, false)
-    :room => _ = manager.send(Server.residents.change_room(home.edith.id, Edit.of("12", "Annex")))
+      home.ann.send(setting_order(home.ann, home.edith, :outings, [home.tom.id], "Court order 114"))
+    :absence =>
+      home.ann.send(Server.absences.start(home.tom.id, Seen.of(none), "In hospital", none))
+    :ability => set_able(home.ann, home.edith, :visitors, false)
+    :room => _ = home.ann.send(Server.residents.change_room(home.edith.id, Edit.of("12", "Annex")))
     :contact => {
       son = ContactDetails { relationship: "Son", phone: "07700 900123" }
       change = Edit.of(son, ContactDetails { ..son, relationship: "Stepson" })
-      _ = manager.send(Server.contacts.update(home.edith.id, home.tom.id, change))
+      _ = home.ann.send(Server.contacts.update(home.edith.id, home.tom.id, change))
     }
   }
 }
@@ -67,12 +68,12 @@ test "every dialog shows what it would replace, before it can replace it"
   set_time_limit(2m)
   form = each(Form.all)
   play(() => {
-    (home, manager) = (family(), signed_in("admin"))
-    set_able(manager, home.edith, :outings, false)
-    tab = manager.open_tab("/residents/{home.edith.id}")
+    home = new_home()
+    set_able(home.ann, home.edith, :outings, false)
+    tab = home.ann.open_tab("/residents/{home.edith.id}")
     fill_in(tab, form)
     expect not tab.has_text(css("dialog"), form.news)
-    change_elsewhere(home, manager, form)
+    change_elsewhere(home, form)
     wait(5s)
     tab.click(form.submit)
     expect tab.has_text(css("dialog"), form.news)

@@ -1,5 +1,5 @@
 import server/scenarios { checkpoint, wait }
-import ./cast { ask, family, go_away, set_able }
+import ./cast { ask, go_away, new_home, set_able }
 import ./main { play }
 import ./reading { mails }
 
@@ -7,7 +7,7 @@ with scenarios
 
 test "each person whom a question comes to is mailed once, with a link and nothing private" {
   play(() => {
-    home = family()
+    home = new_home()
     set_able(home.priya, home.edith, :outings, false)
     since = checkpoint()
     id = ask(home, :outings, "Seaside?")

@@ -1,20 +1,21 @@
 // The screens on which a note is read, confirmed, rejected or canceled.
 import test_tabs
 import server/scenarios { becomes_true, wait }
+import ./cast { new_home }
 import ./main { play }
 import ./notes
 import ./people
 import ./reading { read }
-import ./speakers { ward }
 
 with scenarios
 
 test "the board lists the waiting notes, and first those that the reader is to witness"
     with test_tabs {
   play(() => {
-    home = ward()
-    (priya, dog) = (home.priya, home.ask(home.mabel, :visitors))
-    _ = priya.send(home.noting_order(home.mabel, :spending, [home.sarah.id, home.tom.id]))
+    home = new_home()
+    mabel = home.add_mabel()
+    (priya, dog) = (home.priya, home.ask(mabel, :visitors))
+    _ = priya.send(home.noting_order(mabel, :spending, [home.sarah.id, home.tom.id]))
     _ = priya.send(Server.notes.write_answer(dog, 1, :no, "Not the dog", home.ann.id))
     _ = priya.send(home.noting_answer(home.ask(home.edith, :outings, "The park?"), :yes))
     desk = home.ann.open_tab("/")
@@ -34,7 +35,7 @@ test "the board lists the waiting notes, and first those that the reader is to w
       () => read(desk, "#stuck .badge")
         == ["Waiting for Ann to confirm", "Waiting for Omar to confirm"],
     )
-    desk.visit("/residents/{home.mabel.id}")
+    desk.visit("/residents/{mabel.id}")
     expect read(desk, "#subject-spending .waiting-link")
       == ["Chose Sarah, then Tom, aloud. Waiting for Omar to confirm"]
     expect read(desk, ".waiting-link").size == 1
@@ -44,7 +45,7 @@ test "the board lists the waiting notes, and first those that the reader is to w
 
 test "only the witness is offered Confirm and Reject, and only staff Cancel" with test_tabs {
   play(() => {
-    home = ward()
+    home = new_home(visitors: [:tom])
     id = home.priya.send(home.noting_answer(home.ask(home.edith, :visitors), :no, "Not the dog"))
     cancel = "Cancel this note"
     expect read(home.omar.open_tab("/notes/{id}"), ".note button")
@@ -63,8 +64,9 @@ test "only the witness is offered Confirm and Reject, and only staff Cancel" wit
 
 test "a press that arrives late doesn't confirm the note that has taken its place" with test_tabs {
   play(() => {
-    home = ward()
-    (priya, question_id) = (home.priya, home.ask(home.mabel, :outings, "The park?"))
+    home = new_home()
+    mabel = home.add_mabel()
+    (priya, question_id) = (home.priya, home.ask(mabel, :outings, "The park?"))
     first_id = priya.send(home.noting_answer(question_id, :yes))
     tab = home.omar.open_tab("/")
     tab.click("Mabel's answer to “The park?”")
@@ -79,7 +81,7 @@ test "a press that arrives late doesn't confirm the note that has taken its plac
     tab.visit("/notes/{second_id}")
     tab.click("Reject this note")
     expect read(tab, "h1") == ["The park?"] and tab.is_visible("Ask in person")
-    tab.visit("/residents/{home.mabel.id}")
+    tab.visit("/residents/{mabel.id}")
     expect read(tab, ".history p")[..2] == [
       "Omar rejected a note that Priya wrote on Mar 1, 2027, 9:00 AM. It answered “The park?” with no: “Too cold”",
       "Sarah was added as a contact",
@@ -89,21 +91,23 @@ test "a press that arrives late doesn't confirm the note that has taken its plac
 
 test "a rejected note of an order says whom it named" with test_tabs {
   play(() => {
-    home = ward()
-    id = home.priya.send(home.noting_order(home.mabel, :spending, [home.sarah.id, home.tom.id]))
+    home = new_home()
+    mabel = home.add_mabel()
+    id = home.priya.send(home.noting_order(mabel, :spending, [home.sarah.id, home.tom.id]))
     tab = home.omar.open_tab("/notes/{id}")
     tab.click("Reject this note")
     expect read(tab, ".history p")[0]
       == "Omar rejected a note that Priya wrote on Mar 1, 2027, 9:00 AM. It chose Sarah, then Tom for spending."
-    expect home.deputies(home.mabel, :spending) == []
+    expect home.deputies(mabel, :spending) == []
   })
 }
 
 test "a note leaves an open board when it's a day old, though nobody has done anything"
     with test_tabs {
   play(() => {
-    home = ward()
-    _ = home.priya.send(home.noting_answer(home.ask(home.mabel, :visitors), :no))
+    home = new_home()
+    mabel = home.add_mabel()
+    _ = home.priya.send(home.noting_answer(home.ask(mabel, :visitors), :no))
     wait(24h - 1m)
     desk = home.omar.open_tab("/")
     expect read(desk, "#notes a").size == 1

@@ -6,8 +6,8 @@ import ../share/subject { Subject }
 import ./absences
 import ./answers
 import ./cast {
-  Actor, chain_of, go_away, invited, new_contact, new_resident, new_resident_without_account,
-  set_able, setting_order, today_at,
+  Actor, chain_of, go_away, invited, new_contact, new_home, new_resident,
+  new_resident_without_account, set_able, setting_order, today_at,
 }
 import ./contacts { ContactDetails }
 import ./main { play }
@@ -16,7 +16,6 @@ import ./notes
 import ./question_rows { Comment, Cost, Details, Title }
 import ./questions
 import ./rows { DeputyIds, Note, Phone, Reason, Relationship, Room, UserName }
-import ./two_families { two_families }
 
 with scenarios, test_tabs
 
@@ -37,8 +36,9 @@ fn expect_inside(tab: BrowserTab, card: Str, words: Str, widths: [Int]) {
 test "a long link in a manager's document stays inside each card that cites it" {
   set_time_limit(2m)
   play(() => {
-    (home, widths) = (two_families(), [320, 390, 1200])
-    (ann, edith) = (home.ann, home.edith)
+    home = new_home()
+    set_able(home.priya, home.edith, :spending, false)
+    (ann, edith, widths) = (home.ann, home.edith, [320, 390, 1200])
     document = "Power of attorney, scanned at {link}"
     ann.send(setting_order(ann, edith, :spending, [home.tom.id], Reason.of(document)))
     hers = edith.open_tab("/residents/{edith.id}")
@@ -60,7 +60,7 @@ test "a long link in a manager's document stays inside each card that cites it" 
 test "the end of an absence can be read among a resident's contacts on a small phone" {
   set_time_limit(2m)
   play(() => {
-    home = two_families()
+    home = new_home()
     go_away(home.tom, home.tom, until: today_at(21 * 24 + 18))
     for reader in [home.edith, home.priya] {
       tab = reader.open_tab("/residents/{home.edith.id}")
@@ -74,7 +74,8 @@ test "the end of an absence can be read among a resident's contacts on a small p
 test "a long link in a question doesn't push the other columns out of the list of decisions" {
   set_time_limit(2m)
   play(() => {
-    home = two_families()
+    home = new_home()
+    set_able(home.priya, home.edith, :spending, false)
     id = home.ask(home.edith, :spending, Title("May we buy {link}?"))
     home.tom.send(Server.answers.give(id, 1, :yes, ""))
     tab = home.edith.open_tab("/decisions")

@@ -3,14 +3,13 @@ import test_tabs { BrowserTab, css }
 import extra/data_table { Query }
 import server/scenarios { checkpoint, kill, start, wait }
 import ./answers
-import ./cast { chain_of, set_able, setting_order }
+import ./cast { chain_of, new_home, set_able, setting_order }
 import ./decisions { Verdict }
 import ./main { play }
 import ./notes
 import ./people
 import ./questions
 import ./reading { mails, read }
-import ./speakers { ward }
 
 with scenarios, test_tabs
 
@@ -27,8 +26,9 @@ fn fill_in_answer(tab: BrowserTab, choice: Str, words: Str) {
 
 test "an answer is written down, and is hers once its witness confirms it" {
   play(() => {
-    home = ward()
-    (priya, id) = (home.priya, home.ask(home.mabel, :visitors))
+    home = new_home()
+    mabel = home.add_mabel()
+    (priya, id) = (home.priya, home.ask(mabel, :visitors))
     desk = priya.open_tab("/questions/{id}")
     fill_in_answer(desk, "No", " ")
     send_for_omar(desk)
@@ -59,8 +59,9 @@ test "an answer is written down, and is hers once its witness confirms it" {
 
 test "a note whose writer was disabled is refused, and once it's canceled she's to be asked again" {
   play(() => {
-    home = ward()
-    (question_id, earlier) = (home.ask(home.mabel, :visitors), home.entries(home.mabel))
+    home = new_home()
+    mabel = home.add_mabel()
+    (question_id, earlier) = (home.ask(mabel, :visitors), home.entries(mabel))
     id = home.priya.send(home.noting_answer(question_id, :yes))
     home.ann.send(Server.people.set_disabled(home.priya.id, true))
     tab = home.omar.open_tab("/notes/{id}")
@@ -69,19 +70,20 @@ test "a note whose writer was disabled is refused, and once it's canceled she's 
 
     office = home.ann.open_tab("/notes/{id}")
     office.click("Cancel this note")
-    expect read(office, ".badge") == ["Ask in person"] and home.entries(home.mabel) == earlier
+    expect read(office, ".badge") == ["Ask in person"] and home.entries(mabel) == earlier
   })
 }
 
 test "a screen that was opened before the question left her has to be opened again" {
   play(() => {
-    home = ward()
-    desk = home.priya.open_tab("/questions/{home.ask(home.mabel, :outings)}")
+    home = new_home()
+    mabel = home.add_mabel()
+    desk = home.priya.open_tab("/questions/{home.ask(mabel, :outings)}")
     fill_in_answer(desk, "Yes", "Lovely")
-    set_able(home.ann, home.mabel, :outings, false)
+    set_able(home.ann, mabel, :outings, false)
     wait(5s)
     expect not desk.is_visible("Write down Mabel's answer")
-    set_able(home.ann, home.mabel, :outings, true)
+    set_able(home.ann, mabel, :outings, true)
     wait(5s)
     send_for_omar(desk)
     desk.click("Write it down")
@@ -98,14 +100,15 @@ test "a screen that was opened before the question left her has to be opened aga
 
 test "an order is written down, and its history and later receipts say who vouched for it" {
   play(() => {
-    home = ward()
-    (priya, sarah, earlier) = (home.priya, home.sarah, home.entries(home.mabel))
-    desk = priya.open_tab("/residents/{home.mabel.id}")
+    home = new_home()
+    mabel = home.add_mabel()
+    (priya, sarah, earlier) = (home.priya, home.sarah, home.entries(mabel))
+    desk = priya.open_tab("/residents/{mabel.id}")
     desk.click("Write down Mabel's choice for spending")
     desk.click("Add Sarah")
     desk.click("Add Tom")
     send_for_omar(desk)
-    expect home.deputies(home.mabel, :spending) == [] and home.entries(home.mabel) == earlier
+    expect home.deputies(mabel, :spending) == [] and home.entries(mabel) == earlier
     expect not sarah.open_tab("/").screen().contains("Mabel")
 
     wait(10m)
@@ -114,12 +117,12 @@ test "an order is written down, and its history and later receipts say who vouch
     aloud = "This order was chosen aloud by Mabel. It was written down by Priya on Mar 1, 2027, 9:00 AM, and witnessed by Omar on Mar 1, 2027, 9:10 AM."
     expect read(tab, "#subject-spending .naming") == [aloud]
     expect read(tab, ".history p")[0] == "The deputies for spending are Sarah, then Tom. {aloud}"
-    expect home.entries(home.mabel)[1..] == earlier
+    expect home.entries(mabel)[1..] == earlier
 
-    set_able(priya, home.mabel, :spending, false)
-    id = home.ask(home.mabel, :spending, "A coat?")
+    set_able(priya, mabel, :spending, false)
+    id = home.ask(mabel, :spending, "A coat?")
     expect priya.send(home.noting_answer(id, :yes)) fails e and e.kind is :forbidden
-    expect priya.send(home.noting_order(home.mabel, :spending, [])) fails e and e.kind is :forbidden
+    expect priya.send(home.noting_order(mabel, :spending, [])) fails e and e.kind is :forbidden
     desk.reload()
     expect not desk.is_visible("Write down Mabel's choice for spending")
     sarah.send(Server.answers.give(id, 1, :yes, ""))
@@ -129,11 +132,12 @@ test "an order is written down, and its history and later receipts say who vouch
 
 test "from the board, staff write down that she keeps a manager's order" {
   play(() => {
-    home = ward()
+    home = new_home()
+    mabel = home.add_mabel()
     (ann, since) = (home.ann, checkpoint())
-    set_able(ann, home.mabel, :visitors, false)
-    ann.send(setting_order(ann, home.mabel, :visitors, [home.tom.id], "Court order 114"))
-    set_able(ann, home.mabel, :visitors, true)
+    set_able(ann, mabel, :visitors, false)
+    ann.send(setting_order(ann, mabel, :visitors, [home.tom.id], "Court order 114"))
+    set_able(ann, mabel, :visitors, true)
     desk = home.priya.open_tab("/")
     desk.click("Write down Mabel's choice for visitors")
     send_for_omar(desk)
@@ -145,16 +149,16 @@ test "from the board, staff write down that she keeps a manager's order" {
 
     home.omar.send(Server.notes.confirm(home.waiting()[0]))
     expect mails(since).is_empty() and read(desk, "#to-check p") == []
-    named = chain_of(ann, home.mabel, :visitors).named
+    named = chain_of(ann, mabel, :visitors).named
     expect named?.recorded.by.name == "Mabel" and named?.grounds is none
-    expect home.priya.send(home.noting_order(home.mabel, :visitors, [home.tom.id])) fails e
+    expect home.priya.send(home.noting_order(mabel, :visitors, [home.tom.id])) fails e
       and e.message == "That's already Mabel's own choice."
   })
 }
 
 test "no number of presses writes a note over an order that has changed since it was opened" {
   play(() => {
-    home = ward()
+    home = new_home(visitors: [:tom])
     desk = home.priya.open_tab("/residents/{home.edith.id}")
     desk.click("Write down Edith's choice for visitors")
     desk.click("Add Sarah")
