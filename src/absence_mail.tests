@@ -1,7 +1,9 @@
+import calls { Seen }
 import tasks
 import test_tabs { css }
 import server/scenarios { checkpoint, kill, set_peer, start, wait }
-import ./cast { come_back, marking, new_contact, new_home, new_resident_without_account, signed_in }
+import ./absences
+import ./cast { come_back, go_away, new_contact, new_home, new_resident_without_account, signed_in }
 import ./main { play }
 import ./people
 import ./reading { mails }
@@ -14,7 +16,7 @@ test "a contact is mailed each time that staff mark them unreachable, with only 
     home = new_home()
     _ = home.add_arthur()  // Being a contact of two residents doesn't bring Tom two mails.
     since = checkpoint()
-    home.priya.send(marking(home.tom, "No reply to three calls"))
+    go_away(home.priya, home.tom, "No reply to three calls")
     expect mails(since).size == 1 and mails(since, to: "Tom").size == 1
     mail = copy mails(since)[0].text
     expect mail.contains("can't be reached") and mail.contains("sign in and say when you're back")
@@ -26,7 +28,7 @@ test "a contact is mailed each time that staff mark them unreachable, with only 
     tab = home.tom.open_tab("/")
     tab.click("I'm back")
     expect tab.has_text(css(".availability"), "You're available.") and mails(since).size == 1
-    home.priya.send(marking(home.tom, "No reply"))
+    go_away(home.priya, home.tom, "No reply")
     expect mails(since, to: "Tom").size == 2
 
     home.priya.send(Server.people.set_disabled(home.june.id, true))
@@ -39,7 +41,7 @@ test "nobody is mailed about a contact's own absence, when it starts or when it 
     home = new_home()
     _ = home.add_arthur()
     since = checkpoint()
-    home.tom.send(marking(home.tom, "On holiday"))
+    go_away(home.tom, home.tom, "On holiday")
     come_back(home.tom)
     expect mails(since).is_empty()
   })
@@ -50,7 +52,7 @@ test "the mail outlasts a relay that's down and a crash, and isn't sent for a di
     home = new_home()
     _ = home.add_arthur()
     set_peer("smtp", :down)
-    home.priya.send(marking(home.tom, "No reply"))
+    go_away(home.priya, home.tom, "No reply")
     for is_disabled in [true, false] {
       home.priya.send(Server.people.set_disabled(home.june.id, is_disabled))
     }
@@ -86,7 +88,7 @@ test "when a contact and staff record an absence at once, he's mailed just if th
     simulate(only: [], () => {
       is_saved = tasks.map_index(3, i => {
         person = if i == 0 { copy tom } else { copy manager }
-        person.post_call(marking(tom, "Away")).status() == 200
+        person.post_call(Server.absences.start(tom.id, Seen.of(none), "Away", none)).status() == 200
       })
 
       expect is_saved.count(it => it) == 1

@@ -2,7 +2,7 @@
 import test_tabs { css }
 import server/scenarios { kill, start }
 import ./answers
-import ./cast { Actor, Home, come_back, marking, new_home, set_able }
+import ./cast { Actor, Home, ask, come_back, go_away, new_home, set_able }
 import ./main { play }
 
 with scenarios, test_tabs
@@ -44,8 +44,8 @@ test "what staff write about Tom's absence reaches neither family, then or later
     home = new_home()
     arthur = home.add_arthur()
     set_able(home.priya, home.edith, :spending, false)
-    home.priya.send(marking(home.tom, hip))
-    id = home.ask(arthur, :spending)
+    go_away(home.priya, home.tom, hip)
+    id = ask(home.priya, arthur, :spending)
     expect not is_sent([home.edith, arthur], home.june, id, "hip operation")
     home.june.send(Server.answers.give(id, 1, :yes, ""))
     expect home.omar.open_tab("/").has_text(css("#away"), hip)
@@ -64,8 +64,8 @@ test "what Tom writes about his own is for him and staff" {
     home = new_home()
     arthur = home.add_arthur()
     set_able(home.priya, home.edith, :spending, false)
-    home.tom.send(marking(home.tom, "On holiday"))
-    id = home.ask(home.edith, :spending)
+    go_away(home.tom, home.tom, "On holiday")
+    id = ask(home.priya, home.edith, :spending)
     home.sarah.send(Server.answers.give(id, 1, :yes, ""))
     for reader in [home.tom, home.priya] {
       tab = reader.open_tab("/questions/{id}")

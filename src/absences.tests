@@ -1,8 +1,7 @@
 import test_tabs { css }
 import server/scenarios { becomes_true, kill, wait }
 import ./cast {
-  come_back, go_away, invited, new_contact, new_home, new_resident, set_able, signed_in,
-  speaker_for, today_at,
+  come_back, go_away, invited, new_contact, new_home, new_resident, set_able, signed_in, today_at,
 }
 import ./contacts { ContactDetails }
 import ./history
@@ -24,9 +23,9 @@ test "authority goes down the order as deputies become unreachable, and back up"
 
     go_away(home.tom, home.tom)
     go_away(home.priya, home.june)
-    expect speaker_for(home, :outings) == "nobody" and speaker_for(home, :spending) == "Edith"
+    expect home.speaker_for(:outings) == "nobody" and home.speaker_for(:spending) == "Edith"
     come_back(home.june)
-    expect speaker_for(home, :outings) == "June"
+    expect home.speaker_for(:outings) == "June"
     tab.click("Mark as back: Sarah")
     expect tab.texts(css("#subject-outings .speaking strong")) == ["Sarah"]
   })
@@ -38,11 +37,11 @@ test "an absence ends by itself at its time, even across a restart" {
     set_able(home.priya, home.edith, :outings, false)
     go_away(home.priya, home.sarah, until: today_at(11))
     wait(110m)
-    expect speaker_for(home, :outings) == "Tom"
+    expect home.speaker_for(:outings) == "Tom"
     kill()
     scenarios.start([])
     wait(10m)
-    expect speaker_for(home, :outings) == "Sarah"
+    expect home.speaker_for(:outings) == "Sarah"
     newest = copy home.priya.send(Server.history.list(home.edith.id, none)).events[0].event
     expect newest.what == :came_back("Sarah")
   })
@@ -90,7 +89,7 @@ test "a deputy whose account is disabled is passed over, and can't be marked as 
     home = new_home()
     set_able(home.priya, home.edith, :outings, false)
     home.ann.send(Server.people.set_disabled(home.sarah.id, true))
-    expect speaker_for(home, :outings) == "Tom"
+    expect home.speaker_for(:outings) == "Tom"
     expect home.priya.send(Server.absences.end(home.sarah.id, Seen.of(none))) fails e
       and e.message.contains("account is disabled")
   })
@@ -103,11 +102,11 @@ test "a disabled deputy stays away past their own return, until they're enabled 
     go_away(home.sarah, home.sarah, until: today_at(10))
     home.priya.send(Server.people.set_disabled(home.sarah.id, true))
     wait(2h)
-    expect speaker_for(home, :outings) == "Tom"
+    expect home.speaker_for(:outings) == "Tom"
     home.priya.send(Server.people.set_disabled(home.sarah.id, false))
-    expect speaker_for(home, :outings) == "Tom"
+    expect home.speaker_for(:outings) == "Tom"
     come_back(signed_in("Sarah"))
-    expect speaker_for(home, :outings) == "Sarah"
+    expect home.speaker_for(:outings) == "Sarah"
   })
 }
 

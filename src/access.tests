@@ -5,8 +5,8 @@ import server/two_worlds
 import ../share/subject { Subject }
 import ./capacity { Ability }
 import ./cast {
-  Actor, answering, ask, come_back, go_away, invited, marking, new_contact, new_home, new_resident,
-  set_able, setting_order, signed_in, today_at,
+  Actor, ask, come_back, go_away, invited, new_contact, new_home, new_resident, set_able,
+  setting_order, signed_in, today_at,
 }
 import ./rows { UserName }
 import ./main { play }
@@ -17,6 +17,7 @@ import ./question_rows { Choice, Title }
 import ./questions
 import ./answers
 import ./earlier_answers
+import ./absences
 
 // This fails if a user can see or change what's another's, or use what's only for staff. It finds
 // each export by itself. If the app is meant to share something, list that here.
@@ -55,8 +56,8 @@ test "no deputy can tell that a resident has been asked something that she answe
       owner: home.priya.client,
       outsiders: [home.sarah.client, anonymous()],
       () => {
-        id = ask(home, :outings, "Dinner with Arthur?")
-        home.edith.post_call(answering(home, id))
+        id = ask(home.priya, home.edith, :outings, "Dinner with Arthur?")
+        home.edith.post_call(home.answering(id))
       },
     )
 
@@ -71,7 +72,7 @@ test "a deputy who once had a question can't tell how the resident answered it" 
   two_worlds.run(play, worlds => {
     home = new_home()
     set_able(home.priya, home.edith, :outings, false)
-    id = ask(home, :outings, "Dinner with Arthur?")
+    id = ask(home.priya, home.edith, :outings, "Dinner with Arthur?")
     home.sarah.send(Server.answers.mark_opened(id, 1))
     set_able(home.priya, home.edith, :outings, true)
     _ = worlds.secretly_either(
@@ -84,7 +85,7 @@ test "a deputy who once had a question can't tell how the resident answered it" 
     set_able(home.priya, home.edith, :outings, false)
     go_away(home.sarah, home.sarah)
     come_back(home.sarah)
-    home.sarah.send(answering(home, ask(home, :outings, "Seaside?")))
+    home.sarah.send(home.answering(ask(home.priya, home.edith, :outings, "Seaside?")))
   })
 }
 
@@ -95,7 +96,7 @@ test "nor can she tell what was written down, whether it waits, is rejected or i
     home = new_home()
     set_able(home.priya, home.edith, :outings, false)
     ids = ["Dinner?", "Dancing?", "Drinks?"].map(
-      title => ask(home, :outings, Title.of(title) else panic("it's short"))
+      title => ask(home.priya, home.edith, :outings, Title.of(title) else panic("it's short"))
     )
     home.sarah.send(Server.answers.mark_opened(ids[0], 1))
     set_able(home.priya, home.edith, :outings, true)
@@ -110,7 +111,7 @@ test "nor can she tell what was written down, whether it waits, is rejected or i
     set_able(home.priya, home.edith, :outings, false)
     go_away(home.sarah, home.sarah)
     come_back(home.sarah)
-    home.sarah.send(answering(home, ids[1]))
+    home.sarah.send(home.answering(ids[1]))
   })
 }
 
@@ -133,17 +134,18 @@ test "earlier answers don't tell a deputy what the resident agreed to spend" wit
   set_time_limit(5m)
   two_worlds.run(play, worlds => {
     home = new_home()
-    posting = Server.questions.post(home.edith.id, :spending, "Gin?", "", 19, none)
     _ = worlds.secretly(owner: home.priya.client, outsiders: [home.tom.client], () => {
-      home.edith.post_call(answering(home, home.priya.send(posting)))
+      home.edith.post_call(home.answering(ask(home.priya, home.edith, :spending, "Gin?", 19)))
     })
 
     try_writing_an_order(home.tom, home.edith)
     set_able(home.priya, home.edith, :spending, false)
     go_away(home.tom, home.tom)
     come_back(home.tom)
-    home.tom.send(answering(home, ask(home, :spending, "Slippers?")))
-    _ = home.tom.send(Server.earlier_answers.beside(ask(home, :spending, "Wool?")))
+    home.tom.send(home.answering(ask(home.priya, home.edith, :spending, "Slippers?")))
+    _ = home.tom.send(
+      Server.earlier_answers.beside(ask(home.priya, home.edith, :spending, "Wool?"))
+    )
   })
 }
 
@@ -180,7 +182,7 @@ test "even the deputy who answers can't tell why the resident can't decide" with
     try_writing_an_order(home.sarah, home.edith)
     go_away(home.sarah, home.sarah)
     come_back(home.sarah)
-    home.sarah.send(answering(home, ask(home, :outings, "Seaside?")))
+    home.sarah.send(home.answering(ask(home.priya, home.edith, :outings, "Seaside?")))
   })
 }
 
@@ -209,8 +211,8 @@ test "a deputy who has been taken off the order can't tell what became of their 
   two_worlds.run(play, worlds => {
     home = new_home()
     set_able(home.priya, home.edith, :outings, false)
-    id = ask(home, :outings, "Seaside?")
-    opened = answering(home, id)
+    id = ask(home.priya, home.edith, :outings, "Seaside?")
+    opened = home.answering(id)
     home.ann.send(setting_order(home.ann, home.edith, :outings, [home.tom.id], "Court order"))
     _ = worlds.secretly(
       owner: home.tom.client,
@@ -235,15 +237,19 @@ test "neither family can tell what was noted on a deputy's absence, while it las
     writer = if is_own { home.tom } else { home.priya }
     others: List<Actor> = [arthur, home.june]
     outsiders = if is_own { others } else { others + [home.tom] }
+    (hip, will) = (
+      Server.absences.start(home.tom.id, Seen.of(none), "About Edith's hip", none),
+      Server.absences.start(home.tom.id, Seen.of(none), "About Edith's will", none),
+    )
     _ = worlds.secretly_either(
       owner: writer.client,
       outsiders: outsiders.map(it => it.client),
-      () => writer.post_call(marking(home.tom, "About Edith's hip")),
-      () => writer.post_call(marking(home.tom, "About Edith's will")),
+      () => writer.post_call(hip),
+      () => writer.post_call(will),
     )
 
-    home.june.send(Server.answers.give(home.ask(arthur, :spending), 1, :yes, ""))
-    _ = home.ask(arthur, :spending)
+    home.june.send(Server.answers.give(ask(home.priya, arthur, :spending), 1, :yes, ""))
+    _ = ask(home.priya, arthur, :spending)
     if is_over { come_back(home.tom) }
     for outsider in outsiders { try_writing_an_order(outsider, arthur) }
     go_away(home.june, home.june)
@@ -284,13 +290,11 @@ fn set_up_users(name: Str) -> Customer {
   admin.send(setting_order(admin, resident, :outings, [deputy.id], "A court order"))
   go_away(deputy, deputy, until: today_at(100))
   come_back(deputy)
-  open = admin.send(Server.questions.post(resident.id, :outings, "Park?", "For {name}", none, none))
+  open = ask(admin, resident, :outings, "Park?", details: "For {name}")
   deputy.send(Server.answers.mark_opened(open, 1))
-  answered =
-    admin.send(Server.questions.post(resident.id, :spending, "Hat?", "For {name}", none, none))
+  answered = ask(admin, resident, :spending, "Hat?", details: "For {name}")
   resident.send(Server.answers.give(answered, 1, :yes, "Says {name}"))
-  spoken =
-    admin.send(Server.questions.post(resident.id, :spending, "Tea?", "For {name}", none, none))
+  spoken = ask(admin, resident, :spending, "Tea?", details: "For {name}")
   _ = admin.send(
     Server.notes.write_answer(
       spoken,

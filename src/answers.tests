@@ -2,8 +2,8 @@ import tasks
 import test_tabs { BrowserTab, css }
 import server/scenarios { anonymous, becomes_true, kill, start, wait }
 import ./cast {
-  Home, answer_of, answering, ask, come_back, go_away, new_contact, new_home, new_resident,
-  set_able, setting_order, signed_in, today_at,
+  Home, ask, come_back, go_away, new_contact, new_home, new_resident, set_able, setting_order,
+  signed_in, today_at,
 }
 import ./main { play }
 import ./questions
@@ -17,7 +17,7 @@ fn with_tom(sarah_returns: Moment? = none) -> (Home, Text) {
   home = new_home()
   set_able(home.priya, home.edith, :outings, false)
   go_away(home.priya, home.sarah, until: sarah_returns)
-  id = ask(home, :outings, "Seaside?")
+  id = ask(home.priya, home.edith, :outings, "Seaside?")
   (home, id)
 }
 
@@ -31,7 +31,7 @@ fn say(tab: BrowserTab, choice: Str) {
 test "a resident answers for herself, and the receipt says why" with test_tabs {
   play(() => {
     home = new_home()
-    _ = ask(home, :outings, "Seaside?")
+    _ = ask(home.priya, home.edith, :outings, "Seaside?")
     tab = home.edith.open_tab("/")
     tab.click("Seaside?")
     tab.click("Send answer")
@@ -91,7 +91,7 @@ test "an answer that's on its way when authority ends is refused, in plain words
     say(tab, "Yes")
     come_back(home.sarah)
     expect becomes_true(10s, () => tab.has_text(css("body"), ended))
-    expect answer_of(home, id) is none
+    expect home.answer_of(id) is none
   })
 }
 
@@ -140,7 +140,7 @@ test "a comment is sent as it was typed, whatever interrupts its author" with te
     wait(1m)
     if home.priya.send(Server.questions.one(id)).turns.size > 1 { tab.click("Open it again") }
     say(tab, "Yes")
-    expect answer_of(home, id)?.comment == "Take her coat"
+    expect home.answer_of(id)?.comment == "Take her coat"
   })
 }
 
@@ -149,7 +149,7 @@ test "a comment is sent as it was typed, whatever interrupts its author" with te
 test "nobody but the person whose turn it is can answer" {
   play(() => {
     (home, id) = with_tom()
-    late = answering(home, id)
+    late = home.answering(id)
     for other in [copy home.edith, copy home.sarah, copy home.priya, home.ann] {
       expect other.send(late) fails e and e.message == "Only Tom can answer this question."
     }
@@ -158,7 +158,7 @@ test "nobody but the person whose turn it is can answer" {
     expect stranger.send(late) fails e and e.kind is :not_found
     expect home.june.send(late) fails e and e.kind is :not_found
     expect anonymous().send(late) fails e and e.kind is :signed_out
-    expect answer_of(home, id) is none
+    expect home.answer_of(id) is none
   })
 }
 
@@ -173,7 +173,7 @@ type Ending =
 test "an answer is refused however its author's authority ended" {
   play(() => {
     (home, id) = with_tom(sarah_returns: today_at(10))
-    opened = answering(home, id)
+    opened = home.answering(id)
     match each(Ending.all) {
       :first_is_back => come_back(home.sarah)
       :absence_runs_out => wait(1h)
@@ -189,14 +189,14 @@ test "an answer is refused however its author's authority ended" {
     }
 
     expect home.tom.send(opened) fails e and e.message == ended
-    expect answer_of(home, id) is none
+    expect home.answer_of(id) is none
   })
 }
 
 test "a resident's answer is refused if she was found unable to decide after opening it" {
   play(() => {
     home = new_home()
-    opened = answering(home, ask(home, :outings, "Seaside?"))
+    opened = home.answering(ask(home.priya, home.edith, :outings, "Seaside?"))
     set_able(home.priya, home.edith, :outings, false)
     expect home.edith.send(opened) fails e and e.message == ended
   })
@@ -205,20 +205,20 @@ test "a resident's answer is refused if she was found unable to decide after ope
 test "it's refused even if that authority has come back, until they open it again" {
   play(() => {
     (home, id) = with_tom()
-    opened = answering(home, id)
+    opened = home.answering(id)
     come_back(home.sarah)
     go_away(home.priya, home.sarah)
     kill()
     start([])
     expect home.tom.send(opened) fails e and e.message.starts_with(ended)
-    home.tom.send(answering(home, id))
+    home.tom.send(home.answering(id))
   })
 }
 
 test "a change that leaves their authority alone doesn't get in the way" {
   play(() => {
     (home, id) = with_tom()
-    opened = answering(home, id)
+    opened = home.answering(id)
     go_away(home.priya, home.june)
     set_able(home.priya, home.edith, :spending, false)
     home.tom.send(opened)
@@ -239,7 +239,7 @@ test "when two deputies answer as the first comes back, one answer stands, with 
         home.sarah.post_call(Server.answers.give(id, 2, :no, "")).status() == 200
       })
 
-      answer = answer_of(home, id) else panic("Tom answers in time, or else Sarah does")
+      answer = home.answer_of(id) else panic("Tom answers in time, or else Sarah does")
       expect saved.count(it => it) == 1 and saved[0] == (answer.choice is :yes)
       expect answer.receipt.deputies.map(it => it.person.name)
         == if saved[0] { ["Sarah", "Tom"] } else { ["Sarah"] }
@@ -251,7 +251,7 @@ test "when an answer meets a withdrawal and an assessment, what's saved is what 
   play(() => {
     manager = signed_in("admin")
     edith = new_resident(manager, "Edith")
-    id = manager.send(Server.questions.post(edith.id, :outings, "Park?", "", none, none))
+    id = ask(manager, edith, :outings, "Park?")
     simulate(only: [], () => {
       saved = tasks.map_index(3, i => {
         if i == 0 {
@@ -278,10 +278,10 @@ test "when an answer meets a withdrawal and an assessment, what's saved is what 
 test "an answer and its receipt are saved once, even if the server crashes or its disk fails" {
   play(() => {
     (home, id) = with_tom()
-    (opened, tom) = (answering(home, id), home.tom.client.with_header("idempotency-key", "k1"))
+    (opened, tom) = (home.answering(id), home.tom.client.with_header("idempotency-key", "k1"))
     _ = simulate(() => tom.post_call(opened))
     tom.send(opened)
-    expect answer_of(home, id)?.receipt.speaker()?.name == "Tom"
+    expect home.answer_of(id)?.receipt.speaker()?.name == "Tom"
     expect home.priya.send(Server.questions.open()).is_empty()
   })
 }

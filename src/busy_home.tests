@@ -1,12 +1,9 @@
 // A home with a realistic morning's business. It suits screenshots too, with `stet eval`.
 import server/scenarios { wait }
-import ../share/subject { Subject }
 import ./answers
 import ./cast {
-  Actor, Home, go_away, invited, new_contact, new_resident, set_able, setting_order, today_at,
+  Home, ask, go_away, invited, new_contact, new_resident, set_able, setting_order, today_at,
 }
-import ./question_rows { Cost, Details, Title }
-import ./questions
 
 pub data BusyHome { home: Home, open_id: Text, answered_id: Text, stuck_id: Text }
 
@@ -28,13 +25,13 @@ pub fn busy_home() -> BusyHome {
   set_able(priya, arthur, :spending, false)
   ann.send(setting_order(priya, arthur, :spending, [grace.id], "Power of attorney, 4 May 2025"))
 
-  answered_id = post(priya, edith, :outings, "May Edith go to the concert at St Mark's?")
-  stuck_id = post(priya, arthur, :spending, "Can we replace Arthur's glasses?", 89, today_at(10))
+  answered_id = ask(priya, edith, :outings, "May Edith go to the concert at St Mark's?")
+  stuck_id = ask(priya, arthur, :spending, "Can we replace Arthur's glasses?", 89, today_at(10))
   open_id =
-    post(priya, edith, :outings, "May Edith join the seaside trip?", 18.5, today_at(65), trip)
-  _ = post(priya, edith, :spending, "Shall we book the hairdresser every fortnight?", 22)
-  _ = post(priya, edith, :visitors, "Would you like the vicar to call on Sunday?")
-  _ = post(priya, mabel, :visitors, "May your nephew bring his dog?")
+    ask(priya, edith, :outings, "May Edith join the seaside trip?", 18.5, today_at(65), trip)
+  _ = ask(priya, edith, :spending, "Shall we book the hairdresser every fortnight?", 22)
+  _ = ask(priya, edith, :visitors, "Would you like the vicar to call on Sunday?")
+  _ = ask(priya, mabel, :visitors, "May your nephew bring his dog?")
 
   wait(25m)
   go_away(sarah, sarah, until: today_at(200))
@@ -50,15 +47,3 @@ pub fn busy_home() -> BusyHome {
 }
 
 const trip = "The minibus leaves at 10 and is back by 4. Two carers are going, with her wheelchair."
-
-fn post(
-  priya: Actor,
-  resident: Actor,
-  subject: Subject,
-  title: Title,
-  cost: Cost? = none,
-  needed_by: Moment? = none,
-  details: Details = "",
-) -> Text {
-  priya.send(Server.questions.post(resident.id, subject, title, details, cost, needed_by))
-}

@@ -1,4 +1,4 @@
-// The people whom the scenes share.
+// The people whom the scenes share, and what they do. reading.tests reads their screens and mail.
 import calls { Edit, ExportCall, Seen }
 import test_tabs { BrowserTab }
 import time
@@ -15,7 +15,7 @@ import ./note_rows { OwnWords }
 import ./notes
 import ./orders
 import ./people
-import ./question_rows { Answer, Choice, Title }
+import ./question_rows { Answer, Choice, Cost, Details, Title }
 import ./questions
 import ./reading { mailed_code }
 import ./reset
@@ -144,6 +144,8 @@ fn accepting<T>(name: Str, invite: fn() -> T fails calls.CallError) -> Actor {
   signed_in(name)
 }
 
+// ## Ability and deputies
+
 pub fn set_able(staff: Actor, resident: Actor, subject: Subject, is_able: Bool) {
   chains = staff.send(Server.residents.one(resident.id)).chains
   saved = chains.map(chain => Ability { subject: chain.subject, is_able: chain.is_able })
@@ -155,8 +157,13 @@ pub fn chain_of(viewer: Actor, resident: Actor, subject: Subject) -> Chain {
   copy viewer.send(Server.residents.one(resident.id)).chains[Int(subject)]
 }
 
-pub fn speaker_for(home: Home, subject: Subject) -> Text {
-  chain_of(home.priya, home.edith, subject).speaker()?.name else "nobody"
+// The name of whoever answers for Edith.
+pub fn Home.speaker_for(self, subject: Subject) -> Text {
+  chain_of(@priya, @edith, subject).speaker()?.name else "nobody"
+}
+
+pub fn Home.deputies(self, resident: Actor, subject: Subject) -> List<Text> {
+  chain_of(@ann, resident, subject).deputies.map(it => it.person.name)
 }
 
 // The call that replaces the order which `viewer` sees now.
@@ -171,9 +178,16 @@ pub fn setting_order(
   Server.orders.set(resident.id, subject, seen, DeputyIds.of(ids) else panic("repeated"), grounds)
 }
 
+// The newest entries in a resident's history.
+pub fn Home.entries(self, resident: Actor) -> List<Event> {
+  @ann.send(Server.history.list(resident.id, none)).events.map(it => it.event)
+}
+
+// ## Absences
+
 // Has `recorder` say that a deputy who was reachable no longer is.
-pub fn go_away(recorder: Actor, deputy: Actor, until: Moment? = none) {
-  recorder.send(Server.absences.start(deputy.id, Seen.of(none), "On holiday", until))
+pub fn go_away(recorder: Actor, deputy: Actor, remark: Note = "On holiday", until: Moment? = none) {
+  recorder.send(Server.absences.start(deputy.id, Seen.of(none), remark, until))
 }
 
 pub fn come_back(deputy: Actor) {
@@ -186,25 +200,32 @@ pub fn today_at(hour: Int) -> Moment {
   (time.parse("2027-03-01T00:00:00Z") else panic("that's a time")) + 1h * hour
 }
 
-// Posts a question about Edith, and returns its id.
-pub fn ask(home: Home, subject: Subject, title: Title, needed_by: Moment? = none) -> Text {
-  home.priya.send(Server.questions.post(home.edith.id, subject, title, "", none, needed_by))
+// ## Questions
+
+// Posts a question, and returns its id.
+pub fn ask(
+  staff: Actor,
+  resident: Actor,
+  subject: Subject,
+  title: Title = "Well?",
+  cost: Cost? = none,
+  needed_by: Moment? = none,
+  details: Details = "",
+) -> Text {
+  staff.send(Server.questions.post(resident.id, subject, title, details, cost, needed_by))
 }
 
 // The call that someone would send to say yes, if they opened the question now.
-pub fn answering(home: Home, id: Str) -> ExportCall<()> {
-  Server.answers.give(id, home.priya.send(Server.questions.one(id)).turns.size, :yes, "")
+pub fn Home.answering(self, id: Str) -> ExportCall<()> {
+  Server.answers.give(id, @priya.send(Server.questions.one(id)).turns.size, :yes, "")
 }
 
-pub fn answer_of(home: Home, id: Str) -> Answer? {
-  some(:answered(answer)) = home.priya.send(Server.questions.one(id)).outcome else return none
+pub fn Home.answer_of(self, id: Str) -> Answer? {
+  some(:answered(answer)) = @priya.send(Server.questions.one(id)).outcome else return none
   answer
 }
 
-// Posts a question, and returns its id.
-pub fn Home.ask(self, resident: Actor, subject: Subject, title: Title = "The dog?") -> Text {
-  @priya.send(Server.questions.post(resident.id, subject, title, "", none, none))
-}
+// ## Notes of what a resident said
 
 // The call that would write down an answer for Omar to confirm, if the question were opened now.
 pub fn Home.noting_answer(
@@ -229,19 +250,5 @@ pub fn Home.noting_order(
   Server.notes.write_order(resident.id, subject, seen, deputy_ids, @omar.id)
 }
 
-pub fn Home.deputies(self, resident: Actor, subject: Subject) -> List<Text> {
-  chain_of(@ann, resident, subject).deputies.map(it => it.person.name)
-}
-
 // The ids of the waiting notes.
 pub fn Home.waiting(self) -> List<Text> { @ann.send(Server.notes.waiting()).map(it => it.id) }
-
-// The newest entries in a resident's history.
-pub fn Home.entries(self, resident: Actor) -> List<Event> {
-  @ann.send(Server.history.list(resident.id, none)).events.map(it => it.event)
-}
-
-// The call that records a reachable contact as unreachable, with no end.
-pub fn marking(contact: Actor, note: Note) -> ExportCall<()> {
-  Server.absences.start(contact.id, Seen.of(none), note, none)
-}

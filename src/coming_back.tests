@@ -1,7 +1,7 @@
 // Whoever is recorded as unreachable can see that on their first screen, and say that they're back.
 import test_tabs { css }
 import server/scenarios { becomes_true, checkpoint }
-import ./cast { go_away, new_contact, new_home, set_able }
+import ./cast { ask, go_away, new_contact, new_home, set_able }
 import ./main { play }
 import ./questions
 import ./reading { mails }
@@ -25,7 +25,7 @@ test "a deputy whose only resident has moved out says that she's back, and is as
 
     priya.send(Server.residents.set_moved_out(home.edith.id, false))
     set_able(priya, home.edith, :outings, false)
-    id = home.ask(home.edith, :outings)
+    id = ask(home.priya, home.edith, :outings)
     expect priya.send(Server.questions.one(id)).turns.map(turn => turn.holder?.name) == ["Sarah"]
   })
 }

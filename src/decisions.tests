@@ -1,7 +1,7 @@
 import test_tabs { css }
 import server/scenarios { becomes_true, wait }
 import ./answers
-import ./cast { Actor, Home, answering, ask, go_away, new_home, set_able, setting_order }
+import ./cast { Actor, Home, ask, go_away, new_home, set_able, setting_order }
 import ./main { play }
 import ./questions
 
@@ -13,13 +13,18 @@ fn with_decisions() -> Home {
   home = new_home()
   set_able(home.priya, home.edith, :outings, false)
   go_away(home.priya, home.sarah)
-  (seaside, coat) = (ask(home, :outings, "Seaside?"), ask(home, :spending, "Coat?"))
+  (seaside, coat) = (
+    ask(home.priya, home.edith, :outings, "Seaside?"),
+    ask(home.priya, home.edith, :spending, "Coat?"),
+  )
   home.edith.send(Server.answers.give(coat, 1, :no, ""))
   wait(1m)
-  home.tom.send(answering(home, seaside))
+  home.tom.send(home.answering(seaside))
   wait(1m)
-  home.priya.send(Server.questions.withdraw(ask(home, :visitors, "Vicar?"), "He's ill"))
-  _ = ask(home, :outings, "Park?")
+  home.priya.send(
+    Server.questions.withdraw(ask(home.priya, home.edith, :visitors, "Vicar?"), "He's ill")
+  )
+  _ = ask(home.priya, home.edith, :outings, "Park?")
   home
 }
 

@@ -1,27 +1,14 @@
 // The earlier answers on an open question's screen.
 import test_tabs { BrowserTab, css }
 import server/scenarios { becomes_true, wait }
-import ../share/subject { Subject }
 import ./answers
-import ./cast { Actor, Home, new_home, new_resident, set_able, setting_order, signed_in }
+import ./cast { Actor, ask, new_home, new_resident, set_able, setting_order, signed_in }
 import ./main { play }
 import ./notes
 import ./question_rows { Title }
 import ./questions
 
 with scenarios
-
-// The question is about Edith, unless another resident is given.
-fn post(
-  home: Home,
-  title: Title,
-  cost: Cost?,
-  subject: Subject = :spending,
-  about: Actor? = none,
-) -> Text {
-  resident_id = about?.id else home.edith.id
-  home.priya.send(Server.questions.post(resident_id, subject, title, "", cost, none))
-}
 
 // Answers a minute from now.
 fn say(person: Actor, choice: Choice, id: Str) {
@@ -43,11 +30,11 @@ const only_what_you_see = "This covers only the answers that you can see."
 test "the latest three answers are listed, and each links to its own screen" with test_tabs {
   play(() => {
     home = new_home(spending: [:tom])
-    say(home.edith, :yes, post(home, "Slippers", 24))
-    say(home.edith, :no, post(home, "Radio", 80))
-    say(home.edith, :yes, post(home, "Haircut", 18.5))
-    say(home.edith, :yes, post(home, "Raffle", none))
-    cardigan = post(home, "Cardigan", 32.25)
+    say(home.edith, :yes, ask(home.priya, home.edith, :spending, "Slippers", 24))
+    say(home.edith, :no, ask(home.priya, home.edith, :spending, "Radio", 80))
+    say(home.edith, :yes, ask(home.priya, home.edith, :spending, "Haircut", 18.5))
+    say(home.edith, :yes, ask(home.priya, home.edith, :spending, "Raffle"))
+    cardigan = ask(home.priya, home.edith, :spending, "Cardigan", 32.25)
     for reader in [copy home.edith, copy home.priya] {
       tab = open(reader, cardigan)
       expect titles(tab) == ["Raffle", "Haircut", "Radio"]
@@ -72,14 +59,16 @@ test "only her answered questions on this subject count, in the order of their a
   play(() => {
     home = new_home(spending: [:tom])
     arthur = new_resident(home.priya, "Arthur")
-    (soap, stamps) = (post(home, "Soap", 0.10), post(home, "Stamps", 0.20))
+    soap = ask(home.priya, home.edith, :spending, "Soap", 0.10)
+    stamps = ask(home.priya, home.edith, :spending, "Stamps", 0.20)
     say(home.edith, :yes, stamps)
     say(home.edith, :yes, soap)
-    (lamp, rug) = (post(home, "Lamp", 40), post(home, "Rug", 60))
+    lamp = ask(home.priya, home.edith, :spending, "Lamp", 40)
+    rug = ask(home.priya, home.edith, :spending, "Rug", 60)
     home.priya.send(Server.questions.withdraw(lamp, "Sold out"))
-    say(home.edith, :yes, post(home, "Seaside", 15, subject: :outings))
-    say(arthur, :yes, post(home, "Cap", 7, about: arthur))
-    id = post(home, "A treat?", none)
+    say(home.edith, :yes, ask(home.priya, home.edith, :outings, "Seaside", 15))
+    say(arthur, :yes, ask(home.priya, arthur, :spending, "Cap", 7))
+    id = ask(home.priya, home.edith, :spending, "A treat?")
     for reader in [copy home.edith, copy home.priya] {
       tab = open(reader, id)
       expect titles(tab) == ["Soap", "Stamps"]
@@ -107,7 +96,8 @@ test "a yes is in the total for 720 hours from when it was given, and stays list
   set_time_limit(2m)
   play(() => {
     home = new_home(spending: [:tom])
-    (slippers, wool) = (post(home, "Slippers", 24), post(home, "Wool", 6))
+    slippers = ask(home.priya, home.edith, :spending, "Slippers", 24)
+    wool = ask(home.priya, home.edith, :spending, "Wool", 6)
     wait(24h * 40)
     say(signed_in("Edith"), :yes, slippers)
     wait(719h)
@@ -134,14 +124,14 @@ test "the largest costs add up to the penny, and the question can still be answe
     with test_tabs {
   play(() => {
     (home, largest) = (new_home(spending: [:tom]), Cost.units(Int.max_value()))
-    say(home.edith, :yes, post(home, "The moon", largest))
-    tab = open(home.edith, post(home, "A stamp", 0.01))
+    say(home.edith, :yes, ask(home.priya, home.edith, :spending, "The moon", largest))
+    tab = open(home.edith, ask(home.priya, home.edith, :spending, "A stamp", 0.01))
     expect totals(tab) == [
       "Agreed in the last 30 days: £92,233,720,368,547,758.07",
       "With this one: £92233720368547758.08",
     ]
 
-    say(home.edith, :yes, post(home, "The sun", largest))
+    say(home.edith, :yes, ask(home.priya, home.edith, :spending, "The sun", largest))
     expect becomes_true(5s, () => titles(tab) == ["The sun", "The moon"])
     expect totals(tab) == [
       "Agreed in the last 30 days: £184467440737095516.14",
@@ -159,14 +149,15 @@ test "a deputy's screen follows new answers, and keeps what he has typed" with t
   play(() => {
     home = new_home(spending: [:tom])
     set_able(home.priya, home.edith, :spending, false)
-    first = open(home.tom, post(home, "Slippers", 24))
+    first = open(home.tom, ask(home.priya, home.edith, :spending, "Slippers", 24))
     expect first.is_visible("No earlier answers") and first.is_visible(only_what_you_see)
     expect totals(first) == ["Agreed in the last 30 days: £0.00", "With this one: £24.00"]
     first.click("Yes")
     first.click("Send answer")
     expect first.is_visible("Tom said yes") and not first.is_visible("Earlier answers")
 
-    (cardigan, soap) = (post(home, "Cardigan", 32.25), post(home, "Soap", 0.10))
+    cardigan = ask(home.priya, home.edith, :spending, "Cardigan", 32.25)
+    soap = ask(home.priya, home.edith, :spending, "Soap", 0.10)
     tab = open(home.tom, cardigan)
     tab.type("Anything to add? (optional)", "The blue one, if")
     wait(1m)
@@ -189,9 +180,9 @@ test "a spoken answer is listed as the resident's, once it's confirmed" with tes
   play(() => {
     home = new_home(spending: [:tom])
     mabel = home.add_mabel()
-    haircut = post(home, "Haircut", 18.5, about: mabel)
+    haircut = ask(home.priya, mabel, :spending, "Haircut", 18.5)
     note_id = home.priya.send(home.noting_answer(haircut, :yes))
-    tab = open(home.priya, post(home, "Wool", none, about: mabel))
+    tab = open(home.priya, ask(home.priya, mabel, :spending, "Wool"))
     expect tab.is_visible("No earlier answers")
     expect totals(tab) == ["Agreed in the last 30 days: £0.00"]
 
@@ -205,9 +196,9 @@ test "a spoken answer is listed as the resident's, once it's confirmed" with tes
 test "a question about outings lists only outings, and has no total" with test_tabs {
   play(() => {
     home = new_home(spending: [:tom])
-    say(home.edith, :yes, post(home, "Slippers", 24))
-    say(home.edith, :no, post(home, "The park?", none, subject: :outings))
-    tab = open(home.edith, post(home, "The pier?", 5, subject: :outings))
+    say(home.edith, :yes, ask(home.priya, home.edith, :spending, "Slippers", 24))
+    say(home.edith, :no, ask(home.priya, home.edith, :outings, "The park?"))
+    tab = open(home.edith, ask(home.priya, home.edith, :outings, "The pier?", 5))
     expect titles(tab) == ["The park?"] and totals(tab) == []
   })
 }
@@ -217,14 +208,16 @@ test "a deputy is shown only answers that he may see, and the others aren't in h
   play(() => {
     home = new_home(spending: [:tom])
     set_able(home.priya, home.edith, :spending, false)
-    say(home.tom, :yes, post(home, "Slippers", 24))
-    gin = post(home, "Gin", 19)  // This reaches Tom, and then goes back to her.
+    say(home.tom, :yes, ask(home.priya, home.edith, :spending, "Slippers", 24))
+
+    // This reaches Tom, and then goes back to her.
+    gin = ask(home.priya, home.edith, :spending, "Gin", 19)
     set_able(home.priya, home.edith, :spending, true)
     say(home.edith, :yes, gin)
-    say(home.edith, :yes, post(home, "Bingo", 5))
-    say(home.edith, :no, post(home, "Radio", 80))
+    say(home.edith, :yes, ask(home.priya, home.edith, :spending, "Bingo", 5))
+    say(home.edith, :no, ask(home.priya, home.edith, :spending, "Radio", 80))
     set_able(home.priya, home.edith, :spending, false)
-    wool = post(home, "Wool", 6)
+    wool = ask(home.priya, home.edith, :spending, "Wool", 6)
     (toms, ediths) = (open(home.tom, wool), open(home.edith, wool))
     expect titles(toms) == ["Slippers"] and toms.is_visible(only_what_you_see)
     expect titles(ediths) == ["Radio", "Bingo", "Gin"]
@@ -244,8 +237,8 @@ test "a deputy is shown only answers that he may see, and the others aren't in h
 test "the answer form doesn't wait for a slow request for the earlier answers" with test_tabs {
   play(() => {
     home = new_home(spending: [:tom])
-    say(home.edith, :yes, post(home, "Slippers", 24))
-    _ = post(home, "Wool", 6)
+    say(home.edith, :yes, ask(home.priya, home.edith, :spending, "Slippers", 24))
+    _ = ask(home.priya, home.edith, :spending, "Wool", 6)
     tab = home.edith.open_tab("/")
     tab.set_network(:late_request(20s), only: "POST /_calls/earlier_answers")
     began = Clock.now()
@@ -262,8 +255,8 @@ test "the answer form doesn't wait for a slow request for the earlier answers" w
 test "an answer that's sent twice is counted once" with test_tabs {
   play(() => {
     home = new_home(spending: [:tom])
-    desk = open(home.priya, post(home, "Wool", 6))
-    tab = open(home.edith, post(home, "Slippers", 24))
+    desk = open(home.priya, ask(home.priya, home.edith, :spending, "Wool", 6))
+    tab = open(home.edith, ask(home.priya, home.edith, :spending, "Slippers", 24))
     tab.click("Yes")
     tab.set_network(:lost_reply(1), only: "answers/give")
     tab.click("Send answer")
@@ -278,8 +271,9 @@ test "they're beside the answer form on a wide screen, and below it on a phone" 
   play(() => {
     home = new_home(spending: [:tom])
     long_word = Title.of("W".repeat(160)) else panic("it fits")
-    say(home.edith, :yes, post(home, long_word, Cost.units(Int.max_value())))
-    tab = open(home.edith, post(home, "Wool", 6))
+    largest = Cost.units(Int.max_value())
+    say(home.edith, :yes, ask(home.priya, home.edith, :spending, long_word, largest))
+    tab = open(home.edith, ask(home.priya, home.edith, :spending, "Wool", 6))
     (form, card) = (css(".answer-form"), css("#earlier"))
     expect tab.bounding_box(card).x >= tab.bounding_box(form).x + tab.bounding_box(form).width
     tab.resize(390, 800)

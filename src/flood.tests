@@ -49,7 +49,7 @@ test "whatever someone repeats, a day of it adds few entries, turns and mails" w
   play(() => {
     home = new_home()
     set_able(home.priya, home.edith, :outings, false)
-    id = ask(home, :outings, "Seaside?")
+    id = ask(home.priya, home.edith, :outings, "Seaside?")
     (entries, since) = (count_entries(home), checkpoint())
     for round in 0..70 {
       is_accepted = repeat_once(home, id, habit, round)

@@ -3,7 +3,7 @@ import test_tabs { css }
 import extra/data_table { Query }
 import server/scenarios { becomes_true }
 import ./answers
-import ./cast { Actor, answering, ask, go_away, new_home, set_able }
+import ./cast { Actor, ask, go_away, new_home, set_able }
 import ./decisions
 import ./main { play }
 import ./questions
@@ -29,8 +29,8 @@ test "a deputy who once had a question never sees what the resident answers" wit
   play(() => {
     home = new_home(visitors: [:tom, :sarah])
     set_able(home.priya, home.edith, :visitors, false)
-    id = ask(home, :visitors, "May Mal call?")
-    (tom, late) = (home.tom.open_tab("/questions/{id}"), answering(home, id))
+    id = ask(home.priya, home.edith, :visitors, "May Mal call?")
+    (tom, late) = (home.tom.open_tab("/questions/{id}"), home.answering(id))
     expect tom.is_visible("Send answer")
 
     set_able(home.priya, home.edith, :visitors, true)
@@ -60,8 +60,9 @@ test "a question that leaves her again is seen again, but not one that was withd
   play(() => {
     home = new_home(visitors: [:tom, :sarah])
     set_able(home.priya, home.edith, :visitors, false)
-    (a, b) = (ask(home, :visitors, "A"), ask(home, :visitors, "B"))
-    late = answering(home, a)
+    a = ask(home.priya, home.edith, :visitors, "A")
+    b = ask(home.priya, home.edith, :visitors, "B")
+    late = home.answering(a)
     set_able(home.priya, home.edith, :visitors, true)
     home.priya.send(Server.questions.withdraw(b, "She asked us to"))
     set_able(home.priya, home.edith, :visitors, false)
@@ -79,11 +80,11 @@ test "while she's moved out, her deputies see only the questions that they answe
   play(() => {
     home = new_home(visitors: [:tom, :sarah])
     set_able(home.priya, home.edith, :visitors, false)
-    a = ask(home, :visitors, "A")
-    home.tom.send(answering(home, a))
+    a = ask(home.priya, home.edith, :visitors, "A")
+    home.tom.send(home.answering(a))
     go_away(home.tom, home.tom)
-    b = ask(home, :visitors, "B")
-    home.sarah.send(answering(home, b))
+    b = ask(home.priya, home.edith, :visitors, "B")
+    home.sarah.send(home.answering(b))
     expect listed_for(home.tom) == ["B", "A"] and listed_for(home.sarah) == ["B"]
 
     home.priya.send(Server.residents.set_moved_out(home.edith.id, true))
@@ -100,7 +101,7 @@ test "a deputy's screen doesn't reopen a question by itself when it comes back" 
   play(() => {
     home = new_home(visitors: [:tom, :sarah])
     set_able(home.priya, home.edith, :visitors, false)
-    id = ask(home, :visitors, "Vicar?")
+    id = ask(home.priya, home.edith, :visitors, "Vicar?")
     tom = home.tom.open_tab("/")
     tom.click("Vicar?")
     set_able(home.priya, home.edith, :visitors, true)
@@ -120,7 +121,7 @@ test "an answer that's on its way as she recovers is refused, in plain words" wi
   play(() => {
     home = new_home(visitors: [:tom, :sarah])
     set_able(home.priya, home.edith, :visitors, false)
-    id = ask(home, :visitors, "Vicar?")
+    id = ask(home.priya, home.edith, :visitors, "Vicar?")
     tom = home.tom.open_tab("/questions/{id}")
     tom.click("Yes")
     tom.set_network(:late_request(1s))

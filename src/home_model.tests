@@ -6,7 +6,7 @@ import extra/data_table { Query }
 import server/scenarios { Checkpoint, checkpoint, kill, start, wait }
 import ../share/subject { Subject }
 import ./cast {
-  Actor, chain_of, come_back, go_away, new_home, new_resident, set_able, setting_order,
+  Actor, ask, chain_of, come_back, go_away, new_home, new_resident, set_able, setting_order,
 }
 import ./main { play }
 import ./question_rows { Choice, Cost }
@@ -201,9 +201,8 @@ fn Run.take_step(edit self, step: Step) {
       place = @model.asked.size
       pence: Int? = if place % 5 == 4 { none } else { 1 << place }
       cost = pence.map(it => Cost.units(it))
-      posting =
-        Server.questions.post(@actor(topic.resident).id, topic.subject, "Well?", "", cost, none)
-      @model.asked.push(Asked { id: @priya.send(posting), topic, pence })
+      id = ask(@priya, @actor(topic.resident), topic.subject, cost: cost)
+      @model.asked.push(Asked { id, topic, pence })
     }
     :answer(pick, choice) => @answer(Int(pick) % @model.asked.size, choice)
     :withdraw(pick) => @withdraw(Int(pick) % @model.asked.size)
@@ -221,7 +220,7 @@ fn Run.take_step(edit self, step: Step) {
 fn Run.mark_away(edit self, who: Who, until: Moment?) {
   @model.away.push(who)
   @model.told_away.push(who)
-  go_away(@priya, @actor(who), until)
+  go_away(@priya, @actor(who), until: until)
   wait(1s)  // for the mail, as above
 }
 

@@ -32,7 +32,7 @@ test "a contact with a mistyped address is shut out, and added afresh" {
     home.edith.send(setting_order(home.priya, home.edith, :visitors, [grace.id]))
     home.priya.send(Server.contacts.remove(home.edith.id, wrong_id))
     set_able(home.priya, home.edith, :visitors, false)
-    _ = ask(home, :visitors, "Vicar?")
+    _ = ask(home.priya, home.edith, :visitors, "Vicar?")
     expect grace.send(Server.questions.open()).map(it => it.is_mine) == [true]
   })
 }
@@ -42,7 +42,7 @@ test "a resident with a mistyped address is shut out, moved out, and added afres
     manager = signed_in("admin")
     wrong_id = manager.send(Server.residents.admit("Edith", "edtih@example.com", "12"))
     tom = new_contact(manager, not_signed_in(wrong_id), "Tom")
-    id = manager.send(Server.questions.post(wrong_id, :outings, "Park?", "", none, none))
+    id = ask(manager, not_signed_in(wrong_id), :outings, "Park?")
 
     manager.send(Server.people.set_disabled(wrong_id, true))
     manager.send(Server.questions.withdraw(id, "Wrong address"))

@@ -2,7 +2,7 @@
 // questions are about Edith's outings, for which her deputies begin as Sarah, Tom and June.
 import server/scenarios
 import ./answers
-import ./cast { Actor, Home, answer_of, ask, come_back, go_away, new_home, set_able, setting_order }
+import ./cast { Actor, Home, ask, come_back, go_away, new_home, set_able, setting_order }
 import ./main { play }
 import ./questions
 
@@ -95,8 +95,8 @@ fn Run.answer(edit self, who: Who) {
   expect was_saved == @model.may_answer.has(who)
   if not was_saved { return }
 
-  expect answer_of(@home, @question_id)?.receipt.speaker()?.id == @actor(who).id
-  @question_id = ask(@home, :outings, "And tomorrow?")
+  expect @home.answer_of(@question_id)?.receipt.speaker()?.id == @actor(who).id
+  @question_id = ask(@home.priya, @home.edith, :outings, "And tomorrow?")
   (@opened, @model.may_answer) = (Map(), [])
 }
 
@@ -107,7 +107,7 @@ test "the server asks whom the model would, and takes just the answers that it w
   play(() => {
     home = new_home()
     set_able(home.priya, home.edith, :outings, false)
-    var run = Run { home, question_id: ask(home, :outings, "Seaside?") }
+    var run = Run { home, question_id: ask(home.priya, home.edith, :outings, "Seaside?") }
     run.open(:sarah)
     for step in steps {
       run.take_step(step)

@@ -2,7 +2,7 @@
 import test_tabs { BrowserTab, css }
 import server/scenarios { checkpoint, wait }
 import ./cast {
-  invited, new_contact, new_resident, new_resident_without_account, not_signed_in, set_able,
+  ask, invited, new_contact, new_resident, new_resident_without_account, not_signed_in, set_able,
   setting_order, signed_in,
 }
 import ./contacts { ContactDetails }
@@ -25,7 +25,7 @@ test "staff add a resident with no address, and are told to ask her in person" w
     expect desk.texts(css("h1")) == ["Mabel"]
 
     mabel_id = priya.send(Server.residents.list())[0].id
-    _ = priya.send(Server.questions.post(mabel_id, :visitors, "The dog?", "", none, none))
+    _ = ask(priya, not_signed_in(mabel_id), :visitors, "The dog?")
     desk.click("Board")
     expect desk.texts(css("#stuck .holder > *")) == ["With Mabel", "Ask in person"]
     expect desk.texts(css(".stats dd")) == ["1", "0", "0", "0"]
@@ -62,7 +62,7 @@ test "her contacts need an address, and answer for her as for anyone" with test_
     tom = new_contact(manager, mabel, "Tom")
     set_able(manager, mabel, :visitors, false)
     manager.send(setting_order(manager, mabel, :visitors, [tom.id], "A letter"))
-    _ = manager.send(Server.questions.post(mabel.id, :visitors, "The dog?", "", none, none))
+    _ = ask(manager, mabel, :visitors, "The dog?")
     expect manager.open_tab("/").texts(css("#waiting .holder > *"))
       == ["With Tom", "Not opened yet"]
     expect tom.send(Server.questions.open()).map(it => it.is_mine) == [true]

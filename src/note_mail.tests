@@ -1,7 +1,7 @@
 import extra/data_table { Query }
 import server/scenarios
 import ./answers
-import ./cast { new_home, not_signed_in, set_able }
+import ./cast { ask, new_home, not_signed_in, set_able }
 import ./decisions
 import ./main { play }
 import ./notes
@@ -20,7 +20,8 @@ test "she's mailed of the answer that's confirmed, and her deputy learns of neit
     home = new_home(visitors: [:tom])
     (priya, omar, edith) = (home.priya, home.omar, home.edith)
     set_able(priya, home.edith, :visitors, false)
-    (a, b) = (home.ask(home.edith, :visitors, "A"), home.ask(home.edith, :visitors, "B"))
+    a = ask(home.priya, home.edith, :visitors, "A")
+    b = ask(home.priya, home.edith, :visitors, "B")
     expect home.tom.send(Server.questions.open()).size == 2
     set_able(priya, home.edith, :visitors, true)
     since = from_now()
@@ -67,7 +68,7 @@ test "a resident who can't sign in isn't mailed" {
     invitee_id = priya.send(Server.residents.admit("Arthur", "arthur@example.com", "7"))
     priya.send(Server.people.set_disabled(home.edith.id, true))
     for resident in [copy mabel, copy home.edith, not_signed_in(invitee_id)] {
-      id = priya.send(home.noting_answer(home.ask(resident, :outings), :yes))
+      id = priya.send(home.noting_answer(ask(home.priya, resident, :outings), :yes))
       since = from_now()
       home.omar.send(Server.notes.confirm(id))
       expect mails(since).is_empty()

@@ -2,7 +2,7 @@
 import tasks
 import server/scenarios
 import ./answers
-import ./cast { Actor, invited, new_resident, set_able, signed_in }
+import ./cast { Actor, ask, invited, new_resident, set_able, signed_in }
 import ./main { play }
 import ./notes
 import ./questions
@@ -15,7 +15,7 @@ data Scene { writer: Actor, omar: Actor, edith: Actor, question_id: Text }
 fn scene() -> Scene {
   writer = signed_in("admin")
   edith = new_resident(writer, "Edith")
-  question_id = writer.send(Server.questions.post(edith.id, :outings, "Park?", "", none, none))
+  question_id = ask(writer, edith, :outings, "Park?")
   Scene { writer, omar: invited("Omar", :staff), edith, question_id }
 }
 

@@ -1,6 +1,6 @@
 import server/scenarios { wait }
 import ./answers
-import ./cast { new_home, set_able, signed_in }
+import ./cast { ask, new_home, set_able, signed_in }
 import ./main { play }
 import ./people
 import ./questions
@@ -15,7 +15,7 @@ test "a note's witness is another member of staff who can sign in" {
     home = new_home()
     mabel = home.add_mabel()
     (priya, ann) = (home.priya, home.ann)
-    id = home.ask(mabel, :visitors)
+    id = ask(home.priya, mabel, :visitors)
     expect priya.send(Server.people.witnesses()).map(it => it.name)
       == ["Ann", "Omar", "The manager"]
 
@@ -42,7 +42,7 @@ test "only staff write or cancel a note, and a question has one at a time" {
   play(() => {
     home = new_home(visitors: [:tom])
     (priya, earlier) = (home.priya, home.entries(home.edith))
-    (dog, cat) = (home.ask(home.edith, :visitors), home.ask(home.edith, :visitors))
+    (dog, cat) = (ask(home.priya, home.edith, :visitors), ask(home.priya, home.edith, :visitors))
     id = priya.send(home.noting_answer(dog, :yes))
     for outsider in [copy home.tom, copy home.edith] {
       expect outsider.send(home.noting_answer(cat, :yes)) fails e and e.kind is :forbidden
@@ -62,7 +62,8 @@ test "staff see every note, theirs to witness first, and a resident sees her own
   play(() => {
     home = new_home(visitors: [:tom])
     mabel = home.add_mabel()
-    (dog, cat) = (home.ask(mabel, :visitors), home.ask(home.edith, :visitors, "The cat?"))
+    dog = ask(home.priya, mabel, :visitors)
+    cat = ask(home.priya, home.edith, :visitors, "The cat?")
     for_omar = home.priya.send(home.noting_answer(dog, :no))
     for_ann = home.priya.send(Server.notes.write_answer(cat, 1, :yes, "Do", home.ann.id))
     for reader in [copy home.priya, copy home.omar] {
@@ -82,7 +83,7 @@ test "a note lapses when she's recorded unable about its subject, or after a day
     home = new_home()
     mabel = home.add_mabel()
     priya = home.priya
-    question_id = home.ask(mabel, :outings)
+    question_id = ask(home.priya, mabel, :outings)
     opened_before = home.noting_answer(question_id, :yes)
     lapsed_id = priya.send(opened_before)
     set_able(priya, mabel, :outings, false)
@@ -106,7 +107,7 @@ test "a note lapses when she's recorded unable about its subject, or after a day
 test "a note lapses when its question closes" {
   play(() => {
     home = new_home()
-    id = home.ask(home.edith, :outings)
+    id = ask(home.priya, home.edith, :outings)
     noting = home.noting_answer(id, :yes)
     _ = home.priya.send(noting)
     if each(true, false) {
@@ -123,7 +124,7 @@ test "a note lapses when its question closes" {
 test "only its witness confirms or rejects a note" {
   play(() => {
     home = new_home(visitors: [:tom])
-    question_id = home.ask(home.edith, :visitors)
+    question_id = ask(home.priya, home.edith, :visitors)
     id = home.priya.send(home.noting_answer(question_id, :no, "Not the dog"))
     for other in [copy home.priya, copy home.ann, copy home.edith, copy home.tom] {
       expect other.send(Server.notes.confirm(id)) fails e and e.kind is :forbidden
@@ -149,7 +150,7 @@ test "a note isn't confirmed while its writer or its witness can't sign in as st
     home = new_home()
     mabel = home.add_mabel()
     ann = home.ann
-    id = home.priya.send(home.noting_answer(home.ask(mabel, :visitors), :no))
+    id = home.priya.send(home.noting_answer(ask(home.priya, mabel, :visitors), :no))
     (leaver_id, is_demoted) = (each(home.priya.id, home.omar.id), each(true, false))
     ann.send(
       if is_demoted {
@@ -178,7 +179,7 @@ test "the witness can't confirm a note that was replaced, and rejecting one goes
     home = new_home()
     mabel = home.add_mabel()
     (priya, omar, earlier) = (home.priya, home.omar, home.entries(mabel))
-    question_id = home.ask(mabel, :outings, "The park?")
+    question_id = ask(home.priya, mabel, :outings, "The park?")
     first_id = priya.send(home.noting_answer(question_id, :yes))
     priya.send(Server.notes.cancel(first_id))
     second_id = priya.send(home.noting_answer(question_id, :no, "Too cold"))

@@ -4,8 +4,7 @@ import test_tabs { BrowserTab, css }
 import server/scenarios { checkpoint, kill, start, wait }
 import ../share/subject { Subject }
 import ./capacity { Ability }
-import ./cast { Home, answering, ask, chain_of, new_home, set_able, setting_order, signed_in }
-import ./history
+import ./cast { Home, ask, chain_of, new_home, set_able, setting_order, signed_in }
 import ./main { play }
 import ./people
 import ./reading { from_now, mails, read }
@@ -26,11 +25,6 @@ fn set_all_able(home: Home, is_able: Bool) {
 
 fn notices(tab: BrowserTab) -> List<Text> { tab.texts(css(".order-notice h2")) }
 
-// The ids of the newest entries in her history.
-fn entries(home: Home) -> List<Text> {
-  home.priya.send(Server.history.list(home.edith.id, none)).events.map(it => it.id)
-}
-
 fn naming_on_receipt(home: Home, id: Str) -> List<Text> {
   home.priya.open_tab("/questions/{id}").texts(css(".receipt .naming"))
 }
@@ -40,8 +34,8 @@ test "she's told who replaced her deputies, and keeping them makes them her own"
     (home, since) = (new_home(visitors: [:tom, :sarah]), checkpoint())
     set_able(home.priya, home.edith, :visitors, false)
     enter_order(home, :visitors, [home.sarah.id], "Court order 114")
-    a = ask(home, :visitors, "A")
-    home.sarah.send(answering(home, a))
+    a = ask(home.priya, home.edith, :visitors, "A")
+    home.sarah.send(home.answering(a))
     tab = home.edith.open_tab("/")
     expect notices(tab) == [] and mails(since, to: "Edith").is_empty()
 
@@ -57,13 +51,13 @@ test "she's told who replaced her deputies, and keeping them makes them her own"
       "This was entered by Ann on Mar 1, 2027, 9:00 AM, from “Court order 114”.",
     ]
 
-    earlier = entries(home)
+    earlier = home.entries(home.edith)
     tab.click("Keep this choice for visitors")
-    expect notices(tab) == [] and entries(home).find(earlier[0]) == 1
+    expect notices(tab) == [] and home.entries(home.edith).find(earlier[0]) == 1
 
     set_able(home.priya, home.edith, :visitors, false)
-    b = ask(home, :visitors, "B")
-    home.sarah.send(answering(home, b))
+    b = ask(home.priya, home.edith, :visitors, "B")
+    home.sarah.send(home.answering(b))
     expect naming_on_receipt(home, b) == ["This order was chosen by Edith on Mar 1, 2027."]
     expect naming_on_receipt(home, a)
       == ["This order was entered by Ann on Mar 1, 2027, from “Court order 114”."]
@@ -106,9 +100,9 @@ test "her own order brings no notice or mail, and saving it again adds nothing" 
     set_able(home.priya, home.edith, :visitors, true)
     expect notices(home.edith.open_tab("/")) == [] and mails(since, to: "Edith").is_empty()
 
-    earlier = entries(home)
+    earlier = home.entries(home.edith)
     home.edith.send(setting_order(home.priya, home.edith, :visitors, [home.tom.id, home.sarah.id]))
-    expect entries(home) == earlier
+    expect home.entries(home.edith) == earlier
   })
 }
 

@@ -1,9 +1,6 @@
 import test_tabs { css }
 import server/scenarios { wait }
-import ./cast {
-  answer_of, answering, ask, chain_of, new_contact, new_home, new_resident, set_able, setting_order,
-  speaker_for,
-}
+import ./cast { ask, chain_of, new_contact, new_home, new_resident, set_able, setting_order }
 import ./contacts
 import ./main { play }
 
@@ -58,7 +55,7 @@ test "while she can't, only the manager may, and has to say on what grounds" wit
       css("#subject-visitors"),
       "entered by Ann on Mar 1, 2027, from “Court order 114”",
     )
-    expect speaker_for(home, :visitors) == "Tom"
+    expect home.speaker_for(:visitors) == "Tom"
   })
 }
 
@@ -70,9 +67,9 @@ test "a new document for the same deputies is the one on later receipts" {
       setting_order(home.ann, home.edith, :visitors, [home.tom.id], "Power of attorney")
     )
     home.ann.send(setting_order(home.ann, home.edith, :visitors, [home.tom.id], "Court order 114"))
-    id = ask(home, :visitors, "Vicar?")
-    home.tom.send(answering(home, id))
-    expect answer_of(home, id)?.receipt.named?.grounds == "Court order 114"
+    id = ask(home.priya, home.edith, :visitors, "Vicar?")
+    home.tom.send(home.answering(id))
+    expect home.answer_of(id)?.receipt.named?.grounds == "Court order 114"
   })
 }
 
@@ -127,7 +124,7 @@ test "a manager is shown an order that was saved while theirs was open" with tes
     home.ann.send(setting_order(home.ann, home.edith, :outings, without_sarah, "Court order"))
     wait(5s)
     tab.click("Save order")
-    expect speaker_for(home, :outings) == "Tom"
+    expect home.speaker_for(:outings) == "Tom"
     expect tab.has_text(css("dialog"), "Tom, then June")
     expect tab.texts(css(".order strong")) == ["Sarah", "Tom"]
   })

@@ -1,7 +1,7 @@
 import test_tabs { css }
 import server/scenarios { becomes_true, wait }
 import ./busy_home { busy_home }
-import ./cast { Actor, answering, ask, come_back, go_away, new_home, set_able, today_at }
+import ./cast { Actor, ask, come_back, go_away, new_home, set_able, today_at }
 import ./main { play }
 import ./reading { read }
 
@@ -36,7 +36,7 @@ test "staff see whom a question will go to, and it appears on that person's scre
 test "a question follows authority, and a deputy sees it only once it has got to them" {
   play(() => {
     home = new_home()
-    _ = ask(home, :outings, "Seaside?")
+    _ = ask(home.priya, home.edith, :outings, "Seaside?")
     expect seen_by(home.edith) == ["Seaside?: Edith"] and seen_by(home.sarah) == []
 
     go_away(home.priya, home.sarah)
@@ -56,7 +56,7 @@ test "a question goes back by itself when an absence runs out" with test_tabs {
     home = new_home()
     set_able(home.priya, home.edith, :outings, false)
     go_away(home.priya, home.sarah, until: today_at(9) + 5m)
-    _ = ask(home, :outings, "Seaside?")
+    _ = ask(home.priya, home.edith, :outings, "Seaside?")
     sarah = home.sarah.open_tab("/")
     expect sarah.texts(css("#others .holder strong")) == ["With Tom"]
     expect becomes_true(6m, () => sarah.texts(css("#mine li a")) == ["Seaside?"])
@@ -68,12 +68,12 @@ test "the board counts who has each question, and lists the most urgent first" w
     home = new_home()
     set_able(home.priya, home.edith, :spending, false)
     set_able(home.priya, home.edith, :visitors, false)
-    _ = ask(home, :outings, "Park?")
-    _ = ask(home, :spending, "Coat?", needed_by: today_at(15))
-    _ = ask(home, :outings, "Church?")
-    _ = ask(home, :visitors, "Vicar?")
-    _ = ask(home, :outings, "Shops?", needed_by: today_at(9) + 3m)
-    _ = ask(home, :spending, "Hair?")
+    _ = ask(home.priya, home.edith, :outings, "Park?")
+    _ = ask(home.priya, home.edith, :spending, "Coat?", needed_by: today_at(15))
+    _ = ask(home.priya, home.edith, :outings, "Church?")
+    _ = ask(home.priya, home.edith, :visitors, "Vicar?")
+    _ = ask(home.priya, home.edith, :outings, "Shops?", needed_by: today_at(9) + 3m)
+    _ = ask(home.priya, home.edith, :spending, "Hair?")
     tab = home.priya.open_tab("/")
     expect tab.texts(css(".stats dd")) == ["3", "2", "1", "0"]
     expect tab.texts(css("#stuck li a")) == ["Vicar?"]
@@ -86,7 +86,8 @@ test "the board counts who has each question, and lists the most urgent first" w
 test "only staff post a question, and not one that's needed in the past" {
   play(() => {
     home = new_home()
-    expect ask(home, :outings, "Park?", needed_by: today_at(8)) fails e and e.field == "needed_by"
+    expect ask(home.priya, home.edith, :outings, "Park?", needed_by: today_at(8)) fails e
+      and e.field == "needed_by"
     posting = Server.questions.post(home.edith.id, :spending, "A gift for Tom?", "", 500, none)
     expect home.tom.send(posting) fails e and e.kind is :forbidden
   })
@@ -95,7 +96,7 @@ test "only staff post a question, and not one that's needed in the past" {
 test "staff see when a question is opened, and that starts again with each turn" with test_tabs {
   play(() => {
     home = new_home()
-    id = ask(home, :outings, "Park?")
+    id = ask(home.priya, home.edith, :outings, "Park?")
     desk = home.priya.open_tab("/")
     _ = home.priya.open_tab("/questions/{id}")
     expect desk.texts(css(".holder small")) == ["Not opened yet"]
@@ -109,8 +110,8 @@ test "staff see when a question is opened, and that starts again with each turn"
 test "a question that staff withdraw can't be answered" with test_tabs {
   play(() => {
     home = new_home()
-    id = ask(home, :outings, "Park?")
-    opened = answering(home, id)
+    id = ask(home.priya, home.edith, :outings, "Park?")
+    opened = home.answering(id)
     expect home.edith.send(Server.questions.withdraw(id, "No")) fails e and e.kind is :forbidden
     desk = home.priya.open_tab("/questions/{id}")
     desk.click("Withdraw this question")
@@ -124,8 +125,8 @@ test "a question that staff withdraw can't be answered" with test_tabs {
 test "a question that has been answered can't be withdrawn" {
   play(() => {
     home = new_home()
-    id = ask(home, :outings, "Park?")
-    home.edith.send(answering(home, id))
+    id = ask(home.priya, home.edith, :outings, "Park?")
+    home.edith.send(home.answering(id))
     expect home.priya.send(Server.questions.withdraw(id, "Rain")) fails e
       and e.message == "This question has already been answered."
   })
@@ -136,7 +137,7 @@ test "staff can ring the deputy who has a question, pass them over, and see the 
   play(() => {
     home = new_home()
     set_able(home.priya, home.edith, :outings, false)
-    id = ask(home, :outings, "Park?")
+    id = ask(home.priya, home.edith, :outings, "Park?")
     desk = home.priya.open_tab("/questions/{id}")
     expect desk.has_text(css(".phone"), "07700 900123")
     desk.click("Mark unreachable: Sarah")
@@ -144,7 +145,7 @@ test "staff can ring the deputy who has a question, pass them over, and see the 
     expect desk.is_visible("It's waiting for Tom to answer.")
 
     desk.click("Board")
-    home.tom.send(answering(home, id))
+    home.tom.send(home.answering(id))
     expect becomes_true(5s, () => desk.texts(css("#latest .badge")) == ["Yes"])
     expect desk.is_visible("No question is waiting for an answer.")
   })

@@ -2,7 +2,7 @@ import tasks
 import test_tabs { css }
 import server/scenarios
 import ./busy_home { busy_home }
-import ./cast { answer_of, answering, ask, invited, new_home, new_resident, signed_in }
+import ./cast { ask, invited, new_home, new_resident, signed_in }
 import ./main { play }
 import ./orders
 import ./questions
@@ -66,7 +66,7 @@ test "the table says who would answer for each resident on each subject" with te
 test "a resident changes room, and moves out once their questions are closed" with test_tabs {
   play(() => {
     home = new_home()
-    id = ask(home, :outings, "Park?")
+    id = ask(home.priya, home.edith, :outings, "Park?")
     tab = home.priya.open_tab("/residents/{home.edith.id}")
     tab.click("More for Edith")
     tab.click("Change room")
@@ -76,13 +76,14 @@ test "a resident changes room, and moves out once their questions are closed" wi
     expect home.priya.send(Server.residents.set_moved_out(home.edith.id, true)) fails e
       and e.message == "Edith still has open questions. Withdraw those first."
 
-    home.edith.send(answering(home, id))
+    home.edith.send(home.answering(id))
     tab.click("More for Edith")
     tab.click("Move out")
     tab.click("Yes, moved out")
-    expect ask(home, :outings, "Park?") fails e and e.message == "Edith has moved out."
+    expect ask(home.priya, home.edith, :outings, "Park?") fails e
+      and e.message == "Edith has moved out."
     expect home.tom.send(Server.orders.mine()).is_empty()
-    expect answer_of(home, id) is not none
+    expect home.answer_of(id) is not none
 
     tab.visit("/residents")
     expect tab.texts(css("tbody strong")) == []

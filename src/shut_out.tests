@@ -33,7 +33,7 @@ test "staff are told that a question's deputy hasn't accepted, until she does" w
     code = mailed_code("June", since)
     edith.send(setting_order(priya, edith, :visitors, [june_id, tom.id]))
     set_able(priya, edith, :visitors, false)
-    id = priya.send(Server.questions.post(edith.id, :visitors, "Vicar?", "", none, none))
+    id = ask(priya, edith, :visitors, "Vicar?")
 
     (desk, screen) = (priya.open_tab("/"), priya.open_tab("/questions/{id}"))
     expect holders(desk, "stuck") == ["With June", "Hasn't accepted their invitation"]
@@ -62,7 +62,7 @@ test "staff are told that a question's deputy hasn't accepted, until she does" w
 test "a question stays with a resident whose account is disabled, and says so" with test_tabs {
   play(() => {
     home = new_home(visitors: [:tom, :sarah])
-    id = ask(home, :visitors, "Vicar?")
+    id = ask(home.priya, home.edith, :visitors, "Vicar?")
     (desk, screen) = (home.priya.open_tab("/"), home.priya.open_tab("/questions/{id}"))
     home.priya.send(Server.people.set_disabled(home.edith.id, true))
     expect becomes_true(5s, () => holders(desk, "stuck") == ["With Edith", "Account disabled"])
@@ -79,8 +79,8 @@ test "a resident's screen gives staff the same flags as the board" with test_tab
     home = new_home()
     mabel = home.add_mabel()
     arthur = new_resident(home.priya, "Arthur")
-    mabels_id = home.ask(mabel, :spending)
-    _ = (home.ask(arthur, :spending), home.ask(home.edith, :spending))
+    mabels_id = ask(home.priya, mabel, :spending)
+    _ = (ask(home.priya, arthur, :spending), ask(home.priya, home.edith, :spending))
     home.priya.send(Server.people.set_disabled(arthur.id, true))
     desk = home.priya.open_tab("/residents/{home.edith.id}")
     expect holders(desk, "open") == ["With Edith", "Not opened yet"]
@@ -135,7 +135,7 @@ test "whoever has a question, it needs attention just when they can't sign in" w
     }
 
     code = mailed_code(name, since)
-    _ = manager.send(Server.questions.post(edith_id, :visitors, "Vicar?", "", none, none))
+    _ = ask(manager, not_signed_in(edith_id), :visitors, "Vicar?")
     id = if name == "June" { june_id } else { edith_id }
     if has_accepted {
       anonymous().send(Server.reset.set_password(code, "a-password"))

@@ -1,6 +1,6 @@
 // Notes of whom a resident chose as her deputies.
 import server/scenarios { wait }
-import ./cast { chain_of, new_home, set_able, setting_order }
+import ./cast { ask, chain_of, new_home, set_able, setting_order }
 import ./contacts { ContactDetails }
 import ./main { play }
 import ./notes
@@ -45,7 +45,7 @@ test "an order has one note at a time, which holds up no other" {
     _ = priya.send(home.noting_order(mabel, :visitors, [sarah_id]))
     expect priya.send(home.noting_order(mabel, :visitors, [home.tom.id])) fails e
       and e.message == "Another note about this is already waiting for its witness."
-    _ = priya.send(home.noting_answer(home.ask(mabel, :visitors), :yes))
+    _ = priya.send(home.noting_answer(ask(home.priya, mabel, :visitors), :yes))
     _ = priya.send(home.noting_order(mabel, :outings, [sarah_id]))
     _ = priya.send(home.noting_order(home.edith, :visitors, [sarah_id]))
     for id in home.waiting() { home.omar.send(Server.notes.confirm(id)) }

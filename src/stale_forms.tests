@@ -1,10 +1,9 @@
 // A dialog covers the screen behind it, and a second press saves. So each one that replaces a
 // record has to show for itself what somebody else has saved since it was opened.
-import calls { Edit, Seen }
+import calls { Edit }
 import test_tabs { BrowserTab, css }
 import server/scenarios { wait }
-import ./absences
-import ./cast { Home, new_home, set_able, setting_order }
+import ./cast { Home, go_away, new_home, set_able, setting_order }
 import ./contacts { ContactDetails }
 import ./main { play }
 import ./residents
@@ -51,8 +50,7 @@ fn change_elsewhere(home: Home, form: Form) {
   match form {
     :order =>
       home.ann.send(setting_order(home.ann, home.edith, :outings, [home.tom.id], "Court order 114"))
-    :absence =>
-      home.ann.send(Server.absences.start(home.tom.id, Seen.of(none), "In hospital", none))
+    :absence => go_away(home.ann, home.tom, "In hospital")
     :ability => set_able(home.ann, home.edith, :visitors, false)
     :room => _ = home.ann.send(Server.residents.change_room(home.edith.id, Edit.of("12", "Annex")))
     :contact => {

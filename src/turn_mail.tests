@@ -10,7 +10,7 @@ test "each person whom a question comes to is mailed once, with a link and nothi
     home = new_home()
     set_able(home.priya, home.edith, :outings, false)
     since = checkpoint()
-    id = ask(home, :outings, "Seaside?")
+    id = ask(home.priya, home.edith, :outings, "Seaside?")
     wait(1m)
     go_away(home.priya, home.june)
     expect mails(since, to: "Tom").is_empty()

@@ -1,7 +1,7 @@
 // The screens on which a note is read, confirmed, rejected or canceled.
 import test_tabs
 import server/scenarios { becomes_true, wait }
-import ./cast { new_home }
+import ./cast { ask, new_home }
 import ./main { play }
 import ./notes
 import ./people
@@ -14,10 +14,10 @@ test "the board lists the waiting notes, and first those that the reader is to w
   play(() => {
     home = new_home()
     mabel = home.add_mabel()
-    (priya, dog) = (home.priya, home.ask(mabel, :visitors))
+    (priya, dog) = (home.priya, ask(home.priya, mabel, :visitors, "The dog?"))
     _ = priya.send(home.noting_order(mabel, :spending, [home.sarah.id, home.tom.id]))
     _ = priya.send(Server.notes.write_answer(dog, 1, :no, "Not the dog", home.ann.id))
-    _ = priya.send(home.noting_answer(home.ask(home.edith, :outings, "The park?"), :yes))
+    _ = priya.send(home.noting_answer(ask(home.priya, home.edith, :outings, "The park?"), :yes))
     desk = home.ann.open_tab("/")
     expect read(desk, "#notes a") == [
       "Mabel's answer to “The dog?”",
@@ -46,7 +46,9 @@ test "the board lists the waiting notes, and first those that the reader is to w
 test "only the witness is offered Confirm and Reject, and only staff Cancel" with test_tabs {
   play(() => {
     home = new_home(visitors: [:tom])
-    id = home.priya.send(home.noting_answer(home.ask(home.edith, :visitors), :no, "Not the dog"))
+    id = home.priya.send(
+      home.noting_answer(ask(home.priya, home.edith, :visitors, "The dog?"), :no, "Not the dog")
+    )
     cancel = "Cancel this note"
     expect read(home.omar.open_tab("/notes/{id}"), ".note button")
       == ["Confirm that I heard this", "Reject this note", cancel]
@@ -66,7 +68,7 @@ test "a press that arrives late doesn't confirm the note that has taken its plac
   play(() => {
     home = new_home()
     mabel = home.add_mabel()
-    (priya, question_id) = (home.priya, home.ask(mabel, :outings, "The park?"))
+    (priya, question_id) = (home.priya, ask(home.priya, mabel, :outings, "The park?"))
     first_id = priya.send(home.noting_answer(question_id, :yes))
     tab = home.omar.open_tab("/")
     tab.click("Mabel's answer to “The park?”")
@@ -107,7 +109,7 @@ test "a note leaves an open board when it's a day old, though nobody has done an
   play(() => {
     home = new_home()
     mabel = home.add_mabel()
-    _ = home.priya.send(home.noting_answer(home.ask(mabel, :visitors), :no))
+    _ = home.priya.send(home.noting_answer(ask(home.priya, mabel, :visitors, "The dog?"), :no))
     wait(24h - 1m)
     desk = home.omar.open_tab("/")
     expect read(desk, "#notes a").size == 1

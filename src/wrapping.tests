@@ -3,10 +3,9 @@ import calls { Edit, Seen }
 import test_tabs { BrowserTab, css }
 import server/scenarios
 import ../share/subject { Subject }
-import ./absences
 import ./answers
 import ./cast {
-  Actor, chain_of, go_away, invited, new_contact, new_home, new_resident,
+  Actor, ask, chain_of, go_away, invited, new_contact, new_home, new_resident,
   new_resident_without_account, set_able, setting_order, today_at,
 }
 import ./contacts { ContactDetails }
@@ -44,7 +43,7 @@ test "a long link in a manager's document stays inside each card that cites it" 
     hers = edith.open_tab("/residents/{edith.id}")
     expect_inside(hers, "#subject-spending", link, widths)
 
-    id = home.ask(edith, :spending)
+    id = ask(home.priya, edith, :spending)
     his = home.tom.open_tab("/questions/{id}")
     expect_inside(his, "aside .card:has(.chain)", link, widths)
     home.tom.send(Server.answers.give(id, 1, :yes, ""))
@@ -76,7 +75,7 @@ test "a long link in a question doesn't push the other columns out of the list o
   play(() => {
     home = new_home()
     set_able(home.priya, home.edith, :spending, false)
-    id = home.ask(home.edith, :spending, Title("May we buy {link}?"))
+    id = ask(home.priya, home.edith, :spending, Title("May we buy {link}?"))
     home.tom.send(Server.answers.give(id, 1, :yes, ""))
     tab = home.edith.open_tab("/decisions")
     for width in [320, 800, 1200] {
@@ -117,14 +116,14 @@ fn wordy_home() -> WordyHome {
     }
   }
 
-  ann.send(Server.absences.start(tom.id, Seen.of(none), Note(wide(200)), today_at(500)))
+  go_away(ann, tom, Note(wide(200)), today_at(500))
   (answered, withdrawn, open, noted) = (
-    post(ann, edith, :spending),
-    post(ann, edith, :spending),
-    post(ann, edith, :spending),
-    post(ann, edith, :outings),
+    ask_at_length(ann, edith, :spending),
+    ask_at_length(ann, edith, :spending),
+    ask_at_length(ann, edith, :spending),
+    ask_at_length(ann, edith, :outings),
   )
-  _ = post(ann, mabel, :outings)
+  _ = ask_at_length(ann, mabel, :outings)
   sarah.send(Server.answers.give(answered, 1, :yes, Comment(wide(1_000))))
   ann.send(Server.questions.withdraw(withdrawn, reason))
   said = ann.send(Server.notes.write_answer(noted, 1, :no, OwnWords(wide(1_000)), witness.id))
@@ -145,9 +144,9 @@ fn wordy_home() -> WordyHome {
   WordyHome { manager, resident: edith, deputy: sarah, screens }
 }
 
-fn post(staff: Actor, resident: Actor, subject: Subject) -> Text {
+fn ask_at_length(staff: Actor, resident: Actor, subject: Subject) -> Text {
   (title, details, cost) = (Title(wide(160)), Details(wide(2_000)), Cost.units(Int.max_value()))
-  staff.send(Server.questions.post(resident.id, subject, title, details, cost, today_at(500)))
+  ask(staff, resident, subject, title, cost, today_at(500), details)
 }
 
 // A data table scrolls within its own box, so its cells aren't among these.
@@ -215,7 +214,7 @@ test "so they do in every dialog that has a name or a title" {
       expect tab.is_visible(css("dialog")) and spills(tab) == []
     }
 
-    tab.visit("/questions/{post(home.manager, home.resident, :outings)}")
+    tab.visit("/questions/{ask_at_length(home.manager, home.resident, :outings)}")
     expect spills(tab) == []
     tab.click("Write down {edith}'s answer")
     expect spills(tab) == []

@@ -3,7 +3,7 @@ import test_tabs { BrowserTab, css }
 import extra/data_table { Query }
 import server/scenarios { checkpoint, kill, start, wait }
 import ./answers
-import ./cast { chain_of, new_home, set_able, setting_order }
+import ./cast { ask, chain_of, new_home, set_able, setting_order }
 import ./decisions { Verdict }
 import ./main { play }
 import ./notes
@@ -28,7 +28,7 @@ test "an answer is written down, and is hers once its witness confirms it" {
   play(() => {
     home = new_home()
     mabel = home.add_mabel()
-    (priya, id) = (home.priya, home.ask(mabel, :visitors))
+    (priya, id) = (home.priya, ask(home.priya, mabel, :visitors, "The dog?"))
     desk = priya.open_tab("/questions/{id}")
     fill_in_answer(desk, "No", " ")
     send_for_omar(desk)
@@ -61,7 +61,7 @@ test "a note whose writer was disabled is refused, and once it's canceled she's 
   play(() => {
     home = new_home()
     mabel = home.add_mabel()
-    (question_id, earlier) = (home.ask(mabel, :visitors), home.entries(mabel))
+    (question_id, earlier) = (ask(home.priya, mabel, :visitors, "The dog?"), home.entries(mabel))
     id = home.priya.send(home.noting_answer(question_id, :yes))
     home.ann.send(Server.people.set_disabled(home.priya.id, true))
     tab = home.omar.open_tab("/notes/{id}")
@@ -78,7 +78,7 @@ test "a screen that was opened before the question left her has to be opened aga
   play(() => {
     home = new_home()
     mabel = home.add_mabel()
-    desk = home.priya.open_tab("/questions/{home.ask(mabel, :outings)}")
+    desk = home.priya.open_tab("/questions/{ask(home.priya, mabel, :outings)}")
     fill_in_answer(desk, "Yes", "Lovely")
     set_able(home.ann, mabel, :outings, false)
     wait(5s)
@@ -120,7 +120,7 @@ test "an order is written down, and its history and later receipts say who vouch
     expect home.entries(mabel)[1..] == earlier
 
     set_able(priya, mabel, :spending, false)
-    id = home.ask(mabel, :spending, "A coat?")
+    id = ask(home.priya, mabel, :spending, "A coat?")
     expect priya.send(home.noting_answer(id, :yes)) fails e and e.kind is :forbidden
     expect priya.send(home.noting_order(mabel, :spending, [])) fails e and e.kind is :forbidden
     desk.reload()
