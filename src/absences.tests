@@ -110,6 +110,28 @@ test "a disabled deputy stays away past their own return, until they're enabled 
   })
 }
 
+test "only staff read that a contact was disabled, and enabling her doesn't bring her back"
+    with test_tabs {
+  play(() => {
+    home = new_home(outings: [])
+    home.priya.send(Server.people.set_disabled(home.june.id, true))
+    (address, newest) = ("/residents/{home.edith.id}", css(".history li:first-child :is(p, q)"))
+    (desk, tab) = (home.priya.open_tab(address), home.edith.open_tab(address))
+    expect desk.texts(newest) == ["June is unreachable", "Their account was disabled"]
+    expect tab.texts(newest) == ["June is unreachable"]
+    desk.click("Mark as back: June")
+    expect desk.screen().contains("June's account is disabled, so they can't be asked.")
+
+    desk.click("People")
+    desk.click("More for June")
+    desk.click("Enable account")
+    desk.click("Board")
+    expect desk.texts(css("#away strong")) == ["June"]
+    desk.click("Mark as back: June")
+    expect becomes_true(5s, () => tab.texts(newest) == ["June can be reached again"])
+  })
+}
+
 test "a deputy sees where they stand, and says when they're away and back" with test_tabs {
   play(() => {
     home = new_home()

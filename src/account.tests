@@ -1,8 +1,8 @@
 import test_tabs { BrowserTab, open_tab }
-import server/scenarios { Reply, anonymous, checkpoint }
+import server/scenarios { anonymous, checkpoint }
 import ./cast { email_of, invited }
 import ./main { play }
-import ./reading { mailed_code }
+import ./reading { mails, read }
 
 pub fn sign_in_by_form(tab: BrowserTab, name: Str, password: Str) {
   tab.type("Email", email_of(name))
@@ -24,17 +24,17 @@ test "signing in takes the right password, which its owner can change" with scen
   })
 }
 
-fn post_join(name: Str, code: Text?) -> Reply {
-  anonymous().post_call(Server.account.join(name, email_of(name), "a-password", code))
-}
-
-test "nobody joins without the code that was mailed to their address" with scenarios {
+test "nobody joins without an invitation" with scenarios, test_tabs {
   play(() => {
-    since = checkpoint()
-    _ = post_join("ann", none)
-    code = if anyone_may_join { mailed_code("ann", since) } else { "" }
-    refusal = if anyone_may_join { "That code is wrong" } else { "You need an invitation" }
-    expect post_join("bo", code).contains(refusal)
+    (tab, since) = (open_tab("/"), checkpoint())
+    expect read(tab, "label") == ["Email", "Password"] and read(tab, "button") == ["Sign in"]
+    expect read(tab, "a") == ["Forgot your password?"]
+    expect tab.is_visible("New here? The home's staff will send you an invitation.")
+
+    joining = Server.account.join("Bo", "bo@example.com", "a-password", each(none, "", "123456"))
+    expect anonymous().post_call(joining).status() == 403
+    expect anonymous().send(joining) fails e and e.message == "You need an invitation to join."
+    expect mails(since).is_empty()
     expect anonymous().send(Server.account.sign_in("bo@example.com", "a-password")) fails _
   })
 }

@@ -59,6 +59,20 @@ test "while she can't, only the manager may, and has to say on what grounds" wit
   })
 }
 
+test "staff who aren't the manager, and a manager with no document, are each told why not" {
+  play(() => {
+    home = new_home(outings: [])
+    set_able(home.priya, home.edith, :spending, false)
+    with_document = setting_order(home.priya, home.edith, :spending, [home.sarah.id], "A letter")
+    expect home.priya.send(with_document) fails e
+      and e.message
+        == "Only the manager can change these deputies while Edith can't decide about spending."
+    expect home.ann.send(setting_order(home.ann, home.edith, :spending, [home.sarah.id])) fails e
+      and e.message == "Say which document this order comes from."
+    expect home.deputies(home.edith, :spending) == ["Tom", "Sarah"]
+  })
+}
+
 test "a new document for the same deputies is the one on later receipts" {
   play(() => {
     home = new_home()
@@ -135,6 +149,16 @@ test "a contact can't be removed while they're a deputy" {
     home = new_home()
     expect home.priya.send(Server.contacts.remove(home.edith.id, home.june.id)) fails e
       and e.message == "June is a deputy for outings, and has to be taken off that order first."
+  })
+}
+
+test "nor can one who is a deputy only for visitors" {
+  play(() => {
+    home = new_home(outings: [], visitors: [:june])
+    expect home.priya.send(Server.contacts.remove(home.edith.id, home.june.id)) fails e
+      and e.message == "June is a deputy for visitors, and has to be taken off that order first."
+    expect home.priya.send(Server.contacts.list(home.edith.id)).map(it => it.name)
+      == ["June", "Sarah", "Tom"]
   })
 }
 

@@ -1,7 +1,7 @@
 import test_tabs { css }
 import server/scenarios { becomes_true, wait }
 import ./busy_home { busy_home }
-import ./cast { Actor, ask, come_back, go_away, new_home, set_able, today_at }
+import ./cast { Actor, ask, come_back, go_away, new_home, set_able, setting_order, today_at }
 import ./main { play }
 import ./reading { read }
 
@@ -60,6 +60,32 @@ test "a question goes back by itself when an absence runs out" with test_tabs {
     sarah = home.sarah.open_tab("/")
     expect sarah.texts(css("#others .holder strong")) == ["With Tom"]
     expect becomes_true(6m, () => sarah.texts(css("#mine li a")) == ["Seaside?"])
+  })
+}
+
+test "a question that nobody can answer waits, and moves on once there's a deputy" with test_tabs {
+  play(() => {
+    home = new_home(outings: [])
+    set_able(home.priya, home.edith, :visitors, false)
+    desk = home.priya.open_tab("/ask")
+    desk.type("Resident", "Edith, room 12")
+    desk.click("Visitors")
+    expect desk.is_visible("This will have to wait")
+    desk.type("Question", "Vicar?")
+    desk.click("Post question")
+    desk.click("Vicar?")
+    expect desk.is_visible(
+      "Nobody can answer it just now. It will move on by itself as soon as somebody can."
+    )
+    expect read(home.edith.open_tab("/"), "#others :is(h2, a)")
+      == ["Being asked on your behalf", "Vicar?"]
+
+    home.ann.send(setting_order(home.ann, home.edith, :visitors, [home.tom.id], "A letter"))
+    expect becomes_true(
+      5s,
+      () => read(desk, ".trail :is(h2, p)")
+        == ["Where it has been", "Nobody could answer", "Passed to Tom"],
+    )
   })
 }
 

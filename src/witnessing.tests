@@ -104,6 +104,22 @@ test "a rejected note of an order says whom it named" with test_tabs {
   })
 }
 
+test "a note that she wants nobody says so, whether it's rejected or confirmed" with test_tabs {
+  play(() => {
+    home = new_home(outings: [], visitors: [:tom])
+    noting = home.noting_order(home.edith, :visitors, [])
+    tab = home.omar.open_tab("/notes/{home.priya.send(noting)}")
+    expect read(tab, ".note .notice h2") == ["Chose nobody"]
+    tab.click("Reject this note")
+    expect read(tab, ".history p")[0].ends_with("It chose nobody for visitors.")
+
+    tab.visit("/notes/{home.priya.send(noting)}")
+    tab.click("Confirm that I heard this")
+    expect read(tab, ".history p")[0]
+      .starts_with("There are no deputies for visitors. This order was chosen aloud by Edith.")
+  })
+}
+
 test "a note leaves an open board when it's a day old, though nobody has done anything"
     with test_tabs {
   play(() => {
