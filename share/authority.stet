@@ -11,9 +11,10 @@ pub data Stamp { by: Person, at: Moment }
 pub data Vouching { written: Stamp, witnessed: Stamp }
 
 // A record that a deputy can't be reached. With no `until`, it lasts until someone ends it.
+// `note` is the remark that was typed with it, and keeps its name because that's saved and sent.
 pub data Absence { note: Text, until: Moment?, recorded: Stamp }
 
-pub Absence is Json  // Send it through `access.absence_for`, since its note isn't for everyone.
+pub Absence is Json  // Send it through `access.absence_for`, since its remark is private.
 
 pub fn Absence.is_in_force(self, now: Moment) -> Bool {
   claim result == not (@until is some(end) and end <= now)

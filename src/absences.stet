@@ -6,7 +6,7 @@ import ../share/authority { Absence, Person }
 import ./absence_mail
 import ./access
 import ./history
-import ./rows { Event, Happening, Note }
+import ./rows { Event, Happening, Remark }
 import ./state { State }
 
 // The user's own absence, if they're away.
@@ -26,12 +26,13 @@ export query list(staff: Staff, db: State, now: Now) -> List<AwayDeputy> {
 }
 
 // `seen` is when the absence that this replaces was recorded, or none if the deputy was reachable.
+// `note` is the remark, under the name that the page sends it by.
 export mutation start(
   edit db: State,
   edit tx: Tx,
   person_id: Text,
   seen: Seen<Moment?>,
-  note: Note,
+  note: Remark,
   until: Moment?,
 ) {
   claim if succeeds {
@@ -112,12 +113,12 @@ fn save(edit db: State, edit tx: Tx, person_id: Str, absence: Absence) {
   )
 }
 
-fn tell_residents(edit db: State, edit tx: Tx, person_id: Str, what: Happening, note: Str) {
+fn tell_residents(edit db: State, edit tx: Tx, person_id: Str, what: Happening, remark: Str) {
   claim every id: Text {
     if db.contacts.row((id, person_id)) is not none { state.has_gained(old db, db, id, what) }
   }
 
-  spec event = Event { what, note, recorded: db.stamp(tx) }
+  spec event = Event { what, note: remark, recorded: db.stamp(tx) }
   resident_ids = db.residents_who_know(person_id)
   for done, resident_id in resident_ids {
     // The loop only adds this event to histories, and each resident so far has it.
@@ -128,6 +129,6 @@ fn tell_residents(edit db: State, edit tx: Tx, person_id: Str, what: Happening, 
 
     invariant every i in 0..done { state.has_gained(old db, db, resident_ids[i], what) }
 
-    history.record(edit db, edit tx, resident_id, what, note)
+    history.record(edit db, edit tx, resident_id, what, remark)
   }
 }

@@ -44,7 +44,7 @@ pub fn event(user: User, stored: Private<Event>) -> Event? {
 
   saved = try stored.read(private_rows.read_as(if is_staff(user) { stored.owner } else { user.id }))
   if saved.what is not :went_away(_, _) { return saved }
-  Event { ..saved, note: note_for(user, saved.note, saved.recorded) }
+  Event { ..saved, note: remark_for(user, saved.note, saved.recorded) }
 }
 
 // ## Contacts
@@ -75,7 +75,7 @@ pub fn own_chains(db: State, user: User, now: Moment) -> List<Chain> {
     chain.resident.id == user.id or is_named(db, user.id, chain.resident.id, chain.subject)
   }
 
-  claim every chain in result { keeps_notes(user, chain) }
+  claim every chain in result { keeps_remarks(user, chain) }
 
   if db.residents.has(user.id) {
     return Subject.all.map(subject => chain_for(user, db.chain(user.id, subject, now)))
@@ -123,26 +123,26 @@ pub fn permit_order(db: State, tx: Tx, resident_id: Str, subject: Subject) -> Or
 
 // ## Absences
 
-// Who may read the note on an absence that was recorded with this stamp. Nobody can tell which of a
-// deputy's residents it's about. This is only for claims.
+// Who may read the remark on an absence that was recorded with this stamp. Nobody can tell which of
+// a deputy's residents it's about. This is only for claims.
 pub spec fn wrote_or_is_staff(user: User, recorded: Stamp) -> Bool {
   user.id == recorded.by.id or user.role >= Role.staff.rank()
 }
 
-// Whether this has no note that the user may not read.
-pub spec fn keeps_note(user: User, sent: Absence?) -> Bool {
+// Whether this has no remark that the user may not read.
+pub spec fn keeps_remark(user: User, sent: Absence?) -> Bool {
   if sent is some(absence) and absence.note != "" { wrote_or_is_staff(user, absence.recorded) }
 }
 
-pub spec fn keeps_notes(user: User, sent: Chain) -> Bool {
-  every deputy in sent.deputies { keeps_note(user, deputy.absence) }
+pub spec fn keeps_remarks(user: User, sent: Chain) -> Bool {
+  every deputy in sent.deputies { keeps_remark(user, deputy.absence) }
 }
 
-// These four give what the user is sent of something that may have such a note. To anyone who may
-// not read the note, it's as if it had been left blank.
+// These four give what the user is sent of something that may have a remark. To anyone who may not
+// read the remark, it's as if it had been left blank.
 
-fn note_for(user: User, note: Str, recorded: Stamp) -> Text {
-  if is_staff(user) or user.id == recorded.by.id { note } else { "" }
+fn remark_for(user: User, remark: Str, recorded: Stamp) -> Text {
+  if is_staff(user) or user.id == recorded.by.id { remark } else { "" }
 }
 
 pub fn absence_for(user: User, saved: Absence?) -> Absence? {
@@ -152,11 +152,14 @@ pub fn absence_for(user: User, saved: Absence?) -> Absence? {
     else => result == saved
   }
 
-  saved.map(absence => Absence { ..absence, note: note_for(user, absence.note, absence.recorded) })
+  saved.map(absence => Absence {
+    ..absence,
+    note: remark_for(user, absence.note, absence.recorded),
+  })
 }
 
 pub fn chain_for(user: User, chain: Chain) -> Chain {
-  claim keeps_notes(user, result)
+  claim keeps_remarks(user, result)
 
   // Nothing else differs, so what they're sent leads to the same person.
   claim result == Chain { ..chain, deputies: result.deputies }
@@ -260,7 +263,7 @@ pub fn contents(db: State, user: User, id: Str) -> Contents? {
     owns_or_is_staff(user, row.resident_id)
   }
 
-  // They're this question's words and outcome as they were saved, apart from the notes on absences.
+  // They're this question's words and outcome as they were saved, apart from absences' remarks.
   claim if result is some(found) and resident_id is some(owner) {
     db.wordings.row(id) == Private(owner, found.wording) and match found.outcome {
       some(outcome) => is_outcome_for(db, user, id, owner, outcome)

@@ -226,7 +226,7 @@ test "a deputy who has been taken off the order can't tell what became of their 
   })
 }
 
-test "neither family can tell what was noted on a deputy's absence, while it lasts or afterwards"
+test "neither family can tell the remark on a deputy's absence, while it lasts or afterwards"
     with scenarios {
   set_time_limit(5m)
   (is_own, is_over) = each((false, false), (true, true))

@@ -21,7 +21,7 @@ import ./reading { mailed_code }
 import ./reset
 import ./roles { Role }
 import ./residents
-import ./rows { DeputyIds, Event, Note, Reason, Relationship, Room, UserName }
+import ./rows { DeputyIds, Event, Reason, Relationship, Remark, Room, UserName }
 
 // Someone in a scene. `Server.FILE.NAME(…)` makes the call that the page would, for them to send.
 pub data Actor { id: Text, client: TestClient }
@@ -186,7 +186,12 @@ pub fn Home.entries(self, resident: Actor) -> List<Event> {
 // ## Absences
 
 // Has `recorder` say that a deputy who was reachable no longer is.
-pub fn go_away(recorder: Actor, deputy: Actor, remark: Note = "On holiday", until: Moment? = none) {
+pub fn go_away(
+  recorder: Actor,
+  deputy: Actor,
+  remark: Remark = "On holiday",
+  until: Moment? = none,
+) {
   recorder.send(Server.absences.start(deputy.id, Seen.of(none), remark, until))
 }
 

@@ -20,7 +20,7 @@ fn repeat_once(home: Home, question_id: Str, habit: Habit, round: Int) -> Bool {
   (sarah, id) = (home.sarah, home.sarah.id)
   reply = match habit {
     :going_and_returning | :changing_an_absence =>
-      sarah.post_call(Server.absences.start(id, absence_seen(home), "Note {round}", none))
+      sarah.post_call(Server.absences.start(id, absence_seen(home), "Remark {round}", none))
     :popping_out => sarah.post_call(Server.absences.start(id, Seen.of(none), "", Clock.now() + 1s))
     :reordering => {
       deputy = if round % 2 == 0 { home.tom } else { home.june }

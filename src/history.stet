@@ -25,8 +25,8 @@ export query list(user: User, db: State, resident_id: Text, before: Text?) -> Hi
   HistoryPage { events: page.items, next: page.next }
 }
 
-// Call this in the change that it describes.
-pub fn record(edit db: State, edit tx: Tx, resident_id: Str, what: Happening, note: Str = "") {
-  event = Event { what, note, recorded: db.stamp(tx) }
+// Call this in the change that it describes. `Event` says which entries have a caption.
+pub fn record(edit db: State, edit tx: Tx, resident_id: Str, what: Happening, caption: Str = "") {
+  event = Event { what, note: caption, recorded: db.stamp(tx) }
   db.history.insert((resident_id, tx.new_id()), Private(resident_id, event))
 }

@@ -1,4 +1,6 @@
 // The row that's saved for a note of what a resident said aloud, while it waits for its witness.
+// A note always means that here. The fields `Absence.note` and `Event.note` are other things, which
+// the rest of the code calls a remark and a caption.
 import json { Json }
 import server/private_rows { Private }
 import server/store

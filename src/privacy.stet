@@ -1,6 +1,6 @@
 // Proves that what's private makes no difference to anyone who may not see it. Each proof makes a
-// call, changes a secret, makes the call again, and compares the replies or the refusals. The note
-// on an absence has a plain claim instead, on `reply_to`. Nothing runs this code.
+// call, changes a secret, makes the call again, and compares the replies or the refusals. The
+// remark on an absence has a plain claim instead, on `reply_to`. Nothing runs this code.
 import extra/data_table { Query, ServerPage }
 import server/backend { Now, Tx, User }
 import server/private_rows { Private }
@@ -58,8 +58,8 @@ fn attempt<T, E>(call: fn() -> T fails E) -> Attempt<T, E> {
 }
 
 fn reply_to(db: State, user: User, now: Now, call: Call) -> Reply {
-  // Nobody but staff and its writer is ever sent the note on an absence.
-  claim if succeeds { keeps_absence_notes(user, result) }
+  // Nobody but staff and its writer is ever sent the remark on an absence.
+  claim if succeeds { reply_keeps_remarks(user, result) }
 
   match call {
     :me => :me(account.me(user, db))
@@ -79,19 +79,21 @@ fn reply_to(db: State, user: User, now: Now, call: Call) -> Reply {
 
 // Each kind of reply is listed, so that a new one won't compile until it's said where its absences
 // are.
-spec fn keeps_absence_notes(user: User, reply: Reply) -> Bool {
+spec fn reply_keeps_remarks(user: User, reply: Reply) -> Bool {
   match reply {
-    :own_absence(absence) => access.keeps_note(user, absence)
-    :own_orders(chains) => every chain in chains { access.keeps_notes(user, chain) }
-    :resident(profile) => every chain in profile.chains { access.keeps_notes(user, chain) }
-    :contacts(listed) => every contact in listed { access.keeps_note(user, contact.absence) }
+    :own_absence(absence) => access.keeps_remark(user, absence)
+    :own_orders(chains) => every chain in chains { access.keeps_remarks(user, chain) }
+    :resident(profile) => every chain in profile.chains { access.keeps_remarks(user, chain) }
+    :contacts(listed) => every contact in listed { access.keeps_remark(user, contact.absence) }
     :history(page) => every listed in page.events {
       if listed.event.what is :went_away(_, _) and listed.event.note != "" {
         access.wrote_or_is_staff(user, listed.event.recorded)
       }
     }
-    :question(detail) => (if detail.chain is some(chain) { access.keeps_notes(user, chain) })
-      and if detail.outcome is some(:answered(answer)) { access.keeps_notes(user, answer.receipt) }
+    :question(detail) => (if detail.chain is some(chain) { access.keeps_remarks(user, chain) })
+      and if detail.outcome is some(:answered(answer)) {
+        access.keeps_remarks(user, answer.receipt)
+      }
     :me(_)
       | :changeable_orders(_)
       | :open_questions(_)
@@ -293,8 +295,8 @@ pub fn history_is_refused_alike(
   proof_only(identical(before, after))
 }
 
-// A note makes no difference to anyone but its resident and staff. The list of notes has its own
-// claim, that it has none of anyone else's.
+// A note of what a resident said makes no difference to anyone but them and staff. The list of
+// notes has its own claim, that it has none of anyone else's.
 pub fn hides_notes(
   edit db: State,
   user: User,

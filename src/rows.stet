@@ -20,7 +20,8 @@ pub type Phone = Text where it.char_count() <= 30, "Enter a number of up to 30 c
 pub type Reason = Text
   where not it.is_blank() and it.char_count() <= 500, "Give a reason of up to 500 characters."
 
-pub type Note = Text where it.char_count() <= 200, "Keep the note to 200 characters."
+// What was typed when a deputy was recorded as unreachable. Its form calls it a note.
+pub type Remark = Text where it.char_count() <= 200, "Keep the note to 200 characters."
 
 // A resident's id is their account's, if they have one, so an answer from that account is their
 // own.
@@ -49,6 +50,12 @@ pub AbsenceIndexes is store.Indexes<Text, Absence> {
 }
 
 // An entry in a resident's history. It has people's names as they were at the time.
+//
+// `note` is the entry's caption, and keeps its name because that's saved and sent. It holds:
+// - for `assessed`, the reason that staff gave;
+// - for `order_set`, the manager's document, or nothing if the resident chose the order;
+// - for `went_away`, the remark on the absence, which only staff and its writer may read.
+// For any other entry it's blank. A rejected note's words are in `what`.
 pub data Event { what: Happening, note: Text, recorded: Stamp }
 
 pub Event is Json  // Whoever may see an event is sent all that `access.event` gives.

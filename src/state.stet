@@ -43,10 +43,10 @@ pub type State {
   pub wordings: store.Table<Text, Private<Wording>> = store.Table(),
   pub outcomes: store.Table<Text, Private<Outcome>> = store.Table(),
 
-  // By the resident's id and then the event's. It's private, since it has notes on their health.
+  // By the resident's id and then the event's. It's private, since it may speak of their health.
   pub history: store.Table<(Text, Text), Private<Event>> = store.Table(),
 
-  // By the note's id. A note is only here while it waits for its witness.
+  // By the note's id. A note of what a resident said is only here while it waits for its witness.
   pub notes: store.Table<Text, SpokenNote, store.InMemory, NoteIndexes> = store.Table(),
 }
 

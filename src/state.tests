@@ -786,10 +786,10 @@ fn stamp(user_id: Str) -> Stamp {
 }
 
 fn event(
-  note: Str,
+  caption: Str,
   what: Happening = :moved_in,
   by_id: Str = "nurse",
   owner: Str = "edith",
 ) -> Private<Event> {
-  Private(owner, Event { what, note, recorded: stamp(by_id) })
+  Private(owner, Event { what, note: caption, recorded: stamp(by_id) })
 }

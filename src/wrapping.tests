@@ -14,7 +14,7 @@ import ./note_rows { OwnWords }
 import ./notes
 import ./question_rows { Comment, Cost, Details, Title }
 import ./questions
-import ./rows { DeputyIds, Note, Phone, Reason, Relationship, Room, UserName }
+import ./rows { DeputyIds, Phone, Reason, Relationship, Remark, Room, UserName }
 
 with scenarios, test_tabs
 
@@ -116,7 +116,7 @@ fn wordy_home() -> WordyHome {
     }
   }
 
-  go_away(ann, tom, Note(wide(200)), today_at(500))
+  go_away(ann, tom, Remark(wide(200)), today_at(500))
   (answered, withdrawn, open, noted) = (
     ask_at_length(ann, edith, :spending),
     ask_at_length(ann, edith, :spending),

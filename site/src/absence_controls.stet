@@ -4,7 +4,7 @@ import locale
 import widgets/dialog
 import ../../share/authority { Absence, Person }
 import ../../src/absences
-import ../../src/rows { Note }
+import ../../src/rows { Remark }
 import ./layout { Field, FormButtons }
 
 pub fn describe_absence(absence: Absence) -> Text {
@@ -16,7 +16,8 @@ pub view AbsenceButton(person: Person, absence: Absence?, is_own: Bool = false) 
   live decision = calls.deciding_on(absence?.recorded.at)
   var is_asking = false
 
-  fn start(seen: Seen<Moment?>, note: Note, until: Moment?) {
+  // The remark's field has the name that the server takes it by.
+  fn start(seen: Seen<Moment?>, note: Remark, until: Moment?) {
     await Server.absences.start(person.id, seen, note, until)
     @is_asking = false
   }

@@ -32,10 +32,11 @@ pub view HistoryList(resident_id: Text) {
 
 view EventItem(event: Event) {
   live recorded = event.recorded
+  live caption = event.note
 
   <li>
     <p>{describe(event.what, @recorded.by.name)}</p>
-    if not event.note.is_blank() { <q>{event.note}</q> }
+    if not @caption.is_blank() { <q>{@caption}</q> }
     <small class="muted">
       {locale.date_time(@recorded.at)}
       if not @recorded.by.name.is_empty() { " · {@recorded.by.name}" }

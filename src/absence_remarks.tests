@@ -1,4 +1,4 @@
-// The note on an absence is only for staff and whoever wrote it.
+// The remark on an absence is only for staff and whoever wrote it.
 import test_tabs { css }
 import server/scenarios { kill, start }
 import ./answers
@@ -79,7 +79,7 @@ test "what Tom writes about his own is for him and staff" {
   })
 }
 
-test "the form says who can read the note" {
+test "the form says who can read the remark" {
   play(() => {
     home = new_home()
     desk = home.priya.open_tab("/residents/{home.edith.id}")
