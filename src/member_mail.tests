@@ -1,9 +1,10 @@
-// The exact words of the four mails. Each has a .tests file of its own for when it's sent.
-import server/scenarios { Checkpoint }
+// The exact words of the four mails. Who is sent each, and when, is tested with its feature.
+import server/scenarios { Checkpoint, checkpoint, kill, set_peer, start, wait }
 import ./cast { ask, email_of, go_away, new_home, set_able, setting_order }
 import ./main { play }
 import ./notes
 import ./reading { from_now, mails }
+import ./questions
 
 with scenarios
 
@@ -64,5 +65,35 @@ test "a contact is mailed of an absence that staff recorded" {
       "The home has recorded that you can't be reached.\nPlease sign in and say when you're back.",
       "/",
     )
+  })
+}
+
+test "each kind of mail waits in its queue while the relay is down, and outlasts a crash" {
+  play(() => {
+    home = new_home(outings: [])
+    set_peer("smtp", :down)
+    note_id = home.priya.send(home.noting_order(home.edith, :outings, [home.tom.id]))
+    home.omar.send(Server.notes.confirm(note_id))
+    set_able(home.priya, home.edith, :spending, false)
+    home.ann.send(setting_order(home.ann, home.edith, :spending, [home.sarah.id], "A letter"))
+    set_able(home.priya, home.edith, :spending, true)
+    _ = ask(home.priya, home.edith, :outings)
+    go_away(home.priya, home.tom)
+
+    // This one has nothing left to say by the time that it can be sent.
+    home.priya.send(Server.questions.withdraw(ask(home.priya, home.edith, :visitors), "Ill"))
+
+    wait(1m)
+    kill()
+    set_peer("smtp", :ok)
+    since = checkpoint()
+    start([])
+    wait(20m)
+    expect mails(since).map(it => it.header("subject")).sorted() == [
+      "A question is waiting for your answer",
+      "Please check your deputies",
+      "Something that you said has been recorded",
+      "You've been recorded as unreachable",
+    ]
   })
 }

@@ -1,12 +1,9 @@
-// The email that tells a resident that something they said now counts as theirs. Mail isn't
-// private, so it has only a link.
+// The email that tells a resident that something they said now counts as theirs.
 import json { Json }
 import server/jobs
 import server/saved_state { Tx }
-import ./mail_settings
-import ./member_mail
+import ./member_mail { Letter }
 import ./note_rows { SpokenNote }
-import ./state { database }
 
 data ConfirmedNote { resident_id: Text, question_id: Text? }  // An order's has no question.
 
@@ -27,23 +24,16 @@ pub fn queue(edit tx: Tx, note: SpokenNote) {
   })
 }
 
-// Sends the queued mails until the server stops. account_mail.stet logs what's wrong with the
-// settings.
-pub fn send_queued() {
-  (mailer, site_url) = (mail_settings.mailer(), mail_settings.site_url()) catch _ { return }
-  NoteMails {}.run_calls(database, :one_peer, job => send(mailer, site_url, job.value))
-}
+pub fn send_queued() { member_mail.send_queued(NoteMails {}, write) }
 
-fn send(mailer: mail_settings.Mailer, site_url: Href, note: ConfirmedNote) {
-  link: Href = match note.question_id {
-    some(id) => "{site_url}/questions/{id}"
-    none => "{site_url}/residents/{note.resident_id}"
+fn write(note: ConfirmedNote, site_url: Href) -> Letter? {
+  Letter {
+    member_id: note.resident_id,
+    subject: "Something that you said has been recorded",
+    words: "Staff have recorded something that you said. To read it, open this link and sign in.",
+    link: match note.question_id {
+      some(id) => "{site_url}/questions/{id}"
+      none => "{site_url}/residents/{note.resident_id}"
+    },
   }
-
-  member_mail.send(
-    mailer,
-    note.resident_id,
-    "Something that you said has been recorded",
-    "Staff have recorded something that you said. To read it, open this link and sign in.\n\n{link}\n",
-  )
 }

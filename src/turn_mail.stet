@@ -1,10 +1,8 @@
-// The email that tells someone a question has come to them. Mail isn't private, so it has only a
-// link.
+// The email that tells someone a question has come to them.
 import json { Json }
 import server/jobs
 import server/saved_state { Tx }
-import ./mail_settings
-import ./member_mail
+import ./member_mail { Letter }
 import ./state { database, State }
 
 data NewTurn { question_id: Text, number: Int }
@@ -28,23 +26,16 @@ pub fn queue(before: State, after: State, edit tx: Tx) {
   }
 }
 
-// Sends the queued mails until the server stops. account_mail.stet logs what's wrong with the
-// settings.
-pub fn send_queued() {
-  (mailer, site_url) = (mail_settings.mailer(), mail_settings.site_url()) catch _ { return }
-  TurnMails {}.run_calls(database, :one_peer, job => send(mailer, site_url, job.value))
-}
+pub fn send_queued() { member_mail.send_queued(TurnMails {}, write) }
 
-// If this fails, it's called again later, by when the question may have moved on.
-fn send(mailer: mail_settings.Mailer, site_url: Href, turn: NewTurn) {
-  question = database.state().questions.get(turn.question_id) else return
-  if question.status is not :open or question.turns.size != turn.number { return }
-  holder = question.turns.last()?.holder else return
-  link: Href = "{site_url}/questions/{turn.question_id}"
-  member_mail.send(
-    mailer,
-    holder.id,
-    "A question is waiting for your answer",
-    "The home has a question for you. To read and answer it, open this link and sign in.\n\n{link}\n",
-  )
+// The question may have moved on since this was queued.
+fn write(turn: NewTurn, site_url: Href) -> Letter? {
+  question = try database.state().questions.get(turn.question_id)
+  if question.status is not :open or question.turns.size != turn.number { return none }
+  Letter {
+    member_id: (try question.turns.last()?.holder).id,
+    subject: "A question is waiting for your answer",
+    words: "The home has a question for you. To read and answer it, open this link and sign in.",
+    link: "{site_url}/questions/{turn.question_id}",
+  }
 }
