@@ -5,7 +5,7 @@ import widgets/dialog
 import ../../share/authority { Absence, Person }
 import ../../src/absences
 import ../../src/rows { Remark }
-import ./layout { Field, FormButtons }
+import ./form_parts { Field, FormButtons }
 
 pub fn describe_absence(absence: Absence) -> Text {
   until = absence.until else return "Unreachable"

@@ -8,6 +8,7 @@ import ../../src/contacts
 import ../../src/people
 import ../../src/questions { Detail, Summary }
 import ./absence_controls { AbsenceButton }
+import ./form_parts { ChoiceTiles }
 import ./obstacles { ObstacleBadge, obstacle_to }
 
 // How far this person had got with answering. The error page replaces a deputy's screen while the
@@ -95,17 +96,6 @@ view AnswerForm(id: Text, turn: Int, for_whom: Text?, edit comment: Text) {
       <button class="primary">"Send answer"</button>
     </footer>
   </form>
-}
-
-pub view ChoiceTiles(label: Str) {
-  <fieldset class="tiles" name="choice" aria-label={label}>
-    <label>
-      <input type="radio" name="choice" value="yes" required/><Icon name={icons.thumbs_up}/>"Yes"
-    </label>
-    <label>
-      <input type="radio" name="choice" value="no" required/><Icon name={icons.thumbs_down}/>"No"
-    </label>
-  </fieldset>
 }
 
 view NotYours(detail: Detail, was_mine: Bool, is_staff: Bool, has_note: Bool) {

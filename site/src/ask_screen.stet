@@ -5,7 +5,8 @@ import ../../share/subject { Subject }
 import ../../src/questions
 import ../../src/residents
 import ./chain_view { ChainView }
-import ./layout { Field, Shell }
+import ./form_parts { Field }
+import ./layout { Shell }
 import ./subjects { SubjectIcon }
 
 view AskScreen(edit resident: Text = "") at "/ask" in Shell {

@@ -7,7 +7,8 @@ import ./board_asides { AwayDeputies, LatestDecisions }
 import ./note_list { NoteList }
 import ./obstacles { obstacle_to }
 import ./orders_to_check { OrdersToCheck }
-import ./question_list { QuestionList, is_overdue }
+import ./overdue { is_overdue }
+import ./question_list { QuestionList }
 
 pub view Board(open: [Summary], notes: [ListedNote]) {
   live accounts = Server.people.shut_out()

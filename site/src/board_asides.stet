@@ -4,7 +4,7 @@ import widgets/relative_time { RelativeTime }
 import ../../src/absences
 import ../../src/decisions
 import ./absence_controls { AbsenceButton, describe_absence }
-import ./decisions_screen { VerdictBadge }
+import ./verdict_badge { VerdictBadge }
 
 // A question leaves the board as soon as it's answered, so this is where staff learn the answer.
 pub view LatestDecisions() {

@@ -3,7 +3,7 @@ import editing { Draft }
 import widgets/dialog
 import ../../src/capacity { Ability }
 import ../../src/residents { Profile }
-import ./layout { FormButtons }
+import ./form_parts { FormButtons }
 
 pub view CapacityDialog(resident: Profile, on.close) {
   live saved =

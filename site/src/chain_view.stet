@@ -1,9 +1,9 @@
 // Draws who may answer as a line of people, from the resident down through their deputies.
 import icons { Icon }
 import locale
-import ../../share/authority { Chain, Deputy, Naming, Stamp, Vouching }
-import ../../share/subject { Subject }
+import ../../share/authority { Chain, Deputy, Stamp }
 import ./absence_controls { describe_absence }
+import ./order_words { describe_naming }
 
 // `is_past` is for a receipt.
 pub view ChainView(chain: Chain, is_past: Bool = false) {
@@ -80,29 +80,3 @@ view Recorded(stamp: Stamp, with_time: Bool) {
 
   <small>"Recorded by {stamp.by.name}, {@when}"</small>
 }
-
-pub fn describe_order(subject: Subject, names: [Text]) -> Text {
-  match names {
-    [] => "There are no deputies for {subject.name}"
-    [only] => "The deputy for {subject.name} is {only}"
-    else => "The deputies for {subject.name} are {names.join(", then ")}"
-  }
-}
-
-pub fn describe_naming(named: Naming) -> Text {
-  if named.spoken is some(spoken) {
-    return "This order was chosen aloud by {named.recorded.by.name}. {describe_vouching(spoken)}"
-  }
-
-  who_and_day = "{named.recorded.by.name} on {locale.moment_date(named.recorded.at)}"
-  match named.grounds {
-    some(grounds) => "This order was entered by {who_and_day}, from “{grounds}”."
-    none => "This order was chosen by {who_and_day}."
-  }
-}
-
-pub fn describe_vouching(spoken: Vouching) -> Text {
-  "It was written down by {who_and_when(spoken.written)}, and witnessed by {who_and_when(spoken.witnessed)}."
-}
-
-fn who_and_when(stamp: Stamp) -> Text { "{stamp.by.name} on {locale.date_time(stamp.at)}" }

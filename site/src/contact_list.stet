@@ -7,7 +7,7 @@ import widgets/menus
 import ../../share/authority { Person }
 import ../../src/contacts { ListedContact }
 import ./absence_controls { AbsenceButton, describe_absence }
-import ./layout { Field, FormButtons }
+import ./form_parts { Field, FormButtons }
 
 pub view ContactList(resident_id: Text, trusted: [ListedContact], may_change: Bool) {
   var is_adding = false

@@ -4,16 +4,11 @@ import extra/data_table { DataTable, FilterOption, Query }
 import ../../share/subject { Subject }
 import ../../src/decisions { Decision, Verdict }
 import ./layout { Shell }
-
-table label_of(verdict: Verdict) -> Str {
-  :yes       => "Yes"
-  :no        => "No"
-  :withdrawn => "Withdrawn"
-}
+import ./verdict_badge { VerdictBadge, verdict_label }
 
 fn columns() -> List<data_table.Column> {
   subjects = Subject.all.map(it => FilterOption { value: it.name, label: it.label })
-  verdicts = Verdict.all.map(it => FilterOption { value: it.name, label: label_of(it) })
+  verdicts = Verdict.all.map(it => FilterOption { value: it.name, label: verdict_label(it) })
   [
     data_table.column("title", "Question", sortable: false),
     data_table.column("resident", "Resident", sortable: false),
@@ -78,10 +73,4 @@ view Cell(decision: Decision, field: Str) {
     </span>
     else => "{locale.date_time(decision.closed)}"
   }
-}
-
-pub view VerdictBadge(verdict: Verdict) {
-  <span class="badge" class.success={verdict is :yes} class.danger={verdict is :no}>
-    {label_of(verdict)}
-  </span>
 }

@@ -1,9 +1,8 @@
 // The earlier answers that are shown beside an open question.
 import locale
 import ../../src/earlier_answers { EarlierAnswer, Spending }
-import ../../src/question_rows { Cost }
-import ./decisions_screen { VerdictBadge }
-import ./question_list { pounds }
+import ./money { pence_as_pounds, pounds }
+import ./verdict_badge { VerdictBadge }
 
 pub view EarlierCard(question_id: Text) {
   live found = Server.earlier_answers.beside(question_id)
@@ -48,10 +47,4 @@ view Totals(spending: Spending) {
       <p>"With this one: " <strong>{pence_as_pounds(total)}</strong></p>
     }
   </div>
-}
-
-// `locale` can't show a sum that's too large for a Decimal, so that's written in plain digits.
-fn pence_as_pounds(pence: i128) -> Text {
-  units = Int.of(pence) else return "£{pence / 100}.{Int(pence % 100).zero_pad(2)}"
-  pounds(Cost.units(units))
 }

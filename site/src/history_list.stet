@@ -5,7 +5,7 @@ import ../../share/subject { Subject }
 import ../../src/history
 import ../../src/note_rows { Saying }
 import ../../src/rows { Event, Happening }
-import ./chain_view { describe_naming, describe_order }
+import ./order_words { describe_naming, describe_order, in_order }
 
 pub view HistoryList(resident_id: Text) {
   var before: Text? = none
@@ -72,8 +72,7 @@ fn describe(what: Happening, author: Str) -> Text {
 fn describe_saying(subject: Subject, saying: Saying) -> Text {
   match saying {
     :answer(_, title, choice, words) => "It answered “{title}” with {choice.name}: “{words}”"
-    :order([]) => "It chose nobody for {subject.name}."
-    :order(names) => "It chose {names.join(", then ")} for {subject.name}."
+    :order(names) => "It chose {in_order(names)} for {subject.name}."
   }
 }
 

@@ -1,4 +1,4 @@
-// The frames that go around the screens, and the parts of a form that they share.
+// The frames that go around the screens.
 import avatar { Avatar }
 import icons { Icon }
 import router
@@ -96,21 +96,4 @@ pub view Welcome(children: view()) {
     </div>
     <div class="card stack">children()</div>
   </main>
-}
-
-// An input and its label. If what's typed is refused, Stet puts the reason after the label, inside
-// the div.
-pub view Field(label: Str, hint: Str = "", ...input) {
-  <div>
-    <label>{label} <input .../></label>
-    if not hint.is_empty() { <small class="muted">{hint}</small> }
-  </div>
-}
-
-// The buttons at the foot of a form in a dialog.
-pub view FormButtons(submit: Str, on.cancel) {
-  <footer>
-    <button class="primary">{submit}</button>
-    <button type="button" on.click={on.cancel()}>"Cancel"</button>
-  </footer>
 }

@@ -6,9 +6,8 @@ import ../../src/contacts { ListedContact }
 import ../../src/notes
 import ../../src/people
 import ../../src/questions { Detail }
-import ./answer_panel { ChoiceTiles }
-import ./layout { FormButtons }
-import ./order_dialog { DeputyPicker, picked_ids }
+import ./deputy_picker { DeputyPicker, picked_ids }
+import ./form_parts { ChoiceTiles, FormButtons }
 
 pub view AnswerWriter(detail: Detail, has_note: Bool) {
   live resident = detail.summary.resident

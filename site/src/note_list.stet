@@ -2,6 +2,7 @@
 import widgets/relative_time { RelativeTime }
 import ../../share/authority { Chain }
 import ../../src/notes { ListedNote }
+import ./order_words { in_order }
 import ./subjects { SubjectIcon }
 
 pub fn note_on_question(id: Str, waiting: [ListedNote]) -> ListedNote? {
@@ -26,8 +27,7 @@ pub fn title_of(note: ListedNote) -> Text {
 pub fn gist_of(note: ListedNote) -> Text {
   match note.saying {
     :answer(_, _, choice, _) => "Said {choice.name}"
-    :order([]) => "Chose nobody"
-    :order(names) => "Chose {names.join(", then ")}"
+    :order(names) => "Chose {in_order(names)}"
   }
 }
 

@@ -39,12 +39,12 @@ view NoteScreen(id: Text) at "/notes/{id}" in Shell {
   }
 }
 
-type Verdict = confirm | reject | cancel
+type NoteAction = confirm | reject | cancel
 
 view NoteButtons(note: ListedNote) {
-  fn decide(verdict: Verdict) {
+  fn decide(chosen: NoteAction) {
     next = address_of_topic(note)
-    match verdict {
+    match chosen {
       :confirm => await Server.notes.confirm(note.id)
       :reject => await Server.notes.reject(note.id)
       :cancel => await Server.notes.cancel(note.id)

@@ -1,14 +1,13 @@
 // The form in which a resident, or the manager for them, puts their deputies in order.
 import calls { Seen }
-import icons { Icon }
-import extra/sortable { Sortable }
 import widgets/dialog
 import ../../share/authority { Chain, Naming }
 import ../../src/contacts { ListedContact }
 import ../../src/orders
-import ../../src/rows { DeputyIds, Reason }
-import ./chain_view { describe_naming }
-import ./layout { Field, FormButtons }
+import ../../src/rows { Reason }
+import ./deputy_picker { DeputyPicker, picked_ids }
+import ./form_parts { Field, FormButtons }
+import ./order_words { deputy_names, describe_naming, in_order }
 
 pub view OrderDialog(chain: Chain, trusted: [ListedContact], on.close) {
   live decision = calls.deciding_on(chain.named)
@@ -42,66 +41,11 @@ pub view OrderDialog(chain: Chain, trusted: [ListedContact], on.close) {
   </dialog.Dialog>
 }
 
-pub view DeputyPicker(edit ids: List<Text>, trusted: [ListedContact]) {
-  live picked = picked_ids(@ids, trusted)
-  live chosen = @picked.filter_map(id => trusted.first_where(contact => contact.id == id))
-  live others = trusted.filter(contact => not @ids.has(contact.id))
-
-  if @chosen.is_empty() { <p class="empty">"Nobody has been chosen."</p> }
-  <Sortable
-    class="order"
-    items={@chosen}
-    id={contact => contact.id}
-    name={contact => contact.name}
-    label="Deputies, in order"
-    on.move={value.apply(edit @ids, id => id)}
-  >
-    view row(contact) {
-      if @picked.find(contact.id) is some(place) { <span class="place">"{place + 1}"</span> }
-      <span class="who">
-        <strong>{contact.name}</strong>
-        <small class="muted">{contact.details.relationship}</small>
-      </span>
-      <button
-        type="button"
-        class="ghost small"
-        aria-label="Remove {contact.name}"
-        on.click={@ids.retain(id => id != contact.id)}
-      >
-        "Remove"
-      </button>
-    }
-  </Sortable>
-  <div class="row">
-    for contact in @others {
-      <button
-        type="button"
-        class="small has-name"
-        on.click={if not @ids.has(contact.id) { @ids.push(contact.id) }}
-      >
-        <Icon name={icons.plus}/>
-        "Add {contact.name}"
-      </button>
-    }
-  </div>
-  <p class="muted">"To choose someone who isn't here, have staff add them as a contact."</p>
-}
-
-// Those whom the picker shows and numbers, and who are saved. Someone may have been removed as a
-// contact since they were picked.
-pub fn picked_ids(ids: [Text], trusted: [ListedContact]) -> DeputyIds {
-  DeputyIds.of(ids.filter(id => trusted.any(it => it.id == id))) else panic("each is added once")
-}
-
 view NewerOrder(chain: Chain) {
-  live names = chain.deputies.map(deputy => deputy.person.name).join(", then ")
-
   <div class="notice attention" role="alert">
     <p>
       "Since you opened this, the order has been saved as: "
-      <strong>
-        if @names.is_empty() { "nobody" } else { "{@names}" }
-      </strong>
+      <strong>{in_order(deputy_names(chain))}</strong>
       ". Saving yours will replace it."
     </p>
     if chain.named is some(named) { <small>{describe_naming(named)}</small> }

@@ -1,11 +1,11 @@
 // Tells a resident of an order that a manager entered for them, until they keep it or replace it.
 import calls
-import locale
 import ../../share/authority { Chain }
 import ../../src/contacts
 import ../../src/orders
 import ../../src/rows { DeputyIds }
 import ./order_dialog { OrderDialog }
+import ./order_words { WhoEntered, deputy_names, in_order }
 
 pub view OrderNotice(chain: Chain) {
   live subject = chain.subject.name
@@ -36,19 +36,11 @@ pub view OrderNotice(chain: Chain) {
   }
 }
 
-pub view WhoEntered(chain: Chain) {
-  if chain.named is some(named) and named.grounds is some(grounds) {
-    <p>
-      "This was entered by {named.recorded.by.name} on {locale.date_time(named.recorded.at)}, from “{grounds}”."
-    </p>
-  }
-}
-
 fn describe_deputies(chain: Chain) -> Text {
-  names = chain.deputies.map(deputy => deputy.person.name)
+  names = deputy_names(chain)
   match names {
     [] => "You have no deputy."
     [only] => "Your deputy is {only}."
-    else => "Your deputies are {names.join(", then ")}."
+    else => "Your deputies are {in_order(names)}."
   }
 }

@@ -4,10 +4,9 @@ import ../../share/authority { Chain }
 import ../../src/notes { ListedNote }
 import ../../src/orders
 import ../../src/people { ShutOut }
-import ./chain_view { describe_order }
 import ./note_forms { OrderWriter }
 import ./note_list { WaitingLink, note_on_order }
-import ./order_notice { WhoEntered }
+import ./order_words { WhoEntered, deputy_names, describe_order }
 
 pub view OrdersToCheck(shut_out: [ShutOut], notes: [ListedNote]) {
   live due = Server.orders.to_check()
@@ -24,11 +23,9 @@ pub view OrdersToCheck(shut_out: [ShutOut], notes: [ListedNote]) {
 }
 
 view OrderToCheck(chain: Chain, note: ListedNote?) {
-  live names = chain.deputies.map(deputy => deputy.person.name)
-
   <div class="notice attention order-notice">
     <h3>"Check with " <a href="/residents/{chain.resident.id}">{chain.resident.name}</a></h3>
-    <p><strong>"{describe_order(chain.subject, @names)}."</strong></p>
+    <p><strong>"{describe_order(chain.subject, deputy_names(chain))}."</strong></p>
     <WhoEntered chain={chain}/>
     if note is some(waiting) { <WaitingLink note={waiting}/> }
     <OrderWriter chain={chain} has_note={note is not none}/>

@@ -3,7 +3,8 @@ import icons { Icon }
 import locale
 import ../../share/receipt_words
 import ../../src/question_rows { Answer, Outcome }
-import ./chain_view { ChainView, describe_vouching }
+import ./chain_view { ChainView }
+import ./order_words { describe_vouching }
 
 pub view OutcomeView(outcome: Outcome) {
   match outcome {

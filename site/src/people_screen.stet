@@ -8,7 +8,8 @@ import widgets/toasts
 import ../../src/account
 import ../../src/people { Account }
 import ../../src/roles { Role }
-import ./layout { Field, FormButtons, Shell }
+import ./form_parts { Field, FormButtons }
+import ./layout { Shell }
 
 data Row { id: Text, name: Text, email: Text, part: Text, status: Text }
 

@@ -3,27 +3,12 @@ import locale
 import widgets/relative_time { RelativeTime }
 import ../../src/notes { ListedNote }
 import ../../src/people { Obstacle, ShutOut }
-import ../../src/question_rows { Cost }
 import ../../src/questions { Summary }
+import ./money { pounds }
 import ./note_list { note_on_question, waiting_for }
 import ./obstacles { ObstacleBadge, obstacle_to }
+import ./overdue { is_overdue }
 import ./subjects { SubjectIcon }
-
-// The time, to within half a minute, for saying what's overdue.
-var now = Clock.now()
-
-task keep_time {
-  loop {
-    await sleep(30s)
-    @now = Clock.now()
-  }
-}
-
-pub fn is_overdue(question: Summary) -> Bool {
-  question.wording.needed_by is some(time) and time <= @now
-}
-
-pub fn pounds(cost: Cost) -> Text { locale.money(cost, "GBP") }
 
 pub view QuestionList(questions: [Summary], notes: [ListedNote] = [], shut_out: [ShutOut] = []) {
   <ul class="questions">

@@ -8,11 +8,13 @@ import ../../src/questions { Summary }
 import ./answer_panel { AnswerPanel }
 import ./chain_view { ChainView }
 import ./earlier_card { EarlierCard }
-import ./layout { Field, FormButtons, Shell }
+import ./form_parts { Field, FormButtons }
+import ./layout { Shell }
+import ./money { pounds }
 import ./note_forms { AnswerWriter }
 import ./note_list { NoteList, note_on_question }
 import ./outcome_view { OutcomeView, Receipt }
-import ./question_list { is_overdue, pounds }
+import ./overdue { is_overdue }
 import ./subjects { SubjectIcon }
 
 view QuestionScreen(id: Text) at "/questions/{id}" in Shell {

@@ -4,7 +4,7 @@ import icons { Icon }
 import widgets/dialog
 import widgets/menus
 import ../../src/residents { Profile }
-import ./layout { Field, FormButtons }
+import ./form_parts { Field, FormButtons }
 
 pub view ResidentMenu(resident: Profile) {
   var is_changing_room = false

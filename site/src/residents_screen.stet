@@ -8,7 +8,8 @@ import ../../share/authority { Chain }
 import ../../share/receipt_words { ordinal }
 import ../../share/subject { Subject }
 import ../../src/residents
-import ./layout { Field, FormButtons, Shell }
+import ./form_parts { Field, FormButtons }
+import ./layout { Shell }
 
 data Row { id: Text, name: Text, room: Text }
 

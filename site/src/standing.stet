@@ -3,6 +3,7 @@ import ../../share/authority { Absence, Chain, Person }
 import ../../share/receipt_words { ordinal }
 import ../../src/account { Me }
 import ./absence_controls { AbsenceButton, describe_absence }
+import ./order_words { deputy_names, in_order }
 import ./subjects { SubjectIcon }
 
 pub view Standing(me: Me, chains: [Chain], absence: Absence?) {
@@ -58,7 +59,7 @@ view Place(me: Me, chain: Chain) {
         }
       </strong>
       <span class="who-answers">{who_answers(chain, me.id)}</span>
-      <small class="muted">{describe_order(chain, me.id)}</small>
+      <small class="muted">{describe_my_part(chain, me.id)}</small>
     </div>
   </li>
 }
@@ -68,11 +69,11 @@ fn who_answers(chain: Chain, my_id: Str) -> Text {
   if speaker.id == my_id { "You answer" } else { "{speaker.name} answers" }
 }
 
-fn describe_order(chain: Chain, my_id: Str) -> Text {
+fn describe_my_part(chain: Chain, my_id: Str) -> Text {
   if chain.deputies.find_where(deputy => deputy.person.id == my_id) is some(place) {
     return "You're the {ordinal(place + 1)} deputy"
   }
 
   if chain.deputies.is_empty() { return "You have no deputy for this" }
-  "Your deputies: {chain.deputies.map(deputy => deputy.person.name).join(", then ")}"
+  "Your deputies: {in_order(deputy_names(chain))}"
 }
