@@ -64,7 +64,6 @@ button.has-name { max-width: 100%; height: auto; white-space: normal }
 .sign-in-again[open] { display: grid; gap: 1rem }
 .sign-in-again > .row { order: -1 }
 .sign-in-again::backdrop { background: var(--background) }
-fieldset[name=code] { display: contents }
 
 /* A line of events down the page, as in a history. */
 .timeline { display: grid; margin: 0; padding: 0; list-style: none }

@@ -133,7 +133,7 @@ fn pence_agreed(found: EarlierAnswer?, now: Moment) -> i128 {
   if answer.choice is :yes and now - answer.given.at < total_period { cost.units } else { 0 }
 }
 
-// The rest is the ticket's rules, for the claims. It shares no code with the above, apart from
+// The rest states NOTES.md's rule 14, for the claims. It shares no code with the above, apart from
 // `access.contents`, which has claims of its own.
 
 spec fn all_ids(db: State) -> List<Text> { db.questions.entries().map(row => row.0) }

@@ -13,13 +13,12 @@ import server/password_reset
 import ../share/authority { Person }
 import ./absences
 import ./access
-import ./account { UserName }
 import ./account_mail
-import ./roles
 import ./roles { Role }
+import ./rows { UserName }
 import ./state { database, State }
 
-// If the role went to whoever joined first, a stranger could take over a new server. If no admin
+// Nobody can be invited until there's an admin, so the first comes from the settings. If no admin
 // can sign in, a new ADMIN_EMAIL adds another, who can then disable the old ones.
 pub fn add_first_admin() {
   name = UserName.of("{settings.text("ADMIN_NAME") else ""}") else "The manager"

@@ -47,7 +47,6 @@ pub fn add(edit router: backend.Router) {
   reset.add_routes(edit router)
   residents.add_routes(edit router)
   backend.add_sign_out(edit router, database)
-  router.background(() => account_mail.send_codes(database))
   router.background(() => account_mail.send_links(database))
   router.background(() => turn_mail.send_queued())
   router.background(() => order_mail.send_queued())

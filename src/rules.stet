@@ -1,5 +1,5 @@
-// What each of the rules in `State.rules` tests. Each is given the State before and after a change,
-// and returns whether that change is allowed.
+// What the rules in `State.rules` test, apart from those in history_rules.stet and note_rules.stet.
+// Each is given the State before and after a change, and returns whether that change is allowed.
 part of state
 
 fn is_by_staff(tx: Tx) -> Bool { tx.role >= Role.staff.rank() }

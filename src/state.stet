@@ -1,5 +1,6 @@
 // What the server saves. Rows are held in memory, and each change is synced to a log on disk before
-// the reply is sent. rules.stet has the rules that every change has to follow.
+// the reply is sent. `State.rules` lists the rules that every change has to follow, and
+// rules.stet, history_rules.stet and note_rules.stet say what each tests.
 part chains
 part handover
 part history_rules
