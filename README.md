@@ -1,11 +1,60 @@
 # Speaking for a Resident
 
-A care home's decision board. Residents name deputies, in a fallback order, for spending, outings and visitors. Staff record who can't decide and who can't be reached. When staff post a question, it goes to the one person who may answer it, and moves by itself when that changes. Each answer is kept with a receipt that says why that person had authority. An open question shows the latest answers on its subject, and for spending, what has been agreed in the last 30 days. A resident who uses no screen speaks for themselves: one member of staff writes down what they say, and it counts once another confirms having heard it. NOTES.md has the rules.
+This is a web app for a care home. It works out who may answer for a resident when a decision is needed about spending, outings or visitors.
 
-## Starting it
-    ADMIN_NAME="Ann Reed" ADMIN_EMAIL=ann@example.com ADMIN_PASSWORD=a-long-password stet run --watch
+A resident answers for themselves whenever they can. For the times when they can't, they name *deputies* for each subject, in the *order* in which they're to be asked. Staff record who can't decide and which deputies can't be reached. When staff post a question, it goes to the one person who may answer it, and moves by itself when that changes. Each answer is kept with a *receipt*, which says why that person had authority.
 
-Open http://127.0.0.1:8081 and sign in as that manager. Add a resident, and then their contacts. Each who has an address is invited by email, and `stet run` prints those mails, so open their links in another browser profile. The server starts without those settings too, but then nobody can sign in. `stet test` runs the tests. Both commands need Node 22.15 or later.
+A resident doesn't need to use a screen. One member of staff can write a *note* of what they say, and it counts once another confirms having heard it. SPEC.md is the owner's brief, and NOTES.md has the rules in full.
+
+## Try it
+In this example, Edith can't decide about spending and her first deputy is away, so her second deputy answers. You need Stet, and Node 22.15 or later. Start the server in this folder, and wait until it prints `ready 8080`:
+
+    ADMIN_NAME="Ann Reed" ADMIN_EMAIL=ann@example.com ADMIN_PASSWORD=a-long-password stet run
+
+Those settings add the first manager, and without them nobody could sign in. The server prints each mail instead of sending it. It saves everything in the folder data/, so to start the example again, stop the server and delete that.
+
+1. Open http://127.0.0.1:8080, and sign in as `ann@example.com` with the password `a-long-password`.
+2. Choose **Residents** and then **Add a resident**. Enter the name `Edith` and the room `12`, leave the email blank, and press **Add with no account**. Edith's screen opens.
+3. Press **Add a contact**. Enter the name `Tom`, the relationship `Son` and the email `tom@example.com`, and press **Add contact**. Do the same for `Sarah`, `Daughter` and `sarah@example.com`.
+4. Press **Record ability to decide**. Switch Spending off, enter the reason `Assessed today`, and press **Record**.
+5. On the Spending card, press **Choose deputies**, then **Add Tom**, and then **Add Sarah**. Ann is choosing for Edith, so she has to name a document. Enter `Power of attorney`, and press **Save order**.
+6. Beside Tom, under "Trusted contacts", press **Mark unreachable** and then **Record**.
+7. Press **Ask a question**, and choose **Spending**. The screen says "This will go to Sarah". Enter the question `May we buy Edith a winter coat?`, and press **Post question**.
+8. Search what the server has printed for `to "sarah@example.com"`. The first match is her invitation, and its link is on the next line, between the quotes. Open that in a private window, so that Ann stays signed in. Enter the password `another-long-password`, press **Set password** and then **Sign in with it**, and sign in as `sarah@example.com`.
+9. The question is on Sarah's first screen. Open it, choose **Yes**, and press **Send answer**.
+
+The receipt appears with her answer, and Ann can open it from **Decisions**. It begins:
+
+> Edith was recorded as unable to decide about spending. Sarah was the second deputy, and Tom, who was ahead, was unreachable.
+
+## Finding your way
+The server is in src/, the page is in site/src/, and share/ has the code that both use.
+- share/authority.stet works out who may answer. Start there.
+- src/state.stet has the tables, and lists the rules that every change has to pass. src/rules.stet, src/history_rules.stet and src/note_rules.stet say what each of those tests. src/handover.stet moves questions, and src/lapses.stet removes notes that have lapsed.
+- src/access.stet says who may see and do what. It lists its parts, which are in src/access/.
+- Most other files in src/ export the queries and mutations that the screens call. src/member_mail.stet sends the mail about questions, orders, notes and absences.
+- The .tests files are the tests. Their scenes get their people from src/cast.tests, and read screens and mail with src/reading.tests.
+- package.stet limits what the server and the page can access.
+
+`stet test` runs the tests, and `stet prove` proves the claims. `stet run --watch` takes each edit as you make it, and serves the page on port 8081. After changing a saved type, run `stet accept`.
+
+The page uses Stet's data table, sortable list, dialogs, menus, toasts, avatars and relative times. It leaves out the combobox, since a home has few enough residents and staff for a plain select and a resident has few enough contacts for buttons, and tabs, since a resident's screen is meant to be read as a whole. The earlier answers are a plain list and not a data table, since there are at most three, in a fixed order.
+
+## What's proved, and what's only tested
+SPEC.md's three rules are proved of every change that the server saves, apart from one step of the third.
+1. While a resident is recorded as able to decide, only their own answer is saved. It may come from their account, or be spoken and witnessed.
+2. A question reaches a fallback deputy, and that deputy's answer is saved, only when everyone ahead is recorded as unreachable.
+3. A person's turn with a question ends just when their authority does, and an answer that was meant for an earlier turn is refused. That the page sends the turn in which they opened the question is only tested.
+
+These are proved too:
+- Each answer is saved with a receipt which shows that the person who gave it was the one who could.
+- A question's words, its answer and the entries in a history are never changed or removed.
+- What a resident says aloud counts only once its witness confirms it, from a different staff account than its writer's.
+- The words and the outcome of a question that a resident answered for themselves are sent only to them and staff.
+
+The proofs cover what the server saves and sends, and take the word of Stet's libraries for the store and for who is signed in. Three rules are tested, and checked as each change is saved, but aren't proved: no resident or contact is staff, nobody moves in with a disabled account, and only staff can add to a history without a daily limit.
+
+Everything on the page is only tested, including the wording of a receipt. So are the accounts, the sending of mail, most of the names that records show, and that the lists don't give away that a hidden question exists. [PROOFS.md](PROOFS.md) has the exact account, with the rest of what's proved and each of its gaps.
 
 ## Its limits
 - The app can't know whether what staff record is true. It keeps who recorded it, and when.
@@ -34,87 +83,6 @@ Whoever gets the invitation can sign in as that person, so do the first step at 
 
 Those steps also put a wrong name right, but they need another address or none, since the old account keeps its own.
 
-## What's proved
-The proofs are about what the server saves and sends. They take the word of Stet's libraries for the store, and for who is signed in. They also share these gaps:
-- Everything on the page is only tested, including how a receipt and a sum of money are written out.
-- Where a record says who made it, the account is proved. The name that's shown for it is only tested, as for a note's writer and witness, and so are the names in "Where it has been". The names of the person who answered, and of the deputies ahead of them, are proved.
-- Where an email is promised, it's proved that the app asks for one. That it's queued and sent, to the right person and with the right words, is only tested.
-
-A *turn* is a stretch of time for which a question is with one person, or with nobody. An *order* is a resident's list of deputies for one subject. A *note* is what staff wrote down of a resident's words, while it waits for its witness. The *note on an absence* is something else: the remark that was typed when a deputy was recorded as unreachable.
-
-### Of every change
-These hold for every change, whether a person or a timer makes it, and are checked again as it's saved. They say nothing of what another release saved. A new release checks that data only against the last three.
-- While a resident is recorded as able to decide, only their own answer is saved, from their account or spoken. Otherwise only the answer of the first reachable deputy in their order is. An answer in the name of a member of staff never is.
-- A spoken answer or order is saved only by the witness of a waiting note that says just that, within 24 hours of its writing. The witness is staff then, and isn't the writer. The record counts as the resident's, and says who wrote it, who witnessed it, and when each did.
-- Only staff write a note, each as themselves, and nobody rewrites one. Only staff remove one that hasn't lapsed.
-- What's spoken counts only if the resident was able from its writing to its confirming. A note lapses once they're recorded unable about its subject, they move out, or it's 24 hours old. It also lapses if its question closes or changes hands, its order changes, or someone it names is no longer a contact.
-- After every change, each open question is with the person who may answer it, or with nobody if nobody may. A turn ends just when its holder's authority does, and an answer is saved only for the current turn. That the page sends the turn in which the person opened the question is only tested.
-- "Where it has been" is true. Each turn begins at the time that it gives, with someone who could answer then, or with nobody if nobody could. Only its holder can mark it as opened, and it's never rewritten.
-- An open question reaches a deputy just when the resident can't decide and everyone ahead is away. A closed one reaches nobody new.
-- A receipt shows that the person who answered was the one who could. It has the question's resident and subject, and the resident's record of ability. For a deputy, it has who set the order, and the name, relationship and absence of everyone ahead. All of that is as it stood then.
-- A question's words, its answer or withdrawal, and the entries in a history are never changed or removed.
-- A change of ability, order or absence, a contact who is added or removed, and a move in or out each add an entry that says so to the history of each resident concerned. A spoken order's entry names its writer and its witness. The reason or remark on an entry is only tested, and so is that no other entries are added.
-- Only the resident changes an order while they can decide, from their account or aloud, and otherwise only a manager, with grounds.
-- Only staff add residents and contacts, record ability, post or withdraw questions, or set someone else's name. Only staff or the deputy record an absence, or end one early.
-- Each assessment, order, absence, question, answer, withdrawal and entry has the account of whoever made it, and the time. A spoken answer or order has its resident in place of that account, as above.
-- A resident's or a contact's name is never changed. Working out who is a resident or a contact for this is only tested.
-- Every deputy is one of the resident's contacts. That's proved as an order is saved. When a contact is removed, the search for orders that name them isn't proved, and is only partly tested.
-- No resident is a contact.
-- A resident who has moved out has no open question.
-
-### Of particular calls
-Where these say that something is accepted, they leave out signing in, a failing disk and a panic. That any other valid change is accepted is only tested.
-- An answer on a screen is accepted just when it comes from the person who may give it, in the current turn. A question is accepted just when its resident lives here and it isn't needed in the past, and a withdrawal just when its question is open.
-- Confirming a note is accepted just when it's still waiting, the caller is its witness, and its writer can still sign in as staff. What then counts is what that very note says, and no other answer or order changes. The resident is emailed once if they can sign in, and otherwise not.
-- Writing a note saves the answer or deputies and the witness that were sent. Writing or canceling one changes nothing but the notes, and rejecting one only those and the histories. Only its witness can reject one. Which notes are refused as they're written, and what a rejected one leaves in the history, are only tested.
-- What's saved is what was sent, for an answer's choice and comment, a question's words, a withdrawal's reason, an order's deputies, the document that a manager gives for them, and an absence. For rooms and contacts' details, that's only tested.
-- Recording ability changes it only for the resident and the subjects that were sent, and to what was sent. That it makes every change that was sent is only tested.
-- A resident is sent each order that a manager entered for a subject that they can decide about, as one to check. Once they've saved an order, it cites no document. That their first screen has a notice for just the orders to check is only tested.
-- A record of ability emails the resident once if it gives them back a subject whose order a manager entered, and otherwise not.
-- Recording an absence emails that contact once if someone else recorded it. It doesn't if it's their own or is refused, as it is for a disabled account. That nothing else sends that mail, such as ending an absence or disabling an account, is only tested.
-- Anyone who is recorded as unreachable is sent that, with its end and who recorded it, and can end it unless their account is disabled. That their first screen shows it, with "I'm back", is only tested.
-- Someone who opens a question is sent its words, its turns and its outcome as they were saved, apart from any note on an absence that they may not read. What it says under "Who may answer" is only tested.
-- A question is shown just to staff, its resident, the deputy who answered it, and each deputy whom it has reached and who is still in the order. It's hidden from a deputy who didn't answer it while it's with the resident, if it closed there, and while the resident is moved out.
-- The list of open questions has all that someone may see, and says which are theirs. So whoever may answer a question has it in their list. The rest of what each row says is only tested.
-- An open question's earlier answers are the three newest on that resident and subject that the reader may see, or all of them if there are fewer. Each is as it was saved. On a tie, the one posted later comes first, going by the ids that Stet's library gives. A closed question has no such list.
-- A spending question's total is exact to the penny. It counts each of that resident's spending questions once, if it was answered yes less than 720 hours ago and the reader may see it. So a deputy's total can be less than was agreed. If the open question has a cost, "With this one" is the total plus that, and otherwise it's left out. Other subjects get no total.
-- The words and the outcome of a question that a resident answered for themselves, aloud or on a screen, go only to them and staff.
-- A waiting note is listed only for its resident and staff. That every one is listed, and in what order, is only tested.
-- Only staff and the resident can open a resident's profile, contacts or history, or read an entry in that history. That a profile or a list of contacts has nothing of another resident's is only tested.
-- A deputy's list of orders has only those that name them. Each does tell them whether the resident can decide about that subject, and the other deputies' names, relationships and absences, though not what others noted on those.
-- Wherever a query's reply has an absence, on a receipt too, or a history's entry for one, its note is blank for everyone but staff and its writer. On a receipt, they do get it. That they get it elsewhere, and that no other part of any reply gives it away, is only tested.
-- Someone who may not see a question can look up nothing that depends on its words or its answer, not even a total. If they ask for it, they're told just what they would be if it didn't exist. The same goes if they try to answer it, unless it was once theirs.
-- Nobody but staff and the resident can look up anything that depends on an entry in that resident's history, such as why they can't decide, or a rejected note. For another resident who reads their own history, that's only tested.
-- The same goes for a waiting note. For the list of notes itself, it's only proved that the note isn't in it.
-
-The last four are in src/privacy.stet, and cover the queries that it lists, which are all that aren't only for staff. They say nothing of how long a reply takes, or of a change that copies a secret elsewhere.
-
-## What's checked as it runs
-These are checked as each change is saved, and are tested, but aren't proved.
-- No resident or contact is staff. That goes by account, so it can't tell if one person has two.
-- Nobody moves in, or back in, while their account is disabled.
-- Someone who isn't staff adds at most 30 entries to a resident's history in 24 hours, apart from saying that they're back. That limits the turns and the mail that they can cause too. Nothing limits how many requests a signed-in person sends.
-
-## What's only tested
-- That the lists don't give away that a hidden question exists or has closed, and that no change gives away a secret. One test tries every route as a stranger, and others compare all that an outsider is sent with a secret and without it.
-- That a disabled deputy is passed over, and that staff, and only they, are told when a question is with someone who can't sign in.
-- That a resident with no address has no account and gets no mail, and that the board lists the orders to check with those who can't sign in.
-- That the answer form doesn't wait for the earlier answers, that showing them marks nothing as opened, and that a deputy is told that they may be incomplete.
-- That the place beside a deputy in a dialog is the one that's saved.
-- That words wrap. The screens for those who are signed in, and the dialogs that show a name, are measured in Chromium at four widths from 320 to 1,200 px, with the longest names, titles, notes and documents.
-- The order of the other lists, and the search and the columns in the list of decisions.
-- Accounts, the mail, and everything on the page. Scenes cover stale screens, races, lost replies, crashes and restarts.
-
-Three tests play random days against plain models. src/model.tests checks which answers are taken, and src/absence_model.tests checks one contact's mail and first screen. src/home_model.tests checks what everyone sees, earlier answers and totals included, the notices, the mail about deputies and absences, and which notes wait and count, with two residents and many questions.
-
-## Finding your way
-- share/authority.stet works out who may answer. Start there.
-- src/state.stet has the tables and lists the rules, src/rules.stet, src/history_rules.stet and src/note_rules.stet say what each tests, src/handover.stet moves questions, and src/lapses.stet removes notes that have lapsed. src/access.stet says who may see and do what.
-- The other files in src/ export what the screens in site/src/ call. The .tests files are the tests, and src/cast.tests, src/speakers.tests and src/two_families.tests have the people that they share.
-- package.stet limits what the server and the page can access. After changing a saved type, run `stet accept`.
-
-The page uses Stet's data table, sortable list, dialogs, menus, toasts, avatars and relative times. It leaves out the combobox, since a home has few enough residents and staff for a plain select and a resident has few enough contacts for buttons, and tabs, since a resident's screen is meant to be read as a whole. The earlier answers are a plain list and not a data table, since there are at most three, in a fixed order.
-
 ## Putting it online
 Stet's pages are experimental, and `stet doc KNOWN.pages` lists their known bugs.
 
@@ -125,4 +93,4 @@ For a hosting service, run `stet release --verify --target x86_64-linux-gnu` and
 - ADMIN_EMAIL and ADMIN_PASSWORD add a manager, and ADMIN_NAME is what records call them. That can't be changed later, and is "The manager" if it's blank or over 100 characters. Use an address that's yours, since its mail can reset the password. If no manager can sign in, a new address adds another.
 - SMTP is the mail relay's HOST:PORT, and SMTP_LOGIN is user:password@HOST if it needs a login. MAIL_FROM is the sender's address, and SITE_URL is where a mail's links lead. Nobody can be invited until mail works. To print it instead, as a trial, set SMTP=log.
 
-Once a note has been written, a release from before notes won't start on the data, so going back to one takes a backup. A release from before the notes on absences were private does start on it, and shows them to residents and deputies.
+Once a note has been written, a release from before notes won't start on the data, so going back to one takes a backup. A release from before the remarks on absences were private does start on it, and shows them to residents and deputies.

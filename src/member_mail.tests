@@ -3,8 +3,8 @@ import server/scenarios { Checkpoint, checkpoint, kill, set_peer, start, wait }
 import ./cast { ask, email_of, go_away, new_home, set_able, setting_order }
 import ./main { play }
 import ./notes
-import ./reading { from_now, mails }
 import ./questions
+import ./reading { from_now, mails }
 
 with scenarios
 
