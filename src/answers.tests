@@ -2,8 +2,8 @@ import tasks
 import test_tabs { BrowserTab, css }
 import server/scenarios { anonymous, becomes_true, kill, start, wait }
 import ./cast {
-  Home, ask, come_back, go_away, new_contact, new_home, new_resident, set_able, setting_order,
-  signed_in, today_at,
+  Home, ask, come_back, go_away, new_contact, new_home, new_resident, new_resident_without_account,
+  set_able, setting_order, signed_in, today_at,
 }
 import ./main { play }
 import ./questions
@@ -228,18 +228,28 @@ test "a change that leaves their authority alone doesn't get in the way" {
 
 test "when two deputies answer as the first comes back, one answer stands, with a true receipt" {
   play(() => {
-    (home, id) = with_tom()
+    // This has fewer people than a Home, so that the simulation has time to try more orders.
+    manager = signed_in("admin")
+    mabel = new_resident_without_account(manager, "Mabel")
+    sarah = new_contact(manager, mabel, "Sarah")
+    tom = new_contact(manager, mabel, "Tom")
+    june = new_contact(manager, mabel, "June")
+    set_able(manager, mabel, :outings, false)
+    manager.send(setting_order(manager, mabel, :outings, [sarah.id, tom.id, june.id], "A letter"))
+    go_away(manager, sarah)
+    id = ask(manager, mabel, :outings)
     simulate(only: [], () => {
       saved = tasks.map_index(3, i => {
         if i == 0 {
-          return home.tom.post_call(Server.answers.give(id, 1, :yes, "")).status() == 200
+          return tom.post_call(Server.answers.give(id, 1, :yes, "")).status() == 200
         }
 
-        if i == 1 { come_back(home.sarah) }
-        home.sarah.post_call(Server.answers.give(id, 2, :no, "")).status() == 200
+        if i == 1 { come_back(sarah) }
+        sarah.post_call(Server.answers.give(id, 2, :no, "")).status() == 200
       })
 
-      answer = home.answer_of(id) else panic("Tom answers in time, or else Sarah does")
+      some(:answered(answer)) = manager.send(Server.questions.one(id)).outcome
+        else panic("Tom answers in time, or else Sarah does")
       expect saved.count(it => it) == 1 and saved[0] == (answer.choice is :yes)
       expect answer.receipt.deputies.map(it => it.person.name)
         == if saved[0] { ["Sarah", "Tom"] } else { ["Sarah"] }
